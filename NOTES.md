@@ -1,0 +1,24 @@
+# Notes
+
+## Open questions
+SPEC.md is a brief, so these were decided here. The owner may want them otherwise.
+
+- **Which stuck threads form a deadlock?** A knot is a largest set of sleeping threads that all wait
+  for one another, directly or not, and that would stay asleep even if every other thread ran. So a
+  cycle with a way out through another knot is only behind that knot, and a cycle that would outlast
+  the other knot is a knot too.
+- **What about a wait for a thread that exited while it held something?** It never ends, but there's
+  no cycle. Such a thread is called stranded, and not deadlocked.
+- **Who might use a channel end or a read hold that no thread lists?** Anyone, so it's taken to be in
+  running hands. That can hide a real deadlock, but never invents one.
+- **Is a timeout that's years away still pending?** Yes, and so is one that's overdue.
+
+## Rules that must always hold
+1. A thread with a pending timeout is never called deadlocked, or stuck in any other way.
+2. Nor is a thread that a running thread might wake, directly or through other threads.
+3. A thread that nothing can ever wake is always reported as stuck.
+4. Every thread gets exactly one classification.
+5. Threads that merely wait behind a deadlock are listed apart from those that form it, and each
+   knot's count of them is exact.
+6. A damaged dump is refused with a reason. It never crashes or hangs the command.
+7. Crossing off takes time in proportion to the number of threads, waits and holds.
