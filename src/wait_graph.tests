@@ -1,0 +1,29 @@
+import ./small_graphs { graph_of, live_by_sweeping, random_graph }
+
+test "a cycle is stuck, and so is what waits for it" {
+  waits = graph_of([:any_of, :any_of, :any_of, :ready], [(0, 1), (1, 0), (2, 0)])
+  expect waits.cross_off() == [false, false, false, true]
+}
+
+test "one way out frees a wait for any, but not a wait for all" {
+  edges = [(0, 1), (1, 0), (0, 2)]
+  expect graph_of([:any_of, :any_of, :ready], edges).cross_off() == [true, true, true]
+  expect graph_of([:all_of, :any_of, :ready], edges).cross_off() == [false, false, true]
+}
+
+test "nodes with no edges" {
+  expect graph_of([:ready, :any_of, :all_of], []).cross_off() == [true, false, true]
+  expect graph_of([], []).cross_off() == []
+}
+
+test "a repeated edge doesn't stand in for another" {
+  waits = graph_of([:all_of, :ready, :any_of], [(0, 1), (0, 1), (0, 2)])
+  expect waits.cross_off() == [false, true, false]
+}
+
+test "the worklist agrees with sweeping" {
+  for seed in 0..2000 {
+    waits = random_graph(u64(seed))
+    expect waits.cross_off() == live_by_sweeping(waits, _ => false)
+  }
+}
