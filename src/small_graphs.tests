@@ -46,3 +46,15 @@ pub fn live_by_sweeping(waits: WaitGraph, is_given: fn(Int) -> Bool) -> List<Boo
 
   is_live
 }
+
+// Flags the nodes that `start` leads to, and itself, along the edges that pass the test.
+pub fn reached(waits: WaitGraph, start: Int, should_follow: fn(Edge) -> Bool) -> List<Bool> {
+  var is_reached = List.filled_by(waits.rules.size, node => node == start)
+  for _ in waits.rules {
+    for edge in waits.edges {
+      if is_reached[edge.waiter] and should_follow(edge) { is_reached[edge.needed] = true }
+    }
+  }
+
+  is_reached
+}

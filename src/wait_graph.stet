@@ -2,6 +2,7 @@
 //
 // A node is a thread, or an event such as a lock's release. It's *live* if the thread might run
 // again or the event might occur, and *stuck* if not.
+import graph
 
 pub type Rule =
   | ready   // It's live, whatever its edges say.
@@ -53,4 +54,14 @@ pub fn WaitGraph.cross_off(self) -> List<Bool> {
   }
 
   is_live
+}
+
+// Returns the edges that pass the test, arranged for searches from a node to those that it needs.
+pub fn WaitGraph.needs(self, should_keep: fn(Edge) -> Bool) -> graph.Graph {
+  var pairs = List<(Int, Int)>()
+  for edge in @edges {
+    if should_keep(edge) { pairs.push((Int(edge.waiter), Int(edge.needed))) }
+  }
+
+  graph.Graph.from_edges(@rules.size, pairs) else panic("an edge is astray, or there are over 2^30")
 }
