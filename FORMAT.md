@@ -22,3 +22,30 @@ A **symbol** names a function, a lock or a channel: its address (8), its size (4
 name (2), and the name in UTF-8. What it names needn't be in a segment.
 
 Segments are in order of address, don't overlap, and end below 2^64. The same goes for symbols.
+
+## Words
+Every record's address is a multiple of 16, so a word can keep a tag in the low four bits of one.
+Values and bits that aren't listed here never occur.
+
+A **lock word** says who holds a lock. A mutex is a lock that nobody takes for reading. Bit 2 is set
+exactly when the lock's queue isn't empty.
+
+| Bits 0-1 | The lock is | Bits 4-63 |
+|-:|-|-|
+| 0 | free | 0 |
+| 1 | held by one thread | those of the owner's address |
+| 2 | held for reading | the number of read holds, at least 1 |
+
+A **status word** has a thread's state in bits 0-1 (0 on a processor, 1 ready for one, 2 asleep,
+3 exited), whether its timer is armed in bit 2, and its id in bits 32-63.
+
+A **target word** says what a thread waits for. With tags 2 to 4, it also says what a thread holds.
+
+| Bits 0-3 | Bits 4-63 | A wait | A hold |
+|-:|-|-|-|
+| 1 | those of a lock's address | to own it | |
+| 2 | those of a lock's address | to read it | a read hold |
+| 3 | those of a channel's address | to send | a sending end |
+| 4 | those of a channel's address | to receive | a receiving end |
+| 5 | those of a thread's address | for it to exit | |
+| 6 | a file descriptor | for input or output | |
