@@ -49,3 +49,17 @@ A **target word** says what a thread waits for. With tags 2 to 4, it also says w
 | 4 | those of a channel's address | to receive | a receiving end |
 | 5 | those of a thread's address | for it to exit | |
 | 6 | a file descriptor | for input or output | |
+
+## Records
+Each record lies inside one segment, and no two overlap. Fields have 8 bytes unless a size is given.
+
+| Record | Size | Fields, in order |
+|-|-:|-|
+| Thread | 80 | next thread, status word, deadline, program counter, first frame, first waiter, first hold, unused, name (16, padded with zeros) |
+| Frame | 16 | the caller's frame, an address in the caller's code |
+
+No two threads have the same id. A deadline is a time on the runtime's clock, and only counts if the
+timer is armed.
+
+A program can overwrite its own stack, so a bad pointer to a frame only cuts that stack short. Any
+other departure from this page is a reason to refuse the dump.

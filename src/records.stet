@@ -1,0 +1,50 @@
+// Hands out the runtime's records from a dump's memory, and each byte only once.
+//
+// That one rule catches a list that loops, two lists that merge and a pointer to the wrong kind of
+// record. It also means that decoding can't do more work than the dump has bytes for.
+import bitset { BitSet }
+import ./image { Image, alignment }
+
+pub table Kind | size: Size {
+  thread       | 80
+  frame        | 16
+}
+
+pub table Problem | text: Str {
+  misaligned      | "isn't at a multiple of 16"
+  missing         | "isn't in the dump"
+  overlaps        | "is reached twice, or overlaps another record"
+  bad_word        | "has a word that the runtime never writes"
+  repeated_id     | "has the same id as another"
+}
+
+pub data BadRecord { kind: Kind, address: u64, problem: Problem }
+
+BadRecord is Shown {
+  fn text(self) -> Text { "the {@kind.name} at 0x{@address.hex(1)} {@problem.text}" }
+}
+
+pub data Record { kind: Kind, address: u64, bytes: [u8] }
+
+// Returns one of the record's 8-byte fields.
+pub fn Record.word(self, field: Size) -> u64 { @bytes.load_le64(8 * field) }
+
+pub fn Record.error(self, problem: Problem) -> BadRecord {
+  BadRecord { kind: @kind, address: @address, problem }
+}
+
+// `used` has a bit for each 16 bytes of the file.
+pub type Records { dump: read Image, used: BitSet }
+
+pub fn Records.new(dump: Image) -> Records { Records { dump, used: BitSet.new() } }
+
+pub fn Records.read(edit self, kind: Kind, address: u64) -> Record fails BadRecord {
+  if address % alignment != 0 { fail BadRecord { kind, address, problem: :misaligned } }
+  found = @dump.memory(address, kind.size) else fail BadRecord { kind, address, problem: :missing }
+
+  first = found.offset / alignment
+  end = first + kind.size / alignment
+  if @used.count_in(first, end) > 0 { fail BadRecord { kind, address, problem: :overlaps } }
+  _ = @used.add_range(first, end)
+  Record { kind, address, bytes: found.bytes }
+}
