@@ -57,9 +57,18 @@ Each record lies inside one segment, and no two overlap. Fields have 8 bytes unl
 |-|-:|-|
 | Thread | 80 | next thread, status word, deadline, program counter, first frame, first waiter, first hold, unused, name (16, padded with zeros) |
 | Frame | 16 | the caller's frame, an address in the caller's code |
+| Waiter | 32 | target word, its thread, that thread's next waiter, the next waiter in the queue |
+| Hold | 16 | target word, its thread's next hold |
+| Lock | 16 | lock word, first waiter in the queue |
+| Channel | 32 | messages buffered (4), capacity (4), sending ends (4), receiving ends (4), first waiter to send, first waiter to receive |
 
 No two threads have the same id. A deadline is a time on the runtime's clock, and only counts if the
-timer is armed.
+timer is armed. A thread that's asleep has a waiter or an armed timer, and one that has exited has
+neither. One that was just woken may still have them.
+
+A waiter for a lock or a channel is in that target's queue, and any other is in no queue. A channel
+never buffers more than its capacity. Threads may list fewer read holds or ends than a lock or a
+channel counts, as when an end is kept in a global or a message, but never more.
 
 A program can overwrite its own stack, so a bad pointer to a frame only cuts that stack short. Any
 other departure from this page is a reason to refuse the dump.

@@ -1,10 +1,9 @@
 // Follows the runtime's pointers through a dump, and builds a Snapshot. See FORMAT.md.
 import ./image { Image }
-import ./records { BadRecord, Record, Records }
+import ./records { BadRecord, Record, Records, null }
 import ./snapshot { Snapshot, Stack, Thread }
+import ./waits
 import ./words
-
-const null: u64 = 0
 
 // The fields of a thread's record.
 const next_thread = 0
@@ -17,13 +16,14 @@ const name_offset = 64
 pub fn decode(dump: Image) -> Snapshot fails BadRecord {
   var memory = Records.new(dump), found = Snapshot {}
   thread_records = read_threads(edit memory, dump.first_thread, edit found.threads)
+  waits.read(edit memory, thread_records, edit found)
 
   // Stacks come last, so that a wild frame pointer can't take the place of a real record.
   found.stacks = read_stacks(edit memory, thread_records, edit found.threads)
   found
 }
 
-// Adds each thread but for its stack, and returns their records.
+// Adds each thread but for its waits and its stack, and returns their records.
 fn read_threads(edit memory: Records, first: u64, edit threads: List<Thread>) -> List<Record> {
   var thread_records = List<Record>(), ids = Set<u32>(), address = first
   while address != null {

@@ -1,6 +1,9 @@
 import ./image
 import ./records { Kind, Problem }
-import ./worlds { Fiber, Memory, World, heap, thread_address }
+import ./snapshot { Channel, Lock, Side, Writer }
+import ./worlds {
+  Fiber, Latch, Memory, Pipe, World, channel_address, heap, lock_address, thread_address,
+}
 
 fn with_snapshot(memory: Memory, look: fn(Snapshot)) {
   file = memory.dump()
@@ -58,4 +61,86 @@ test "a smashed stack is only cut short" {
     expect found.stacks[0] == Stack { frames: [1, 2], is_cut_short: true }
     expect found.threads.map(thread => thread.stack) == [0, 1, 2]
   })
+}
+
+// A world with every kind of wait and hold.
+fn busy() -> World {
+  World {
+    fibers: [
+      Fiber { phase: :ready, holds: [:own(0), :share(1), :send(0)] },
+      Fiber { waits: [:share(1), :share(0)], asleep_since: 2 },
+      Fiber { waits: [:own(1), :own(0)], asleep_since: 1 },
+      Fiber { waits: [:receive(0), :join(1), :io(7)], holds: [:receive(0)] },
+    ],
+    locks: [Latch {}, Latch { unlisted_readers: 2 }],
+    channels: [Pipe { buffered: 1, capacity: 4, unlisted_receivers: 1 }],
+  }
+}
+
+test "locks, channels, waits and queues are decoded" {
+  with_snapshot(busy().memory(), found => {
+    expect found.locks == [
+      Lock { address: lock_address(1), read_holds: 3, readers: [0] },
+      Lock { address: lock_address(0), owner: 0 },
+    ]
+
+    expect found.channels == [
+      Channel {
+        address: channel_address(0),
+        buffered: 1,
+        capacity: 4,
+        sending: Side { ends: 1, holders: [0] },
+        receiving: Side { ends: 2, holders: [3], queue: [3] },
+      },
+    ]
+
+    expect found.writers == [Writer { thread: 2, first: 0 }, Writer { thread: 2, first: 1 }]
+    expect found.threads[1].waits == [:share_after(0, 0), :share(1)]
+    expect found.threads[2].waits == [:own(0), :own(1)]
+    expect found.threads[3].waits == [:receive(0), :join(1), :io(7)]
+  })
+}
+
+test "a thread's state has to suit its waits" {
+  expect refusal(busy(), heap + 8, 2) == (:thread, heap, :idle_sleep)
+  expect refusal(busy(), heap + 8, 7) == (:thread, heap, :waits_after_exit)
+  second = thread_address(1)
+  expect refusal(busy(), second + 8, (1 << 32) + 3) == (:thread, second, :waits_after_exit)
+}
+
+test "a damaged waiter or hold is refused" {
+  waiter = busy().memory().get(thread_address(2) + 40)
+  expect refusal(busy(), waiter, 0) == (:waiter, waiter, :bad_word)
+  expect refusal(busy(), waiter, 0x45) == (:waiter, waiter, :no_such_thread)
+  expect refusal(busy(), waiter, heap + 1) == (:lock, heap, :overlaps)
+  expect refusal(busy(), waiter + 8, heap) == (:waiter, waiter, :wrong_thread)
+  expect refusal(busy(), waiter + 16, waiter) == (:waiter, waiter, :overlaps)
+
+  hold = busy().memory().get(heap + 48)
+  expect refusal(busy(), hold, lock_address(0) + 1) == (:hold, hold, :bad_word)
+  expect refusal(busy(), hold + 8, hold) == (:hold, hold, :overlaps)
+}
+
+test "a queue has to agree with the threads' lists" {
+  memory = busy().memory()
+  writer = memory.get(thread_address(2) + 40)
+  reader = memory.get(thread_address(1) + 40)
+  receiver = memory.get(thread_address(3) + 40)
+  expect refusal(busy(), writer + 24, 0) == (:waiter, reader, :not_queued)
+  expect refusal(busy(), reader + 24, writer) == (:waiter, writer, :stray)
+  expect refusal(busy(), reader + 24, receiver) == (:waiter, receiver, :stray)
+  expect refusal(busy(), reader + 24, 0x40) == (:waiter, 0x40, :stray)
+  expect refusal(busy(), channel_address(0) + 16, receiver) == (:waiter, receiver, :stray)
+}
+
+test "a damaged lock or channel is refused" {
+  lock = lock_address(1)
+  expect refusal(busy(), lock, 7) == (:lock, lock, :bad_word)
+  expect refusal(busy(), lock, 0x45) == (:lock, lock, :no_such_thread)
+  expect refusal(busy(), lock, 0x32) == (:lock, lock, :wrong_queue_bit)
+  expect refusal(busy(), lock, heap + 5) == (:lock, lock, :too_many_holds)
+
+  channel = channel_address(0)
+  expect refusal(busy(), channel, 1) == (:channel, channel, :overfull)
+  expect refusal(busy(), channel + 8, each(u64(1), 1 << 32)) == (:channel, channel, :too_many_holds)
 }

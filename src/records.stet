@@ -5,17 +5,32 @@
 import bitset { BitSet }
 import ./image { Image, alignment }
 
+pub const null: u64 = 0
+
 pub table Kind | size: Size {
   thread       | 80
   frame        | 16
+  waiter       | 32
+  hold         | 16
+  lock         | 16
+  channel      | 32
 }
 
-pub table Problem | text: Str {
-  misaligned      | "isn't at a multiple of 16"
-  missing         | "isn't in the dump"
-  overlaps        | "is reached twice, or overlaps another record"
-  bad_word        | "has a word that the runtime never writes"
-  repeated_id     | "has the same id as another"
+pub table Problem  | text: Str {
+  misaligned       | "isn't at a multiple of 16"
+  missing          | "isn't in the dump"
+  overlaps         | "is reached twice, or overlaps another record"
+  bad_word         | "has a word that the runtime never writes"
+  repeated_id      | "has the same id as another"
+  no_such_thread   | "points to a thread that isn't in the list"
+  wrong_thread     | "belongs to a different thread than the one that lists it"
+  idle_sleep       | "is asleep, with no waiter and no timer"
+  waits_after_exit | "has exited, but still has a waiter or a timer"
+  not_queued       | "isn't in its target's queue"
+  stray            | "is in a queue that it doesn't belong in, or is there twice"
+  wrong_queue_bit  | "disagrees with its queue about whether anyone waits"
+  overfull         | "buffers more than its capacity"
+  too_many_holds   | "is listed as held more times than it counts"
 }
 
 pub data BadRecord { kind: Kind, address: u64, problem: Problem }

@@ -1,0 +1,219 @@
+// Decodes what each thread holds and waits for, and the locks and channels that this leads to.
+//
+// A dump records most facts twice, such as a waiter in its thread's list and in its target's queue.
+// The two have to agree, because a guess between them could invent a deadlock.
+import ./records { BadRecord, Record, Records, null }
+import ./snapshot { Channel, Lock, Side, Snapshot, Wait, Writer }
+import ./words
+
+// The fields of a thread's record.
+const first_waiter = 5
+const first_hold = 6
+
+// The fields of a waiter and a hold.
+const target_word = 0
+const waiter_thread = 1
+const next_of_thread = 2
+const next_in_queue = 3
+const next_hold = 1
+
+// `slot` is its position among its thread's waits.
+data Waiter { thread: u32, slot: u32, next: u64, needs_queue: Bool }
+
+// What has been found at each address. Positions here are the same as in the Snapshot.
+type Index {
+  threads: Set<u64> = Set(),
+  lock_queues: Map<u64, u64> = Map(),
+  channel_queues: Map<u64, (u64, u64)> = Map(),
+  waiters: Map<u64, Waiter> = Map(),
+}
+
+pub fn read(edit memory: Records, thread_records: [Record], edit found: Snapshot) fails BadRecord {
+  var index = Index {}
+  for record in thread_records { index.threads.add(record.address) }
+  for thread, record in thread_records {
+    index.read_waiters(edit memory, record, u32(thread), edit found)
+    index.read_holds(edit memory, record, u32(thread), edit found)
+  }
+
+  for lock in 0..found.locks.size { index.read_lock_queue(u32(lock), edit found) }
+  for channel in 0..found.channels.size {
+    (senders, receivers) = index.channel_queues.value_at(channel)
+    found.channels[channel].sending.queue = index.read_queue(senders, :send(u32(channel)), found)
+    found.channels[channel].receiving.queue =
+      index.read_queue(receivers, :receive(u32(channel)), found)
+  }
+
+  for address, waiter in index.waiters {
+    if waiter.needs_queue {
+      fail BadRecord { kind: :waiter, address, problem: :not_queued }
+    }
+  }
+}
+
+fn Index.read_waiters(
+  edit self,
+  edit memory: Records,
+  record: Record,
+  thread: u32,
+  edit found: Snapshot,
+) {
+  var address = record.word(first_waiter)
+  has_waits = address != null or found.threads[thread].deadline_ms is not none
+  if found.threads[thread].state is :asleep and not has_waits { fail record.error(:idle_sleep) }
+  if found.threads[thread].state is :exited and has_waits { fail record.error(:waits_after_exit) }
+
+  while address != null {
+    waiter = memory.read(:waiter, address)
+    if waiter.word(waiter_thread) != record.address { fail waiter.error(:wrong_thread) }
+    wait = @read_target(edit memory, waiter, edit found)
+    @waiters[address] = Waiter {
+      thread,
+      slot: u32(found.threads[thread].waits.size),
+      next: waiter.word(next_in_queue),
+      needs_queue: wait is not :join(_) | :io(_),
+    }
+
+    found.threads[thread].waits.push(wait)
+    address = waiter.word(next_of_thread)
+  }
+}
+
+fn Index.read_holds(
+  edit self,
+  edit memory: Records,
+  record: Record,
+  thread: u32,
+  edit found: Snapshot,
+) {
+  var address = record.word(first_hold)
+  while address != null {
+    hold = memory.read(:hold, address)
+    match @read_target(edit memory, hold, edit found) {
+      :share(at) => {
+        edit lock = found.locks[at]
+        lock.readers.push(thread)
+        if u64(lock.readers.size) > lock.read_holds {
+          fail BadRecord { kind: :lock, address: lock.address, problem: :too_many_holds }
+        }
+      }
+      :send(at) => add_holder(found.channels[at].address, edit found.channels[at].sending, thread)
+      :receive(at) =>
+        add_holder(found.channels[at].address, edit found.channels[at].receiving, thread)
+      :own(_) | :share_after(_, _) | :join(_) | :io(_) => fail hold.error(:bad_word)
+    }
+
+    address = hold.word(next_hold)
+  }
+}
+
+fn add_holder(address: u64, edit side: Side, thread: u32) {
+  side.holders.push(thread)
+  if side.holders.size > side.ends {
+    fail BadRecord { kind: :channel, address, problem: :too_many_holds }
+  }
+}
+
+// Reads the target word of a waiter or a hold, and the lock or channel if it's a new one.
+fn Index.read_target(
+  edit self,
+  edit memory: Records,
+  record: Record,
+  edit found: Snapshot,
+) -> Wait {
+  target = words.target(record.word(target_word)) else fail record.error(:bad_word)
+  match target {
+    :own(address) => :own(@lock_at(edit memory, address, edit found.locks))
+    :share(address) => :share(@lock_at(edit memory, address, edit found.locks))
+    :send(address) => :send(@channel_at(edit memory, address, edit found.channels))
+    :receive(address) => :receive(@channel_at(edit memory, address, edit found.channels))
+    :join(address) => :join(@thread_at(address, record))
+    :io(descriptor) => :io(descriptor)
+  }
+}
+
+fn Index.thread_at(self, address: u64, source: Record) -> u32 {
+  u32(@threads.position(address) else fail source.error(:no_such_thread))
+}
+
+fn Index.lock_at(edit self, edit memory: Records, address: u64, edit locks: List<Lock>) -> u32 {
+  if @lock_queues.position(address) is some(known) { return u32(known) }
+
+  record = memory.read(:lock, address)
+  word = words.lock_word(record.word(0)) else fail record.error(:bad_word)
+  queue = record.word(1)
+  if word.has_queue != (queue != null) { fail record.error(:wrong_queue_bit) }
+  locks.push(match word.holder {
+    :nobody => Lock { address }
+    :owner(thread) => Lock { address, owner: @thread_at(thread, record) }
+    :readers(read_holds) => Lock { address, read_holds }
+  })
+
+  @lock_queues[address] = queue
+  u32(locks.size - 1)
+}
+
+fn Index.channel_at(
+  edit self,
+  edit memory: Records,
+  address: u64,
+  edit channels: List<Channel>,
+) -> u32 {
+  if @channel_queues.position(address) is some(known) { return u32(known) }
+
+  record = memory.read(:channel, address)
+  channel = Channel {
+    address,
+    buffered: record.bytes.load_le32(0),
+    capacity: record.bytes.load_le32(4),
+    sending: Side { ends: record.bytes.load_le32(8) },
+    receiving: Side { ends: record.bytes.load_le32(12) },
+  }
+
+  if channel.buffered > channel.capacity { fail record.error(:overfull) }
+  channels.push(channel)
+  @channel_queues[address] = (record.word(2), record.word(3))
+  u32(channels.size - 1)
+}
+
+// Lists the lock's writers, and notes which readers have to let them go first.
+fn Index.read_lock_queue(edit self, lock: u32, edit found: Snapshot) {
+  first = u32(found.writers.size)
+  var address = @lock_queues.value_at(lock)
+  while address != null {
+    waiter = @dequeue(address)
+    edit wait = found.threads[waiter.thread].waits[waiter.slot]
+    if wait == :own(lock) {
+      found.writers.push(Writer { thread: waiter.thread, first })
+    } else if wait != :share(lock) {
+      fail stray(address)
+    } else if found.locks[lock].owner is none and found.writers.size > first {
+      wait = :share_after(lock, u32(found.writers.size - 1))
+    }
+
+    address = waiter.next
+  }
+}
+
+// Returns the threads in one of a channel's queues.
+fn Index.read_queue(edit self, first: u64, expected: Wait, found: Snapshot) -> List<u32> {
+  var threads = List<u32>(), address = first
+  while address != null {
+    waiter = @dequeue(address)
+    if found.threads[waiter.thread].waits[waiter.slot] != expected { fail stray(address) }
+    threads.push(waiter.thread)
+    address = waiter.next
+  }
+
+  threads
+}
+
+// Returns a waiter that a queue points to. It fails the second time, so a queue can't loop.
+fn Index.dequeue(edit self, address: u64) -> Waiter {
+  edit waiter = @waiters.get(address) else fail stray(address)
+  if not waiter.needs_queue { fail stray(address) }
+  waiter.needs_queue = false
+  waiter
+}
+
+fn stray(address: u64) -> BadRecord { BadRecord { kind: :waiter, address, problem: :stray } }
