@@ -72,3 +72,20 @@ channel counts, as when an end is kept in a global or a message, but never more.
 
 A program can overwrite its own stack, so a bad pointer to a frame only cuts that stack short. Any
 other departure from this page is a reason to refuse the dump.
+
+## What wakes a thread
+A sleeping thread wakes when its timer is due, or when any one of its waits is satisfied. A thread
+does nothing while it's asleep, and what it still holds when it exits is held for good.
+
+- **Owning a lock** needs its owner, or every one of its readers, to release it. The queue is served
+  in order.
+- **Reading a lock** needs its owner to release it, and each writer that's queued ahead to have had
+  its turn or left the queue.
+- **Sending** needs room in the buffer, another thread waiting to receive, or no receiving end to be
+  left. Only the holder of a receiving end can bring one of those about.
+- **Receiving** needs a message in the buffer, another thread waiting to send, or no sending end to
+  be left. Only the holder of a sending end can bring one of those about.
+- **A join** needs the thread to exit.
+- **Input or output** may be ready at any time.
+
+A dump may catch a wait that's satisfied, but whose thread hasn't been woken yet.

@@ -1,0 +1,117 @@
+import ./decode
+import ./image
+import ./worlds { Fiber, Latch, Pipe, World }
+
+fn diagnosis_of(world: World) -> Diagnosis {
+  file = world.memory().dump()
+  dump = image.read(file)
+  diagnose(decode.decode(dump))
+}
+
+fn verdicts(fibers: List<Fiber>) -> List<Verdict> { diagnosis_of(World { fibers }).verdicts }
+
+// Two threads that took two locks in opposite orders.
+fn embrace() -> List<Fiber> {
+  [Fiber { holds: [:own(0)], waits: [:own(1)] }, Fiber { holds: [:own(1)], waits: [:own(0)] }]
+}
+
+test "threads behind a deadlock are told from those that form it" {
+  found = diagnosis_of(World {
+    fibers: embrace() + [Fiber { waits: [:share(0)] }, Fiber { waits: [:join(2)] }],
+  })
+
+  expect found.verdicts == [:deadlocked(0), :deadlocked(0), :behind(0), :behind(0)]
+  expect found.knots == [Knot { threads: [0, 1], held_up: 2 }]
+}
+
+test "any timeout breaks a cycle, however early or late it is" {
+  var fibers = embrace()
+  fibers[1].deadline_ms = each(u64(0), worlds.clock_ms, u64.max_value())
+  expect verdicts(fibers) == [:wakeable, :wakeable]
+}
+
+test "so does one more event that a running thread or the outside might cause" {
+  var fibers = embrace() + [Fiber { phase: :ready, holds: [:send(0), :receive(1), :own(2)] }]
+  fibers[1].waits.push(each(worlds.Aim.receive(0), :send(1), :own(2), :share(2), :join(2), :io(3)))
+  expect verdicts(fibers) == [:wakeable, :wakeable, :running]
+}
+
+test "a thread can deadlock by itself" {
+  aim = each(worlds.Aim.own(0), :share(0), :own(1), :join(0), :receive(0), :send(0))
+  holds: List<worlds.Aim> = [:own(0), :share(1), :send(0), :receive(0)]
+  expect verdicts([Fiber { holds, waits: [aim] }]) == [:deadlocked(0)]
+}
+
+test "a second read deadlocks only if a writer is queued ahead of it" {
+  reader = Fiber { holds: [:share(0)], waits: [:share(0)] }
+  writer = Fiber { waits: [:own(0)] }
+  late_reader = Fiber { waits: [:share(0)] }
+  expect verdicts([writer, reader, late_reader]) == [:deadlocked(0), :deadlocked(0), :behind(0)]
+  expect verdicts([reader, writer, late_reader]) == [:wakeable; 3]
+  expect verdicts([Fiber { ..writer, deadline_ms: 9 }, reader, late_reader]) == [:wakeable; 3]
+}
+
+test "a writer needs every reader, and a receiver needs just one sender" {
+  helper = Fiber { phase: :on_processor, holds: [:share(0), :send(0)] }
+  joiner = Fiber { holds: [:share(0), :send(0)], waits: [:join(0)] }
+  expect verdicts([Fiber { waits: [:own(0)] }, joiner, helper])
+    == [:deadlocked(0), :deadlocked(0), :running]
+  expect verdicts([Fiber { waits: [:receive(0)] }, joiner, helper])
+    == [:wakeable, :wakeable, :running]
+}
+
+test "a wait that's already satisfied isn't stuck" {
+  both_ends = Fiber { holds: [:send(0), :receive(0)] }
+  sender = Fiber { ..both_ends, waits: [:send(0)] }
+  receiver = Fiber { ..both_ends, waits: [:receive(0)] }
+  either = Fiber { ..both_ends, waits: [:send(0), :receive(0)] }
+  expect verdicts([each(sender, either), each(receiver, either)]) == [:wakeable, :wakeable]
+  expect verdicts([either]) == [:deadlocked(0)]
+  expect verdicts([Fiber { waits: [each(worlds.Aim.own(0), :send(0), :receive(0))] }])
+    == [:wakeable]
+
+  half_full = [Pipe { buffered: 1, capacity: 2 }]
+  expect diagnosis_of(World { fibers: [each(sender, receiver)], channels: half_full }).verdicts
+    == [:wakeable]
+}
+
+test "what no thread lists might be in running hands" {
+  receiver = Fiber { holds: [:send(0), :receive(0)], waits: [:receive(0)] }
+  loose_end = World { fibers: [receiver], channels: [Pipe { unlisted_senders: 1 }] }
+  expect diagnosis_of(loose_end).verdicts == [:wakeable]
+  loose_hold = World {
+    fibers: [Fiber { waits: [:own(0)] }],
+    locks: [Latch { unlisted_readers: 1 }],
+  }
+
+  expect diagnosis_of(loose_hold).verdicts == [:wakeable]
+}
+
+test "an exited thread strands those who wait for its lock, and frees those who join it" {
+  fibers = [
+    Fiber { phase: :exited },
+    Fiber { phase: :exited, holds: [:own(0)] },
+    Fiber { waits: [:own(0)] },
+    Fiber { waits: [:join(1)] },
+  ]
+
+  found = diagnosis_of(World { fibers })
+  expect found.verdicts == [:exited, :exited, :stranded(0), :wakeable]
+  expect found.knots == [] and found.dead_ends == [DeadEnd { thread: 1, held_up: 1 }]
+}
+
+test "the knot that holds up the most comes first, and a shared waiter counts for each cause" {
+  fibers = [
+    Fiber { phase: :exited, holds: [:own(0)] },
+    Fiber { waits: [:join(1)] },
+    Fiber { waits: [:join(2)] },
+    Fiber { waits: [:join(2)] },
+    Fiber { waits: [:own(0), :join(1), :join(2)] },
+  ]
+
+  expect diagnosis_of(World { fibers }) == Diagnosis {
+    verdicts: [:exited, :deadlocked(1), :deadlocked(0), :behind(0), :behind(none)],
+    knots: [Knot { threads: [2], held_up: 2 }, Knot { threads: [1], held_up: 1 }],
+    dead_ends: [DeadEnd { thread: 0, held_up: 1 }],
+  }
+}
