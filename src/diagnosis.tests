@@ -1,5 +1,7 @@
+import random
 import ./decode
 import ./image
+import ./spindle
 import ./worlds { Fiber, Latch, Pipe, World }
 
 fn diagnosis_of(world: World) -> Diagnosis {
@@ -114,4 +116,71 @@ test "the knot that holds up the most comes first, and a shared waiter counts fo
     knots: [Knot { threads: [2], held_up: 2 }, Knot { threads: [1], held_up: 1 }],
     dead_ends: [DeadEnd { thread: 0, held_up: 1 }],
   }
+}
+
+// Runs random programs, dumps each, and checks the diagnosis against what the program goes on to
+// do.
+fn each_random_dump(check: fn(World, Diagnosis)) {
+  for seed in 0..600 {
+    var rng = random.new(u64(seed))
+    world = spindle.random_world(edit rng)
+    check(world, diagnosis_of(world))
+  }
+}
+
+test "the stuck threads are just those that no amount of help wakes" {
+  each_random_dump((world, found) => {
+    expect found.verdicts.map(verdict => verdict.is_stuck()) == spindle.asleep_for_good(world)
+  })
+}
+
+test "a stuck thread never wakes, whatever the others go on to do" {
+  var rng = random.new(1)
+  each_random_dump((world, found) => {
+    var later = copy world
+    for _ in 0..40 { spindle.step(edit later, edit rng) }
+    for id, verdict in found.verdicts {
+      if verdict.is_stuck() { expect later.fibers[id] == world.fibers[id] }
+    }
+  })
+}
+
+// Returns who would still never wake if these threads were made to run, even those that have
+// exited.
+fn asleep_after_rescue(
+  take world: World,
+  is_rescued: fn(Verdict) -> Bool,
+  found: Diagnosis,
+) -> List<Bool> {
+  for id, verdict in found.verdicts {
+    if is_rescued(verdict) { spindle.wake(edit world, id) }
+  }
+
+  spindle.asleep_for_good(world)
+}
+
+test "a knot outlasts everything else, and nothing outlasts the knots and the dead ends" {
+  each_random_dump((world, found) => {
+    for knot in 0..found.knots.size {
+      expect asleep_after_rescue(world, verdict => verdict != :deadlocked(knot), found)
+        == found.verdicts.map(verdict => verdict == :deadlocked(knot))
+    }
+
+    expect not asleep_after_rescue(world, verdict => verdict is :deadlocked(_) | :exited, found)
+      .has(true)
+  })
+}
+
+test "the random programs reach every classification often" {
+  var counts = [0; 6]
+  each_random_dump((_, found) => {
+    counts[0] += Int(found.knots.size > 1)
+    counts[1] += Int(found.knots.any(knot => knot.threads.size > 2))
+    counts[2] += Int(found.verdicts.has(:behind(0)))
+    counts[3] += Int(found.verdicts.has(:behind(none)))
+    counts[4] += Int(found.verdicts.has(:stranded(0)))
+    counts[5] += Int(found.verdicts.has(:wakeable))
+  })
+
+  expect counts.all(count => count >= 20)
 }

@@ -1,0 +1,150 @@
+// A working Spindle runtime, for tests. It runs threads by the rules in FORMAT.md, and knows
+// nothing of wait graphs, so it can show what really happens after a dump is taken.
+import random { Rng }
+import ./worlds { Aim, Fiber, Pipe, World }
+
+const thread_count = 7
+
+fn is_running(fiber: Fiber) -> Bool { fiber.phase is :on_processor | :ready }
+
+pub fn wake(edit world: World, id: Int) {
+  world.fibers[id] = Fiber { ..world.fibers[id], phase: :ready, waits: [], deadline_ms: none }
+}
+
+fn sleep(edit world: World, id: Int, waits: List<Aim>) {
+  asleep_since = 1 + (world.fibers.map(fiber => fiber.asleep_since).max() else 0)
+  world.fibers[id] = Fiber { ..world.fibers[id], phase: :asleep, waits, asleep_since }
+}
+
+// Carries out the wait at this place in the queue, if it can go through now.
+fn grant(edit world: World, queue: [(Int, Aim)], at: Int) -> Bool {
+  (id, aim) = queue[at]
+  match aim {
+    :own(lock) => {
+      if world.hold_count(aim) + world.hold_count(:share(lock)) > 0 { return false }
+      world.fibers[id].holds.push(aim)
+    }
+    :share(lock) => {
+      if world.hold_count(:own(lock)) > 0 { return false }
+      if queue[..at].any(((_, ahead)) => ahead == :own(lock)) { return false }
+      world.fibers[id].holds.push(aim)
+    }
+    :send(channel) if world.channels[channel].buffered < world.channels[channel].capacity => {
+      world.channels[channel].buffered += 1
+    }
+    :receive(channel) if world.channels[channel].buffered > 0 =>
+      world.channels[channel].buffered -= 1
+    :send(channel) => if not meet(edit world, id, :receive(channel)) { return false }
+    :receive(channel) => if not meet(edit world, id, :send(channel)) { return false }
+    :join(thread) => if world.fibers[thread].phase is not :exited { return false }
+    :io(_) => return false
+  }
+
+  wake(edit world, id)
+  true
+}
+
+// Wakes a partner on a channel's other side. It also succeeds if that side is closed.
+fn meet(edit world: World, id: Int, opposite: Aim) -> Bool {
+  queue = world.queue()
+  if queue.first_where(((other, aim)) => other != id and aim == opposite) is some((partner, _)) {
+    wake(edit world, partner)
+    return true
+  }
+
+  world.hold_count(opposite) == 0
+}
+
+fn grant_first(edit world: World) -> Bool {
+  queue = world.queue()
+  for at in 0..queue.size {
+    if grant(edit world, queue, at) { return true }
+  }
+
+  false
+}
+
+fn settle(edit world: World) {
+  while grant_first(edit world) {}
+}
+
+fn has_outside_waker(fiber: Fiber) -> Bool {
+  fiber.deadline_ms is not none or fiber.waits.any(aim => aim is :io(_))
+}
+
+fn random_wait(edit rng: Rng, fiber: Fiber) -> Aim {
+  match rng.below(20) {
+    0..=4 => :own(rng.below(3))
+    5..=11 => :share(rng.below(3))
+    12..=16 if rng.choice(fiber.holds) is some(held) => held
+    19 => :io(3)
+    else => :join(rng.below(thread_count))
+  }
+}
+
+// Serves the waits that are satisfied, and then has one thread do something.
+pub fn step(edit world: World, edit rng: Rng) {
+  settle(edit world)
+  id = rng.below(thread_count)
+  fiber = world.fibers[id]
+  if not is_running(fiber) {
+    if has_outside_waker(fiber) and rng.below(3) == 0 { wake(edit world, id) }
+    return
+  }
+
+  match rng.below(16) {
+    0 => world.fibers[id].phase = :exited
+    1..=3 if not fiber.holds.is_empty() =>
+      _ = world.fibers[id].holds.remove(rng.below(fiber.holds.size))
+    else => {
+      sleep(
+        edit world,
+        id,
+        List.filled_by([1, 1, 1, 2, 3][rng.below(5)], _ => random_wait(edit rng, fiber)),
+      )
+      if rng.below(10) == 0 { world.fibers[id].deadline_ms = 60_000 }
+    }
+  }
+}
+
+// Runs a random program for a while. Its last step may leave a wait that's satisfied.
+pub fn random_world(edit rng: Rng) -> World {
+  var world = World { fibers: List.filled(thread_count, Fiber { phase: :ready }) }
+  for channel in 0..3 {
+    world.channels[channel] = Pipe { capacity: channel }
+    for _ in 0..=rng.below(2) {
+      world.fibers[rng.below(thread_count)].holds.push(:send(channel))
+      world.fibers[rng.below(thread_count)].holds.push(:receive(channel))
+    }
+  }
+
+  for _ in 0..rng.below(60) { step(edit world, edit rng) }
+  world
+}
+
+// Has every thread that can run do all that it can for the others, and exit. Returns who is left.
+pub fn asleep_for_good(take world: World) -> List<Bool> {
+  loop {
+    settle(edit world)
+    id = world.fibers.find_where(fiber => is_running(fiber) or has_outside_waker(fiber)) else break
+    wake(edit world, id)
+    settle(edit world)  // It may have been a writer that readers were queued behind.
+    for held in copy world.fibers[id].holds {
+      opposite: Aim = match held {
+        :send(channel) => :receive(channel)
+        :receive(channel) => :send(channel)
+        else => continue
+      }
+
+      while world.fibers.any(fiber => fiber.waits.has(opposite)) {
+        sleep(edit world, id, [held])
+        settle(edit world)
+        expect is_running(world.fibers[id])
+      }
+    }
+
+    world.fibers[id] = Fiber { phase: :exited }
+  }
+
+  world.fibers.map(fiber => fiber.phase is :asleep)
+}
