@@ -22,6 +22,17 @@ pub data DeadEnd { thread: u32, held_up: Int }
 // The knots and dead ends that hold up the most threads come first.
 pub data Diagnosis { verdicts: List<Verdict>, knots: List<Knot>, dead_ends: List<DeadEnd> }
 
+pub fn Verdict.word(self) -> Str {
+  match self {
+    :deadlocked(_) => "deadlocked"
+    :behind(_) => "behind"
+    :stranded(_) => "stranded"
+    :wakeable => "wakeable"
+    :running => "running"
+    :exited => "exited"
+  }
+}
+
 pub fn Verdict.is_stuck(self) -> Bool { self is :deadlocked(_) | :behind(_) | :stranded(_) }
 
 pub fn diagnose(program: Snapshot) -> Diagnosis {

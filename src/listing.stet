@@ -1,0 +1,29 @@
+// Lists every thread on a line of its own, for other programs to read. The fields are its id, its
+// classification, what it's stuck in or behind, and its name, with tabs between them.
+import printf
+import ./diagnosis { Diagnosis, Verdict }
+import ./snapshot { Snapshot }
+
+pub fn of(program: Snapshot, found: Diagnosis) -> Text {
+  var out = ""
+  for at, thread in program.threads {
+    verdict = found.verdicts[at]
+    out.add(
+      "{thread.id}\t{verdict.word()}\t{cause(program, found, verdict)}\t{printable(thread.name)}\n"
+    )
+  }
+
+  out
+}
+
+fn cause(program: Snapshot, found: Diagnosis, verdict: Verdict) -> Text {
+  match verdict {
+    :deadlocked(knot) | :behind(some(knot)) => "knot {knot + 1}"
+    :stranded(some(dead_end)) => "thread {program.threads[found.dead_ends[dead_end].thread].id}"
+    :behind(none) | :stranded(none) => "several"
+    :wakeable | :running | :exited => "-"
+  }
+}
+
+// Names come from the dump, so they could hold anything, such as a terminal's escape codes.
+pub fn printable(name: [u8]) -> Text { printf.replace_control_chars(name.utf8_lossy()) }
