@@ -1,8 +1,8 @@
 // Lists every thread on a line of its own, for other programs to read. The fields are its id, its
 // classification, what it's stuck in or behind, and its name, with tabs between them.
-import printf
 import ./diagnosis { Diagnosis, Verdict }
 import ./snapshot { Snapshot }
+import ./wording { printable }
 
 pub fn of(program: Snapshot, found: Diagnosis) -> Text {
   var out = ""
@@ -24,6 +24,3 @@ fn cause(program: Snapshot, found: Diagnosis, verdict: Verdict) -> Text {
     :wakeable | :running | :exited => "-"
   }
 }
-
-// Names come from the dump, so they could hold anything, such as a terminal's escape codes.
-pub fn printable(name: [u8]) -> Text { printf.replace_control_chars(name.utf8_lossy()) }

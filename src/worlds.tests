@@ -157,6 +157,17 @@ fn World.add_holds(self, edit memory: Memory) {
   }
 }
 
+const symbols: List<(u64, u32, Text)> = [
+  (0x1000, 0x100, "spindle.park"),
+  (0x1100, 0x100, "main"),
+  (0x1200, 0x100, "reload_config"),
+  (0x1300, 0x100, "audit_accounts"),
+  (0x1400, 0x100, "serve"),
+  (lock_address(0), 16, "accounts"),
+  (lock_address(1), 16, "config"),
+  (channel_address(0), 32, "requests"),
+]
+
 pub fn Memory.dump(self) -> List<u8> {
-  DumpFile { clock_ms, first_thread: @first_thread, segments: [(globals, @bytes)] }.bytes()
+  DumpFile { clock_ms, first_thread: @first_thread, segments: [(globals, @bytes)], symbols }.bytes()
 }

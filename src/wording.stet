@@ -1,0 +1,119 @@
+// Puts threads, waits and stack frames into words.
+import printf
+import ./diagnosis { Verdict }
+import ./image { Image }
+import ./snapshot { Channel, Lock, Side, Snapshot, Wait }
+
+// A longer list of threads ends with a count of the rest.
+const max_named_threads = 3
+
+pub type Wording {
+  dump: read Image,
+  program: read Snapshot,
+  verdicts: [Verdict],
+  // A wait takes a step for each holder to describe, and any number of threads may share it.
+  known_waits: Map<Wait, Text>,
+}
+
+pub fn Wording.new(dump: Image, program: Snapshot, verdicts: [Verdict]) -> Wording {
+  Wording { dump, program, verdicts, known_waits: Map() }
+}
+
+// Names come from the dump, so they could hold anything, such as a terminal's escape codes.
+pub fn printable(name: [u8]) -> Text { printf.replace_control_chars(name.utf8_lossy()) }
+
+pub fn Wording.thread(self, at: u32) -> Text {
+  thread = @program.threads[at]
+  var text = "#{thread.id}"
+  if not thread.name.is_empty() { text.add(" {printable(thread.name)}") }
+  if thread.state is :exited { text.add(" (exited)") }
+  text
+}
+
+pub fn Wording.threads(self, threads: [u32]) -> Text {
+  @some_threads(threads.size, at => threads[at])
+}
+
+fn Wording.some_threads(self, count: Int, thread_at: fn(Int) -> u32) -> Text {
+  var names = List.filled_by(min(count, max_named_threads), at => @thread(thread_at(at)))
+  if count > names.size { names.push("{(count - names.size).with_commas()} more") }
+  last = names.pop() else return "no thread"
+  if names.is_empty() { last } else { "{names.join(", ")} and {last}" }
+}
+
+// Names a piece of code, a lock or a channel.
+pub fn Wording.address(self, address: u64) -> Text {
+  (symbol, offset) = @dump.symbol_at(address) else return "0x{address.hex(1)}"
+  if offset == 0 { printable(symbol.name) } else { "{printable(symbol.name)}+0x{offset.hex(1)}" }
+}
+
+pub fn Wording.timeout(self, deadline_ms: u64) -> Text {
+  left = deadline_ms.checked_sub(@dump.clock_ms) else return "overdue"
+  "due in {left / 1000}.{Int(left % 1000).zero_pad(3)}s"
+}
+
+// Returns the words that follow "waits".
+pub fn Wording.wait(edit self, wait: Wait) -> Text {
+  if @known_waits.get(wait) is some(known) { return known }
+
+  text = match wait {
+    :own(lock) => "to own {@lock(@program.locks[lock])}"
+    :share(lock) => "to read {@lock(@program.locks[lock])}"
+    :share_after(lock, writer) => {
+      ahead = @program.writers[@program.writers[writer].first..writer + 1]
+      "to read lock {@address(@program.locks[lock].address)}, queued behind "
+        + @some_threads(ahead.size, at => ahead[at].thread)
+    }
+    :send(at) => {
+      channel = @program.channels[at]
+      "to send on {@channel(channel)}, {@side(channel.receiving, "receiving")}"
+    }
+    :receive(at) => {
+      channel = @program.channels[at]
+      "to receive from {@channel(channel)}, {@side(channel.sending, "sending")}"
+    }
+    :join(thread) => "for {@thread(thread)} to exit"
+    :io(descriptor) => "for input or output on descriptor {descriptor}"
+  }
+
+  @known_waits[wait] = text
+  text
+}
+
+fn Wording.lock(self, lock: Lock) -> Text {
+  name = "lock {@address(lock.address)}"
+  if lock.owner is some(owner) { return "{name}, held by {@thread(owner)}" }
+  if lock.read_holds == 0 { return "{name}, which is free" }
+  "{name}, read by {@holders(lock.readers, Int(lock.read_holds))}"
+}
+
+fn Wording.channel(self, channel: Channel) -> Text {
+  buffer = if channel.capacity == 0 {
+    "unbuffered"
+  } else {
+    "{channel.buffered} of {channel.capacity} full"
+  }
+
+  "channel {@address(channel.address)} ({buffer})"
+}
+
+fn Wording.side(self, side: Side, kind: Str) -> Text {
+  if side.ends == 0 { return "which has no {kind} end left" }
+  "whose {kind} {if side.ends == 1 { "end is" } else { "ends are" }} with {@holders(side.holders, side.ends)}"
+}
+
+// Names the holders that will never let go first, so that they aren't lost among "and 500 more".
+fn Wording.holders(self, listed: [u32], total: Int) -> Text {
+  var threads = listed.sorted_by(thread => (urgency(@verdicts[thread]), thread))
+  threads.dedup()
+  if listed.size == total { return @threads(threads) }
+
+  unlisted = (total - listed.size).with_noun("unlisted holder")
+  if listed.is_empty() { unlisted } else { "{@threads(threads)}, and {unlisted}" }
+}
+
+table urgency(verdict: Verdict) -> Int {
+  :deadlocked(_) or :exited  => 0
+  :behind(_) or :stranded(_) => 1
+  :wakeable or :running      => 2
+}

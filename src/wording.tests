@@ -1,0 +1,69 @@
+import ./decode
+import ./diagnosis
+import ./worlds { Fiber, Latch, Pipe, World, clock_ms }
+
+fn with_wording(world: World, look: fn(edit Wording, Snapshot)) {
+  file = world.memory().dump()
+  dump = image.read(file)
+  program = decode.decode(dump)
+  found = diagnosis.diagnose(program)
+  var words = Wording.new(dump, program, found.verdicts)
+  look(edit words, program)
+}
+
+// Describes the waits of the world's last thread.
+fn last_waits(world: World) -> List<Text> {
+  var texts = List<Text>()
+  with_wording(world, (edit words, program) => {
+    for wait in program.threads[program.threads.size - 1].waits { texts.push(words.wait(wait)) }
+  })
+
+  texts
+}
+
+test "waits that name no thread" {
+  world = World {
+    fibers: [Fiber { waits: [:own(2), :own(1), :send(0), :receive(1), :io(9)] }],
+    locks: [Latch {}, Latch { unlisted_readers: 2 }, Latch {}],
+    channels: [Pipe {}, Pipe { buffered: 1, capacity: 4, unlisted_senders: 1 }],
+  }
+
+  expect last_waits(world) == [
+    "to own lock 0x7f0000000020, which is free",
+    "to own lock config, read by 2 unlisted holders",
+    "to send on channel requests (unbuffered), which has no receiving end left",
+    "to receive from channel 0x7f0000000220 (1 of 4 full), whose sending end is with 1 unlisted holder",
+    "for input or output on descriptor 9",
+  ]
+}
+
+test "waits for other threads" {
+  fibers = [
+    Fiber { name: "gone", phase: :exited, holds: [:own(0)] },
+    Fiber { name: "a", waits: [:own(1)], holds: [:send(0), :send(0)] },
+    Fiber { name: "b", waits: [:own(1)], holds: [:send(0)] },
+    Fiber { waits: [:share(0), :share(1), :receive(0), :join(2)] },
+  ]
+
+  expect last_waits(World { fibers }) == [
+    "to read lock accounts, held by #0 gone (exited)",
+    "to read lock config, queued behind #1 a and #2 b",
+    "to receive from channel requests (unbuffered), whose sending ends are with #1 a and #2 b",
+    "for #2 b to exit",
+  ]
+}
+
+test "the reader that matters is named ahead of a crowd" {
+  crowd = List.filled(5, Fiber { phase: :ready, holds: [:share(0)] })
+  world = World { fibers: crowd + [Fiber { holds: [:share(0)], waits: [:own(0)] }] }
+  expect last_waits(world) == ["to own lock accounts, read by #5, #0, #1 and 3 more"]
+}
+
+test "addresses and timeouts" {
+  with_wording(World { fibers: [] }, (edit words, _) => {
+    expect words.address(0x1100) == "main" and words.address(0x11ff) == "main+0xff"
+    expect words.address(0x1500) == "0x1500"
+    expect words.timeout(clock_ms + 2050) == "due in 2.050s"
+    expect words.timeout(clock_ms - 1) == "overdue"
+  })
+}
