@@ -22,14 +22,16 @@ pub data DeadEnd { thread: u32, held_up: Int }
 // The knots and dead ends that hold up the most threads come first.
 pub data Diagnosis { verdicts: List<Verdict>, knots: List<Knot>, dead_ends: List<DeadEnd> }
 
-pub fn Verdict.word(self) -> Str {
+pub type Class = deadlocked | behind | stranded | wakeable | running | exited
+
+pub fn Verdict.class(self) -> Class {
   match self {
-    :deadlocked(_) => "deadlocked"
-    :behind(_) => "behind"
-    :stranded(_) => "stranded"
-    :wakeable => "wakeable"
-    :running => "running"
-    :exited => "exited"
+    :deadlocked(_) => :deadlocked
+    :behind(_) => :behind
+    :stranded(_) => :stranded
+    :wakeable => :wakeable
+    :running => :running
+    :exited => :exited
   }
 }
 

@@ -8,9 +8,8 @@ pub fn of(program: Snapshot, found: Diagnosis) -> Text {
   var out = ""
   for at, thread in program.threads {
     verdict = found.verdicts[at]
-    out.add(
-      "{thread.id}\t{verdict.word()}\t{cause(program, found, verdict)}\t{printable(thread.name)}\n"
-    )
+    blamed = cause(program, found, verdict)
+    out.add("{thread.id}\t{verdict.class().name}\t{blamed}\t{printable(thread.name)}\n")
   }
 
   out

@@ -1,4 +1,4 @@
-// knots [DUMP]
+// knots [--threads] [DUMP]
 //
 // This is the only module that reads or writes anything.
 import cli
@@ -8,6 +8,7 @@ import ./decode
 import ./diagnosis
 import ./image
 import ./listing
+import ./report
 
 const nothing_stuck: u8 = 0
 const something_stuck: u8 = 1
@@ -16,18 +17,21 @@ const output_lost: u8 = 3
 
 // Explains a hung Spindle program from its dump, which is read from standard input if no DUMP is
 // named. Exits with 1 if any thread is stuck for good, and with 0 if none is.
-data Options { dump: cli.FileOrDash? }
+data Options {
+  dump: cli.FileOrDash?,
+  threads: Bool,  // list every thread on a line of its own, in place of the report
+}
 
 Options is cli.Cli { dump as "DUMP" }
 
 data Answer { text: Text, exit_code: u8 }
 
-fn explain(file: [u8]) -> Answer {
+fn explain(file: [u8], lists_threads: Bool) -> Answer {
   dump = image.read(file)
   program = decode.decode(dump)
   found = diagnosis.diagnose(program)
   Answer {
-    text: listing.of(program, found),
+    text: if lists_threads { listing.of(program, found) } else { report.of(dump, program, found) },
     exit_code: if found.verdicts.any(verdict => verdict.is_stuck()) {
       something_stuck
     } else {
@@ -46,7 +50,7 @@ fn main() -> u8 {
     return complain(bad_input, "{e}")
   }
 
-  answer = explain(file) catch e { return complain(bad_input, "{e}") }
+  answer = explain(file, options.threads) catch e { return complain(bad_input, "{e}") }
   io.with_stdout(add => add(answer.text)) catch e {
     return complain(output_lost, "the output is incomplete: {e}")
   }

@@ -49,13 +49,92 @@ test "every thread is listed once, with its classification" with scenarios {
     """
 
   with_dump(hung(), () => {
+    expect run_command("--threads dump") == CommandResult { exit_code: 1, stdout }
+  })
+}
+
+test "the report" with scenarios {
+  stdout = """
+    9 threads in the dump
+      2 deadlocked, in 1 knot
+      3 behind a deadlock
+      1 stranded by a thread that exited
+      1 wakeable
+      1 running
+      1 exited
+
+    == DEADLOCK: knot 1 has 2 threads, and holds up 3 others ==
+
+      #1 reload
+        waits to own lock config, read by #2 audit, and 1 unlisted holder
+      stack:
+        spindle.park
+        reload_config+0x10
+
+      #2 audit
+        waits to own lock accounts, held by #1 reload
+      stack:
+        spindle.park
+        audit_accounts+0x10
+
+    == Stuck behind knot 1 alone: 2 threads ==
+
+      #3 worker and #4 worker
+        wait to read lock config, queued behind #1 reload
+      stack of these 2 threads:
+        spindle.park
+        serve+0x10
+
+    == Stuck behind a knot, and also another knot or an exited thread: 1 thread ==
+
+      #7 closer
+        waits for #1 reload to exit
+        or to own lock 0x7f0000000020, held by #5 cache (exited)
+      stack:
+        spindle.park
+        main+0x20
+
+    == DEAD END: #5 cache (exited) holds up 2 threads ==
+
+      #6 flush
+        waits to send on channel 0x7f0000000220 (8 of 8 full), whose receiving end is with #5 cache (exited)
+      stack:
+        spindle.park
+        0x9999
+
+    == Asleep with a timeout: 1 thread ==
+
+      #8 poll
+        waits to receive from channel requests (unbuffered), whose sending end is with #0 main
+        or for input or output on descriptor 4
+        or for a timeout, due in 2.500s
+      stack:
+        spindle.park
+
+    == Running: 1 thread ==
+
+      #0 main
+      stack:
+        main+0x4
+
+    """
+
+  with_dump(hung(), () => {
     expect run_command("dump") == CommandResult { exit_code: 1, stdout }
+  })
+}
+
+test "a dump with no threads has no deadlock" with scenarios {
+  with_dump(World { fibers: [] }, () => {
+    expect run_command("dump")
+      == CommandResult { stdout: "0 threads in the dump\nNo deadlock was found.\n" }
   })
 }
 
 test "a name can't forge a line or a field, or drive the terminal" with scenarios {
   with_dump(World { fibers: [Fiber { phase: :ready, name: "a\tb\n\u{1b}[2J" }] }, () => {
-    expect run_command("dump") == CommandResult { stdout: "0\trunning\t-\ta�b��[2J\n" }
+    expect run_command("--threads dump") == CommandResult { stdout: "0\trunning\t-\ta�b��[2J\n" }
+    expect run_command("dump").stdout.contains("  #0 a�b��[2J\n")
   })
 }
 
@@ -87,9 +166,10 @@ test "a reader that goes away ends the tool with 141" with scenarios {
 // Explains each damaged dump, which mustn't panic. Some have to get through and some not, or the
 // damage would show little.
 fn expect_survives(files: [List<u8>]) {
+  lists_threads = each(false, true)
   var refusals = 0
   for file in files {
-    _ = explain(file) catch _ { refusals += 1 }
+    _ = explain(file, lists_threads) catch _ { refusals += 1 }
   }
 
   expect 0 < refusals < files.size

@@ -1,0 +1,145 @@
+// Writes the report for a person: the knots, then what's stuck behind them, and then the rest.
+import ./diagnosis { Class, Diagnosis, Verdict }
+import ./image { Image }
+import ./snapshot { Snapshot, Wait }
+import ./wording { Wording }
+
+// Outside a knot, only this many of the different waits that share a stack are spelled out.
+const max_waits_per_stack = 5
+
+type Report { program: read Snapshot, words: Wording, text: Text }
+
+type Buckets { threads: Map<Verdict, List<u32>> }
+
+fn Buckets.of(self, verdict: Verdict) -> [u32] {
+  if @threads.get(verdict) is some(threads) { threads } else { [] }
+}
+
+pub fn of(dump: Image, program: Snapshot, found: Diagnosis) -> Text {
+  var buckets = Buckets { threads: Map() }
+  for at, verdict in found.verdicts { buckets.threads.get_or_insert(verdict, []).push(u32(at)) }
+
+  var report = Report { program, words: Wording.new(dump, program, found.verdicts), text: "" }
+  report.summary(found)
+  report.deadlocks(found, buckets)
+  report.dead_ends(found, buckets)
+
+  timed = buckets.of(:wakeable).filter(at => program.threads[at].deadline_ms is not none)
+  untimed = buckets.of(:wakeable).filter(at => program.threads[at].deadline_ms is none)
+  report.section("Asleep with a timeout", timed)
+  report.section("Asleep, but might be woken", untimed)
+  report.section("Running", buckets.of(:running))
+  report.text
+}
+
+fn thread_count(count: Int) -> Text { count.with_noun("thread") }
+
+fn Report.summary(edit self, found: Diagnosis) {
+  @text.add("{thread_count(found.verdicts.size)} in the dump\n")
+  width = found.verdicts.size.with_commas().size
+  for class in Class.all {
+    count = found.verdicts.count(verdict => verdict.class() == class)
+    if count == 0 { continue }
+    meaning = match class {
+      :deadlocked => ", in {found.knots.size.with_noun("knot")}"
+      :behind => " a deadlock"
+      :stranded => " by a thread that exited"
+      :wakeable | :running | :exited => ""
+    }
+
+    @text.add("  {count.with_commas().pad_start(width)} {class.name}{meaning}\n")
+  }
+
+  if found.knots.is_empty() { @text.add("No deadlock was found.\n") }
+}
+
+fn Report.deadlocks(edit self, found: Diagnosis, buckets: Buckets) {
+  for at, knot in found.knots {
+    members = thread_count(knot.threads.size)
+    others = knot.held_up.with_noun("other")
+    @heading("DEADLOCK: knot {at + 1} has {members}, and holds up {others}")
+    @stacks(knot.threads, max_waits: knot.threads.size)
+  }
+
+  for at in 0..found.knots.size {
+    @section("Stuck behind knot {at + 1} alone", buckets.of(:behind(at)))
+  }
+
+  @section(
+    "Stuck behind a knot, and also another knot or an exited thread",
+    buckets.of(:behind(none)),
+  )
+}
+
+fn Report.dead_ends(edit self, found: Diagnosis, buckets: Buckets) {
+  for at, dead_end in found.dead_ends {
+    @heading("DEAD END: {@words.thread(dead_end.thread)} holds up {thread_count(dead_end.held_up)}")
+    @stacks(buckets.of(:stranded(at)), max_waits_per_stack)
+  }
+
+  @section("Stranded by several exited threads", buckets.of(:stranded(none)))
+}
+
+fn Report.heading(edit self, title: Str) { @text.add("\n== {title} ==\n") }
+
+fn Report.section(edit self, title: Str, threads: [u32]) {
+  if threads.is_empty() { return }
+  @heading("{title}: {thread_count(threads.size)}")
+  @stacks(threads, max_waits_per_stack)
+}
+
+// Prints each distinct stack once, below the threads that have it. The commonest comes first.
+fn Report.stacks(edit self, threads: [u32], max_waits: Int) {
+  var by_stack = Map<u32, List<u32>>()
+  for at in threads {
+    by_stack.get_or_insert(@program.threads[at].stack, []).push(at)
+  }
+
+  for group in largest_first(by_stack.values()) {
+    @text.add("\n")
+    first = @program.threads[group[0]]
+    if first.state is :asleep {
+      @sleepers(group, max_waits)
+    } else {
+      @text.add("  {@words.threads(group)}\n")
+    }
+
+    @text.add(
+      if group.size == 1 { "  stack:\n" } else { "  stack of these {thread_count(group.size)}:\n" }
+    )
+    stack = @program.stacks[first.stack]
+    for address in stack.frames { @text.add("    {@words.address(address)}\n") }
+    if stack.is_cut_short { @text.add("    (the rest is unreadable)\n") }
+  }
+}
+
+// Prints who waits for what, with the threads that have the same waits together.
+fn Report.sleepers(edit self, threads: [u32], max_waits: Int) {
+  var by_waits = Map<List<Wait>, List<u32>>()
+  for at in threads {
+    by_waits.get_or_insert(@program.threads[at].waits, []).push(at)
+  }
+
+  var left = threads.size
+  for group in largest_first(by_waits.values()).first_items(max_waits) {
+    left -= group.size
+    @text.add("  {@words.threads(group)}\n")
+    var lead: Str = if group.size == 1 { "waits" } else { "wait" }
+    for wait in @program.threads[group[0]].waits {
+      @text.add("    {lead} {@words.wait(wait)}\n")
+      lead = "or"
+    }
+
+    if group.filter_map(at => @program.threads[at].deadline_ms).min() is some(deadline_ms) {
+      which = if group.size == 1 { "a timeout," } else { "timeouts, the first" }
+      @text.add("    {lead} for {which} {@words.timeout(deadline_ms)}\n")
+    }
+  }
+
+  if left > 0 { @text.add("  and {thread_count(left)} with other waits\n") }
+}
+
+fn largest_first(take groups: List<List<u32>>) -> List<List<u32>> {
+  groups.sort_by_int(group => -group.size)
+  groups
+}
