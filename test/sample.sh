@@ -1,0 +1,29 @@
+#!/bin/sh
+# Runs the built program, $PROGRAM, on the README's sample, which a separate writer makes.
+set -eu
+here=$(dirname "$0")
+
+expect_exit() {
+  expected_code=$1
+  shift
+  code=0
+  "$@" > out 2> err || code=$?
+  if [ "$code" != "$expected_code" ]; then
+    echo "$*: expected exit code $expected_code, but got $code: $(cat err)"
+    exit 1
+  fi
+}
+
+python3 "$here/../examples/make_dump.py" shop > shop.dump
+expect_exit 1 "$PROGRAM" shop.dump
+diff "$here/../examples/shop.txt" out
+
+cat shop.dump | expect_exit 1 "$PROGRAM" --threads
+[ "$(cut -f 1 out | sort -u | wc -l)" -eq 5010 ]
+[ "$(wc -l < out)" -eq 5010 ]
+
+head -c 100000 shop.dump | expect_exit 2 "$PROGRAM"
+grep -q 'damaged or incomplete' err
+[ ! -s out ]
+
+if [ -w /dev/full ]; then expect_exit 3 sh -c '"$PROGRAM" shop.dump > /dev/full'; fi
