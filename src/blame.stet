@@ -92,6 +92,7 @@ fn Groups.totals(self, sizes: [Int]) -> List<Int> {
   waiters = needs.reversed()
   var is_counted = List.filled(sizes.size, false), totals = List<Int>()
   for knot in 0..@knot_count {
+    // allow(slow-guard): the list that the guard loops over has one item.
     reached = waiters.mark_reached(edit is_counted, [knot], (_, _) => true)
     totals.push(reached.sum(group => sizes[group]))
     for group in reached { is_counted[group] = false }

@@ -1,0 +1,106 @@
+#!/usr/bin/env python3
+"""Runs the built program, $PROGRAM, on large dumps in shapes that would make careless code take
+quadratic time or overflow its stack. An argument replaces the usual number of threads."""
+import os
+import subprocess
+import sys
+import time
+
+sys.dont_write_bytecode = True
+sys.path.insert(0, os.path.join(os.path.dirname(os.path.abspath(__file__)), "..", "examples"))
+from make_dump import Dump, JOIN, OWN, READ, RECEIVE, RUNNING, SEND
+
+# Each shape builds a dump of about n threads, and returns lines that its report has to have.
+
+
+def ring(dump, n):
+    """One knot, of dining philosophers."""
+    forks = [dump.lock() for _ in range(n)]
+    for at in range(n):
+        thread = dump.thread("diner")
+        dump.hold(thread, OWN, forks[at])
+        dump.wait(thread, OWN, forks[at - 1])
+    return [f"knot 1 has {n:,} threads, and holds up 0 others"]
+
+
+def chain(dump, n):
+    """Each thread joins the next, so a sweep in the dump's order would free one at a time."""
+    threads = [dump.thread("link") for _ in range(n)] + [dump.thread("last", state=RUNNING)]
+    for at in range(n):
+        dump.wait(threads[at], JOIN, threads[at + 1])
+    return [f" {n:,} wakeable", "No deadlock was found."]
+
+
+def self_joiner(dump):
+    thread = dump.thread("knot")
+    dump.wait(thread, JOIN, thread)
+    return thread
+
+
+def crowd(dump, n):
+    """Many knots hold ends of one channel, and as many threads wait on it."""
+    results = dump.channel()
+    for _ in range(n // 2):
+        dump.hold(self_joiner(dump), SEND, results)
+        dump.wait(dump.thread("waiter"), RECEIVE, results)
+    return [f"knot {n // 2} has 1 thread, and holds up {n // 2:,} others"]
+
+
+def queue(dump, n):
+    """Writers and readers take turns in one lock's queue, behind a knot."""
+    lock = dump.lock()
+    dump.hold(self_joiner(dump), READ, lock)
+    for at in range(n):
+        dump.wait(dump.thread("user"), READ if at % 2 else OWN, lock)
+    return [f"knot 1 has 1 thread, and holds up {n:,} others"]
+
+
+def deep(dump, n):
+    """One stack with n frames."""
+    dump.thread("recursion", "again " * n, RUNNING)
+    return ["    again+0x14\n" * n]
+
+
+# The last two do take quadratic time, so they run with the thousands of threads in SPEC.md.
+
+
+def ladder(dump, n):
+    """Each waiter is behind one more knot than the last."""
+    last = self_joiner(dump)
+    for _ in range(n // 2):
+        waiter = dump.thread("rung")
+        dump.wait(waiter, JOIN, last)
+        dump.wait(waiter, JOIN, self_joiner(dump))
+        last = waiter
+    return [f"knot 1 has 1 thread, and holds up {n // 2:,} others"]
+
+
+def onion(dump, n):
+    """One tangle of knots, in which each only shows once the one before is taken out."""
+    hub, hub_lock, last = dump.thread("hub"), dump.lock(), self_joiner(dump)
+    dump.wait(hub, OWN, hub_lock)
+    for _ in range(n // 2):
+        lock, upgrader, chooser = dump.lock(), dump.thread("upgrader"), dump.thread("chooser")
+        dump.hold(upgrader, READ, hub_lock)
+        dump.hold(upgrader, READ, lock)
+        dump.hold(chooser, READ, lock)
+        dump.wait(upgrader, OWN, lock)
+        dump.wait(chooser, JOIN, last)
+        dump.wait(chooser, JOIN, hub)
+        last = upgrader
+    return [f" {n // 2 + 1:,} deadlocked, in {n // 2 + 1:,} knots"]
+
+
+size = int(sys.argv[1]) if len(sys.argv) > 1 else 200_000
+cases = [(shape, size) for shape in (ring, chain, crowd, queue, deep)]
+for shape, n in cases + [(ladder, 5000), (onion, 5000)]:
+    dump = Dump()
+    expected = shape(dump, n)
+    file = dump.file()
+    start = time.monotonic()
+    run = subprocess.run([os.environ["PROGRAM"]], input=file, capture_output=True, timeout=30)
+    print(f"{shape.__name__}: {n:,} in {time.monotonic() - start:.2f}s")
+    assert run.returncode == int(shape not in (chain, deep)), run.stderr
+    report = run.stdout.decode()
+    for line in expected:
+        assert line in report, f"{shape.__name__} lacks {line[:80]!r}"
