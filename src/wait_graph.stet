@@ -14,46 +14,200 @@ pub data Edge { waiter: u32, needed: u32 }
 // Edges may be in any order, and may repeat.
 pub data WaitGraph { rules: List<Rule>, edges: List<Edge> }
 
+pub spec fn is_set(flags: [Bool], node: Int) -> Bool { 0 <= node < flags.size and flags[node] }
+
+// Whether a node's rule is met, if the flagged nodes are live.
+pub spec fn is_met(waits: WaitGraph, node: Int, flags: [Bool]) -> Bool {
+  0 <= node < waits.rules.size and match waits.rules[node] {
+    :ready => true
+    :any_of => any edge in waits.edges { edge.waiter == node and is_set(flags, edge.needed) }
+    :all_of => every edge in waits.edges { edge.waiter != node or is_set(flags, edge.needed) }
+  }
+}
+
+// Whether the flagged nodes can't free any of the others.
+pub spec fn is_closed(waits: WaitGraph, flags: [Bool]) -> Bool {
+  flags.size == waits.rules.size and every node in 0..flags.size {
+    if is_met(waits, node, flags) { flags[node] }
+  }
+}
+
+spec fn is_within(flags: [Bool], others: [Bool]) -> Bool {
+  every node in 0..flags.size {
+    if flags[node] { is_set(others, node) }
+  }
+}
+
 // Ends a chain of edges.
 const no_edge = u32.max_value()
 
-// Returns a flag for each node, which is set if the node is live. It visits each edge twice at
-// most: once to link it to the node that it needs, and once when that node is crossed off.
+// The edges that need a node form a chain, from `last[node]` back through `before`.
+data Chains { last: List<u32>, before: List<u32> }
+
+// Whether `at` is the last of the edges below `end` that need the node.
+spec fn is_last_need(edges: [Edge], node: Int, end: Int, at: Int) -> Bool {
+  0 <= end <= edges.size
+    and (at == no_edge or (0 <= at < end and edges[at].needed == node))
+    and every other in 0..end {
+      if edges[other].needed == node { at != no_edge and other <= at }
+    }
+}
+
+fn link(edges: [Edge], node_count: Size) -> Chains {
+  require edges.size < no_edge
+  claim result.last.size == node_count, result.before.size == edges.size
+  claim every node in 0..node_count { is_last_need(edges, node, edges.size, result.last[node]) }
+  claim every at in 0..edges.size { is_last_need(edges, edges[at].needed, at, result.before[at]) }
+
+  var last = List.filled(node_count, no_edge), before = List<u32>()
+  for at, edge in edges {
+    invariant last.size == node_count and before.size == at
+    invariant every node in 0..node_count { is_last_need(edges, node, at, last[node]) }
+    invariant every done in 0..at { is_last_need(edges, edges[done].needed, done, before[done]) }
+
+    before.push(last[edge.needed])
+    last[edge.needed] = u32(at)
+  }
+
+  Chains { last, before }
+}
+
+// Returns a flag for each node, which is set if the node is live. It visits each edge once to link
+// it, once to count it, and once more if the node that it needs is crossed off.
 pub fn WaitGraph.cross_off(self) -> List<Bool> {
   require @edges.size < no_edge
 
-  // The edges that need a node form a chain, from `last_edge[node]` back through `edge_before`.
-  var last_edge = List.filled(@rules.size, no_edge), edge_before = List<u32>()
-  var unmet = List.filled(@rules.size, u32(0))
-  for at, edge in @edges {
-    edge_before.push(last_edge[edge.needed])
-    last_edge[edge.needed] = u32(at)
-    unmet[edge.waiter] += 1
+  // Nothing that's left could be freed by what was crossed off.
+  claim is_closed(self, result)
+
+  // Nothing is crossed off without cause, so a cycle can't vouch for itself.
+  claim every others: List<Bool> {
+    if is_closed(self, others) { is_within(result, others) }
   }
 
+  chains = link(@edges, @rules.size)
+  var unmet = count_needs(@edges, @rules.size)
+
+  // A node joins the worklist as it's crossed off, and stays in it. `place` says where.
   var is_live = List.filled(@rules.size, false), worklist = List<u32>()
+  spec var place = @rules.map(_ => -1)
   for node, rule in @rules {
+    invariant is_live.size == @rules.size and lists_once(worklist, is_live, place)
+    invariant every n in 0..@rules.size {
+      is_live[n] == (n < node and (@rules[n] is :ready or (@rules[n] is :all_of and unmet[n] == 0)))
+    }
+
     if rule is :ready or (rule is :all_of and unmet[node] == 0) {
+      spec place[node] = worklist.size
       is_live[node] = true
       worklist.push(u32(node))
     }
   }
 
-  while worklist.pop() is some(node) {
-    var at = last_edge[node]
+  // For each edge, its waiter until the edge has been followed, and -1 from then on.
+  spec var pending = waiters(@edges)
+  var done = 0
+  while done < worklist.size {
+    invariant 0 <= done <= worklist.size
+    invariant is_live.size == @rules.size and lists_once(worklist, is_live, place)
+    invariant has_followed(@edges, pending, place, done, @edges.size)
+    invariant counts_agree(self, pending, unmet)
+    invariant none_is_due(self, pending, unmet, is_live)
+    invariant every others: List<Bool> {
+      if is_closed(self, others) { is_within(is_live, others) }
+    }
+
+    node = worklist[done]
+    var at = chains.last[node]
     while at != no_edge {
+      invariant done < worklist.size and worklist[done] == node
+      invariant at == no_edge or (at < @edges.size and @edges[at].needed == node)
+      invariant is_live.size == @rules.size and lists_once(worklist, is_live, place)
+      invariant has_followed(@edges, pending, place, done, if at == no_edge { 0 } else { at + 1 })
+      invariant counts_agree(self, pending, unmet)
+      invariant none_is_due(self, pending, unmet, is_live)
+      invariant every others: List<Bool> {
+        if is_closed(self, others) { is_within(is_live, others) }
+      }
+
       waiter = @edges[at].waiter
+      prove pending[at] == waiter
       unmet[waiter] -= 1
+      spec pending[at] = -1
       if not is_live[waiter] and (@rules[waiter] is :any_of or unmet[waiter] == 0) {
+        prove is_met(self, waiter, is_live)
+        prove every others: List<Bool> {
+          if is_closed(self, others) { is_met(self, waiter, others) }
+        }
+
+        spec place[waiter] = worklist.size
         is_live[waiter] = true
         worklist.push(waiter)
       }
 
-      at = edge_before[at]
+      at = chains.before[at]
     }
+
+    done += 1
   }
 
   is_live
+}
+
+spec fn waiters(edges: [Edge]) -> [Int] { edges.map(edge => Int(edge.waiter)) }
+
+// Returns how many edges each node has.
+fn count_needs(edges: [Edge], node_count: Size) -> List<u32> {
+  claim result.size == node_count
+  claim every node in 0..node_count { result[node] == waiters(edges).count_of(node) }
+
+  var counts = List.filled(node_count, u32(0))
+  for at, edge in edges {
+    invariant counts.size == node_count
+    invariant every node in 0..node_count { counts[node] == waiters(edges)[..at].count_of(node) }
+
+    counts[edge.waiter] += 1
+  }
+
+  counts
+}
+
+// The worklist has each live node once, at its `place`. The other nodes' places are -1.
+spec fn lists_once(worklist: [u32], is_live: [Bool], place: [Int]) -> Bool {
+  place.size == is_live.size
+    and (every at, node in worklist { node < place.size and place[node] == at })
+    and every node, at in place {
+      if is_live[node] { 0 <= at < worklist.size and worklist[at] == node } else { at == -1 }
+    }
+}
+
+// The edges that have been followed are those that need one of the worklist's first `done` nodes,
+// and those from `from` on that need its next.
+spec fn has_followed(edges: [Edge], pending: [Int], place: [Int], done: Int, from: Int) -> Bool {
+  pending.size == edges.size and every at, edge in edges {
+    turn = place.get(edge.needed) else -1
+    pending[at]
+      == if 0 <= turn < done or (turn == done and at >= from) { -1 } else { Int(edge.waiter) }
+  }
+}
+
+spec fn counts_agree(waits: WaitGraph, pending: [Int], unmet: [u32]) -> Bool {
+  unmet.size == waits.rules.size
+    and every node in 0..unmet.size { unmet[node] == pending.count_of(node) }
+}
+
+// The edges that have been followed so far don't free any node that isn't live.
+spec fn none_is_due(waits: WaitGraph, pending: [Int], unmet: [u32], is_live: [Bool]) -> Bool {
+  unmet.size == waits.rules.size
+    and pending.size == waits.edges.size
+    and (every node, rule in waits.rules {
+      if rule is :ready or (rule is :all_of and unmet[node] == 0) { is_set(is_live, node) }
+    })
+    and every at, edge in waits.edges {
+      if pending[at] == -1 and waits.rules.get(edge.waiter) == :any_of {
+        is_set(is_live, edge.waiter)
+      }
+    }
 }
 
 // Returns the edges that pass the test, arranged for searches from a node to those that it needs.
