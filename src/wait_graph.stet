@@ -2,6 +2,7 @@
 //
 // A node is a thread, or an event such as a lock's release. It's *live* if the thread might run
 // again or the event might occur, and *stuck* if not.
+import cost
 import graph
 
 pub type Rule =
@@ -55,6 +56,7 @@ spec fn is_last_need(edges: [Edge], node: Int, end: Int, at: Int) -> Bool {
 
 fn link(edges: [Edge], node_count: Size) -> Chains {
   require edges.size < no_edge
+  claim cost.steps() <= 2 * (node_count + edges.size + 1)
   claim result.last.size == node_count, result.before.size == edges.size
   claim every node in 0..node_count { is_last_need(edges, node, edges.size, result.last[node]) }
   claim every at in 0..edges.size { is_last_need(edges, edges[at].needed, at, result.before[at]) }
@@ -85,6 +87,8 @@ pub fn WaitGraph.cross_off(self) -> List<Bool> {
     if is_closed(self, others) { is_within(result, others) }
   }
 
+  claim cost.steps() <= 10 * (@rules.size + @edges.size + 1)
+
   chains = link(@edges, @rules.size)
   var unmet = count_needs(@edges, @rules.size)
 
@@ -108,6 +112,8 @@ pub fn WaitGraph.cross_off(self) -> List<Bool> {
   spec var pending = waiters(@edges)
   var done = 0
   while done < worklist.size {
+    decreases @rules.size - done
+    invariant cost.steps() <= 8 * (@rules.size + @edges.size + 1) + done + pending.count_of(-1)
     invariant 0 <= done <= worklist.size
     invariant is_live.size == @rules.size and lists_once(worklist, is_live, place)
     invariant has_followed(@edges, pending, place, done, @edges.size)
@@ -120,6 +126,9 @@ pub fn WaitGraph.cross_off(self) -> List<Bool> {
     node = worklist[done]
     var at = chains.last[node]
     while at != no_edge {
+      decreases if at == no_edge { 0 } else { at + 1 }
+      invariant cost.steps()
+        <= 8 * (@rules.size + @edges.size + 1) + done + 1 + pending.count_of(-1)
       invariant done < worklist.size and worklist[done] == node
       invariant at == no_edge or (at < @edges.size and @edges[at].needed == node)
       invariant is_live.size == @rules.size and lists_once(worklist, is_live, place)
@@ -158,6 +167,7 @@ spec fn waiters(edges: [Edge]) -> [Int] { edges.map(edge => Int(edge.waiter)) }
 
 // Returns how many edges each node has.
 fn count_needs(edges: [Edge], node_count: Size) -> List<u32> {
+  claim cost.steps() <= 2 * (node_count + edges.size + 1)
   claim result.size == node_count
   claim every node in 0..node_count { result[node] == waiters(edges).count_of(node) }
 
@@ -175,6 +185,7 @@ fn count_needs(edges: [Edge], node_count: Size) -> List<u32> {
 // The worklist has each live node once, at its `place`. The other nodes' places are -1.
 spec fn lists_once(worklist: [u32], is_live: [Bool], place: [Int]) -> Bool {
   place.size == is_live.size
+    and worklist.size == is_live.count_of(true)
     and (every at, node in worklist { node < place.size and place[node] == at })
     and every node, at in place {
       if is_live[node] { 0 <= at < worklist.size and worklist[at] == node } else { at == -1 }
