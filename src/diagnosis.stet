@@ -3,6 +3,8 @@ import ./blame { Cause }
 import ./events
 import ./knots
 import ./snapshot { Snapshot }
+import ./wait_graph { WaitGraph }
+import ./waking { has_waker }
 
 // A position is in the Diagnosis's `knots` or `dead_ends`. It's none if the thread is held up by
 // more than one thing.
@@ -37,49 +39,104 @@ pub fn Verdict.class(self) -> Class {
 
 pub fn Verdict.is_stuck(self) -> Bool { self is :deadlocked(_) | :behind(_) | :stranded(_) }
 
+pub spec fn might_run(verdicts: [Verdict]) -> [Bool] {
+  verdicts.map(verdict => verdict is :running | :wakeable)
+}
+
 pub fn diagnose(program: Snapshot) -> Diagnosis {
-  waits = events.graph_of(program)
-  is_live = waits.cross_off()
+  // Every thread gets exactly one classification, which agrees with its state.
+  claim result.verdicts.size == program.threads.size
+  claim every at, thread in program.threads {
+    (result.verdicts[at] is :running) == (thread.state is :running)
+      and (result.verdicts[at] is :exited) == (thread.state is :exited)
+  }
 
-  // To the graph, an exited thread is a knot of one. Those go last, so that a thread that's held up
-  // by both kinds has a real knot as its first cause.
-  var roots = knots.find(waits, is_live)
-  for edit root in roots { root.retain(node => node < program.threads.size) }
-  roots.sort_by_int(root => Int(program.threads[root[0]].state is :exited))
-  knot_count = roots.count(root => program.threads[root[0]].state is not :exited)
-  blamed = blame.assign(waits, program.threads.size, is_live, roots)
-
-  var found = Diagnosis { verdicts: [], knots: [], dead_ends: [] }
-  var position = List.filled(roots.size, Size(0))
-  var knot_of = List.filled<Size?>(program.threads.size, none)
-  for root in List.filled_by(roots.size, at => at).sorted_by(at => -blamed.held_up[at]) {
-    held_up = blamed.held_up[root]
-    if root < knot_count {
-      position[root] = found.knots.size
-      for thread in roots[root] { knot_of[thread] = found.knots.size }
-      found.knots.push(Knot { threads: roots[root], held_up })
-    } else if held_up > 0 {
-      position[root] = found.dead_ends.size
-      found.dead_ends.push(DeadEnd { thread: roots[root][0], held_up })
+  // A sleeping thread isn't called stuck if it has a timeout, or if one of its waits might be ended
+  // by the threads that are called running or wakeable.
+  claim every at, thread in program.threads {
+    if thread.state is :asleep and thread.deadline_ms is not none {
+      result.verdicts[at] is :wakeable
     }
   }
 
-  for at, thread in program.threads {
-    found.verdicts.push(match thread.state {
-      :running => :running
-      :exited => :exited
-      :asleep if is_live[at] => :wakeable
-      :asleep => stuck_verdict(knot_of[at], blamed.causes[at], position, knot_count)
-    })
+  claim every at, thread in program.threads {
+    if thread.state is :asleep and has_waker(program, thread, might_run(result.verdicts)) {
+      result.verdicts[at] is :wakeable
+    }
   }
 
-  found
+  waits = events.graph_of(program)
+  is_live = waits.cross_off()
+  causes = find_causes(program, waits, is_live)
+  verdicts = List.filled_by(program.threads.size, at => match program.threads[at].state {
+    :running => Verdict.running
+    :exited => :exited
+    :asleep if is_live[at] => :wakeable
+    :asleep => causes.verdict(at)
+  })
+
+  prove every at, thread in program.threads {
+    if thread.state is :running or thread.deadline_ms is not none { is_live[at] }
+  } by {
+    events.thread_is_live(program, waits, is_live, [], at)
+  }
+
+  prove events.are_live(might_run(verdicts), is_live)
+  prove every at, thread in program.threads {
+    if has_waker(program, thread, might_run(verdicts)) { is_live[at] }
+  } by {
+    events.thread_is_live(program, waits, is_live, might_run(verdicts), at)
+  }
+
+  Diagnosis { verdicts, knots: causes.knots, dead_ends: causes.dead_ends }
 }
 
-fn stuck_verdict(own_knot: Size?, cause: Cause?, position: [Size], knot_count: Int) -> Verdict {
-  if own_knot is some(knot) { return :deadlocked(knot) }
+// What the stuck threads are stuck on. A *root* is a knot or an exited thread, and the knots are
+// numbered first, so that a thread that's held up by both kinds has a knot as its first cause.
+type Causes {
+  knots: List<Knot>,
+  dead_ends: List<DeadEnd>,
+  position: List<Size>,      // For each root, where it is in one of those lists.
+  own_knot: List<Size?>,     // For each thread.
+  first_root: List<Cause?>,  // For each thread.
+}
 
-  Cause { knot, is_only } = cause else panic("a stuck thread is in a knot or behind one")
-  only: Size? = if is_only { position[knot] } else { none }
-  if knot < knot_count { :behind(only) } else { :stranded(only) }
+fn find_causes(program: Snapshot, waits: WaitGraph, is_live: [Bool]) -> Causes {
+  // To the graph, an exited thread is a knot of one.
+  var roots = knots.find(waits, is_live)
+  for edit root in roots { root.retain(node => node < program.threads.size) }
+  roots.sort_by_int(root => Int(program.threads[root[0]].state is :exited))
+  blamed = blame.assign(waits, program.threads.size, is_live, roots)
+
+  var causes = Causes {
+    knots: [],
+    dead_ends: [],
+    position: List.filled(roots.size, Size(0)),
+    own_knot: List.filled<Size?>(program.threads.size, none),
+    first_root: blamed.causes,
+  }
+
+  for root in List.filled_by(roots.size, at => at).sorted_by(at => -blamed.held_up[at]) {
+    threads = roots[root]
+    held_up = blamed.held_up[root]
+    if program.threads[threads[0]].state is not :exited {
+      causes.position[root] = causes.knots.size
+      for thread in threads { causes.own_knot[thread] = causes.knots.size }
+      causes.knots.push(Knot { threads, held_up })
+    } else if held_up > 0 {
+      causes.position[root] = causes.dead_ends.size
+      causes.dead_ends.push(DeadEnd { thread: threads[0], held_up })
+    }
+  }
+
+  causes
+}
+
+// Classifies a thread that's asleep and stuck.
+fn Causes.verdict(self, thread: Int) -> Verdict {
+  if @own_knot[thread] is some(knot) { return :deadlocked(knot) }
+
+  cause = @first_root[thread] else panic("a stuck thread is in a knot or behind a root")
+  only: Size? = if cause.is_only { @position[cause.knot] } else { none }
+  if cause.knot < @knots.size { :behind(only) } else { :stranded(only) }
 }

@@ -3,7 +3,10 @@
 // Each event has a node of its own, between the threads that wait for it and those that could cause
 // it. So a channel with n waiters and m holders takes n + m edges, and not n × m.
 import ./snapshot { Channel, Side, Snapshot, Wait }
-import ./wait_graph { Edge, Rule, WaitGraph }
+import ./wait_graph { Edge, Rule, WaitGraph, is_closed, is_met, is_set }
+import ./waking { has_partners, has_waker, might_end, writers_might_leave }
+
+part events_proof
 
 // The first node of each kind of event. The threads come before them all.
 type Layout {
@@ -24,43 +27,109 @@ fn layout_of(program: Snapshot) -> Layout {
 
 // Thread i is node i.
 pub fn graph_of(program: Snapshot) -> WaitGraph {
-  layout = layout_of(program)
-  var rules = List.filled(layout.any_time + 1, Rule.all_of), edges = List<Edge>()
+  claim describes(program, result)
+
+  WaitGraph {
+    rules: rules_of(program),
+    edges: thread_edges(program)
+      + release_edges(program)
+      + turn_edges(program)
+      + channel_edges(program),
+  }
+}
+
+fn rules_of(program: Snapshot) -> List<Rule> {
+  claim has_rules(program, result)
+
+  program.threads.map(
+    thread => ready_if(thread.state is :running or thread.deadline_ms is not none)
+  )
+    + List.filled(program.locks.size + program.writers.size, Rule.all_of)
+    + program.channels.map(channel => ready_if(may_send_unaided(channel)))
+    + program.channels.map(channel => ready_if(may_receive_unaided(channel)))
+    + [Rule.ready]
+}
+
+fn ready_if(is_ready: Bool) -> Rule {
+  if is_ready { :ready } else { :any_of }
+}
+
+fn thread_edges(program: Snapshot) -> List<Edge> {
+  claim has_waits(program, result, program.threads.size)
+  claim every each in result { each.waiter < program.threads.size }
+
+  var edges = List<Edge>()
   for at, thread in program.threads {
-    rules[at] = if thread.state is :running or thread.deadline_ms is not none {
-      :ready
-    } else {
-      :any_of
+    invariant has_waits(program, edges, at)
+
+    for slot, wait in thread.waits {
+      invariant has_waits(program, edges, at)
+      invariant every done in thread.waits[..slot] { has_edge(edges, at, event(program, done)) }
+
+      edges.push(edge(at, event_of(program, wait)))
     }
-
-    for wait in thread.waits { edges.push(edge(at, event_of(program, wait))) }
   }
 
-  // A read hold that no thread lists gets no edge, since it might be released.
+  edges
+}
+
+// A read hold that no thread lists gets no edge, since it might be released.
+fn release_edges(program: Snapshot) -> List<Edge> {
+  claim every each in result { is_release_edge(program, each) }
+
+  first = layout_of(program).releases
+  var edges = List<Edge>()
   for at, lock in program.locks {
-    if lock.owner is some(owner) { edges.push(edge(layout.releases + at, owner)) }
-    for reader in lock.readers { edges.push(edge(layout.releases + at, reader)) }
+    if lock.owner is some(owner) { edges.push(edge(first + at, owner)) }
+    for reader in lock.readers { edges.push(edge(first + at, reader)) }
   }
 
+  edges
+}
+
+fn turn_edges(program: Snapshot) -> List<Edge> {
+  claim every each in result { is_turn_edge(program, each) }
+
+  first = layout_of(program).turns
+  var edges = List<Edge>()
   for at, writer in program.writers {
-    edges.push(edge(layout.turns + at, writer.thread))
-    if at > writer.first { edges.push(edge(layout.turns + at, layout.turns + at - 1)) }
+    edges.push(edge(first + at, writer.thread))
+    if at > writer.first { edges.push(edge(first + at, first + at - 1)) }
   }
 
+  edges
+}
+
+fn channel_edges(program: Snapshot) -> List<Edge> {
+  claim has_holders(program, result, program.channels.size)
+  claim every each in result { each.waiter >= send_node(program, 0) }
+
+  layout = layout_of(program)
+  var edges = List<Edge>()
   for at, channel in program.channels {
-    rules[layout.sends + at] = if may_send_unaided(channel) { :ready } else { :any_of }
-    for holder in channel.receiving.holders { edges.push(edge(layout.sends + at, holder)) }
-    rules[layout.receives + at] = if may_receive_unaided(channel) { :ready } else { :any_of }
-    for holder in channel.sending.holders { edges.push(edge(layout.receives + at, holder)) }
+    invariant has_holders(program, edges, at)
+
+    add_edges(edit edges, layout.sends + at, channel.receiving.holders)
+    add_edges(edit edges, layout.receives + at, channel.sending.holders)
   }
 
-  WaitGraph { rules, edges }
+  edges
+}
+
+fn add_edges(edit edges: List<Edge>, waiter: Int, threads: [u32]) {
+  claim (old edges).is_prefix_of(edges)
+  claim every at in (old edges).size..edges.size { edges[at].waiter == waiter }
+  claim every thread in threads { has_edge(edges, waiter, thread) }
+
+  for thread in threads { edges.push(edge(waiter, thread)) }
 }
 
 fn edge(waiter: Int, needed: Int) -> Edge { Edge { waiter: u32(waiter), needed: u32(needed) } }
 
 // Returns the node that has to be live for a wait to end.
 fn event_of(program: Snapshot, wait: Wait) -> Int {
+  claim result == event(program, wait)
+
   layout = layout_of(program)
   match wait {
     :own(lock) => layout.releases + lock
@@ -90,6 +159,8 @@ fn is_closed_or_loose(side: Side) -> Bool { side.ends == 0 or side.holders.size 
 // Whether one thread waits to send and a different one to receive. If so, each thread in either
 // queue has a partner.
 fn has_rendezvous(channel: Channel) -> Bool {
+  claim result == has_partners(channel)
+
   sender = channel.sending.queue.first() else return false
   receiver = channel.receiving.queue.first() else return false
   channel.receiving.queue.any(other => other != sender)
