@@ -60,10 +60,7 @@ fn thread_edges(program: Snapshot) -> List<Edge> {
 
   var edges = List<Edge>()
   for at, thread in program.threads {
-    invariant has_waits(program, edges, at)
-
     for slot, wait in thread.waits {
-      invariant has_waits(program, edges, at)
       invariant every done in thread.waits[..slot] { has_edge(edges, at, event(program, done)) }
 
       edges.push(edge(at, event_of(program, wait)))
@@ -107,8 +104,6 @@ fn channel_edges(program: Snapshot) -> List<Edge> {
   layout = layout_of(program)
   var edges = List<Edge>()
   for at, channel in program.channels {
-    invariant has_holders(program, edges, at)
-
     add_edges(edit edges, layout.sends + at, channel.receiving.holders)
     add_edges(edit edges, layout.receives + at, channel.sending.holders)
   }

@@ -123,7 +123,6 @@ proof fn turn_is_live(
   claim is_set(is_live, turn_node(program, at))
 
   if at > program.writers[at].first { turn_is_live(program, waits, is_live, might_run, at - 1) }
-  prove is_met(waits, turn_node(program, at), is_live)
 }
 
 proof fn event_is_live(
@@ -137,15 +136,8 @@ proof fn event_is_live(
   require might_end(program, wait, might_run)
   claim is_set(is_live, event(program, wait))
 
-  prove is_met(waits, any_time_node(program), is_live)
-
-  match wait {
-    :own(lock) => { prove is_met(waits, release_node(program, lock), is_live) }
-    :share_after(_, writer) => turn_is_live(program, waits, is_live, might_run, writer)
-    :send(channel) => { prove is_met(waits, send_node(program, channel), is_live) }
-    :receive(channel) => { prove is_met(waits, receive_node(program, channel), is_live) }
-    :share(_) | :join(_) | :io(_) => {}
-  }
+  // Only a queue of writers needs induction.
+  if wait is :share_after(_, writer) { turn_is_live(program, waits, is_live, might_run, writer) }
 }
 
 // A thread is live if it's running, has a timeout, or might be woken by threads that are live.
@@ -166,8 +158,5 @@ pub proof fn thread_is_live(
   if program.threads[at].waits.first_where(wait => might_end(program, wait, might_run))
       is some(wait) {
     event_is_live(program, waits, is_live, might_run, wait)
-    prove has_edge(waits.edges, at, event(program, wait))
   }
-
-  prove is_met(waits, at, is_live)
 }

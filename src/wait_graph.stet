@@ -63,10 +63,6 @@ fn link(edges: [Edge], node_count: Size) -> Chains {
 
   var last = List.filled(node_count, no_edge), before = List<u32>()
   for at, edge in edges {
-    invariant last.size == node_count and before.size == at
-    invariant every node in 0..node_count { is_last_need(edges, node, at, last[node]) }
-    invariant every done in 0..at { is_last_need(edges, edges[done].needed, done, before[done]) }
-
     before.push(last[edge.needed])
     last[edge.needed] = u32(at)
   }
@@ -96,11 +92,6 @@ pub fn WaitGraph.cross_off(self) -> List<Bool> {
   var is_live = List.filled(@rules.size, false), worklist = List<u32>()
   spec var place = @rules.map(_ => -1)
   for node, rule in @rules {
-    invariant is_live.size == @rules.size and lists_once(worklist, is_live, place)
-    invariant every n in 0..@rules.size {
-      is_live[n] == (n < node and (@rules[n] is :ready or (@rules[n] is :all_of and unmet[n] == 0)))
-    }
-
     if rule is :ready or (rule is :all_of and unmet[node] == 0) {
       spec place[node] = worklist.size
       is_live[node] = true
@@ -113,15 +104,10 @@ pub fn WaitGraph.cross_off(self) -> List<Bool> {
   var done = 0
   while done < worklist.size {
     decreases @rules.size - done
-    invariant cost.steps() <= 8 * (@rules.size + @edges.size + 1) + done + pending.count_of(-1)
-    invariant 0 <= done <= worklist.size
     invariant is_live.size == @rules.size and lists_once(worklist, is_live, place)
     invariant has_followed(@edges, pending, place, done, @edges.size)
     invariant counts_agree(self, pending, unmet)
     invariant none_is_due(self, pending, unmet, is_live)
-    invariant every others: List<Bool> {
-      if is_closed(self, others) { is_within(is_live, others) }
-    }
 
     node = worklist[done]
     var at = chains.last[node]
@@ -133,8 +119,6 @@ pub fn WaitGraph.cross_off(self) -> List<Bool> {
       invariant at == no_edge or (at < @edges.size and @edges[at].needed == node)
       invariant is_live.size == @rules.size and lists_once(worklist, is_live, place)
       invariant has_followed(@edges, pending, place, done, if at == no_edge { 0 } else { at + 1 })
-      invariant counts_agree(self, pending, unmet)
-      invariant none_is_due(self, pending, unmet, is_live)
       invariant every others: List<Bool> {
         if is_closed(self, others) { is_within(is_live, others) }
       }
@@ -144,11 +128,6 @@ pub fn WaitGraph.cross_off(self) -> List<Bool> {
       unmet[waiter] -= 1
       spec pending[at] = -1
       if not is_live[waiter] and (@rules[waiter] is :any_of or unmet[waiter] == 0) {
-        prove is_met(self, waiter, is_live)
-        prove every others: List<Bool> {
-          if is_closed(self, others) { is_met(self, waiter, others) }
-        }
-
         spec place[waiter] = worklist.size
         is_live[waiter] = true
         worklist.push(waiter)
@@ -172,12 +151,7 @@ fn count_needs(edges: [Edge], node_count: Size) -> List<u32> {
   claim every node in 0..node_count { result[node] == waiters(edges).count_of(node) }
 
   var counts = List.filled(node_count, u32(0))
-  for at, edge in edges {
-    invariant counts.size == node_count
-    invariant every node in 0..node_count { counts[node] == waiters(edges)[..at].count_of(node) }
-
-    counts[edge.waiter] += 1
-  }
+  for edge in edges { counts[edge.waiter] += 1 }
 
   counts
 }
