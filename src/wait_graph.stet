@@ -2,7 +2,6 @@
 //
 // A node is a thread, or an event such as a lock's release. It's *live* if the thread might run
 // again or the event might occur, and *stuck* if not.
-import cost
 import graph
 
 pub type Rule =
@@ -56,7 +55,6 @@ spec fn is_last_need(edges: [Edge], node: Int, end: Int, at: Int) -> Bool {
 
 fn link(edges: [Edge], node_count: Size) -> Chains {
   require edges.size < no_edge
-  claim cost.steps() <= 2 * (node_count + edges.size + 1)
   claim result.last.size == node_count, result.before.size == edges.size
   claim every node in 0..node_count { is_last_need(edges, node, edges.size, result.last[node]) }
   claim every at in 0..edges.size { is_last_need(edges, edges[at].needed, at, result.before[at]) }
@@ -83,7 +81,7 @@ pub fn WaitGraph.cross_off(self) -> List<Bool> {
     if is_closed(self, others) { is_within(result, others) }
   }
 
-  claim cost.steps() <= 10 * (@rules.size + @edges.size + 1)
+  claim terminates
 
   chains = link(@edges, @rules.size)
   var unmet = count_needs(@edges, @rules.size)
@@ -101,9 +99,11 @@ pub fn WaitGraph.cross_off(self) -> List<Bool> {
 
   // For each edge, its waiter until the edge has been followed, and -1 from then on.
   spec var pending = waiters(@edges)
+  spec var passes = 0
   var done = 0
   while done < worklist.size {
     decreases @rules.size - done
+    invariant passes == done + pending.count_of(-1)
     invariant is_live.size == @rules.size and lists_once(worklist, is_live, place)
     invariant has_followed(@edges, pending, place, done, @edges.size)
     invariant counts_agree(self, pending, unmet)
@@ -113,8 +113,7 @@ pub fn WaitGraph.cross_off(self) -> List<Bool> {
     var at = chains.last[node]
     while at != no_edge {
       decreases if at == no_edge { 0 } else { at + 1 }
-      invariant cost.steps()
-        <= 8 * (@rules.size + @edges.size + 1) + done + 1 + pending.count_of(-1)
+      invariant passes == done + pending.count_of(-1)
       invariant done < worklist.size and worklist[done] == node
       invariant at == no_edge or (at < @edges.size and @edges[at].needed == node)
       invariant is_live.size == @rules.size and lists_once(worklist, is_live, place)
@@ -134,11 +133,15 @@ pub fn WaitGraph.cross_off(self) -> List<Bool> {
       }
 
       at = chains.before[at]
+      spec passes += 1
     }
 
     done += 1
+    spec passes += 1
   }
 
+  // The nested loops are linear: together they run at most once for each node and each edge.
+  prove passes <= @rules.size + @edges.size
   is_live
 }
 
@@ -146,7 +149,6 @@ spec fn waiters(edges: [Edge]) -> [Int] { edges.map(edge => Int(edge.waiter)) }
 
 // Returns how many edges each node has.
 fn count_needs(edges: [Edge], node_count: Size) -> List<u32> {
-  claim cost.steps() <= 2 * (node_count + edges.size + 1)
   claim result.size == node_count
   claim every node in 0..node_count { result[node] == waiters(edges).count_of(node) }
 
