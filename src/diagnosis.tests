@@ -77,6 +77,12 @@ test "a wait that's already satisfied isn't stuck" {
     == [:wakeable]
 }
 
+test "a thread that was just woken is running, whatever waiters it still has" {
+  var fibers = embrace()
+  fibers[0].phase = :ready
+  expect verdicts(fibers) == [:running, :wakeable]
+}
+
 test "what no thread lists might be in running hands" {
   receiver = Fiber { holds: [:send(0), :receive(0)], waits: [:receive(0)] }
   loose_end = World { fibers: [receiver], channels: [Pipe { unlisted_senders: 1 }] }
