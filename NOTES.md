@@ -16,9 +16,21 @@ SPEC.md is a brief, so these were decided here. The owner may want them otherwis
 ## Rules that must always hold
 1. A thread with a pending timeout is never called deadlocked, or stuck in any other way.
 2. Nor is a thread that a running thread might wake, directly or through other threads.
-3. A thread that nothing can ever wake is always reported as stuck.
+3. If the dump shows that nothing can ever wake a thread, it's reported as stuck.
 4. Every thread gets exactly one classification.
 5. Threads that merely wait behind a deadlock are listed apart from those that form it, and each
    knot's count of them is exact.
 6. A damaged dump is refused with a reason. It never crashes or hangs the command.
 7. Crossing off takes time in proportion to the number of threads, waits and holds.
+
+## Other rules
+- A thread that's queued for a lock waits for the lock's holders, and not for the rest of the queue.
+  The exception is a reader of a lock with no owner, which waits for every writer ahead of it. So
+  those writers can be part of a knot.
+- A knot holds up the stuck threads outside all knots that wait for it, directly or through one
+  another. It isn't blamed for another knot's threads, or for those that only wait for that one.
+- Knots are numbered by how many threads they hold up, and then by their first threads in the dump.
+- Stacks are identical if they have the same addresses, and both or neither are cut short.
+- An exited thread only appears in the report if something waits for it.
+- Locks and channels that no thread holds or waits for aren't read, so damage to them isn't noticed.
+- Control characters and invalid UTF-8 in a name are printed as U+FFFD.
