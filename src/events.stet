@@ -2,7 +2,7 @@
 //
 // Each event has a node of its own, between the threads that wait for it and those that could cause
 // it. So a channel with n waiters and m holders takes n + m edges, and not n × m.
-import ./snapshot { Channel, Side, Snapshot, Wait }
+import ./snapshot { Channel, Side, Snapshot, Thread, Wait }
 import ./wait_graph { Edge, Rule, WaitGraph, is_closed, is_met, is_set }
 import ./waking { has_partners, has_waker, might_end, writers_might_leave }
 
@@ -41,13 +41,15 @@ pub fn graph_of(program: Snapshot) -> WaitGraph {
 fn rules_of(program: Snapshot) -> List<Rule> {
   claim has_rules(program, result)
 
-  program.threads.map(
-    thread => ready_if(thread.state is :running or thread.deadline_ms is not none)
-  )
+  program.threads.map(thread => ready_if(needs_no_waker(thread)))
     + List.filled(program.locks.size + program.writers.size, Rule.all_of)
     + program.channels.map(channel => ready_if(may_send_unaided(channel)))
     + program.channels.map(channel => ready_if(may_receive_unaided(channel)))
     + [Rule.ready]
+}
+
+fn needs_no_waker(thread: Thread) -> Bool {
+  thread.state is :running or thread.deadline_ms is not none
 }
 
 fn ready_if(is_ready: Bool) -> Rule {

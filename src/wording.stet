@@ -99,7 +99,8 @@ fn Wording.channel(self, channel: Channel) -> Text {
 
 fn Wording.side(self, side: Side, kind: Str) -> Text {
   if side.ends == 0 { return "which has no {kind} end left" }
-  "whose {kind} {if side.ends == 1 { "end is" } else { "ends are" }} with {@holders(side.holders, side.ends)}"
+  ends = if side.ends == 1 { "end is" } else { "ends are" }
+  "whose {kind} {ends} with {@holders(side.holders, side.ends)}"
 }
 
 // Names the holders that will never let go first, so that they aren't lost among "and 500 more".
