@@ -71,7 +71,7 @@ The first three start from the decoded dump, and end at the classifications, bef
 - The whole command's speed.
 
 ## Size and speed
-The sample takes 3 ms. With a million threads, it's a dump of 163 MB, and takes 0.9 s and 400 MB. The
+The sample takes 3 ms. With a million threads, it's a dump of 163 MB, and takes 1 s and 400 MB. The
 whole dump is read into memory, and past about a billion waits and holds the command would panic.
 
 Telling knots apart and counting behind them can take quadratic time, if thousands of separate knots
