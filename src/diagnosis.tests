@@ -124,6 +124,76 @@ test "the knot that holds up the most comes first, and a shared waiter counts fo
   }
 }
 
+// A wait on a channel, and the end that another thread needs in order to satisfy it.
+fn each_direction() -> (worlds.Aim, worlds.Aim) {
+  each((worlds.Aim.receive(0), worlds.Aim.send(0)), (worlds.Aim.send(0), worlds.Aim.receive(0)))
+}
+
+fn exited_with(held: worlds.Aim) -> Fiber { Fiber { phase: :exited, holds: [held] } }
+
+test "an exited thread's end is no way out of a knot" {
+  (wait, end) = each_direction()
+  collector = Fiber { holds: [:own(0), wait], waits: [wait] }
+  worker = Fiber { holds: [end], waits: [:own(0)] }
+  request = Fiber { waits: [:own(0)] }
+  expect diagnosis_of(World { fibers: [collector, worker, exited_with(end), request] })
+    == Diagnosis {
+      verdicts: [:deadlocked(0), :deadlocked(0), :exited, :behind(0)],
+      knots: [Knot { threads: [0, 1], held_up: 1 }],
+      dead_ends: [],
+    }
+
+  busy = Fiber { phase: :on_processor, holds: [end] }
+  expect verdicts([collector, worker, exited_with(end), busy])
+    == [:wakeable, :wakeable, :exited, :running]
+}
+
+test "not even if the only other end is the waiter's own" {
+  (wait, end) = each_direction()
+  expect verdicts([Fiber { holds: [wait, end], waits: [wait] }, exited_with(end)])
+    == [:deadlocked(0), :exited]
+}
+
+test "an exited thread's end isn't a second cause beside a knot" {
+  fibers = [
+    Fiber { holds: [:receive(0)], waits: [:join(0)] },
+    exited_with(:receive(0)),
+    Fiber { holds: [:send(0)], waits: [:send(0)] },
+  ]
+
+  found = diagnosis_of(World { fibers, channels: [Pipe { buffered: 2, capacity: 2 }] })
+  expect found.verdicts == [:deadlocked(0), :exited, :behind(0)] and found.dead_ends == []
+}
+
+test "nor beside a holder that's stranded" {
+  (wait, end) = each_direction()
+  fibers = [
+    Fiber { holds: [wait], waits: [wait] },
+    Fiber { holds: [end], waits: [:own(0)] },
+    exited_with(end),
+    exited_with(:own(0)),
+  ]
+
+  found = diagnosis_of(World { fibers })
+  expect found.verdicts == [:stranded(0), :stranded(0), :exited, :exited]
+  expect found.dead_ends == [DeadEnd { thread: 3, held_up: 2 }]
+}
+
+test "if exited threads hold every end on a side, each is a cause" {
+  (wait, end) = each_direction()
+  fibers = [Fiber { holds: [wait], waits: [wait] }, exited_with(end), exited_with(end)]
+  found = diagnosis_of(World { fibers })
+  expect found.verdicts == [:stranded(none), :exited, :exited]
+  expect found.dead_ends == [DeadEnd { thread: 1, held_up: 1 }, DeadEnd { thread: 2, held_up: 1 }]
+}
+
+test "a cycle with a way out through an exited thread's lock is stranded" {
+  fibers = [Fiber { waits: [:join(1), :own(0)] }, Fiber { waits: [:join(0)] }, exited_with(:own(0))]
+  found = diagnosis_of(World { fibers })
+  expect found.verdicts == [:stranded(0), :stranded(0), :exited]
+  expect found.dead_ends == [DeadEnd { thread: 2, held_up: 2 }]
+}
+
 // Runs random programs, dumps each, and checks the diagnosis against what the program goes on to
 // do.
 fn each_random_dump(check: fn(World, Diagnosis)) {

@@ -124,6 +124,57 @@ test "the report" with scenarios {
   })
 }
 
+test "a knot is reported though an exited thread holds an end of its channel" with scenarios {
+  fibers = [
+    Fiber { name: "collector", holds: [:own(0), :receive(0)], waits: [:receive(0)] },
+    Fiber { name: "worker", holds: [:send(0)], waits: [:own(0)], stack: [0x1000, 0x1110] },
+    Fiber { name: "helper", phase: :exited, holds: [:send(0)] },
+    Fiber { name: "http", waits: [:own(0)], stack: [0x1000, 0x1410] },
+  ]
+
+  listed = """
+    0\tdeadlocked\tknot 1\tcollector
+    1\tdeadlocked\tknot 1\tworker
+    2\texited\t-\thelper
+    3\tbehind\tknot 1\thttp
+
+    """
+
+  reported = """
+    4 threads in the dump
+      2 deadlocked, in 1 knot
+      1 behind a deadlock
+      1 exited
+
+    == DEADLOCK: knot 1 has 2 threads, and holds up 1 other ==
+
+      #0 collector
+        waits to receive from channel requests (unbuffered), whose sending ends are with #1 worker and #2 helper (exited)
+      stack:
+        spindle.park
+
+      #1 worker
+        waits to own lock accounts, held by #0 collector
+      stack:
+        spindle.park
+        main+0x10
+
+    == Stuck behind knot 1 alone: 1 thread ==
+
+      #3 http
+        waits to own lock accounts, held by #0 collector
+      stack:
+        spindle.park
+        serve+0x10
+
+    """
+
+  with_dump(World { fibers }, () => {
+    expect run_command("--threads dump") == CommandResult { exit_code: 1, stdout: listed }
+    expect run_command("dump") == CommandResult { exit_code: 1, stdout: reported }
+  })
+}
+
 test "a dump with no threads has no deadlock" with scenarios {
   with_dump(World { fibers: [] }, () => {
     expect run_command("dump")

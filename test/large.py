@@ -8,7 +8,7 @@ import time
 
 sys.dont_write_bytecode = True
 sys.path.insert(0, os.path.join(os.path.dirname(os.path.abspath(__file__)), "..", "examples"))
-from make_dump import Dump, JOIN, OWN, READ, RECEIVE, RUNNING, SEND
+from make_dump import Dump, EXITED, JOIN, OWN, READ, RECEIVE, RUNNING, SEND
 
 # Each shape builds a dump of about n threads, and returns lines that its report has to have.
 
@@ -55,6 +55,22 @@ def queue(dump, n):
     return [f"knot 1 has 1 thread, and holds up {n:,} others"]
 
 
+def leftovers(dump, n):
+    """A knot runs through a channel, and many exited threads hold ends ahead of its workers'."""
+    table, results, collector = dump.lock(), dump.channel(), dump.thread("collector")
+    dump.hold(collector, OWN, table)
+    dump.wait(collector, RECEIVE, results)
+    for _ in range(n // 4):
+        dump.hold(dump.thread("helper", state=EXITED), SEND, results)
+    for _ in range(n // 4):
+        worker = dump.thread("worker")
+        dump.hold(worker, SEND, results)
+        dump.wait(worker, OWN, table)
+    for _ in range(n // 2):
+        dump.wait(dump.thread("http"), OWN, table)
+    return [f"knot 1 has {n // 4 + 1:,} threads, and holds up {n // 2:,} others"]
+
+
 def deep(dump, n):
     """One stack with n frames."""
     dump.thread("recursion", "again " * n, RUNNING)
@@ -92,7 +108,7 @@ def onion(dump, n):
 
 
 size = int(sys.argv[1]) if len(sys.argv) > 1 else 200_000
-cases = [(shape, size) for shape in (ring, chain, crowd, queue, deep)]
+cases = [(shape, size) for shape in (ring, chain, crowd, queue, leftovers, deep)]
 for shape, n in cases + [(ladder, 5000), (onion, 5000)]:
     dump = Dump()
     expected = shape(dump, n)
