@@ -199,8 +199,9 @@ test "a cycle with a way out through an exited thread's lock is stranded" {
 fn each_random_dump(check: fn(World, Diagnosis)) {
   for seed in 0..600 {
     var rng = random.new(u64(seed))
-    world = spindle.random_world(edit rng)
-    check(world, diagnosis_of(world))
+    for world in [spindle.random_world(edit rng), spindle.random_leaky_world(edit rng)] {
+      check(world, diagnosis_of(world))
+    }
   }
 }
 
@@ -221,18 +222,19 @@ test "a stuck thread never wakes, whatever the others go on to do" {
   })
 }
 
-// Returns who would still never wake if these threads were made to run, even those that have
-// exited.
+// Returns who would still never wake if the exited threads let go of everything, and these stuck
+// threads were made to run.
 fn asleep_after_rescue(
-  take world: World,
+  world: World,
   is_rescued: fn(Verdict) -> Bool,
   found: Diagnosis,
 ) -> List<Bool> {
+  var rescued = spindle.without_leaks(world)
   for id, verdict in found.verdicts {
-    if is_rescued(verdict) { spindle.wake(edit world, id) }
+    if verdict.is_stuck() and is_rescued(verdict) { spindle.wake(edit rescued, id) }
   }
 
-  spindle.asleep_for_good(world)
+  spindle.asleep_for_good(rescued)
 }
 
 test "a knot outlasts everything else, and nothing outlasts the knots and the dead ends" {
@@ -242,8 +244,66 @@ test "a knot outlasts everything else, and nothing outlasts the knots and the de
         == found.verdicts.map(verdict => verdict == :deadlocked(knot))
     }
 
-    expect not asleep_after_rescue(world, verdict => verdict is :deadlocked(_) | :exited, found)
-      .has(true)
+    expect not asleep_after_rescue(world, verdict => verdict is :deadlocked(_), found).has(true)
+  })
+}
+
+fn knot_members(found: Diagnosis) -> List<List<u32>> {
+  found.knots.map(knot => copy knot.threads).sorted()
+}
+
+test "the same threads form the same knots, whether or not exited threads let go" {
+  each_random_dump((world, found) => {
+    expect knot_members(found) == knot_members(diagnosis_of(spindle.without_leaks(world)))
+  })
+}
+
+test "a stranded thread would wake if the exited threads let go" {
+  each_random_dump((world, found) => {
+    is_still_asleep = spindle.asleep_for_good(spindle.without_leaks(world))
+    for id, verdict in found.verdicts {
+      if verdict is :stranded(_) { expect not is_still_asleep[id] }
+    }
+  })
+}
+
+// Whether this is a channel's end, and a thread that hasn't exited holds one on the same side.
+fn is_spare_end(world: World, held: worlds.Aim) -> Bool {
+  held is :send(_) | :receive(_)
+    and world.fibers.any(fiber => fiber.phase is not :exited and fiber.holds.has(held))
+}
+
+test "an exited thread's end changes nothing while another thread holds one on that side" {
+  each_random_dump((world, found) => {
+    var tidied = copy world
+    for edit fiber in tidied.fibers {
+      if fiber.phase is :exited { fiber.holds.retain(held => not is_spare_end(world, held)) }
+    }
+
+    expect found == diagnosis_of(tidied)
+  })
+}
+
+test "whatever else an exited thread holds makes it a cause for those that wait for it" {
+  each_random_dump((world, found) => {
+    for id, fiber in world.fibers {
+      if fiber.phase is not :exited { continue }
+      blocked = fiber.holds.filter(held => not is_spare_end(world, held)).map(held => match held {
+        :own(lock) | :share(lock) => worlds.Aim.own(lock)
+        :send(channel) => :receive(channel)
+        :receive(channel) => :send(channel)
+        :join(_) | :io(_) => panic("that can't be held")
+      })
+
+      held_up = found.dead_ends.first_where(dead_end => dead_end.thread == id)?.held_up else 0
+      var waiters = 0
+      for at, verdict in found.verdicts {
+        is_blocked = world.fibers[at].waits.any(wait => blocked.has(wait))
+        if is_blocked and verdict is :behind(_) | :stranded(_) { waiters += 1 }
+      }
+
+      expect held_up >= waiters
+    }
   })
 }
 
@@ -258,5 +318,21 @@ test "the random programs reach every classification often" {
     counts[5] += Int(found.verdicts.has(:wakeable))
   })
 
-  expect counts.all(count => count >= 20)
+  expect counts.all(count => count >= 40)
+}
+
+test "they reach knots on channels with leaked ends, and threads that several leaks strand" {
+  var receives = 0, sends = 0, several = 0
+  each_random_dump((world, found) => {
+    several += Int(found.verdicts.has(:stranded(none)))
+    leaked =
+      world.fibers.filter(fiber => fiber.phase is :exited).flat_map(fiber => copy fiber.holds)
+    for knot in diagnosis_of(spindle.without_leaks(world)).knots {
+      waits = knot.threads.flat_map(id => copy world.fibers[id].waits)
+      receives += Int(waits.any(wait => wait is :receive(at) and leaked.has(:send(at))))
+      sends += Int(waits.any(wait => wait is :send(at) and leaked.has(:receive(at))))
+    }
+  })
+
+  expect receives >= 10 and sends >= 10 and several >= 10
 }

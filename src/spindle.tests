@@ -122,6 +122,29 @@ pub fn random_world(edit rng: Rng) -> World {
   world
 }
 
+// Runs a random program that also had a few helpers, which exited without dropping their ends.
+pub fn random_leaky_world(edit rng: Rng) -> World {
+  var world = random_world(edit rng)
+  for _ in 0..=rng.below(3) {
+    holds = List.filled_by(1 + rng.below(4), _ => {
+      if rng.below(2) == 0 { Aim.send(rng.below(3)) } else { Aim.receive(rng.below(3)) }
+    })
+
+    world.fibers.push(Fiber { phase: :exited, holds })
+  }
+
+  world
+}
+
+// Returns the world as it would be if the exited threads had let go of everything.
+pub fn without_leaks(take world: World) -> World {
+  for edit fiber in world.fibers {
+    if fiber.phase is :exited { fiber.holds.clear() }
+  }
+
+  world
+}
+
 // Has every thread that can run do all that it can for the others, and exit. Returns who is left.
 pub fn asleep_for_good(take world: World) -> List<Bool> {
   loop {
