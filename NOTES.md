@@ -4,9 +4,9 @@
 SPEC.md is a brief, so these were decided here. The owner may want them otherwise.
 
 - **Which stuck threads form a deadlock?** A knot is a largest set of sleeping threads that all wait
-  for one another, directly or not, and that would stay asleep even if every other thread ran. So a
-  cycle with a way out through another knot is only behind that knot, and a cycle that would outlast
-  the other knot is a knot too.
+  for one another, directly or not, and that would stay asleep even if the exited threads let go of
+  everything and all the others ran. So a cycle with a way out through another knot is only behind
+  that knot, and a cycle that would outlast the other knot is a knot too.
 - **What about a wait for a thread that exited while it held something?** It never ends, but there's
   no cycle. Such a thread is called stranded, and not deadlocked.
 - **Who might use a channel end or a read hold that no thread lists?** Anyone, so it's taken to be in
@@ -22,15 +22,25 @@ SPEC.md is a brief, so these were decided here. The owner may want them otherwis
    knot's count of them is exact.
 6. A damaged dump is refused with a reason. It never crashes or hangs the command.
 7. Crossing off takes time in proportion to the number of threads, waits and holds.
+8. The same threads form the same knots, whether or not exited threads let go of what they held.
+9. A thread is called stranded only if it would be wakeable had the exited threads let go of
+   everything.
 
 ## Other rules
 - A thread that's queued for a lock waits for the lock's holders, and not for the rest of the queue.
   The exception is a reader of a lock with no owner, which waits for every writer ahead of it. So
   those writers can be part of a knot.
+- While a thread that hasn't exited, even the waiter itself, holds an end on the side of a channel
+  that a wait needs, the ends that exited threads hold there count for nothing. They're no way out of
+  a knot, don't make a cause `several`, and add to no dead end's count. If exited threads hold every
+  end on that side, each is a cause.
+- An exited thread's hold on a lock always counts. So a cycle with a way out through a lock that one
+  owns is stranded.
 - A knot holds up the stuck threads outside all knots that wait for it, directly or through one
   another. It isn't blamed for another knot's threads, or for those that only wait for that one.
 - Knots are numbered by how many threads they hold up, and then by their first threads in the dump.
 - Stacks are identical if they have the same addresses, and both or neither are cut short.
-- An exited thread only appears in the report if something waits for it.
+- An exited thread only appears in the report if something waits for it, or for a lock or a side of
+  a channel that it holds.
 - Locks and channels that no thread holds or waits for aren't read, so damage to them isn't noticed.
 - Control characters and invalid UTF-8 in a name are printed as U+FFFD.

@@ -66,6 +66,8 @@ The first three start from the decoded dump, and end at the classifications, bef
   which goes on after the dump to see who really wakes.
 - Which stuck threads form a knot, and how many each holds up. These are compared with brute force on
   small graphs, and the knots with the model too.
+- That exited threads never hide a knot, and that a stranded thread would wake had they let go. Random
+  programs are compared with the same ones after their exited threads have let go of everything.
 - Following the pointers in a dump, and refusing a damaged one without a crash or a hang.
 - The wording of the report and the list, and the grouping of stacks.
 - The whole command's speed.

@@ -82,7 +82,7 @@ pub fn diagnose(program: Snapshot) -> Diagnosis {
   }
 
   // So each thread that's called running or wakeable is live, and the same goes for those it wakes.
-  prove events.are_live(might_run(verdicts), is_live)
+  prove events.are_live(program, might_run(verdicts), is_live)
   prove every at, thread in program.threads {
     if has_waker(program, thread, might_run(verdicts)) { is_live[at] }
   } by {

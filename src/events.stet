@@ -106,11 +106,21 @@ fn channel_edges(program: Snapshot) -> List<Edge> {
   layout = layout_of(program)
   var edges = List<Edge>()
   for at, channel in program.channels {
-    add_edges(edit edges, layout.sends + at, channel.receiving.holders)
-    add_edges(edit edges, layout.receives + at, channel.sending.holders)
+    add_edges(edit edges, layout.sends + at, awaited_holders(program, channel.receiving))
+    add_edges(edit edges, layout.receives + at, awaited_holders(program, channel.sending))
   }
 
   edges
+}
+
+// Returns the holders that a wait for this side depends on. All that an exited thread could have
+// done is let go, which ends no wait unless it closes the side. So while any other thread holds an
+// end, an edge to the exited one would be a false way out of a knot.
+fn awaited_holders(program: Snapshot, side: Side) -> List<u32> {
+  claim every holder in side.holders { has_exited(program, holder) or result.has(holder) }
+
+  remaining = side.holders.filter(holder => program.threads[holder].state is not :exited)
+  if remaining.is_empty() { side.holders } else { remaining }
 }
 
 fn add_edges(edit edges: List<Edge>, waiter: Int, threads: [u32]) {

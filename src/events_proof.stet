@@ -69,15 +69,19 @@ spec fn has_waits(program: Snapshot, edges: [Edge], count: Int) -> Bool {
   }
 }
 
-// Each of the first `count` channels has an edge for each of its holders.
+spec fn has_exited(program: Snapshot, at: Int) -> Bool {
+  program.threads.get(at) is some(thread) and thread.state is :exited
+}
+
+// Each of the first `count` channels has an edge for each of its holders that hasn't exited.
 spec fn has_holders(program: Snapshot, edges: [Edge], count: Int) -> Bool {
   every at, channel in program.channels {
     at >= count
       or ((every holder in channel.receiving.holders {
-        has_edge(edges, send_node(program, at), holder)
+        has_exited(program, holder) or has_edge(edges, send_node(program, at), holder)
       })
         and every holder in channel.sending.holders {
-          has_edge(edges, receive_node(program, at), holder)
+          has_exited(program, holder) or has_edge(edges, receive_node(program, at), holder)
         })
   }
 }
@@ -93,7 +97,8 @@ spec fn is_turn_edge(program: Snapshot, each: Edge) -> Bool {
     and (each.needed == writer.thread or (at > writer.first and each.needed == each.waiter - 1))
 }
 
-// A wait for any one of several nodes lacks no edge, and a wait for all of them has none to spare.
+// A wait for any one of several nodes lacks no edge that could end it, and a wait for all of them
+// has none to spare.
 pub spec fn describes(program: Snapshot, waits: WaitGraph) -> Bool {
   has_rules(program, waits.rules)
     and has_waits(program, waits.edges, program.threads.size)
@@ -105,9 +110,10 @@ pub spec fn describes(program: Snapshot, waits: WaitGraph) -> Bool {
     }
 }
 
-pub spec fn are_live(might_run: [Bool], is_live: [Bool]) -> Bool {
+// Each thread that's supposed to be able to run is live, and hasn't exited.
+pub spec fn are_live(program: Snapshot, might_run: [Bool], is_live: [Bool]) -> Bool {
   every at, flag in might_run {
-    if flag { is_set(is_live, at) }
+    if flag { is_set(is_live, at) and not has_exited(program, at) }
   }
 }
 
@@ -118,7 +124,9 @@ proof fn turn_is_live(
   might_run: [Bool],
   at: Int,
 ) {
-  require describes(program, waits), is_closed(waits, is_live), are_live(might_run, is_live)
+  require describes(program, waits),
+    is_closed(waits, is_live),
+    are_live(program, might_run, is_live)
   require writers_might_leave(program, at, might_run)
   claim is_set(is_live, turn_node(program, at))
 
@@ -132,7 +140,9 @@ proof fn event_is_live(
   might_run: [Bool],
   wait: Wait,
 ) {
-  require describes(program, waits), is_closed(waits, is_live), are_live(might_run, is_live)
+  require describes(program, waits),
+    is_closed(waits, is_live),
+    are_live(program, might_run, is_live)
   require might_end(program, wait, might_run)
   claim is_set(is_live, event(program, wait))
 
@@ -148,7 +158,9 @@ pub proof fn thread_is_live(
   might_run: [Bool],
   at: Int,
 ) {
-  require describes(program, waits), is_closed(waits, is_live), are_live(might_run, is_live)
+  require describes(program, waits),
+    is_closed(waits, is_live),
+    are_live(program, might_run, is_live)
   require 0 <= at < program.threads.size
   require program.threads[at].state is :running
     or program.threads[at].deadline_ms is not none
