@@ -42,5 +42,7 @@ SPEC.md is a brief, so these were decided here. The owner may want them otherwis
 - Stacks are identical if they have the same addresses, and both or neither are cut short.
 - An exited thread only appears in the report if something waits for it, or for a lock or a side of
   a channel that it holds.
+- A wait's line names three holders at most, and counts the rest. A channel's are in this order:
+  deadlocked, otherwise stuck, exited, and the others. A lock's exited readers rank with the deadlocked.
 - Locks and channels that no thread holds or waits for aren't read, so damage to them isn't noticed.
 - Control characters and invalid UTF-8 in a name are printed as U+FFFD.

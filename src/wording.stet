@@ -84,7 +84,7 @@ fn Wording.lock(self, lock: Lock) -> Text {
   name = "lock {@address(lock.address)}"
   if lock.owner is some(owner) { return "{name}, held by {@thread(owner)}" }
   if lock.read_holds == 0 { return "{name}, which is free" }
-  "{name}, read by {@holders(lock.readers, Int(lock.read_holds))}"
+  "{name}, read by {@holders(:lock, lock.readers, Int(lock.read_holds))}"
 }
 
 fn Wording.channel(self, channel: Channel) -> Text {
@@ -100,12 +100,14 @@ fn Wording.channel(self, channel: Channel) -> Text {
 fn Wording.side(self, side: Side, kind: Str) -> Text {
   if side.ends == 0 { return "which has no {kind} end left" }
   ends = if side.ends == 1 { "end is" } else { "ends are" }
-  "whose {kind} {ends} with {@holders(side.holders, side.ends)}"
+  "whose {kind} {ends} with {@holders(:channel, side.holders, side.ends)}"
 }
 
+type Held = lock | channel
+
 // Names the holders that will never let go first, so that they aren't lost among "and 500 more".
-fn Wording.holders(self, listed: [u32], total: Int) -> Text {
-  var threads = listed.sorted_by(thread => (urgency(@verdicts[thread]), thread))
+fn Wording.holders(self, held: Held, listed: [u32], total: Int) -> Text {
+  var threads = listed.sorted_by(thread => (urgency(held, @verdicts[thread]), thread))
   threads.dedup()
   if listed.size == total { return @threads(threads) }
 
@@ -113,8 +115,12 @@ fn Wording.holders(self, listed: [u32], total: Int) -> Text {
   if listed.is_empty() { unlisted } else { "{@threads(threads)}, and {unlisted}" }
 }
 
-table urgency(verdict: Verdict) -> Int {
-  :deadlocked(_) or :exited  => 0
-  :behind(_) or :stranded(_) => 1
-  :wakeable or :running      => 2
+// An exited thread blocks a lock by itself, but its end of a channel counts for nothing beside a
+// stuck thread's.
+table urgency(held: Held, verdict: Verdict) -> Int {
+  _        | :deadlocked(_)             => 0
+  :lock    | :exited                    => 0
+  _        | :behind(_) or :stranded(_) => 1
+  :channel | :exited                    => 2
+  _        | :wakeable or :running      => 3
 }

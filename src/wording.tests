@@ -59,6 +59,37 @@ test "the reader that matters is named ahead of a crowd" {
   expect last_waits(world) == ["to own lock accounts, read by #5, #0, #1 and 3 more"]
 }
 
+test "a channel's exited holders are named after the stuck ones, and a lock's aren't" {
+  holds: List<worlds.Aim> = [:send(0), :receive(1), :share(0)]
+  stuck = each(
+    Fiber { holds, waits: [:join(2)] },  // Deadlocked.
+    Fiber { holds, waits: [:join(3)] },  // Behind.
+    Fiber { holds, waits: [:own(1)] },   // Stranded.
+  )
+
+  fibers = [
+    Fiber { phase: :ready, holds },
+    Fiber { phase: :exited, holds: holds + [:own(1)] },
+    stuck,
+    Fiber { waits: [:join(3)] },
+    Fiber { waits: [:receive(0), :send(1), :own(0)] },
+  ]
+
+  expect last_waits(World { fibers }) == [
+    "to receive from channel requests (unbuffered), whose sending ends are with #2, #1 (exited) and #0",
+    "to send on channel 0x7f0000000220 (unbuffered), whose receiving ends are with #2, #1 (exited) and #0",
+    "to own lock accounts, read by #1 (exited), #2 and #0",
+  ]
+}
+
+test "exited holders don't crowd the stuck ones out of a channel's line" {
+  helpers = List.filled(4, Fiber { phase: :exited, holds: [:send(0)] })
+  worker = Fiber { holds: [:send(0)], waits: [:join(5)] }
+  expect last_waits(World { fibers: helpers + [worker, Fiber { waits: [:receive(0)] }] }) == [
+    "to receive from channel requests (unbuffered), whose sending ends are with #4, #0 (exited), #1 (exited) and 2 more",
+  ]
+}
+
 test "addresses and timeouts" {
   with_wording(World { fibers: [] }, (edit words, _) => {
     expect words.address(0x1100) == "main" and words.address(0x11ff) == "main+0xff"
