@@ -1,20 +1,12 @@
 # Notes
 
 ## Open questions
-SPEC.md is a brief, so these were decided here. The owner may want them otherwise.
-
-- **Which stuck threads form a deadlock?** A knot is a largest set of sleeping threads that all wait
-  for one another, directly or not, and that would stay asleep even if the exited threads let go of
-  everything and all the others ran. So a cycle with a way out through another knot is only behind
-  that knot, and a cycle that would outlast the other knot is a knot too.
-- **What about a wait for a thread that exited while it held something?** It never ends, but there's
-  no cycle. Such a thread is called stranded, and not deadlocked.
-- **Who might use a channel end or a read hold that no thread lists?** Anyone, so it's taken to be in
-  running hands. That can hide a real deadlock, but never invents one.
-- **Is a timeout that's years away still pending?** Yes, and so is one that's overdue.
+- **Should a wait's line name a channel's exited holders even behind three or more stuck ones?** For
+  now it keeps to three names, so they're then only counted in "and 498 more".
 
 ## Rules that must always hold
-1. A thread with a pending timeout is never called deadlocked, or stuck in any other way.
+1. A thread with a pending timeout is never called deadlocked, or stuck in any other way. A timeout
+   is pending even if it's years away, or overdue.
 2. Nor is a thread that a running thread might wake, directly or through other threads.
 3. If the dump shows that nothing can ever wake a thread, it's reported as stuck.
 4. Every thread gets exactly one classification.
@@ -27,6 +19,14 @@ SPEC.md is a brief, so these were decided here. The owner may want them otherwis
    everything.
 
 ## Other rules
+- A knot is a largest set of sleeping threads that all wait for one another, directly or not, and
+  that would stay asleep even if the exited threads let go of everything and all the others ran. So a
+  cycle with a way out through another knot is only behind that knot, and a cycle that would outlast
+  the other knot is a knot too.
+- A thread that's stuck only because others exited while they held something is called stranded, and
+  not deadlocked.
+- A channel end or a read hold that no thread lists is taken to be in running hands. That can hide a
+  real deadlock, but never invents one.
 - A thread that's queued for a lock waits for the lock's holders, and not for the rest of the queue.
   The exception is a reader of a lock with no owner, which waits for every writer ahead of it. So
   those writers can be part of a knot.

@@ -34,7 +34,7 @@ The report begins like this. All of it is in [examples/shop.txt](examples/shop.t
 
 | Classification | The thread |
 |-|-|
-| deadlocked | is in a knot: threads that wait for one another, and would even if all the others ran |
+| deadlocked | is in a knot: threads that wait for one another, and would even if exited threads let go and all the others ran |
 | behind | can never wake, and waits for a knot without being in one |
 | stranded | can never wake, only because of threads that exited while they held something |
 | wakeable | is asleep, but a timeout, the outside world or another thread might wake it |
