@@ -81,8 +81,10 @@ pub fn diagnose(program: Snapshot) -> Diagnosis {
     events.thread_is_live(program, waits, is_live, [], at)
   }
 
-  // So each thread that's called running or wakeable is live, and the same goes for those it wakes.
+  // So each thread that's called running or wakeable is live, and hasn't exited.
   prove events.are_live(program, might_run(verdicts), is_live)
+
+  // Those that it might wake are live too.
   prove every at, thread in program.threads {
     if has_waker(program, thread, might_run(verdicts)) { is_live[at] }
   } by {
