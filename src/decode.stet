@@ -1,5 +1,6 @@
 // Follows the runtime's pointers through a dump, and builds a Snapshot. See FORMAT.md.
 import ./image { Image }
+import ./queues
 import ./records { BadRecord, Record, Records, null }
 import ./snapshot { Snapshot, Stack, Thread }
 import ./waits
@@ -17,6 +18,7 @@ pub fn decode(dump: Image) -> Snapshot fails BadRecord {
   var memory = Records.new(dump), found = Snapshot {}
   thread_records = read_threads(edit memory, dump.first_thread, edit found.threads)
   waits.read(edit memory, thread_records, edit found)
+  queues.note_writers(edit found)
 
   // Stacks come last, so that a wild frame pointer can't take the place of a real record.
   found.stacks = read_stacks(edit memory, thread_records, edit found.threads)

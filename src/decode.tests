@@ -1,6 +1,6 @@
 import ./image
 import ./records { Kind, Problem }
-import ./snapshot { Channel, Lock, Side, Writer }
+import ./snapshot { Channel, Lock, Queued, Side, Writer }
 import ./worlds {
   Fiber, Latch, Memory, Pipe, World, channel_address, heap, lock_address, thread_address,
 }
@@ -77,11 +77,16 @@ fn busy() -> World {
   }
 }
 
+// Each of its locks has thread 2 queued to own it, and then thread 1 to read it.
+fn queue(slot: u32) -> List<Queued> {
+  [Queued { thread: 2, slot, is_writer: true }, Queued { thread: 1, slot, is_writer: false }]
+}
+
 test "locks, channels, waits and queues are decoded" {
   with_snapshot(busy().memory(), found => {
     expect found.locks == [
-      Lock { address: lock_address(1), read_holds: 3, readers: [0] },
-      Lock { address: lock_address(0), owner: 0 },
+      Lock { address: lock_address(1), read_holds: 3, readers: [0], queue: queue(0) },
+      Lock { address: lock_address(0), owner: 0, queue: queue(1) },
     ]
 
     expect found.channels == [

@@ -35,7 +35,11 @@ pub data Lock {
   owner: u32? = none,
   read_holds: u64 = 0,
   readers: List<u32> = [],  // The thread for each read hold that a thread lists.
+  queue: List<Queued> = [],
 }
+
+// A waiter in a lock's queue. `slot` is its position among its thread's waits.
+pub data Queued { thread: u32, slot: u32, is_writer: Bool }
 
 // A thread that's queued to own a lock. `first` is the first such writer in the same queue.
 pub data Writer { thread: u32, first: u32 }

@@ -3,7 +3,7 @@
 // A dump records most facts twice, such as a waiter in its thread's list and in its target's queue.
 // The two have to agree, because a guess between them could invent a deadlock.
 import ./records { BadRecord, Record, Records, null }
-import ./snapshot { Channel, Lock, Side, Snapshot, Wait, Writer }
+import ./snapshot { Channel, Lock, Queued, Side, Snapshot, Wait }
 import ./words
 
 // The fields of a thread's record.
@@ -36,7 +36,10 @@ pub fn read(edit memory: Records, thread_records: [Record], edit found: Snapshot
     index.read_holds(edit memory, record, u32(thread), edit found)
   }
 
-  for lock in 0..found.locks.size { index.read_lock_queue(u32(lock), edit found) }
+  for lock in 0..found.locks.size {
+    found.locks[lock].queue = index.read_lock_queue(u32(lock), found)
+  }
+
   for channel in 0..found.channels.size {
     (senders, receivers) = index.channel_queues.value_at(channel)
     found.channels[channel].sending.queue = index.read_queue(senders, :send(u32(channel)), found)
@@ -176,23 +179,17 @@ fn Index.channel_at(
   u32(channels.size - 1)
 }
 
-// Lists the lock's writers, and notes which readers have to let them go first.
-fn Index.read_lock_queue(edit self, lock: u32, edit found: Snapshot) {
-  first = u32(found.writers.size)
-  var address = @lock_queues.value_at(lock)
+fn Index.read_lock_queue(edit self, lock: u32, found: Snapshot) -> List<Queued> {
+  var queue = List<Queued>(), address = @lock_queues.value_at(lock)
   while address != null {
     waiter = @dequeue(address)
-    edit wait = found.threads[waiter.thread].waits[waiter.slot]
-    if wait == :own(lock) {
-      found.writers.push(Writer { thread: waiter.thread, first })
-    } else if wait != :share(lock) {
-      fail stray(address)
-    } else if found.locks[lock].owner is none and found.writers.size > first {
-      wait = :share_after(lock, u32(found.writers.size - 1))
-    }
-
+    wait = found.threads[waiter.thread].waits[waiter.slot]
+    if wait != :own(lock) and wait != :share(lock) { fail stray(address) }
+    queue.push(Queued { thread: waiter.thread, slot: waiter.slot, is_writer: wait is :own(_) })
     address = waiter.next
   }
+
+  queue
 }
 
 // Returns the threads in one of a channel's queues.
