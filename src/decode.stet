@@ -4,6 +4,7 @@ import ./queues
 import ./records { BadRecord, Record, Records, null }
 import ./snapshot { Snapshot, Stack, Thread }
 import ./waits
+import ./well_formed { is_well_formed }
 import ./words
 
 // The fields of a thread's record.
@@ -15,6 +16,8 @@ const first_frame = 4
 const name_offset = 64
 
 pub fn decode(dump: Image) -> Snapshot fails BadRecord {
+  claim if succeeds { is_well_formed(result) }
+
   var memory = Records.new(dump), found = Snapshot {}
   thread_records = read_threads(edit memory, dump.first_thread, edit found.threads)
   waits.read(edit memory, thread_records, edit found)
@@ -27,6 +30,10 @@ pub fn decode(dump: Image) -> Snapshot fails BadRecord {
 
 // Adds each thread but for its waits and its stack, and returns their records.
 fn read_threads(edit memory: Records, first: u64, edit threads: List<Thread>) -> List<Record> {
+  proved require threads.size == 0
+  claim if succeeds { result.size == threads.size }
+  claim every thread in threads { thread.waits.size == 0 }
+
   var thread_records = List<Record>(), ids = Set<u32>(), address = first
   while address != null {
     record = memory.read(:thread, address)
@@ -53,6 +60,10 @@ fn read_stacks(
   thread_records: [Record],
   edit threads: [Thread],
 ) -> List<Stack> {
+  claim every at, thread in threads {
+    thread == Thread { ..(old threads)[at], stack: thread.stack }
+  }
+
   var stacks = Set<Stack>(), stack = Stack { frames: [], is_cut_short: false }
   for at, record in thread_records {
     unwind(edit memory, record, edit stack)

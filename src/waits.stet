@@ -3,7 +3,10 @@
 // A dump records most facts twice, such as a waiter in its thread's list and in its target's queue.
 // The two have to agree, because a guess between them could invent a deadlock.
 import ./records { BadRecord, Record, Records, null }
-import ./snapshot { Channel, Lock, Queued, Side, Snapshot, Wait }
+import ./snapshot { Channel, Lock, Queued, Side, Snapshot, Thread, Wait }
+import ./well_formed {
+  has_sound_queues, is_linked, is_linked_channel, is_linked_lock, is_linked_wait, is_wait_for,
+}
 import ./words
 
 // The fields of a thread's record.
@@ -29,9 +32,21 @@ type Index {
 }
 
 pub fn read(edit memory: Records, thread_records: [Record], edit found: Snapshot) fails BadRecord {
+  proved require thread_records.size == found.threads.size
+  proved require every thread in found.threads { thread.waits.size == 0 }
+  proved require found.locks.size == 0, found.channels.size == 0, found.writers.size == 0
+  claim if succeeds {
+    is_linked(found) and has_sound_queues(found) and found.writers.size == 0
+  }
+
   var index = Index {}
   for record in thread_records { index.threads.add(record.address) }
   for thread, record in thread_records {
+    invariant agrees(index, found) and found.threads.size == thread_records.size
+    invariant every at, other in found.threads {
+      if at < thread { can_wait(other) } else { other.waits.size == 0 }
+    }
+
     index.read_waiters(edit memory, record, u32(thread), edit found)
     index.read_holds(edit memory, record, u32(thread), edit found)
   }
@@ -61,6 +76,12 @@ fn Index.read_waiters(
   thread: u32,
   edit found: Snapshot,
 ) {
+  proved require agrees(self, found), thread < found.threads.size
+  proved require found.threads[thread].waits.size == 0
+  claim if succeeds { agrees(self, found) and can_wait(found.threads[thread]) }
+  claim found.threads.size == old found.threads.size
+  claim every at, other in found.threads { at == thread or other == (old found.threads)[at] }
+
   var address = record.word(first_waiter)
   has_waits = address != null or found.threads[thread].deadline_ms is not none
   if found.threads[thread].state is :asleep and not has_waits { fail record.error(:idle_sleep) }
@@ -89,6 +110,10 @@ fn Index.read_holds(
   thread: u32,
   edit found: Snapshot,
 ) {
+  proved require agrees(self, found), thread < found.threads.size
+  claim if succeeds { agrees(self, found) }
+  claim found.threads == old found.threads
+
   var address = record.word(first_hold)
   while address != null {
     hold = memory.read(:hold, address)
@@ -124,6 +149,10 @@ fn Index.read_target(
   record: Record,
   edit found: Snapshot,
 ) -> Wait {
+  proved require agrees(self, found)
+  claim if succeeds { agrees(self, found) and is_linked_wait(found, result) }
+  claim found.threads == old found.threads
+
   target = words.target(record.word(target_word)) else fail record.error(:bad_word)
   match target {
     :own(address) => :own(@lock_at(edit memory, address, edit found.locks))
@@ -180,6 +209,10 @@ fn Index.channel_at(
 }
 
 fn Index.read_lock_queue(edit self, lock: u32, found: Snapshot) -> List<Queued> {
+  claim if succeeds {
+    every queued in result { is_wait_for(found.threads, lock, queued) }
+  }
+
   var queue = List<Queued>(), address = @lock_queues.value_at(lock)
   while address != null {
     waiter = @dequeue(address)
@@ -214,3 +247,22 @@ fn Index.dequeue(edit self, address: u64) -> Waiter {
 }
 
 fn stray(address: u64) -> BadRecord { BadRecord { kind: :waiter, address, problem: :stray } }
+
+// Every position in the index or in what has been found so far is in its list.
+spec fn agrees(index: Index, found: Snapshot) -> Bool {
+  index.threads.size <= found.threads.size
+    and index.lock_queues.size == found.locks.size
+    and index.channel_queues.size == found.channels.size
+    and found.writers.size == 0
+    and (every thread in found.threads {
+      every wait in thread.waits { is_linked_wait(found, wait) }
+    })
+    and (every lock in found.locks {
+      is_linked_lock(lock, found.threads.size) and lock.queue.size == 0
+    })
+    and every channel in found.channels { is_linked_channel(channel, found.threads.size) }
+}
+
+spec fn can_wait(thread: Thread) -> Bool {
+  thread.state is not :exited or (thread.waits.size == 0 and thread.deadline_ms is none)
+}
