@@ -3,8 +3,9 @@ import ./blame { Cause }
 import ./events
 import ./knots
 import ./snapshot { Snapshot }
-import ./wait_graph { WaitGraph }
-import ./waking { has_waker }
+import ./wait_graph { WaitGraph, is_set, negated }
+import ./waking { has_waker, stays_asleep }
+import ./well_formed { is_well_formed }
 
 // A position is in the Diagnosis's `knots` or `dead_ends`. It's none if the thread is held up by
 // more than one thing.
@@ -44,6 +45,8 @@ pub spec fn might_run(verdicts: [Verdict]) -> [Bool] {
 }
 
 pub fn diagnose(program: Snapshot) -> Diagnosis {
+  proved require is_well_formed(program)
+
   // Every thread gets exactly one classification, which agrees with its state.
   claim result.verdicts.size == program.threads.size
   claim every at, thread in program.threads {
@@ -60,12 +63,22 @@ pub fn diagnose(program: Snapshot) -> Diagnosis {
   }
 
   claim every at, thread in program.threads {
-    if thread.state is :asleep and has_waker(program, thread, might_run(result.verdicts)) {
+    if thread.state is :asleep and has_waker(program, at, might_run(result.verdicts)) {
       result.verdicts[at] is :wakeable
     }
   }
 
+  // Threads that nothing could wake but one another are all called stuck.
+  claim every group: List<Bool> {
+    if stays_asleep(program, group, :kept) {
+      every at, verdict in result.verdicts {
+        if is_set(group, at) { verdict.is_stuck() }
+      }
+    }
+  }
+
   waits = events.graph_of(program)
+  proof events.edges_are_in_range(program, waits)
   is_live = waits.cross_off()
   causes = find_causes(program, waits, is_live)
   verdicts = List.filled_by(program.threads.size, at => match program.threads[at].state {
@@ -75,20 +88,30 @@ pub fn diagnose(program: Snapshot) -> Diagnosis {
     :asleep => causes.verdict(at)
   })
 
+  proof wait_graph.stuck_nodes_hold(waits, is_live)
   prove every at, thread in program.threads {
-    if thread.state is :running or thread.deadline_ms is not none { is_live[at] }
-  } by {
-    events.thread_is_live(program, waits, is_live, [], at)
+    if not is_live[at] { thread.state is not :running and thread.deadline_ms is none }
   }
 
-  // So each thread that's called running or wakeable is live, and hasn't exited.
-  prove events.are_live(program, might_run(verdicts), is_live)
-
-  // Those that it might wake are live too.
-  prove every at, thread in program.threads {
-    if has_waker(program, thread, might_run(verdicts)) { is_live[at] }
+  prove every at in 0..program.threads.size {
+    if not is_live[at] { not has_waker(program, at, might_run(verdicts)) }
   } by {
-    events.thread_is_live(program, waits, is_live, might_run(verdicts), at)
+    events.has_no_waker(program, waits, negated(is_live), might_run(verdicts), at)
+  }
+
+  prove every group: List<Bool> {
+    if stays_asleep(program, group, :kept) {
+      every at, verdict in verdicts {
+        if is_set(group, at) { verdict.is_stuck() }
+      }
+    }
+  } by {
+    events.blocked_nodes_hold(program, waits, group, :kept)
+    wait_graph.held_nodes_are_stuck(
+      waits,
+      is_live,
+      events.blocked_nodes(program, waits, group, :kept),
+    )
   }
 
   Diagnosis { verdicts, knots: causes.knots, dead_ends: causes.dead_ends }

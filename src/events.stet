@@ -3,8 +3,14 @@
 // Each event has a node of its own, between the threads that wait for it and those that could cause
 // it. So a channel with n waiters and m holders takes n + m edges, and not n × m.
 import ./snapshot { Channel, Side, Snapshot, Thread, Wait }
-import ./wait_graph { Edge, Rule, WaitGraph, is_closed, is_met, is_set }
-import ./waking { has_partners, has_waker, might_end, writers_might_leave }
+import ./wait_graph {
+  Edge, Rule, WaitGraph, has_edge, has_its_nodes, holds_itself, is_held, is_set,
+}
+import ./waking {
+  Leaks, has_exited, has_partners, has_waker, holds_lock, holds_needed_end, might_end, outsiders,
+  stays_asleep,
+}
+import ./well_formed { is_in_line, is_well_formed }
 
 part events_proof
 
@@ -27,6 +33,7 @@ fn layout_of(program: Snapshot) -> Layout {
 
 // Thread i is node i.
 pub fn graph_of(program: Snapshot) -> WaitGraph {
+  proved require is_well_formed(program)
   claim describes(program, result)
 
   WaitGraph {
@@ -57,13 +64,25 @@ fn ready_if(is_ready: Bool) -> Rule {
 }
 
 fn thread_edges(program: Snapshot) -> List<Edge> {
-  claim has_waits(program, result, program.threads.size)
-  claim every each in result { each.waiter < program.threads.size }
+  claim every waiter: Int, needed: Int {
+    has_edge(result, waiter, needed) == is_thread_edge(program, waiter, needed)
+  }
 
   var edges = List<Edge>()
   for at, thread in program.threads {
+    invariant every waiter: Int, needed: Int {
+      has_edge(edges, waiter, needed) == (waiter < at and is_thread_edge(program, waiter, needed))
+    }
+
     for slot, wait in thread.waits {
-      invariant every done in thread.waits[..slot] { has_edge(edges, at, event(program, done)) }
+      invariant every waiter: Int, needed: Int {
+        has_edge(edges, waiter, needed)
+          == if waiter == at {
+            any done in thread.waits[..slot] { event(program, done) == needed }
+          } else {
+            waiter < at and is_thread_edge(program, waiter, needed)
+          }
+      }
 
       edges.push(edge(at, event_of(program, wait)))
     }
@@ -74,24 +93,38 @@ fn thread_edges(program: Snapshot) -> List<Edge> {
 
 // A read hold that no thread lists gets no edge, since it might be released.
 fn release_edges(program: Snapshot) -> List<Edge> {
-  claim every each in result { is_release_edge(program, each) }
+  claim every waiter: Int, needed: Int {
+    has_edge(result, waiter, needed) == is_release_edge(program, waiter, needed)
+  }
 
   first = layout_of(program).releases
   var edges = List<Edge>()
   for at, lock in program.locks {
+    invariant every waiter: Int, needed: Int {
+      has_edge(edges, waiter, needed)
+        == (waiter < first + at and is_release_edge(program, waiter, needed))
+    }
+
     if lock.owner is some(owner) { edges.push(edge(first + at, owner)) }
-    for reader in lock.readers { edges.push(edge(first + at, reader)) }
+    add_edges(edit edges, first + at, lock.readers)
   }
 
   edges
 }
 
 fn turn_edges(program: Snapshot) -> List<Edge> {
-  claim every each in result { is_turn_edge(program, each) }
+  claim every waiter: Int, needed: Int {
+    has_edge(result, waiter, needed) == is_turn_edge(program, waiter, needed)
+  }
 
   first = layout_of(program).turns
   var edges = List<Edge>()
   for at, writer in program.writers {
+    invariant every waiter: Int, needed: Int {
+      has_edge(edges, waiter, needed)
+        == (waiter < first + at and is_turn_edge(program, waiter, needed))
+    }
+
     edges.push(edge(first + at, writer.thread))
     if at > writer.first { edges.push(edge(first + at, first + at - 1)) }
   }
@@ -100,12 +133,19 @@ fn turn_edges(program: Snapshot) -> List<Edge> {
 }
 
 fn channel_edges(program: Snapshot) -> List<Edge> {
-  claim has_holders(program, result, program.channels.size)
-  claim every each in result { each.waiter >= send_node(program, 0) }
+  claim every waiter: Int, needed: Int {
+    has_edge(result, waiter, needed) == is_channel_edge(program, waiter, needed)
+  }
 
   layout = layout_of(program)
   var edges = List<Edge>()
   for at, channel in program.channels {
+    invariant every waiter: Int, needed: Int {
+      has_edge(edges, waiter, needed)
+        == ((waiter < layout.sends + at or layout.receives <= waiter < layout.receives + at)
+          and is_channel_edge(program, waiter, needed))
+    }
+
     add_edges(edit edges, layout.sends + at, awaited_holders(program, channel.receiving))
     add_edges(edit edges, layout.receives + at, awaited_holders(program, channel.sending))
   }
@@ -117,16 +157,20 @@ fn channel_edges(program: Snapshot) -> List<Edge> {
 // done is let go, which ends no wait unless it closes the side. So while any other thread holds an
 // end, an edge to the exited one would be a false way out of a knot.
 fn awaited_holders(program: Snapshot, side: Side) -> List<u32> {
-  claim every holder in side.holders { has_exited(program, holder) or result.has(holder) }
+  claim every thread: Int {
+    (any holder in result { holder == thread }) == holds_needed_end(program, side, thread)
+  }
 
   remaining = side.holders.filter(holder => program.threads[holder].state is not :exited)
   if remaining.is_empty() { side.holders } else { remaining }
 }
 
 fn add_edges(edit edges: List<Edge>, waiter: Int, threads: [u32]) {
-  claim (old edges).is_prefix_of(edges)
-  claim every at in (old edges).size..edges.size { edges[at].waiter == waiter }
-  claim every thread in threads { has_edge(edges, waiter, thread) }
+  claim every from: Int, to: Int {
+    has_edge(edges, from, to)
+      == (has_edge(old edges, from, to)
+        or (from == waiter and any thread in threads { thread == to }))
+  }
 
   for thread in threads { edges.push(edge(waiter, thread)) }
 }

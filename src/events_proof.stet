@@ -1,4 +1,4 @@
-// Shows that the wait graph leaves out no way for a thread to wake.
+// Shows that the wait graph has every way for a thread to wake, and no other.
 part of events
 
 spec fn release_node(program: Snapshot, lock: Int) -> Int { program.threads.size + lock }
@@ -29,29 +29,25 @@ spec fn event(program: Snapshot, wait: Wait) -> Int {
   }
 }
 
-spec fn has_edge(edges: [Edge], waiter: Int, needed: Int) -> Bool {
-  any each in edges { each.waiter == waiter and each.needed == needed }
-}
-
-spec fn is_ready_if(rule: Rule, condition: Bool) -> Bool {
-  rule is :ready or (rule is :any_of and not condition)
+spec fn rule_is(rule: Rule, is_ready: Bool) -> Bool {
+  if is_ready { rule is :ready } else { rule is :any_of }
 }
 
 spec fn has_rules(program: Snapshot, rules: [Rule]) -> Bool {
   rules.size == any_time_node(program) + 1
     and rules[any_time_node(program)] is :ready
     and (every at, thread in program.threads {
-      is_ready_if(rules[at], thread.state is :running or thread.deadline_ms is not none)
+      rule_is(rules[at], thread.state is :running or thread.deadline_ms is not none)
     })
     and (every node in release_node(program, 0)..send_node(program, 0) { rules[node] is :all_of })
     and (every at, channel in program.channels {
-      is_ready_if(
+      rule_is(
         rules[send_node(program, at)],
         channel.buffered < channel.capacity or needs_nobody(channel, channel.receiving),
       )
     })
     and every at, channel in program.channels {
-      is_ready_if(
+      rule_is(
         rules[receive_node(program, at)],
         channel.buffered > 0 or needs_nobody(channel, channel.sending),
       )
@@ -62,113 +58,188 @@ spec fn needs_nobody(channel: Channel, side: Side) -> Bool {
   has_partners(channel) or side.ends == 0 or side.ends > side.holders.size
 }
 
-// Each of the first `count` threads has an edge for each of its waits.
-spec fn has_waits(program: Snapshot, edges: [Edge], count: Int) -> Bool {
-  every at, thread in program.threads {
-    at >= count or every wait in thread.waits { has_edge(edges, at, event(program, wait)) }
-  }
+spec fn is_thread_edge(program: Snapshot, waiter: Int, needed: Int) -> Bool {
+  program.threads.get(waiter) is some(thread)
+    and any wait in thread.waits { event(program, wait) == needed }
 }
 
-spec fn has_exited(program: Snapshot, at: Int) -> Bool {
-  program.threads.get(at) is some(thread) and thread.state is :exited
+spec fn is_release_edge(program: Snapshot, waiter: Int, needed: Int) -> Bool {
+  program.locks.get(waiter - release_node(program, 0)) is some(lock) and holds_lock(lock, needed)
 }
 
-// Each of the first `count` channels has an edge for each of its holders that hasn't exited.
-spec fn has_holders(program: Snapshot, edges: [Edge], count: Int) -> Bool {
-  every at, channel in program.channels {
-    at >= count
-      or ((every holder in channel.receiving.holders {
-        has_exited(program, holder) or has_edge(edges, send_node(program, at), holder)
-      })
-        and every holder in channel.sending.holders {
-          has_exited(program, holder) or has_edge(edges, receive_node(program, at), holder)
-        })
-  }
-}
-
-spec fn is_release_edge(program: Snapshot, each: Edge) -> Bool {
-  program.locks.get(each.waiter - release_node(program, 0)) is some(lock)
-    and (lock.owner == each.needed or lock.readers.has(each.needed))
-}
-
-spec fn is_turn_edge(program: Snapshot, each: Edge) -> Bool {
-  at = each.waiter - turn_node(program, 0)
+spec fn is_turn_edge(program: Snapshot, waiter: Int, needed: Int) -> Bool {
+  at = waiter - turn_node(program, 0)
   program.writers.get(at) is some(writer)
-    and (each.needed == writer.thread or (at > writer.first and each.needed == each.waiter - 1))
+    and (needed == writer.thread or (at > writer.first and needed == waiter - 1))
 }
 
-// A wait for any one of several nodes lacks no edge that could end it, and a wait for all of them
-// has none to spare.
+spec fn is_channel_edge(program: Snapshot, waiter: Int, needed: Int) -> Bool {
+  (program.channels.get(waiter - send_node(program, 0)) is some(channel)
+      and holds_needed_end(program, channel.receiving, needed))
+    or (program.channels.get(waiter - receive_node(program, 0)) is some(channel)
+      and holds_needed_end(program, channel.sending, needed))
+}
+
+spec fn is_edge(program: Snapshot, waiter: Int, needed: Int) -> Bool {
+  is_thread_edge(program, waiter, needed)
+    or is_release_edge(program, waiter, needed)
+    or is_turn_edge(program, waiter, needed)
+    or is_channel_edge(program, waiter, needed)
+}
+
+// The graph has just the rules and the edges that the snapshot calls for.
 pub spec fn describes(program: Snapshot, waits: WaitGraph) -> Bool {
-  has_rules(program, waits.rules)
-    and has_waits(program, waits.edges, program.threads.size)
-    and has_holders(program, waits.edges, program.channels.size)
-    and every each in waits.edges {
-      if release_node(program, 0) <= each.waiter < send_node(program, 0) {
-        is_release_edge(program, each) or is_turn_edge(program, each)
-      }
-    }
-}
-
-// Each thread that's supposed to be able to run is live, and hasn't exited.
-pub spec fn are_live(program: Snapshot, might_run: [Bool], is_live: [Bool]) -> Bool {
-  every at, flag in might_run {
-    if flag { is_set(is_live, at) and not has_exited(program, at) }
+  is_well_formed(program) and has_rules(program, waits.rules) and every waiter: Int, needed: Int {
+    has_edge(waits.edges, waiter, needed) == is_edge(program, waiter, needed)
   }
 }
 
-proof fn turn_is_live(
-  program: Snapshot,
-  waits: WaitGraph,
-  is_live: [Bool],
-  might_run: [Bool],
-  at: Int,
-) {
-  require describes(program, waits),
-    is_closed(waits, is_live),
-    are_live(program, might_run, is_live)
-  require writers_might_leave(program, at, might_run)
-  claim is_set(is_live, turn_node(program, at))
+pub proof fn edges_are_in_range(program: Snapshot, waits: WaitGraph) {
+  require describes(program, waits)
+  claim has_its_nodes(waits)
 
-  if at > program.writers[at].first { turn_is_live(program, waits, is_live, might_run, at - 1) }
+  prove every each in waits.edges {
+    each.waiter < waits.rules.size and each.needed < waits.rules.size
+  } by {
+    prove has_edge(waits.edges, each.waiter, each.needed)
+    prove is_edge(program, each.waiter, each.needed)
+  }
 }
 
-proof fn event_is_live(
-  program: Snapshot,
-  waits: WaitGraph,
-  is_live: [Bool],
-  might_run: [Bool],
-  wait: Wait,
-) {
-  require describes(program, waits),
-    is_closed(waits, is_live),
-    are_live(program, might_run, is_live)
-  require might_end(program, wait, might_run)
-  claim is_set(is_live, event(program, wait))
-
-  // Only a queue of writers needs induction.
-  if wait is :share_after(_, writer) { turn_is_live(program, waits, is_live, might_run, writer) }
+// Whether a node is this thread, or an event that depends on it with no other thread between.
+spec fn rests_on(program: Snapshot, node: Int, thread: Int) -> Bool {
+  (0 <= node < program.threads.size and node == thread)
+    or is_release_edge(program, node, thread)
+    or is_in_line(program.writers, node - turn_node(program, 0), thread)
+    or is_channel_edge(program, node, thread)
 }
 
-// A thread is live if it's running, has a timeout, or might be woken by threads that are live.
-pub proof fn thread_is_live(
+// Whether a node is one of the flagged threads, or an event that can't occur without one of them.
+spec fn is_blocked(program: Snapshot, waits: WaitGraph, node: Int, threads: [Bool]) -> Bool {
+  if node < program.threads.size { return is_set(threads, node) }
+  node < waits.rules.size and match waits.rules[node] {
+    :ready => false
+    :any_of => every thread: Int {
+      if rests_on(program, node, thread) { is_set(threads, thread) }
+    }
+    :all_of => any thread: Int { rests_on(program, node, thread) and is_set(threads, thread) }
+  }
+}
+
+// If a writer's turn is in a group that holds itself, so is that writer or one ahead of it.
+proof fn turn_is_blocked(program: Snapshot, waits: WaitGraph, nodes: [Bool], at: Int) {
+  require describes(program, waits), holds_itself(waits, nodes)
+  require 0 <= at < program.writers.size, is_set(nodes, turn_node(program, at))
+  claim any thread: Int {
+    is_in_line(program.writers, at, thread) and is_set(nodes, thread)
+  }
+
+  if is_set(nodes, program.writers[at].thread) {
+    prove is_in_line(program.writers, at, program.writers[at].thread)
+  } else {
+    turn_is_blocked(program, waits, nodes, at - 1)
+  }
+}
+
+// A thread in a group of nodes that holds itself can't be woken from outside it.
+pub proof fn has_no_waker(
   program: Snapshot,
   waits: WaitGraph,
-  is_live: [Bool],
-  might_run: [Bool],
+  nodes: [Bool],
+  helpers: [Bool],
   at: Int,
 ) {
-  require describes(program, waits),
-    is_closed(waits, is_live),
-    are_live(program, might_run, is_live)
-  require 0 <= at < program.threads.size
-  require program.threads[at].state is :running
-    or program.threads[at].deadline_ms is not none
-    or has_waker(program, program.threads[at], might_run)
-  claim is_set(is_live, at)
+  require describes(program, waits), holds_itself(waits, nodes)
+  require every thread in 0..program.threads.size {
+    not (is_set(helpers, thread) and is_set(nodes, thread))
+  }
 
-  if program.threads[at].waits.first_where(wait => might_end(program, wait, might_run))
-      is some(wait) {
-    event_is_live(program, waits, is_live, might_run, wait)
+  require 0 <= at < program.threads.size, is_set(nodes, at)
+  claim program.threads[at].state is not :running and program.threads[at].deadline_ms is none
+  claim not has_waker(program, at, helpers)
+
+  prove every slot, wait in program.threads[at].waits {
+    not might_end(program, at, slot, wait, helpers)
+  } by {
+    prove has_edge(waits.edges, at, event(program, wait))
+    prove is_set(nodes, event(program, wait))
+    if wait is :share_after(_, writer) { turn_is_blocked(program, waits, nodes, writer) }
+  }
+}
+
+// The threads that can't help, if a group stays asleep.
+spec fn unhelpful(program: Snapshot, group: [Bool], leaks: Leaks) -> [Bool] {
+  outsiders(program, group, leaks).map(is_helper => not is_helper)
+}
+
+// A group that stays asleep, with the events that it blocks.
+pub spec fn blocked_nodes(
+  program: Snapshot,
+  waits: WaitGraph,
+  group: [Bool],
+  leaks: Leaks,
+) -> [Bool] {
+  range_list(0, waits.rules.size)
+    .map(node => is_blocked(program, waits, node, unhelpful(program, group, leaks)))
+}
+
+proof fn wait_is_blocked(
+  program: Snapshot,
+  waits: WaitGraph,
+  group: [Bool],
+  leaks: Leaks,
+  at: Int,
+  slot: Int,
+) {
+  require describes(program, waits),
+    0 <= at < program.threads.size,
+    0 <= slot < program.threads[at].waits.size
+  require not might_end(
+    program,
+    at,
+    slot,
+    program.threads[at].waits[slot],
+    outsiders(program, group, leaks),
+  )
+  claim is_blocked(
+    program,
+    waits,
+    event(program, program.threads[at].waits[slot]),
+    unhelpful(program, group, leaks),
+  )
+}
+
+pub proof fn blocked_nodes_hold(program: Snapshot, waits: WaitGraph, group: [Bool], leaks: Leaks) {
+  require describes(program, waits), stays_asleep(program, group, leaks)
+  claim holds_itself(waits, blocked_nodes(program, waits, group, leaks))
+  claim every at in 0..group.size {
+    if group[at] { is_set(blocked_nodes(program, waits, group, leaks), at) }
+  }
+
+  nodes = blocked_nodes(program, waits, group, leaks)
+  prove every at, thread in program.threads {
+    if is_set(nodes, at) {
+      every wait in thread.waits { is_set(nodes, event(program, wait)) }
+    }
+  } by {
+    prove every slot, wait in thread.waits { is_set(nodes, event(program, wait)) } by {
+      wait_is_blocked(program, waits, group, leaks, at, slot)
+    }
+  }
+
+  prove every node in 0..program.threads.size {
+    if nodes[node] { is_held(waits, node, nodes) }
+  }
+
+  prove every node in release_node(program, 0)..turn_node(program, 0) {
+    if nodes[node] { is_held(waits, node, nodes) }
+  }
+
+  prove every node in turn_node(program, 0)..send_node(program, 0) {
+    if nodes[node] { is_held(waits, node, nodes) }
+  }
+
+  prove every node in send_node(program, 0)..nodes.size {
+    if nodes[node] { is_held(waits, node, nodes) }
   }
 }

@@ -38,6 +38,59 @@ spec fn is_within(flags: [Bool], others: [Bool]) -> Bool {
   }
 }
 
+// Whether the flagged nodes are just those that have to be live.
+pub spec fn are_live(waits: WaitGraph, flags: [Bool]) -> Bool {
+  is_closed(waits, flags) and every others: List<Bool> {
+    if is_closed(waits, others) { is_within(flags, others) }
+  }
+}
+
+pub spec fn has_edge(edges: [Edge], waiter: Int, needed: Int) -> Bool {
+  any edge in edges { edge.waiter == waiter and edge.needed == needed }
+}
+
+// Whether a node's rule can't be met while a group of nodes is stuck.
+pub spec fn is_held(waits: WaitGraph, node: Int, group: [Bool]) -> Bool {
+  0 <= node < waits.rules.size and match waits.rules[node] {
+    :ready => false
+    :any_of => every needed: Int {
+      if has_edge(waits.edges, node, needed) { is_set(group, needed) }
+    }
+    :all_of => any needed: Int {
+      has_edge(waits.edges, node, needed) and is_set(group, needed)
+    }
+  }
+}
+
+// Whether a group would stay stuck even if every node outside it were live.
+pub spec fn holds_itself(waits: WaitGraph, group: [Bool]) -> Bool {
+  every node, is_member in group {
+    if is_member { is_held(waits, node, group) }
+  }
+}
+
+pub spec fn negated(flags: [Bool]) -> [Bool] { flags.map(flag => not flag) }
+
+pub spec fn has_its_nodes(waits: WaitGraph) -> Bool {
+  every edge in waits.edges {
+    edge.waiter < waits.rules.size and edge.needed < waits.rules.size
+  }
+}
+
+pub proof fn stuck_nodes_hold(waits: WaitGraph, is_live: [Bool]) {
+  require has_its_nodes(waits), is_closed(waits, is_live)
+  claim holds_itself(waits, negated(is_live))
+}
+
+pub proof fn held_nodes_are_stuck(waits: WaitGraph, is_live: [Bool], group: [Bool]) {
+  require are_live(waits, is_live), holds_itself(waits, group)
+  claim every node, is_member in group { not (is_member and is_set(is_live, node)) }
+
+  others = range_list(0, waits.rules.size).map(node => not is_set(group, node))
+  prove every edge in waits.edges { has_edge(waits.edges, edge.waiter, edge.needed) }
+  prove is_closed(waits, others)
+}
+
 // Ends a chain of edges.
 const no_edge = u32.max_value()
 
