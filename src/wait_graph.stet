@@ -3,6 +3,7 @@
 // A node is a thread, or an event such as a lock's release. It's *live* if the thread might run
 // again or the event might occur, and *stuck* if not.
 import graph
+import ./chains { chain_end, link }
 
 pub type Rule =
   | ready   // It's live, whatever its edges say.
@@ -91,40 +92,10 @@ pub proof fn held_nodes_are_stuck(waits: WaitGraph, is_live: [Bool], group: [Boo
   prove is_closed(waits, others)
 }
 
-// Ends a chain of edges.
-const no_edge = u32.max_value()
-
-// The edges that need a node form a chain, from `last[node]` back through `before`.
-data Chains { last: List<u32>, before: List<u32> }
-
-// Whether `at` is the last of the edges below `end` that need the node.
-spec fn is_last_need(edges: [Edge], node: Int, end: Int, at: Int) -> Bool {
-  0 <= end <= edges.size
-    and (at == no_edge or (0 <= at < end and edges[at].needed == node))
-    and every other in 0..end {
-      if edges[other].needed == node { at != no_edge and other <= at }
-    }
-}
-
-fn link(edges: [Edge], node_count: Size) -> Chains {
-  require edges.size < no_edge
-  claim result.last.size == node_count, result.before.size == edges.size
-  claim every node in 0..node_count { is_last_need(edges, node, edges.size, result.last[node]) }
-  claim every at in 0..edges.size { is_last_need(edges, edges[at].needed, at, result.before[at]) }
-
-  var last = List.filled(node_count, no_edge), before = List<u32>()
-  for at, edge in edges {
-    before.push(last[edge.needed])
-    last[edge.needed] = u32(at)
-  }
-
-  Chains { last, before }
-}
-
 // Returns a flag for each node, which is set if the node is live. It visits each edge once to link
 // it, once to count it, and once more if the node that it needs is crossed off.
 pub fn WaitGraph.cross_off(self) -> List<Bool> {
-  require @edges.size < no_edge
+  require @edges.size < chain_end
 
   // Nothing that's left could be freed by what was crossed off.
   claim is_closed(self, result)
@@ -136,7 +107,7 @@ pub fn WaitGraph.cross_off(self) -> List<Bool> {
 
   claim terminates
 
-  chains = link(@edges, @rules.size)
+  needing = link(@edges.map(edge => edge.needed), @rules.size)
   var unmet = count_needs(@edges, @rules.size)
 
   // A node joins the worklist as it's crossed off, and stays in it. `place` says where.
@@ -163,14 +134,14 @@ pub fn WaitGraph.cross_off(self) -> List<Bool> {
     invariant none_is_due(self, pending, unmet, is_live)
 
     node = worklist[done]
-    var at = chains.last[node]
-    while at != no_edge {
-      decreases if at == no_edge { 0 } else { at + 1 }
+    var at = needing.last[node]
+    while at != chain_end {
+      decreases if at == chain_end { 0 } else { at + 1 }
       invariant passes == done + pending.count_of(-1)
       invariant done < worklist.size and worklist[done] == node
-      invariant at == no_edge or (at < @edges.size and @edges[at].needed == node)
+      invariant at == chain_end or (at < @edges.size and @edges[at].needed == node)
       invariant is_live.size == @rules.size and lists_once(worklist, is_live, place)
-      invariant has_followed(@edges, pending, place, done, if at == no_edge { 0 } else { at + 1 })
+      invariant has_followed(@edges, pending, place, done, if at == chain_end { 0 } else { at + 1 })
       invariant every others: List<Bool> {
         if is_closed(self, others) { is_within(is_live, others) }
       }
@@ -185,7 +156,7 @@ pub fn WaitGraph.cross_off(self) -> List<Bool> {
         worklist.push(waiter)
       }
 
-      at = chains.before[at]
+      at = needing.before[at]
       spec passes += 1
     }
 

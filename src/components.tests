@@ -1,0 +1,17 @@
+import ./small_graphs { node_count, random_graph, reached }
+
+test "nodes share a component just when each leads to the other, and what's needed comes first" {
+  for seed in 0..1000 {
+    waits = random_graph(u64(seed))
+    found = of(waits.edges, node_count)
+    leads = List.filled_by(node_count, node => reached(waits, node, _ => true))
+    for a, label in found.labels {
+      for b, other in found.labels {
+        expect (label == other) == (leads[a][b] and leads[b][a])
+        if leads[a][b] { expect other <= label }
+      }
+    }
+
+    expect Set.of(found.labels).size == found.count
+  }
+}
