@@ -1,9 +1,9 @@
 import ./knots
-import ./small_graphs { graph_of, node_count, random_graph, reached }
+import ./small_graphs { by_leader, graph_of, node_count, random_graph, reached }
 
 fn blame_of(waits: WaitGraph) -> Blame {
   is_live = waits.cross_off()
-  assign(waits, waits.rules.size, is_live, knots.find(waits, is_live))
+  assign(waits, waits.rules.size, is_live, by_leader(knots.find(waits, is_live)))
 }
 
 test "a thread behind two knots counts for both, and once for each" {
@@ -28,7 +28,7 @@ test "the blame agrees with a search from each thread" {
   for seed in 0..2000 {
     waits = random_graph(u64(seed))
     is_live = waits.cross_off()
-    found = knots.find(waits, is_live)
+    found = by_leader(knots.find(waits, is_live))
     is_behind = List.filled_by(node_count, node => {
       not is_live[node] and not found.any(knot => knot.has(u32(node)))
     })

@@ -128,9 +128,15 @@ type Causes {
 }
 
 fn find_causes(program: Snapshot, waits: WaitGraph, is_live: [Bool]) -> Causes {
+  proved require wait_graph.has_its_nodes(waits), wait_graph.are_live(waits, is_live)
+
   // To the graph, an exited thread is a knot of one.
-  var roots = knots.find(waits, is_live)
-  for edit root in roots { root.retain(node => node < program.threads.size) }
+  var by_leader = Map<u32, List<u32>>()
+  for thread, leader in knots.find(waits, is_live)[..program.threads.size] {
+    if leader is some(node) { by_leader.get_or_insert(node, []).push(u32(thread)) }
+  }
+
+  var roots = by_leader.values()
   roots.sort_by_int(root => Int(program.threads[root[0]].state is :exited))
   blamed = blame.assign(waits, program.threads.size, is_live, roots)
 

@@ -7,50 +7,191 @@
 // Neither of the usual shortcuts gives that. Not every cycle is a knot, since a wait for any one of
 // several events may have a way out of it. Nor does a knot have to be closed, since a wait for all
 // of a lock's readers may lead out of it as well as around it.
-import ./wait_graph { Edge, WaitGraph }
+import ./components { Components, are_connected, are_in_order, spreads }
+import ./wait_graph {
+  Edge, WaitGraph, are_live, has_edge, has_its_nodes, holds_itself, is_held, is_set, negated,
+}
+
+part knots_proof
+
+// Whether a group's nodes keep one another stuck, and all lead to one another inside the group.
+pub spec fn is_tangle(waits: WaitGraph, group: [Bool]) -> Bool {
+  holds_itself(waits, group) and every marks: List<Bool> {
+    if spreads_within(waits, group, marks) { is_marked_alike(group, marks) }
+  }
+}
+
+pub spec fn spreads_within(waits: WaitGraph, group: [Bool], marks: [Bool]) -> Bool {
+  every waiter: Int, needed: Int {
+    if has_edge(waits.edges, waiter, needed)
+        and is_set(group, waiter)
+        and is_set(group, needed)
+        and is_set(marks, needed) {
+      is_set(marks, waiter)
+    }
+  }
+}
+
+pub spec fn is_marked_alike(group: [Bool], marks: [Bool]) -> Bool {
+  every a: Int, b: Int {
+    if is_set(group, a) and is_set(group, b) { is_set(marks, a) == is_set(marks, b) }
+  }
+}
+
+pub spec fn led_by(leaders: [u32?], leader: Int) -> [Bool] {
+  leaders.map(each => each is some(node) and node == leader)
+}
+
+pub spec fn has_one_leader(leaders: [u32?], group: [Bool]) -> Bool {
+  every a: Int, b: Int {
+    if is_set(group, a) and is_set(group, b) {
+      a < leaders.size and b < leaders.size and leaders[a] is not none and leaders[a] == leaders[b]
+    }
+  }
+}
+
+// The nodes that share a leader are a tangle, and every tangle is among one leader's.
+pub spec fn are_knots(waits: WaitGraph, leaders: [u32?]) -> Bool {
+  leaders.size == waits.rules.size and are_tangles(waits, leaders) and every group: List<Bool> {
+    if is_tangle(waits, group) { has_one_leader(leaders, group) }
+  }
+}
+
+pub spec fn are_tangles(waits: WaitGraph, leaders: [u32?]) -> Bool {
+  every node, each in leaders {
+    if each is some(leader) {
+      leader < leaders.size
+        and leaders[leader] == leader
+        and (leader != node or is_tangle(waits, led_by(leaders, node)))
+    }
+  }
+}
 
 // Some of a graph's nodes, numbered afresh. `original` has their numbers in the whole graph.
 type Part { waits: WaitGraph, original: List<u32> }
 
-// Returns each knot's nodes in order, and the knots in order of their first nodes.
+// Returns a *leader* for each node that's in a knot, which is one node that stands for them all.
 //
 // Each round takes linear time. It splits what's left into strongly connected components, and
 // crosses off whatever in each depends on the outside. A component that loses nothing is a knot.
 // Only a wait for all of several nodes can leave a part of one for another round.
-pub fn find(waits: WaitGraph, is_live: [Bool]) -> List<List<u32>> {
-  var knots = List<List<u32>>()
-  everything = List.filled_by(waits.rules.size, node => u32(node))
-  var left = part_of(waits, everything, node => not is_live[node])
-  while not left.original.is_empty() {
-    components = left.waits.needs(_ => true).strongly_connected_components()
-    isolate(edit left.waits, components.labels)
-    is_freed = left.waits.cross_off()
+pub fn find(waits: WaitGraph, is_live: [Bool]) -> List<u32?> {
+  proved require has_its_nodes(waits), are_live(waits, is_live)
+  claim are_knots(waits, result)
+  claim terminates
 
-    var is_knot = List.filled(components.count, false)
-    for component in 0..components.count {
-      members = components.members(component)
-      if members.all(node => not is_freed[node]) {
-        is_knot[component] = true
-        knots.push(members.map(node => left.original[node]).sorted())
+  var leaders = List.filled<u32?>(waits.rules.size, none)
+  everything = List.filled_by(waits.rules.size, node => u32(node))
+  var left = part_of(waits, everything, is_live.map(flag => not flag))
+  proof starts_well(waits, is_live, everything, left)
+  while not left.original.is_empty() {
+    decreases left.original.size
+    invariant leaders.size == waits.rules.size and are_tangles(waits, leaders)
+    invariant is_part(waits, left) and every node in left.original { leaders[node] is none }
+    invariant every group: List<Bool> {
+      if is_tangle(waits, group) {
+        has_one_leader(leaders, group) or has_all_of(waits, left, group)
       }
     }
 
-    left = part_of(left.waits, left.original, node => {
-      not is_freed[node] and not is_knot[components.labels[node]]
-    })
+    spec before = left
+    spec earlier = leaders
+    found = components.of(left.waits.edges, left.original.size)
+    isolate(edit left.waits, found.labels)
+    is_freed = left.waits.cross_off()
+    spec round = Round { part: before, labels: found.labels, isolated: left.waits, is_freed }
+
+    chosen = survivors(found, is_freed)
+    name_leaders(edit leaders, left.original, found.labels, chosen)
+    prove every label in found.labels { (chosen[label] is not none) == survives(round, label) }
+    proof new_knots_are_tangles(waits, round, earlier, leaders)
+
+    is_kept = List.filled_by(
+      is_freed.size,
+      node => not is_freed[node] and chosen[found.labels[node]] is none,
+    )
+    prove not is_kept[0] or not survives(round, found.labels[0])
+    prove is_kept.has(false)
+
+    left = part_of(left.waits, left.original, is_kept)
+    proof rest_is_a_part(waits, round, is_kept, left)
+    prove every group: List<Bool> {
+      if is_tangle(waits, group) {
+        has_one_leader(leaders, group) or has_all_of(waits, left, group)
+      }
+    } by {
+      tangle_is_not_lost(waits, round, earlier, leaders, is_kept, left, group)
+    }
   }
 
-  knots.sort_by_int(knot => Int(knot[0]))
-  knots
+  leaders
 }
 
-// Keeps the nodes that pass the test, and the edges among them. The others are taken to be live, so
-// no node that's kept may be one that they would free.
-fn part_of(waits: WaitGraph, original: [u32], should_keep: fn(Int) -> Bool) -> Part {
+// Returns one of each component's nodes, or none if it lost any.
+fn survivors(found: Components, is_freed: [Bool]) -> List<u32?> {
+  proved require is_freed.size == found.labels.size
+  claim result.size == found.count
+  claim every label in found.labels { label < found.count }
+  claim every label, each in result { each is not some(node) or found.labels.get(node) == label }
+  claim every label in found.labels {
+    (result[label] is none) == any node, each in found.labels { each == label and is_freed[node] }
+  }
+
+  var chosen = List.filled<u32?>(found.count, none)
+  for node, label in found.labels { chosen[label] = u32(node) }
+  for node, label in found.labels {
+    if is_freed[node] { chosen[label] = none }
+  }
+
+  chosen
+}
+
+fn name_leaders(edit leaders: [u32?], original: [u32], labels: [u32], chosen: [u32?]) {
+  proved require is_rising(original),
+    labels.size == original.size,
+    every label in labels { label < chosen.size }
+  proved require every node in original { node < leaders.size and leaders[node] is none }
+  claim every node, leader in leaders { leader == (old leaders)[node] or has_node(original, node) }
+  claim every at, node in original {
+    if chosen[labels[at]] is some(leader) {
+      leader < original.size and leaders[node] == original[leader]
+    } else {
+      leaders[node] is none
+    }
+  }
+
+  for at, label in labels {
+    if chosen[label] is some(leader) { leaders[original[at]] = original[leader] }
+  }
+}
+
+// Keeps the flagged nodes, and the edges among them. The others are taken to be live, so no node
+// that's kept may be one that they would free.
+fn part_of(waits: WaitGraph, original: [u32], is_kept: [Bool]) -> Part {
+  proved require original.size == waits.rules.size == is_kept.size, is_rising(original)
+  claim is_cut_from(result, waits, original, is_kept)
+  claim result.original.size == is_kept.count_of(true)
+
   var part = Part { waits: WaitGraph { rules: [], edges: [] }, original: [] }
   var renumbered = List<u32?>()
   for node, rule in waits.rules {
-    if should_keep(node) {
+    invariant renumbered.size == node and part.waits.edges.size == 0 and is_rising(part.original)
+    invariant part.waits.rules.size == part.original.size == is_kept[..node].count_of(true)
+    invariant every was, now in renumbered {
+      if now is some(at) {
+        is_kept[was] and at < part.original.size and part.original[at] == original[was]
+      } else {
+        not is_kept[was]
+      }
+    }
+
+    invariant every at, each in part.original {
+      any was in 0..node {
+        is_kept[was] and original[was] == each and waits.rules[was] == part.waits.rules[at]
+      }
+    }
+
+    if is_kept[node] {
       renumbered.push(u32(part.original.size))
       part.original.push(original[node])
       part.waits.rules.push(rule)
@@ -59,7 +200,19 @@ fn part_of(waits: WaitGraph, original: [u32], should_keep: fn(Int) -> Bool) -> P
     }
   }
 
-  for edge in waits.edges {
+  for at, edge in waits.edges {
+    invariant every each in part.waits.edges {
+      each.waiter < part.original.size
+        and each.needed < part.original.size
+        and has_link(waits, original, part.original[each.waiter], part.original[each.needed])
+    }
+
+    invariant every each in waits.edges[..at] {
+      if is_set(is_kept, each.waiter) and is_set(is_kept, each.needed) {
+        has_link(part.waits, part.original, original[each.waiter], original[each.needed])
+      }
+    }
+
     waiter = renumbered[edge.waiter] else continue
     needed = renumbered[edge.needed] else continue
     part.waits.edges.push(Edge { waiter, needed })
@@ -70,7 +223,19 @@ fn part_of(waits: WaitGraph, original: [u32], should_keep: fn(Int) -> Bool) -> P
 
 // Counts every edge that leaves its component as met.
 fn isolate(edit waits: WaitGraph, component: [u32]) {
-  for edge in waits.edges {
+  proved require has_its_nodes(waits), component.size == waits.rules.size
+  claim is_isolated(old waits, component, waits)
+
+  for at, edge in waits.edges {
+    invariant waits.rules.size == component.size and every node, rule in waits.rules {
+      rule
+        == if (old waits.rules)[node] is :any_of and leaves(waits.edges[..at], component, node) {
+          :ready
+        } else {
+          (old waits.rules)[node]
+        }
+    }
+
     if component[edge.waiter] != component[edge.needed] and waits.rules[edge.waiter] is :any_of {
       waits.rules[edge.waiter] = :ready
     }

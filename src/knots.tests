@@ -1,6 +1,6 @@
-import ./small_graphs { graph_of, live_by_sweeping, node_count, random_graph, reached }
+import ./small_graphs { by_leader, graph_of, live_by_sweeping, node_count, random_graph, reached }
 
-fn knots_of(waits: WaitGraph) -> List<List<u32>> { find(waits, waits.cross_off()) }
+fn knots_of(waits: WaitGraph) -> List<List<u32>> { by_leader(find(waits, waits.cross_off())) }
 
 test "what waits behind a cycle isn't part of it" {
   expect knots_of(graph_of([:any_of; 4], [(0, 2), (1, 0), (2, 3), (3, 2)])) == [[2, 3]]

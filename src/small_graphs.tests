@@ -58,3 +58,13 @@ pub fn reached(waits: WaitGraph, start: Int, should_follow: fn(Edge) -> Bool) ->
 
   is_reached
 }
+
+// Returns each knot's nodes in order, and the knots in order of their first nodes.
+pub fn by_leader(leaders: [u32?]) -> List<List<u32>> {
+  var knots = Map<u32, List<u32>>()
+  for node, each in leaders {
+    if each is some(leader) { knots.get_or_insert(leader, []).push(u32(node)) }
+  }
+
+  knots.values()
+}
