@@ -3,7 +3,12 @@ import ./small_graphs { by_leader, graph_of, node_count, random_graph, reached }
 
 fn blame_of(waits: WaitGraph) -> Blame {
   is_live = waits.cross_off()
-  assign(waits, waits.rules.size, is_live, by_leader(knots.find(waits, is_live)))
+  found = by_leader(knots.find(waits, is_live))
+  knot_of = List.filled_by(
+    waits.rules.size,
+    node => found.find_where(knot => knot.has(u32(node))).map(at => u32(at)),
+  )
+  assign(waits, is_live, knot_of, found.size)
 }
 
 test "a thread behind two knots counts for both, and once for each" {
@@ -21,7 +26,7 @@ test "a knot isn't blamed for another knot, or for what's behind that one" {
 
 test "events aren't counted as threads" {
   waits = graph_of([:any_of; 3], [(0, 0), (1, 2), (2, 0)])
-  expect assign(waits, 2, waits.cross_off(), [[0]]).held_up == [1]
+  expect assign(waits, waits.cross_off(), [0, none], 1).held_up == [1]
 }
 
 test "the blame agrees with a search from each thread" {

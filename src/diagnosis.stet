@@ -129,6 +129,7 @@ type Causes {
 
 fn find_causes(program: Snapshot, waits: WaitGraph, is_live: [Bool]) -> Causes {
   proved require wait_graph.has_its_nodes(waits), wait_graph.are_live(waits, is_live)
+  proved require program.threads.size <= waits.rules.size
 
   // To the graph, an exited thread is a knot of one.
   var by_leader = Map<u32, List<u32>>()
@@ -138,7 +139,12 @@ fn find_causes(program: Snapshot, waits: WaitGraph, is_live: [Bool]) -> Causes {
 
   var roots = by_leader.values()
   roots.sort_by_int(root => Int(program.threads[root[0]].state is :exited))
-  blamed = blame.assign(waits, program.threads.size, is_live, roots)
+  var root_of = List.filled<u32?>(program.threads.size, none)
+  for root, threads in roots {
+    for thread in threads { root_of[thread] = u32(root) }
+  }
+
+  blamed = blame.assign(waits, is_live, root_of, roots.size)
 
   var causes = Causes {
     knots: [],

@@ -2,7 +2,6 @@
 //
 // A node is a thread, or an event such as a lock's release. It's *live* if the thread might run
 // again or the event might occur, and *stuck* if not.
-import graph
 import ./chains { chain_end, link }
 
 pub type Rule =
@@ -219,14 +218,4 @@ spec fn none_is_due(waits: WaitGraph, pending: [Int], unmet: [u32], is_live: [Bo
         is_set(is_live, edge.waiter)
       }
     }
-}
-
-// Returns the edges that pass the test, arranged for searches from a node to those that it needs.
-pub fn WaitGraph.needs(self, should_keep: fn(Edge) -> Bool) -> graph.Graph {
-  var pairs = List<(Int, Int)>()
-  for edge in @edges {
-    if should_keep(edge) { pairs.push((Int(edge.waiter), Int(edge.needed))) }
-  }
-
-  graph.Graph.from_edges(@rules.size, pairs) else panic("an edge is astray, or there are over 2^30")
 }

@@ -1,0 +1,191 @@
+// Shows that each component's group is behind just the knots that its nodes lead to.
+part of blame
+
+spec fn is_traceable(edges: [Edge], found: Components, knot_of: [u32?], knot_count: Int) -> Bool {
+  knot_of.size <= found.labels.size <= 1 << 32
+    and (every label in found.labels { label < found.count })
+    and are_in_order(edges, found.labels)
+    and are_connected(edges, found.labels)
+    and (every each in knot_of { each is not some(knot) or knot < knot_count })
+    and every edge in edges { edge.waiter >= knot_of.size or knot_of[edge.waiter] is none }
+}
+
+spec fn has_groups(groups: Groups, group_of: [u32?]) -> Bool {
+  every each in group_of { each is not some(group) or group < groups.first_knot.size }
+}
+
+spec fn group_at(found: Components, group_of: [u32?], node: Int) -> u32? {
+  label = found.labels.get(node) else return none
+  if label < group_of.size { group_of[label] } else { none }
+}
+
+spec fn has_knots(found: Components, knot_of: [u32?], group_of: [u32?]) -> Bool {
+  every thread, knot in knot_of { knot is none or group_at(found, group_of, thread) == knot }
+}
+
+// No node is said to be behind a knot that it doesn't lead to.
+spec fn is_justified(
+  edges: [Edge],
+  found: Components,
+  knot_of: [u32?],
+  groups: Groups,
+  group_of: [u32?],
+) -> Bool {
+  every node in 0..found.labels.size, knot in 0..groups.knot_count {
+    if groups.is_behind(group_at(found, group_of, node), knot) {
+      leads_to(edges, knot_of, node, knot)
+    }
+  }
+}
+
+// Each node in the first `done` components is behind all that it waits for is behind.
+spec fn is_passed_on(
+  edges: [Edge],
+  found: Components,
+  groups: Groups,
+  group_of: [u32?],
+  done: Int,
+) -> Bool {
+  every edge in edges, knot in 0..groups.knot_count {
+    if found.labels.get(edge.waiter) is some(label)
+        and label < done
+        and groups.is_behind(group_at(found, group_of, edge.needed), knot) {
+      groups.is_behind(group_at(found, group_of, edge.waiter), knot)
+    }
+  }
+}
+
+proof fn knots_are_alone(edges: [Edge], found: Components, knot_of: [u32?], knot_count: Int) {
+  require is_traceable(edges, found, knot_of, knot_count)
+  claim every thread, knot in knot_of, node, label in found.labels {
+    if knot is not none and label == found.labels[thread] { node == thread }
+  }
+
+  prove every thread, knot in knot_of, node, label in found.labels {
+    if knot is not none and label == found.labels[thread] { node == thread }
+  } by {
+    others = range_list(0, found.labels.size).map(other => other != thread)
+    prove spreads(edges, others)
+    prove is_set(others, node) == is_set(others, thread)
+  }
+}
+
+proof fn knots_lead_to_themselves(
+  edges: [Edge],
+  found: Components,
+  knot_of: [u32?],
+  groups: Groups,
+  group_of: [u32?],
+) {
+  require is_traceable(edges, found, knot_of, groups.knot_count)
+  require every label, group in group_of {
+    group is none or any thread, knot in knot_of { found.labels[thread] == label and knot == group }
+  }
+
+  claim is_justified(edges, found, knot_of, groups, group_of)
+
+  knots_are_alone(edges, found, knot_of, groups.knot_count)
+}
+
+proof fn leads_on(
+  edges: [Edge],
+  found: Components,
+  knot_of: [u32?],
+  edge: Edge,
+  node: Int,
+  knot: Int,
+) {
+  require are_in_order(edges, found.labels), are_connected(edges, found.labels), edges.has(edge)
+  require 0 <= node < found.labels.size, found.labels[node] == found.labels[edge.waiter]
+  require leads_to(edges, knot_of, edge.needed, knot)
+  claim leads_to(edges, knot_of, node, knot)
+}
+
+proof fn blame_is_passed_on(
+  edges: [Edge],
+  found: Components,
+  knot_of: [u32?],
+  earlier: Groups,
+  group_of: [u32?],
+  component: Int,
+  needed: [u32],
+  groups: Groups,
+  group: u32,
+) {
+  require is_traceable(edges, found, knot_of, earlier.knot_count),
+    group_of.size == found.count,
+    0 <= component < found.count
+  require has_groups(earlier, group_of), has_knots(found, knot_of, group_of)
+  require is_justified(edges, found, knot_of, earlier, group_of),
+    is_passed_on(edges, found, earlier, group_of, component)
+  require needed.size > 0,
+    every each in needed {
+      any edge in edges {
+        found.labels[edge.waiter] == component and group_of[found.labels[edge.needed]] == each
+      }
+    }
+
+  require every edge in edges {
+    if found.labels[edge.waiter] == component
+        and group_of[found.labels[edge.needed]] is some(each) {
+      needed.has(each)
+    }
+  }
+
+  require groups.extends(earlier), groups.is_union(group, needed)
+  claim has_knots(found, knot_of, group_of.with_item_at(component, group))
+  claim is_justified(edges, found, knot_of, groups, group_of.with_item_at(component, group))
+  claim is_passed_on(edges, found, groups, group_of.with_item_at(component, group), component + 1)
+
+  knots_are_alone(edges, found, knot_of, groups.knot_count)
+  prove every edge in edges, node, label in found.labels, knot in 0..groups.knot_count {
+    if label == found.labels[edge.waiter]
+        and earlier.is_behind(group_at(found, group_of, edge.needed), knot) {
+      leads_to(edges, knot_of, node, knot)
+    }
+  } by {
+    leads_on(edges, found, knot_of, edge, node, knot)
+  }
+}
+
+proof fn nothing_is_missed(
+  edges: [Edge],
+  found: Components,
+  knot_of: [u32?],
+  groups: Groups,
+  group_of: [u32?],
+) {
+  require is_traceable(edges, found, knot_of, groups.knot_count),
+    has_knots(found, knot_of, group_of)
+  require is_passed_on(edges, found, groups, group_of, found.count)
+  claim every node in 0..found.labels.size, knot in 0..groups.knot_count {
+    if leads_to(edges, knot_of, node, knot) {
+      groups.is_behind(group_at(found, group_of, node), knot)
+    }
+  }
+
+  prove every node in 0..found.labels.size, knot in 0..groups.knot_count {
+    if leads_to(edges, knot_of, node, knot) {
+      groups.is_behind(group_at(found, group_of, node), knot)
+    }
+  } by {
+    marks = range_list(0, found.labels.size)
+      .map(other => groups.is_behind(group_at(found, group_of, other), knot))
+    prove spreads(edges, marks)
+    prove marks_knot(knot_of, knot, marks)
+    prove is_set(marks, node)
+  }
+}
+
+proof fn count_by_position<T: Exact>(
+  items: [T],
+  by_item: fn(T) -> Bool,
+  by_position: fn(Int) -> Bool,
+) {
+  require every at, item in items { by_item(item) == by_position(at) }
+  claim items.count(by_item) == range_list(0, items.size).count(by_position)
+
+  if items.size > 0 {
+    count_by_position(items[..items.size - 1], by_item, by_position)
+  }
+}
