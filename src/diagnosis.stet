@@ -1,7 +1,8 @@
 // Gives every thread its one classification.
-import ./blame { Cause }
+import ./blame { Blame }
 import ./events
 import ./knots
+import ./roots { Ranking, Roots }
 import ./snapshot { Snapshot }
 import ./wait_graph { WaitGraph, is_set, negated }
 import ./waking { has_waker, stays_asleep }
@@ -114,67 +115,48 @@ pub fn diagnose(program: Snapshot) -> Diagnosis {
     )
   }
 
-  Diagnosis { verdicts, knots: causes.knots, dead_ends: causes.dead_ends }
+  Diagnosis {
+    verdicts,
+    knots: causes.knots.order.map(at => causes.knot(at)),
+    dead_ends: causes.dead_ends.order.map(at => causes.dead_end(at)),
+  }
 }
 
-// What the stuck threads are stuck on. A *root* is a knot or an exited thread, and the knots are
-// numbered first, so that a thread that's held up by both kinds has a knot as its first cause.
-type Causes {
-  knots: List<Knot>,
-  dead_ends: List<DeadEnd>,
-  position: List<Size>,      // For each root, where it is in one of those lists.
-  own_knot: List<Size?>,     // For each thread.
-  first_root: List<Cause?>,  // For each thread.
-}
+// What the stuck threads are stuck on.
+type Causes { roots: Roots, blamed: Blame, knots: Ranking, dead_ends: Ranking }
 
 fn find_causes(program: Snapshot, waits: WaitGraph, is_live: [Bool]) -> Causes {
   proved require wait_graph.has_its_nodes(waits), wait_graph.are_live(waits, is_live)
   proved require program.threads.size <= waits.rules.size
 
-  // To the graph, an exited thread is a knot of one.
-  var by_leader = Map<u32, List<u32>>()
-  for thread, leader in knots.find(waits, is_live)[..program.threads.size] {
-    if leader is some(node) { by_leader.get_or_insert(node, []).push(u32(thread)) }
+  found = roots.of(program.threads, knots.find(waits, is_live))
+  knot_count = found.knots.size
+  blamed = blame.assign(waits, is_live, found.root_of, knot_count + found.exited.size)
+  Causes {
+    knots: roots.rank(blamed.held_up[..knot_count], least: 0),
+    dead_ends: roots.rank(blamed.held_up[knot_count..], least: 1),
+    roots: found,
+    blamed,
   }
-
-  var roots = by_leader.values()
-  roots.sort_by_int(root => Int(program.threads[root[0]].state is :exited))
-  var root_of = List.filled<u32?>(program.threads.size, none)
-  for root, threads in roots {
-    for thread in threads { root_of[thread] = u32(root) }
-  }
-
-  blamed = blame.assign(waits, is_live, root_of, roots.size)
-
-  var causes = Causes {
-    knots: [],
-    dead_ends: [],
-    position: List.filled(roots.size, Size(0)),
-    own_knot: List.filled<Size?>(program.threads.size, none),
-    first_root: blamed.causes,
-  }
-
-  for root in List.filled_by(roots.size, at => at).sorted_by(at => -blamed.held_up[at]) {
-    threads = roots[root]
-    held_up = blamed.held_up[root]
-    if program.threads[threads[0]].state is not :exited {
-      causes.position[root] = causes.knots.size
-      for thread in threads { causes.own_knot[thread] = causes.knots.size }
-      causes.knots.push(Knot { threads, held_up })
-    } else if held_up > 0 {
-      causes.position[root] = causes.dead_ends.size
-      causes.dead_ends.push(DeadEnd { thread: threads[0], held_up })
-    }
-  }
-
-  causes
 }
 
 // Classifies a thread that's asleep and stuck.
 fn Causes.verdict(self, thread: Int) -> Verdict {
-  if @own_knot[thread] is some(knot) { return :deadlocked(knot) }
+  if @roots.root_of[thread] is some(knot) { return :deadlocked(@knots.place[knot]) }
 
-  cause = @first_root[thread] else panic("a stuck thread is in a knot or behind a root")
-  only: Size? = if cause.is_only { @position[cause.knot] } else { none }
-  if cause.knot < @knots.size { :behind(only) } else { :stranded(only) }
+  cause = @blamed.causes[thread] else panic("a stuck thread is in a knot or behind a root")
+  knot_count = @roots.knots.size
+  if cause.knot < knot_count {
+    :behind(if cause.is_only { @knots.place[cause.knot] } else { none })
+  } else {
+    :stranded(if cause.is_only { @dead_ends.place[cause.knot - knot_count] } else { none })
+  }
+}
+
+fn Causes.knot(self, at: Int) -> Knot {
+  Knot { threads: @roots.knots[at], held_up: @blamed.held_up[at] }
+}
+
+fn Causes.dead_end(self, at: Int) -> DeadEnd {
+  DeadEnd { thread: @roots.exited[at], held_up: @blamed.held_up[@roots.knots.size + at] }
 }

@@ -1,0 +1,145 @@
+// Numbers the *roots*, which are what a stuck thread can be stuck on: the knots, and then the
+// threads that have exited. So a thread that's held up by both kinds has a knot as its first cause.
+import ./snapshot { Thread }
+
+pub data Roots {
+  knots: List<List<u32>>,  // The threads of each, and the knots in order of their first threads.
+  exited: List<u32>,
+  root_of: List<u32?>,  // For each thread.
+}
+
+pub spec fn is_root(roots: Roots, thread: Int, root: Int) -> Bool {
+  roots.root_of.get(thread) is some(some(own)) and own == root
+}
+
+// Each knot lists just its own threads, once each and in order, and has at least one.
+pub spec fn lists_knots(roots: Roots) -> Bool {
+  (every threads in roots.knots { threads.size > 0 })
+    and (every knot, threads in roots.knots, j, thread in threads {
+      is_root(roots, thread, knot) and every i in 0..j { threads[i] < thread }
+    })
+    and every thread, each in roots.root_of {
+      if each is some(root) and root < roots.knots.size {
+        any listed in roots.knots[root] { listed == thread }
+      }
+    }
+}
+
+pub spec fn are_roots(roots: Roots, threads: [Thread], leaders: [u32?]) -> Bool {
+  roots.root_of.size == threads.size <= leaders.size
+    and lists_knots(roots)
+    and (every at, thread in roots.exited { is_root(roots, thread, roots.knots.size + at) })
+    and (every at, thread in threads {
+      if roots.root_of[at] is some(root) {
+        if thread.state is :exited {
+          roots.exited.get(root - roots.knots.size) is some(listed) and listed == at
+        } else {
+          thread.state is :asleep and leaders[at] is not none and root < roots.knots.size
+        }
+      } else {
+        thread.state is :running or (thread.state is :asleep and leaders[at] is none)
+      }
+    })
+    and every a, first in threads, b, second in threads {
+      if first.state is :asleep and second.state is :asleep {
+        (roots.root_of[a] == roots.root_of[b]) == (leaders[a] == leaders[b])
+      }
+    }
+}
+
+// `leaders` is what `knots.find` returned.
+pub fn of(threads: [Thread], leaders: [u32?]) -> Roots {
+  proved require threads.size <= leaders.size
+  claim are_roots(result, threads, leaders)
+
+  var roots = Roots { knots: [], exited: [], root_of: List.filled<u32?>(threads.size, none) }
+  var knot_led_by = List.filled<u32?>(leaders.size, none)
+  for at, thread in threads {
+    invariant roots.root_of.size == threads.size
+      and knot_led_by.size == leaders.size
+      and roots.exited.size == 0
+    invariant lists_knots(roots)
+    invariant every a, knot in knot_led_by {
+      knot is not some(own)
+        or (own < roots.knots.size and every b in 0..a { knot_led_by[b] != knot })
+    }
+
+    invariant every other, root in roots.root_of {
+      if other < at and threads[other].state is :asleep and leaders[other] is some(leader) {
+        leader < leaders.size and root is not none and root == knot_led_by[leader]
+      } else {
+        root is none
+      }
+    }
+
+    leader = leaders[at] else continue
+    if thread.state is not :asleep { continue }
+    if knot_led_by[leader] is some(knot) {
+      roots.knots[knot].push(u32(at))
+    } else {
+      knot_led_by[leader] = u32(roots.knots.size)
+      roots.knots.push([u32(at)])
+    }
+
+    roots.root_of[at] = knot_led_by[leader]
+  }
+
+  spec in_knots = roots.root_of
+  for at, thread in threads {
+    invariant roots.root_of.size == threads.size and lists_knots(roots)
+    invariant every i, listed in roots.exited {
+      listed < at and is_root(roots, listed, roots.knots.size + i)
+    }
+
+    invariant every other, root in roots.root_of {
+      if other < at and threads[other].state is :exited {
+        root is some(own)
+          and roots.exited.get(own - roots.knots.size) is some(listed)
+          and listed == other
+      } else {
+        root == in_knots[other]
+      }
+    }
+
+    if thread.state is :exited {
+      roots.root_of[at] = u32(roots.knots.size + roots.exited.size)
+      roots.exited.push(u32(at))
+    }
+  }
+
+  roots
+}
+
+// Some positions in a list of counts, with the largest count first, and where each is in that
+// order.
+pub data Ranking { order: List<Int>, place: List<Size> }
+
+pub spec fn is_ranking(ranking: Ranking, counts: [Int], least: Int) -> Bool {
+  ranking.place.size == counts.size
+    and (every place, at in ranking.order {
+      0 <= at < counts.size and counts[at] >= least and ranking.place[at] == place
+    })
+    and (every at, count in counts { count < least or ranking.order.get(ranking.place[at]) == at })
+    and every j, at in ranking.order, i in 0..j { counts[ranking.order[i]] >= counts[at] }
+}
+
+// Leaves out the counts below `least`. Those that tie keep their order.
+pub fn rank(counts: [Int], least: Int) -> Ranking {
+  proved require every count in counts { count >= 0 }
+  claim is_ranking(result, counts, least)
+
+  var order = List.filled_by(counts.size, at => at).filter(at => counts[at] >= least)
+  prove every j, at in order, i in 0..j { order[i] != at }
+  order.sort_by_int(at => -counts[at])
+  prove every j, at in order, i in 0..j { counts[order[i]] >= counts[at] }
+  prove every j, at in order, i in 0..j { order[i] != at }
+  prove every at, count in counts { count < least or order.has(at) }
+  var place = List.filled(counts.size, Size(0))
+  for i, at in order {
+    invariant place.size == counts.size and every done in 0..i { place[order[done]] == done }
+
+    place[at] = i
+  }
+
+  Ranking { order, place }
+}
