@@ -2,7 +2,9 @@
 //
 // Each event has a node of its own, between the threads that wait for it and those that could cause
 // it. So a channel with n waiters and m holders takes n + m edges, and not n × m.
-import ./snapshot { Channel, Side, Snapshot, Thread, Wait }
+import ./blocking { depends_on, is_deadlock, spreads_among, waits_for }
+import ./knots { is_marked_alike, is_tangle, spreads_within }
+import ./snapshot { Channel, Side, Snapshot, Thread, Wait, Writer }
 import ./wait_graph {
   Edge, Rule, WaitGraph, has_edge, has_its_nodes, holds_itself, is_held, is_set,
 }
@@ -10,9 +12,9 @@ import ./waking {
   Leaks, has_exited, has_partners, has_waker, holds_lock, holds_needed_end, might_end, outsiders,
   stays_asleep,
 }
-import ./well_formed { is_in_line, is_well_formed }
+import ./well_formed { are_lines, is_in_line, is_well_formed }
 
-part events_proof
+part events_proof, events_paths, events_knots
 
 // The first node of each kind of event. The threads come before them all.
 type Layout {

@@ -89,9 +89,12 @@ spec fn is_edge(program: Snapshot, waiter: Int, needed: Int) -> Bool {
 
 // The graph has just the rules and the edges that the snapshot calls for.
 pub spec fn describes(program: Snapshot, waits: WaitGraph) -> Bool {
-  is_well_formed(program) and has_rules(program, waits.rules) and every waiter: Int, needed: Int {
-    has_edge(waits.edges, waiter, needed) == is_edge(program, waiter, needed)
-  }
+  waits.rules.size <= 1 << 48
+    and is_well_formed(program)
+    and has_rules(program, waits.rules)
+    and every waiter: Int, needed: Int {
+      has_edge(waits.edges, waiter, needed) == is_edge(program, waiter, needed)
+    }
 }
 
 pub proof fn edges_are_in_range(program: Snapshot, waits: WaitGraph) {

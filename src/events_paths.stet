@@ -1,0 +1,169 @@
+// Shows that threads wait for one another just when their nodes do, by way of events.
+part of events
+
+// Whether a wait for one node is also a wait for another, with no thread between. A writer's turn
+// takes in the turns of those ahead of it.
+spec fn takes_in(program: Snapshot, node: Int, other: Int) -> Bool {
+  node == other
+    or (program.writers.get(node - turn_node(program, 0)) is some(writer)
+      and turn_node(program, writer.first) <= other <= node)
+}
+
+// Whether marks spread to each flagged event from whatever it needs.
+spec fn spreads_to_events(
+  program: Snapshot,
+  waits: WaitGraph,
+  through: [Bool],
+  marks: [Bool],
+) -> Bool {
+  every node: Int, needed: Int {
+    if has_edge(waits.edges, node, needed)
+        and node >= program.threads.size
+        and is_set(through, node)
+        and is_set(marks, needed) {
+      is_set(marks, node)
+    }
+  }
+}
+
+// Flags the nodes that rest on a marked thread.
+spec fn resting_on(program: Snapshot, waits: WaitGraph, marks: [Bool]) -> [Bool] {
+  range_list(0, waits.rules.size).map(node => rests_on_any(program, node, marks))
+}
+
+spec fn rests_on_any(program: Snapshot, node: Int, marks: [Bool]) -> Bool {
+  any thread: Int { rests_on(program, node, thread) and is_set(marks, thread) }
+}
+
+// Flags the threads that are in both sets.
+spec fn threads_in_both(program: Snapshot, a: [Bool], b: [Bool]) -> [Bool] {
+  range_list(0, program.threads.size).map(at => is_set(a, at) and is_set(b, at))
+}
+
+spec fn nodes_in_both(waits: WaitGraph, a: [Bool], b: [Bool]) -> [Bool] {
+  range_list(0, waits.rules.size).map(at => is_set(a, at) and is_set(b, at))
+}
+
+proof fn wait_rests_on(program: Snapshot, waits: WaitGraph, waiter: Int, slot: Int, other: Int) {
+  require describes(program, waits),
+    0 <= waiter < program.threads.size,
+    0 <= slot < program.threads[waiter].waits.size
+  require -(1 << 63) <= other < 1 << 63
+  claim depends_on(program, waiter, slot, program.threads[waiter].waits[slot], other)
+    == rests_on(program, event(program, program.threads[waiter].waits[slot]), other)
+}
+
+proof fn rests_on_a_thread(program: Snapshot, waits: WaitGraph, node: Int, thread: Int) {
+  require describes(program, waits), rests_on(program, node, thread)
+  claim 0 <= thread < program.threads.size and 0 <= node < waits.rules.size
+}
+
+// An edge leads to no thread that its waiter doesn't wait for.
+proof fn edge_leads_on(program: Snapshot, waits: WaitGraph, node: Int, needed: Int, thread: Int) {
+  require describes(program, waits),
+    has_edge(waits.edges, node, needed),
+    rests_on(program, needed, thread)
+  claim if node < program.threads.size {
+    waits_for(program, node, thread)
+  } else {
+    rests_on(program, node, thread)
+  }
+
+  rests_on_a_thread(program, waits, needed, thread)
+  prove is_edge(program, node, needed)
+  if node < program.threads.size {
+    prove every slot, wait in program.threads[node].waits {
+      event(program, wait) != needed or depends_on(program, node, slot, wait, thread)
+    } by {
+      wait_rests_on(program, waits, node, slot, thread)
+    }
+  }
+}
+
+proof fn same_line(writers: [Writer], thread_count: Int, early: Int, late: Int) {
+  require are_lines(writers, thread_count),
+    0 <= late < writers.size,
+    writers[late].first <= early <= late
+  claim writers[early].first == writers[late].first
+
+  if early < late { same_line(writers, thread_count, early, late - 1) }
+}
+
+// Marks go back along a line of writers.
+proof fn marks_go_back(
+  program: Snapshot,
+  waits: WaitGraph,
+  through: [Bool],
+  marks: [Bool],
+  early: Int,
+  late: Int,
+) {
+  require describes(program, waits), spreads_to_events(program, waits, through, marks)
+  require takes_in(program, late, early),
+    is_set(marks, early),
+    every node in early + 1..late + 1 { is_set(through, node) }
+  claim is_set(marks, late)
+  decreases late - early
+
+  if early < late {
+    marks_go_back(program, waits, through, marks, early, late - 1)
+    prove has_edge(waits.edges, late, late - 1)
+  }
+}
+
+// A later turn rests on all that an earlier one does.
+proof fn turns_rest_on(program: Snapshot, waits: WaitGraph, early: Int, late: Int, thread: Int) {
+  require describes(program, waits),
+    takes_in(program, late, early),
+    rests_on(program, early, thread)
+  claim every node in early..late + 1 {
+    takes_in(program, late, node) and rests_on(program, node, thread)
+  }
+
+  if early < late {
+    prove every node in early..late + 1 {
+      program.writers[node - turn_node(program, 0)].first
+        == program.writers[late - turn_node(program, 0)].first
+    } by {
+      same_line(
+        program.writers,
+        program.threads.size,
+        node - turn_node(program, 0),
+        late - turn_node(program, 0),
+      )
+    }
+  }
+}
+
+// Marks on a thread reach each event that rests on it.
+proof fn marks_reach(
+  program: Snapshot,
+  waits: WaitGraph,
+  through: [Bool],
+  marks: [Bool],
+  node: Int,
+  thread: Int,
+) {
+  require describes(program, waits), spreads_to_events(program, waits, through, marks)
+  require rests_on(program, node, thread), is_set(marks, thread)
+  require every other in program.threads.size..node + 1 {
+    if takes_in(program, node, other) and rests_on(program, other, thread) {
+      is_set(through, other)
+    }
+  }
+
+  claim is_set(marks, node)
+  decreases node
+
+  rests_on_a_thread(program, waits, node, thread)
+  if node < program.threads.size { return }
+
+  prove is_set(through, node)
+  if is_edge(program, node, thread) {
+    prove has_edge(waits.edges, node, thread)
+  } else {
+    prove rests_on(program, node - 1, thread)
+    marks_reach(program, waits, through, marks, node - 1, thread)
+    prove has_edge(waits.edges, node, node - 1)
+  }
+}
