@@ -1,5 +1,6 @@
 // Gives every thread its one classification.
 import ./blame { Blame }
+import ./blocking { is_deadlock }
 import ./events
 import ./knots
 import ./roots { Ranking, Roots }
@@ -7,6 +8,8 @@ import ./snapshot { Snapshot }
 import ./wait_graph { WaitGraph, is_set, negated }
 import ./waking { has_waker, stays_asleep }
 import ./well_formed { is_well_formed }
+
+part diagnosis_proof
 
 // A position is in the Diagnosis's `knots` or `dead_ends`. It's none if the thread is held up by
 // more than one thing.
@@ -45,6 +48,46 @@ pub spec fn might_run(verdicts: [Verdict]) -> [Bool] {
   verdicts.map(verdict => verdict is :running | :wakeable)
 }
 
+pub spec fn is_in_knot(verdict: Verdict, knot: Int) -> Bool {
+  verdict is :deadlocked(own) and own == knot
+}
+
+pub spec fn members(found: Diagnosis, knot: Int) -> [Bool] {
+  found.verdicts.map(verdict => is_in_knot(verdict, knot))
+}
+
+// Each knot lists just the threads that are called deadlocked in it, once each, and isn't empty.
+pub spec fn lists_its_knots(found: Diagnosis) -> Bool {
+  (every knot in found.knots { knot.threads.size > 0 })
+    and (every at, knot in found.knots, j, thread in knot.threads {
+      is_set(members(found, at), thread) and every i in 0..j { knot.threads[i] < thread }
+    })
+    and every thread, verdict in found.verdicts {
+      if verdict is :deadlocked(at) {
+        at < found.knots.size and any listed in found.knots[at].threads { listed == thread }
+      }
+    }
+}
+
+pub spec fn has_only_deadlocks(program: Snapshot, found: Diagnosis) -> Bool {
+  every knot in 0..found.knots.size { is_deadlock(program, members(found, knot)) }
+}
+
+pub spec fn has_every_deadlock(program: Snapshot, found: Diagnosis) -> Bool {
+  every group: List<Bool> {
+    if is_deadlock(program, group) { is_in_one_knot(found, group) }
+  }
+}
+
+pub spec fn is_in_one_knot(found: Diagnosis, group: [Bool]) -> Bool {
+  every a: Int, b: Int {
+    if is_set(group, a) and is_set(group, b) {
+      found.verdicts.get(a) is some(:deadlocked(_))
+        and found.verdicts.get(a) == found.verdicts.get(b)
+    }
+  }
+}
+
 pub fn diagnose(program: Snapshot) -> Diagnosis {
   proved require is_well_formed(program)
 
@@ -77,6 +120,11 @@ pub fn diagnose(program: Snapshot) -> Diagnosis {
       }
     }
   }
+
+  // The knots are exactly the largest deadlocks.
+  claim lists_its_knots(result),
+    has_only_deadlocks(program, result),
+    has_every_deadlock(program, result)
 
   waits = events.graph_of(program)
   proof events.edges_are_in_range(program, waits)
@@ -115,21 +163,33 @@ pub fn diagnose(program: Snapshot) -> Diagnosis {
     )
   }
 
-  Diagnosis {
+  found = Diagnosis {
     verdicts,
     knots: causes.knots.order.map(at => causes.knot(at)),
     dead_ends: causes.dead_ends.order.map(at => causes.dead_end(at)),
   }
+
+  prove follows_from(found, program, is_live, causes)
+  proof knots_are_right(program, waits, is_live, causes, found)
+  found
 }
 
 // What the stuck threads are stuck on.
-type Causes { roots: Roots, blamed: Blame, knots: Ranking, dead_ends: Ranking }
+type Causes {
+  roots: Roots,
+  blamed: Blame,
+  knots: Ranking,
+  dead_ends: Ranking,
+  leaders: ProofOnly<List<u32?>>,
+}
 
 fn find_causes(program: Snapshot, waits: WaitGraph, is_live: [Bool]) -> Causes {
-  proved require wait_graph.has_its_nodes(waits), wait_graph.are_live(waits, is_live)
-  proved require program.threads.size <= waits.rules.size
+  proved require events.describes(program, waits), wait_graph.are_live(waits, is_live)
+  claim are_worked_out(program, waits, is_live, result)
 
-  found = roots.of(program.threads, knots.find(waits, is_live))
+  proof events.edges_are_in_range(program, waits)
+  leaders = knots.find(waits, is_live)
+  found = roots.of(program.threads, leaders)
   knot_count = found.knots.size
   blamed = blame.assign(waits, is_live, found.root_of, knot_count + found.exited.size)
   Causes {
@@ -137,11 +197,14 @@ fn find_causes(program: Snapshot, waits: WaitGraph, is_live: [Bool]) -> Causes {
     dead_ends: roots.rank(blamed.held_up[knot_count..], least: 1),
     roots: found,
     blamed,
+    leaders: proof_only(leaders),
   }
 }
 
 // Classifies a thread that's asleep and stuck.
 fn Causes.verdict(self, thread: Int) -> Verdict {
+  claim is_verdict(self, thread, result)
+
   if @roots.root_of[thread] is some(knot) { return :deadlocked(@knots.place[knot]) }
 
   cause = @blamed.causes[thread] else panic("a stuck thread is in a knot or behind a root")

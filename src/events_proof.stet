@@ -246,3 +246,12 @@ pub proof fn blocked_nodes_hold(program: Snapshot, waits: WaitGraph, group: [Boo
     if nodes[node] { is_held(waits, node, nodes) }
   }
 }
+
+pub proof fn exited_is_stuck(program: Snapshot, waits: WaitGraph, is_live: [Bool], at: Int) {
+  require describes(program, waits), wait_graph.are_live(waits, is_live), has_exited(program, at)
+  claim not is_set(is_live, at)
+
+  alone = range_list(0, at + 1).map(node => node == at)
+  prove is_held(waits, at, alone)
+  wait_graph.held_nodes_are_stuck(waits, is_live, alone)
+}
