@@ -6,7 +6,7 @@
 // first.
 import ./knots { is_marked_alike }
 import ./snapshot { Snapshot, Wait }
-import ./wait_graph { is_set }
+import ./wait_graph { is_set, is_within }
 import ./waking { has_exited, holds_lock, holds_needed_end, stays_asleep }
 import ./well_formed { is_writer_ahead }
 
@@ -47,6 +47,21 @@ pub spec fn spreads_among(program: Snapshot, group: [Bool], marks: [Bool]) -> Bo
         and is_set(group, waiter)
         and is_set(group, other)
         and is_set(marks, other) {
+      is_set(marks, waiter)
+    }
+  }
+}
+
+// Whether one of the `waiting` threads leads to one of `cause`, directly or through others of them.
+pub spec fn leads_to(program: Snapshot, waiting: [Bool], thread: Int, cause: [Bool]) -> Bool {
+  is_set(waiting, thread) and every marks: List<Bool> {
+    if is_within(cause, marks) and spreads_to(program, waiting, marks) { is_set(marks, thread) }
+  }
+}
+
+pub spec fn spreads_to(program: Snapshot, waiting: [Bool], marks: [Bool]) -> Bool {
+  every waiter: Int, other: Int {
+    if waits_for(program, waiter, other) and is_set(waiting, waiter) and is_set(marks, other) {
       is_set(marks, waiter)
     }
   }

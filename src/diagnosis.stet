@@ -1,6 +1,6 @@
 // Gives every thread its one classification.
-import ./blame { Blame }
-import ./blocking { is_deadlock }
+import ./blame { Blame, Cause }
+import ./blocking { is_deadlock, leads_to, spreads_to }
 import ./events
 import ./knots
 import ./roots { Ranking, Roots }
@@ -88,6 +88,81 @@ pub spec fn is_in_one_knot(found: Diagnosis, group: [Bool]) -> Bool {
   }
 }
 
+// What a thread can be held up by: one of the knots, or a thread that has exited.
+pub type Culprit = knot(Size) | exited(u32)
+
+pub spec fn threads_of(found: Diagnosis, culprit: Culprit) -> [Bool] {
+  match culprit {
+    :knot(knot) => members(found, knot)
+    :exited(thread) =>
+      range_list(0, found.verdicts.size).map(at => at == thread and found.verdicts[at] is :exited)
+  }
+}
+
+// The stuck threads outside all knots.
+pub spec fn waiting(found: Diagnosis) -> [Bool] {
+  found.verdicts.map(verdict => verdict is :behind(_) | :stranded(_))
+}
+
+pub spec fn holds_up(program: Snapshot, found: Diagnosis, culprit: Culprit, thread: Int) -> Bool {
+  leads_to(program, waiting(found), thread, threads_of(found, culprit))
+}
+
+pub spec fn is_behind_a_knot(program: Snapshot, found: Diagnosis, thread: Int) -> Bool {
+  any knot: Size { holds_up(program, found, :knot(knot), thread) }
+}
+
+pub spec fn is_only_culprit(
+  program: Snapshot,
+  found: Diagnosis,
+  culprit: Culprit,
+  thread: Int,
+) -> Bool {
+  holds_up(program, found, culprit, thread) and every other: Culprit {
+    other == culprit or not holds_up(program, found, other, thread)
+  }
+}
+
+pub spec fn has_several_culprits(program: Snapshot, found: Diagnosis, thread: Int) -> Bool {
+  any a: Culprit, b: Culprit {
+    a != b and holds_up(program, found, a, thread) and holds_up(program, found, b, thread)
+  }
+}
+
+pub spec fn has_right_cause(program: Snapshot, found: Diagnosis, thread: Int) -> Bool {
+  verdict = found.verdicts.get(thread) else return false
+  match verdict {
+    :behind(some(knot)) => is_only_culprit(program, found, :knot(knot), thread)
+    :behind(none) =>
+      is_behind_a_knot(program, found, thread) and has_several_culprits(program, found, thread)
+    :stranded(some(at)) => found.dead_ends.get(at) is some(dead_end)
+      and is_only_culprit(program, found, :exited(dead_end.thread), thread)
+    :stranded(none) =>
+      not is_behind_a_knot(program, found, thread) and has_several_culprits(program, found, thread)
+    :deadlocked(_) | :wakeable | :running | :exited => true
+  }
+}
+
+pub spec fn held_up_count(program: Snapshot, found: Diagnosis, culprit: Culprit) -> Int {
+  range_list(0, found.verdicts.size).count(thread => holds_up(program, found, culprit, thread))
+}
+
+// Each count is exact, and the dead ends are the exited threads that hold up any, once each.
+pub spec fn has_right_counts(program: Snapshot, found: Diagnosis) -> Bool {
+  (every at, knot in found.knots { knot.held_up == held_up_count(program, found, :knot(at)) })
+    and (every at, dead_end in found.dead_ends {
+      dead_end.held_up == held_up_count(program, found, :exited(dead_end.thread))
+        and dead_end.held_up > 0
+        and every earlier in 0..at { found.dead_ends[earlier].thread != dead_end.thread }
+    })
+    and every thread: u32 {
+      if found.verdicts.get(thread) == :exited
+          and held_up_count(program, found, :exited(thread)) > 0 {
+        any dead_end in found.dead_ends { dead_end.thread == thread }
+      }
+    }
+}
+
 pub fn diagnose(program: Snapshot) -> Diagnosis {
   proved require is_well_formed(program)
 
@@ -125,6 +200,14 @@ pub fn diagnose(program: Snapshot) -> Diagnosis {
   claim lists_its_knots(result),
     has_only_deadlocks(program, result),
     has_every_deadlock(program, result)
+
+  // Each other stuck thread is behind a knot if it waits for one, and stranded if not. Its cause is
+  // named if it has just one.
+  claim every at in 0..result.verdicts.size { has_right_cause(program, result, at) }
+
+  // Each count is exact, and the largest come first.
+  claim has_right_counts(program, result)
+  claim every j, knot in result.knots, i in 0..j { result.knots[i].held_up >= knot.held_up }
 
   waits = events.graph_of(program)
   proof events.edges_are_in_range(program, waits)
@@ -171,6 +254,11 @@ pub fn diagnose(program: Snapshot) -> Diagnosis {
 
   prove follows_from(found, program, is_live, causes)
   proof knots_are_right(program, waits, is_live, causes, found)
+  proof counts_are_right(program, waits, is_live, causes, found)
+  prove every at in 0..found.verdicts.size { has_right_cause(program, found, at) } by {
+    cause_is_right(program, waits, is_live, causes, found, at)
+  }
+
   found
 }
 

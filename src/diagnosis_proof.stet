@@ -149,3 +149,225 @@ proof fn knots_are_right(
     }
   }
 }
+
+// Whether a culprit in the diagnosis is this root.
+spec fn names(causes: Causes, culprit: Culprit, root: Int) -> Bool {
+  match culprit {
+    :knot(knot) => causes.knots.order.get(knot) == root
+    :exited(thread) => root >= causes.roots.knots.size and roots.is_root(causes.roots, thread, root)
+  }
+}
+
+spec fn is_blamed(waits: WaitGraph, is_live: [Bool], causes: Causes, at: Int, root: Int) -> Bool {
+  blame.is_behind(
+    blame.blame_edges(waits, is_live, causes.roots.root_of),
+    causes.roots.root_of,
+    at,
+    root,
+  )
+}
+
+spec fn root_count(causes: Causes) -> Int { causes.roots.knots.size + causes.roots.exited.size }
+
+// A culprit holds up just the threads that its root is blamed for, and none if it names no root.
+spec fn blames_alike(
+  program: Snapshot,
+  waits: WaitGraph,
+  is_live: [Bool],
+  causes: Causes,
+  found: Diagnosis,
+) -> Bool {
+  (every root in 0..root_count(causes), at in 0..found.verdicts.size, culprit: Culprit {
+    if names(causes, culprit, root) {
+      holds_up(program, found, culprit, at) == is_blamed(waits, is_live, causes, at, root)
+    }
+  })
+    and every at in 0..found.verdicts.size, culprit: Culprit {
+      if holds_up(program, found, culprit, at) {
+        any root in 0..root_count(causes) { names(causes, culprit, root) }
+      }
+    }
+}
+
+proof fn culprits_are_roots(
+  program: Snapshot,
+  waits: WaitGraph,
+  is_live: [Bool],
+  causes: Causes,
+  found: Diagnosis,
+) {
+  require are_worked_out(program, waits, is_live, causes),
+    follows_from(found, program, is_live, causes)
+  claim blames_alike(program, waits, is_live, causes, found)
+
+  roots_are_stuck(program, waits, is_live, causes)
+  knots_are_roots(program, waits, is_live, causes, found)
+  prove every at, root in causes.roots.root_of {
+    waiting(found)[at] == (root is none and not is_live[at])
+  }
+
+  prove every root in 0..root_count(causes), at in 0..found.verdicts.size, culprit: Culprit {
+    if names(causes, culprit, root) {
+      holds_up(program, found, culprit, at) == is_blamed(waits, is_live, causes, at, root)
+    }
+  } by {
+    prove every thread in 0..found.verdicts.size {
+      threads_of(found, culprit)[thread] == roots.is_root(causes.roots, thread, root)
+    } by {
+      cases culprit
+    }
+
+    events.blame_is_waiting(
+      program,
+      waits,
+      is_live,
+      causes.roots.root_of,
+      root,
+      waiting(found),
+      threads_of(found, culprit),
+      at,
+    )
+  }
+
+  prove every at in 0..found.verdicts.size, culprit: Culprit {
+    if holds_up(program, found, culprit, at) {
+      any root in 0..root_count(causes) { names(causes, culprit, root) }
+    }
+  } by {
+    nobody = List<Bool>()
+    prove spreads_to(program, waiting(found), nobody) and not is_set(nobody, at)
+    prove not wait_graph.is_within(threads_of(found, culprit), nobody)
+    match culprit {
+      :knot(knot) => prove knot < found.knots.size and names(causes, culprit, causes.knots.order[knot])
+      :exited(thread) => prove found.verdicts.get(thread) == :exited and names(causes, culprit, causes.roots.root_of[thread] else 0)
+    }
+  }
+}
+
+// Each root is named by just one culprit.
+spec fn culprit_of(causes: Causes, root: Int) -> Culprit {
+  knot_count = causes.roots.knots.size
+  if root < knot_count {
+    :knot(causes.knots.place.get(root) else 0)
+  } else {
+    :exited(causes.roots.exited.get(root - knot_count) else 0)
+  }
+}
+
+proof fn roots_are_culprits(program: Snapshot, waits: WaitGraph, is_live: [Bool], causes: Causes) {
+  require are_worked_out(program, waits, is_live, causes)
+  claim every root in 0..root_count(causes), culprit: Culprit {
+    names(causes, culprit, root) == (culprit == culprit_of(causes, root))
+  }
+
+  claim every a in 0..root_count(causes), b in 0..a {
+    culprit_of(causes, a) != culprit_of(causes, b)
+  }
+
+  roots_are_stuck(program, waits, is_live, causes)
+}
+
+proof fn cause_is_right(
+  program: Snapshot,
+  waits: WaitGraph,
+  is_live: [Bool],
+  causes: Causes,
+  found: Diagnosis,
+  at: Int,
+) {
+  require are_worked_out(program, waits, is_live, causes),
+    follows_from(found, program, is_live, causes)
+  require 0 <= at < found.verdicts.size
+  claim has_right_cause(program, found, at)
+
+  if found.verdicts[at] is not :behind(_) | :stranded(_) { return }
+
+  culprits_are_roots(program, waits, is_live, causes, found)
+  roots_are_culprits(program, waits, is_live, causes)
+  cause = causes.blamed.causes[at] else Cause { knot: 0, is_only: true }
+  prove causes.blamed.causes[at] == cause
+    and cause.knot < root_count(causes)
+    and is_blamed(waits, is_live, causes, at, cause.knot)
+  prove every root in 0..root_count(causes) {
+    holds_up(program, found, culprit_of(causes, root), at)
+      == is_blamed(waits, is_live, causes, at, root)
+  }
+
+  first = culprit_of(causes, cause.knot)
+  prove holds_up(program, found, first, at)
+  prove is_behind_a_knot(program, found, at) == (cause.knot < causes.roots.knots.size)
+  if not cause.is_only {
+    prove any root in cause.knot + 1..root_count(causes) {
+      is_blamed(waits, is_live, causes, at, root)
+    }
+
+    prove has_several_culprits(program, found, at)
+    return
+  }
+
+  prove is_only_culprit(program, found, first, at)
+  count_range(
+    range_list(0, found.verdicts.size),
+    thread => blame.is_behind(
+      blame.blame_edges(waits, is_live, causes.roots.root_of),
+      causes.roots.root_of,
+      thread,
+      cause.knot,
+    ),
+  )
+  prove range_list(0, found.verdicts.size)[at] == at
+  prove causes.blamed.held_up[cause.knot] >= 1
+}
+
+proof fn counts_are_right(
+  program: Snapshot,
+  waits: WaitGraph,
+  is_live: [Bool],
+  causes: Causes,
+  found: Diagnosis,
+) {
+  require are_worked_out(program, waits, is_live, causes),
+    follows_from(found, program, is_live, causes)
+  claim has_right_counts(program, found)
+
+  culprits_are_roots(program, waits, is_live, causes, found)
+  roots_are_culprits(program, waits, is_live, causes)
+  prove every root, count in causes.blamed.held_up {
+    count == held_up_count(program, found, culprit_of(causes, root))
+  } by {
+    count_same(
+      range_list(0, found.verdicts.size),
+      thread => blame.is_behind(
+        blame.blame_edges(waits, is_live, causes.roots.root_of),
+        causes.roots.root_of,
+        thread,
+        root,
+      ),
+      thread => holds_up(program, found, culprit_of(causes, root), thread),
+    )
+  }
+
+  prove every at, knot in found.knots {
+    knot.held_up == held_up_count(program, found, :knot(at))
+  } by {
+    prove culprit_of(causes, causes.knots.order[at]) == :knot(at)
+  }
+
+  prove every at, dead_end in found.dead_ends {
+    dead_end.held_up == held_up_count(program, found, :exited(dead_end.thread))
+  } by {
+    prove culprit_of(causes, causes.roots.knots.size + causes.dead_ends.order[at])
+      == :exited(dead_end.thread)
+  }
+
+  prove every thread: u32 {
+    if found.verdicts.get(thread) == :exited
+        and held_up_count(program, found, :exited(thread)) > 0 {
+      any dead_end in found.dead_ends { dead_end.thread == thread }
+    }
+  } by {
+    root = causes.roots.root_of[thread] else 0
+    prove culprit_of(causes, root) == :exited(thread)
+    prove found.dead_ends[causes.dead_ends.place[root - causes.roots.knots.size]].thread == thread
+  }
+}

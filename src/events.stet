@@ -2,11 +2,13 @@
 //
 // Each event has a node of its own, between the threads that wait for it and those that could cause
 // it. So a channel with n waiters and m holders takes n + m edges, and not n × m.
-import ./blocking { depends_on, is_deadlock, spreads_among, waits_for }
+import ./blame { blame_edges, passes_blame }
+import ./components { spreads }
+import ./blocking { depends_on, is_deadlock, leads_to, spreads_among, spreads_to, waits_for }
 import ./knots { is_marked_alike, is_tangle, spreads_within }
 import ./snapshot { Channel, Side, Snapshot, Thread, Wait, Writer }
 import ./wait_graph {
-  Edge, Rule, WaitGraph, has_edge, has_its_nodes, holds_itself, is_held, is_set,
+  Edge, Rule, WaitGraph, has_edge, has_its_nodes, holds_itself, is_held, is_set, is_within, negated,
 }
 import ./waking {
   Leaks, has_exited, has_partners, has_waker, holds_lock, holds_needed_end, might_end, outsiders,
@@ -14,7 +16,7 @@ import ./waking {
 }
 import ./well_formed { are_lines, is_in_line, is_well_formed }
 
-part events_proof, events_paths, events_knots
+part events_proof, events_paths, events_knots, events_blame
 
 // The first node of each kind of event. The threads come before them all.
 type Layout {

@@ -32,7 +32,7 @@ pub spec fn is_closed(waits: WaitGraph, flags: [Bool]) -> Bool {
   }
 }
 
-spec fn is_within(flags: [Bool], others: [Bool]) -> Bool {
+pub spec fn is_within(flags: [Bool], others: [Bool]) -> Bool {
   every node in 0..flags.size {
     if flags[node] { is_set(others, node) }
   }

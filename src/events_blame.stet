@@ -1,0 +1,179 @@
+// Shows that a thread's node leads to a root just when the thread does.
+part of events
+
+// `waiting` flags the stuck threads outside all the roots, and `cause` the threads of one root.
+pub spec fn is_setting(
+  program: Snapshot,
+  waits: WaitGraph,
+  is_live: [Bool],
+  root_of: [u32?],
+  root: Int,
+  waiting: [Bool],
+  cause: [Bool],
+) -> Bool {
+  describes(program, waits)
+    and wait_graph.are_live(waits, is_live)
+    and root_of.size == program.threads.size == waiting.size == cause.size
+    and every at, each in root_of {
+      (each is none or not is_live[at])
+        and waiting[at] == (each is none and not is_live[at])
+        and cause[at] == (each is some(own) and own == root)
+    }
+}
+
+proof fn blame_edges_are(waits: WaitGraph, is_live: [Bool], root_of: [u32?], marks: [Bool]) {
+  claim spreads(blame_edges(waits, is_live, root_of), marks) == every edge in waits.edges {
+    if passes_blame(is_live, root_of, edge) and is_set(marks, edge.needed) {
+      is_set(marks, edge.waiter)
+    }
+  }
+}
+
+proof fn thread_leads_to(
+  program: Snapshot,
+  waits: WaitGraph,
+  is_live: [Bool],
+  root_of: [u32?],
+  root: Int,
+  waiting: [Bool],
+  cause: [Bool],
+  at: Int,
+  marks: [Bool],
+) {
+  require is_setting(program, waits, is_live, root_of, root, waiting, cause)
+  require blame.is_behind(blame_edges(waits, is_live, root_of), root_of, at, root)
+  require is_within(cause, marks), spreads_to(program, waiting, marks)
+  claim is_set(marks, at) and not is_live[at]
+
+  inside = threads_in_both(program, negated(is_live), marks)
+  lifted = resting_on(program, waits, inside)
+  prove every thread in 0..inside.size { is_set(lifted, thread) == inside[thread] }
+  prove every edge in waits.edges, thread: Int {
+    if passes_blame(is_live, root_of, edge)
+        and rests_on(program, edge.needed, thread)
+        and is_set(inside, thread) {
+      is_set(lifted, edge.waiter)
+    }
+  } by {
+    prove has_edge(waits.edges, edge.waiter, edge.needed)
+    edges_are_in_range(program, waits)
+    edge_leads_on(program, waits, edge.waiter, edge.needed, thread)
+  }
+
+  blame_edges_are(waits, is_live, root_of, lifted)
+  prove spreads(blame_edges(waits, is_live, root_of), lifted)
+  prove blame.marks_knot(root_of, root, lifted)
+  prove is_set(lifted, at)
+}
+
+// A node that waits for all of several is stuck if any of them is.
+proof fn stuck_needs_block(waits: WaitGraph, is_live: [Bool], node: Int, needed: Int) {
+  require has_its_nodes(waits),
+    wait_graph.are_live(waits, is_live),
+    has_edge(waits.edges, node, needed)
+  require waits.rules.get(node) == :all_of, not is_set(is_live, needed)
+  claim not is_set(is_live, node)
+
+  wait_graph.stuck_nodes_hold(waits, is_live)
+  group = negated(is_live).with_item_at(node, true)
+  prove every other: Int {
+    if is_held(waits, other, negated(is_live)) { is_held(waits, other, group) }
+  }
+
+  prove is_held(waits, node, group)
+  wait_graph.held_nodes_are_stuck(waits, is_live, group)
+}
+
+proof fn node_leads_to(
+  program: Snapshot,
+  waits: WaitGraph,
+  is_live: [Bool],
+  root_of: [u32?],
+  root: Int,
+  waiting: [Bool],
+  cause: [Bool],
+  at: Int,
+  marks: [Bool],
+) {
+  require is_setting(program, waits, is_live, root_of, root, waiting, cause)
+  require leads_to(program, waiting, at, cause)
+  require spreads(blame_edges(waits, is_live, root_of), marks),
+    blame.marks_knot(root_of, root, marks)
+  claim is_set(marks, at)
+
+  edges_are_in_range(program, waits)
+  wait_graph.stuck_nodes_hold(waits, is_live)
+  blame_edges_are(waits, is_live, root_of, marks)
+  inside = nodes_in_both(waits, negated(is_live), marks)
+  through =
+    range_list(0, is_live.size).map(node => not is_live[node] or waits.rules[node] is :all_of)
+  prove every node: Int, needed: Int {
+    if has_edge(waits.edges, node, needed)
+        and node >= program.threads.size
+        and is_set(through, node)
+        and is_set(inside, needed) {
+      is_set(inside, node)
+    }
+  } by {
+    if waits.rules[node] is :all_of { stuck_needs_block(waits, is_live, node, needed) }
+  }
+
+  prove every waiter, thread in program.threads, slot, wait in thread.waits, other: Int {
+    if waiting[waiter]
+        and depends_on(program, waiter, slot, wait, other)
+        and is_set(inside, other) {
+      is_set(inside, waiter)
+    }
+  } by {
+    wait_rests_on(program, waits, waiter, slot, other)
+    prove has_edge(waits.edges, waiter, event(program, wait))
+    prove is_held(waits, waiter, negated(is_live))
+    prove is_set(negated(is_live), event(program, wait))
+    marks_reach(program, waits, through, inside, event(program, wait), other)
+  }
+
+  prove spreads_to(program, waiting, inside)
+  prove is_within(cause, inside)
+  prove is_set(inside, at)
+}
+
+pub proof fn blame_is_waiting(
+  program: Snapshot,
+  waits: WaitGraph,
+  is_live: [Bool],
+  root_of: [u32?],
+  root: Int,
+  waiting: [Bool],
+  cause: [Bool],
+  at: Int,
+) {
+  require is_setting(program, waits, is_live, root_of, root, waiting, cause)
+  claim blame.is_behind(blame_edges(waits, is_live, root_of), root_of, at, root)
+    == leads_to(program, waiting, at, cause)
+
+  edges = blame_edges(waits, is_live, root_of)
+  if blame.is_behind(edges, root_of, at, root) {
+    thread_leads_to(
+      program,
+      waits,
+      is_live,
+      root_of,
+      root,
+      waiting,
+      cause,
+      at,
+      range_list(0, cause.size).map(_ => true),
+    )
+    prove every marks: List<Bool> {
+      if is_within(cause, marks) and spreads_to(program, waiting, marks) { is_set(marks, at) }
+    } by {
+      thread_leads_to(program, waits, is_live, root_of, root, waiting, cause, at, marks)
+    }
+  } else if leads_to(program, waiting, at, cause) {
+    prove every marks: List<Bool> {
+      if spreads(edges, marks) and blame.marks_knot(root_of, root, marks) { is_set(marks, at) }
+    } by {
+      node_leads_to(program, waits, is_live, root_of, root, waiting, cause, at, marks)
+    }
+  }
+}
