@@ -5,10 +5,14 @@
 // when any marks that cover the second, and spread from each thread to its waiters, cover the
 // first.
 import ./knots { is_marked_alike }
-import ./snapshot { Snapshot, Wait }
+import ./snapshot { Side, Snapshot, Wait }
 import ./wait_graph { is_set, is_within }
-import ./waking { has_exited, holds_lock, holds_needed_end, stays_asleep }
+import ./waking {
+  Leaks, has_exited, holds_lock, holds_needed_end, might_act, might_end, outsiders, stays_asleep,
+}
 import ./well_formed { is_writer_ahead }
+
+part blocking_proof
 
 pub spec fn waits_for(program: Snapshot, waiter: Int, other: Int) -> Bool {
   program.threads.get(waiter) is some(thread)

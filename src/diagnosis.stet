@@ -1,12 +1,12 @@
 // Gives every thread its one classification.
 import ./blame { Blame, Cause }
-import ./blocking { is_deadlock, leads_to, spreads_to }
+import ./blocking { is_deadlock, leads_to, spreads_to, waits_for }
 import ./events
 import ./knots
 import ./roots { Ranking, Roots }
 import ./snapshot { Snapshot }
-import ./wait_graph { WaitGraph, is_set, negated }
-import ./waking { has_waker, stays_asleep }
+import ./wait_graph { WaitGraph, is_set, is_within, negated }
+import ./waking { Leaks, has_waker, stays_asleep }
 import ./well_formed { is_well_formed }
 
 part diagnosis_proof
@@ -47,6 +47,8 @@ pub fn Verdict.is_stuck(self) -> Bool { self is :deadlocked(_) | :behind(_) | :s
 pub spec fn might_run(verdicts: [Verdict]) -> [Bool] {
   verdicts.map(verdict => verdict is :running | :wakeable)
 }
+
+pub spec fn stuck(found: Diagnosis) -> [Bool] { found.verdicts.map(verdict => verdict.is_stuck()) }
 
 pub spec fn is_in_knot(verdict: Verdict, knot: Int) -> Bool {
   verdict is :deadlocked(own) and own == knot
@@ -187,13 +189,10 @@ pub fn diagnose(program: Snapshot) -> Diagnosis {
     }
   }
 
-  // Threads that nothing could wake but one another are all called stuck.
+  // The stuck threads are exactly those that nothing could wake but one another.
+  claim stays_asleep(program, stuck(result), :kept)
   claim every group: List<Bool> {
-    if stays_asleep(program, group, :kept) {
-      every at, verdict in result.verdicts {
-        if is_set(group, at) { verdict.is_stuck() }
-      }
-    }
+    if stays_asleep(program, group, :kept) { is_within(group, stuck(result)) }
   }
 
   // The knots are exactly the largest deadlocks.
@@ -204,6 +203,13 @@ pub fn diagnose(program: Snapshot) -> Diagnosis {
   // Each other stuck thread is behind a knot if it waits for one, and stranded if not. Its cause is
   // named if it has just one.
   claim every at in 0..result.verdicts.size { has_right_cause(program, result, at) }
+
+  // No thread is called stranded that would stay asleep if the exited threads let go.
+  claim every at, verdict in result.verdicts, group: List<Bool> {
+    if stays_asleep(program, group, :let_go) and is_set(group, at) {
+      verdict is :deadlocked(_) | :behind(_)
+    }
+  }
 
   // Each count is exact, and the largest come first.
   claim has_right_counts(program, result)
@@ -231,21 +237,6 @@ pub fn diagnose(program: Snapshot) -> Diagnosis {
     events.has_no_waker(program, waits, negated(is_live), might_run(verdicts), at)
   }
 
-  prove every group: List<Bool> {
-    if stays_asleep(program, group, :kept) {
-      every at, verdict in verdicts {
-        if is_set(group, at) { verdict.is_stuck() }
-      }
-    }
-  } by {
-    events.blocked_nodes_hold(program, waits, group, :kept)
-    wait_graph.held_nodes_are_stuck(
-      waits,
-      is_live,
-      events.blocked_nodes(program, waits, group, :kept),
-    )
-  }
-
   found = Diagnosis {
     verdicts,
     knots: causes.knots.order.map(at => causes.knot(at)),
@@ -257,6 +248,21 @@ pub fn diagnose(program: Snapshot) -> Diagnosis {
   proof counts_are_right(program, waits, is_live, causes, found)
   prove every at in 0..found.verdicts.size { has_right_cause(program, found, at) } by {
     cause_is_right(program, waits, is_live, causes, found, at)
+  }
+
+  proof stuck_threads_stay_asleep(program, waits, is_live, stuck(found))
+  prove every group: List<Bool>, leaks: Leaks {
+    if stays_asleep(program, group, leaks) { is_within(group, stuck(found)) }
+  } by {
+    held_threads_are_stuck(program, waits, is_live, group, leaks)
+  }
+
+  prove every group: List<Bool> {
+    if stays_asleep(program, group, :let_go) {
+      every at, verdict in found.verdicts { not (is_set(group, at) and verdict is :stranded(_)) }
+    }
+  } by {
+    stranded_needs_a_leak(program, found, group)
   }
 
   found

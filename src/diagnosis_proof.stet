@@ -371,3 +371,98 @@ proof fn counts_are_right(
     prove found.dead_ends[causes.dead_ends.place[root - causes.roots.knots.size]].thread == thread
   }
 }
+
+spec fn is_knot_or_behind(verdict: Verdict) -> Bool { verdict is :deadlocked(_) | :behind(_) }
+
+// A stranded thread waits for no thread that's in a knot or behind one.
+proof fn waits_for_no_knot(program: Snapshot, found: Diagnosis, waiter: Int, other: Int) {
+  require every at in 0..found.verdicts.size { has_right_cause(program, found, at) }
+  require found.verdicts.get(waiter) is some(:stranded(_)),
+    waits_for(program, waiter, other),
+    0 <= other < found.verdicts.size
+  claim not is_knot_or_behind(found.verdicts[other])
+
+  prove has_right_cause(program, found, waiter) and has_right_cause(program, found, other)
+  prove every knot: Size { not holds_up(program, found, :knot(knot), waiter) }
+  prove every knot: Size {
+    if is_set(members(found, knot), other) or holds_up(program, found, :knot(knot), other) {
+      holds_up(program, found, :knot(knot), waiter)
+    }
+  }
+}
+
+proof fn stranded_needs_a_leak(program: Snapshot, found: Diagnosis, group: [Bool]) {
+  require found.verdicts.size == program.threads.size <= 1 << 48, has_every_deadlock(program, found)
+  require every at in 0..found.verdicts.size { has_right_cause(program, found, at) }
+  require group.size <= 1 << 48,
+    stays_asleep(program, group, :let_go),
+    wait_graph.is_within(group, stuck(found))
+  claim every at, verdict in found.verdicts { not (is_set(group, at) and verdict is :stranded(_)) }
+
+  marks = found.verdicts.map(verdict => is_knot_or_behind(verdict))
+  prove every waiter: Int, other: Int {
+    if waits_for(program, waiter, other) and is_set(group, waiter) and is_set(marks, other) {
+      is_set(marks, waiter)
+    }
+  } by {
+    if found.verdicts[waiter] is :stranded(_) { waits_for_no_knot(program, found, waiter, other) }
+  }
+
+  prove every knot: List<Bool> {
+    if is_deadlock(program, knot) { wait_graph.is_within(knot, marks) }
+  } by {
+    prove is_in_one_knot(found, knot)
+  }
+
+  blocking.all_lead_to_deadlocks(program, group, marks)
+}
+
+// Threads that would stay asleep without the exited threads' holds do with them too.
+proof fn held_threads_are_stuck(
+  program: Snapshot,
+  waits: WaitGraph,
+  is_live: [Bool],
+  group: [Bool],
+  leaks: Leaks,
+) {
+  require events.describes(program, waits),
+    wait_graph.are_live(waits, is_live),
+    stays_asleep(program, group, leaks)
+  claim every at in 0..group.size {
+    if group[at] { program.threads[at].state is :asleep and not is_live[at] }
+  }
+
+  events.blocked_nodes_hold(program, waits, group, leaks)
+  wait_graph.held_nodes_are_stuck(
+    waits,
+    is_live,
+    events.blocked_nodes(program, waits, group, leaks),
+  )
+}
+
+proof fn stuck_threads_stay_asleep(
+  program: Snapshot,
+  waits: WaitGraph,
+  is_live: [Bool],
+  group: [Bool],
+) {
+  require events.describes(program, waits),
+    wait_graph.are_live(waits, is_live),
+    group.size == program.threads.size
+  require every at, thread in program.threads {
+    group[at] == (thread.state is :asleep and not is_live[at])
+  }
+
+  claim stays_asleep(program, group, :kept)
+
+  events.edges_are_in_range(program, waits)
+  wait_graph.stuck_nodes_hold(waits, is_live)
+  helpers = waking.outsiders(program, group, :kept)
+  prove every at, thread in program.threads {
+    if group[at] {
+      thread.deadline_ms is none and not has_waker(program, at, helpers)
+    }
+  } by {
+    events.has_no_waker(program, waits, negated(is_live), helpers, at)
+  }
+}

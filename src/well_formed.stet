@@ -1,5 +1,5 @@
 // Says what the decoder guarantees of a snapshot, for the claims to use.
-import ./snapshot { Channel, Lock, Queued, Snapshot, Thread, Wait, Writer }
+import ./snapshot { Channel, Lock, Queued, Side, Snapshot, Thread, Wait, Writer }
 
 pub spec fn is_well_formed(program: Snapshot) -> Bool {
   is_linked(program) and has_sound_queues(program) and has_noted_writers(program)
@@ -35,8 +35,11 @@ pub spec fn is_linked_lock(lock: Lock, thread_count: Int) -> Bool {
 }
 
 pub spec fn is_linked_channel(channel: Channel, thread_count: Int) -> Bool {
-  (every holder in channel.sending.holders { holder < thread_count })
-    and every holder in channel.receiving.holders { holder < thread_count }
+  is_linked_side(channel.sending, thread_count) and is_linked_side(channel.receiving, thread_count)
+}
+
+pub spec fn is_linked_side(side: Side, thread_count: Int) -> Bool {
+  side.holders.size <= side.ends and every holder in side.holders { holder < thread_count }
 }
 
 // Each entry in a lock's queue is a wait for that lock, of the kind that it says.
