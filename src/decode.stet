@@ -1,4 +1,6 @@
 // Follows the runtime's pointers through a dump, and builds a Snapshot. See FORMAT.md.
+must only panic explicitly
+
 import ./image { Image }
 import ./queues
 import ./records { BadRecord, Record, Records, null }
@@ -17,6 +19,7 @@ const name_offset = 64
 
 pub fn decode(dump: Image) -> Snapshot fails BadRecord {
   claim if succeeds { is_well_formed(result) }
+  claim terminates
 
   var memory = Records.new(dump), found = Snapshot {}
   thread_records = read_threads(edit memory, dump.first_thread, edit found.threads)
@@ -31,11 +34,16 @@ pub fn decode(dump: Image) -> Snapshot fails BadRecord {
 // Adds each thread but for its waits and its stack, and returns their records.
 fn read_threads(edit memory: Records, first: u64, edit threads: List<Thread>) -> List<Record> {
   proved require threads.size == 0
-  claim if succeeds { result.size == threads.size }
+  claim if succeeds {
+    result.size == threads.size and every record in result { record.kind is :thread }
+  }
+
   claim every thread in threads { thread.waits.size == 0 }
 
   var thread_records = List<Record>(), ids = Set<u32>(), address = first
   while address != null {
+    decreases memory.unread()
+
     record = memory.read(:thread, address)
     status = words.status(record.word(status_word)) else fail record.error(:bad_word)
     if not ids.add(status.id) { fail record.error(:repeated_id) }
@@ -60,6 +68,8 @@ fn read_stacks(
   thread_records: [Record],
   edit threads: [Thread],
 ) -> List<Stack> {
+  proved require thread_records.size == threads.size,
+    every record in thread_records { record.kind is :thread }
   claim every at, thread in threads {
     thread == Thread { ..(old threads)[at], stack: thread.stack }
   }
@@ -77,10 +87,14 @@ fn read_stacks(
 }
 
 fn unwind(edit memory: Records, thread: Record, edit stack: Stack) {
+  require thread.kind is :thread
+
   stack.frames.clear()
   stack.frames.push(thread.word(program_counter))
   var address = thread.word(first_frame)
   while address != null {
+    decreases memory.unread()
+
     frame = memory.read(:frame, address) catch _ { break }
     stack.frames.push(frame.word(1))
     address = frame.word(0)

@@ -1,5 +1,7 @@
 // Works out which writers each queued reader has to let go first.
-import ./snapshot { Lock, Queued, Snapshot, Thread, Wait, Writer }
+must only panic explicitly
+
+import ./snapshot { Lock, Queued, Snapshot, Thread, Wait, Writer, position }
 import ./well_formed {
   are_lines, has_sound_queues, is_in_line, is_linked, is_wait_for, is_well_formed, is_writer_before,
 }
@@ -18,7 +20,7 @@ pub fn note_writers(edit program: Snapshot) {
     invariant are_lines(program.writers, program.threads.size)
     invariant are_noted(program.threads, program.locks, program.writers, at, 0)
 
-    first = u32(program.writers.size)
+    first = position(program.writers.size)
     for place, queued in lock.queue {
       invariant are_same_but_for_notes(old program.threads, program.threads)
       invariant are_lines(program.writers, program.threads.size)
@@ -37,7 +39,7 @@ pub fn note_writers(edit program: Snapshot) {
         program.writers.push(Writer { thread: queued.thread, first })
       } else if lock.owner is none and program.writers.size > first {
         program.threads[queued.thread].waits[queued.slot] =
-          :share_after(u32(at), u32(program.writers.size - 1))
+          :share_after(position(at), position(program.writers.size - 1))
       }
     }
   }

@@ -2,6 +2,8 @@
 //
 // That one rule catches a list that loops, two lists that merge and a pointer to the wrong kind of
 // record. It also means that decoding can't do more work than the dump has bytes for.
+must only panic explicitly
+
 import bitset { BitSet }
 import ./image { Image, alignment }
 
@@ -39,10 +41,14 @@ BadRecord is Shown {
   fn text(self) -> Text { "the {@kind.name} at 0x{@address.hex(1)} {@problem.text}" }
 }
 
-pub data Record { kind: Kind, address: u64, bytes: [u8] }
+pub data Record { kind: Kind, address: u64, bytes: [u8] } where bytes.size == kind.size
 
 // Returns one of the record's 8-byte fields.
-pub fn Record.word(self, field: Size) -> u64 { @bytes.load_le64(8 * field) }
+pub fn Record.word(self, field: Size) -> u64 {
+  require 8 * field + 8 <= @kind.size
+
+  @bytes.load_le64(8 * field)
+}
 
 pub fn Record.error(self, problem: Problem) -> BadRecord {
   BadRecord { kind: @kind, address: @address, problem }
@@ -53,13 +59,32 @@ pub type Records { dump: read Image, used: BitSet }
 
 pub fn Records.new(dump: Image) -> Records { Records { dump, used: BitSet.new() } }
 
+// This falls with each record that's read, so a loop that reads one each time has to end.
+pub spec fn Records.unread(self) -> Int {
+  range_list(0, 1 << 56).count(each => not @used.has(each))
+}
+
 pub fn Records.read(edit self, kind: Kind, address: u64) -> Record fails BadRecord {
+  claim if succeeds { result.kind == kind and result.address == address }
+  claim if succeeds { @unread() < (old self).unread() } else { @unread() <= (old self).unread() }
+
   if address % alignment != 0 { fail BadRecord { kind, address, problem: :misaligned } }
   found = @dump.memory(address, kind.size) else fail BadRecord { kind, address, problem: :missing }
 
   first = found.offset / alignment
-  end = first + kind.size / alignment
-  if @used.count_in(first, end) > 0 { fail BadRecord { kind, address, problem: :overlaps } }
-  _ = @used.add_range(first, end)
+  for unit in first..first + kind.size / alignment {
+    invariant @unread() <= (old self).unread() - (unit - first)
+
+    spec before = @used
+    is_new = @used.add(unit)
+    proof count_differs_at(
+      range_list(0, 1 << 56),
+      unit,
+      each => not before.has(each),
+      each => not @used.has(each),
+    )
+    if not is_new { fail BadRecord { kind, address, problem: :overlaps } }
+  }
+
   Record { kind, address, bytes: found.bytes }
 }

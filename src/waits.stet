@@ -2,8 +2,10 @@
 //
 // A dump records most facts twice, such as a waiter in its thread's list and in its target's queue.
 // The two have to agree, because a guess between them could invent a deadlock.
+must only panic explicitly
+
 import ./records { BadRecord, Record, Records, null }
-import ./snapshot { Channel, Lock, Queued, Side, Snapshot, Thread, Wait }
+import ./snapshot { Channel, Lock, Queued, Side, Snapshot, Thread, Wait, position }
 import ./well_formed {
   has_sound_queues, is_linked, is_linked_channel, is_linked_lock, is_linked_wait, is_wait_for,
 }
@@ -32,12 +34,15 @@ type Index {
 }
 
 pub fn read(edit memory: Records, thread_records: [Record], edit found: Snapshot) fails BadRecord {
-  proved require thread_records.size == found.threads.size
+  proved require thread_records.size == found.threads.size,
+    every record in thread_records { record.kind is :thread }
   proved require every thread in found.threads { thread.waits.size == 0 }
   proved require found.locks.size == 0, found.channels.size == 0, found.writers.size == 0
   claim if succeeds {
     is_linked(found) and has_sound_queues(found) and found.writers.size == 0
   }
+
+  claim found.threads.size == old found.threads.size
 
   var index = Index {}
   for record in thread_records { index.threads.add(record.address) }
@@ -47,19 +52,20 @@ pub fn read(edit memory: Records, thread_records: [Record], edit found: Snapshot
       if at < thread { can_wait(other) } else { other.waits.size == 0 }
     }
 
-    index.read_waiters(edit memory, record, u32(thread), edit found)
-    index.read_holds(edit memory, record, u32(thread), edit found)
+    index.read_waiters(edit memory, record, position(thread), edit found)
+    index.read_holds(edit memory, record, position(thread), edit found)
   }
 
   for lock in 0..found.locks.size {
-    found.locks[lock].queue = index.read_lock_queue(u32(lock), found)
+    found.locks[lock].queue = index.read_lock_queue(position(lock), found)
   }
 
   for channel in 0..found.channels.size {
     (senders, receivers) = index.channel_queues.value_at(channel)
-    found.channels[channel].sending.queue = index.read_queue(senders, :send(u32(channel)), found)
+    found.channels[channel].sending.queue =
+      index.read_queue(senders, :send(position(channel)), found)
     found.channels[channel].receiving.queue =
-      index.read_queue(receivers, :receive(u32(channel)), found)
+      index.read_queue(receivers, :receive(position(channel)), found)
   }
 
   for address, waiter in index.waiters {
@@ -76,6 +82,7 @@ fn Index.read_waiters(
   thread: u32,
   edit found: Snapshot,
 ) {
+  require record.kind is :thread
   proved require agrees(self, found), thread < found.threads.size
   proved require found.threads[thread].waits.size == 0
   claim if succeeds { agrees(self, found) and can_wait(found.threads[thread]) }
@@ -88,12 +95,14 @@ fn Index.read_waiters(
   if found.threads[thread].state is :exited and has_waits { fail record.error(:waits_after_exit) }
 
   while address != null {
+    decreases memory.unread()
+
     waiter = memory.read(:waiter, address)
     if waiter.word(waiter_thread) != record.address { fail waiter.error(:wrong_thread) }
     wait = @read_target(edit memory, waiter, edit found)
     @waiters[address] = Waiter {
       thread,
-      slot: u32(found.threads[thread].waits.size),
+      slot: position(found.threads[thread].waits.size),
       next: waiter.word(next_in_queue),
       needs_queue: wait is not :join(_) | :io(_),
     }
@@ -110,12 +119,15 @@ fn Index.read_holds(
   thread: u32,
   edit found: Snapshot,
 ) {
+  require record.kind is :thread
   proved require agrees(self, found), thread < found.threads.size
   claim if succeeds { agrees(self, found) }
   claim found.threads == old found.threads
 
   var address = record.word(first_hold)
   while address != null {
+    decreases memory.unread()
+
     hold = memory.read(:hold, address)
     match @read_target(edit memory, hold, edit found) {
       :share(at) => {
@@ -182,7 +194,7 @@ fn Index.lock_at(edit self, edit memory: Records, address: u64, edit locks: List
   })
 
   @lock_queues[address] = queue
-  u32(locks.size - 1)
+  position(locks.size - 1)
 }
 
 fn Index.channel_at(
@@ -205,16 +217,21 @@ fn Index.channel_at(
   if channel.buffered > channel.capacity { fail record.error(:overfull) }
   channels.push(channel)
   @channel_queues[address] = (record.word(2), record.word(3))
-  u32(channels.size - 1)
+  position(channels.size - 1)
 }
 
 fn Index.read_lock_queue(edit self, lock: u32, found: Snapshot) -> List<Queued> {
+  proved require has_waiters(self, found), lock < @lock_queues.size
+  claim has_waiters(self, found)
   claim if succeeds {
     every queued in result { is_wait_for(found.threads, lock, queued) }
   }
 
   var queue = List<Queued>(), address = @lock_queues.value_at(lock)
   while address != null {
+    decreases @undequeued()
+    invariant has_waiters(self, found)
+
     waiter = @dequeue(address)
     wait = found.threads[waiter.thread].waits[waiter.slot]
     if wait != :own(lock) and wait != :share(lock) { fail stray(address) }
@@ -227,8 +244,14 @@ fn Index.read_lock_queue(edit self, lock: u32, found: Snapshot) -> List<Queued> 
 
 // Returns the threads in one of a channel's queues.
 fn Index.read_queue(edit self, first: u64, expected: Wait, found: Snapshot) -> List<u32> {
+  proved require has_waiters(self, found)
+  claim has_waiters(self, found)
+
   var threads = List<u32>(), address = first
   while address != null {
+    decreases @undequeued()
+    invariant has_waiters(self, found)
+
     waiter = @dequeue(address)
     if found.threads[waiter.thread].waits[waiter.slot] != expected { fail stray(address) }
     threads.push(waiter.thread)
@@ -240,6 +263,8 @@ fn Index.read_queue(edit self, first: u64, expected: Wait, found: Snapshot) -> L
 
 // Returns a waiter that a queue points to. It fails the second time, so a queue can't loop.
 fn Index.dequeue(edit self, address: u64) -> Waiter {
+  claim if succeeds { @undequeued() < (old self).undequeued() }
+
   edit waiter = @waiters.get(address) else fail stray(address)
   if not waiter.needs_queue { fail stray(address) }
   waiter.needs_queue = false
@@ -254,6 +279,7 @@ spec fn agrees(index: Index, found: Snapshot) -> Bool {
     and index.lock_queues.size == found.locks.size
     and index.channel_queues.size == found.channels.size
     and found.writers.size == 0
+    and has_waiters(index, found)
     and (every thread in found.threads {
       every wait in thread.waits { is_linked_wait(found, wait) }
     })
@@ -266,3 +292,11 @@ spec fn agrees(index: Index, found: Snapshot) -> Bool {
 spec fn can_wait(thread: Thread) -> Bool {
   thread.state is not :exited or (thread.waits.size == 0 and thread.deadline_ms is none)
 }
+
+spec fn has_waiters(index: Index, found: Snapshot) -> Bool {
+  every _, waiter in index.waiters {
+    waiter.thread < found.threads.size and waiter.slot < found.threads[waiter.thread].waits.size
+  }
+}
+
+spec fn Index.undequeued(self) -> Int { @waiters.values().count(waiter => waiter.needs_queue) }
