@@ -4,6 +4,8 @@
 // such threads. Searching back from every knot would visit a crowd once for each knot that it's
 // behind. So nodes that are held up in the same way are first merged into a group, and the searches
 // only visit groups, of which a real dump has few.
+must only panic explicitly
+
 import ./chains { chain_end, link }
 import ./components { Components, are_connected, are_in_order, spreads }
 import ./groups { Groups }
@@ -69,6 +71,7 @@ pub spec fn is_exact(blame: Blame, edges: [Edge], knot_of: [u32?], knot_count: I
 
 // The threads are the first nodes, and `knot_of` says which knot each is in, if any.
 pub fn assign(waits: WaitGraph, is_live: [Bool], knot_of: [u32?], knot_count: Size) -> Blame {
+  proved require wait_graph.is_usable(waits), is_live.size == waits.rules.size
   proved require knot_of.size <= waits.rules.size,
     every each in knot_of { each is not some(knot) or knot < knot_count }
   claim is_exact(result, blame_edges(waits, is_live, knot_of), knot_of, knot_count)
@@ -121,7 +124,7 @@ fn group_components(
   knot_of: [u32?],
   edit groups: Groups,
 ) -> List<u32?> {
-  proved require is_traceable(edges, found, knot_of, groups.knot_count)
+  proved require is_traceable(edges, found, knot_of, groups.knot_count), edges.size < chain_end
   claim groups.knot_count == old groups.knot_count,
     result.size == found.count,
     has_groups(groups, result)
@@ -161,6 +164,7 @@ fn group_components(
     needed.clear()
     var at = leaving.last[component]
     while at != chain_end {
+      decreases if at == chain_end { 0 } else { at + 1 }
       invariant at == chain_end or (at < edges.size and found.labels[edges[at].waiter] == component)
       invariant every group in needed {
         any edge in edges {

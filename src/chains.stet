@@ -1,4 +1,5 @@
 // Groups a list's positions by key, in linear time and with no list for each key.
+must only panic explicitly
 
 // Ends a chain.
 pub const chain_end = u32.max_value()
@@ -25,7 +26,7 @@ pub spec fn are_chains(chains: Chains, keys: [u32], key_count: Int) -> Bool {
 }
 
 pub fn link(keys: [u32], key_count: Size) -> Chains {
-  require keys.size < chain_end
+  proved require keys.size < chain_end, every key in keys { key < key_count }
   claim are_chains(result, keys, key_count)
 
   var last = List.filled(key_count, chain_end), before = List<u32>()

@@ -2,6 +2,8 @@
 //
 // The graph library does this too, but proves nothing about it, and the knots and the counts both
 // rest on it.
+must only panic explicitly
+
 import ./chains { Chains, chain_end, is_last_with, link }
 import ./wait_graph { Edge, is_set }
 
@@ -53,7 +55,8 @@ type Search {
 }
 
 pub fn of(edges: [Edge], node_count: Size) -> Components {
-  require edges.size < chain_end, node_count < unset
+  proved require edges.size < chain_end, node_count < unset
+  proved require every edge in edges { edge.waiter < node_count and edge.needed < node_count }
   claim result.labels.size == node_count
   claim every label in result.labels { label < result.count }
   claim are_in_order(edges, result.labels), are_connected(edges, result.labels)

@@ -55,9 +55,9 @@ spec fn has_cursors(search: Search, edges: [Edge]) -> Bool {
 spec fn has_followed(search: Search, edges: [Edge]) -> Bool {
   every at, edge in edges {
     edge.waiter < search.labels.size
+      and edge.needed < search.labels.size
       and if search.next_edge[edge.waiter] == chain_end or search.next_edge[edge.waiter] < at {
-        edge.needed < search.labels.size
-          and search.place[edge.waiter] != unset
+        search.place[edge.waiter] != unset
           and search.place[edge.needed] != unset
           and search.labels[edge.needed] <= search.labels[edge.waiter]
           and (search.labels[edge.needed] != unset or every start in search.starts {

@@ -1,9 +1,13 @@
 // Gives every thread its one classification.
+must only panic explicitly
+
 import ./blame { Blame, Cause }
 import ./blocking { is_deadlock, leads_to, spreads_to, waits_for }
+import ./chains { chain_end }
 import ./events
 import ./knots
 import ./roots { Ranking, Roots }
+import ./positions { too_large }
 import ./snapshot { Snapshot }
 import ./wait_graph { WaitGraph, is_set, is_within, negated }
 import ./waking { Leaks, has_waker, stays_asleep }
@@ -215,10 +219,14 @@ pub fn diagnose(program: Snapshot) -> Diagnosis {
   claim has_right_counts(program, result)
   claim every j, knot in result.knots, i in 0..j { result.knots[i].held_up >= knot.held_up }
 
+  claim terminates
+
   waits = events.graph_of(program)
+  if max(waits.rules.size, waits.edges.size) >= chain_end { too_large() }
   proof events.edges_are_in_range(program, waits)
   is_live = waits.cross_off()
   causes = find_causes(program, waits, is_live)
+  proof stuck_threads_have_causes(program, waits, is_live, causes)
   verdicts = List.filled_by(program.threads.size, at => match program.threads[at].state {
     :running => Verdict.running
     :exited => :exited
@@ -239,8 +247,14 @@ pub fn diagnose(program: Snapshot) -> Diagnosis {
 
   found = Diagnosis {
     verdicts,
-    knots: causes.knots.order.map(at => causes.knot(at)),
-    dead_ends: causes.dead_ends.order.map(at => causes.dead_end(at)),
+    knots: causes.knots.order.map(at => Knot {
+      threads: causes.roots.knots[at],
+      held_up: causes.blamed.held_up[at],
+    }),
+    dead_ends: causes.dead_ends.order.map(at => DeadEnd {
+      thread: causes.roots.exited[at],
+      held_up: causes.blamed.held_up[causes.roots.knots.size + at],
+    }),
   }
 
   prove follows_from(found, program, is_live, causes)
@@ -278,10 +292,11 @@ type Causes {
 }
 
 fn find_causes(program: Snapshot, waits: WaitGraph, is_live: [Bool]) -> Causes {
-  proved require events.describes(program, waits), wait_graph.are_live(waits, is_live)
+  proved require events.describes(program, waits),
+    wait_graph.is_usable(waits),
+    wait_graph.are_live(waits, is_live)
   claim are_worked_out(program, waits, is_live, result)
 
-  proof events.edges_are_in_range(program, waits)
   leaders = knots.find(waits, is_live)
   found = roots.of(program.threads, leaders)
   knot_count = found.knots.size
@@ -297,6 +312,8 @@ fn find_causes(program: Snapshot, waits: WaitGraph, is_live: [Bool]) -> Causes {
 
 // Classifies a thread that's asleep and stuck.
 fn Causes.verdict(self, thread: Int) -> Verdict {
+  proved require has_cause(self, thread)
+  claim never panics
   claim is_verdict(self, thread, result)
 
   if @roots.root_of[thread] is some(knot) { return :deadlocked(@knots.place[knot]) }
@@ -308,12 +325,4 @@ fn Causes.verdict(self, thread: Int) -> Verdict {
   } else {
     :stranded(if cause.is_only { @dead_ends.place[cause.knot - knot_count] } else { none })
   }
-}
-
-fn Causes.knot(self, at: Int) -> Knot {
-  Knot { threads: @roots.knots[at], held_up: @blamed.held_up[at] }
-}
-
-fn Causes.dead_end(self, at: Int) -> DeadEnd {
-  DeadEnd { thread: @roots.exited[at], held_up: @blamed.held_up[@roots.knots.size + at] }
 }

@@ -140,13 +140,7 @@ proof fn knots_are_right(
   prove every group: List<Bool> {
     if is_deadlock(program, group) { is_in_one_knot(found, group) }
   } by {
-    events.deadlock_is_tangle(program, waits, group)
-    prove knots.has_one_leader(causes.leaders, events.deadlock_nodes(program, waits, group))
-    prove every a: Int, b: Int {
-      if is_set(group, a) and is_set(group, b) {
-        causes.roots.root_of[a] is not none and causes.roots.root_of[a] == causes.roots.root_of[b]
-      }
-    }
+    deadlock_has_a_root(program, waits, is_live, causes, group)
   }
 }
 
@@ -465,4 +459,104 @@ proof fn stuck_threads_stay_asleep(
   } by {
     events.has_no_waker(program, waits, negated(is_live), helpers, at)
   }
+}
+
+// Whether a thread is in a knot, or is blamed on a root.
+spec fn has_cause(causes: Causes, thread: Int) -> Bool {
+  causes.knots.place.size == causes.roots.knots.size
+    and causes.dead_ends.place.size == causes.roots.exited.size
+    and 0 <= thread < causes.roots.root_of.size == causes.blamed.causes.size
+    and if causes.roots.root_of[thread] is some(root) {
+      root < causes.roots.knots.size
+    } else {
+      causes.blamed.causes[thread] is some(cause) and cause.knot < root_count(causes)
+    }
+}
+
+// A deadlock's threads are all in roots.
+proof fn deadlock_has_a_root(
+  program: Snapshot,
+  waits: WaitGraph,
+  is_live: [Bool],
+  causes: Causes,
+  group: [Bool],
+) {
+  require are_worked_out(program, waits, is_live, causes), is_deadlock(program, group)
+  claim every a: Int, b: Int {
+    if is_set(group, a) and is_set(group, b) {
+      causes.roots.root_of[a] is not none and causes.roots.root_of[a] == causes.roots.root_of[b]
+    }
+  }
+
+  events.deadlock_is_tangle(program, waits, group)
+  prove knots.has_one_leader(causes.leaders, events.deadlock_nodes(program, waits, group))
+}
+
+// A stuck thread outside the roots is blamed on one if it waits for a thread that's in one or is.
+proof fn blame_passes_on(
+  program: Snapshot,
+  waits: WaitGraph,
+  is_live: [Bool],
+  causes: Causes,
+  waiter: Int,
+  other: Int,
+) {
+  require are_worked_out(program, waits, is_live, causes), waits_for(program, waiter, other)
+  require 0 <= other < program.threads.size,
+    not is_set(is_live, waiter),
+    causes.roots.root_of[waiter] is none
+  require causes.roots.root_of[other] is not none or causes.blamed.causes[other] is not none
+  claim causes.blamed.causes[waiter] is not none
+
+  roots_are_stuck(program, waits, is_live, causes)
+  root_of = causes.roots.root_of
+  root = if root_of[other] is some(own) {
+    Int(own)
+  } else {
+    causes.blamed.causes[other]?.knot else 0
+  }
+
+  outside = range_list(0, root_of.size).map(at => root_of[at] is none and not is_live[at])
+  inside = range_list(0, root_of.size).map(at => roots.is_root(causes.roots, at, root))
+  events.blame_is_waiting(program, waits, is_live, root_of, root, outside, inside, other)
+  events.blame_is_waiting(program, waits, is_live, root_of, root, outside, inside, waiter)
+  prove is_set(inside, other) or leads_to(program, outside, other, inside)
+  prove leads_to(program, outside, waiter, inside)
+  prove 0 <= root < root_count(causes) and is_blamed(waits, is_live, causes, waiter, root)
+}
+
+// Any that had none would stay asleep by themselves, and so would have a deadlock among them.
+proof fn stuck_threads_have_causes(
+  program: Snapshot,
+  waits: WaitGraph,
+  is_live: [Bool],
+  causes: Causes,
+) {
+  require are_worked_out(program, waits, is_live, causes)
+  claim every at, thread in program.threads {
+    if thread.state is :asleep and not is_live[at] { has_cause(causes, at) }
+  }
+
+  asleep = range_list(0, program.threads.size)
+    .map(at => program.threads[at].state is :asleep and not is_live[at])
+  explained = range_list(0, program.threads.size)
+    .map(at => causes.roots.root_of[at] is not none or causes.blamed.causes[at] is not none)
+  rest = blocking.unmarked(asleep, explained)
+  stuck_threads_stay_asleep(program, waits, is_live, asleep)
+  prove every waiter: Int, other: Int {
+    if waits_for(program, waiter, other) and is_set(rest, waiter) { not is_set(explained, other) }
+  } by {
+    if is_set(explained, other) {
+      blame_passes_on(program, waits, is_live, causes, waiter, other)
+    }
+  }
+
+  blocking.inner_stays_asleep(program, rest, asleep, :kept)
+  prove every group: List<Bool> {
+    if is_deadlock(program, group) { is_within(group, explained) }
+  } by {
+    deadlock_has_a_root(program, waits, is_live, causes, group)
+  }
+
+  blocking.all_lead_to_deadlocks(program, rest, explained)
 }

@@ -2,10 +2,13 @@
 //
 // Each event has a node of its own, between the threads that wait for it and those that could cause
 // it. So a channel with n waiters and m holders takes n + m edges, and not n × m.
+must only panic explicitly
+
 import ./blame { blame_edges, passes_blame }
 import ./components { spreads }
 import ./blocking { depends_on, is_deadlock, leads_to, spreads_among, spreads_to, waits_for }
 import ./knots { is_marked_alike, is_tangle, spreads_within }
+import ./positions { position }
 import ./snapshot { Channel, Side, Snapshot, Thread, Wait, Writer }
 import ./wait_graph {
   Edge, Rule, WaitGraph, has_edge, has_its_nodes, holds_itself, is_held, is_set, is_within, negated,
@@ -14,7 +17,7 @@ import ./waking {
   Leaks, has_exited, has_partners, has_waker, holds_lock, holds_needed_end, might_end, outsiders,
   stays_asleep,
 }
-import ./well_formed { are_lines, is_in_line, is_well_formed }
+import ./well_formed { are_lines, is_in_line, is_linked, is_well_formed }
 
 part events_proof, events_paths, events_knots, events_blame
 
@@ -68,6 +71,7 @@ fn ready_if(is_ready: Bool) -> Rule {
 }
 
 fn thread_edges(program: Snapshot) -> List<Edge> {
+  proved require is_linked(program)
   claim every waiter: Int, needed: Int {
     has_edge(result, waiter, needed) == is_thread_edge(program, waiter, needed)
   }
@@ -137,6 +141,7 @@ fn turn_edges(program: Snapshot) -> List<Edge> {
 }
 
 fn channel_edges(program: Snapshot) -> List<Edge> {
+  proved require is_linked(program)
   claim every waiter: Int, needed: Int {
     has_edge(result, waiter, needed) == is_channel_edge(program, waiter, needed)
   }
@@ -161,6 +166,7 @@ fn channel_edges(program: Snapshot) -> List<Edge> {
 // done is let go, which ends no wait unless it closes the side. So while any other thread holds an
 // end, an edge to the exited one would be a false way out of a knot.
 fn awaited_holders(program: Snapshot, side: Side) -> List<u32> {
+  proved require well_formed.is_linked_side(side, program.threads.size)
   claim every thread: Int {
     (any holder in result { holder == thread }) == holds_needed_end(program, side, thread)
   }
@@ -179,10 +185,13 @@ fn add_edges(edit edges: List<Edge>, waiter: Int, threads: [u32]) {
   for thread in threads { edges.push(edge(waiter, thread)) }
 }
 
-fn edge(waiter: Int, needed: Int) -> Edge { Edge { waiter: u32(waiter), needed: u32(needed) } }
+fn edge(waiter: Int, needed: Int) -> Edge {
+  Edge { waiter: position(waiter), needed: position(needed) }
+}
 
 // Returns the node that has to be live for a wait to end.
 fn event_of(program: Snapshot, wait: Wait) -> Int {
+  proved require well_formed.is_linked_wait(program, wait)
   claim result == event(program, wait)
 
   layout = layout_of(program)

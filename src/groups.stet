@@ -1,5 +1,8 @@
 // Numbers the different ways in which nodes are held up, and counts the threads behind each knot.
+must only panic explicitly
+
 import graph
+import ./positions { position, too_large }
 
 // The nodes in group k are behind knot k alone. The groups after those are behind several knots.
 pub type Groups {
@@ -61,7 +64,7 @@ pub fn Groups.new(knot_count: Size) -> Groups {
 
   Groups {
     knot_count,
-    first_knot: List.filled_by(knot_count, knot => u32(knot)),
+    first_knot: List.filled_by(knot_count, knot => position(knot)),
     mixtures: Set(),
     knots: proof_only(range_list(0, knot_count).map(knot => only(knot_count, knot))),
   }
@@ -71,6 +74,7 @@ pub fn Groups.new(knot_count: Size) -> Groups {
 pub fn Groups.behind(edit self, edit needed: List<u32>) -> u32 {
   proved require needed.size > 0, every group in needed { group < @first_knot.size }
   claim @extends(old self), @is_union(result, old needed)
+  claim never panics except [too_large]
 
   needed.sort()
   needed.dedup()
@@ -79,7 +83,7 @@ pub fn Groups.behind(edit self, edit needed: List<u32>) -> u32 {
   }
 
   if needed is [single] { return single }
-  if @mixtures.position(needed) is some(known) { return u32(@knot_count + known) }
+  if @mixtures.position(needed) is some(known) { return position(@knot_count + known) }
 
   first = needed.map(group => @first_knot[group]).min() else panic("it waits for some group")
   prove needed.size >= 2 and needed[0] != needed[1]
@@ -90,18 +94,18 @@ pub fn Groups.behind(edit self, edit needed: List<u32>) -> u32 {
     proof_only(@knots + [range_list(0, @knot_count).map(knot => has_any(@knots, needed, knot))])
   @first_knot.push(first)
   @mixtures.add(needed)
-  u32(@first_knot.size - 1)
+  position(@first_knot.size - 1)
 }
 
 // Given each thread's group, returns how many threads are behind each knot.
 pub fn Groups.totals(self, group_of: [u32?]) -> List<Int> {
+  proved require every each in group_of { each is not some(group) or group < @first_knot.size }
   claim result.size == @knot_count
   claim every knot, total in result { total == group_of.count(group => @is_behind(group, knot)) }
 
   sizes = count_members(group_of, @first_knot.size)
   pairs = @waiters()
-  waiters =
-    graph.Graph.from_edges(sizes.size, pairs) else panic("there are over 2^30 groups or edges")
+  waiters = graph.Graph.from_edges(sizes.size, pairs) else too_large()
   var is_counted = List.filled(sizes.size, false), totals = List<Int>()
   for knot in 0..@knot_count {
     invariant is_counted.size == sizes.size and not is_counted.has(true)
@@ -122,6 +126,8 @@ pub fn Groups.totals(self, group_of: [u32?]) -> List<Int> {
 
     proof sizes_add_up(group_of, sizes, reached)
     proof count_same(group_of, group => is_among(group, reached), group => @is_behind(group, knot))
+    prove every group in reached { sizes[group] >= 0 }
+    prove reached.sum(group => sizes[group]) <= group_of.size
     totals.push(reached.sum(group => sizes[group]))
     for at, group in reached {
       invariant is_counted.size == sizes.size and every other, flag in is_counted {
@@ -155,6 +161,7 @@ fn Groups.waiters(self) -> List<(Int, Int)> {
 }
 
 fn count_members(group_of: [u32?], group_count: Size) -> List<Int> {
+  proved require every each in group_of { each is not some(group) or group < group_count }
   claim result.size == group_count
   claim every group, size in result { size == group_of.count(each => is_group(each, group)) }
 

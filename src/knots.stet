@@ -7,9 +7,13 @@
 // Neither of the usual shortcuts gives that. Not every cycle is a knot, since a wait for any one of
 // several events may have a way out of it. Nor does a knot have to be closed, since a wait for all
 // of a lock's readers may lead out of it as well as around it.
+must only panic explicitly
+
+import ./chains { chain_end }
 import ./components { Components, are_connected, are_in_order, spreads }
 import ./wait_graph {
-  Edge, WaitGraph, are_live, has_edge, has_its_nodes, holds_itself, is_held, is_set, negated,
+  Edge, WaitGraph, are_live, has_edge, has_its_nodes, holds_itself, is_held, is_set, is_usable,
+  negated,
 }
 
 part knots_proof
@@ -76,7 +80,7 @@ type Part { waits: WaitGraph, original: List<u32> }
 // crosses off whatever in each depends on the outside. A component that loses nothing is a knot.
 // Only a wait for all of several nodes can leave a part of one for another round.
 pub fn find(waits: WaitGraph, is_live: [Bool]) -> List<u32?> {
-  proved require has_its_nodes(waits), are_live(waits, is_live)
+  proved require is_usable(waits), are_live(waits, is_live)
   claim are_knots(waits, result)
   claim terminates
 
@@ -87,7 +91,9 @@ pub fn find(waits: WaitGraph, is_live: [Bool]) -> List<u32?> {
   while not left.original.is_empty() {
     decreases left.original.size
     invariant leaders.size == waits.rules.size and are_tangles(waits, leaders)
-    invariant is_part(waits, left) and every node in left.original { leaders[node] is none }
+    invariant is_part(waits, left)
+      and is_usable(left.waits)
+      and every node in left.original { leaders[node] is none }
     invariant every group: List<Bool> {
       if is_tangle(waits, group) {
         has_one_leader(leaders, group) or has_all_of(waits, left, group)
@@ -114,6 +120,7 @@ pub fn find(waits: WaitGraph, is_live: [Bool]) -> List<u32?> {
     prove is_kept.has(false)
 
     left = part_of(left.waits, left.original, is_kept)
+    prove left.original.size < before.original.size
     proof rest_is_a_part(waits, round, is_kept, left)
     prove every group: List<Bool> {
       if is_tangle(waits, group) {
@@ -129,9 +136,9 @@ pub fn find(waits: WaitGraph, is_live: [Bool]) -> List<u32?> {
 
 // Returns one of each component's nodes, or none if it lost any.
 fn survivors(found: Components, is_freed: [Bool]) -> List<u32?> {
-  proved require is_freed.size == found.labels.size
+  proved require is_freed.size == found.labels.size < chain_end
+  proved require every label in found.labels { label < found.count }
   claim result.size == found.count
-  claim every label in found.labels { label < found.count }
   claim every label, each in result { each is not some(node) or found.labels.get(node) == label }
   claim every label in found.labels {
     (result[label] is none) == any node, each in found.labels { each == label and is_freed[node] }
@@ -150,6 +157,7 @@ fn name_leaders(edit leaders: [u32?], original: [u32], labels: [u32], chosen: [u
   proved require is_rising(original),
     labels.size == original.size,
     every label in labels { label < chosen.size }
+  proved require every each in chosen { each is not some(leader) or leader < original.size }
   proved require every node in original { node < leaders.size and leaders[node] is none }
   claim every node, leader in leaders { leader == (old leaders)[node] or has_node(original, node) }
   claim every at, node in original {
@@ -168,8 +176,10 @@ fn name_leaders(edit leaders: [u32?], original: [u32], labels: [u32], chosen: [u
 // Keeps the flagged nodes, and the edges among them. The others are taken to be live, so no node
 // that's kept may be one that they would free.
 fn part_of(waits: WaitGraph, original: [u32], is_kept: [Bool]) -> Part {
-  proved require original.size == waits.rules.size == is_kept.size, is_rising(original)
-  claim is_cut_from(result, waits, original, is_kept)
+  proved require original.size == waits.rules.size == is_kept.size,
+    is_rising(original),
+    is_usable(waits)
+  claim is_cut_from(result, waits, original, is_kept), is_usable(result.waits)
   claim result.original.size == is_kept.count_of(true)
 
   var part = Part { waits: WaitGraph { rules: [], edges: [] }, original: [] }
@@ -201,6 +211,7 @@ fn part_of(waits: WaitGraph, original: [u32], is_kept: [Bool]) -> Part {
   }
 
   for at, edge in waits.edges {
+    invariant part.waits.edges.size <= at
     invariant every each in part.waits.edges {
       each.waiter < part.original.size
         and each.needed < part.original.size
@@ -224,7 +235,7 @@ fn part_of(waits: WaitGraph, original: [u32], is_kept: [Bool]) -> Part {
 // Counts every edge that leaves its component as met.
 fn isolate(edit waits: WaitGraph, component: [u32]) {
   proved require has_its_nodes(waits), component.size == waits.rules.size
-  claim is_isolated(old waits, component, waits)
+  claim is_isolated(old waits, component, waits), waits.edges.size <= old waits.edges.size
 
   for at, edge in waits.edges {
     invariant waits.rules.size == component.size and every node, rule in waits.rules {

@@ -1,7 +1,8 @@
 // Works out which writers each queued reader has to let go first.
 must only panic explicitly
 
-import ./snapshot { Lock, Queued, Snapshot, Thread, Wait, Writer, position }
+import ./positions { position }
+import ./snapshot { Lock, Queued, Snapshot, Thread, Wait, Writer }
 import ./well_formed {
   are_lines, has_sound_queues, is_in_line, is_linked, is_wait_for, is_well_formed, is_writer_before,
 }

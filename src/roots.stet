@@ -1,5 +1,8 @@
 // Numbers the *roots*, which are what a stuck thread can be stuck on: the knots, and then the
 // threads that have exited. So a thread that's held up by both kinds has a knot as its first cause.
+must only panic explicitly
+
+import ./positions { position }
 import ./snapshot { Thread }
 
 pub data Roots {
@@ -49,7 +52,8 @@ pub spec fn are_roots(roots: Roots, threads: [Thread], leaders: [u32?]) -> Bool 
 
 // `leaders` is what `knots.find` returned.
 pub fn of(threads: [Thread], leaders: [u32?]) -> Roots {
-  proved require threads.size <= leaders.size
+  proved require threads.size <= leaders.size,
+    every each in leaders { each is not some(leader) or leader < leaders.size }
   claim are_roots(result, threads, leaders)
 
   var roots = Roots { knots: [], exited: [], root_of: List.filled<u32?>(threads.size, none) }
@@ -75,10 +79,10 @@ pub fn of(threads: [Thread], leaders: [u32?]) -> Roots {
     leader = leaders[at] else continue
     if thread.state is not :asleep { continue }
     if knot_led_by[leader] is some(knot) {
-      roots.knots[knot].push(u32(at))
+      roots.knots[knot].push(position(at))
     } else {
-      knot_led_by[leader] = u32(roots.knots.size)
-      roots.knots.push([u32(at)])
+      knot_led_by[leader] = position(roots.knots.size)
+      roots.knots.push([position(at)])
     }
 
     roots.root_of[at] = knot_led_by[leader]
@@ -102,8 +106,8 @@ pub fn of(threads: [Thread], leaders: [u32?]) -> Roots {
     }
 
     if thread.state is :exited {
-      roots.root_of[at] = u32(roots.knots.size + roots.exited.size)
-      roots.exited.push(u32(at))
+      roots.root_of[at] = position(roots.knots.size + roots.exited.size)
+      roots.exited.push(position(at))
     }
   }
 

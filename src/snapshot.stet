@@ -51,5 +51,3 @@ pub data Side {
   holders: List<u32> = [],  // The thread for each end that a thread lists.
   queue: List<u32> = [],    // The thread for each waiter.
 }
-
-pub fn position(at: Size) -> u32 { u32.of(at) else panic("there are over 2^32 of something") }

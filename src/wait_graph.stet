@@ -2,6 +2,8 @@
 //
 // A node is a thread, or an event such as a lock's release. It's *live* if the thread might run
 // again or the event might occur, and *stuck* if not.
+must only panic explicitly
+
 import ./chains { chain_end, link }
 
 pub type Rule =
@@ -77,6 +79,10 @@ pub spec fn has_its_nodes(waits: WaitGraph) -> Bool {
   }
 }
 
+pub spec fn is_usable(waits: WaitGraph) -> Bool {
+  has_its_nodes(waits) and waits.rules.size < chain_end and waits.edges.size < chain_end
+}
+
 pub proof fn stuck_nodes_hold(waits: WaitGraph, is_live: [Bool]) {
   require has_its_nodes(waits), is_closed(waits, is_live)
   claim holds_itself(waits, negated(is_live))
@@ -94,7 +100,7 @@ pub proof fn held_nodes_are_stuck(waits: WaitGraph, is_live: [Bool], group: [Boo
 // Returns a flag for each node, which is set if the node is live. It visits each edge once to link
 // it, once to count it, and once more if the node that it needs is crossed off.
 pub fn WaitGraph.cross_off(self) -> List<Bool> {
-  require @edges.size < chain_end
+  proved require is_usable(self)
 
   // Nothing that's left could be freed by what was crossed off.
   claim is_closed(self, result)
@@ -172,6 +178,7 @@ spec fn waiters(edges: [Edge]) -> [Int] { edges.map(edge => Int(edge.waiter)) }
 
 // Returns how many edges each node has.
 fn count_needs(edges: [Edge], node_count: Size) -> List<u32> {
+  proved require edges.size < chain_end, every edge in edges { edge.waiter < node_count }
   claim result.size == node_count
   claim every node in 0..node_count { result[node] == waiters(edges).count_of(node) }
 

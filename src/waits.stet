@@ -5,7 +5,8 @@
 must only panic explicitly
 
 import ./records { BadRecord, Record, Records, null }
-import ./snapshot { Channel, Lock, Queued, Side, Snapshot, Thread, Wait, position }
+import ./positions { position }
+import ./snapshot { Channel, Lock, Queued, Side, Snapshot, Thread, Wait }
 import ./well_formed {
   has_sound_queues, is_linked, is_linked_channel, is_linked_lock, is_linked_wait, is_wait_for,
 }
