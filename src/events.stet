@@ -9,7 +9,7 @@ import ./components { spreads }
 import ./blocking { depends_on, is_deadlock, leads_to, spreads_among, spreads_to, waits_for }
 import ./knots { is_marked_alike, is_tangle, spreads_within }
 import ./positions { position }
-import ./snapshot { Channel, Side, Snapshot, Thread, Wait, Writer }
+import ./snapshot { Channel, Lock, Side, Snapshot, Thread, Wait, Writer }
 import ./wait_graph {
   Edge, Rule, WaitGraph, has_edge, has_its_nodes, holds_itself, is_held, is_set, is_within, negated,
 }
@@ -38,10 +38,33 @@ fn layout_of(program: Snapshot) -> Layout {
   Layout { releases, turns, sends, receives, any_time: receives + program.channels.size }
 }
 
+pub spec fn wait_count(threads: [Thread]) -> Int { threads.sum(thread => thread.waits.size) }
+
+pub spec fn lock_holds(locks: [Lock]) -> Int {
+  locks.sum(lock => Int(lock.owner is not none) + lock.readers.size)
+}
+
+pub spec fn end_count(channels: [Channel]) -> Int {
+  channels.sum(channel => channel.sending.holders.size + channel.receiving.holders.size)
+}
+
 // Thread i is node i.
 pub fn graph_of(program: Snapshot) -> WaitGraph {
   proved require is_well_formed(program)
   claim describes(program, result)
+
+  // The graph is linear in the size of the snapshot.
+  claim result.rules.size
+    == program.threads.size
+      + program.locks.size
+      + program.writers.size
+      + 2 * program.channels.size
+      + 1
+  claim result.edges.size
+    <= wait_count(program.threads)
+      + lock_holds(program.locks)
+      + 2 * program.writers.size
+      + end_count(program.channels)
 
   WaitGraph {
     rules: rules_of(program),
@@ -72,6 +95,7 @@ fn ready_if(is_ready: Bool) -> Rule {
 
 fn thread_edges(program: Snapshot) -> List<Edge> {
   proved require is_linked(program)
+  claim result.size == wait_count(program.threads)
   claim every waiter: Int, needed: Int {
     has_edge(result, waiter, needed) == is_thread_edge(program, waiter, needed)
   }
@@ -101,6 +125,7 @@ fn thread_edges(program: Snapshot) -> List<Edge> {
 
 // A read hold that no thread lists gets no edge, since it might be released.
 fn release_edges(program: Snapshot) -> List<Edge> {
+  claim result.size == lock_holds(program.locks)
   claim every waiter: Int, needed: Int {
     has_edge(result, waiter, needed) == is_release_edge(program, waiter, needed)
   }
@@ -121,6 +146,7 @@ fn release_edges(program: Snapshot) -> List<Edge> {
 }
 
 fn turn_edges(program: Snapshot) -> List<Edge> {
+  claim result.size <= 2 * program.writers.size
   claim every waiter: Int, needed: Int {
     has_edge(result, waiter, needed) == is_turn_edge(program, waiter, needed)
   }
@@ -142,6 +168,7 @@ fn turn_edges(program: Snapshot) -> List<Edge> {
 
 fn channel_edges(program: Snapshot) -> List<Edge> {
   proved require is_linked(program)
+  claim result.size <= end_count(program.channels)
   claim every waiter: Int, needed: Int {
     has_edge(result, waiter, needed) == is_channel_edge(program, waiter, needed)
   }
@@ -167,6 +194,7 @@ fn channel_edges(program: Snapshot) -> List<Edge> {
 // end, an edge to the exited one would be a false way out of a knot.
 fn awaited_holders(program: Snapshot, side: Side) -> List<u32> {
   proved require well_formed.is_linked_side(side, program.threads.size)
+  claim result.size <= side.holders.size
   claim every thread: Int {
     (any holder in result { holder == thread }) == holds_needed_end(program, side, thread)
   }
@@ -176,6 +204,7 @@ fn awaited_holders(program: Snapshot, side: Side) -> List<u32> {
 }
 
 fn add_edges(edit edges: List<Edge>, waiter: Int, threads: [u32]) {
+  claim edges.size == old edges.size + threads.size
   claim every from: Int, to: Int {
     has_edge(edges, from, to)
       == (has_edge(old edges, from, to)

@@ -9,6 +9,8 @@ import ./diagnosis
 import ./image
 import ./listing
 import ./report
+import ./snapshot { Snapshot }
+import ./waking { stays_asleep }
 
 const nothing_stuck: u8 = 0
 const something_stuck: u8 = 1
@@ -26,10 +28,21 @@ Options is cli.Cli { dump as "DUMP" }
 
 data Answer { text: Text, exit_code: u8 }
 
+spec fn is_hung(program: Snapshot) -> Bool {
+  any group: List<Bool> { group.has(true) and stays_asleep(program, group, :kept) }
+}
+
 fn explain(file: [u8], lists_threads: Bool) -> Answer {
+  // The exit code says whether there are threads that nothing could wake.
+  claim if succeeds and image.read(file) returns dump and decode.decode(dump) returns program {
+    result.exit_code == if is_hung(program) { 1 } else { 0 }
+  }
+
   dump = image.read(file)
   program = decode.decode(dump)
   found = diagnosis.diagnose(program)
+  prove diagnosis.stuck(found).has(true) == found.verdicts.any(verdict => verdict.is_stuck())
+  prove is_hung(program) == diagnosis.stuck(found).has(true)
   Answer {
     text: if lists_threads { listing.of(program, found) } else { report.of(dump, program, found) },
     exit_code: if found.verdicts.any(verdict => verdict.is_stuck()) {
