@@ -1,8 +1,10 @@
+import random
 import ./image
 import ./records { Kind, Problem }
-import ./snapshot { Channel, Lock, Queued, Side, Writer }
+import ./snapshot { Channel, Lock, Queued, Side, Wait, Writer }
+import ./spindle
 import ./worlds {
-  Fiber, Latch, Memory, Pipe, World, channel_address, heap, lock_address, thread_address,
+  Aim, Fiber, Latch, Memory, Pipe, World, channel_address, heap, lock_address, thread_address,
 }
 
 fn with_snapshot(memory: Memory, look: fn(Snapshot)) {
@@ -104,6 +106,74 @@ test "locks, channels, waits and queues are decoded" {
     expect found.threads[2].waits == [:own(0), :own(1)]
     expect found.threads[3].waits == [:receive(0), :join(1), :io(7)]
   })
+}
+
+// Returns a wait with its lock's or channel's position in the world, and not in the snapshot.
+fn aim_of(found: Snapshot, wait: Wait) -> Aim {
+  match wait {
+    :own(at) => :own(lock_number(found.locks[at]))
+    :share(at) | :share_after(at, _) => :share(lock_number(found.locks[at]))
+    :send(at) => :send(channel_number(found.channels[at]))
+    :receive(at) => :receive(channel_number(found.channels[at]))
+    :join(thread) => :join(thread)
+    :io(descriptor) => :io(Int(descriptor))
+  }
+}
+
+fn lock_number(lock: Lock) -> Int { Int(lock.address - lock_address(0)) / 16 }
+fn channel_number(channel: Channel) -> Int { Int(channel.address - channel_address(0)) / 32 }
+
+fn holders(world: World, aim: Aim) -> List<u32> {
+  var threads = List<u32>()
+  for at, fiber in world.fibers {
+    threads.grow_by(fiber.holds.count(held => held == aim), u32(at))
+  }
+
+  threads
+}
+
+fn side_of(world: World, aim: Aim, unlisted: Int) -> Side {
+  Side {
+    ends: u32(world.hold_count(aim) + unlisted),
+    holders: holders(world, aim),
+    queue: world.queue().filter(((_, wait)) => wait == aim).map(((at, _)) => u32(at)),
+  }
+}
+
+// The proofs start from the snapshot, so this is what ties them to the dump.
+test "a random program's snapshot has just what the program had, with each queue in order" {
+  for seed in 0..1000 {
+    var rng = random.new(u64(seed))
+    world = spindle.random_untidy_world(edit rng)
+    with_snapshot(world.memory(), found => {
+      expect found.threads.size == world.fibers.size
+      for at, fiber in world.fibers {
+        thread = found.threads[at]
+        expect fiber.id == thread.id and thread.deadline_ms == fiber.deadline_ms
+        expect (thread.state is :asleep, thread.state is :exited)
+          == (fiber.phase is :asleep, fiber.phase is :exited)
+        expect thread.waits.map(wait => aim_of(found, wait)) == fiber.waits
+      }
+
+      for lock in found.locks {
+        at = lock_number(lock)
+        expect lock.owner == holders(world, :own(at)).first()
+        expect lock.readers == holders(world, :share(at))
+        expect Int(lock.read_holds) == lock.readers.size + world.locks[at].unlisted_readers
+        expect lock.queue.map(
+          queued => (Int(queued.thread), world.fibers[queued.thread].waits[queued.slot])
+        ) == world.queue().filter(((_, aim)) => aim == :own(at) or aim == :share(at))
+      }
+
+      for channel in found.channels {
+        at = channel_number(channel)
+        pipe = world.channels[at]
+        expect channel.buffered == pipe.buffered and channel.capacity == pipe.capacity
+        expect channel.sending == side_of(world, :send(at), pipe.unlisted_senders)
+        expect channel.receiving == side_of(world, :receive(at), pipe.unlisted_receivers)
+      }
+    })
+  }
 }
 
 test "a thread's state has to suit its waits" {

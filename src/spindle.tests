@@ -171,3 +171,22 @@ pub fn asleep_for_good(take world: World) -> List<Bool> {
 
   world.fibers.map(fiber => fiber.phase is :asleep)
 }
+
+// Runs a random program, and then adds what this runtime never leaves in a dump: holds that no
+// thread lists, woken threads that still have their waiters, and ids that aren't positions.
+pub fn random_untidy_world(edit rng: Rng) -> World {
+  var world = if rng.below(2) == 0 { random_world(edit rng) } else { random_leaky_world(edit rng) }
+  for at in 0..3 {
+    if world.hold_count(:own(at)) == 0 { world.locks[at].unlisted_readers = rng.below(4) / 3 }
+    world.channels[at].unlisted_senders = rng.below(8) / 7
+    world.channels[at].unlisted_receivers = rng.below(8) / 7
+  }
+
+  for at in 0..world.fibers.size {
+    edit fiber = world.fibers[at]
+    fiber.id = u32.max_value() - u32(7 * at)
+    if fiber.phase is :asleep and rng.below(12) == 0 { fiber.phase = :ready }
+  }
+
+  world
+}

@@ -11,8 +11,8 @@ pub type Phase = on_processor | ready | asleep | exited
 // Locks, channels and threads are given by their positions in the world.
 pub type Aim = own(Int) | share(Int) | send(Int) | receive(Int) | join(Int) | io(Int)
 
-// Its id is its position in the world.
 pub data Fiber {
+  id: u32? = none,  // If it has none, its id is its position in the world.
   phase: Phase = :asleep,
   name: Text = "",
   deadline_ms: u64? = none,
@@ -92,7 +92,8 @@ pub fn World.memory(self) -> Memory {
     if id + 1 < @fibers.size { memory.set(address, thread_address(id + 1)) }
     memory.set(
       address + 8,
-      u64((id << 32) + 4 * Int(fiber.deadline_ms is not none) + Int(fiber.phase)),
+      (u64(fiber.id else u32(id)) << 32)
+        + u64(4 * Int(fiber.deadline_ms is not none) + Int(fiber.phase)),
     )
     memory.set(address + 16, fiber.deadline_ms else 0xdead)
     memory.set(address + 24, fiber.stack[0])
