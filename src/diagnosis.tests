@@ -248,6 +248,28 @@ test "a knot outlasts everything else, and nothing outlasts the knots and the de
   })
 }
 
+test "a thread with one cause wakes once that cause alone is put right" {
+  each_random_dump((world, found) => {
+    for at, verdict in found.verdicts {
+      var mended = copy world
+      match verdict {
+        :behind(some(knot)) => for id in found.knots[knot].threads { spindle.wake(edit mended, id) }
+        :stranded(some(dead_end)) => mended.fibers[found.dead_ends[dead_end].thread].holds.clear()
+        else => continue
+      }
+
+      expect not spindle.asleep_for_good(mended)[at]
+    }
+  })
+}
+
+test "knots and dead ends that hold up as many are in the dump's order" {
+  each_random_dump((_, found) => {
+    expect found.knots.map(knot => (-knot.held_up, knot.threads[0])).is_sorted()
+    expect found.dead_ends.map(dead_end => (-dead_end.held_up, dead_end.thread)).is_sorted()
+  })
+}
+
 fn knot_members(found: Diagnosis) -> List<List<u32>> {
   found.knots.map(knot => copy knot.threads).sorted()
 }

@@ -1,6 +1,6 @@
 // These tests run the real main on a simulated machine.
 import server/scenarios { CommandResult, run_command, start_command, write_file }
-import ./dump_files { sealed }
+import ./dump_files { DumpFile, sealed }
 import ./worlds { Fiber, Latch, Pipe, World }
 
 // Has every classification, and every kind of wait and hold.
@@ -203,6 +203,36 @@ test "input that can't be used gets a reason, and no report" with scenarios {
     write_file("dump", memory.dump())
     expect run_command("dump")
       == refused("the lock at 0x7f0000000000 has a word that the runtime never writes")
+  })
+}
+
+test "each kind of damage to the file has its own reason" with scenarios {
+  file = DumpFile { segments: [(0x100, [])] }.bytes()
+  (damaged, reason) = each(
+    (file[..8] + [2] + file[9..], "the dump has version 2, and only 1 is known"),
+    (copy file[..50], "the checksum is wrong, so the dump is damaged or incomplete"),
+    (sealed(file[..50]), "the dump ends inside the field at byte 48"),
+    (sealed(file + [0]), "there's more data after the last symbol, at byte 56"),
+    (
+      DumpFile { segments: [(0x108, [])] }.bytes(),
+      "the segment at byte 40 is misaligned, or overlaps or is out of order",
+    ),
+    (
+      DumpFile { symbols: [(u64.max_value(), 1, "a")] }.bytes(),
+      "the symbol at byte 40 overlaps or is out of order",
+    ),
+  )
+
+  scenarios.run(main, autostart: false, () => {
+    write_file("dump", damaged)
+    expect run_command("dump") == refused(reason)
+  })
+}
+
+test "a wrong command line isn't taken for a stuck thread" with scenarios {
+  with_dump(hung(), () => {
+    run = run_command(each("--thread dump", "dump dump"))
+    expect run.exit_code == 2 and run.stdout == "" and run.stderr != ""
   })
 }
 

@@ -1,6 +1,6 @@
 import random
 import ./decode
-import ./diagnosis
+import ./diagnosis { DeadEnd }
 import ./spindle
 import ./worlds { Fiber, Memory, World }
 
@@ -62,4 +62,95 @@ test "each thread that hasn't exited is in exactly one group" {
       expect text.count("  stack:\n    0xa{id}\n") == Int(fiber.phase is not :exited)
     }
   }
+}
+
+fn threads(count: Int) -> Text {
+  if count == 1 { "1 thread" } else { "{count} threads" }
+}
+
+// Returns the heading that a thread has to be under. Its counts are taken from the verdicts, or
+// from the diagnosis where that's what is proved.
+fn heading_of(world: World, found: Diagnosis, at: Int) -> Text? {
+  verdict = found.verdicts[at]
+  alike = threads(found.verdicts.count(other => other == verdict))
+  match verdict {
+    :deadlocked(knot) => {
+      held_up = found.knots[knot].held_up
+      others = if held_up == 1 { "1 other" } else { "{held_up} others" }
+      "DEADLOCK: knot {knot + 1} has {alike}, and holds up {others}"
+    }
+    :behind(some(knot)) => "Stuck behind knot {knot + 1} alone: {alike}"
+    :behind(none) => "Stuck behind a knot, and also another knot or an exited thread: {alike}"
+    :stranded(some(place)) => dead_end_heading(world, found.dead_ends[place])
+    :stranded(none) => "Stranded by several exited threads: {alike}"
+    :wakeable => {
+      timed = world.fibers.count(fiber => fiber.phase is :asleep and fiber.deadline_ms is not none)
+      if world.fibers[at].deadline_ms is none {
+        "Asleep, but might be woken: {threads(found.verdicts.count(other => other is :wakeable) - timed)}"
+      } else {
+        "Asleep with a timeout: {threads(timed)}"
+      }
+    }
+    :running => "Running: {alike}"
+    :exited => none
+  }
+}
+
+fn dead_end_heading(world: World, dead_end: DeadEnd) -> Text {
+  id = world.fibers[dead_end.thread].id else dead_end.thread
+  "DEAD END: #{id} (exited) holds up {threads(dead_end.held_up)}"
+}
+
+fn summary_of(found: Diagnosis) -> Text {
+  knots = if found.knots.size == 1 { "1 knot" } else { "{found.knots.size} knots" }
+  var text = "{threads(found.verdicts.size)} in the dump\n"
+  for (count, meaning) in [
+    (found.verdicts.count(verdict => verdict is :deadlocked(_)), "deadlocked, in {knots}"),
+    (found.verdicts.count(verdict => verdict is :behind(_)), "behind a deadlock"),
+    (found.verdicts.count(verdict => verdict is :stranded(_)), "stranded by a thread that exited"),
+    (found.verdicts.count(verdict => verdict is :wakeable), "wakeable"),
+    (found.verdicts.count(verdict => verdict is :running), "running"),
+    (found.verdicts.count(verdict => verdict is :exited), "exited"),
+  ] {
+    padding = if found.verdicts.size >= 10 and count < 10 { " " } else { "" }
+    if count > 0 { text.add("  {padding}{count} {meaning}\n") }
+  }
+
+  if found.knots.is_empty() { text + "No deadlock was found.\n" } else { text }
+}
+
+// The proofs end at the diagnosis, so this is what ties them to the report.
+test "each thread is under its own verdict's heading, and every count is the diagnosis's" {
+  var has_two_knots = false, has_two_dead_ends = false
+  for seed in 0..1500 {
+    var rng = random.new(u64(seed))
+    var world = spindle.random_untidy_world(edit rng)
+    for at in 0..world.fibers.size { world.fibers[at].stack = [u64(0xa0 + at)] }
+    file = world.memory().dump()
+    dump = image.read(file)
+    program = decode.decode(dump)
+    found = diagnosis.diagnose(program)
+    text = of(dump, program, found)
+    parts = text.split_text("\n== ").list()
+    expect parts[0] == summary_of(found)
+
+    var headings = Set.of(found.dead_ends.map(dead_end => dead_end_heading(world, dead_end)))
+    for at, fiber in world.fibers {
+      heading = heading_of(world, found, at)
+      sections = parts.filter(part => part.contains("  stack:\n    0xa{at}\n"))
+      expect sections.size == Int(heading is not none)
+      if heading is some(title) {
+        expect sections[0].starts_with("{title} ==\n")
+        expect sections[0].contains("\n  #{fiber.id else 0}\n")
+        headings.add(title)
+      }
+    }
+
+    expect parts.size - 1 == headings.size
+    expect headings.all(title => text.contains("\n== {title} ==\n"))
+    if found.verdicts.has(:behind(1)) { has_two_knots = true }
+    if found.verdicts.has(:stranded(1)) { has_two_dead_ends = true }
+  }
+
+  expect has_two_knots and has_two_dead_ends
 }

@@ -1,0 +1,35 @@
+import random
+import ./decode
+import ./image
+import ./spindle
+
+test "each line has its thread's id and verdict, and names the cause by its number or id" {
+  for seed in 0..1500 {
+    var rng = random.new(u64(seed))
+    var world = spindle.random_untidy_world(edit rng)
+    for at in 0..world.fibers.size { world.fibers[at].name = "t{at}" }
+    file = world.memory().dump()
+    dump = image.read(file)
+    program = decode.decode(dump)
+    found = diagnosis.diagnose(program)
+
+    ids = world.fibers.filter_map(fiber => fiber.id)
+    var expected = ""
+    for at, verdict in found.verdicts {
+      fields: Text = match verdict {
+        :deadlocked(knot) => "deadlocked\tknot {knot + 1}"
+        :behind(some(knot)) => "behind\tknot {knot + 1}"
+        :behind(none) => "behind\tseveral"
+        :stranded(some(place)) => "stranded\tthread {ids[found.dead_ends[place].thread]}"
+        :stranded(none) => "stranded\tseveral"
+        :wakeable => "wakeable\t-"
+        :running => "running\t-"
+        :exited => "exited\t-"
+      }
+
+      expected.add("{ids[at]}\t{fields}\tt{at}\n")
+    }
+
+    expect of(program, found) == expected
+  }
+}
