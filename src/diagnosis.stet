@@ -234,17 +234,6 @@ pub fn diagnose(program: Snapshot) -> Diagnosis {
     :asleep => causes.verdict(at)
   })
 
-  proof wait_graph.stuck_nodes_hold(waits, is_live)
-  prove every at, thread in program.threads {
-    if not is_live[at] { thread.state is not :running and thread.deadline_ms is none }
-  }
-
-  prove every at in 0..program.threads.size {
-    if not is_live[at] { not has_waker(program, at, might_run(verdicts)) }
-  } by {
-    events.has_no_waker(program, waits, negated(is_live), might_run(verdicts), at)
-  }
-
   found = Diagnosis {
     verdicts,
     knots: causes.knots.order.map(at => Knot {
@@ -257,28 +246,11 @@ pub fn diagnose(program: Snapshot) -> Diagnosis {
     }),
   }
 
-  prove follows_from(found, program, is_live, causes)
+  proof wakers_are_heeded(program, waits, is_live, causes, found)
+  proof stuck_is_right(program, waits, is_live, causes, found)
   proof knots_are_right(program, waits, is_live, causes, found)
+  proof causes_are_right(program, waits, is_live, causes, found)
   proof counts_are_right(program, waits, is_live, causes, found)
-  prove every at in 0..found.verdicts.size { has_right_cause(program, found, at) } by {
-    cause_is_right(program, waits, is_live, causes, found, at)
-  }
-
-  proof stuck_threads_stay_asleep(program, waits, is_live, stuck(found))
-  prove every group: List<Bool>, leaks: Leaks {
-    if stays_asleep(program, group, leaks) { is_within(group, stuck(found)) }
-  } by {
-    held_threads_are_stuck(program, waits, is_live, group, leaks)
-  }
-
-  prove every group: List<Bool> {
-    if stays_asleep(program, group, :let_go) {
-      every at, verdict in found.verdicts { not (is_set(group, at) and verdict is :stranded(_)) }
-    }
-  } by {
-    stranded_needs_a_leak(program, found, group)
-  }
-
   found
 }
 

@@ -560,3 +560,76 @@ proof fn stuck_threads_have_causes(
 
   blocking.all_lead_to_deadlocks(program, rest, explained)
 }
+
+proof fn wakers_are_heeded(
+  program: Snapshot,
+  waits: WaitGraph,
+  is_live: [Bool],
+  causes: Causes,
+  found: Diagnosis,
+) {
+  require are_worked_out(program, waits, is_live, causes),
+    follows_from(found, program, is_live, causes)
+  claim every at, thread in program.threads {
+    if thread.deadline_ms is not none or has_waker(program, at, might_run(found.verdicts)) {
+      is_live[at]
+    }
+  }
+
+  wait_graph.stuck_nodes_hold(waits, is_live)
+  prove every at, thread in program.threads {
+    if not is_live[at] { thread.state is not :running and thread.deadline_ms is none }
+  }
+
+  prove every at in 0..program.threads.size {
+    if not is_live[at] { not has_waker(program, at, might_run(found.verdicts)) }
+  } by {
+    events.has_no_waker(program, waits, negated(is_live), might_run(found.verdicts), at)
+  }
+}
+
+proof fn stuck_is_right(
+  program: Snapshot,
+  waits: WaitGraph,
+  is_live: [Bool],
+  causes: Causes,
+  found: Diagnosis,
+) {
+  require are_worked_out(program, waits, is_live, causes),
+    follows_from(found, program, is_live, causes)
+  claim stays_asleep(program, stuck(found), :kept)
+  claim every group: List<Bool>, leaks: Leaks {
+    if stays_asleep(program, group, leaks) { is_within(group, stuck(found)) }
+  } by {
+    held_threads_are_stuck(program, waits, is_live, group, leaks)
+  }
+
+  stuck_threads_stay_asleep(program, waits, is_live, stuck(found))
+}
+
+proof fn causes_are_right(
+  program: Snapshot,
+  waits: WaitGraph,
+  is_live: [Bool],
+  causes: Causes,
+  found: Diagnosis,
+) {
+  require are_worked_out(program, waits, is_live, causes),
+    follows_from(found, program, is_live, causes)
+  claim every at in 0..found.verdicts.size { has_right_cause(program, found, at) }
+  claim every group: List<Bool> {
+    if stays_asleep(program, group, :let_go) {
+      every at, verdict in found.verdicts {
+        if is_set(group, at) { is_knot_or_behind(verdict) }
+      }
+    }
+  } by {
+    stranded_needs_a_leak(program, found, group)
+  }
+
+  stuck_is_right(program, waits, is_live, causes, found)
+  knots_are_right(program, waits, is_live, causes, found)
+  prove every at in 0..found.verdicts.size { has_right_cause(program, found, at) } by {
+    cause_is_right(program, waits, is_live, causes, found, at)
+  }
+}

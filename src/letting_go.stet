@@ -4,7 +4,7 @@ import ./blocking { depends_on, is_deadlock, spreads_among, waits_for }
 import ./diagnosis {
   Diagnosis, diagnose, has_every_deadlock, has_only_deadlocks, lists_its_knots, members,
 }
-import ./snapshot { Channel, Lock, Side, Snapshot, Wait }
+import ./snapshot { Channel, Lock, Queued, Side, Snapshot, Thread, Wait }
 import ./wait_graph { is_set }
 import ./waking {
   Leaks, has_exited, has_waker, holds_needed_end, might_act, might_end, outsiders, stays_asleep,
@@ -38,6 +38,37 @@ pub proof fn stranded_threads_wake(before: Snapshot, after: Snapshot) {
   }
 
   if diagnose(after) returns now { sleep_stays(before, after, diagnosis.stuck(now), :kept) }
+}
+
+// The claims above would say nothing if no program with leaks met their condition. In this one, a
+// thread exited holding a lock and an end, and another waits for either.
+pub proof fn leaks_can_be_let_go() {
+  claim has_let_go(sample(has_leaks: true), sample(has_leaks: false))
+}
+
+spec fn sample(has_leaks: Bool) -> Snapshot {
+  Snapshot {
+    threads: [
+      Thread { id: 0, name: [], state: :exited, deadline_ms: none },
+      Thread { id: 1, name: [], state: :asleep, deadline_ms: none, waits: [:own(0), :receive(0)] },
+    ],
+    locks: [
+      Lock {
+        address: 16,
+        owner: if has_leaks { 0 } else { none },
+        queue: [Queued { thread: 1, slot: 0, is_writer: true }],
+      },
+    ],
+    channels: [
+      Channel {
+        address: 32,
+        buffered: 0,
+        capacity: 0,
+        sending: if has_leaks { Side { ends: 1, holders: [0] } } else { Side { ends: 0 } },
+        receiving: Side { ends: 1, holders: [1], queue: [1] },
+      },
+    ],
+  }
 }
 
 pub spec fn share_a_knot(found: Diagnosis, a: Int, b: Int) -> Bool {
