@@ -98,16 +98,6 @@ pub fn assign(waits: WaitGraph, is_live: [Bool], knot_of: [u32?], knot_count: Si
   }
 
   held_up = groups.totals(waiting)
-  prove every knot, count in held_up {
-    count == range_list(0, knot_of.size).count(thread => is_behind(edges, knot_of, thread, knot))
-  } by {
-    count_by_position(
-      waiting,
-      group => groups.is_behind(group, knot),
-      thread => is_behind(edges, knot_of, thread, knot),
-    )
-  }
-
   causes = waiting.map(each => if each is some(group) {
     some(Cause { knot: groups.first_knot[group], is_only: group < knot_count })
   } else {
@@ -135,7 +125,6 @@ fn group_components(
   proof knots_are_alone(edges, found, knot_of, groups.knot_count)
   var group_of = List.filled<u32?>(found.count, none)
   for thread, knot in knot_of {
-    invariant group_of.size == found.count
     invariant every other in 0..thread {
       knot_of[other] is none or group_of[found.labels[other]] == knot_of[other]
     }
@@ -157,7 +146,8 @@ fn group_components(
     invariant groups.knot_count == old groups.knot_count
       and group_of.size == found.count
       and has_groups(groups, group_of)
-    invariant has_knots(found, knot_of, group_of)
+
+    // No blame is made up, and none is dropped in the components that are done.
     invariant is_justified(edges, found, knot_of, groups, group_of)
     invariant is_passed_on(edges, found, groups, group_of, component)
 
@@ -166,11 +156,6 @@ fn group_components(
     while at != chain_end {
       decreases if at == chain_end { 0 } else { at + 1 }
       invariant at == chain_end or (at < edges.size and found.labels[edges[at].waiter] == component)
-      invariant every group in needed {
-        any edge in edges {
-          found.labels[edge.waiter] == component and group_of[found.labels[edge.needed]] == group
-        }
-      }
 
       invariant every other, edge in edges {
         if found.labels[edge.waiter] == component

@@ -83,22 +83,6 @@ proof fn knots_lead_to_themselves(
   }
 
   claim is_justified(edges, found, knot_of, groups, group_of)
-
-  knots_are_alone(edges, found, knot_of, groups.knot_count)
-}
-
-proof fn leads_on(
-  edges: [Edge],
-  found: Components,
-  knot_of: [u32?],
-  edge: Edge,
-  node: Int,
-  knot: Int,
-) {
-  require are_in_order(edges, found.labels), are_connected(edges, found.labels), edges.has(edge)
-  require 0 <= node < found.labels.size, found.labels[node] == found.labels[edge.waiter]
-  require leads_to(edges, knot_of, edge.needed, knot)
-  claim leads_to(edges, knot_of, node, knot)
 }
 
 proof fn blame_is_passed_on(
@@ -138,14 +122,6 @@ proof fn blame_is_passed_on(
   claim is_passed_on(edges, found, groups, group_of.with_item_at(component, group), component + 1)
 
   knots_are_alone(edges, found, knot_of, groups.knot_count)
-  prove every edge in edges, node, label in found.labels, knot in 0..groups.knot_count {
-    if label == found.labels[edge.waiter]
-        and earlier.is_behind(group_at(found, group_of, edge.needed), knot) {
-      leads_to(edges, knot_of, node, knot)
-    }
-  } by {
-    leads_on(edges, found, knot_of, edge, node, knot)
-  }
 }
 
 proof fn nothing_is_missed(
@@ -174,18 +150,5 @@ proof fn nothing_is_missed(
     prove spreads(edges, marks)
     prove marks_knot(knot_of, knot, marks)
     prove is_set(marks, node)
-  }
-}
-
-proof fn count_by_position<T: Exact>(
-  items: [T],
-  by_item: fn(T) -> Bool,
-  by_position: fn(Int) -> Bool,
-) {
-  require every at, item in items { by_item(item) == by_position(at) }
-  claim items.count(by_item) == range_list(0, items.size).count(by_position)
-
-  if items.size > 0 {
-    count_by_position(items[..items.size - 1], by_item, by_position)
   }
 }

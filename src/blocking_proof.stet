@@ -59,14 +59,6 @@ proof fn side_still_idles(program: Snapshot, side: Side, before: [Bool], after: 
 
   require not might_act(program, side, before)
   claim not might_act(program, side, after)
-
-  prove every holder in side.holders {
-    has_exited(program, holder) or holds_needed_end(program, side, holder)
-  }
-
-  if side.holders.all(holder => has_exited(program, holder)) {
-    prove every holder in side.holders { holds_needed_end(program, side, holder) }
-  }
 }
 
 pub proof fn inner_stays_asleep(program: Snapshot, inner: [Bool], group: [Bool], leaks: Leaks) {
@@ -78,10 +70,6 @@ pub proof fn inner_stays_asleep(program: Snapshot, inner: [Bool], group: [Bool],
       not might_end(program, at, slot, wait, outsiders(program, inner, :let_go))
     }
   } by {
-    prove every other: Int {
-      if depends_on(program, at, slot, wait, other) { waits_for(program, at, other) }
-    }
-
     wait_still_lasts(
       program,
       at,
@@ -124,7 +112,6 @@ pub proof fn all_lead_to_deadlocks(program: Snapshot, group: [Bool], marks: [Boo
   }
 
   prove is_deadlock(program, rest)
-  prove is_within(rest, marks)
 }
 
 proof fn has_fewer(inner: [Bool], group: [Bool], missing: Int) {

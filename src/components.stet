@@ -77,7 +77,6 @@ pub fn of(edges: [Edge], node_count: Size) -> Components {
     while search.path.last() is some(top) {
       decreases (edges_left(search), search.path.size)
       invariant is_sound(search, edges) and search.labels.size == node_count
-      invariant every node in 0..root + 1 { search.place[node] != unset }
 
       node = search.open[top]
       at = search.next_edge[node]
@@ -117,12 +116,7 @@ fn Search.follow(edit self, edges: [Edge], before: [u32], node: u32, at: u32) {
   } else if @labels[needed] == unset {
     // This closes a cycle, so the runs that it passes through become one.
     var kept = @starts.size
-    while @starts[kept - 1] > @place[needed] {
-      invariant 1 <= kept <= @starts.size
-        and every i in kept..@starts.size { @starts[i] > @place[needed] }
-
-      kept -= 1
-    }
+    while @starts[kept - 1] > @place[needed] { kept -= 1 }
 
     @starts.truncate(kept)
   }

@@ -81,36 +81,8 @@ proof fn roots_are_stuck(program: Snapshot, waits: WaitGraph, is_live: [Bool], c
   prove every leader in 0..causes.leaders.size, at, each in causes.leaders {
     if each is some(own) and own == leader { not is_live[at] }
   } by {
-    prove knots.is_tangle(waits, knots.led_by(causes.leaders, leader))
     wait_graph.held_nodes_are_stuck(waits, is_live, knots.led_by(causes.leaders, leader))
   }
-
-  prove every count in causes.blamed.held_up { count >= 0 }
-}
-
-// Each knot in the diagnosis has the threads of one root.
-spec fn has_roots_as_knots(found: Diagnosis, causes: Causes) -> Bool {
-  found.knots.size == causes.knots.order.size
-    and (every verdict in found.verdicts {
-      verdict is not :deadlocked(knot) or knot < found.knots.size
-    })
-    and every knot, root in causes.knots.order, at, verdict in found.verdicts {
-      is_in_knot(verdict, knot) == roots.is_root(causes.roots, at, root)
-    }
-}
-
-proof fn knots_are_roots(
-  program: Snapshot,
-  waits: WaitGraph,
-  is_live: [Bool],
-  causes: Causes,
-  found: Diagnosis,
-) {
-  require are_worked_out(program, waits, is_live, causes),
-    follows_from(found, program, is_live, causes)
-  claim has_roots_as_knots(found, causes)
-
-  roots_are_stuck(program, waits, is_live, causes)
 }
 
 proof fn knots_are_right(
@@ -127,7 +99,6 @@ proof fn knots_are_right(
   claim has_every_deadlock(program, found)
 
   roots_are_stuck(program, waits, is_live, causes)
-  knots_are_roots(program, waits, is_live, causes, found)
   prove every knot in 0..found.knots.size { is_deadlock(program, members(found, knot)) } by {
     first = causes.roots.knots[causes.knots.order[knot]][0]
     prove roots.is_root(causes.roots, first, causes.knots.order[knot])
@@ -195,22 +166,12 @@ proof fn culprits_are_roots(
   claim blames_alike(program, waits, is_live, causes, found)
 
   roots_are_stuck(program, waits, is_live, causes)
-  knots_are_roots(program, waits, is_live, causes, found)
-  prove every at, root in causes.roots.root_of {
-    waiting(found)[at] == (root is none and not is_live[at])
-  }
 
   prove every root in 0..root_count(causes), at in 0..found.verdicts.size, culprit: Culprit {
     if names(causes, culprit, root) {
       holds_up(program, found, culprit, at) == is_blamed(waits, is_live, causes, at, root)
     }
   } by {
-    prove every thread in 0..found.verdicts.size {
-      threads_of(found, culprit)[thread] == roots.is_root(causes.roots, thread, root)
-    } by {
-      cases culprit
-    }
-
     events.blame_is_waiting(
       program,
       waits,
@@ -229,11 +190,15 @@ proof fn culprits_are_roots(
     }
   } by {
     nobody = List<Bool>()
-    prove spreads_to(program, waiting(found), nobody) and not is_set(nobody, at)
     prove not wait_graph.is_within(threads_of(found, culprit), nobody)
     match culprit {
-      :knot(knot) => prove knot < found.knots.size and names(causes, culprit, causes.knots.order[knot])
-      :exited(thread) => prove found.verdicts.get(thread) == :exited and names(causes, culprit, causes.roots.root_of[thread] else 0)
+      :knot(knot) => {
+        prove knot < found.knots.size and names(causes, culprit, causes.knots.order[knot])
+      }
+      :exited(thread) => {
+        prove found.verdicts.get(thread) == :exited
+        prove names(causes, culprit, causes.roots.root_of[thread] else 0)
+      }
     }
   }
 }
@@ -257,8 +222,6 @@ proof fn roots_are_culprits(program: Snapshot, waits: WaitGraph, is_live: [Bool]
   claim every a in 0..root_count(causes), b in 0..a {
     culprit_of(causes, a) != culprit_of(causes, b)
   }
-
-  roots_are_stuck(program, waits, is_live, causes)
 }
 
 proof fn cause_is_right(
@@ -295,20 +258,10 @@ proof fn cause_is_right(
       is_blamed(waits, is_live, causes, at, root)
     }
 
-    prove has_several_culprits(program, found, at)
     return
   }
 
   prove is_only_culprit(program, found, first, at)
-  count_range(
-    range_list(0, found.verdicts.size),
-    thread => blame.is_behind(
-      blame.blame_edges(waits, is_live, causes.roots.root_of),
-      causes.roots.root_of,
-      thread,
-      cause.knot,
-    ),
-  )
   prove range_list(0, found.verdicts.size)[at] == at
   prove causes.blamed.held_up[cause.knot] >= 1
 }
@@ -339,19 +292,6 @@ proof fn counts_are_right(
       ),
       thread => holds_up(program, found, culprit_of(causes, root), thread),
     )
-  }
-
-  prove every at, knot in found.knots {
-    knot.held_up == held_up_count(program, found, :knot(at))
-  } by {
-    prove culprit_of(causes, causes.knots.order[at]) == :knot(at)
-  }
-
-  prove every at, dead_end in found.dead_ends {
-    dead_end.held_up == held_up_count(program, found, :exited(dead_end.thread))
-  } by {
-    prove culprit_of(causes, causes.roots.knots.size + causes.dead_ends.order[at])
-      == :exited(dead_end.thread)
   }
 
   prove every thread: u32 {
@@ -400,12 +340,6 @@ proof fn stranded_needs_a_leak(program: Snapshot, found: Diagnosis, group: [Bool
     }
   } by {
     if found.verdicts[waiter] is :stranded(_) { waits_for_no_knot(program, found, waiter, other) }
-  }
-
-  prove every knot: List<Bool> {
-    if is_deadlock(program, knot) { wait_graph.is_within(knot, marks) }
-  } by {
-    prove is_in_one_knot(found, knot)
   }
 
   blocking.all_lead_to_deadlocks(program, group, marks)
@@ -489,7 +423,6 @@ proof fn deadlock_has_a_root(
   }
 
   events.deadlock_is_tangle(program, waits, group)
-  prove knots.has_one_leader(causes.leaders, events.deadlock_nodes(program, waits, group))
 }
 
 // A stuck thread outside the roots is blamed on one if it waits for a thread that's in one or is.
@@ -520,9 +453,6 @@ proof fn blame_passes_on(
   inside = range_list(0, root_of.size).map(at => roots.is_root(causes.roots, at, root))
   events.blame_is_waiting(program, waits, is_live, root_of, root, outside, inside, other)
   events.blame_is_waiting(program, waits, is_live, root_of, root, outside, inside, waiter)
-  prove is_set(inside, other) or leads_to(program, outside, other, inside)
-  prove leads_to(program, outside, waiter, inside)
-  prove 0 <= root < root_count(causes) and is_blamed(waits, is_live, causes, waiter, root)
 }
 
 // Any that had none would stay asleep by themselves, and so would have a deadlock among them.
@@ -577,9 +507,6 @@ proof fn wakers_are_heeded(
   }
 
   wait_graph.stuck_nodes_hold(waits, is_live)
-  prove every at, thread in program.threads {
-    if not is_live[at] { thread.state is not :running and thread.deadline_ms is none }
-  }
 
   prove every at in 0..program.threads.size {
     if not is_live[at] { not has_waker(program, at, might_run(found.verdicts)) }

@@ -102,10 +102,6 @@ fn thread_edges(program: Snapshot) -> List<Edge> {
 
   var edges = List<Edge>()
   for at, thread in program.threads {
-    invariant every waiter: Int, needed: Int {
-      has_edge(edges, waiter, needed) == (waiter < at and is_thread_edge(program, waiter, needed))
-    }
-
     for slot, wait in thread.waits {
       invariant every waiter: Int, needed: Int {
         has_edge(edges, waiter, needed)

@@ -55,15 +55,11 @@ proof fn thread_leads_to(
       is_set(lifted, edge.waiter)
     }
   } by {
-    prove has_edge(waits.edges, edge.waiter, edge.needed)
     edges_are_in_range(program, waits)
     edge_leads_on(program, waits, edge.waiter, edge.needed, thread)
   }
 
-  blame_edges_are(waits, is_live, root_of, lifted)
-  prove spreads(blame_edges(waits, is_live, root_of), lifted)
   prove blame.marks_knot(root_of, root, lifted)
-  prove is_set(lifted, at)
 }
 
 // A node that waits for all of several is stuck if any of them is.
@@ -74,13 +70,8 @@ proof fn stuck_needs_block(waits: WaitGraph, is_live: [Bool], node: Int, needed:
   require waits.rules.get(node) == :all_of, not is_set(is_live, needed)
   claim not is_set(is_live, node)
 
-  wait_graph.stuck_nodes_hold(waits, is_live)
   group = negated(is_live).with_item_at(node, true)
-  prove every other: Int {
-    if is_held(waits, other, negated(is_live)) { is_held(waits, other, group) }
-  }
 
-  prove is_held(waits, node, group)
   wait_graph.held_nodes_are_stuck(waits, is_live, group)
 }
 
@@ -127,14 +118,11 @@ proof fn node_leads_to(
   } by {
     wait_rests_on(program, waits, waiter, slot, other)
     prove has_edge(waits.edges, waiter, event(program, wait))
-    prove is_held(waits, waiter, negated(is_live))
     prove is_set(negated(is_live), event(program, wait))
     marks_reach(program, waits, through, inside, event(program, wait), other)
   }
 
-  prove spreads_to(program, waiting, inside)
   prove is_within(cause, inside)
-  prove is_set(inside, at)
 }
 
 pub proof fn blame_is_waiting(

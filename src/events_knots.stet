@@ -14,10 +14,7 @@ proof fn tangle_has_no_exited(
   claim not is_set(nodes, at)
 
   others = range_list(0, waits.rules.size).map(node => node != at)
-  prove every needed: Int { not has_edge(waits.edges, at, needed) }
   prove spreads_within(waits, nodes, others)
-  prove is_marked_alike(nodes, others)
-  prove is_set(others, sleeper) and not is_set(others, at)
 }
 
 pub proof fn tangle_is_deadlock(
@@ -143,8 +140,6 @@ proof fn deadlock_nodes_span(program: Snapshot, waits: WaitGraph, group: [Bool])
 
   prove every node in 0..nodes.size {
     if nodes[node] { is_held(waits, node, nodes) }
-  } by {
-    prove is_held(waits, node, blocked)
   }
 
   prove every node in turn_node(program, 0)..send_node(program, 0) {
@@ -168,7 +163,6 @@ proof fn event_rests_on_a_thread(program: Snapshot, waits: WaitGraph, node: Int)
 
   holder = side.holders.first_where(each => not has_exited(program, each)) else side.holders[0]
   prove holds_needed_end(program, side, holder)
-  prove rests_on(program, node, holder)
 }
 
 proof fn edge_is_awaited(
@@ -193,7 +187,6 @@ proof fn edge_is_awaited(
 
   if node < program.threads.size { return }
 
-  prove is_turn_edge(program, node, needed) and needed == node - 1
   prove every late: Int {
     if takes_in(program, late, node) { takes_in(program, late, needed) }
   } by {
@@ -232,16 +225,10 @@ proof fn marks_reach_waiter(
   inside = nodes_in_both(waits, nodes, marks)
   prove has_edge(waits.edges, waiter, awaited)
   prove is_held(waits, waiter, nodes) and is_set(nodes, awaited)
-  prove spreads_to_events(program, waits, nodes, inside)
-  prove every other: Int {
-    if takes_in(program, awaited, other) { is_awaited(program, group, other) }
-  }
 
   if rests_on(program, awaited, node) {
-    rests_on_a_thread(program, waits, awaited, node)
     marks_reach(program, waits, nodes, inside, awaited, node)
   } else if node != awaited {
-    prove rests_on_any(program, node, group)
     prove every thread: Int {
       if rests_on(program, node, thread) {
         every other in node..awaited + 1 {
@@ -250,10 +237,6 @@ proof fn marks_reach_waiter(
       }
     } by {
       turns_rest_on(program, waits, node, awaited, thread)
-    }
-
-    prove every other in node..awaited + 1 {
-      takes_in(program, awaited, other) and rests_on_any(program, other, group)
     }
 
     marks_go_back(program, waits, nodes, inside, node, awaited)
@@ -280,7 +263,6 @@ proof fn marks_reach_awaited(
   claim is_set(marks, node)
 
   inside = nodes_in_both(waits, nodes, marks)
-  prove spreads_to_events(program, waits, nodes, inside)
   prove every late: Int, other: Int {
     if takes_in(program, late, node) and takes_in(program, node, other) {
       takes_in(program, late, other)
@@ -294,11 +276,6 @@ proof fn marks_reach_awaited(
         late - turn_node(program, 0),
       )
     }
-  }
-
-  prove is_awaited(program, group, node)
-  prove every other: Int {
-    if takes_in(program, node, other) { is_awaited(program, group, other) }
   }
 
   marks_reach(program, waits, nodes, inside, node, thread)
@@ -341,12 +318,10 @@ proof fn marks_are_alike(
       is_set(marks, at)
     }
   } by {
-    wait_rests_on(program, waits, at, slot, other)
     marks_reach_waiter(program, waits, group, nodes, marks, at, slot, other)
   }
 
   prove spreads_among(program, group, marks)
-  prove is_marked_alike(group, marks)
 
   if any at: Int { is_set(group, at) and is_set(marks, at) } {
     prove every node in program.threads.size..nodes.size, thread: Int {
@@ -355,10 +330,6 @@ proof fn marks_are_alike(
       }
     } by {
       marks_reach_awaited(program, waits, group, nodes, marks, node, thread)
-    }
-
-    prove every node: Int {
-      if is_set(nodes, node) { is_set(marks, node) }
     }
   } else {
     prove every at, thread in program.threads, slot, wait in thread.waits, node: Int {
@@ -370,10 +341,6 @@ proof fn marks_are_alike(
       }
     } by {
       marks_reach_waiter(program, waits, group, nodes, marks, at, slot, node)
-    }
-
-    prove every node: Int {
-      if is_set(nodes, node) { not is_set(marks, node) }
     }
   }
 }

@@ -53,11 +53,6 @@ proof fn wait_rests_on(program: Snapshot, waits: WaitGraph, waiter: Int, slot: I
     == rests_on(program, event(program, program.threads[waiter].waits[slot]), other)
 }
 
-proof fn rests_on_a_thread(program: Snapshot, waits: WaitGraph, node: Int, thread: Int) {
-  require describes(program, waits), rests_on(program, node, thread)
-  claim 0 <= thread < program.threads.size and 0 <= node < waits.rules.size
-}
-
 // An edge leads to no thread that its waiter doesn't wait for.
 proof fn edge_leads_on(program: Snapshot, waits: WaitGraph, node: Int, needed: Int, thread: Int) {
   require describes(program, waits),
@@ -69,15 +64,7 @@ proof fn edge_leads_on(program: Snapshot, waits: WaitGraph, node: Int, needed: I
     rests_on(program, node, thread)
   }
 
-  rests_on_a_thread(program, waits, needed, thread)
   prove is_edge(program, node, needed)
-  if node < program.threads.size {
-    prove every slot, wait in program.threads[node].waits {
-      event(program, wait) != needed or depends_on(program, node, slot, wait, thread)
-    } by {
-      wait_rests_on(program, waits, node, slot, thread)
-    }
-  }
 }
 
 proof fn same_line(writers: [Writer], thread_count: Int, early: Int, late: Int) {
@@ -107,7 +94,6 @@ proof fn marks_go_back(
 
   if early < late {
     marks_go_back(program, waits, through, marks, early, late - 1)
-    prove has_edge(waits.edges, late, late - 1)
   }
 }
 
@@ -124,13 +110,6 @@ proof fn turns_rest_on(program: Snapshot, waits: WaitGraph, early: Int, late: In
     prove every node in early..late + 1 {
       program.writers[node - turn_node(program, 0)].first
         == program.writers[late - turn_node(program, 0)].first
-    } by {
-      same_line(
-        program.writers,
-        program.threads.size,
-        node - turn_node(program, 0),
-        late - turn_node(program, 0),
-      )
     }
   }
 }
@@ -155,15 +134,9 @@ proof fn marks_reach(
   claim is_set(marks, node)
   decreases node
 
-  rests_on_a_thread(program, waits, node, thread)
   if node < program.threads.size { return }
 
-  prove is_set(through, node)
-  if is_edge(program, node, thread) {
-    prove has_edge(waits.edges, node, thread)
-  } else {
-    prove rests_on(program, node - 1, thread)
+  if is_edge(program, node, thread) {} else {
     marks_reach(program, waits, through, marks, node - 1, thread)
-    prove has_edge(waits.edges, node, node - 1)
   }
 }

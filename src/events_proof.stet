@@ -104,7 +104,6 @@ pub proof fn edges_are_in_range(program: Snapshot, waits: WaitGraph) {
   prove every each in waits.edges {
     each.waiter < waits.rules.size and each.needed < waits.rules.size
   } by {
-    prove has_edge(waits.edges, each.waiter, each.needed)
     prove is_edge(program, each.waiter, each.needed)
   }
 }
@@ -234,15 +233,7 @@ pub proof fn blocked_nodes_hold(program: Snapshot, waits: WaitGraph, group: [Boo
     if nodes[node] { is_held(waits, node, nodes) }
   }
 
-  prove every node in release_node(program, 0)..turn_node(program, 0) {
-    if nodes[node] { is_held(waits, node, nodes) }
-  }
-
   prove every node in turn_node(program, 0)..send_node(program, 0) {
-    if nodes[node] { is_held(waits, node, nodes) }
-  }
-
-  prove every node in send_node(program, 0)..nodes.size {
     if nodes[node] { is_held(waits, node, nodes) }
   }
 }
@@ -252,6 +243,5 @@ pub proof fn exited_is_stuck(program: Snapshot, waits: WaitGraph, is_live: [Bool
   claim not is_set(is_live, at)
 
   alone = range_list(0, at + 1).map(node => node == at)
-  prove is_held(waits, at, alone)
   wait_graph.held_nodes_are_stuck(waits, is_live, alone)
 }

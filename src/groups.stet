@@ -188,23 +188,5 @@ proof fn sizes_add_up(group_of: [u32?], sizes: [Int], groups: [u32]) {
   if groups.last() is some(last) {
     earlier = groups[..groups.size - 1]
     sizes_add_up(group_of, sizes, earlier)
-    counts_add(
-      group_of,
-      each => is_among(each, earlier),
-      each => is_group(each, last),
-      each => is_among(each, groups),
-    )
   }
-}
-
-proof fn counts_add<T: Exact>(
-  items: [T],
-  a: fn(T) -> Bool,
-  b: fn(T) -> Bool,
-  either: fn(T) -> Bool,
-) {
-  require every item in items { Int(a(item)) + Int(b(item)) == Int(either(item)) }
-  claim items.count(a) + items.count(b) == items.count(either)
-
-  if items.size > 0 { counts_add(items[..items.size - 1], a, b, either) }
 }

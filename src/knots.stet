@@ -211,13 +211,6 @@ fn part_of(waits: WaitGraph, original: [u32], is_kept: [Bool]) -> Part {
   }
 
   for at, edge in waits.edges {
-    invariant part.waits.edges.size <= at
-    invariant every each in part.waits.edges {
-      each.waiter < part.original.size
-        and each.needed < part.original.size
-        and has_link(waits, original, part.original[each.waiter], part.original[each.needed])
-    }
-
     invariant every each in waits.edges[..at] {
       if is_set(is_kept, each.waiter) and is_set(is_kept, each.needed) {
         has_link(part.waits, part.original, original[each.waiter], original[each.needed])
@@ -237,16 +230,7 @@ fn isolate(edit waits: WaitGraph, component: [u32]) {
   proved require has_its_nodes(waits), component.size == waits.rules.size
   claim is_isolated(old waits, component, waits), waits.edges.size <= old waits.edges.size
 
-  for at, edge in waits.edges {
-    invariant waits.rules.size == component.size and every node, rule in waits.rules {
-      rule
-        == if (old waits.rules)[node] is :any_of and leaves(waits.edges[..at], component, node) {
-          :ready
-        } else {
-          (old waits.rules)[node]
-        }
-    }
-
+  for edge in waits.edges {
     if component[edge.waiter] != component[edge.needed] and waits.rules[edge.waiter] is :any_of {
       waits.rules[edge.waiter] = :ready
     }

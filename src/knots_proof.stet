@@ -145,7 +145,6 @@ proof fn starts_well(waits: WaitGraph, is_live: [Bool], everything: [u32], part:
     if holds_itself(waits, group) { has_all_of(waits, part, group) }
   }
 
-  wait_graph.stuck_nodes_hold(waits, is_live)
   prove every group: List<Bool> {
     if holds_itself(waits, group) { has_all_of(waits, part, group) }
   } by {
@@ -168,7 +167,6 @@ proof fn survivor_is_a_tangle(waits: WaitGraph, round: Round, label: Int, group:
     if round.labels[at] == label { is_held(waits, node, group) }
   } by {
     prove is_held(round.isolated, at, negated(round.is_freed))
-    prove round.isolated.rules[at] == waits.rules[node]
   }
 
   prove every marks: List<Bool> {
@@ -189,13 +187,6 @@ proof fn new_knots_are_tangles(waits: WaitGraph, round: Round, earlier: [u32?], 
   require is_round(waits, round), are_tangles(waits, earlier), are_led(round, earlier, leaders)
   claim are_tangles(waits, leaders)
 
-  prove every leader in 0..earlier.size {
-    if earlier[leader] == leader { is_tangle(waits, led_by(leaders, leader)) }
-  } by {
-    prove not has_node(round.part.original, leader)
-    prove led_by(leaders, leader) == led_by(earlier, leader)
-  }
-
   prove every at, node in round.part.original {
     if leaders[node] == node { is_tangle(waits, led_by(leaders, node)) }
   } by {
@@ -209,20 +200,11 @@ proof fn rest_is_a_part(waits: WaitGraph, round: Round, is_kept: [Bool], rest: P
   claim is_part(waits, rest)
 
   original = round.part.original
-  wait_graph.stuck_nodes_hold(round.isolated, round.is_freed)
-  prove every at, node in original {
-    if is_kept[at] { round.isolated.rules[at] == waits.rules[node] }
-  }
 
   prove every edge in round.part.waits.edges {
     if is_kept[edge.waiter] and round.part.waits.rules[edge.waiter] is :any_of {
       has_link(rest.waits, rest.original, original[edge.waiter], original[edge.needed])
     }
-  } by {
-    prove is_held(round.isolated, edge.waiter, negated(round.is_freed))
-    prove round.labels[edge.waiter] == round.labels[edge.needed]
-    prove has_edge(round.isolated.edges, edge.waiter, edge.needed)
-    prove is_kept[edge.needed]
   }
 }
 
@@ -251,14 +233,8 @@ proof fn tangle_is_whole(waits: WaitGraph, round: Round, group: [Bool]) {
     if is_set(group, first) and is_set(group, second) { round.labels[a] >= round.labels[b] }
   } by {
     marks = range_list(0, group.size).map(node => is_as_late(round, node, round.labels[b]))
-    prove every at, node in original {
-      if is_set(group, node) { is_set(marks, node) == (round.labels[at] >= round.labels[b]) }
-    }
 
     prove spreads_within(waits, group, marks)
-    prove is_marked_alike(group, marks)
-    prove is_set(marks, second)
-    prove is_set(marks, first)
   }
 
   inside = original.map(node => is_set(group, node))
@@ -287,17 +263,12 @@ proof fn tangle_is_not_lost(
   require has_one_leader(earlier, group) or has_all_of(waits, round.part, group)
   claim has_one_leader(leaders, group) or has_all_of(waits, rest, group)
 
-  if has_one_leader(earlier, group) {
-    prove has_one_leader(leaders, group)
-    return
-  }
+  if has_one_leader(earlier, group) { return }
 
   tangle_is_whole(waits, round, group)
   if any at, node in round.part.original {
     is_set(group, node) and survives(round, round.labels[at])
-  } {
-    prove has_one_leader(leaders, group)
-  } else {
+  } {} else {
     prove every at, node in round.part.original {
       if is_set(group, node) { is_kept[at] }
     }

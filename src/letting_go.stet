@@ -148,9 +148,6 @@ proof fn side_acts_alike(
   require is_dropped(before, was, now), was.holders.size <= was.ends
   claim might_act(before, was, outsiders(before, group, :let_go))
     == might_act(after, now, outsiders(after, group, leaks))
-
-  prove every holder in was.holders { has_exited(before, holder) or now.holders.has(holder) }
-  prove every holder in now.holders { not has_exited(before, holder) and was.holders.has(holder) }
 }
 
 proof fn wait_ends_alike(
@@ -181,15 +178,6 @@ proof fn wait_ends_alike(
   }
 
   match before.threads[at].waits[slot] {
-    :own(lock) => {
-      prove every reader in before.locks[lock].readers {
-        has_exited(before, reader) or after.locks[lock].readers.has(reader)
-      }
-
-      prove every reader in after.locks[lock].readers {
-        not has_exited(before, reader) and before.locks[lock].readers.has(reader)
-      }
-    }
     :share(lock) | :share_after(lock, _) => prove every queued in before.locks[lock].queue {
       not has_exited(before, queued.thread)
     }
@@ -209,7 +197,7 @@ proof fn wait_ends_alike(
       group,
       leaks,
     )
-    :join(_) | :io(_) => {}
+    :own(_) | :join(_) | :io(_) => {}
   }
 }
 
@@ -231,23 +219,11 @@ proof fn freed_reader_wakes(
 
   :share(lock) = before.threads[at].waits[slot] else return
   helpers = outsiders(after, group, leaks)
-  prove after.locks[lock].owner is none and after.locks[lock].readers.size == 0
   prove every queued in after.locks[lock].queue {
     if queued.is_writer { is_set(helpers, queued.thread) }
   } by {
     prove is_wait_for(after.threads, lock, queued)
-    prove might_end(
-      after,
-      queued.thread,
-      queued.slot,
-      after.threads[queued.thread].waits[queued.slot],
-      helpers,
-    )
-    prove has_waker(after, queued.thread, helpers)
   }
-
-  prove might_end(after, at, slot, after.threads[at].waits[slot], helpers)
-  prove has_waker(after, at, helpers)
 }
 
 proof fn sleep_stays(before: Snapshot, after: Snapshot, group: [Bool], leaks: Leaks) {
@@ -290,8 +266,6 @@ proof fn wait_depends_alike(before: Snapshot, after: Snapshot, at: Int, slot: In
   claim depends_on(before, at, slot, before.threads[at].waits[slot], other)
     == depends_on(after, at, slot, after.threads[at].waits[slot], other)
 
-  prove not has_exited(after, other)
-
   match before.threads[at].waits[slot] {
     :own(lock) => keeps_sleeper(before, before.locks[lock].readers, other)
     :send(channel) => keeps_sleeper(before, before.channels[channel].receiving.holders, other)
@@ -325,10 +299,6 @@ proof fn deadlock_stays(before: Snapshot, after: Snapshot, group: [Bool]) {
       wait_depends_alike(before, after, at, slot, other)
     }
   }
-
-  prove every marks: List<Bool> {
-    spreads_among(before, group, marks) == spreads_among(after, group, marks)
-  }
 }
 
 proof fn knots_carry_over(first: Snapshot, found: Diagnosis, second: Snapshot, other: Diagnosis) {
@@ -339,15 +309,5 @@ proof fn knots_carry_over(first: Snapshot, found: Diagnosis, second: Snapshot, o
     found.verdicts.size <= 1 << 48
   claim every a: Int, b: Int {
     if share_a_knot(found, a, b) { share_a_knot(other, a, b) }
-  }
-
-  prove every a: Int, b: Int {
-    if share_a_knot(found, a, b) { share_a_knot(other, a, b) }
-  } by {
-    if found.verdicts[a] is :deadlocked(knot) {
-      prove is_deadlock(second, members(found, knot))
-      prove diagnosis.is_in_one_knot(other, members(found, knot))
-      prove is_set(members(found, knot), a) and is_set(members(found, knot), b)
-    }
   }
 }

@@ -42,7 +42,6 @@ fn explain(file: [u8], lists_threads: Bool) -> Answer {
   program = decode.decode(dump)
   found = diagnosis.diagnose(program)
   prove diagnosis.stuck(found).has(true) == found.verdicts.any(verdict => verdict.is_stuck())
-  prove is_hung(program) == diagnosis.stuck(found).has(true)
   Answer {
     text: if lists_threads { listing.of(program, found) } else { report.of(dump, program, found) },
     exit_code: if found.verdicts.any(verdict => verdict.is_stuck()) {

@@ -17,16 +17,13 @@ pub fn note_writers(edit program: Snapshot) {
   claim are_same_but_for_notes(old program.threads, program.threads)
 
   for at, lock in program.locks {
-    invariant are_same_but_for_notes(old program.threads, program.threads)
     invariant are_lines(program.writers, program.threads.size)
     invariant are_noted(program.threads, program.locks, program.writers, at, 0)
 
     first = position(program.writers.size)
     for place, queued in lock.queue {
       invariant are_same_but_for_notes(old program.threads, program.threads)
-      invariant are_lines(program.writers, program.threads.size)
       invariant are_noted(program.threads, program.locks, program.writers, at, place)
-      invariant first <= program.writers.size
       invariant program.writers.size == first
         or program.writers[program.writers.size - 1].first == first
       invariant every writer: Int {
@@ -35,7 +32,6 @@ pub fn note_writers(edit program: Snapshot) {
             and is_in_line(program.writers, program.writers.size - 1, writer))
       }
 
-      prove is_wait_for(old program.threads, at, queued)
       if queued.is_writer {
         program.writers.push(Writer { thread: queued.thread, first })
       } else if lock.owner is none and program.writers.size > first {

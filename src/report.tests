@@ -86,7 +86,8 @@ fn heading_of(world: World, found: Diagnosis, at: Int) -> Text? {
     :wakeable => {
       timed = world.fibers.count(fiber => fiber.phase is :asleep and fiber.deadline_ms is not none)
       if world.fibers[at].deadline_ms is none {
-        "Asleep, but might be woken: {threads(found.verdicts.count(other => other is :wakeable) - timed)}"
+        wakeable = found.verdicts.count(other => other is :wakeable)
+        "Asleep, but might be woken: {threads(wakeable - timed)}"
       } else {
         "Asleep with a timeout: {threads(timed)}"
       }

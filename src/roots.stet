@@ -59,9 +59,6 @@ pub fn of(threads: [Thread], leaders: [u32?]) -> Roots {
   var roots = Roots { knots: [], exited: [], root_of: List.filled<u32?>(threads.size, none) }
   var knot_led_by = List.filled<u32?>(leaders.size, none)
   for at, thread in threads {
-    invariant roots.root_of.size == threads.size
-      and knot_led_by.size == leaders.size
-      and roots.exited.size == 0
     invariant lists_knots(roots)
     invariant every a, knot in knot_led_by {
       knot is not some(own)
@@ -88,23 +85,7 @@ pub fn of(threads: [Thread], leaders: [u32?]) -> Roots {
     roots.root_of[at] = knot_led_by[leader]
   }
 
-  spec in_knots = roots.root_of
   for at, thread in threads {
-    invariant roots.root_of.size == threads.size and lists_knots(roots)
-    invariant every i, listed in roots.exited {
-      listed < at and is_root(roots, listed, roots.knots.size + i)
-    }
-
-    invariant every other, root in roots.root_of {
-      if other < at and threads[other].state is :exited {
-        root is some(own)
-          and roots.exited.get(own - roots.knots.size) is some(listed)
-          and listed == other
-      } else {
-        root == in_knots[other]
-      }
-    }
-
     if thread.state is :exited {
       roots.root_of[at] = position(roots.knots.size + roots.exited.size)
       roots.exited.push(position(at))
@@ -135,15 +116,8 @@ pub fn rank(counts: [Int], least: Int) -> Ranking {
   var order = List.filled_by(counts.size, at => at).filter(at => counts[at] >= least)
   prove every j, at in order, i in 0..j { order[i] != at }
   order.sort_by_int(at => -counts[at])
-  prove every j, at in order, i in 0..j { counts[order[i]] >= counts[at] }
-  prove every j, at in order, i in 0..j { order[i] != at }
-  prove every at, count in counts { count < least or order.has(at) }
   var place = List.filled(counts.size, Size(0))
-  for i, at in order {
-    invariant place.size == counts.size and every done in 0..i { place[order[done]] == done }
-
-    place[at] = i
-  }
+  for i, at in order { place[at] = i }
 
   Ranking { order, place }
 }

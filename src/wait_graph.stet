@@ -142,10 +142,11 @@ pub fn WaitGraph.cross_off(self) -> List<Bool> {
     var at = needing.last[node]
     while at != chain_end {
       decreases if at == chain_end { 0 } else { at + 1 }
+
+      // Each pass of this loop follows an edge that no other does.
       invariant passes == done + pending.count_of(-1)
       invariant done < worklist.size and worklist[done] == node
       invariant at == chain_end or (at < @edges.size and @edges[at].needed == node)
-      invariant is_live.size == @rules.size and lists_once(worklist, is_live, place)
       invariant has_followed(@edges, pending, place, done, if at == chain_end { 0 } else { at + 1 })
       invariant every others: List<Bool> {
         if is_closed(self, others) { is_within(is_live, others) }

@@ -231,7 +231,6 @@ fn Index.read_lock_queue(edit self, lock: u32, found: Snapshot) -> List<Queued> 
   var queue = List<Queued>(), address = @lock_queues.value_at(lock)
   while address != null {
     decreases @undequeued()
-    invariant has_waiters(self, found)
 
     waiter = @dequeue(address)
     wait = found.threads[waiter.thread].waits[waiter.slot]
@@ -251,7 +250,6 @@ fn Index.read_queue(edit self, first: u64, expected: Wait, found: Snapshot) -> L
   var threads = List<u32>(), address = first
   while address != null {
     decreases @undequeued()
-    invariant has_waiters(self, found)
 
     waiter = @dequeue(address)
     if found.threads[waiter.thread].waits[waiter.slot] != expected { fail stray(address) }
