@@ -51,30 +51,56 @@ With no file, or `-`, the dump is read from standard input. The exit code is 0 i
 1 if something is, 2 for a wrong command line or a dump that can't be used, and 3 if output was lost.
 
 ## What's proved
-The first three start from the decoded dump, and end at the classifications, before they're printed.
-- Every thread gets exactly one classification, and is called running or exited just when it is.
-- A sleeping thread with a pending timeout is called wakeable.
-- So is one with a wait that's already satisfied, or that the outside world or the threads called
-  running or wakeable might satisfy. src/waking.stet says what that means for each kind of wait.
-- On any wait graph, the worklist crosses off all that could be freed and nothing else. It ends, and
-  its nested loops run at most once for each node and each edge.
+These start from the decoded dump, and end at the diagnosis, before it's printed. They're stated in
+the runtime's own terms: src/waking.stet says when a wait might end, and src/blocking.stet says who
+waits for whom and what a deadlock is. The numbers are those of the rules in [NOTES.md](NOTES.md).
+- Every thread gets exactly one classification, and is called running or exited just when it is (4).
+- A sleeping thread with a pending timeout is called wakeable (1). So is one with a wait that's
+  already satisfied, or that the outside world or the threads called running or wakeable might
+  satisfy (2).
+- Threads that nothing could wake but one another are all called stuck, and no others are (3). The
+  exit code that's chosen for a usable dump is 1 if there are any, and 0 if not.
+- Each knot's threads all wait for one another, and would stay asleep even if exited threads let go
+  and all the others ran. Any threads of which that's true are called deadlocked, in one knot (5).
+- Any other stuck thread is called behind if it waits for a knot, and stranded if not. Its cause is
+  named just when it has only one, and it's the right one (5).
+- The number of threads that each knot or exited thread holds up is exact, and no exited thread that
+  holds any up is left out. The knots that hold up the most come first (5).
+- Had the exited threads let go of everything, the same threads would form the same knots (8), and
+  each stranded thread would be called wakeable (9). See src/letting_go.stet.
+- A queued reader is judged by the writers ahead of it in its lock's queue, as that was decoded.
+- The wait graph's size is linear in the decoded threads, locks, channels, waits, holds and queued
+  writers. The worklist's nested loops run at most once for each of its nodes and edges (7).
+
+These hold for any file (6).
 - Lock, status and target words are unpacked as FORMAT.md says, and just the impossible ones are
   refused. No input makes that, or reading the file's segments and symbols, panic.
+- Following the pointers ends, however they loop. It either refuses the dump, or gives a decoded one
+  that's as consistent as the proofs above need (src/well_formed.stet).
+- The diagnosis ends too. Neither it nor the decoder can index out of range, and every stuck thread
+  has a cause. They do panic on a dump that's too large, as described below.
+
+The proofs rely on what Stet's libraries claim of themselves.
 
 ## What's only tested
-- That no stuck thread is called wakeable. Random programs run on a working model of the runtime,
-  which goes on after the dump to see who really wakes.
-- Which stuck threads form a knot, and how many each holds up. These are compared with brute force on
-  small graphs, and the knots with the model too.
-- That exited threads never hide a knot, and that a stranded thread would wake had they let go. Random
-  programs are compared with the same ones after their exited threads have let go of everything.
-- Following the pointers in a dump, and refusing a damaged one without a crash or a hang.
-- The wording of the report and the list, and the grouping of stacks.
-- The whole command's speed.
+- That the decoded dump says what the file does, that a sound dump is accepted, and that a damaged
+  one is refused, with the right reason. Random programs are compared with what's decoded from their
+  dumps, and the damage is tried by example.
+- That waking.stet and blocking.stet describe the runtime rightly. Random programs run on a working
+  model of it, which goes on after the dump to see who really wakes, and who would if a knot or an
+  exited thread were put right.
+- All that's printed. On random programs, each thread has to be under its own verdict in the report
+  and the list, with the diagnosis's counts. The wording, the grouping of stacks, and that printing
+  doesn't crash are tried on examples and damaged dumps.
+- The order of dead ends, and of knots that hold up equally many.
+- That main exits with the code that was chosen, or with 2 or 3.
+- The whole command's speed. No bound is proved on the time that the other stages take.
 
 ## Size and speed
 The sample takes 3 ms. With a million threads, it's a dump of 163 MB, and takes 1 s and 400 MB. The
-whole dump is read into memory, and past about a billion waits and holds the command would panic.
+whole dump is read into memory, and past about a billion waits and holds the command may panic.
+The report is built in memory too, and each frame in it has its function's whole name, so names of
+many kilobytes can make it thousands of times the dump's size.
 
 Telling knots apart and counting behind them can take quadratic time, if thousands of separate knots
 are nested in or chained to one another. The worst such dump in test/large.py has 5,000 threads, and
@@ -82,5 +108,9 @@ takes 0.3 s.
 
 ## The code
 A dump passes through these modules in src/, in order: `image` (the file), `decode` and `waits` (its
-records), `events` (the wait graph), `wait_graph` (the worklist), `knots`, `blame` (who is behind
-what), `diagnosis`, and `report` or `listing`.
+records), `queues` (which writers a reader is behind), `events` (the wait graph), `wait_graph` (the
+worklist), `knots`, `roots` (numbering the knots and exited threads), `blame` and `groups` (who is
+behind what), `diagnosis`, and `report` or `listing`. `components` and `chains` are helpers.
+
+The main claims are on `diagnose`, in src/diagnosis.stet. `well_formed`, `waking`, `blocking`,
+`letting_go` and the files that begin with `part of` have only definitions and proofs.
