@@ -39,7 +39,7 @@
 - A knot holds up the stuck threads outside all knots that wait for it, directly or through one
   another. It isn't blamed for another knot's threads, or for those that only wait for that one.
 - Knots are numbered by how many threads they hold up, and then by their first threads in the dump.
-  Dead ends are in the same kind of order.
+  Exited threads that hold others up are listed in that order too.
 - Stacks are identical if they have the same addresses, and both or neither are cut short.
 - An exited thread only appears in the report if something waits for it, or for a lock or a side of
   a channel that it holds.

@@ -53,7 +53,8 @@ With no file, or `-`, the dump is read from standard input. The exit code is 0 i
 ## What's proved
 These start from the decoded dump, and end at the diagnosis, before it's printed. They're stated in
 the runtime's own terms: src/waking.stet says when a wait might end, and src/blocking.stet says who
-waits for whom and what a deadlock is. The numbers are those of the rules in [NOTES.md](NOTES.md).
+waits for whom and what a deadlock is. Waiting for a thread includes doing so through others. The
+numbers are those of the rules in [NOTES.md](NOTES.md).
 - Every thread gets exactly one classification, and is called running or exited just when it is (4).
 - A sleeping thread with a pending timeout is called wakeable (1). So is one with a wait that's
   already satisfied, or that the outside world or the threads called running or wakeable might
