@@ -52,6 +52,18 @@ test "a stack that's cut short says so" {
   expect report_of(memory).ends_with("    spindle.park\n    (the rest is unreadable)\n")
 }
 
+test "a bad pointer into another thread's stack doesn't take that stack away" {
+  fibers = [
+    Fiber { name: "smashed", phase: each(worlds.Phase.ready, :exited), stack: [0x1400, 0x1410] },
+    Fiber { name: "audit", waits: [:join(1)], stack: [0x1000, 0x1310, 0x1110] },
+  ]
+
+  var memory = World { fibers }.memory()
+  memory.set(memory.get(worlds.heap + 32), memory.get(worlds.thread_address(1) + 32))
+  (knot, _) = report_of(memory).cut_text("\n== Running")
+  expect knot.ends_with("    audit_accounts+0x10\n    main+0x10\n")
+}
+
 test "each thread that hasn't exited is in exactly one group" {
   for seed in 0..600 {
     var rng = random.new(u64(seed))
