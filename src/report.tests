@@ -64,6 +64,71 @@ test "a bad pointer into another thread's stack doesn't take that stack away" {
   expect knot.ends_with("    audit_accounts+0x10\n    main+0x10\n")
 }
 
+// Returns where each of a thread's pointers to a frame is kept. The last of them is null.
+fn frame_links(memory: Memory, thread: Int) -> List<u64> {
+  var links: List<u64> = [worlds.thread_address(thread) + 32]
+  while memory.get(links[links.size - 1]) != 0 { links.push(memory.get(links[links.size - 1])) }
+  links
+}
+
+// Returns the lines of the stack that has this line, from there on. Where a note says that the rest
+// is shown above, it goes on there, as a reader would.
+fn stack_from(text: Str, first: Str) -> List<Text> {
+  (_, some(rest)) = text.cut_text("\n    {first}\n") else panic("the report lacks {first}")
+  var lines: List<Text> = [first]
+  for line in rest.lines() {
+    entry = line.strip_prefix("    ") else break
+    if entry.strip_suffix(", and is shown above)") is some(note) {
+      return lines + stack_from(text, "{note})")
+    }
+
+    lines.push(entry)
+  }
+
+  lines
+}
+
+// A bad pointer that's null, skips some of its own frames or leads to memory that nothing else uses
+// can't be told from a good one, so those aren't drawn.
+test "whatever is smashed, a sound stack is shown whole, and a damaged one has a warning" (
+  seed: u64,
+) {
+  var rng = random.new(seed)
+  fibers = List.filled_by(6, id => Fiber {
+    phase: if rng.below(4) == 0 { :exited } else { :ready },
+    stack: List.filled_by(1 + rng.below(6), depth => u64(0xa00 + 0x10 * id + depth)),
+  })
+
+  sound = World { fibers }.memory()
+  is_smashed = fibers.map(_ => rng.below(2) == 0)
+  var targets: List<u64> = [0x40, 0x41, worlds.heap]
+  for id in 0..fibers.size {
+    if not is_smashed[id] { targets.extend(frame_links(sound, id)[1..]) }
+  }
+
+  var memory = copy sound
+  for id in 0..fibers.size {
+    if not is_smashed[id] { continue }
+    links = frame_links(sound, id)
+    depth = rng.below(links.size)
+    choices = targets + links[1..depth + 1]
+    memory.set(links[depth], choices[rng.below(choices.size)])
+  }
+
+  text = report_of(memory)
+  for id, fiber in fibers {
+    if fiber.phase is :exited { continue }
+    own = fiber.stack.map(address => "0x{address.hex(1)}")
+    shown = stack_from(text, own[0])
+    if is_smashed[id] {
+      expect shown.find_where(line => line.starts_with("(")) is some(warning)
+        and shown[..warning] == own.first_items(warning)
+    } else {
+      expect shown.filter(line => not line.contains("may be another thread's")) == own
+    }
+  }
+}
+
 test "each thread that hasn't exited is in exactly one group" {
   for seed in 0..600 {
     var rng = random.new(u64(seed))
