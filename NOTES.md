@@ -40,7 +40,11 @@
   another. It isn't blamed for another knot's threads, or for those that only wait for that one.
 - Knots are numbered by how many threads they hold up, and then by their first threads in the dump.
   Exited threads that hold others up are listed in that order too.
-- Stacks are identical if they have the same addresses, and both or neither are cut short.
+- Where one thread's stack runs into another's, the dump doesn't say which has the bad pointer. So
+  both go on, with a warning that the rest may be another thread's. What they share is printed once,
+  and later stacks refer to it.
+- Stacks are identical if they have the same addresses, and end alike: complete, cut short, or at the
+  same shared frame.
 - An exited thread only appears in the report if something waits for it, or for a lock or a side of
   a channel that it holds.
 - A wait's line names three holders at most, and counts the rest. A channel's are in this order:

@@ -17,6 +17,10 @@ const program_counter = 3
 const first_frame = 4
 const name_offset = 64
 
+// The fields of a frame.
+const caller_frame = 0
+const caller_code = 1
+
 pub fn decode(dump: Image) -> Snapshot fails BadRecord {
   claim if succeeds { is_well_formed(result) }
   claim terminates
@@ -27,7 +31,9 @@ pub fn decode(dump: Image) -> Snapshot fails BadRecord {
   queues.note_writers(edit found)
 
   // Stacks come last, so that a wild frame pointer can't take the place of a real record.
-  found.stacks = read_stacks(edit memory, thread_records, edit found.threads)
+  shared = read_shared_frames(edit memory, thread_records)
+  found.stacks = read_stacks(edit memory, thread_records, shared, edit found.threads)
+  found.shared_stacks = read_shared_stacks(edit memory, shared)
   found
 }
 
@@ -62,10 +68,47 @@ fn read_threads(edit memory: Records, first: u64, edit threads: List<Thread>) ->
   thread_records
 }
 
+// The fields that a stack is unwound from, in a thread or a frame.
+data Call { code: u64, caller_frame: u64 }
+
+fn read_frame(edit memory: Records, address: u64) -> Call? {
+  claim if result is not none { memory.unread() < (old memory).unread() }
+
+  frame = memory.read(:frame, address) catch _ { return none }
+  Call { code: frame.word(caller_code), caller_frame: frame.word(caller_frame) }
+}
+
+// Returns the frames at which one thread's stack runs into another's. The dump doesn't say which of
+// the two has the bad pointer, so these are read first, and neither stack gets them as its own.
+fn read_shared_frames(edit memory: Records, thread_records: [Record]) -> Map<u64, Call> {
+  proved require every record in thread_records { record.kind is :thread }
+
+  var trial = copy memory, shared = Map<u64, Call>(), own = List<u64>()
+  for record in thread_records {
+    own.clear()
+    var address = record.word(first_frame)
+    while address != null {
+      decreases trial.unread()
+
+      call = read_frame(edit trial, address) else break
+      own.push(address)
+      address = call.caller_frame
+    }
+
+    // What only the trial couldn't read is a frame that it had already been through.
+    if address != null and not own.has(address) and read_frame(edit memory, address) is some(call) {
+      shared[address] = call
+    }
+  }
+
+  shared
+}
+
 // Returns the distinct stacks, and notes in each thread which one it has.
 fn read_stacks(
   edit memory: Records,
   thread_records: [Record],
+  shared: Map<u64, Call>,
   edit threads: [Thread],
 ) -> List<Stack> {
   proved require thread_records.size == threads.size,
@@ -74,9 +117,10 @@ fn read_stacks(
     thread == Thread { ..(old threads)[at], stack: thread.stack }
   }
 
-  var stacks = Set<Stack>(), stack = Stack { frames: [], is_cut_short: false }
+  var stacks = Set<Stack>(), stack = Stack { frames: [], ending: :complete }
   for at, record in thread_records {
-    unwind(edit memory, record, edit stack)
+    innermost = Call { code: record.word(program_counter), caller_frame: record.word(first_frame) }
+    unwind(edit memory, innermost, shared, edit stack)
     threads[at].stack = u32(stacks.position(stack) else {
       stacks.add(stack)
       stacks.size - 1
@@ -86,19 +130,34 @@ fn read_stacks(
   stacks.into_list()
 }
 
-fn unwind(edit memory: Records, thread: Record, edit stack: Stack) {
-  require thread.kind is :thread
+fn read_shared_stacks(edit memory: Records, shared: Map<u64, Call>) -> Map<u64, Stack> {
+  var stacks = Map<u64, Stack>()
+  for address, call in shared {
+    var stack = Stack { frames: [], ending: :complete }
+    unwind(edit memory, call, shared, edit stack)
+    stacks[address] = stack
+  }
 
+  stacks
+}
+
+fn unwind(edit memory: Records, innermost: Call, shared: Map<u64, Call>, edit stack: Stack) {
   stack.frames.clear()
-  stack.frames.push(thread.word(program_counter))
-  var address = thread.word(first_frame)
+  stack.frames.push(innermost.code)
+  var address = innermost.caller_frame
   while address != null {
     decreases memory.unread()
 
-    frame = memory.read(:frame, address) catch _ { break }
-    stack.frames.push(frame.word(1))
-    address = frame.word(0)
+    call = read_frame(edit memory, address) else break
+    stack.frames.push(call.code)
+    address = call.caller_frame
   }
 
-  stack.is_cut_short = address != null
+  stack.ending = if address == null {
+    :complete
+  } else if shared.has(address) {
+    :shared(address)
+  } else {
+    :unreadable
+  }
 }

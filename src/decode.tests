@@ -40,7 +40,7 @@ test "threads are read in order, and identical stacks are kept once" {
     ]
 
     expect found.stacks.map(stack => copy stack.frames) == [[1, 2, 3], [1, 2]]
-    expect found.stacks.all(stack => not stack.is_cut_short)
+    expect found.stacks.all(stack => stack.ending is :complete)
   })
 }
 
@@ -60,7 +60,7 @@ test "a smashed stack is only cut short" {
   frame = memory.get(heap + 32)
   memory.set(frame, each(frame, 0x4141_4141, 0x40, heap))
   with_snapshot(memory, found => {
-    expect found.stacks[0] == Stack { frames: [1, 2], is_cut_short: true }
+    expect found.stacks[0] == Stack { frames: [1, 2], ending: :unreadable }
     expect found.threads.map(thread => thread.stack) == [0, 1, 2]
   })
 }

@@ -1,13 +1,13 @@
 // Writes the report for a person: the knots, then what's stuck behind them, and then the rest.
 import ./diagnosis { Class, Diagnosis, Verdict }
 import ./image { Image }
-import ./snapshot { Snapshot, Wait }
+import ./snapshot { Snapshot, Stack, Wait }
 import ./wording { Wording }
 
 // Outside a knot, only this many of the different waits that share a stack are spelled out.
 const max_waits_per_stack = 5
 
-type Report { program: read Snapshot, words: Wording, text: Text }
+type Report { program: read Snapshot, words: Wording, text: Text, shown_frames: Set<u64> = Set() }
 
 type Buckets { threads: Map<Verdict, List<u32>> }
 
@@ -107,10 +107,30 @@ fn Report.stacks(edit self, threads: [u32], max_waits: Int) {
     @text.add(
       if group.size == 1 { "  stack:\n" } else { "  stack of these {thread_count(group.size)}:\n" }
     )
-    stack = @program.stacks[first.stack]
-    for address in stack.frames { @text.add("    {@words.address(address)}\n") }
-    if stack.is_cut_short { @text.add("    (the rest is unreadable)\n") }
+    var rest = @frames(@program.stacks[first.stack])
+    while rest is some(frame) { rest = @frames(@program.shared_stacks[frame]) }
   }
+}
+
+// Prints a stack's own frames, and returns the shared frame to go on from, if there is one. Any
+// number of stacks may run into one long one, so what they share is only printed the first time.
+fn Report.frames(edit self, stack: Stack) -> u64? {
+  for address in stack.frames { @text.add("    {@words.address(address)}\n") }
+  match stack.ending {
+    :complete => {}
+    :unreadable => @text.add("    (the rest is unreadable)\n")
+    :shared(frame) => {
+      @text.add("    (the rest, from the frame at 0x{frame.hex(1)}, may be another thread's")
+      if @shown_frames.add(frame) {
+        @text.add(")\n")
+        return frame
+      }
+
+      @text.add(", and is shown above)\n")
+    }
+  }
+
+  none
 }
 
 // Prints who waits for what, with the threads that have the same waits together.

@@ -64,6 +64,33 @@ test "a bad pointer into another thread's stack doesn't take that stack away" {
   expect knot.ends_with("    audit_accounts+0x10\n    main+0x10\n")
 }
 
+test "stacks that run into one loop both end" {
+  var memory = World {
+    fibers: [
+      Fiber { phase: :ready, stack: [0x1100, 0x1200] },
+      Fiber { phase: :ready, stack: [0x1400] },
+    ],
+  }.memory()
+
+  frame = memory.get(worlds.heap + 32)
+  memory.set(frame, frame)
+  memory.set(worlds.thread_address(1) + 32, frame)
+  expect report_of(memory).ends_with("""
+      #0
+      stack:
+        main
+        (the rest, from the frame at 0x7f00000004a0, may be another thread's)
+        reload_config
+        (the rest, from the frame at 0x7f00000004a0, may be another thread's, and is shown above)
+
+      #1
+      stack:
+        serve
+        (the rest, from the frame at 0x7f00000004a0, may be another thread's, and is shown above)
+
+    """)
+}
+
 // Returns where each of a thread's pointers to a frame is kept. The last of them is null.
 fn frame_links(memory: Memory, thread: Int) -> List<u64> {
   var links: List<u64> = [worlds.thread_address(thread) + 32]

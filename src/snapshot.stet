@@ -4,6 +4,7 @@ import ./words { State }
 pub data Snapshot {
   threads: List<Thread> = [],
   stacks: List<Stack> = [],
+  shared_stacks: Map<u64, Stack> = Map(),  // From each frame at which two threads' stacks meet.
   locks: List<Lock> = [],
   writers: List<Writer> = [],  // Each lock's are together, in the order of its queue.
   channels: List<Channel> = [],
@@ -19,7 +20,12 @@ pub data Thread {
 }
 
 // Code addresses, innermost first.
-pub data Stack { frames: List<u64>, is_cut_short: Bool }
+pub data Stack { frames: List<u64>, ending: Ending }
+
+pub type Ending =
+  | complete
+  | unreadable
+  | shared(frame: u64)  // The rest is in `shared_stacks`.
 
 pub type Wait =
   | own(lock: u32)

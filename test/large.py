@@ -77,6 +77,15 @@ def deep(dump, n):
     return ["    again+0x14\n" * n]
 
 
+def merged(dump, n):
+    """One deep stack, and a thread with a bad pointer into each of its frames."""
+    frame = dump[dump.thread("recursion", "again " * n, RUNNING) + 32]
+    while frame:
+        dump[dump.thread("smashed", state=RUNNING) + 32] = frame
+        frame = dump[frame]
+    return [f"Running: {n:,} threads", "may be another thread's)\n    again+0x14\n\n"]
+
+
 # The last two do take quadratic time, so they run with the thousands of threads in SPEC.md.
 
 
@@ -108,7 +117,7 @@ def onion(dump, n):
 
 
 size = int(sys.argv[1]) if len(sys.argv) > 1 else 200_000
-cases = [(shape, size) for shape in (ring, chain, crowd, queue, leftovers, deep)]
+cases = [(shape, size) for shape in (ring, chain, crowd, queue, leftovers, deep, merged)]
 for shape, n in cases + [(ladder, 5000), (onion, 5000)]:
     dump = Dump()
     expected = shape(dump, n)
@@ -116,7 +125,7 @@ for shape, n in cases + [(ladder, 5000), (onion, 5000)]:
     start = time.monotonic()
     run = subprocess.run([os.environ["PROGRAM"]], input=file, capture_output=True, timeout=30)
     print(f"{shape.__name__}: {n:,} in {time.monotonic() - start:.2f}s")
-    assert run.returncode == int(shape not in (chain, deep)), run.stderr
+    assert run.returncode == int(shape not in (chain, deep, merged)), run.stderr
     report = run.stdout.decode()
     for line in expected:
         assert line in report, f"{shape.__name__} lacks {line[:80]!r}"
