@@ -59,6 +59,18 @@ test "the reader that matters is named ahead of a crowd" {
   expect last_waits(world) == ["to own lock accounts, read by #5, #0, #1 and 3 more"]
 }
 
+test "so is the writer that a reader is deadlocked with" {
+  crowd = List.filled(4, Fiber { waits: [:own(0)], deadline_ms: 60_000 })
+  knot = [Fiber { waits: [:own(0)] }, Fiber { holds: [:share(0)], waits: [:share(0)] }]
+  expect last_waits(World { fibers: crowd + knot })
+    == ["to read lock accounts, queued behind #0, #1, #4 and 2 more"]
+}
+
+test "a writer that's queued twice is named once" {
+  fibers = [Fiber { waits: [:own(0), :own(0)] }, Fiber { waits: [:share(0)] }]
+  expect last_waits(World { fibers }) == ["to read lock accounts, queued behind #0"]
+}
+
 test "a channel's exited holders are named after the stuck ones, and a lock's aren't" {
   holds: List<worlds.Aim> = [:send(0), :receive(1), :share(0)]
   stuck = each(
