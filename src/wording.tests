@@ -1,3 +1,4 @@
+import random
 import ./decode
 import ./diagnosis
 import ./worlds { Fiber, Latch, Pipe, World, clock_ms }
@@ -100,6 +101,65 @@ test "exited holders don't crowd the stuck ones out of a channel's line" {
   expect last_waits(World { fibers: helpers + [worker, Fiber { waits: [:receive(0)] }] }) == [
     "to receive from channel requests (unbuffered), whose sending ends are with #4, #0 (exited), #1 (exited) and 2 more",
   ]
+}
+
+// Draws threads that crowd around two locks and a channel.
+fn crowded_world(edit rng: random.Rng) -> World {
+  holds: List<worlds.Aim> = [:share(0), :share(1), :send(0), :receive(0)]
+  waits: List<worlds.Aim> = holds + [:own(0), :own(0), :own(1), :own(1)]
+  fibers = List.filled_by(16, _ => {
+    held = holds.filter(_ => rng.below(4) == 0)
+    if rng.below(12) == 0 { return Fiber { phase: :exited, holds: held } }
+    Fiber {
+      holds: held,
+      waits: List.filled_by(1 + rng.below(2), _ => waits[rng.below(waits.size)]),
+      deadline_ms: if rng.below(2) == 0 { 60_000 } else { none },
+      asleep_since: rng.below(16),
+    }
+  })
+
+  World { fibers }
+}
+
+// Returns the threads that the line for one of the world's queued waits has to name or count.
+fn threads_in_the_way(world: World, place: Int) -> Set<Int> {
+  queue = world.queue()
+  held: worlds.Aim = match queue[place].1 {
+    :share(lock) =>
+      return Set.of(queue[..place].filter(((_, aim)) => aim == :own(lock)).map(((id, _)) => id))
+    :own(lock) => :share(lock)
+    :send(channel) => :receive(channel)
+    :receive(channel) => :send(channel)
+    :join(_) | :io(_) => panic("a crowded world has no such wait")
+  }
+
+  Set.of(List.filled_by(world.fibers.size, id => id).filter(id => world.fibers[id].holds.has(held)))
+}
+
+test "every line counts each thread once, and names none that might run in place of one that can't" (
+  seed: u64,
+) {
+  var rng = random.new(seed)
+  world = crowded_world(edit rng)
+  queue = world.queue()
+  with_wording(world, (edit words, program) => {
+    for place, (id, _) in queue {
+      in_the_way = threads_in_the_way(world, place)
+      if in_the_way.is_empty() { continue }
+
+      line =
+        words.wait(program.threads[id].waits[queue[..place].count(((other, _)) => other == id)])
+      parts = line.replace(",", "").words().list()
+      named = parts.filter_map(part => (try part.strip_prefix("#")).to_int())
+      more = if parts.last() == "more" { parts[parts.size - 2].to_int() else 0 } else { 0 }
+      expect named.size == min(in_the_way.size, 3) and named.size + more == in_the_way.size
+      expect Set.of(named).intersection(in_the_way).size == named.size
+
+      if named.any(other => words.verdicts[other] is :wakeable) {
+        expect in_the_way.all(other => named.has(other) or words.verdicts[other] is :wakeable)
+      }
+    }
+  })
 }
 
 test "addresses and timeouts" {
