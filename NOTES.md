@@ -49,5 +49,7 @@
   a channel that it holds.
 - A wait's line names three holders at most, and counts the rest. A channel's are in this order:
   deadlocked, otherwise stuck, exited, and the others. A lock's exited readers rank with the deadlocked.
+- A reader's line names three of the writers ahead of it at most, in the queue's order. It chooses
+  the deadlocked ones first, and then the others that are stuck.
 - Locks and channels that no thread holds or waits for aren't read, so damage to them isn't noticed.
 - Control characters and invalid UTF-8 in a name are printed as U+FFFD.

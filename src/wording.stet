@@ -2,21 +2,48 @@
 import printf
 import ./diagnosis { Verdict }
 import ./image { Image }
-import ./snapshot { Channel, Lock, Side, Snapshot, Wait }
+import ./snapshot { Channel, Lock, Side, Snapshot, Wait, Writer }
 
 // A longer list of threads ends with a count of the rest.
 const max_named_threads = 3
+
+// Some threads, and the few of them that are named.
+data Crowd { size: Int = 0, named: List<u32> = [] }
 
 pub type Wording {
   dump: read Image,
   program: read Snapshot,
   verdicts: [Verdict],
+  writers_ahead: List<Crowd>,  // For each queued writer, what a reader just behind it waits for.
   // A wait takes a step for each holder to describe, and any number of threads may share it.
   known_waits: Map<Wait, Text>,
 }
 
 pub fn Wording.new(dump: Image, program: Snapshot, verdicts: [Verdict]) -> Wording {
-  Wording { dump, program, verdicts, known_waits: Map() }
+  writers_ahead = crowds_of(program.writers, verdicts)
+  Wording { dump, program, verdicts, writers_ahead, known_waits: Map() }
+}
+
+// Keeps the names of the writers that will never leave a queue, in the queue's order. Each crowd is
+// made from the one before, since a long queue may have a reader behind every writer.
+fn crowds_of(writers: [Writer], verdicts: [Verdict]) -> List<Crowd> {
+  var crowds = List<Crowd>(), crowd = Crowd {}, counted = Set<Writer>()
+  for at, writer in writers {
+    if writer.first == at { crowd = Crowd {} }
+    if counted.add(writer) {
+      crowd.size += 1
+      crowd.named.push(writer.thread)
+    }
+
+    if crowd.named.size > max_named_threads {
+      by_urgency = crowd.named.sorted_by(thread => urgency(:lock, verdicts[thread]))
+      crowd.named.retain(thread => thread != by_urgency[max_named_threads])
+    }
+
+    crowds.push(crowd)
+  }
+
+  crowds
 }
 
 // Names come from the dump, so they could hold anything, such as a terminal's escape codes.
@@ -31,12 +58,12 @@ pub fn Wording.thread(self, at: u32) -> Text {
 }
 
 pub fn Wording.threads(self, threads: [u32]) -> Text {
-  @some_threads(threads.size, at => threads[at])
+  @crowd(Crowd { size: threads.size, named: threads.first_items(max_named_threads) })
 }
 
-fn Wording.some_threads(self, count: Int, thread_at: fn(Int) -> u32) -> Text {
-  var names = List.filled_by(min(count, max_named_threads), at => @thread(thread_at(at)))
-  if count > names.size { names.push("{(count - names.size).with_commas()} more") }
+fn Wording.crowd(self, crowd: Crowd) -> Text {
+  var names = crowd.named.map(at => @thread(at))
+  if crowd.size > names.size { names.push("{(crowd.size - names.size).with_commas()} more") }
   last = names.pop() else return "no thread"
   if names.is_empty() { last } else { "{names.join(", ")} and {last}" }
 }
@@ -59,11 +86,9 @@ pub fn Wording.wait(edit self, wait: Wait) -> Text {
   text = match wait {
     :own(lock) => "to own {@lock(@program.locks[lock])}"
     :share(lock) => "to read {@lock(@program.locks[lock])}"
-    :share_after(lock, writer) => {
-      ahead = @program.writers[@program.writers[writer].first..writer + 1]
+    :share_after(lock, writer) =>
       "to read lock {@address(@program.locks[lock].address)}, queued behind "
-        + @some_threads(ahead.size, at => ahead[at].thread)
-    }
+        + @crowd(@writers_ahead[writer])
     :send(at) => {
       channel = @program.channels[at]
       "to send on {@channel(channel)}, {@side(channel.receiving, "receiving")}"
