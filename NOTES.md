@@ -1,6 +1,18 @@
 # Notes
 
 ## Open questions
+- **Should an unlisted end or read hold still count as in running hands when no thread can run?**
+  For now it does, though that's at odds with rule 3. If a program's only thread receives from a
+  channel that's kept in a global, it's called wakeable, and the exit code is 0. The alternative is
+  to call such threads stuck, under a new classification, when no thread is running and none has a
+  timeout, input or output, or a satisfied wait.
+- **Should a long function name be cut in the report?** For now each frame has the whole name, so
+  20,000 frames of a 64 KB name turn a dump of 386 KB into a report of 1.3 GB, built in memory.
+- **Do dumps of 50,000 threads or more have to be quick in every shape?** For now they don't, since
+  SPEC.md speaks of thousands. README.md has the slow shapes and their times.
+- **May a symbol or a segment of size 0 lie inside another?** FORMAT.md doesn't say. For now that's
+  refused as an overlap, and so is one that's listed after another with the same address, unless
+  that one is empty too.
 - **Should a wait's line name a channel's exited holders even behind three or more stuck ones?** For
   now it keeps to three names, so they're then only counted in "and 498 more".
 
@@ -51,5 +63,10 @@
   deadlocked, otherwise stuck, exited, and the others. A lock's exited readers rank with the deadlocked.
 - A reader's line names three of the writers ahead of it at most, in the queue's order. It chooses
   the deadlocked ones first, and then the others that are stuck.
-- Locks and channels that no thread holds or waits for aren't read, so damage to them isn't noticed.
+- Locks and channels that no waiter or hold points to aren't read, so damage to them isn't noticed.
+  That includes a lock that has an owner, if no thread lists a wait for it.
+- Nor is damage noticed in a thread's name after its first zero, or in the queue link of a waiter
+  that's in no queue.
+- A bad pointer to a frame goes unnoticed if it's null, or leads to memory in the dump that nothing
+  else uses. The stack is then wrong from there on, with no warning.
 - Control characters and invalid UTF-8 in a name are printed as U+FFFD.

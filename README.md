@@ -50,11 +50,16 @@ tabs between its id, its classification, what it's stuck in or behind (`knot 1`,
 With no file, or `-`, the dump is read from standard input. The exit code is 0 if nothing is stuck,
 1 if something is, 2 for a wrong command line or a dump that can't be used, and 3 if output was lost.
 
+Exit code 0 doesn't rule out a hang. A channel end or a read hold that no thread lists, such as one
+in a global, is taken to be in running hands even when every thread is asleep. The report calls
+these *unlisted holders*, and a wait that they could end is wakeable.
+
 ## What's proved
 These start from the decoded dump, and end at the diagnosis, before it's printed. They're stated in
 the runtime's own terms: src/waking.stet says when a wait might end, and src/blocking.stet says who
-waits for whom and what a deadlock is. Waiting for a thread includes doing so through others. The
-numbers are those of the rules in [NOTES.md](NOTES.md).
+waits for whom and what a deadlock is. Waiting for a thread includes doing so through others, and an
+unlisted holder always counts as a possible waker. The numbers are those of the rules in
+[NOTES.md](NOTES.md).
 - Every thread gets exactly one classification, and is called running or exited just when it is (4).
 - A sleeping thread with a pending timeout is called wakeable (1). So is one with a wait that's
   already satisfied, or that the outside world or the threads called running or wakeable might
@@ -91,8 +96,10 @@ The proofs rely on what Stet's libraries claim of themselves.
   model of it, which goes on after the dump to see who really wakes, and who would if a knot or an
   exited thread were put right.
 - All that's printed. On random programs, each thread has to be under its own verdict in the report
-  and the list, with the diagnosis's counts. The wording, the grouping of stacks, and that printing
-  doesn't crash are tried on examples and damaged dumps.
+  and the list, with the diagnosis's counts, and a wait's line has to name and count the right
+  threads. With stacks smashed at random, the sound ones have to be shown whole. The rest of the
+  wording, the grouping of stacks, and that printing doesn't crash are tried on examples and damaged
+  dumps.
 - The order of dead ends, and of knots that hold up equally many.
 - That main exits with the code that was chosen, or with 2 or 3.
 - The whole command's speed. No bound is proved on the time that the other stages take.
@@ -105,7 +112,9 @@ many kilobytes can make it thousands of times the dump's size.
 
 Telling knots apart and counting behind them can take quadratic time, if thousands of separate knots
 are nested in or chained to one another. The worst such dump in test/large.py has 5,000 threads, and
-takes 0.3 s.
+takes 0.3 s. With 50,000 it takes 26 s. Counting is also quadratic if thousands of knots or exited
+threads hold ends of one channel, and each of its waiters waits for a different one of them as well.
+That takes 0.02 s with 5,000 threads, and 23 s with 200,000.
 
 ## The code
 A dump passes through these modules in src/, in order: `image` (the file), `decode` and `waits` (its
