@@ -175,6 +175,128 @@ test "a knot is reported though an exited thread holds an end of its channel" wi
   })
 }
 
+// Main joins a worker, and both workers receive from a channel whose sending end is in a global.
+fn idle_workers(others: List<Fiber>) -> World {
+  joiner = Fiber { name: "main", waits: [:join(1)], stack: [0x1010, 0x1110] }
+  worker = Fiber {
+    name: "worker",
+    holds: [:receive(0)],
+    waits: [:receive(0)],
+    stack: [0x1010, 0x1410],
+  }
+
+  World { fibers: [joiner, worker, worker] + others, channels: [Pipe { unlisted_senders: 1 }] }
+}
+
+test "a program in which no thread can run is frozen" with scenarios {
+  stdout = """
+    3 threads in the dump
+      3 frozen, as no thread can run
+
+    == Frozen: 3 threads ==
+
+      #1 worker and #2 worker
+        wait to receive from channel requests (unbuffered), whose sending end is with 1 unlisted holder
+      stack of these 2 threads:
+        spindle.park+0x10
+        serve+0x10
+
+      #0 main
+        waits for #1 worker to exit
+      stack:
+        spindle.park+0x10
+        main+0x10
+
+    """
+
+  with_dump(idle_workers([]), () => {
+    expect run_command("dump") == CommandResult { exit_code: 1, stdout }
+  })
+}
+
+test "one timer or one satisfied wait, anywhere, keeps it wakeable" with scenarios {
+  timer: List<Fiber> = [Fiber { name: "cron", deadline_ms: 0x7f_7f7f_7f7f }]
+  satisfied: List<Fiber> = [
+    Fiber { name: "reaper", waits: [:join(4)] },
+    Fiber { name: "child", phase: :exited },
+  ]
+  (others, lines) = each(
+    (timer, "3\twakeable\t-\tcron\n"),
+    (satisfied, "3\twakeable\t-\treaper\n4\texited\t-\tchild\n"),
+  )
+
+  stdout = "0\twakeable\t-\tmain\n1\twakeable\t-\tworker\n2\twakeable\t-\tworker\n{lines}"
+  with_dump(idle_workers(others), () => {
+    expect run_command("--threads dump") == CommandResult { stdout }
+  })
+}
+
+test "a frozen thread counts for no knot or dead end" with scenarios {
+  world = World {
+    fibers: [
+      Fiber { name: "update", holds: [:own(0)], waits: [:own(0)] },
+      Fiber { name: "http", waits: [:own(0)] },
+      Fiber { name: "logger", waits: [:own(2)] },
+      Fiber { name: "rotate", phase: :exited, holds: [:own(2)] },
+      Fiber { name: "reload", waits: [:own(0), :own(1)] },
+    ],
+    locks: [Latch {}, Latch { unlisted_readers: 1 }, Latch {}],
+  }
+
+  listed = """
+    0\tdeadlocked\tknot 1\tupdate
+    1\tbehind\tknot 1\thttp
+    2\tstranded\tthread 3\tlogger
+    3\texited\t-\trotate
+    4\tfrozen\t-\treload
+
+    """
+
+  reported = """
+    5 threads in the dump
+      1 deadlocked, in 1 knot
+      1 behind a deadlock
+      1 stranded by a thread that exited
+      1 frozen, as no thread can run
+      1 exited
+
+    == DEADLOCK: knot 1 has 1 thread, and holds up 1 other ==
+
+      #0 update
+        waits to own lock accounts, held by #0 update
+      stack:
+        spindle.park
+
+    == Stuck behind knot 1 alone: 1 thread ==
+
+      #1 http
+        waits to own lock accounts, held by #0 update
+      stack:
+        spindle.park
+
+    == DEAD END: #3 rotate (exited) holds up 1 thread ==
+
+      #2 logger
+        waits to own lock 0x7f0000000020, held by #3 rotate (exited)
+      stack:
+        spindle.park
+
+    == Frozen: 1 thread ==
+
+      #4 reload
+        waits to own lock accounts, held by #0 update
+        or to own lock config, read by 1 unlisted holder
+      stack:
+        spindle.park
+
+    """
+
+  with_dump(world, () => {
+    expect run_command("--threads dump") == CommandResult { exit_code: 1, stdout: listed }
+    expect run_command("dump") == CommandResult { exit_code: 1, stdout: reported }
+  })
+}
+
 test "a dump with no threads has no deadlock" with scenarios {
   with_dump(World { fibers: [] }, () => {
     expect run_command("dump")
