@@ -10,7 +10,7 @@ import ./roots { Ranking, Roots }
 import ./positions { too_large }
 import ./snapshot { Snapshot }
 import ./wait_graph { WaitGraph, is_set, is_within, negated }
-import ./waking { Leaks, has_waker, stays_asleep }
+import ./waking { Leaks, has_waker, is_at_standstill, stays_asleep }
 import ./well_formed { is_well_formed }
 
 part diagnosis_proof
@@ -191,6 +191,11 @@ pub fn diagnose(program: Snapshot) -> Diagnosis {
     if thread.state is :asleep and has_waker(program, at, might_run(result.verdicts)) {
       result.verdicts[at] is :wakeable
     }
+  }
+
+  // If no thread can be the first to wake, none is called wakeable.
+  claim if is_at_standstill(program) {
+    every verdict in result.verdicts { verdict is not :wakeable }
   }
 
   // The stuck threads are exactly those that nothing could wake but one another.

@@ -199,7 +199,11 @@ test "a cycle with a way out through an exited thread's lock is stranded" {
 fn each_random_dump(check: fn(World, Diagnosis)) {
   for seed in 0..600 {
     var rng = random.new(u64(seed))
-    for world in [spindle.random_world(edit rng), spindle.random_leaky_world(edit rng)] {
+    for world in [
+      spindle.random_world(edit rng),
+      spindle.random_leaky_world(edit rng),
+      spindle.random_quiet_world(edit rng),
+    ] {
       check(world, diagnosis_of(world))
     }
   }
@@ -234,7 +238,7 @@ fn asleep_after_rescue(
     if verdict.is_stuck() and is_rescued(verdict) { spindle.wake(edit rescued, id) }
   }
 
-  spindle.asleep_for_good(rescued)
+  spindle.asleep_despite_help(rescued)
 }
 
 test "a knot outlasts everything else, and nothing outlasts the knots and the dead ends" {
@@ -258,7 +262,7 @@ test "a thread with one cause wakes once that cause alone is put right" {
         else => continue
       }
 
-      expect not spindle.asleep_for_good(mended)[at]
+      expect not spindle.asleep_despite_help(mended)[at]
     }
   })
 }
@@ -280,9 +284,9 @@ test "the same threads form the same knots, whether or not exited threads let go
   })
 }
 
-test "a stranded thread would wake if the exited threads let go" {
+test "a stranded thread would wake if the exited threads let go, and any thread ran" {
   each_random_dump((world, found) => {
-    is_still_asleep = spindle.asleep_for_good(spindle.without_leaks(world))
+    is_still_asleep = spindle.asleep_despite_help(spindle.without_leaks(world))
     for id, verdict in found.verdicts {
       if verdict is :stranded(_) { expect not is_still_asleep[id] }
     }

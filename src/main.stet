@@ -10,7 +10,7 @@ import ./image
 import ./listing
 import ./report
 import ./snapshot { Snapshot }
-import ./waking { stays_asleep }
+import ./waking { never_wakes }
 
 const nothing_stuck: u8 = 0
 const something_stuck: u8 = 1
@@ -29,7 +29,7 @@ Options is cli.Cli { dump as "DUMP" }
 data Answer { text: Text, exit_code: u8 }
 
 spec fn is_hung(program: Snapshot) -> Bool {
-  any group: List<Bool> { group.has(true) and stays_asleep(program, group, :kept) }
+  any group: List<Bool> { group.has(true) and never_wakes(program, group) }
 }
 
 fn explain(file: [u8], lists_threads: Bool) -> Answer {

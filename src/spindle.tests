@@ -16,12 +16,14 @@ fn sleep(edit world: World, id: Int, waits: List<Aim>) {
   world.fibers[id] = Fiber { ..world.fibers[id], phase: :asleep, waits, asleep_since }
 }
 
+fn is_held(world: World, aim: Aim) -> Bool { world.hold_count(aim) + world.unlisted_count(aim) > 0 }
+
 // Carries out the wait at this place in the queue, if it can go through now.
 fn grant(edit world: World, queue: [(Int, Aim)], at: Int) -> Bool {
   (id, aim) = queue[at]
   match aim {
     :own(lock) => {
-      if world.hold_count(aim) + world.hold_count(:share(lock)) > 0 { return false }
+      if is_held(world, aim) or is_held(world, :share(lock)) { return false }
       world.fibers[id].holds.push(aim)
     }
     :share(lock) => {
@@ -52,7 +54,7 @@ fn meet(edit world: World, id: Int, opposite: Aim) -> Bool {
     return true
   }
 
-  world.hold_count(opposite) == 0
+  not is_held(world, opposite)
 }
 
 fn grant_first(edit world: World) -> Bool {
@@ -136,6 +138,39 @@ pub fn random_leaky_world(edit rng: Rng) -> World {
   world
 }
 
+// Runs a random program until no thread is running, with some of its holds kept in globals. Its
+// last step may leave a wait that's satisfied.
+pub fn random_quiet_world(edit rng: Rng) -> World {
+  var world = random_world(edit rng)
+  while world.fibers.any(fiber => is_running(fiber)) { step(edit world, edit rng) }
+  for id in 0..world.fibers.size {
+    for held in replace(edit world.fibers[id].holds, []) {
+      is_global = rng.below(4) == 0
+      match held {
+        :share(lock) if is_global => world.locks[lock].unlisted_readers += 1
+        :send(channel) if is_global => world.channels[channel].unlisted_senders += 1
+        :receive(channel) if is_global => world.channels[channel].unlisted_receivers += 1
+        else => world.fibers[id].holds.push(held)
+      }
+    }
+  }
+
+  world
+}
+
+// Has a running thread take all that's kept in globals.
+fn take_unlisted(edit world: World, id: Int) {
+  for at in 0..3 {
+    for aim in [Aim.share(at), Aim.send(at), Aim.receive(at)] {
+      world.fibers[id].holds.grow_by(world.unlisted_count(aim), aim)
+    }
+
+    world.locks[at].unlisted_readers = 0
+    world.channels[at].unlisted_senders = 0
+    world.channels[at].unlisted_receivers = 0
+  }
+}
+
 // Returns the world as it would be if the exited threads had let go of everything.
 pub fn without_leaks(take world: World) -> World {
   for edit fiber in world.fibers {
@@ -151,6 +186,7 @@ pub fn asleep_for_good(take world: World) -> List<Bool> {
     settle(edit world)
     id = world.fibers.find_where(fiber => is_running(fiber) or has_outside_waker(fiber)) else break
     wake(edit world, id)
+    take_unlisted(edit world, id)
     settle(edit world)  // It may have been a writer that readers were queued behind.
     for held in copy world.fibers[id].holds {
       opposite: Aim = match held {
@@ -172,7 +208,14 @@ pub fn asleep_for_good(take world: World) -> List<Bool> {
   world.fibers.map(fiber => fiber.phase is :asleep)
 }
 
-// Runs a random program, and then adds what this runtime never leaves in a dump: holds that no
+// Returns who would be left if one more thread were running, to act for the unlisted holders.
+pub fn asleep_despite_help(take world: World) -> List<Bool> {
+  count = world.fibers.size
+  world.fibers.push(Fiber { phase: :ready })
+  asleep_for_good(world)[..count]
+}
+
+// Runs a random program, and then adds what its steps never leave in a dump: holds that no
 // thread lists, woken threads that still have their waiters, and ids that aren't positions.
 pub fn random_untidy_world(edit rng: Rng) -> World {
   var world = if rng.below(2) == 0 { random_world(edit rng) } else { random_leaky_world(edit rng) }

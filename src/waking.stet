@@ -84,7 +84,8 @@ pub spec fn outsiders(program: Snapshot, group: [Bool], leaks: Leaks) -> [Bool] 
   })
 }
 
-// Whether none of a group's threads could be the first of them to wake, whatever the others did.
+// Whether none of a group's threads could be the first of them to wake, whatever the other threads
+// and the unlisted holders did.
 pub spec fn stays_asleep(program: Snapshot, group: [Bool], leaks: Leaks) -> Bool {
   every at, is_member in group {
     if is_member {
@@ -94,4 +95,46 @@ pub spec fn stays_asleep(program: Snapshot, group: [Bool], leaks: Leaks) -> Bool
         and not has_waker(program, at, outsiders(program, group, leaks))
     }
   }
+}
+
+// Whether a wait needs nothing more from any holder, listed or not.
+pub spec fn is_satisfied(program: Snapshot, waiter: Int, slot: Int, wait: Wait) -> Bool {
+  match wait {
+    :own(at) => program.locks.get(at) is some(lock) and lock.owner is none and lock.read_holds == 0
+    :share(at) | :share_after(at, _) => program.locks.get(at) is some(lock)
+      and lock.owner is none
+      and every writer: Int { not is_writer_ahead(lock.queue, waiter, slot, writer) }
+    :send(at) => program.channels.get(at) is some(channel)
+      and (channel.buffered < channel.capacity
+        or has_partners(channel)
+        or channel.receiving.ends == 0)
+    :receive(at) => program.channels.get(at) is some(channel)
+      and (channel.buffered > 0 or has_partners(channel) or channel.sending.ends == 0)
+    :join(at) => has_exited(program, at)
+    :io(_) => false
+  }
+}
+
+pub spec fn can_wake_first(program: Snapshot, at: Int) -> Bool {
+  program.threads.get(at) is some(thread)
+    and thread.state is :asleep
+    and (thread.deadline_ms is not none
+      or any slot, wait in thread.waits { wait is :io(_) or is_satisfied(program, at, slot, wait) })
+}
+
+// An unlisted holder needs some thread to act for it, so at a standstill it can't.
+pub spec fn is_at_standstill(program: Snapshot) -> Bool {
+  every at, thread in program.threads {
+    thread.state is not :running and not can_wake_first(program, at)
+  }
+}
+
+// Whether a group's threads are asleep for good: no other thread could wake them, or none can run.
+pub spec fn never_wakes(program: Snapshot, group: [Bool]) -> Bool {
+  stays_asleep(program, group, :kept)
+    or (is_at_standstill(program) and every at, is_member in group {
+      if is_member {
+        program.threads.get(at) is some(thread) and thread.state is :asleep
+      }
+    })
 }

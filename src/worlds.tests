@@ -41,6 +41,15 @@ pub fn World.hold_count(self, aim: Aim) -> Int {
   @fibers.sum(fiber => fiber.holds.count(held => held == aim))
 }
 
+pub fn World.unlisted_count(self, aim: Aim) -> Int {
+  match aim {
+    :share(lock) => @locks[lock].unlisted_readers
+    :send(channel) => @channels[channel].unlisted_senders
+    :receive(channel) => @channels[channel].unlisted_receivers
+    :own(_) | :join(_) | :io(_) => 0
+  }
+}
+
 // Returns every wait and its thread, in the order that the waits began.
 pub fn World.queue(self) -> List<(Int, Aim)> {
   var queue = List<(Int, Aim)>()
