@@ -1,11 +1,6 @@
 # Notes
 
 ## Open questions
-- **Should an unlisted end or read hold still count as in running hands when no thread can run?**
-  For now it does, though that's at odds with rule 3. If a program's only thread receives from a
-  channel that's kept in a global, it's called wakeable, and the exit code is 0. The alternative is
-  to call such threads stuck, under a new classification, when no thread is running and none has a
-  timeout, input or output, or a satisfied wait.
 - **Should a long function name be cut in the report?** For now each frame has the whole name, so
   20,000 frames of a 64 KB name turn a dump of 386 KB into a report of 1.3 GB, built in memory.
 - **Do dumps of 50,000 threads or more have to be quick in every shape?** For now they don't, since
@@ -27,8 +22,10 @@
 6. A damaged dump is refused with a reason. It never crashes or hangs the command.
 7. Crossing off takes time in proportion to the number of threads, waits and holds.
 8. The same threads form the same knots, whether or not exited threads let go of what they held.
-9. A thread is called stranded only if it would be wakeable had the exited threads let go of
-   everything.
+9. A thread is called stranded only if it would be wakeable or frozen had the exited threads let go
+   of everything.
+10. If no thread is running or can be the first to wake, no thread is called wakeable.
+11. If any thread is running or can be the first to wake, no thread is called frozen.
 
 ## Other rules
 - A knot is a largest set of sleeping threads that all wait for one another, directly or not, and
@@ -37,8 +34,11 @@
   the other knot is a knot too.
 - A thread that's stuck only because others exited while they held something is called stranded, and
   not deadlocked.
-- A channel end or a read hold that no thread lists is taken to be in running hands. That can hide a
-  real deadlock, but never invents one.
+- A channel end or a read hold that no thread lists is taken to be in running hands, except at a
+  standstill. That can hide a real deadlock, but never invents one.
+- Knots, dead ends, causes and counts are worked out as if the unlisted holders could act, even at a
+  standstill. So a cycle with a way out through one is frozen, and not a knot.
+- "No deadlock was found." is printed if no thread is deadlocked or frozen, even if some are stranded.
 - A thread that's queued for a lock waits for the lock's holders, and not for the rest of the queue.
   The exception is a reader of a lock with no owner, which waits for every writer ahead of it. So
   those writers can be part of a knot.
@@ -48,7 +48,7 @@
   end on that side, each is a cause.
 - An exited thread's hold on a lock always counts. So a cycle with a way out through a lock that one
   owns is stranded.
-- A knot holds up the stuck threads outside all knots that wait for it, directly or through one
+- A knot holds up the threads that are called behind and wait for it, directly or through one
   another. It isn't blamed for another knot's threads, or for those that only wait for that one.
 - Knots are numbered by how many threads they hold up, and then by their first threads in the dump.
   Exited threads that hold others up are listed in that order too.
@@ -60,9 +60,10 @@
 - An exited thread only appears in the report if something waits for it, or for a lock or a side of
   a channel that it holds.
 - A wait's line names three holders at most, and counts the rest. A channel's are in this order:
-  deadlocked, otherwise stuck, exited, and the others. A lock's exited readers rank with the deadlocked.
+  deadlocked, behind or stranded, exited, and the others, which include the frozen. A lock's exited
+  readers rank with the deadlocked.
 - A reader's line names three of the writers ahead of it at most, in the queue's order. It chooses
-  the deadlocked ones first, and then the others that are stuck.
+  the deadlocked ones first, and then those that are behind or stranded.
 - Locks and channels that no waiter or hold points to aren't read, so damage to them isn't noticed.
   That includes a lock that has an owner, if no thread lists a wait for it.
 - Nor is damage noticed in a thread's name after its first zero, or in the queue link of a waiter

@@ -37,11 +37,13 @@ The report begins like this. All of it is in [examples/shop.txt](examples/shop.t
 | deadlocked | is in a knot: threads that wait for one another, and would even if exited threads let go and all the others ran |
 | behind | can never wake, and waits for a knot without being in one |
 | stranded | can never wake, only because of threads that exited while they held something |
+| frozen | can never wake, only because no thread can run to act for an unlisted holder |
 | wakeable | is asleep, but a timeout, the outside world or another thread might wake it |
 | running | is on a processor, or ready for one |
 | exited | has finished |
 
-The first three are *stuck*. A thread that's behind several knots counts for each of them.
+The first four are *stuck*. A thread that's behind several knots counts for each of them, and a
+frozen one counts for none.
 
 The report shortens long lists of threads. `--threads` prints a line for every thread instead, with
 tabs between its id, its classification, what it's stuck in or behind (`knot 1`, `thread 6`,
@@ -50,30 +52,35 @@ tabs between its id, its classification, what it's stuck in or behind (`knot 1`,
 With no file, or `-`, the dump is read from standard input. The exit code is 0 if nothing is stuck,
 1 if something is, 2 for a wrong command line or a dump that can't be used, and 3 if output was lost.
 
-Exit code 0 doesn't rule out a hang. A channel end or a read hold that no thread lists, such as one
-in a global, is taken to be in running hands even when every thread is asleep. The report calls
-these *unlisted holders*, and a wait that they could end is wakeable.
+A channel end or a read hold that no thread lists, such as one in a global, has an *unlisted holder*.
+A dump is at a *standstill* if no thread is running, and none can be the first to wake, by a timeout,
+input or output, or a wait that's already satisfied. The threads that unlisted holders might have
+woken are then frozen. In any other dump they're wakeable, even if the only thread that can run has
+nothing to do with them, so exit code 0 doesn't rule out a hang.
 
 ## What's proved
 These start from the decoded dump, and end at the diagnosis, before it's printed. They're stated in
-the runtime's own terms: src/waking.stet says when a wait might end, and src/blocking.stet says who
-waits for whom and what a deadlock is. Waiting for a thread includes doing so through others, and an
-unlisted holder always counts as a possible waker. The numbers are those of the rules in
-[NOTES.md](NOTES.md).
+the runtime's own terms: src/waking.stet says when a wait might end and what a standstill is, and
+src/blocking.stet says who waits for whom and what a deadlock is. Waiting for a thread includes doing
+so through others. The numbers are those of the rules in [NOTES.md](NOTES.md).
 - Every thread gets exactly one classification, and is called running or exited just when it is (4).
 - A sleeping thread with a pending timeout is called wakeable (1). So is one with a wait that's
   already satisfied, or that the outside world or the threads called running or wakeable might
-  satisfy (2).
+  satisfy, or an unlisted holder might away from a standstill (2).
 - Threads that nothing could wake but one another are all called stuck, and no others are (3). The
   exit code that's chosen for a usable dump is 1 if there are any, and 0 if not.
-- Each knot's threads all wait for one another, and would stay asleep even if exited threads let go
-  and all the others ran. Any threads of which that's true are called deadlocked, in one knot (5).
-- Any other stuck thread is called behind if it waits for a knot, and stranded if not. Its cause is
-  named just when it has only one, and it's the right one (5).
+- No thread is called wakeable at a standstill (10), and none is called frozen away from one (11) or
+  in a dump with no unlisted holder. The frozen threads are just the stuck ones that might wake if
+  the unlisted holders could act.
+- Each knot's threads all wait for one another, and would stay asleep even if exited threads let go,
+  and all the other threads and the unlisted holders acted. Any threads of which that's true are
+  called deadlocked, in one knot (5).
+- A stuck thread that's neither deadlocked nor frozen is called behind if it waits for a knot, and
+  stranded if not. Its cause is named just when it has only one, and it's the right one (5).
 - The number of threads that each knot or exited thread holds up is exact, and no exited thread that
   holds any up is left out. The knots that hold up the most come first (5).
 - Had the exited threads let go of everything, the same threads would form the same knots (8), and
-  each stranded thread would be called wakeable (9). See src/letting_go.stet.
+  each stranded thread would be called wakeable or frozen (9). See src/letting_go.stet.
 - A queued reader is judged by the writers ahead of it in its lock's queue, as that was decoded.
 - The wait graph's size is linear in the decoded threads, locks, channels, waits, holds and queued
   writers. The worklist's nested loops run at most once for each of its nodes and edges (7).
@@ -120,7 +127,8 @@ That takes 0.02 s with 5,000 threads, and 23 s with 200,000.
 A dump passes through these modules in src/, in order: `image` (the file), `decode` and `waits` (its
 records), `queues` (which writers a reader is behind), `events` (the wait graph), `wait_graph` (the
 worklist), `knots`, `roots` (numbering the knots and exited threads), `blame` and `groups` (who is
-behind what), `diagnosis`, and `report` or `listing`. `components` and `chains` are helpers.
+behind what), `standstill` (whether any thread can run), `diagnosis`, and `report` or `listing`.
+`components` and `chains` are helpers.
 
 The main claims are on `diagnose`, in src/diagnosis.stet. `well_formed`, `waking`, `blocking`,
 `letting_go` and the files that begin with `part of` have only definitions and proofs.

@@ -9,8 +9,12 @@ import ./knots
 import ./roots { Ranking, Roots }
 import ./positions { too_large }
 import ./snapshot { Snapshot }
+import ./standstill
 import ./wait_graph { WaitGraph, is_set, is_within, negated }
-import ./waking { Leaks, has_waker, is_at_standstill, stays_asleep }
+import ./waking {
+  Leaks, can_wake_first, has_unlisted_holder, has_waker, is_at_standstill, never_wakes,
+  stays_asleep,
+}
 import ./well_formed { is_well_formed }
 
 part diagnosis_proof
@@ -21,6 +25,7 @@ pub type Verdict =
   | deadlocked(knot: Size)
   | behind(knot: Size?)        // It's stuck, and waits for at least one knot.
   | stranded(dead_end: Size?)  // It's stuck, and waits only for threads that have exited.
+  | frozen                     // It's stuck, but only because no thread can run.
   | wakeable
   | running
   | exited
@@ -33,26 +38,34 @@ pub data DeadEnd { thread: u32, held_up: Int }
 // The knots and dead ends that hold up the most threads come first.
 pub data Diagnosis { verdicts: List<Verdict>, knots: List<Knot>, dead_ends: List<DeadEnd> }
 
-pub type Class = deadlocked | behind | stranded | wakeable | running | exited
+pub type Class = deadlocked | behind | stranded | frozen | wakeable | running | exited
 
 pub fn Verdict.class(self) -> Class {
   match self {
     :deadlocked(_) => :deadlocked
     :behind(_) => :behind
     :stranded(_) => :stranded
+    :frozen => :frozen
     :wakeable => :wakeable
     :running => :running
     :exited => :exited
   }
 }
 
-pub fn Verdict.is_stuck(self) -> Bool { self is :deadlocked(_) | :behind(_) | :stranded(_) }
+pub fn Verdict.is_stuck(self) -> Bool {
+  self is :deadlocked(_) | :behind(_) | :stranded(_) | :frozen
+}
 
 pub spec fn might_run(verdicts: [Verdict]) -> [Bool] {
   verdicts.map(verdict => verdict is :running | :wakeable)
 }
 
 pub spec fn stuck(found: Diagnosis) -> [Bool] { found.verdicts.map(verdict => verdict.is_stuck()) }
+
+// A thread is *blocked* if it's stuck, and not just frozen.
+pub spec fn blocked(found: Diagnosis) -> [Bool] {
+  found.verdicts.map(verdict => verdict is :deadlocked(_) | :behind(_) | :stranded(_))
+}
 
 pub spec fn is_in_knot(verdict: Verdict, knot: Int) -> Bool {
   verdict is :deadlocked(own) and own == knot
@@ -105,7 +118,7 @@ pub spec fn threads_of(found: Diagnosis, culprit: Culprit) -> [Bool] {
   }
 }
 
-// The stuck threads outside all knots.
+// The blocked threads outside all knots.
 pub spec fn waiting(found: Diagnosis) -> [Bool] {
   found.verdicts.map(verdict => verdict is :behind(_) | :stranded(_))
 }
@@ -145,7 +158,7 @@ pub spec fn has_right_cause(program: Snapshot, found: Diagnosis, thread: Int) ->
       and is_only_culprit(program, found, :exited(dead_end.thread), thread)
     :stranded(none) =>
       not is_behind_a_knot(program, found, thread) and has_several_culprits(program, found, thread)
-    :deadlocked(_) | :wakeable | :running | :exited => true
+    :deadlocked(_) | :frozen | :wakeable | :running | :exited => true
   }
 }
 
@@ -179,17 +192,23 @@ pub fn diagnose(program: Snapshot) -> Diagnosis {
       and (result.verdicts[at] is :exited) == (thread.state is :exited)
   }
 
-  // A sleeping thread isn't called stuck if it has a timeout, or if one of its waits might be ended
-  // by the threads that are called running or wakeable.
+  // A sleeping thread isn't called stuck if it has a timeout, or can be the first to wake in
+  // another way.
   claim every at, thread in program.threads {
     if thread.state is :asleep and thread.deadline_ms is not none {
       result.verdicts[at] is :wakeable
     }
   }
 
+  claim every at, verdict in result.verdicts {
+    if can_wake_first(program, at) { verdict is :wakeable }
+  }
+
+  // Nor is it if one of its waits might be ended by the threads that are called running or
+  // wakeable, or by an unlisted holder. A standstill has only the last, and then it's frozen.
   claim every at, thread in program.threads {
     if thread.state is :asleep and has_waker(program, at, might_run(result.verdicts)) {
-      result.verdicts[at] is :wakeable
+      result.verdicts[at] == if is_at_standstill(program) { :frozen } else { :wakeable }
     }
   }
 
@@ -198,10 +217,22 @@ pub fn diagnose(program: Snapshot) -> Diagnosis {
     every verdict in result.verdicts { verdict is not :wakeable }
   }
 
+  // None is called frozen if any is running or can be the first to wake, or if every holder is
+  // known.
+  claim every verdict in result.verdicts {
+    if verdict is :frozen { is_at_standstill(program) and has_unlisted_holder(program) }
+  }
+
   // The stuck threads are exactly those that nothing could wake but one another.
-  claim stays_asleep(program, stuck(result), :kept)
+  claim never_wakes(program, stuck(result))
   claim every group: List<Bool> {
-    if stays_asleep(program, group, :kept) { is_within(group, stuck(result)) }
+    if never_wakes(program, group) { is_within(group, stuck(result)) }
+  }
+
+  // Those that aren't frozen are exactly those that the unlisted holders couldn't wake either.
+  claim stays_asleep(program, blocked(result), :kept)
+  claim every group: List<Bool> {
+    if stays_asleep(program, group, :kept) { is_within(group, blocked(result)) }
   }
 
   // The knots are exactly the largest deadlocks.
@@ -209,8 +240,8 @@ pub fn diagnose(program: Snapshot) -> Diagnosis {
     has_only_deadlocks(program, result),
     has_every_deadlock(program, result)
 
-  // Each other stuck thread is behind a knot if it waits for one, and stranded if not. Its cause is
-  // named if it has just one.
+  // Each other blocked thread is behind a knot if it waits for one, and stranded if not. Its cause
+  // is named if it has just one.
   claim every at in 0..result.verdicts.size { has_right_cause(program, result, at) }
 
   // No thread is called stranded that would stay asleep if the exited threads let go.
@@ -232,10 +263,11 @@ pub fn diagnose(program: Snapshot) -> Diagnosis {
   is_live = waits.cross_off()
   causes = find_causes(program, waits, is_live)
   proof stuck_threads_have_causes(program, waits, is_live, causes)
+  is_still = standstill.is_reached(program)
   verdicts = List.filled_by(program.threads.size, at => match program.threads[at].state {
     :running => Verdict.running
     :exited => :exited
-    :asleep if is_live[at] => :wakeable
+    :asleep if is_live[at] => if is_still { :frozen } else { :wakeable }
     :asleep => causes.verdict(at)
   })
 
@@ -252,7 +284,8 @@ pub fn diagnose(program: Snapshot) -> Diagnosis {
   }
 
   proof wakers_are_heeded(program, waits, is_live, causes, found)
-  proof stuck_is_right(program, waits, is_live, causes, found)
+  proof blocked_is_right(program, waits, is_live, causes, found)
+  proof frozen_is_right(program, waits, is_live, causes, found)
   proof knots_are_right(program, waits, is_live, causes, found)
   proof causes_are_right(program, waits, is_live, causes, found)
   proof counts_are_right(program, waits, is_live, causes, found)

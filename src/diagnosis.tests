@@ -83,16 +83,50 @@ test "a thread that was just woken is running, whatever waiters it still has" {
   expect verdicts(fibers) == [:running, :wakeable]
 }
 
-test "what no thread lists might be in running hands" {
+test "what no thread lists might be in running hands, if any thread is running" {
   receiver = Fiber { holds: [:send(0), :receive(0)], waits: [:receive(0)] }
-  loose_end = World { fibers: [receiver], channels: [Pipe { unlisted_senders: 1 }] }
-  expect diagnosis_of(loose_end).verdicts == [:wakeable]
-  loose_hold = World {
-    fibers: [Fiber { waits: [:own(0)] }],
-    locks: [Latch { unlisted_readers: 1 }],
+  var world = each(
+    World { fibers: [receiver], channels: [Pipe { unlisted_senders: 1 }] },
+    World { fibers: [Fiber { waits: [:send(0)] }], channels: [Pipe { unlisted_receivers: 1 }] },
+    World { fibers: [Fiber { waits: [:own(0)] }], locks: [Latch { unlisted_readers: 1 }] },
+  )
+
+  expect diagnosis_of(world).verdicts == [:frozen]
+  world.fibers.push(Fiber { phase: each(worlds.Phase.ready, :on_processor) })
+  expect diagnosis_of(world).verdicts == [:wakeable, :running]
+}
+
+// Returns the verdict on a thread that waits for an unlisted reader of lock 2, beside these others.
+fn verdict_beside(others: List<Fiber>, channel: Pipe) -> Verdict {
+  world = World {
+    fibers: [Fiber { waits: [:own(2)] }] + others,
+    locks: [Latch {}, Latch { unlisted_readers: 1 }, Latch { unlisted_readers: 1 }],
+    channels: [channel],
   }
 
-  expect diagnosis_of(loose_hold).verdicts == [:wakeable]
+  diagnosis_of(world).verdicts[0]
+}
+
+test "any wait that needs no holder ends a standstill" {
+  open = Pipe { unlisted_senders: 1, unlisted_receivers: 1 }
+  (aim, channel) = each(
+    (worlds.Aim.io(3), open),
+    (worlds.Aim.own(0), open),
+    (worlds.Aim.share(1), open),
+    (worlds.Aim.send(0), Pipe { ..open, capacity: 1 }),
+    (worlds.Aim.send(0), Pipe { unlisted_senders: 1 }),
+    (worlds.Aim.receive(0), Pipe { ..open, buffered: 1, capacity: 1 }),
+    (worlds.Aim.receive(0), Pipe { unlisted_receivers: 1 }),
+  )
+
+  expect verdict_beside([Fiber { waits: [:join(0), aim] }], channel) == :wakeable
+  expect verdict_beside([Fiber { waits: [:send(0)] }, Fiber { waits: [:receive(0)] }], open)
+    == :wakeable
+}
+
+test "a reader behind a writer doesn't, and nor does a thread that could only meet itself" {
+  other = each(Fiber { waits: [:share(2)] }, Fiber { waits: [:send(0), :receive(0)] })
+  expect verdict_beside([other], Pipe { unlisted_senders: 1, unlisted_receivers: 1 }) == :frozen
 }
 
 test "an exited thread strands those who wait for its lock, and frees those who join it" {
@@ -215,6 +249,15 @@ test "the stuck threads are just those that no amount of help wakes" {
   })
 }
 
+test "one more running thread makes the frozen threads wakeable, and changes nothing else" {
+  each_random_dump((world, found) => {
+    thawed =
+      found.verdicts.map(verdict => if verdict is :frozen { Verdict.wakeable } else { verdict })
+    expect diagnosis_of(World { ..world, fibers: world.fibers + [Fiber { phase: :ready }] })
+      == Diagnosis { ..found, verdicts: thawed + [:running] }
+  })
+}
+
 test "a stuck thread never wakes, whatever the others go on to do" {
   var rng = random.new(1)
   each_random_dump((world, found) => {
@@ -334,7 +377,7 @@ test "whatever else an exited thread holds makes it a cause for those that wait 
 }
 
 test "the random programs reach every classification often" {
-  var counts = [0; 6]
+  var counts = [0; 7]
   each_random_dump((_, found) => {
     counts[0] += Int(found.knots.size > 1)
     counts[1] += Int(found.knots.any(knot => knot.threads.size > 2))
@@ -342,6 +385,7 @@ test "the random programs reach every classification often" {
     counts[3] += Int(found.verdicts.has(:behind(none)))
     counts[4] += Int(found.verdicts.has(:stranded(0)))
     counts[5] += Int(found.verdicts.has(:wakeable))
+    counts[6] += Int(found.verdicts.has(:frozen))
   })
 
   expect counts.all(count => count >= 40)

@@ -48,7 +48,8 @@ spec fn follows_from(found: Diagnosis, program: Snapshot, is_live: [Bool], cause
       match thread.state {
         :running => found.verdicts[at] is :running
         :exited => found.verdicts[at] is :exited
-        :asleep if is_set(is_live, at) => found.verdicts[at] is :wakeable
+        :asleep if is_set(is_live, at) => found.verdicts[at]
+          == if is_at_standstill(program) { :frozen } else { :wakeable }
         :asleep => is_verdict(causes, at, found.verdicts[at])
       }
     })
@@ -330,7 +331,7 @@ proof fn stranded_needs_a_leak(program: Snapshot, found: Diagnosis, group: [Bool
   require every at in 0..found.verdicts.size { has_right_cause(program, found, at) }
   require group.size <= 1 << 48,
     stays_asleep(program, group, :let_go),
-    wait_graph.is_within(group, stuck(found))
+    wait_graph.is_within(group, blocked(found))
   claim every at, verdict in found.verdicts { not (is_set(group, at) and verdict is :stranded(_)) }
 
   marks = found.verdicts.map(verdict => is_knot_or_behind(verdict))
@@ -515,7 +516,7 @@ proof fn wakers_are_heeded(
   }
 }
 
-proof fn stuck_is_right(
+proof fn blocked_is_right(
   program: Snapshot,
   waits: WaitGraph,
   is_live: [Bool],
@@ -524,14 +525,65 @@ proof fn stuck_is_right(
 ) {
   require are_worked_out(program, waits, is_live, causes),
     follows_from(found, program, is_live, causes)
-  claim stays_asleep(program, stuck(found), :kept)
+  claim stays_asleep(program, blocked(found), :kept)
   claim every group: List<Bool>, leaks: Leaks {
-    if stays_asleep(program, group, leaks) { is_within(group, stuck(found)) }
+    if stays_asleep(program, group, leaks) { is_within(group, blocked(found)) }
   } by {
     held_threads_are_stuck(program, waits, is_live, group, leaks)
   }
 
-  stuck_threads_stay_asleep(program, waits, is_live, stuck(found))
+  stuck_threads_stay_asleep(program, waits, is_live, blocked(found))
+}
+
+// With no helper and no unlisted holder, only a wait that needs neither might end.
+proof fn standstill_lasts(program: Snapshot, asleep: [Bool]) {
+  require well_formed.is_linked(program),
+    is_at_standstill(program),
+    not has_unlisted_holder(program)
+  require asleep.size == program.threads.size,
+    every at, thread in program.threads { asleep[at] == (thread.state is :asleep) }
+  claim stays_asleep(program, asleep, :kept)
+
+  helpers = waking.outsiders(program, asleep, :kept)
+  prove every other: Int { not is_set(helpers, other) }
+  prove every at, thread in program.threads, slot, wait in thread.waits {
+    not waking.might_end(program, at, slot, wait, helpers)
+  } by {
+    prove not can_wake_first(program, at)
+    prove wait is not :io(_) and not waking.is_satisfied(program, at, slot, wait)
+    match wait {
+      :own(lock) => prove program.locks[lock].readers.first() is not some(reader) or not is_set(helpers, reader)
+      :send(channel) => prove not is_set(helpers, program.channels[channel].receiving.holders[0])
+      :receive(channel) => prove not is_set(helpers, program.channels[channel].sending.holders[0])
+      :share(_) | :share_after(_, _) | :join(_) | :io(_) => {}
+    }
+  }
+}
+
+proof fn frozen_is_right(
+  program: Snapshot,
+  waits: WaitGraph,
+  is_live: [Bool],
+  causes: Causes,
+  found: Diagnosis,
+) {
+  require are_worked_out(program, waits, is_live, causes),
+    follows_from(found, program, is_live, causes)
+  claim every verdict in found.verdicts {
+    if verdict is :frozen { is_at_standstill(program) and has_unlisted_holder(program) }
+  }
+
+  claim never_wakes(program, stuck(found))
+  claim every group: List<Bool> {
+    if never_wakes(program, group) { is_within(group, stuck(found)) }
+  }
+
+  blocked_is_right(program, waits, is_live, causes, found)
+  if not is_at_standstill(program) {
+    prove stuck(found) == blocked(found)
+  } else if not has_unlisted_holder(program) {
+    standstill_lasts(program, stuck(found))
+  }
 }
 
 proof fn causes_are_right(
@@ -554,7 +606,7 @@ proof fn causes_are_right(
     stranded_needs_a_leak(program, found, group)
   }
 
-  stuck_is_right(program, waits, is_live, causes, found)
+  blocked_is_right(program, waits, is_live, causes, found)
   knots_are_right(program, waits, is_live, causes, found)
   prove every at in 0..found.verdicts.size { has_right_cause(program, found, at) } by {
     cause_is_right(program, waits, is_live, causes, found, at)

@@ -247,7 +247,7 @@ fn is_closed_or_loose(side: Side) -> Bool { side.ends == 0 or side.holders.size 
 
 // Whether one thread waits to send and a different one to receive. If so, each thread in either
 // queue has a partner.
-fn has_rendezvous(channel: Channel) -> Bool {
+pub fn has_rendezvous(channel: Channel) -> Bool {
   claim result == has_partners(channel)
 
   sender = channel.sending.queue.first() else return false

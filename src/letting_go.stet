@@ -28,16 +28,16 @@ pub proof fn knots_stay(before: Snapshot, after: Snapshot) {
   }
 }
 
-// A thread that's called stranded would be called wakeable.
+// A thread that's called stranded would be called wakeable or frozen.
 pub proof fn stranded_threads_wake(before: Snapshot, after: Snapshot) {
   require has_let_go(before, after)
   claim if diagnose(before) returns was and diagnose(after) returns now {
     every at, verdict in was.verdicts {
-      if verdict is :stranded(_) { now.verdicts.get(at) == :wakeable }
+      if verdict is :stranded(_) { now.verdicts.get(at) is some(:wakeable | :frozen) }
     }
   }
 
-  if diagnose(after) returns now { sleep_stays(before, after, diagnosis.stuck(now), :kept) }
+  if diagnose(after) returns now { sleep_stays(before, after, diagnosis.blocked(now), :kept) }
 }
 
 // The claims above would say nothing if no program with leaks met their condition. In this one, a

@@ -20,6 +20,6 @@ fn cause(program: Snapshot, found: Diagnosis, verdict: Verdict) -> Text {
     :deadlocked(knot) | :behind(some(knot)) => "knot {knot + 1}"
     :stranded(some(dead_end)) => "thread {program.threads[found.dead_ends[dead_end].thread].id}"
     :behind(none) | :stranded(none) => "several"
-    :wakeable | :running | :exited => "-"
+    :frozen | :wakeable | :running | :exited => "-"
   }
 }

@@ -22,6 +22,7 @@ test "each line has its thread's id and verdict, and names the cause by its numb
         :behind(none) => "behind\tseveral"
         :stranded(some(place)) => "stranded\tthread {ids[found.dead_ends[place].thread]}"
         :stranded(none) => "stranded\tseveral"
+        :frozen => "frozen\t-"
         :wakeable => "wakeable\t-"
         :running => "running\t-"
         :exited => "exited\t-"

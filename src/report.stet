@@ -23,6 +23,7 @@ pub fn of(dump: Image, program: Snapshot, found: Diagnosis) -> Text {
   report.summary(found)
   report.deadlocks(found, buckets)
   report.dead_ends(found, buckets)
+  report.section("Frozen", buckets.of(:frozen))
 
   timed = buckets.of(:wakeable).filter(at => program.threads[at].deadline_ms is not none)
   untimed = buckets.of(:wakeable).filter(at => program.threads[at].deadline_ms is none)
@@ -44,13 +45,16 @@ fn Report.summary(edit self, found: Diagnosis) {
       :deadlocked => ", in {found.knots.size.with_noun("knot")}"
       :behind => " a deadlock"
       :stranded => " by a thread that exited"
+      :frozen => ", as no thread can run"
       :wakeable | :running | :exited => ""
     }
 
     @text.add("  {count.with_commas().pad_start(width)} {class.name}{meaning}\n")
   }
 
-  if found.knots.is_empty() { @text.add("No deadlock was found.\n") }
+  if found.knots.is_empty() and not found.verdicts.has(:frozen) {
+    @text.add("No deadlock was found.\n")
+  }
 }
 
 fn Report.deadlocks(edit self, found: Diagnosis, buckets: Buckets) {

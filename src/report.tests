@@ -187,6 +187,7 @@ fn heading_of(world: World, found: Diagnosis, at: Int) -> Text? {
     :behind(none) => "Stuck behind a knot, and also another knot or an exited thread: {alike}"
     :stranded(some(place)) => dead_end_heading(world, found.dead_ends[place])
     :stranded(none) => "Stranded by several exited threads: {alike}"
+    :frozen => "Frozen: {alike}"
     :wakeable => {
       timed = world.fibers.count(fiber => fiber.phase is :asleep and fiber.deadline_ms is not none)
       if world.fibers[at].deadline_ms is none {
@@ -213,6 +214,7 @@ fn summary_of(found: Diagnosis) -> Text {
     (found.verdicts.count(verdict => verdict is :deadlocked(_)), "deadlocked, in {knots}"),
     (found.verdicts.count(verdict => verdict is :behind(_)), "behind a deadlock"),
     (found.verdicts.count(verdict => verdict is :stranded(_)), "stranded by a thread that exited"),
+    (found.verdicts.count(verdict => verdict is :frozen), "frozen, as no thread can run"),
     (found.verdicts.count(verdict => verdict is :wakeable), "wakeable"),
     (found.verdicts.count(verdict => verdict is :running), "running"),
     (found.verdicts.count(verdict => verdict is :exited), "exited"),
@@ -221,12 +223,16 @@ fn summary_of(found: Diagnosis) -> Text {
     if count > 0 { text.add("  {padding}{count} {meaning}\n") }
   }
 
-  if found.knots.is_empty() { text + "No deadlock was found.\n" } else { text }
+  if found.knots.is_empty() and not found.verdicts.has(:frozen) {
+    text + "No deadlock was found.\n"
+  } else {
+    text
+  }
 }
 
 // The proofs end at the diagnosis, so this is what ties them to the report.
 test "each thread is under its own verdict's heading, and every count is the diagnosis's" {
-  var has_two_knots = false, has_two_dead_ends = false
+  var has_two_knots = false, has_two_dead_ends = false, has_frozen = false
   for seed in 0..1500 {
     var rng = random.new(u64(seed))
     var world = spindle.random_untidy_world(edit rng)
@@ -255,7 +261,8 @@ test "each thread is under its own verdict's heading, and every count is the dia
     expect headings.all(title => text.contains("\n== {title} ==\n"))
     if found.verdicts.has(:behind(1)) { has_two_knots = true }
     if found.verdicts.has(:stranded(1)) { has_two_dead_ends = true }
+    if found.verdicts.has(:frozen) { has_frozen = true }
   }
 
-  expect has_two_knots and has_two_dead_ends
+  expect has_two_knots and has_two_dead_ends and has_frozen
 }

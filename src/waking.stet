@@ -122,6 +122,14 @@ pub spec fn can_wake_first(program: Snapshot, at: Int) -> Bool {
       or any slot, wait in thread.waits { wait is :io(_) or is_satisfied(program, at, slot, wait) })
 }
 
+pub spec fn has_unlisted_holder(program: Snapshot) -> Bool {
+  (any lock in program.locks { lock.read_holds > lock.readers.size })
+    or any channel in program.channels {
+      channel.sending.ends > channel.sending.holders.size
+        or channel.receiving.ends > channel.receiving.holders.size
+    }
+}
+
 // An unlisted holder needs some thread to act for it, so at a standstill it can't.
 pub spec fn is_at_standstill(program: Snapshot) -> Bool {
   every at, thread in program.threads {

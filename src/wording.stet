@@ -141,11 +141,11 @@ fn Wording.holders(self, held: Held, listed: [u32], total: Int) -> Text {
 }
 
 // An exited thread blocks a lock by itself, but its end of a channel counts for nothing beside a
-// stuck thread's.
+// stuck thread's. A frozen thread is no cause of anything, so it comes last.
 table urgency(held: Held, verdict: Verdict) -> Int {
-  _        | :deadlocked(_)             => 0
-  :lock    | :exited                    => 0
-  _        | :behind(_) or :stranded(_) => 1
-  :channel | :exited                    => 2
-  _        | :wakeable or :running      => 3
+  _        | :deadlocked(_)                   => 0
+  :lock    | :exited                          => 0
+  _        | :behind(_) or :stranded(_)       => 1
+  :channel | :exited                          => 2
+  _        | :frozen or :wakeable or :running => 3
 }

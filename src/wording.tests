@@ -103,6 +103,23 @@ test "exited holders don't crowd the stuck ones out of a channel's line" {
   ]
 }
 
+test "frozen threads are named where wakeable ones are" {
+  holds: List<worlds.Aim> = [:send(0), :share(0)]
+  idle = Fiber { holds, waits: [:receive(1), :own(0)] }
+  fibers = List.filled(3, idle) + [
+    Fiber { phase: :exited, holds },
+    Fiber { holds, waits: [:own(0)] },
+    Fiber { phase: each(worlds.Phase.ready, :exited) },
+    Fiber { waits: [:receive(0), :share(0), :own(0)] },
+  ]
+
+  expect last_waits(World { fibers, channels: [Pipe {}, Pipe { unlisted_senders: 1 }] }) == [
+    "to receive from channel requests (unbuffered), whose sending ends are with #4, #3 (exited), #0 and 2 more",
+    "to read lock accounts, queued behind #0, #1, #4 and 1 more",
+    "to own lock accounts, read by #3 (exited), #4, #0 and 2 more",
+  ]
+}
+
 // Draws threads that crowd around two locks and a channel.
 fn crowded_world(edit rng: random.Rng) -> World {
   holds: List<worlds.Aim> = [:share(0), :share(1), :send(0), :receive(0)]

@@ -71,6 +71,17 @@ def leftovers(dump, n):
     return [f"knot 1 has {n // 4 + 1:,} threads, and holds up {n // 2:,} others"]
 
 
+def frozen(dump, n):
+    """Only unlisted holders could wake anyone, and one thread fills both queues of a channel."""
+    jobs, echo, chooser = dump.channel(), dump.channel(), dump.thread("chooser")
+    dump[jobs + 8] = dump[echo + 8] = 1 | 1 << 32
+    for _ in range(n):
+        dump.wait(dump.thread("worker"), RECEIVE, jobs)
+        dump.wait(chooser, SEND, echo)
+        dump.wait(chooser, RECEIVE, echo)
+    return [f"== Frozen: {n + 1:,} threads =="]
+
+
 def deep(dump, n):
     """One stack with n frames."""
     dump.thread("recursion", "again " * n, RUNNING)
@@ -117,7 +128,7 @@ def onion(dump, n):
 
 
 size = int(sys.argv[1]) if len(sys.argv) > 1 else 200_000
-cases = [(shape, size) for shape in (ring, chain, crowd, queue, leftovers, deep, merged)]
+cases = [(shape, size) for shape in (ring, chain, crowd, queue, leftovers, frozen, deep, merged)]
 for shape, n in cases + [(ladder, 5000), (onion, 5000)]:
     dump = Dump()
     expected = shape(dump, n)
