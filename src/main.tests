@@ -27,12 +27,14 @@ fn hung() -> World {
   }
 }
 
-fn with_dump(world: World, scene: fn()) {
+fn with_file(file: DumpFile, scene: fn()) {
   scenarios.run(main, autostart: false, () => {
-    write_file("dump", world.memory().dump())
+    write_file("dump", file.bytes())
     scene()
   })
 }
+
+fn with_dump(world: World, scene: fn()) { with_file(world.memory().file(), scene) }
 
 test "every thread is listed once, with its classification" with scenarios {
   stdout = """
@@ -308,6 +310,43 @@ test "a name can't forge a line or a field, or drive the terminal" with scenario
   with_dump(World { fibers: [Fiber { phase: :ready, name: "a\tb\n\u{1b}[2J" }] }, () => {
     expect run_command("--threads dump") == CommandResult { stdout: "0\trunning\t-\ta�b��[2J\n" }
     expect run_command("dump").stdout.contains("  #0 a�b��[2J\n")
+  })
+}
+
+// One thread, with two frames, that waits for a lock that it owns.
+fn relocker(symbols: List<(u64, u32, Text)>) -> DumpFile {
+  fiber = Fiber { name: "update", holds: [:own(0)], waits: [:own(0)], stack: [0x1010, 0x1110] }
+  DumpFile { ..World { fibers: [fiber] }.memory().file(), symbols }
+}
+
+fn relocker_report(lock: Str, inner: Str, outer: Str) -> CommandResult {
+  stdout = """
+    1 thread in the dump
+      1 deadlocked, in 1 knot
+
+    == DEADLOCK: knot 1 has 1 thread, and holds up 0 others ==
+
+      #0 update
+        waits to own lock {lock}, held by #0 update
+      stack:
+        {inner}+0x10
+        {outer}+0x10
+
+    """
+
+  CommandResult { exit_code: 1, stdout }
+}
+
+test "a name of more than 256 characters is cut" with scenarios {
+  file = relocker([
+    (0x1000, 0x100, "a".repeat(256)),
+    (0x1100, 0x100, "b".repeat(257)),
+    (worlds.lock_address(0), 16, "é".repeat(300)),
+  ])
+
+  with_file(file, () => {
+    expect run_command("dump")
+      == relocker_report("é".repeat(256) + "...", "a".repeat(256), "b".repeat(256) + "...")
   })
 }
 

@@ -178,6 +178,8 @@ const symbols: List<(u64, u32, Text)> = [
   (channel_address(0), 32, "requests"),
 ]
 
-pub fn Memory.dump(self) -> List<u8> {
-  DumpFile { clock_ms, first_thread: @first_thread, segments: [(globals, @bytes)], symbols }.bytes()
+pub fn Memory.file(self) -> DumpFile {
+  DumpFile { clock_ms, first_thread: @first_thread, segments: [(globals, @bytes)], symbols }
 }
+
+pub fn Memory.dump(self) -> List<u8> { @file().bytes() }
