@@ -156,6 +156,46 @@ test "whatever is smashed, a sound stack is shown whole, and a damaged one has a
   }
 }
 
+// Returns a report with every use of a symbol in it, where all the symbols have one name.
+fn report_naming(name: [u8]) -> Text {
+  waits: List<worlds.Aim> = [:own(0), :share(0), :share(1), :send(0), :receive(0)]
+  file = World {
+    fibers: [Fiber { waits, stack: [0x1000, 0x1110] }, Fiber { waits, stack: [0x1000, 0x1210] }],
+  }.memory().dump()
+
+  sound = image.read(file)
+  dump = Image { ..sound, symbols: sound.symbols.map(symbol => image.Symbol { ..symbol, name }) }
+  program = decode.decode(dump)
+  of(dump, program, diagnosis.diagnose(program))
+}
+
+// Some bytes of a name, and the one character that they're printed as.
+const name_pieces: List<(List<u8>, Text)> = [
+  ([0x61], "a"),
+  ([0xc3, 0xa9], "é"),
+  ([0xcc, 0x81], "\u{301}"),
+  ([0xe2, 0x82, 0xac], "€"),
+  ([0xf0, 0x9f, 0x98, 0x80], "😀"),
+  ([0x1b], "�"),
+  ([0xe2, 0x80, 0xae], "�"),
+  ([0xff], "�"),
+  ([0xf0, 0x9f, 0x98], "�"),
+]
+
+test "wherever a name is printed, it has its first 256 characters, and dots if there are more" (
+  seed: u64,
+) {
+  var rng = random.new(seed)
+  alphabet = List.filled_by(1 + rng.below(3), _ => name_pieces[rng.below(name_pieces.size)])
+  short = report_naming("NAME")
+  for count in [0, rng.below(256), 255, 256, 257, 258, 259 + rng.below(2000)] {
+    pieces = List.filled_by(count, _ => alphabet[rng.below(alphabet.size)])
+    var shown = pieces.first_items(256).map(piece => piece.1).join("")
+    if count > 256 { shown.add("...") }
+    expect report_naming(pieces.flat_map(piece => piece.0)) == short.replace("NAME", shown)
+  }
+}
+
 test "each thread that hasn't exited is in exactly one group" {
   for seed in 0..600 {
     var rng = random.new(u64(seed))

@@ -88,6 +88,13 @@ def deep(dump, n):
     return ["    again+0x14\n" * n]
 
 
+def wordy(dump, n):
+    """One stack with n frames of a function whose name has 65,000 letters."""
+    dump.thread("recursion", "again " * n, RUNNING)
+    dump.functions["a" * 65_000] = dump.functions.pop("again")
+    return [f"    {'a' * 256}...+0x14\n" * n]
+
+
 def merged(dump, n):
     """One deep stack, and a thread with a bad pointer into each of its frames."""
     frame = dump[dump.thread("recursion", "again " * n, RUNNING) + 32]
@@ -129,14 +136,14 @@ def onion(dump, n):
 
 size = int(sys.argv[1]) if len(sys.argv) > 1 else 200_000
 cases = [(shape, size) for shape in (ring, chain, crowd, queue, leftovers, frozen, deep, merged)]
-for shape, n in cases + [(ladder, 5000), (onion, 5000)]:
+for shape, n in cases + [(wordy, 20_000), (ladder, 5000), (onion, 5000)]:
     dump = Dump()
     expected = shape(dump, n)
     file = dump.file()
     start = time.monotonic()
     run = subprocess.run([os.environ["PROGRAM"]], input=file, capture_output=True, timeout=30)
     print(f"{shape.__name__}: {n:,} in {time.monotonic() - start:.2f}s")
-    assert run.returncode == int(shape not in (chain, deep, merged)), run.stderr
+    assert run.returncode == int(shape not in (chain, deep, wordy, merged)), run.stderr
     report = run.stdout.decode()
     for line in expected:
         assert line in report, f"{shape.__name__} lacks {line[:80]!r}"
