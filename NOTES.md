@@ -1,8 +1,6 @@
 # Notes
 
 ## Open questions
-- **Should a long function name be cut in the report?** For now each frame has the whole name, so
-  20,000 frames of a 64 KB name turn a dump of 386 KB into a report of 1.3 GB, built in memory.
 - **Do dumps of 50,000 threads or more have to be quick in every shape?** For now they don't, since
   SPEC.md speaks of thousands. README.md has the slow shapes and their times.
 - **May a symbol or a segment of size 0 lie inside another?** FORMAT.md doesn't say. For now that's
@@ -70,4 +68,5 @@
   that's in no queue.
 - A bad pointer to a frame goes unnoticed if it's null, or leads to memory in the dump that nothing
   else uses. The stack is then wrong from there on, with no warning.
-- Control characters and invalid UTF-8 in a name are printed as U+FFFD.
+- Control characters and invalid UTF-8 in a name are printed as U+FFFD, and each of those counts as
+  one of the name's 256 characters.

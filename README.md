@@ -49,6 +49,9 @@ The report shortens long lists of threads. `--threads` prints a line for every t
 tabs between its id, its classification, what it's stuck in or behind (`knot 1`, `thread 6`,
 `several` or `-`) and its name.
 
+The name of a function, a lock or a channel is cut after 256 characters (Unicode code points), and
+`...` is added before any offset. Stacks are grouped by address, so two that differ may look alike.
+
 With no file, or `-`, the dump is read from standard input. The exit code is 0 if nothing is stuck,
 1 if something is, 2 for a wrong command line or a dump that can't be used, and 3 if output was lost.
 
@@ -104,9 +107,9 @@ The proofs rely on what Stet's libraries claim of themselves.
   exited thread were put right.
 - All that's printed. On random programs, each thread has to be under its own verdict in the report
   and the list, with the diagnosis's counts, and a wait's line has to name and count the right
-  threads. With stacks smashed at random, the sound ones have to be shown whole. The rest of the
-  wording, the grouping of stacks, and that printing doesn't crash are tried on examples and damaged
-  dumps.
+  threads. With stacks smashed at random, the sound ones have to be shown whole. Random names have
+  to be cut in the right place. The rest of the wording, the grouping of stacks, and that printing
+  doesn't crash are tried on examples and damaged dumps.
 - The order of dead ends, and of knots that hold up equally many.
 - That main exits with the code that was chosen, or with 2 or 3.
 - The whole command's speed. No bound is proved on the time that the other stages take.
@@ -114,8 +117,7 @@ The proofs rely on what Stet's libraries claim of themselves.
 ## Size and speed
 The sample takes 3 ms. With a million threads, it's a dump of 163 MB, and takes 1 s and 400 MB. The
 whole dump is read into memory, and past about a billion waits and holds the command may panic.
-The report is built in memory too, and each frame in it has its function's whole name, so names of
-many kilobytes can make it thousands of times the dump's size.
+The report is built in memory too. With 20,000 frames of a name that has to be cut, it's 5 MB.
 
 Telling knots apart and counting behind them can take quadratic time, if thousands of separate knots
 are nested in or chained to one another. The worst such dump in test/large.py has 5,000 threads, and

@@ -7,6 +7,9 @@ import ./snapshot { Channel, Lock, Side, Snapshot, Wait, Writer }
 // A longer list of threads ends with a count of the rest.
 const max_named_threads = 3
 
+// A symbol's name is cut after this many characters.
+const max_name_chars = 256
+
 // Some threads, and the few of them that are named.
 data Crowd { size: Int = 0, named: List<u32> = [] }
 
@@ -49,6 +52,16 @@ fn crowds_of(writers: [Writer], verdicts: [Verdict]) -> List<Crowd> {
 // Names come from the dump, so they could hold anything, such as a terminal's escape codes.
 pub fn printable(name: [u8]) -> Text { printf.replace_control_chars(name.utf8_lossy()) }
 
+// A name is printed for each frame, so this decodes no more of it than might be shown, at up to
+// four bytes for a character, and one byte more to tell whether it goes on.
+fn symbol_name(name: [u8]) -> Text {
+  if name.size <= max_name_chars { return printable(name) }
+
+  start = name.first_items(4 * max_name_chars + 1).utf8_lossy()
+  shown = start.first_chars(max_name_chars)
+  if shown.size < start.size { printable(shown) + "..." } else { printable(shown) }
+}
+
 pub fn Wording.thread(self, at: u32) -> Text {
   thread = @program.threads[at]
   var text = "#{thread.id}"
@@ -71,7 +84,8 @@ fn Wording.crowd(self, crowd: Crowd) -> Text {
 // Names a piece of code, a lock or a channel.
 pub fn Wording.address(self, address: u64) -> Text {
   (symbol, offset) = @dump.symbol_at(address) else return "0x{address.hex(1)}"
-  if offset == 0 { printable(symbol.name) } else { "{printable(symbol.name)}+0x{offset.hex(1)}" }
+  name = symbol_name(symbol.name)
+  if offset == 0 { name } else { "{name}+0x{offset.hex(1)}" }
 }
 
 pub fn Wording.timeout(self, deadline_ms: u64) -> Text {
