@@ -354,6 +354,36 @@ fn refused(message: Str) -> CommandResult {
   CommandResult { exit_code: 2, stderr: "knots: {message}\n" }
 }
 
+test "empty symbols and segments are ignored" with scenarios {
+  lock = worlds.lock_address(0)
+  var file = relocker([
+    (0x1000, 0x100, "park"),
+    (0x1000, 0, "start"),
+    (0x1008, 0, "label"),
+    (0x1100, 0x100, "update"),
+    (0x1100, 0, "start"),
+    (0x1108, 0, "label"),
+    (lock, 16, "table"),
+    (lock, 0, "start"),
+    (lock + 8, 0, "label"),
+    (0x10, 0, "first"),
+  ])
+
+  file.segments.append([(lock, []), (lock + 16, [])])
+  with_file(file, () => {
+    expect run_command("dump") == relocker_report("table", "park", "update")
+  })
+}
+
+test "an empty symbol doesn't hide an overlap" with scenarios {
+  with_file(
+    relocker([(0x1100, 0x100, "update"), (0x1108, 0, "label"), (0x1120, 16, "inner")]),
+    () => {
+      expect run_command("dump") == refused("the symbol at byte 1247 overlaps or is out of order")
+    },
+  )
+}
+
 test "input that can't be used gets a reason, and no report" with scenarios {
   with_dump(hung(), () => {
     expect run_command("x") == refused("\"x\": no such file or folder")
