@@ -1,3 +1,4 @@
+import random
 import ./dump_files { DumpFile, sealed }
 
 fn counting(size: Size) -> List<u8> { List.filled_by(size, i => u8(i)) }
@@ -66,4 +67,70 @@ test "segments and symbols have to be in their places" {
   expect read(DumpFile { symbols: [(16, 8, "a"), (23, 8, "b")] }.bytes()) fails :misplaced_symbol(
     55
   )
+}
+
+test "an empty segment's address still has to be a multiple of 16, and not 0" {
+  segments = [(u64(0x100), counting(32)), (each(u64(0), 8, 0x108, u64.max_value()), counting(0))]
+  expect read(DumpFile { segments }.bytes()) fails :misplaced_segment(88)
+}
+
+// The place of a segment or a symbol.
+data Span { address: u64, size: u32 }
+
+// Draws a few spans that are mostly in order, with empty ones anywhere among them.
+fn random_spans(edit rng: random.Rng) -> List<Span> {
+  var spans = List.filled_by(rng.below(4), at => Span {
+    address: u64(16 * (1 + 2 * at + rng.below(4))),
+    size: u32(16 * (1 + rng.below(2))),
+  })
+
+  for _ in 0..rng.below(5) {
+    address = if rng.below(8) == 0 { u64.max_value() - 15 } else { u64(16 * (1 + rng.below(10))) }
+    spans.insert(rng.below(spans.size + 1), Span { address, size: 0 })
+  }
+
+  spans
+}
+
+fn covers(span: Span, address: u64) -> Bool { span.address <= address < span.address + span.size }
+
+// Whether each address that a span covers is below all those that later ones do.
+fn are_in_order(spans: [Span]) -> Bool {
+  covered = spans.flat_map(span => List.filled_by(span.size, at => span.address + u64(at)))
+  covered.is_sorted() and Set.of(covered).size == covered.size
+}
+
+test "segments are judged and found by just the addresses that they cover" (seed: u64) {
+  var rng = random.new(seed)
+  spans = random_spans(edit rng)
+  segments =
+    List.filled_by(spans.size, at => (spans[at].address, List.filled(spans[at].size, u8(at))))
+  file = DumpFile { segments }.bytes()
+  if not are_in_order(spans) {
+    expect read(file) fails :misplaced_segment(_)
+    return
+  }
+
+  image = read(file)
+  for address in u64(0)..192 {
+    expect image.memory(address, 1).map(found => Int(found.bytes[0]))
+      == spans.find_where(span => covers(span, address))
+  }
+}
+
+test "so are symbols" (seed: u64) {
+  var rng = random.new(seed)
+  spans = random_spans(edit rng)
+  symbols = List.filled_by(spans.size, at => (spans[at].address, spans[at].size, "{at}"))
+  file = DumpFile { symbols }.bytes()
+  if not are_in_order(spans) {
+    expect read(file) fails :misplaced_symbol(_)
+    return
+  }
+
+  image = read(file)
+  for address in u64(0)..192 {
+    found = if image.symbol_at(address) is some((symbol, _)) { symbol.name.to_int() } else { none }
+    expect found == spans.find_where(span => covers(span, address))
+  }
 }
