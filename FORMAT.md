@@ -23,6 +23,10 @@ name (2), and the name in UTF-8. What it names needn't be in a segment.
 
 Segments are in order of address, don't overlap, and end below 2^64. The same goes for symbols.
 
+A segment or a symbol of size 0 is ignored, wherever it lies and wherever it's listed. It holds
+nothing and names nothing. An empty segment's address still has to be a multiple of 16, and not 0.
+The others still have to be in order, without overlapping, even with an empty one listed between them.
+
 ## Words
 Every record's address is a multiple of 16, so a word can keep a tag in the low four bits of one.
 Values and bits that aren't listed here never occur.

@@ -3,9 +3,6 @@
 ## Open questions
 - **Do dumps of 50,000 threads or more have to be quick in every shape?** For now they don't, since
   SPEC.md speaks of thousands. README.md has the slow shapes and their times.
-- **May a symbol or a segment of size 0 lie inside another?** FORMAT.md doesn't say. For now that's
-  refused as an overlap, and so is one that's listed after another with the same address, unless
-  that one is empty too.
 - **Should a wait's line name a channel's exited holders even behind three or more stuck ones?** For
   now it keeps to three names, so they're then only counted in "and 498 more".
 

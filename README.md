@@ -101,7 +101,7 @@ The proofs rely on what Stet's libraries claim of themselves.
 ## What's only tested
 - That the decoded dump says what the file does, that a sound dump is accepted, and that a damaged
   one is refused, with the right reason. Random programs are compared with what's decoded from their
-  dumps, and the damage is tried by example.
+  dumps, and segments and symbols are laid out at random. Other damage is tried by example.
 - That waking.stet and blocking.stet describe the runtime rightly. Random programs run on a working
   model of it, which goes on after the dump to see who really wakes, and who would if a knot or an
   exited thread were put right.

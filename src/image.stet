@@ -70,12 +70,14 @@ fn read_fields(edit input: cursor.Cursor) -> Image {
 }
 
 fn read_segments(edit input: cursor.Cursor, count: u32) -> List<Segment> {
-  var segments = List<Segment>(), lowest_free = u64(alignment)
+  var segments = List<Segment>(), lowest_free = u64(0)
   for _ in 0..count {
     misplaced = BadFile.misplaced_segment(input.position())
     address = input.le64()
     size = input.le64()
-    if address < lowest_free or address % alignment != 0 or size % alignment != 0 { fail misplaced }
+    if address == 0 or address % alignment != 0 or size % alignment != 0 { fail misplaced }
+    if size == 0 { continue }
+    if address < lowest_free { fail misplaced }
     lowest_free = address.checked_add(size) else fail misplaced
 
     offset = input.position()
@@ -92,14 +94,22 @@ fn read_symbols(edit input: cursor.Cursor, count: u32) -> List<Symbol> {
     misplaced = BadFile.misplaced_symbol(input.position())
     address = input.le64()
     size = input.le32()
+    if size == 0 {
+      _ = read_name(edit input)
+      continue
+    }
+
     if address < lowest_free { fail misplaced }
     lowest_free = address.checked_add(size) else fail misplaced
-
-    name_size = input.le16()
-    symbols.push(Symbol { address, size, name: input.bytes(name_size) })
+    symbols.push(Symbol { address, size, name: read_name(edit input) })
   }
 
   symbols
+}
+
+fn read_name(edit input: cursor.Cursor) -> [u8] {
+  size = input.le16()
+  input.bytes(size)
 }
 
 // Returns the `size` bytes at an address, if one segment has them all.
