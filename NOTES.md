@@ -1,11 +1,5 @@
 # Notes
 
-## Open questions
-- **Do dumps of 50,000 threads or more have to be quick in every shape?** For now they don't, since
-  SPEC.md speaks of thousands. README.md has the slow shapes and their times.
-- **Should a wait's line name a channel's exited holders even behind three or more stuck ones?** For
-  now it keeps to three names, so they're then only counted in "and 498 more".
-
 ## Rules that must always hold
 1. A thread with a pending timeout is never called deadlocked, or stuck in any other way. A timeout
    is pending even if it's years away, or overdue.
@@ -56,7 +50,7 @@
   a channel that it holds.
 - A wait's line names three holders at most, and counts the rest. A channel's are in this order:
   deadlocked, behind or stranded, exited, and the others, which include the frozen. A lock's exited
-  readers rank with the deadlocked.
+  readers rank with the deadlocked. It keeps to three even if exited holders are then only counted.
 - A reader's line names three of the writers ahead of it at most, in the queue's order. It chooses
   the deadlocked ones first, and then those that are behind or stranded.
 - Locks and channels that no waiter or hold points to aren't read, so damage to them isn't noticed.
@@ -67,3 +61,5 @@
   else uses. The stack is then wrong from there on, with no warning.
 - Control characters and invalid UTF-8 in a name are printed as U+FFFD, and each of those counts as
   one of the name's 256 characters.
+- Telling knots apart and counting behind them may take quadratic time, on the shapes of dump that
+  README.md lists.
