@@ -543,21 +543,6 @@ proof fn standstill_lasts(program: Snapshot, asleep: [Bool]) {
   require asleep.size == program.threads.size,
     every at, thread in program.threads { asleep[at] == (thread.state is :asleep) }
   claim stays_asleep(program, asleep, :kept)
-
-  helpers = waking.outsiders(program, asleep, :kept)
-  prove every other: Int { not is_set(helpers, other) }
-  prove every at, thread in program.threads, slot, wait in thread.waits {
-    not waking.might_end(program, at, slot, wait, helpers)
-  } by {
-    prove not can_wake_first(program, at)
-    prove wait is not :io(_) and not waking.is_satisfied(program, at, slot, wait)
-    match wait {
-      :own(lock) => prove program.locks[lock].readers.first() is not some(reader) or not is_set(helpers, reader)
-      :send(channel) => prove not is_set(helpers, program.channels[channel].receiving.holders[0])
-      :receive(channel) => prove not is_set(helpers, program.channels[channel].sending.holders[0])
-      :share(_) | :share_after(_, _) | :join(_) | :io(_) => {}
-    }
-  }
 }
 
 proof fn frozen_is_right(

@@ -49,7 +49,6 @@ proof fn noted_readers_wait(program: Snapshot) {
     if wait is :share_after(_, _) { not is_satisfied(program, at, slot, wait) }
   } by {
     if wait is :share_after(_, nearest) {
-      prove is_noted(program, at, slot, wait)
       prove is_in_line(program.writers, nearest, program.writers[nearest].thread)
     }
   }
