@@ -15,6 +15,10 @@
    of everything.
 10. If no thread is running or can be the first to wake, no thread is called wakeable.
 11. If any thread is running or can be the first to wake, no thread is called frozen.
+12. Every delayed thread is either in one loop or counted by at least one stall, and each count is
+    exact.
+13. A loop's threads could never wake but for their timeouts, receives, and input or output.
+14. `--stalls` changes no classification, knot, dead end or exit code.
 
 ## Other rules
 - A knot is a largest set of sleeping threads that all wait for one another, directly or not, and
@@ -41,13 +45,30 @@
   another. It isn't blamed for another knot's threads, or for those that only wait for that one.
 - Knots are numbered by how many threads they hold up, and then by their first threads in the dump.
   Exited threads that hold others up are listed in that order too.
+- The *followed* waits are those to own or read a lock, to send, and to join. A wakeable thread is
+  *delayed by* each thread that they wait for, whatever its timeout or other waits. It isn't delayed
+  if any of its waits is already satisfied, or if unlisted holders alone could end a followed one.
+- A wait for input or output is never taken to be already satisfied. And a reader is delayed by the
+  writers ahead of it even if they only wait for unlisted holders.
+- A *loop* is a largest set of threads that are all delayed by one another, directly or through
+  others of the set, and none of whose followed waits could end even if the exited threads let go
+  and all the others ran. It may be one thread. Each loop is a stall.
+- A *head* isn't delayed, but delays a thread outside all loops. So a thread that only delays a loop
+  is in no stall. Heads of one kind (running, wakeable, stuck or exited) with identical stacks form
+  one stall.
+- A stall counts the threads outside all loops that its own threads delay, directly or through
+  other such threads. Stalls are numbered by that count, then by how many threads they have, and
+  then by their first threads in the dump.
+- Every wait of a loop is spelled out, as a knot's are, but only five different ones of a stall's
+  heads. A wait's line names the same threads with `--stalls` as without, so it may leave a stall's
+  own among those that it only counts.
 - Where one thread's stack runs into another's, the dump doesn't say which has the bad pointer. So
   both go on, with a warning that the rest may be another thread's. What they share is printed once,
   and later stacks refer to it.
 - Stacks are identical if they have the same addresses, and end alike: complete, cut short, or at the
   same shared frame.
 - An exited thread only appears in the report if something waits for it, or for a lock or a side of
-  a channel that it holds.
+  a channel that it holds. Its stack is only shown if it's a head.
 - A wait's line names three holders at most, and counts the rest. A channel's are in this order:
   deadlocked, behind or stranded, exited, and the others, which include the frozen. A lock's exited
   readers rank with the deadlocked. It keeps to three even if exited holders are then only counted.
@@ -62,4 +83,4 @@
 - Control characters and invalid UTF-8 in a name are printed as U+FFFD, and each of those counts as
   one of the name's 256 characters.
 - Telling knots apart and counting behind them may take quadratic time, on the shapes of dump that
-  README.md lists.
+  README.md lists. So may telling loops apart and counting for stalls.
