@@ -233,3 +233,21 @@ pub fn random_untidy_world(edit rng: Rng) -> World {
 
   world
 }
+
+// Runs a random untidy program, and gives many of its sleepers a timeout or another wait, so that
+// they're delayed where they'd have been stuck. Its threads have one of two stacks.
+pub fn random_slow_world(edit rng: Rng) -> World {
+  var world = random_untidy_world(edit rng)
+  for edit fiber in world.fibers {
+    fiber.stack = [u64(0xa0 + rng.below(2))]
+    if fiber.phase is not :asleep { continue }
+    match rng.below(8) {
+      0..=2 => fiber.deadline_ms = 60_000
+      3 => fiber.waits.insert(0, :io(3))
+      4 => fiber.waits.insert(0, :receive(rng.below(3)))
+      else => {}
+    }
+  }
+
+  world
+}

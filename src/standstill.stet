@@ -23,7 +23,9 @@ pub fn is_reached(program: Snapshot) -> Bool {
   true
 }
 
-fn needs_no_holder(program: Snapshot, rendezvous: [Bool], wait: Wait) -> Bool {
+// Whether a wait is already satisfied, or is for input or output. `rendezvous` says whether each
+// channel has one.
+pub fn needs_no_holder(program: Snapshot, rendezvous: [Bool], wait: Wait) -> Bool {
   proved require is_linked_wait(program, wait), rendezvous.size == program.channels.size
 
   match wait {
