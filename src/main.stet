@@ -1,4 +1,4 @@
-// knots [--threads] [DUMP]
+// knots [--stalls] [--threads] [DUMP]
 //
 // This is the only module that reads or writes anything.
 import cli
@@ -10,6 +10,7 @@ import ./image
 import ./listing
 import ./report
 import ./snapshot { Snapshot }
+import ./stalls
 import ./waking { never_wakes }
 
 const nothing_stuck: u8 = 0
@@ -22,6 +23,7 @@ const output_lost: u8 = 3
 data Options {
   dump: cli.FileOrDash?,
   threads: Bool,  // list every thread on a line of its own, in place of the report
+  stalls: Bool,   // show what the wakeable threads are delayed by, and where those chains end
 }
 
 Options is cli.Cli { dump as "DUMP" }
@@ -32,7 +34,7 @@ spec fn is_hung(program: Snapshot) -> Bool {
   any group: List<Bool> { group.has(true) and never_wakes(program, group) }
 }
 
-fn explain(file: [u8], lists_threads: Bool) -> Answer {
+fn explain(file: [u8], lists_threads: Bool, finds_stalls: Bool) -> Answer {
   // The exit code says whether there are threads that nothing could wake.
   claim if succeeds and image.read(file) returns dump and decode.decode(dump) returns program {
     result.exit_code == if is_hung(program) { 1 } else { 0 }
@@ -42,8 +44,15 @@ fn explain(file: [u8], lists_threads: Bool) -> Answer {
   program = decode.decode(dump)
   found = diagnosis.diagnose(program)
   prove diagnosis.stuck(found).has(true) == found.verdicts.any(verdict => verdict.is_stuck())
+  stalled: stalls.Stalls? = if finds_stalls { stalls.find(program, found.verdicts) } else { none }
   Answer {
-    text: if lists_threads { listing.of(program, found) } else { report.of(dump, program, found) },
+    text: if lists_threads {
+      listing.of(program, found)
+    } else if stalled is some(shown) {
+      report.of_stalls(dump, program, found, shown)
+    } else {
+      report.of(dump, program, found)
+    },
     exit_code: if found.verdicts.any(verdict => verdict.is_stuck()) {
       something_stuck
     } else {
@@ -62,7 +71,10 @@ fn main() -> u8 {
     return complain(bad_input, "{e}")
   }
 
-  answer = explain(file, options.threads) catch e { return complain(bad_input, "{e}") }
+  answer = explain(file, options.threads, options.stalls) catch e {
+    return complain(bad_input, "{e}")
+  }
+
   io.with_stdout(add => add(answer.text)) catch e {
     return complain(output_lost, "the output is incomplete: {e}")
   }

@@ -1,24 +1,32 @@
 // Writes the report for a person: the knots, then what's stuck behind them, and then the rest.
+// The report on stalls has the same summary, then the stalls, and then what they delay.
 import ./diagnosis { Class, Diagnosis, Verdict }
 import ./image { Image }
 import ./snapshot { Snapshot, Stack, Wait }
+import ./stalls { Role, Stall, Stalls }
 import ./wording { Wording }
 
-// Outside a knot, only this many of the different waits that share a stack are spelled out.
+// Outside a knot or a loop, only this many of the different waits that share a stack are spelled
+// out.
 const max_waits_per_stack = 5
 
 type Report { program: read Snapshot, words: Wording, text: Text, shown_frames: Set<u64> = Set() }
 
-type Buckets { threads: Map<Verdict, List<u32>> }
+// The threads that have each verdict, or each role.
+type Buckets<K: Key> { threads: Map<K, List<u32>> }
 
-fn Buckets.of(self, verdict: Verdict) -> [u32] {
-  if @threads.get(verdict) is some(threads) { threads } else { [] }
+fn buckets_by<K: Key + Copy>(keys: [K]) -> Buckets<K> {
+  var buckets = Buckets { threads: Map<K, List<u32>>() }
+  for at, key in keys { buckets.threads.get_or_insert(key, []).push(u32(at)) }
+  buckets
+}
+
+fn Buckets.of(self, key: K) -> [u32] {
+  if @threads.get(key) is some(threads) { threads } else { [] }
 }
 
 pub fn of(dump: Image, program: Snapshot, found: Diagnosis) -> Text {
-  var buckets = Buckets { threads: Map() }
-  for at, verdict in found.verdicts { buckets.threads.get_or_insert(verdict, []).push(u32(at)) }
-
+  buckets = buckets_by(found.verdicts)
   var report = Report { program, words: Wording.new(dump, program, found.verdicts), text: "" }
   report.summary(found)
   report.deadlocks(found, buckets)
@@ -30,6 +38,21 @@ pub fn of(dump: Image, program: Snapshot, found: Diagnosis) -> Text {
   report.section("Asleep with a timeout", timed)
   report.section("Asleep, but might be woken", untimed)
   report.section("Running", buckets.of(:running))
+  report.text
+}
+
+pub fn of_stalls(dump: Image, program: Snapshot, found: Diagnosis, stalled: Stalls) -> Text {
+  var report = Report { program, words: Wording.new(dump, program, found.verdicts), text: "" }
+  report.summary(found)
+  if stalled.stalls.is_empty() { report.text.add("No stall was found.\n") }
+  for at, stall in stalled.stalls { report.stall(at + 1, stall) }
+
+  buckets = buckets_by(stalled.roles)
+  for at in 0..stalled.stalls.size {
+    report.section("Delayed by stall {at + 1} alone", buckets.of(:delayed(at)))
+  }
+
+  report.section("Delayed by several stalls", buckets.of(:delayed(none)))
   report.text
 }
 
@@ -57,7 +80,7 @@ fn Report.summary(edit self, found: Diagnosis) {
   }
 }
 
-fn Report.deadlocks(edit self, found: Diagnosis, buckets: Buckets) {
+fn Report.deadlocks(edit self, found: Diagnosis, buckets: Buckets<Verdict>) {
   for at, knot in found.knots {
     members = thread_count(knot.threads.size)
     others = knot.held_up.with_noun("other")
@@ -75,13 +98,29 @@ fn Report.deadlocks(edit self, found: Diagnosis, buckets: Buckets) {
   )
 }
 
-fn Report.dead_ends(edit self, found: Diagnosis, buckets: Buckets) {
+fn Report.dead_ends(edit self, found: Diagnosis, buckets: Buckets<Verdict>) {
   for at, dead_end in found.dead_ends {
     @heading("DEAD END: {@words.thread(dead_end.thread)} holds up {thread_count(dead_end.held_up)}")
     @stacks(buckets.of(:stranded(at)), max_waits_per_stack)
   }
 
   @section("Stranded by several exited threads", buckets.of(:stranded(none)))
+}
+
+fn Report.stall(edit self, number: Int, stall: Stall) {
+  size = stall.threads.size
+  others = stall.delayed.with_noun("other")
+  match stall.kind {
+    :loop => {
+      @heading("STALL {number}: a loop of {thread_count(size)} delays {others}")
+      @stacks(stall.threads, max_waits: size)
+    }
+    :heads(kind) => {
+      heads = size.with_noun("{kind.name} thread delays", "{kind.name} threads delay")
+      @heading("STALL {number}: {heads} {others}")
+      @stacks(stall.threads, max_waits_per_stack)
+    }
+  }
 }
 
 fn Report.heading(edit self, title: Str) { @text.add("\n== {title} ==\n") }

@@ -306,3 +306,77 @@ test "each thread is under its own verdict's heading, and every count is the dia
 
   expect has_two_knots and has_two_dead_ends and has_frozen
 }
+
+fn stalls_and_report(world: World) -> (Stalls, Text) {
+  file = world.memory().dump()
+  dump = image.read(file)
+  program = decode.decode(dump)
+  found = diagnosis.diagnose(program)
+  stalled = stalls.find(program, found.verdicts)
+  text = of_stalls(dump, program, found, stalled)
+  (stalled, text)
+}
+
+test "every wait in a loop is spelled out, but not every wait of heads or of those they delay" {
+  ring = List.filled_by(8, id => Fiber { waits: [:join((id + 1) % 8)], deadline_ms: 1 })
+  heads = List.filled_by(8, id => Fiber { waits: [:io(id)] })
+  tail = List.filled_by(8, id => Fiber { waits: [:join(8 + id)] })
+  (_, text) = stalls_and_report(World { fibers: ring + heads + tail })
+  sections = text.split_text("\n== ").list()[1..]
+  expect sections.map(section => (section.lines()[0], section.count("    waits for "))) == [
+    ("STALL 1: 8 wakeable threads delay 8 others ==", 5),
+    ("STALL 2: a loop of 8 threads delays 0 others ==", 8),
+    ("Delayed by stall 1 alone: 8 threads ==", 5),
+  ]
+}
+
+fn stall_heading(number: Int, stall: Stall) -> Text {
+  size = stall.threads.size
+  subject = match stall.kind {
+    :loop => "a loop of {threads(size)} delays"
+    :heads(kind) if size == 1 => "1 {kind.name} thread delays"
+    :heads(kind) => "{size} {kind.name} threads delay"
+  }
+
+  "STALL {number}: {subject} {stall.delayed} {if stall.delayed == 1 { "other" } else { "others" }}"
+}
+
+// The threads have stacks of their own here, so that each can be found in the report.
+test "each thread is under its own role's heading, and the stalls come first, in order" {
+  var has_second_section = false, has_several = false
+  for seed in 0..1500 {
+    var rng = random.new(u64(seed))
+    var world = spindle.random_slow_world(edit rng)
+    for at in 0..world.fibers.size { world.fibers[at].stack = [u64(0xa0 + at)] }
+    (stalled, text) = stalls_and_report(world)
+
+    var expected = List<(Role, Text)>()
+    for at, stall in stalled.stalls { expected.push((:member(at), stall_heading(at + 1, stall))) }
+    for at in 0..=stalled.stalls.size {
+      (role, title) = if at < stalled.stalls.size {
+        (Role.delayed(at), "Delayed by stall {at + 1} alone")
+      } else {
+        (Role.delayed(none), "Delayed by several stalls")
+      }
+
+      count = stalled.roles.count(other => other == role)
+      if count > 0 { expected.push((role, "{title}: {threads(count)}")) }
+    }
+
+    parts = text.split_text("\n== ").list()
+    expect parts[0].ends_with("No stall was found.\n") == stalled.stalls.is_empty()
+    expect parts.size - 1 == expected.size
+    for place, (role, title) in expected {
+      section = parts[place + 1]
+      expect section.starts_with("{title} ==\n")
+      for at, own in stalled.roles {
+        expect section.count("  stack:\n    0x{(0xa0 + at).hex(1)}\n") == Int(own == role)
+      }
+    }
+
+    if stalled.roles.has(:delayed(1)) { has_second_section = true }
+    if stalled.roles.has(:delayed(none)) { has_several = true }
+  }
+
+  expect has_second_section and has_several
+}
