@@ -47,7 +47,7 @@ fn explain(file: [u8], lists_threads: Bool, finds_stalls: Bool) -> Answer {
   stalled: stalls.Stalls? = if finds_stalls { stalls.find(program, found.verdicts) } else { none }
   Answer {
     text: if lists_threads {
-      listing.of(program, found)
+      listing.of(program, found, stalled)
     } else if stalled is some(shown) {
       report.of_stalls(dump, program, found, shown)
     } else {

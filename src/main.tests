@@ -1,6 +1,8 @@
 // These tests run the real main on a simulated machine.
+import random
 import server/scenarios { CommandResult, run_command, start_command, write_file }
 import ./dump_files { DumpFile, sealed }
+import ./spindle
 import ./worlds { Fiber, Latch, Pipe, World }
 
 // Has every classification, and every kind of wait and hold.
@@ -560,6 +562,81 @@ test "the report says so if no thread is delayed" with scenarios {
     """
 
   expect_output(Scene { world }, "--stalls", CommandResult { stdout })
+}
+
+test "the list of threads says which stall each is in, or is delayed by" with scenarios {
+  stdout = """
+    1\texited\t-\trotate\tin stall 2
+    2\tdeadlocked\tknot 1\tupdate\tin stall 1
+    3\tbehind\tknot 1\treport\t-
+    4\twakeable\t-\thttp\tdelayed by stall 1
+    5\twakeable\t-\thttp\tdelayed by stall 1
+    6\twakeable\t-\tlogger\tdelayed by stall 2
+
+    """
+
+  arguments = each("--stalls --threads", "--threads --stalls")
+  expect_output(timeouts_behind_a_knot(), arguments, CommandResult { exit_code: 1, stdout })
+}
+
+test "a cycle with a way out is delayed by the thread that could end it" with scenarios {
+  mailer = Fiber { name: "mailer", holds: [:receive(0)] }
+  fibers = [
+    Fiber { name: "packer", holds: [:own(0), :send(0)], waits: [:send(0)] },
+    Fiber { ..mailer, waits: [:own(0)] },
+    Fiber { ..mailer, phase: :on_processor },
+    Fiber { ..mailer, phase: :exited },
+  ]
+
+  stdout = """
+    1\twakeable\t-\tpacker\tdelayed by stall 1
+    2\twakeable\t-\tmailer\tdelayed by stall 1
+    3\trunning\t-\tmailer\tin stall 1
+    4\texited\t-\tmailer\t-
+
+    """
+
+  expect_output(Scene { world: World { fibers } }, "--threads --stalls", CommandResult { stdout })
+}
+
+test "a running reader is no way out of a loop, and doesn't count its threads" with scenarios {
+  fibers = [
+    Fiber { name: "scan", phase: :on_processor, holds: [:share(0)] },
+    Fiber { name: "reload", waits: [:own(0)], deadline_ms: 60_000 },
+    Fiber { name: "pricing", holds: [:share(0)], waits: [:share(0)] },
+    Fiber { name: "http", waits: [:share(0)] },
+    Fiber { name: "drain", waits: [:join(0), :join(2)] },
+  ]
+
+  stdout = """
+    1\trunning\t-\tscan\tin stall 2
+    2\twakeable\t-\treload\tin stall 1
+    3\twakeable\t-\tpricing\tin stall 1
+    4\twakeable\t-\thttp\tdelayed by stall 1
+    5\twakeable\t-\tdrain\tdelayed by several
+
+    """
+
+  expect_output(Scene { world: World { fibers } }, "--stalls --threads", CommandResult { stdout })
+}
+
+test "asking for stalls changes no exit code, summary or field of the list" {
+  for seed in 0..600 {
+    var rng = random.new(u64(seed))
+    for world in [spindle.random_slow_world(edit rng), spindle.random_quiet_world(edit rng)] {
+      file = world.memory().dump()
+      plain = explain(file, lists_threads: false, finds_stalls: false)
+      stalled = explain(file, lists_threads: false, finds_stalls: true)
+      expect stalled.exit_code == plain.exit_code
+      expect stalled.text.cut_text("\n== ").0.trim_suffix("No stall was found.\n")
+        == plain.text.cut_text("\n== ").0
+
+      listed = explain(file, lists_threads: true, finds_stalls: true)
+      expect listed.exit_code == plain.exit_code
+      expect listed.text.lines().map(line => line.cut_last('\t').0)
+        == explain(file, lists_threads: true, finds_stalls: false).text.lines()
+    }
+  }
 }
 
 test "a dump with no threads has no deadlock" with scenarios {
