@@ -61,6 +61,64 @@ input or output, or a wait that's already satisfied. The threads that unlisted h
 woken are then frozen. In any other dump they're wakeable, even if the only thread that can run has
 nothing to do with them, so exit code 0 doesn't rule out a hang.
 
+## A hang that isn't a deadlock
+Thousands of threads may be wakeable, and still be queued behind one slow read, or behind two locks
+that only a day's timeout will part. `--stalls` follows their waits to where they end.
+
+    python3 examples/make_dump.py bank > tmp/bank.dump
+    tmp/main --stalls tmp/bank.dump
+
+It prints the usual summary, then each *stall* with its own threads, and then those that they delay.
+
+    5,003 threads in the dump
+      5,003 wakeable
+    No deadlock was found.
+
+    == STALL 1: 1 wakeable thread delays 5,000 others ==
+
+      #1 refresh
+        waits for input or output on descriptor 7
+      stack:
+        spindle.park+0x30
+        net.read+0x20
+        rates.fetch+0x2c
+
+    == STALL 2: a loop of 2 threads delays 0 others ==
+
+      #2 debit
+        waits to own lock savings, held by #3 credit
+        or for a timeout, due in 86400.000s
+      #3 credit
+        waits to own lock checking, held by #2 debit
+      stack of these 2 threads:
+        spindle.park+0x30
+        accounts.transfer+0x44
+
+    == Delayed by stall 1 alone: 5,000 threads ==
+
+      #4 http, #5 http, #6 http and 4,997 more
+        wait to read lock rates, held by #1 refresh
+      stack of these 5,000 threads:
+        spindle.park+0x30
+        rates.get+0x24
+        http.serve+0x28
+
+Waits to own or read a lock, to send and to join are *followed*. Receives aren't, since that's how a
+thread idles or listens for a shutdown. **So a crowd that waits only to receive isn't explained.**
+
+A wakeable thread is *delayed by* those that its followed waits wait for, whatever its timeout or
+other waits. It isn't delayed if one of its waits is already satisfied, or if unlisted holders alone
+could end a followed one. There are two kinds of stall.
+- A *loop* is a largest set of threads that are all delayed by one another, and none of whose
+  followed waits could end even if exited threads let go and all the others ran.
+- A *head* isn't delayed, but delays a thread outside all loops. It's running, wakeable, stuck or
+  exited. Heads of one kind with identical stacks are one stall, so an exhausted pool shows once.
+
+A stall counts the threads outside all loops that it delays, directly or through one another, and
+the stalls that count the most come first. A thread may count for several. With `--threads` as well,
+each line of the list has a fifth field: `in stall 1`, `delayed by stall 1`, `delayed by several` or
+`-`. A stall is no proof of a hang, so the exit code is the same as without `--stalls`.
+
 ## What's proved
 These start from the decoded dump, and end at the diagnosis, before it's printed. They're stated in
 the runtime's own terms: src/waking.stet says when a wait might end and what a standstill is, and
@@ -125,11 +183,15 @@ takes 0.3 s. With 50,000 it takes 26 s. Counting is also quadratic if thousands 
 threads hold ends of one channel, and each of its waiters waits for a different one of them as well.
 That takes 0.02 s with 5,000 threads, and 23 s with 200,000.
 
+With `--stalls`, a million threads in one chain, loop or pool take up to 1.8 times as long as
+without. The shapes that are quadratic for knots are so for stalls too.
+
 ## The code
 A dump passes through these modules in src/, in order: `image` (the file), `decode` and `waits` (its
 records), `queues` (which writers a reader is behind), `events` (the wait graph), `wait_graph` (the
 worklist), `knots`, `roots` (numbering the knots and exited threads), `blame` and `groups` (who is
 behind what), `standstill` (whether any thread can run), `diagnosis`, and `report` or `listing`.
+`--stalls` adds `delays` (loops and heads) and `stalls` (grouping and counting) after `diagnosis`.
 `components` and `chains` are helpers.
 
 The main claims are on `diagnose`, in src/diagnosis.stet. `well_formed`, `waking`, `blocking`,

@@ -141,7 +141,26 @@ def shop(dump, size):
             dump.wait(idle, RECEIVE, connections)
 
 
-PROGRAMS = {"shop": shop}
+def bank(dump, size):
+    """A bank with no deadlock, but a lock that's held over a slow read, and a loop of two locks."""
+    rates, checking, savings = dump.lock("rates"), dump.lock("checking"), dump.lock("savings")
+
+    refresh = dump.thread("refresh", "net.read rates.fetch")
+    dump.hold(refresh, OWN, rates)
+    dump.wait(refresh, IO, 7)
+
+    debit = dump.thread("debit", "accounts.transfer", timeout_ms=86_400_000)
+    credit = dump.thread("credit", "accounts.transfer")
+    dump.hold(debit, OWN, checking)
+    dump.wait(debit, OWN, savings)
+    dump.hold(credit, OWN, savings)
+    dump.wait(credit, OWN, checking)
+
+    for _ in range(size):
+        dump.wait(dump.thread("http", "rates.get http.serve"), READ, rates)
+
+
+PROGRAMS = {"shop": shop, "bank": bank}
 
 if __name__ == "__main__":
     if len(sys.argv) not in (2, 3) or sys.argv[1] not in PROGRAMS:

@@ -8,7 +8,7 @@ import time
 
 sys.dont_write_bytecode = True
 sys.path.insert(0, os.path.join(os.path.dirname(os.path.abspath(__file__)), "..", "examples"))
-from make_dump import Dump, EXITED, JOIN, OWN, READ, RECEIVE, RUNNING, SEND
+from make_dump import Dump, EXITED, IO, JOIN, OWN, READ, RECEIVE, RUNNING, SEND
 
 # Each shape builds a dump of about n threads, and returns lines that its report has to have.
 
@@ -104,7 +104,7 @@ def merged(dump, n):
     return [f"Running: {n:,} threads", "may be another thread's)\n    again+0x14\n\n"]
 
 
-# The last two do take quadratic time, so they run with the thousands of threads in SPEC.md.
+# The next two do take quadratic time, so they run with the thousands of threads in SPEC.md.
 
 
 def ladder(dump, n):
@@ -134,16 +134,71 @@ def onion(dump, n):
     return [f" {n // 2 + 1:,} deadlocked, in {n // 2 + 1:,} knots"]
 
 
-size = int(sys.argv[1]) if len(sys.argv) > 1 else 200_000
-cases = [(shape, size) for shape in (ring, chain, crowd, queue, leftovers, frozen, deep, merged)]
-for shape, n in cases + [(wordy, 20_000), (ladder, 5000), (onion, 5000)]:
+# These shapes are for --stalls.
+
+
+def delayed_chain(dump, n):
+    """The same chain, which has one head."""
+    chain(dump, n)
+    return [f"STALL 1: 1 running thread delays {n:,} others"]
+
+
+def loop(dump, n):
+    """Dining philosophers, of whom one has a timeout."""
+    forks = [dump.lock() for _ in range(n)]
+    for at in range(n):
+        thread = dump.thread("diner", timeout_ms=None if at else 1000)
+        dump.hold(thread, OWN, forks[at])
+        dump.wait(thread, OWN, forks[at - 1])
+    return [f"STALL 1: a loop of {n:,} threads delays 0 others"]
+
+
+def pool(dump, n):
+    """Every worker is busy with a read, and as many threads wait to hand one a job."""
+    jobs = dump.channel()
+    for at in range(n // 2):
+        worker = dump.thread("worker")
+        dump.hold(worker, RECEIVE, jobs)
+        dump.wait(worker, IO, at)
+        dump.wait(dump.thread("http"), SEND, jobs)
+    return [f"STALL 1: {n // 2:,} wakeable threads delay {n // 2:,} others"]
+
+
+def motley(dump, n):
+    """A pool whose workers all have different stacks, so that each is a stall."""
+    jobs = dump.channel()
+    for at in range(n // 2):
+        dump.hold(dump.thread("worker", f"job{at}", RUNNING), RECEIVE, jobs)
+        dump.wait(dump.thread("http"), SEND, jobs)
+    return [f"STALL {n // 2}: 1 running thread delays {n // 2:,} others"]
+
+
+def convoy(dump, n):
+    """Writers and readers take turns in one lock's queue, behind a running reader."""
+    lock = dump.lock()
+    dump.hold(dump.thread("scan", state=RUNNING), READ, lock)
+    for at in range(n):
+        dump.wait(dump.thread("user"), READ if at % 2 else OWN, lock)
+    return [f"STALL 1: 1 running thread delays {n:,} others"]
+
+
+def check(shape, n, exit_code, *options):
     dump = Dump()
     expected = shape(dump, n)
     file = dump.file()
+    command = [os.environ["PROGRAM"], *options]
     start = time.monotonic()
-    run = subprocess.run([os.environ["PROGRAM"]], input=file, capture_output=True, timeout=30)
+    run = subprocess.run(command, input=file, capture_output=True, timeout=30)
     print(f"{shape.__name__}: {n:,} in {time.monotonic() - start:.2f}s")
-    assert run.returncode == int(shape not in (chain, deep, wordy, merged)), run.stderr
+    assert run.returncode == exit_code, run.stderr
     report = run.stdout.decode()
     for line in expected:
         assert line in report, f"{shape.__name__} lacks {line[:80]!r}"
+
+
+size = int(sys.argv[1]) if len(sys.argv) > 1 else 200_000
+cases = [(shape, size) for shape in (ring, chain, crowd, queue, leftovers, frozen, deep, merged)]
+for shape, n in cases + [(wordy, 20_000), (ladder, 5000), (onion, 5000)]:
+    check(shape, n, int(shape not in (chain, deep, wordy, merged)))
+for shape in (delayed_chain, loop, pool, motley, convoy):
+    check(shape, size, 0, "--stalls")

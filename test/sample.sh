@@ -1,5 +1,5 @@
 #!/bin/sh
-# Runs the built program, $PROGRAM, on the README's sample, which a separate writer makes.
+# Runs the built program, $PROGRAM, on the README's samples, which a separate writer makes.
 set -eu
 here=$(dirname "$0")
 
@@ -21,6 +21,10 @@ diff "$here/../examples/shop.txt" out
 cat shop.dump | expect_exit 1 "$PROGRAM" --threads
 [ "$(cut -f 1 out | sort -u | wc -l)" -eq 5010 ]
 [ "$(wc -l < out)" -eq 5010 ]
+
+python3 "$here/../examples/make_dump.py" bank > bank.dump
+expect_exit 0 "$PROGRAM" --stalls bank.dump
+diff "$here/../examples/bank.txt" out
 
 head -c 100000 shop.dump | expect_exit 2 "$PROGRAM"
 grep -q 'damaged or incomplete' err
