@@ -4,14 +4,22 @@
 // other sleepers were running. So loops are found as the knots of such a program.
 must only panic explicitly
 
+import ./blocking { depends_on, is_deadlock, waits_for }
 import ./chains { chain_end }
 import ./diagnosis { Verdict }
 import ./events { has_rendezvous }
 import ./knots
 import ./positions { position, too_large }
 import ./snapshot { Snapshot, Thread, Wait }
+import ./stalling {
+  are_verdicts_on, has_way_out, is_delayed_by, is_followed_wait, is_head, is_loop,
+}
 import ./standstill { needs_no_holder }
-import ./wait_graph { Edge, Rule, WaitGraph }
+import ./wait_graph { Edge, Rule, WaitGraph, is_set }
+import ./waking { has_exited, has_waker, is_satisfied, might_end, outsiders, stays_asleep }
+import ./well_formed { is_linked_wait, is_well_formed }
+
+part delays_proof
 
 pub type Standing =
   | in_loop(leader: u32)  // The threads of one loop have the same leader.
@@ -20,24 +28,70 @@ pub type Standing =
   | apart
 
 // In `waits`, a delayed thread's edges lead to the threads that delay it.
-pub data Delays { standings: List<Standing>, waits: WaitGraph }
+pub data Delays { standings: List<Standing>, waits: WaitGraph, supposed: ProofOnly<Snapshot> }
+
+pub spec fn having(standings: [Standing], wanted: Standing) -> [Bool] {
+  standings.map(standing => standing == wanted)
+}
+
+pub spec fn has_only_loops(program: Snapshot, verdicts: [Verdict], standings: [Standing]) -> Bool {
+  every standing in standings {
+    if standing is :in_loop(_) { is_loop(program, verdicts, having(standings, standing)) }
+  }
+}
+
+pub spec fn has_every_loop(program: Snapshot, verdicts: [Verdict], standings: [Standing]) -> Bool {
+  every group: List<Bool> {
+    if is_loop(program, verdicts, group) { is_in_one_loop(standings, group) }
+  }
+}
+
+pub spec fn is_in_one_loop(standings: [Standing], group: [Bool]) -> Bool {
+  every a: Int, b: Int {
+    if is_set(group, a) and is_set(group, b) {
+      standings.get(a) is some(:in_loop(_)) and standings.get(a) == standings.get(b)
+    }
+  }
+}
+
+pub spec fn are_standings(program: Snapshot, verdicts: [Verdict], standings: [Standing]) -> Bool {
+  has_only_loops(program, verdicts, standings)
+    and has_every_loop(program, verdicts, standings)
+    and (every at, standing in standings {
+      (standing is :in_loop(_) | :delayed) == stalling.is_delayed(program, verdicts, at)
+    })
+    and every at, standing in standings {
+      (standing is :head) == is_head(program, verdicts, having(standings, :delayed), at)
+    }
+}
 
 pub fn find(program: Snapshot, verdicts: [Verdict]) -> Delays {
+  proved require is_well_formed(program), are_verdicts_on(program, verdicts)
+  claim are_standings(program, verdicts, result.standings), is_traced(program, verdicts, result)
+  claim terminates
+
   is_delayed = flag_delayed(program, verdicts)
-  waits = events.graph_of(suppose_followed(program, is_delayed))
+  supposed = suppose_followed(program, is_delayed)
+  prove is_supposed(program, verdicts, supposed)
+  proof supposed_is_well_formed(program, verdicts, supposed)
+  waits = events.graph_of(supposed)
   if max(waits.rules.size, waits.edges.size) >= chain_end { too_large() }
+  proof events.edges_are_in_range(supposed, waits)
+
   leaders = knots.find(waits, waits.cross_off())
-  is_awaited = flag_awaited(
-    waits,
-    List.filled_by(is_delayed.size, at => is_delayed[at] and leaders[at] is none),
-  )
+  is_outside = List.filled_by(is_delayed.size, at => is_delayed[at] and leaders[at] is none)
+  is_awaited = flag_awaited(waits, is_outside)
   standings = List.filled_by(is_delayed.size, at => if is_delayed[at] {
     if leaders[at] is some(leader) { Standing.in_loop(leader) } else { :delayed }
   } else {
     if is_awaited[at] { :head } else { :apart }
   })
 
-  Delays { standings, waits }
+  found = Delays { standings, waits, supposed: proof_only(supposed) }
+  proof loops_are_right(program, verdicts, found, leaders)
+  prove having(found.standings, :delayed) == is_outside
+  proof heads_are_right(program, verdicts, found, is_outside, is_awaited)
+  found
 }
 
 fn is_followed(wait: Wait) -> Bool {
@@ -48,7 +102,21 @@ fn is_followed(wait: Wait) -> Bool {
 }
 
 fn flag_delayed(program: Snapshot, verdicts: [Verdict]) -> List<Bool> {
+  proved require is_well_formed(program), verdicts.size == program.threads.size
+  claim result.size == verdicts.size
+  claim every at, flag in result { flag == stalling.is_delayed(program, verdicts, at) }
+
   rendezvous = program.channels.map(channel => has_rendezvous(channel))
+  prove every at, thread in program.threads, slot, wait in thread.waits {
+    rules_out_delay(program, rendezvous, wait)
+      == (is_satisfied(program, at, slot, wait)
+        or (is_followed_wait(wait) and might_end(program, at, slot, wait, [])))
+  } by {
+    if wait is :share_after(_, nearest) {
+      prove well_formed.is_in_line(program.writers, nearest, program.writers[nearest].thread)
+    }
+  }
+
   List.filled_by(verdicts.size, at => {
     verdicts[at] is :wakeable
       and program.threads[at].waits.any(wait => is_followed(wait))
@@ -58,6 +126,8 @@ fn flag_delayed(program: Snapshot, verdicts: [Verdict]) -> List<Bool> {
 
 // Whether a wait is already satisfied, or is a followed one that unlisted holders alone could end.
 fn rules_out_delay(program: Snapshot, rendezvous: [Bool], wait: Wait) -> Bool {
+  proved require is_linked_wait(program, wait), rendezvous.size == program.channels.size
+
   match wait {
     :own(at) => program.locks[at].owner is none and program.locks[at].readers.is_empty()
     :send(at) => needs_no_holder(program, rendezvous, wait)
@@ -70,6 +140,8 @@ fn rules_out_delay(program: Snapshot, rendezvous: [Bool], wait: Wait) -> Bool {
 
 // Returns the program in which loops are knots.
 fn suppose_followed(program: Snapshot, is_delayed: [Bool]) -> Snapshot {
+  proved require is_delayed.size == program.threads.size
+
   Snapshot {
     threads: List.filled_by(
       program.threads.size,
@@ -95,6 +167,9 @@ fn suppose_thread(thread: Thread, at: u32, is_delayed: Bool) -> Thread {
 // Flags these threads and the nodes that they lead to, going through no other thread. That's what
 // the worklist crosses off if it starts with them, and the edges are turned around.
 fn flag_awaited(waits: WaitGraph, is_waiting: [Bool]) -> List<Bool> {
+  proved require wait_graph.is_usable(waits), is_waiting.size <= waits.rules.size
+  claim events.are_awaited(waits, is_waiting, result)
+
   WaitGraph {
     rules: List.filled_by(waits.rules.size, node => {
       if node < is_waiting.size and is_waiting[node] { Rule.ready } else { :any_of }

@@ -140,3 +140,59 @@ proof fn marks_reach(
     marks_reach(program, waits, through, marks, node - 1, thread)
   }
 }
+
+// Whether marks cover the flagged threads, and go on from them and from events to what those need.
+pub spec fn goes_on(waits: WaitGraph, threads: [Bool], marks: [Bool]) -> Bool {
+  marks.size == waits.rules.size and is_within(threads, marks) and every edge in waits.edges {
+    if (edge.waiter >= threads.size or threads[edge.waiter]) and is_set(marks, edge.waiter) {
+      is_set(marks, edge.needed)
+    }
+  }
+}
+
+pub spec fn are_awaited(waits: WaitGraph, threads: [Bool], marks: [Bool]) -> Bool {
+  goes_on(waits, threads, marks) and every others: List<Bool> {
+    if goes_on(waits, threads, others) { is_within(marks, others) }
+  }
+}
+
+// The fewest such marks reach another thread just when a flagged one waits for it.
+pub proof fn awaited_is_waited_for(
+  program: Snapshot,
+  waits: WaitGraph,
+  threads: [Bool],
+  marks: [Bool],
+  other: Int,
+) {
+  require describes(program, waits), threads.size == program.threads.size
+  require are_awaited(waits, threads, marks), 0 <= other < threads.size, not threads[other]
+  claim marks[other] == any waiter: Int {
+    is_set(threads, waiter) and waits_for(program, waiter, other)
+  }
+
+  edges_are_in_range(program, waits)
+  if not marks[other] {
+    everywhere = marks.map(_ => true)
+    prove spreads_to_events(program, waits, everywhere, negated(marks))
+    prove every waiter, thread in program.threads, slot, wait in thread.waits {
+      if depends_on(program, waiter, slot, wait, other) { not threads[waiter] }
+    } by {
+      wait_rests_on(program, waits, waiter, slot, other)
+      prove has_edge(waits.edges, waiter, event(program, wait))
+      marks_reach(program, waits, everywhere, negated(marks), event(program, wait), other)
+    }
+  } else if every waiter: Int {
+    not (is_set(threads, waiter) and waits_for(program, waiter, other))
+  } {
+    others = range_list(0, marks.size).map(node => not rests_on(program, node, other))
+    prove every edge in waits.edges {
+      if (edge.waiter >= threads.size or threads[edge.waiter]) and not others[edge.needed] {
+        not others[edge.waiter]
+      }
+    } by {
+      edge_leads_on(program, waits, edge.waiter, edge.needed, other)
+    }
+
+    prove goes_on(waits, threads, others)
+  }
+}

@@ -6,6 +6,8 @@ import ./delays { Standing }
 import ./diagnosis { Verdict }
 import ./positions { position }
 import ./snapshot { Snapshot, Thread }
+import ./stalling { are_verdicts_on }
+import ./well_formed { is_well_formed }
 
 pub type HeadKind = running | wakeable | stuck | exited
 
@@ -21,6 +23,8 @@ pub type Role = member(stall: Size) | delayed(stall: Size?) | apart
 pub data Stalls { roles: List<Role>, stalls: List<Stall> }
 
 pub fn find(program: Snapshot, verdicts: [Verdict]) -> Stalls {
+  proved require is_well_formed(program), are_verdicts_on(program, verdicts)
+
   found = delays.find(program, verdicts)
   keys = List.filled_by(
     verdicts.size,

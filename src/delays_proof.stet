@@ -1,0 +1,172 @@
+// Shows that the supposed program's knots are the real one's loops, and that its threads wait for
+// those that delay them.
+part of delays
+
+spec fn is_supposed_thread(before: Thread, at: Int, is_delayed: Bool, after: Thread) -> Bool {
+  after.waits.size == before.waits.size
+    and (every slot, wait in before.waits {
+      if is_delayed and not is_followed_wait(wait) {
+        after.waits[slot] is :join(thread) and thread == at
+      } else {
+        after.waits[slot] == wait
+      }
+    })
+    and (after.state is :exited) == (before.state is :exited)
+    and (after.state is :asleep) == is_delayed
+    and after.deadline_ms == if is_delayed { none } else { before.deadline_ms }
+}
+
+spec fn is_supposed(program: Snapshot, verdicts: [Verdict], supposed: Snapshot) -> Bool {
+  supposed.locks == program.locks
+    and supposed.writers == program.writers
+    and supposed.channels == program.channels
+    and supposed.threads.size == program.threads.size
+    and every at, thread in program.threads {
+      is_supposed_thread(
+        thread,
+        at,
+        stalling.is_delayed(program, verdicts, at),
+        supposed.threads[at],
+      )
+    }
+}
+
+proof fn supposed_is_well_formed(program: Snapshot, verdicts: [Verdict], supposed: Snapshot) {
+  require is_well_formed(program), is_supposed(program, verdicts, supposed)
+  claim is_well_formed(supposed)
+}
+
+proof fn waits_alike(program: Snapshot, verdicts: [Verdict], supposed: Snapshot) {
+  require is_supposed(program, verdicts, supposed)
+  claim every waiter: Int, other: Int {
+    if stalling.is_delayed(program, verdicts, waiter) and waiter != other {
+      waits_for(supposed, waiter, other) == is_delayed_by(program, waiter, other)
+    }
+  }
+
+  prove every at: Int { has_exited(supposed, at) == has_exited(program, at) }
+  prove every at, thread in program.threads, slot, wait in thread.waits, other: Int {
+    if stalling.is_delayed(program, verdicts, at) and at != other {
+      depends_on(supposed, at, slot, supposed.threads[at].waits[slot], other)
+        == (is_followed_wait(wait) and depends_on(program, at, slot, wait, other))
+    }
+  }
+}
+
+proof fn ends_alike(
+  program: Snapshot,
+  verdicts: [Verdict],
+  supposed: Snapshot,
+  at: Int,
+  helpers: [Bool],
+) {
+  require is_supposed(program, verdicts, supposed)
+  require stalling.is_delayed(program, verdicts, at), not is_set(helpers, at)
+  claim has_waker(supposed, at, helpers) == has_way_out(program, at, helpers)
+
+  prove every other: Int { has_exited(supposed, other) == has_exited(program, other) }
+  prove every slot, wait in program.threads[at].waits {
+    might_end(supposed, at, slot, supposed.threads[at].waits[slot], helpers)
+      == (is_followed_wait(wait) and might_end(program, at, slot, wait, helpers))
+  }
+}
+
+proof fn loop_is_deadlock(
+  program: Snapshot,
+  verdicts: [Verdict],
+  supposed: Snapshot,
+  group: [Bool],
+) {
+  require is_supposed(program, verdicts, supposed)
+  claim is_deadlock(supposed, group) == is_loop(program, verdicts, group)
+
+  helpers = outsiders(program, group, :let_go)
+  prove outsiders(supposed, group, :let_go) == helpers
+  prove every at in 0..group.size {
+    if group[at] and stalling.is_delayed(program, verdicts, at) {
+      has_waker(supposed, at, helpers) == has_way_out(program, at, helpers)
+    }
+  } by {
+    ends_alike(program, verdicts, supposed, at, helpers)
+  }
+
+  prove stays_asleep(supposed, group, :let_go) == stalling.stays_delayed(program, verdicts, group)
+  if not stalling.stays_delayed(program, verdicts, group) { return }
+
+  waits_alike(program, verdicts, supposed)
+  prove every marks: List<Bool> {
+    blocking.spreads_among(supposed, group, marks) == stalling.spreads_among(program, group, marks)
+  }
+}
+
+// All that's known of the workings behind the standings, but for which threads are heads.
+spec fn are_worked_out(
+  program: Snapshot,
+  verdicts: [Verdict],
+  found: Delays,
+  leaders: [u32?],
+) -> Bool {
+  is_traced(program, verdicts, found)
+    and knots.are_knots(found.waits, leaders)
+    and every at, standing in found.standings {
+      match standing {
+        :in_loop(leader) => stalling.is_delayed(program, verdicts, at) and leaders[at] == leader
+        :delayed => stalling.is_delayed(program, verdicts, at) and leaders[at] is none
+        :head | :apart => not stalling.is_delayed(program, verdicts, at)
+      }
+    }
+}
+
+pub spec fn is_traced(program: Snapshot, verdicts: [Verdict], found: Delays) -> Bool {
+  found.standings.size == program.threads.size <= found.waits.rules.size
+    and is_supposed(program, verdicts, found.supposed)
+    and events.describes(found.supposed, found.waits)
+    and wait_graph.is_usable(found.waits)
+}
+
+proof fn loops_are_right(program: Snapshot, verdicts: [Verdict], found: Delays, leaders: [u32?]) {
+  require are_worked_out(program, verdicts, found, leaders)
+  claim has_only_loops(program, verdicts, found.standings)
+  claim has_every_loop(program, verdicts, found.standings)
+
+  prove every at, standing in found.standings {
+    if standing is :in_loop(_) {
+      is_loop(program, verdicts, having(found.standings, standing))
+    }
+  } by {
+    group = having(found.standings, standing)
+    nodes = knots.led_by(leaders, leaders[at] else 0)
+    prove knots.is_tangle(found.waits, nodes)
+    events.tangle_is_deadlock(found.supposed, found.waits, nodes, group, at)
+    loop_is_deadlock(program, verdicts, found.supposed, group)
+  }
+
+  prove every group: List<Bool> {
+    if is_loop(program, verdicts, group) { is_in_one_loop(found.standings, group) }
+  } by {
+    loop_is_deadlock(program, verdicts, found.supposed, group)
+    events.deadlock_is_tangle(found.supposed, found.waits, group)
+  }
+}
+
+proof fn heads_are_right(
+  program: Snapshot,
+  verdicts: [Verdict],
+  found: Delays,
+  outside: [Bool],
+  is_awaited: [Bool],
+) {
+  require is_traced(program, verdicts, found), outside.size == program.threads.size
+  require every at, flag in outside { not flag or stalling.is_delayed(program, verdicts, at) }
+  require events.are_awaited(found.waits, outside, is_awaited)
+  claim every at in 0..outside.size {
+    is_head(program, verdicts, outside, at)
+      == (is_awaited[at] and not stalling.is_delayed(program, verdicts, at))
+  } by {
+    if not outside[at] {
+      events.awaited_is_waited_for(found.supposed, found.waits, outside, is_awaited, at)
+    }
+  }
+
+  waits_alike(program, verdicts, found.supposed)
+}
