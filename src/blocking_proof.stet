@@ -20,7 +20,7 @@ pub spec fn is_self_contained(
   }
 }
 
-proof fn wait_still_lasts(
+pub proof fn wait_still_lasts(
   program: Snapshot,
   waiter: Int,
   slot: Int,

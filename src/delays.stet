@@ -4,6 +4,7 @@
 // other sleepers were running. So loops are found as the knots of such a program.
 must only panic explicitly
 
+import ./blame
 import ./blocking { depends_on, is_deadlock, waits_for }
 import ./chains { chain_end }
 import ./diagnosis { Verdict }
@@ -15,7 +16,7 @@ import ./stalling {
   are_verdicts_on, has_way_out, is_delayed_by, is_followed_wait, is_head, is_loop,
 }
 import ./standstill { needs_no_holder }
-import ./wait_graph { Edge, Rule, WaitGraph, is_set }
+import ./wait_graph { Edge, Rule, WaitGraph, is_set, is_within }
 import ./waking { has_exited, has_waker, is_satisfied, might_end, outsiders, stays_asleep }
 import ./well_formed { is_linked_wait, is_well_formed }
 

@@ -170,3 +170,86 @@ proof fn heads_are_right(
 
   waits_alike(program, verdicts, found.supposed)
 }
+
+// Flags the nodes of the threads that are apart.
+pub spec fn leaves_out_rest(found: Delays, is_left_out: [Bool]) -> Bool {
+  is_left_out.size == found.waits.rules.size
+    and every node, flag in is_left_out { flag == (found.standings.get(node) == :apart) }
+}
+
+// If the loops' threads and the heads are in roots, blame follows just who is delayed by whom.
+pub proof fn blame_is_delay(
+  program: Snapshot,
+  verdicts: [Verdict],
+  found: Delays,
+  is_left_out: [Bool],
+  root_of: [u32?],
+  root: Int,
+  cause: [Bool],
+  at: Int,
+) {
+  require is_traced(program, verdicts, found), leaves_out_rest(found, is_left_out)
+  require root_of.size == found.standings.size == cause.size
+  require every thread, standing in found.standings {
+    (standing is not :delayed or stalling.is_delayed(program, verdicts, thread))
+      and (root_of[thread] is none) == (standing is :delayed | :apart)
+      and cause[thread] == (root_of[thread] is some(own) and own == root)
+  }
+
+  claim blame.is_behind(blame.blame_edges(found.waits, is_left_out, root_of), root_of, at, root)
+    == stalling.leads_to(program, having(found.standings, :delayed), at, cause)
+
+  outside = having(found.standings, :delayed)
+  events.blame_is_waiting(
+    found.supposed, found.waits, is_left_out, root_of, root, outside, cause, at,
+  )
+  waits_alike(program, verdicts, found.supposed)
+  prove every marks: List<Bool> {
+    blocking.spreads_to(found.supposed, outside, marks)
+      == stalling.spreads_to(program, outside, marks)
+  }
+}
+
+// Marks that cover the loops and the heads, and spread, cover every delayed thread. Any others
+// would keep one another asleep, and so would have a loop among them.
+pub proof fn chains_end(program: Snapshot, verdicts: [Verdict], found: Delays, marks: [Bool]) {
+  require is_traced(program, verdicts, found), are_standings(program, verdicts, found.standings)
+  require every at, standing in found.standings {
+    if standing is :in_loop(_) | :head { is_set(marks, at) }
+  }
+
+  require stalling.spreads_to(program, having(found.standings, :delayed), marks)
+  claim is_within(having(found.standings, :delayed), marks)
+
+  supposed = found.supposed
+  outside = having(found.standings, :delayed)
+  rest = blocking.unmarked(outside, marks)
+  waits_alike(program, verdicts, supposed)
+  prove every waiter: Int, other: Int {
+    if is_set(rest, waiter) and waits_for(supposed, waiter, other) and 0 <= other < rest.size {
+      is_set(rest, other)
+    }
+  } by {
+    if waiter != other {
+      prove is_delayed_by(program, waiter, other)
+      prove found.standings[other] is not :apart
+    }
+  }
+
+  helpers = outsiders(supposed, rest, :let_go)
+  prove every at, thread in supposed.threads, slot, wait in thread.waits {
+    if rest[at] { not might_end(supposed, at, slot, wait, helpers) }
+  } by {
+    ends_alike(program, verdicts, supposed, at, [])
+    blocking.wait_still_lasts(supposed, at, slot, wait, [], helpers)
+  }
+
+  prove stays_asleep(supposed, rest, :let_go)
+  prove every group: List<Bool> {
+    if is_deadlock(supposed, group) { is_within(group, marks) }
+  } by {
+    loop_is_deadlock(program, verdicts, supposed, group)
+  }
+
+  blocking.all_lead_to_deadlocks(supposed, rest, marks)
+}

@@ -2,6 +2,7 @@
 part of events
 
 // `waiting` flags the stuck threads outside all the roots, and `cause` the threads of one root.
+// For stalls, `is_live` flags no events, but only the threads that are to be left out.
 pub spec fn is_setting(
   program: Snapshot,
   waits: WaitGraph,
@@ -12,7 +13,9 @@ pub spec fn is_setting(
   cause: [Bool],
 ) -> Bool {
   describes(program, waits)
-    and wait_graph.are_live(waits, is_live)
+    and is_live.size == waits.rules.size
+    and (wait_graph.are_live(waits, is_live)
+      or every node in program.threads.size..is_live.size { not is_live[node] })
     and root_of.size == program.threads.size == waiting.size == cause.size
     and every at, each in root_of {
       (each is none or not is_live[at])
@@ -93,7 +96,7 @@ proof fn node_leads_to(
   claim is_set(marks, at)
 
   edges_are_in_range(program, waits)
-  wait_graph.stuck_nodes_hold(waits, is_live)
+  if wait_graph.are_live(waits, is_live) { wait_graph.stuck_nodes_hold(waits, is_live) }
   blame_edges_are(waits, is_live, root_of, marks)
   inside = nodes_in_both(waits, negated(is_live), marks)
   through =
@@ -106,7 +109,7 @@ proof fn node_leads_to(
       is_set(inside, node)
     }
   } by {
-    if waits.rules[node] is :all_of { stuck_needs_block(waits, is_live, node, needed) }
+    if is_live[node] { stuck_needs_block(waits, is_live, node, needed) }
   }
 
   prove every waiter, thread in program.threads, slot, wait in thread.waits, other: Int {

@@ -1,13 +1,17 @@
 // Gathers the loops and the heads into stalls, and counts the threads that each stall delays.
 must only panic explicitly
 
-import ./blame
-import ./delays { Standing }
+import ./blame { Blame }
+import ./delays { Delays, Standing }
 import ./diagnosis { Verdict }
 import ./positions { position }
+import ./roots { Ranking }
 import ./snapshot { Snapshot, Thread }
-import ./stalling { are_verdicts_on }
+import ./stalling { are_verdicts_on, is_delayed, is_head, is_loop, leads_to }
+import ./wait_graph { is_set }
 import ./well_formed { is_well_formed }
+
+part stalls_proof
 
 pub type HeadKind = running | wakeable | stuck | exited
 
@@ -22,44 +26,172 @@ pub type Role = member(stall: Size) | delayed(stall: Size?) | apart
 // The stalls that delay the most threads come first, and then those that have the most.
 pub data Stalls { roles: List<Role>, stalls: List<Stall> }
 
+pub spec fn members(found: Stalls, stall: Int) -> [Bool] {
+  found.roles.map(role => role is :member(own) and own == stall)
+}
+
+// The delayed threads outside all loops.
+pub spec fn outside(found: Stalls) -> [Bool] { found.roles.map(role => role is :delayed(_)) }
+
+// The kind of the stall that a thread is in, if it's in one.
+pub spec fn kind_at(found: Stalls, thread: Int) -> Kind? {
+  some(:member(at)) = found.roles.get(thread) else return none
+  found.stalls.get(at)?.kind
+}
+
+// Each stall lists just the threads that are said to be in it, once each, and isn't empty.
+pub spec fn lists_its_stalls(found: Stalls) -> Bool {
+  (every stall in found.stalls { stall.threads.size > 0 })
+    and (every at, stall in found.stalls, j, thread in stall.threads {
+      is_set(members(found, at), thread) and every i in 0..j { stall.threads[i] < thread }
+    })
+    and every thread, role in found.roles {
+      if role is :member(at) {
+        at < found.stalls.size and any listed in found.stalls[at].threads { listed == thread }
+      }
+    }
+}
+
+pub spec fn is_in_one_loop(found: Stalls, group: [Bool]) -> Bool {
+  every a: Int, b: Int {
+    if is_set(group, a) and is_set(group, b) {
+      kind_at(found, a) == :loop and found.roles.get(a) == found.roles.get(b)
+    }
+  }
+}
+
+pub spec fn has_right_loops(program: Snapshot, verdicts: [Verdict], found: Stalls) -> Bool {
+  (every at, stall in found.stalls {
+    if stall.kind is :loop { is_loop(program, verdicts, members(found, at)) }
+  })
+    and every group: List<Bool> {
+      if is_loop(program, verdicts, group) { is_in_one_loop(found, group) }
+    }
+}
+
+pub spec fn is_of_kind(verdict: Verdict, kind: HeadKind) -> Bool {
+  match kind {
+    :running => verdict is :running
+    :wakeable => verdict is :wakeable
+    :stuck => verdict.is_stuck()
+    :exited => verdict is :exited
+  }
+}
+
+pub spec fn has_right_heads(program: Snapshot, verdicts: [Verdict], found: Stalls) -> Bool {
+  (every at, verdict in verdicts {
+    if is_head(program, verdicts, outside(found), at) {
+      kind_at(found, at) is some(:heads(kind)) and is_of_kind(verdict, kind)
+    } else {
+      kind_at(found, at) is not some(:heads(_))
+    }
+  })
+    and every a, first in program.threads, b, second in program.threads {
+      if kind_at(found, a) is some(:heads(_)) and kind_at(found, a) == kind_at(found, b) {
+        (found.roles.get(a) == found.roles.get(b)) == (first.stack == second.stack)
+      }
+    }
+}
+
+pub spec fn counts(program: Snapshot, found: Stalls, stall: Int, thread: Int) -> Bool {
+  leads_to(program, outside(found), thread, members(found, stall))
+}
+
+pub spec fn has_right_stall(program: Snapshot, found: Stalls, thread: Int) -> Bool {
+  role = found.roles.get(thread) else return false
+  match role {
+    :delayed(some(only)) => only < found.stalls.size
+      and every at in 0..found.stalls.size { counts(program, found, at, thread) == (at == only) }
+    :delayed(none) => any a in 0..found.stalls.size, b in 0..found.stalls.size {
+      a != b and counts(program, found, a, thread) and counts(program, found, b, thread)
+    }
+    :member(_) | :apart => true
+  }
+}
+
+pub spec fn has_right_counts(program: Snapshot, found: Stalls) -> Bool {
+  every at, stall in found.stalls {
+    stall.delayed
+      == range_list(0, found.roles.size).count(thread => counts(program, found, at, thread))
+  }
+}
+
 pub fn find(program: Snapshot, verdicts: [Verdict]) -> Stalls {
   proved require is_well_formed(program), are_verdicts_on(program, verdicts)
+  claim result.roles.size == verdicts.size, lists_its_stalls(result)
 
-  found = delays.find(program, verdicts)
+  // The loops are exactly the largest ones. The other stalls have just the heads, by kind and
+  // stack.
+  claim has_right_loops(program, verdicts, result), has_right_heads(program, verdicts, result)
+
+  // Every delayed thread is in a loop, or else is counted by a stall, which is named if it's the
+  // only one. No other thread is either.
+  claim every at, role in result.roles {
+    is_delayed(program, verdicts, at) == (role is :delayed(_) or kind_at(result, at) == :loop)
+  }
+
+  claim every at in 0..result.roles.size { has_right_stall(program, result, at) }
+
+  // Each count is exact, and the largest come first.
+  claim has_right_counts(program, result)
+  claim every j, stall in result.stalls, i in 0..j { result.stalls[i].delayed >= stall.delayed }
+
+  claim terminates
+
+  traced = delays.find(program, verdicts)
   keys = List.filled_by(
     verdicts.size,
-    at => key_of(program.threads[at], verdicts[at], found.standings[at]),
+    at => key_of(program.threads[at], verdicts[at], traced.standings[at]),
   )
 
   groups = gather(keys)
 
   // A thread that's apart may still have edges, but isn't delayed by where they lead.
   is_left_out = List.filled_by(
-    found.waits.rules.size,
-    node => node < found.standings.size and found.standings[node] is :apart,
+    traced.waits.rules.size,
+    node => node < traced.standings.size and traced.standings[node] is :apart,
   )
 
-  blamed = blame.assign(found.waits, is_left_out, groups.group_of, groups.keys.size)
-
-  var order = List.filled_by(groups.keys.size, at => at)
-  order.sort_by(at => (-blamed.held_up[at], -groups.threads[at].size))
-  var place = List.filled(order.size, Size(0))
-  for i, at in order { place[at] = i }
-
-  Stalls {
+  blamed = blame.assign(traced.waits, is_left_out, groups.group_of, groups.keys.size)
+  ranking = rank(blamed.held_up, groups.threads)
+  found = Stalls {
     roles: List.filled_by(verdicts.size, at => if groups.group_of[at] is some(group) {
-      Role.member(place[group])
+      Role.member(ranking.place[group])
     } else if blamed.causes[at] is some(cause) {
-      :delayed(if cause.is_only { place[cause.knot] } else { none })
+      :delayed(if cause.is_only { ranking.place[cause.knot] } else { none })
     } else {
       :apart
     }),
-    stalls: order.map(at => Stall {
+    stalls: ranking.order.map(at => Stall {
       kind: groups.keys.key_at(at).kind,
       threads: groups.threads[at],
       delayed: blamed.held_up[at],
     }),
   }
+
+  spec work = Workings { traced, keys, groups, is_left_out, blamed, ranking }
+  prove are_worked_out(program, verdicts, work)
+  prove follows_from(found, work)
+  proof roles_are_right(program, verdicts, work, found)
+  proof stalls_are_listed(program, verdicts, work, found)
+  proof loops_are_right(program, verdicts, work, found)
+  proof heads_are_right(program, verdicts, work, found)
+  proof counts_are_right(program, verdicts, work, found)
+  found
+}
+
+// Orders the stalls by their counts, and then by their sizes. Those that tie keep their order.
+fn rank(delayed: [Int], threads: [List<u32>]) -> Ranking {
+  proved require delayed.size == threads.size, every count in delayed { count >= 0 }
+  claim roots.is_ranking(result, delayed, 0), result.order.size == delayed.size
+
+  var order = List.filled_by(delayed.size, at => at)
+  prove every j, at in order, i in 0..j { order[i] != at }
+  order.sort_by(at => (-delayed[at], -threads[at].size))
+  var place = List.filled(order.size, Size(0))
+  for i, at in order { place[at] = i }
+
+  Ranking { order, place }
 }
 
 // What the threads of one stall have in common. `shared` is a loop's leader, or the heads' stack.
@@ -86,8 +218,12 @@ fn head_kind(verdict: Verdict) -> HeadKind {
 data Groups { keys: Set<Key>, threads: List<List<u32>>, group_of: List<u32?> }
 
 fn gather(keys: [Key?]) -> Groups {
+  claim are_groups(result, keys, keys.size)
+
   var groups = Groups { keys: Set(), threads: [], group_of: List.filled<u32?>(keys.size, none) }
   for at, each in keys {
+    invariant are_groups(groups, keys, at)
+
     key = each else continue
     if groups.keys.position(key) is some(group) {
       groups.group_of[at] = position(group)

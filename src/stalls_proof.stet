@@ -1,0 +1,230 @@
+// Carries what's proved of the delays and the blame over to the stalls.
+part of stalls
+
+// The first `done` threads have been gathered, and the others haven't.
+spec fn are_groups(groups: Groups, keys: [Key?], done: Int) -> Bool {
+  groups.group_of.size == keys.size
+    and groups.threads.size == groups.keys.size
+    and (every threads in groups.threads { threads.size > 0 })
+    and (every group, threads in groups.threads, j, thread in threads {
+      thread < done
+        and groups.group_of.get(thread) is some(some(own))
+        and own == group
+        and every i in 0..j { threads[i] < thread }
+    })
+    and every at, each in groups.group_of {
+      if each is some(group) {
+        at < done
+          and group < groups.keys.size
+          and keys[at] is some(key)
+          and groups.keys.position(key) == Int(group)
+          and any listed in groups.threads[group] { listed == at }
+      } else {
+        at >= done or keys[at] is none
+      }
+    }
+}
+
+data Workings {
+  traced: Delays,
+  keys: List<Key?>,
+  groups: Groups,
+  is_left_out: List<Bool>,
+  blamed: Blame,
+  ranking: Ranking,
+}
+
+spec fn is_key(key: Key?, thread: Thread, verdict: Verdict, standing: Standing) -> Bool {
+  match standing {
+    :in_loop(leader) => key is some(own) and own.kind is :loop and own.shared == leader
+    :head => key is some(own)
+      and own.kind is :heads(kind)
+      and is_of_kind(verdict, kind)
+      and own.shared == thread.stack
+    :delayed | :apart => key is none
+  }
+}
+
+spec fn is_blamed(work: Workings, thread: Int, group: Int) -> Bool {
+  blame.is_behind(
+    blame.blame_edges(work.traced.waits, work.is_left_out, work.groups.group_of),
+    work.groups.group_of,
+    thread,
+    group,
+  )
+}
+
+spec fn are_worked_out(program: Snapshot, verdicts: [Verdict], work: Workings) -> Bool {
+  verdicts.size == program.threads.size == work.keys.size
+    and delays.is_traced(program, verdicts, work.traced)
+    and delays.are_standings(program, verdicts, work.traced.standings)
+    and delays.leaves_out_rest(work.traced, work.is_left_out)
+    and (every at, key in work.keys {
+      is_key(key, program.threads[at], verdicts[at], work.traced.standings[at])
+    })
+    and are_groups(work.groups, work.keys, work.keys.size)
+    and blame.is_exact(
+      work.blamed,
+      blame.blame_edges(work.traced.waits, work.is_left_out, work.groups.group_of),
+      work.groups.group_of,
+      work.groups.keys.size,
+    )
+    and roots.is_ranking(work.ranking, work.blamed.held_up, 0)
+    and work.ranking.order.size == work.groups.keys.size
+    and every group, place in work.ranking.place { work.ranking.order.get(place) == group }
+}
+
+spec fn follows_from(found: Stalls, work: Workings) -> Bool {
+  found.roles.size == work.groups.group_of.size == work.blamed.causes.size == work.keys.size
+    and (every at, role in found.roles {
+      if work.groups.group_of[at] is some(group) {
+        role is :member(place)
+          and work.ranking.place.get(group) == place
+          and work.keys[at] is some(key)
+          and found.stalls.get(place) is some(stall)
+          and stall.kind == key.kind
+      } else if work.blamed.causes[at] is some(cause) {
+        role is :delayed(only)
+          and only == if cause.is_only { work.ranking.place.get(cause.knot) } else { none }
+      } else {
+        role is :apart
+      }
+    })
+    and found.stalls.size == work.ranking.order.size
+    and every place, group in work.ranking.order {
+      work.groups.threads.get(group) == found.stalls[place].threads
+        and work.blamed.held_up.get(group) == found.stalls[place].delayed
+    }
+}
+
+// A group is blamed for just the threads that its stall's own threads delay.
+proof fn blame_is_right(program: Snapshot, verdicts: [Verdict], work: Workings, found: Stalls) {
+  require are_worked_out(program, verdicts, work), follows_from(found, work)
+  claim every place, group in work.ranking.order, at in 0..found.roles.size {
+    is_blamed(work, at, group) == leads_to(
+      program,
+      delays.having(work.traced.standings, :delayed),
+      at,
+      members(found, place),
+    )
+  } by {
+    delays.blame_is_delay(
+      program,
+      verdicts,
+      work.traced,
+      work.is_left_out,
+      work.groups.group_of,
+      group,
+      members(found, place),
+      at,
+    )
+  }
+}
+
+proof fn roles_are_right(program: Snapshot, verdicts: [Verdict], work: Workings, found: Stalls) {
+  require are_worked_out(program, verdicts, work), follows_from(found, work)
+  claim outside(found) == delays.having(work.traced.standings, :delayed)
+  claim every at, role in found.roles {
+    is_delayed(program, verdicts, at) == (role is :delayed(_) or kind_at(found, at) == :loop)
+  }
+
+  waiting = delays.having(work.traced.standings, :delayed)
+  explained = found.roles.map(role => role is not :apart)
+  blame_is_right(program, verdicts, work, found)
+  prove every at, role in found.roles { role is not :delayed(_) or waiting[at] } by {
+    if work.blamed.causes[at] is some(cause) {
+      prove leads_to(program, waiting, at, members(found, work.ranking.place[cause.knot]))
+    }
+  }
+
+  prove every waiter: Int, other: Int {
+    if stalling.is_delayed_by(program, waiter, other)
+        and is_set(waiting, waiter)
+        and is_set(explained, other) {
+      is_set(explained, waiter)
+    }
+  } by {
+    group = if work.groups.group_of[other] is some(own) {
+      Int(own)
+    } else {
+      work.blamed.causes[other]?.knot else 0
+    }
+
+    cause = members(found, work.ranking.place[group])
+    prove is_set(cause, other) or leads_to(program, waiting, other, cause)
+    prove leads_to(program, waiting, waiter, cause)
+    prove is_blamed(work, waiter, group)
+  }
+
+  delays.chains_end(program, verdicts, work.traced, explained)
+}
+
+proof fn stalls_are_listed(program: Snapshot, verdicts: [Verdict], work: Workings, found: Stalls) {
+  require are_worked_out(program, verdicts, work), follows_from(found, work)
+  claim lists_its_stalls(found)
+}
+
+// Two threads are in one stall just when they have one key.
+proof fn keys_are_stalls(program: Snapshot, verdicts: [Verdict], work: Workings, found: Stalls) {
+  require are_worked_out(program, verdicts, work), follows_from(found, work)
+  claim every at, key in work.keys { kind_at(found, at) == key?.kind }
+  claim every a, first in work.keys, b, second in work.keys {
+    if first is not none { (found.roles[a] == found.roles[b]) == (first == second) }
+  }
+}
+
+proof fn loops_are_right(program: Snapshot, verdicts: [Verdict], work: Workings, found: Stalls) {
+  require are_worked_out(program, verdicts, work), follows_from(found, work)
+  claim has_right_loops(program, verdicts, found)
+
+  standings = work.traced.standings
+  keys_are_stalls(program, verdicts, work, found)
+  stalls_are_listed(program, verdicts, work, found)
+  prove every at, stall in found.stalls {
+    if stall.kind is :loop { is_loop(program, verdicts, members(found, at)) }
+  } by {
+    first = stall.threads[0]
+    prove is_set(members(found, at), first) and standings[first] is :in_loop(_)
+    prove members(found, at) == delays.having(standings, standings[first])
+  }
+
+  prove every group: List<Bool> {
+    if delays.is_in_one_loop(standings, group) { is_in_one_loop(found, group) }
+  }
+}
+
+proof fn heads_are_right(program: Snapshot, verdicts: [Verdict], work: Workings, found: Stalls) {
+  require are_worked_out(program, verdicts, work), follows_from(found, work)
+  claim has_right_heads(program, verdicts, found)
+
+  keys_are_stalls(program, verdicts, work, found)
+  roles_are_right(program, verdicts, work, found)
+}
+
+proof fn counts_are_right(program: Snapshot, verdicts: [Verdict], work: Workings, found: Stalls) {
+  require are_worked_out(program, verdicts, work), follows_from(found, work)
+  claim has_right_counts(program, found)
+  claim every at in 0..found.roles.size { has_right_stall(program, found, at) }
+
+  roles_are_right(program, verdicts, work, found)
+  blame_is_right(program, verdicts, work, found)
+  prove every group, place in work.ranking.place, at in 0..found.roles.size {
+    counts(program, found, place, at) == is_blamed(work, at, group)
+  }
+
+  prove every place, stall in found.stalls {
+    stall.delayed
+      == range_list(0, found.roles.size).count(thread => counts(program, found, place, thread))
+  } by {
+    count_same(
+      range_list(0, found.roles.size),
+      thread => blame.is_behind(
+        blame.blame_edges(work.traced.waits, work.is_left_out, work.groups.group_of),
+        work.groups.group_of,
+        thread,
+        work.ranking.order[place],
+      ),
+      thread => counts(program, found, place, thread),
+    )
+  }
+}
