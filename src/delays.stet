@@ -73,7 +73,6 @@ pub fn find(program: Snapshot, verdicts: [Verdict]) -> Delays {
 
   is_delayed = flag_delayed(program, verdicts)
   supposed = suppose_followed(program, is_delayed)
-  prove is_supposed(program, verdicts, supposed)
   proof supposed_is_well_formed(program, verdicts, supposed)
   waits = events.graph_of(supposed)
   if max(waits.rules.size, waits.edges.size) >= chain_end { too_large() }

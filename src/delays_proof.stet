@@ -43,14 +43,6 @@ proof fn waits_alike(program: Snapshot, verdicts: [Verdict], supposed: Snapshot)
       waits_for(supposed, waiter, other) == is_delayed_by(program, waiter, other)
     }
   }
-
-  prove every at: Int { has_exited(supposed, at) == has_exited(program, at) }
-  prove every at, thread in program.threads, slot, wait in thread.waits, other: Int {
-    if stalling.is_delayed(program, verdicts, at) and at != other {
-      depends_on(supposed, at, slot, supposed.threads[at].waits[slot], other)
-        == (is_followed_wait(wait) and depends_on(program, at, slot, wait, other))
-    }
-  }
 }
 
 proof fn ends_alike(
@@ -63,12 +55,6 @@ proof fn ends_alike(
   require is_supposed(program, verdicts, supposed)
   require stalling.is_delayed(program, verdicts, at), not is_set(helpers, at)
   claim has_waker(supposed, at, helpers) == has_way_out(program, at, helpers)
-
-  prove every other: Int { has_exited(supposed, other) == has_exited(program, other) }
-  prove every slot, wait in program.threads[at].waits {
-    might_end(supposed, at, slot, supposed.threads[at].waits[slot], helpers)
-      == (is_followed_wait(wait) and might_end(program, at, slot, wait, helpers))
-  }
 }
 
 proof fn loop_is_deadlock(
@@ -86,17 +72,11 @@ proof fn loop_is_deadlock(
     if group[at] and stalling.is_delayed(program, verdicts, at) {
       has_waker(supposed, at, helpers) == has_way_out(program, at, helpers)
     }
-  } by {
-    ends_alike(program, verdicts, supposed, at, helpers)
   }
 
-  prove stays_asleep(supposed, group, :let_go) == stalling.stays_delayed(program, verdicts, group)
   if not stalling.stays_delayed(program, verdicts, group) { return }
 
   waits_alike(program, verdicts, supposed)
-  prove every marks: List<Bool> {
-    blocking.spreads_among(supposed, group, marks) == stalling.spreads_among(program, group, marks)
-  }
 }
 
 // All that's known of the workings behind the standings, but for which threads are heads.
@@ -244,7 +224,6 @@ pub proof fn chains_end(program: Snapshot, verdicts: [Verdict], found: Delays, m
     blocking.wait_still_lasts(supposed, at, slot, wait, [], helpers)
   }
 
-  prove stays_asleep(supposed, rest, :let_go)
   prove every group: List<Bool> {
     if is_deadlock(supposed, group) { is_within(group, marks) }
   } by {

@@ -173,11 +173,9 @@ pub proof fn awaited_is_waited_for(
   edges_are_in_range(program, waits)
   if not marks[other] {
     everywhere = marks.map(_ => true)
-    prove spreads_to_events(program, waits, everywhere, negated(marks))
     prove every waiter, thread in program.threads, slot, wait in thread.waits {
       if depends_on(program, waiter, slot, wait, other) { not threads[waiter] }
     } by {
-      wait_rests_on(program, waits, waiter, slot, other)
       prove has_edge(waits.edges, waiter, event(program, wait))
       marks_reach(program, waits, everywhere, negated(marks), event(program, wait), other)
     }
@@ -192,7 +190,5 @@ pub proof fn awaited_is_waited_for(
     } by {
       edge_leads_on(program, waits, edge.waiter, edge.needed, other)
     }
-
-    prove goes_on(waits, threads, others)
   }
 }

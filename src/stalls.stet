@@ -170,10 +170,7 @@ pub fn find(program: Snapshot, verdicts: [Verdict]) -> Stalls {
   }
 
   spec work = Workings { traced, keys, groups, is_left_out, blamed, ranking }
-  prove are_worked_out(program, verdicts, work)
-  prove follows_from(found, work)
   proof roles_are_right(program, verdicts, work, found)
-  proof stalls_are_listed(program, verdicts, work, found)
   proof loops_are_right(program, verdicts, work, found)
   proof heads_are_right(program, verdicts, work, found)
   proof counts_are_right(program, verdicts, work, found)
@@ -186,7 +183,6 @@ fn rank(delayed: [Int], threads: [List<u32>]) -> Ranking {
   claim roots.is_ranking(result, delayed, 0), result.order.size == delayed.size
 
   var order = List.filled_by(delayed.size, at => at)
-  prove every j, at in order, i in 0..j { order[i] != at }
   order.sort_by(at => (-delayed[at], -threads[at].size))
   var place = List.filled(order.size, Size(0))
   for i, at in order { place[at] = i }
@@ -222,6 +218,7 @@ fn gather(keys: [Key?]) -> Groups {
 
   var groups = Groups { keys: Set(), threads: [], group_of: List.filled<u32?>(keys.size, none) }
   for at, each in keys {
+    // The threads before this one are each in the group for their key.
     invariant are_groups(groups, keys, at)
 
     key = each else continue

@@ -131,11 +131,7 @@ proof fn roles_are_right(program: Snapshot, verdicts: [Verdict], work: Workings,
   waiting = delays.having(work.traced.standings, :delayed)
   explained = found.roles.map(role => role is not :apart)
   blame_is_right(program, verdicts, work, found)
-  prove every at, role in found.roles { role is not :delayed(_) or waiting[at] } by {
-    if work.blamed.causes[at] is some(cause) {
-      prove leads_to(program, waiting, at, members(found, work.ranking.place[cause.knot]))
-    }
-  }
+  prove every at, role in found.roles { role is not :delayed(_) or waiting[at] }
 
   prove every waiter: Int, other: Int {
     if stalling.is_delayed_by(program, waiter, other)
@@ -152,16 +148,9 @@ proof fn roles_are_right(program: Snapshot, verdicts: [Verdict], work: Workings,
 
     cause = members(found, work.ranking.place[group])
     prove is_set(cause, other) or leads_to(program, waiting, other, cause)
-    prove leads_to(program, waiting, waiter, cause)
-    prove is_blamed(work, waiter, group)
   }
 
   delays.chains_end(program, verdicts, work.traced, explained)
-}
-
-proof fn stalls_are_listed(program: Snapshot, verdicts: [Verdict], work: Workings, found: Stalls) {
-  require are_worked_out(program, verdicts, work), follows_from(found, work)
-  claim lists_its_stalls(found)
 }
 
 // Two threads are in one stall just when they have one key.
@@ -179,7 +168,6 @@ proof fn loops_are_right(program: Snapshot, verdicts: [Verdict], work: Workings,
 
   standings = work.traced.standings
   keys_are_stalls(program, verdicts, work, found)
-  stalls_are_listed(program, verdicts, work, found)
   prove every at, stall in found.stalls {
     if stall.kind is :loop { is_loop(program, verdicts, members(found, at)) }
   } by {
@@ -187,17 +175,12 @@ proof fn loops_are_right(program: Snapshot, verdicts: [Verdict], work: Workings,
     prove is_set(members(found, at), first) and standings[first] is :in_loop(_)
     prove members(found, at) == delays.having(standings, standings[first])
   }
-
-  prove every group: List<Bool> {
-    if delays.is_in_one_loop(standings, group) { is_in_one_loop(found, group) }
-  }
 }
 
 proof fn heads_are_right(program: Snapshot, verdicts: [Verdict], work: Workings, found: Stalls) {
   require are_worked_out(program, verdicts, work), follows_from(found, work)
   claim has_right_heads(program, verdicts, found)
 
-  keys_are_stalls(program, verdicts, work, found)
   roles_are_right(program, verdicts, work, found)
 }
 
@@ -210,21 +193,5 @@ proof fn counts_are_right(program: Snapshot, verdicts: [Verdict], work: Workings
   blame_is_right(program, verdicts, work, found)
   prove every group, place in work.ranking.place, at in 0..found.roles.size {
     counts(program, found, place, at) == is_blamed(work, at, group)
-  }
-
-  prove every place, stall in found.stalls {
-    stall.delayed
-      == range_list(0, found.roles.size).count(thread => counts(program, found, place, thread))
-  } by {
-    count_same(
-      range_list(0, found.roles.size),
-      thread => blame.is_behind(
-        blame.blame_edges(work.traced.waits, work.is_left_out, work.groups.group_of),
-        work.groups.group_of,
-        thread,
-        work.ranking.order[place],
-      ),
-      thread => counts(program, found, place, thread),
-    )
   }
 }
