@@ -146,6 +146,18 @@ so through others. The numbers are those of the rules in [NOTES.md](NOTES.md).
 - The wait graph's size is linear in the decoded threads, locks, channels, waits, holds and queued
   writers. The worklist's nested loops run at most once for each of its nodes and edges (7).
 
+These go on from the diagnosis to the stalls, before they're printed. src/stalling.stet says who is
+delayed by whom, and what loops and heads are.
+- A loop's threads are all delayed by one another, and none of their followed waits could end even
+  if exited threads let go, and all the other threads and the unlisted holders acted (13). Any
+  delayed threads of which that's true are in one loop.
+- The other stalls have just the heads. Two share a stall just when they have the same kind, and
+  were decoded as having the same stack.
+- Every delayed thread is in one loop or is counted by a stall, and no other thread is either. Its
+  stall is named just when only one counts it. Each count is exact, and the highest come first (12).
+- The claim on the exit code holds with `--stalls` too (14). Finding the stalls ends, and can't index
+  out of range.
+
 These hold for any file (6).
 - Lock, status and target words are unpacked as FORMAT.md says, and just the impossible ones are
   refused. No input makes that, or reading the file's segments and symbols, panic.
@@ -163,12 +175,17 @@ The proofs rely on what Stet's libraries claim of themselves.
 - That waking.stet and blocking.stet describe the runtime rightly. Random programs run on a working
   model of it, which goes on after the dump to see who really wakes, and who would if a knot or an
   exited thread were put right.
+- That stalling.stet says what NOTES.md does. The stalls of random programs are compared with those
+  of a slow model, and each loop stays asleep on the working model once its timeouts, receives, and
+  input or output are taken away.
+- That `--stalls` prints the same summary, and the same first four fields of the list (14).
 - All that's printed. On random programs, each thread has to be under its own verdict in the report
   and the list, with the diagnosis's counts, and a wait's line has to name and count the right
-  threads. With stacks smashed at random, the sound ones have to be shown whole. Random names have
-  to be cut in the right place. The rest of the wording, the grouping of stacks, and that printing
-  doesn't crash are tried on examples and damaged dumps.
-- The order of dead ends, and of knots that hold up equally many.
+  threads. So must each be under its own stall in the report on stalls. With stacks smashed at
+  random, the sound ones have to be shown whole. Random names have to be cut in the right place. The
+  rest of the wording, the grouping of stacks, and that printing doesn't crash are tried on examples
+  and damaged dumps.
+- The order of dead ends, of knots that hold up equally many, and of stalls that count equally many.
 - That main exits with the code that was chosen, or with 2 or 3.
 - The whole command's speed. No bound is proved on the time that the other stages take.
 
@@ -194,5 +211,6 @@ behind what), `standstill` (whether any thread can run), `diagnosis`, and `repor
 `--stalls` adds `delays` (loops and heads) and `stalls` (grouping and counting) after `diagnosis`.
 `components` and `chains` are helpers.
 
-The main claims are on `diagnose`, in src/diagnosis.stet. `well_formed`, `waking`, `blocking`,
-`letting_go` and the files that begin with `part of` have only definitions and proofs.
+The main claims are on `diagnose`, in src/diagnosis.stet, and on `find`, in src/stalls.stet.
+`well_formed`, `waking`, `blocking`, `stalling`, `letting_go` and the files that begin with `part of`
+have only definitions and proofs.
