@@ -201,7 +201,7 @@ threads hold ends of one channel, and each of its waiters waits for a different 
 That takes 0.02 s with 5,000 threads, and 23 s with 200,000.
 
 With `--stalls`, a million threads in one chain, loop or pool take up to 1.8 times as long as
-without. The shapes that are quadratic for knots are so for stalls too.
+without. The shapes that are quadratic for knots may be so for stalls.
 
 ## The code
 A dump passes through these modules in src/, in order: `image` (the file), `decode` and `waits` (its
