@@ -1,5 +1,12 @@
 # Notes
 
+## Open question
+Should a far-off timeout count as none for classifying threads too? The ticket on them says to treat
+such a thread "as one that has no timeout", but only lists changes to the report. A deadlock in which
+one thread has a far-off timeout would then be called one, against rule 1, which the ticket doesn't
+name. So rule 1 is kept: that thread and those that it might wake are wakeable, the dump isn't at a
+standstill, and the exit code may be 0. `--stalls` shows such a cycle of locks as a loop.
+
 ## Rules that must always hold
 1. A thread with a pending timeout is never called deadlocked, or stuck in any other way. A timeout
    is pending even if it's years away, or overdue.
@@ -19,6 +26,7 @@
     exact.
 13. A loop's threads could never wake but for their timeouts, receives, and input or output.
 14. `--stalls` changes no classification, knot, dead end or exit code.
+15. A timeout that isn't far off is never hidden because another thread's is.
 
 ## Other rules
 - A knot is a largest set of sleeping threads that all wait for one another, directly or not, and
@@ -62,6 +70,12 @@
 - Every wait of a loop is spelled out, as a knot's are, but only five different ones of a stall's
   heads. A wait's line names the same threads with `--stalls` as without, so it may leave a stall's
   own among those that it only counts.
+- A timeout is *far off* if it's due more than 365 days after the dump's clock. Reports lay its
+  thread out as one with no timeout. So a thread that waits for nothing else has no line for a wait.
+- Threads with far-off timeouts don't count in choosing the five different waits that a stack shows
+  under "Asleep with a timeout". Any timeout may still be among the threads "with other waits".
+- Threads that share their waits' lines get "for timeouts, the first …" even if only one of them has
+  a timeout that isn't far off.
 - Where one thread's stack runs into another's, the dump doesn't say which has the bad pointer. So
   both go on, with a warning that the rest may be another thread's. What they share is printed once,
   and later stacks refer to it.
