@@ -49,6 +49,10 @@ The report shortens long lists of threads. `--threads` prints a line for every t
 tabs between its id, its classification, what it's stuck in or behind (`knot 1`, `thread 6`,
 `several` or `-`) and its name.
 
+A timeout that's due more than 365 days (31,536,000,000 ms) after the dump's clock is *far off*, and
+reports treat it as none. It gets no line, and its thread goes under "Asleep, but might be woken"
+instead of "Asleep with a timeout". It's still pending, though, so its thread is never called stuck.
+
 The name of a function, a lock or a channel is cut after 256 characters (Unicode code points), and
 `...` is added before any offset. Stacks are grouped by address, so two that differ may look alike.
 

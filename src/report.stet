@@ -10,7 +10,20 @@ import ./wording { Wording }
 // out.
 const max_waits_per_stack = 5
 
-type Report { program: read Snapshot, words: Wording, text: Text, shown_frames: Set<u64> = Set() }
+// A timeout that's due more than this long after the dump is far off.
+const max_timeout_ms: u64 = 365 * 24 * 60 * 60 * 1000
+
+type Report {
+  program: read Snapshot,
+  clock_ms: u64,
+  words: Wording,
+  text: Text = "",
+  shown_frames: Set<u64> = Set(),
+}
+
+fn Report.new(dump: Image, program: Snapshot, found: Diagnosis) -> Report {
+  Report { program, clock_ms: dump.clock_ms, words: Wording.new(dump, program, found.verdicts) }
+}
 
 // The threads that have each verdict, or each role.
 type Buckets<K: Key> { threads: Map<K, List<u32>> }
@@ -27,14 +40,14 @@ fn Buckets.of(self, key: K) -> [u32] {
 
 pub fn of(dump: Image, program: Snapshot, found: Diagnosis) -> Text {
   buckets = buckets_by(found.verdicts)
-  var report = Report { program, words: Wording.new(dump, program, found.verdicts), text: "" }
+  var report = Report.new(dump, program, found)
   report.summary(found)
   report.deadlocks(found, buckets)
   report.dead_ends(found, buckets)
   report.section("Frozen", buckets.of(:frozen))
 
-  timed = buckets.of(:wakeable).filter(at => program.threads[at].deadline_ms is not none)
-  untimed = buckets.of(:wakeable).filter(at => program.threads[at].deadline_ms is none)
+  timed = buckets.of(:wakeable).filter(at => report.deadline_ms(at) is not none)
+  untimed = buckets.of(:wakeable).filter(at => report.deadline_ms(at) is none)
   report.section("Asleep with a timeout", timed)
   report.section("Asleep, but might be woken", untimed)
   report.section("Running", buckets.of(:running))
@@ -42,7 +55,7 @@ pub fn of(dump: Image, program: Snapshot, found: Diagnosis) -> Text {
 }
 
 pub fn of_stalls(dump: Image, program: Snapshot, found: Diagnosis, stalled: Stalls) -> Text {
-  var report = Report { program, words: Wording.new(dump, program, found.verdicts), text: "" }
+  var report = Report.new(dump, program, found)
   report.summary(found)
   if stalled.stalls.is_empty() { report.text.add("No stall was found.\n") }
   for at, stall in stalled.stalls { report.stall(at + 1, stall) }
@@ -54,6 +67,27 @@ pub fn of_stalls(dump: Image, program: Snapshot, found: Diagnosis, stalled: Stal
 
   report.section("Delayed by several stalls", buckets.of(:delayed(none)))
   report.text
+}
+
+// A far-off timeout is how code says "wait forever", so a report treats it as none. The diagnosis
+// doesn't, since a thread with any pending timeout is never called stuck.
+fn unless_far_off(deadline_ms: u64?, clock_ms: u64) -> u64? {
+  claim if deadline_ms is some(due) and due <= clock_ms + 31_536_000_000 {
+    result == due
+  } else {
+    result is none
+  }
+
+  // One that's overdue is always kept, however late the clock is.
+  claim if deadline_ms is some(due) and due <= clock_ms { result == due }
+  claim never panics
+
+  due_ms = try deadline_ms
+  if due_ms > clock_ms and due_ms - clock_ms > max_timeout_ms { none } else { due_ms }
+}
+
+fn Report.deadline_ms(self, thread: u32) -> u64? {
+  unless_far_off(@program.threads[thread].deadline_ms, @clock_ms)
 }
 
 fn thread_count(count: Int) -> Text { count.with_noun("thread") }
@@ -193,7 +227,7 @@ fn Report.sleepers(edit self, threads: [u32], max_waits: Int) {
       lead = "or"
     }
 
-    if group.filter_map(at => @program.threads[at].deadline_ms).min() is some(deadline_ms) {
+    if group.filter_map(at => @deadline_ms(at)).min() is some(deadline_ms) {
       which = if group.size == 1 { "a timeout," } else { "timeouts, the first" }
       @text.add("    {lead} for {which} {@words.timeout(deadline_ms)}\n")
     }
