@@ -162,6 +162,9 @@ delayed by whom, and what loops and heads are.
 - The claim on the exit code holds with `--stalls` too (14). Finding the stalls ends, and can't index
   out of range.
 
+The function that picks the deadlines for a report keeps just those that aren't far off, for any
+deadline and clock. That the report uses it rightly is only tested.
+
 These hold for any file (6).
 - Lock, status and target words are unpacked as FORMAT.md says, and just the impossible ones are
   refused. No input makes that, or reading the file's segments and symbols, panic.
@@ -189,6 +192,8 @@ The proofs rely on what Stet's libraries claim of themselves.
   random, the sound ones have to be shown whole. Random names have to be cut in the right place. The
   rest of the wording, the grouping of stacks, and that printing doesn't crash are tried on examples
   and damaged dumps.
+- That reports treat a far-off timeout as none, and hide no other for it (15). Random programs are
+  reported with and without theirs, and a random crowd has to show its first other timeout.
 - The order of dead ends, of knots that hold up equally many, and of stalls that count equally many.
 - That main exits with the code that was chosen, or with 2 or 3.
 - The whole command's speed. No bound is proved on the time that the other stages take.

@@ -212,6 +212,27 @@ fn threads(count: Int) -> Text {
   if count == 1 { "1 thread" } else { "{count} threads" }
 }
 
+const year_ms: u64 = 31_536_000_000
+
+// Draws a deadline that's overdue, soon, on either side of a year away, or as late as can be.
+fn random_deadline(edit rng: random.Rng) -> u64 {
+  now = worlds.clock_ms
+  starts = [0, now - 1, now + 5000, now + year_ms - 1, u64(1) << 63, u64.max_value() - 2]
+  starts[rng.below(starts.size)] + u64(rng.below(3))
+}
+
+fn with_random_deadlines(take world: World, edit rng: random.Rng) -> World {
+  for edit fiber in world.fibers {
+    if fiber.deadline_ms is not none { fiber.deadline_ms = random_deadline(edit rng) }
+  }
+
+  world
+}
+
+fn has_near_timeout(fiber: Fiber) -> Bool {
+  fiber.deadline_ms is some(due) and due <= worlds.clock_ms + year_ms
+}
+
 // Returns the heading that a thread has to be under. Its counts are taken from the verdicts, or
 // from the diagnosis where that's what is proved.
 fn heading_of(world: World, found: Diagnosis, at: Int) -> Text? {
@@ -229,8 +250,8 @@ fn heading_of(world: World, found: Diagnosis, at: Int) -> Text? {
     :stranded(none) => "Stranded by several exited threads: {alike}"
     :frozen => "Frozen: {alike}"
     :wakeable => {
-      timed = world.fibers.count(fiber => fiber.phase is :asleep and fiber.deadline_ms is not none)
-      if world.fibers[at].deadline_ms is none {
+      timed = world.fibers.count(fiber => fiber.phase is :asleep and has_near_timeout(fiber))
+      if not has_near_timeout(world.fibers[at]) {
         wakeable = found.verdicts.count(other => other is :wakeable)
         "Asleep, but might be woken: {threads(wakeable - timed)}"
       } else {
@@ -275,7 +296,7 @@ test "each thread is under its own verdict's heading, and every count is the dia
   var has_two_knots = false, has_two_dead_ends = false, has_frozen = false
   for seed in 0..1500 {
     var rng = random.new(u64(seed))
-    var world = spindle.random_untidy_world(edit rng)
+    var world = with_random_deadlines(spindle.random_untidy_world(edit rng), edit rng)
     for at in 0..world.fibers.size { world.fibers[at].stack = [u64(0xa0 + at)] }
     file = world.memory().dump()
     dump = image.read(file)
@@ -379,4 +400,55 @@ test "each thread is under its own role's heading, and the stalls come first, in
   }
 
   expect has_second_section and has_several
+}
+
+test "given the same verdicts, both reports read as if the far-off timeouts weren't there" {
+  var changed = 0
+  for seed in 0..1000 {
+    var rng = random.new(u64(seed))
+    world = with_random_deadlines(spindle.random_slow_world(edit rng), edit rng)
+    file = world.memory().dump()
+    dump = image.read(file)
+    program = decode.decode(dump)
+    found = diagnosis.diagnose(program)
+    stalled = stalls.find(program, found.verdicts)
+
+    var without = copy program
+    for at, fiber in world.fibers {
+      if not has_near_timeout(fiber) { without.threads[at].deadline_ms = none }
+    }
+
+    expect of(dump, program, found) == of(dump, without, found)
+    expect of_stalls(dump, program, found, stalled) == of_stalls(dump, without, found, stalled)
+    if without != program { changed += 1 }
+  }
+
+  expect changed > 100
+}
+
+test "a crowd's first timeout is shown, whichever of the others are far off" (seed: u64) {
+  var rng = random.new(seed)
+  crowd = List.filled_by(1 + rng.below(6), _ => Fiber {
+    waits: [:own(0)],
+    deadline_ms: if rng.below(4) == 0 { none } else { random_deadline(edit rng) },
+  })
+
+  near = crowd.filter(fiber => has_near_timeout(fiber)).filter_map(fiber => fiber.deadline_ms)
+  var endings = List<Text>()
+  if near.min() is some(first) {
+    left = Int(first) - Int(worlds.clock_ms)
+    endings.push(
+      if left < 0 { "overdue" } else { "due in {left / 1000}.{(left % 1000).zero_pad(3)}s" }
+    )
+  }
+
+  world = World { fibers: crowd + [Fiber { phase: :ready, holds: [:own(0)] }] }
+  for text in [report_of(world.memory()), stalls_and_report(world).1] {
+    shown = text.lines().filter_map(line => {
+      line.strip_prefix("    or for a timeout, ")
+        else line.strip_prefix("    or for timeouts, the first ")
+    })
+
+    expect shown.map(ending => copy ending) == endings
+  }
 }

@@ -82,6 +82,16 @@ def frozen(dump, n):
     return [f"== Frozen: {n + 1:,} threads =="]
 
 
+def idle(dump, n):
+    """Workers that wait forever by a huge timeout, and one among them that doesn't."""
+    jobs = dump.channel()
+    dump.hold(dump.thread("main", state=RUNNING), SEND, jobs)
+    for at in range(n + 1):
+        worker = dump.thread("worker", timeout_ms=1000 if at == n // 2 else 2**63 + at)
+        dump.wait(worker, RECEIVE, jobs)
+    return ["with a timeout: 1 thread ==", "due in 1.000s", f"might be woken: {n:,} threads =="]
+
+
 def deep(dump, n):
     """One stack with n frames."""
     dump.thread("recursion", "again " * n, RUNNING)
@@ -198,7 +208,7 @@ def check(shape, n, exit_code, *options):
 
 size = int(sys.argv[1]) if len(sys.argv) > 1 else 200_000
 cases = [(shape, size) for shape in (ring, chain, crowd, queue, leftovers, frozen, deep, merged)]
-for shape, n in cases + [(wordy, 20_000), (ladder, 5000), (onion, 5000)]:
-    check(shape, n, int(shape not in (chain, deep, wordy, merged)))
+for shape, n in cases + [(idle, size), (wordy, 20_000), (ladder, 5000), (onion, 5000)]:
+    check(shape, n, int(shape not in (chain, idle, deep, wordy, merged)))
 for shape in (delayed_chain, loop, pool, motley, convoy):
     check(shape, size, 0, "--stalls")
