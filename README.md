@@ -124,56 +124,61 @@ each line of the list has a fifth field: `in stall 1`, `delayed by stall 1`, `de
 `-`. A stall is no proof of a hang, so the exit code is the same as without `--stalls`.
 
 ## What's proved
-These start from the decoded dump, and end at the diagnosis, before it's printed. They're stated in
-the runtime's own terms: src/waking.stet says when a wait might end and what a standstill is, and
-src/blocking.stet says who waits for whom and what a deadlock is. Waiting for a thread includes doing
-so through others. The numbers are those of the rules in [NOTES.md](NOTES.md).
+The numbers in brackets are those of the rules in [NOTES.md](NOTES.md). The proofs rely on what Stet's
+libraries claim of themselves.
+
+**The classifications and counts** are proved from the decoded dump, up to where they're printed.
+src/waking.stet says when a wait might end, and src/blocking.stet says who waits for whom.
+
+They count any chance of waking, so a wakeable thread may still never wake. A far-off timeout counts,
+and one free slot or one message in a channel counts for every thread that waits for it.
 - Every thread gets exactly one classification, and is called running or exited just when it is (4).
 - A sleeping thread with a pending timeout is called wakeable (1). So is one with a wait that's
-  already satisfied, or that the outside world or the threads called running or wakeable might
-  satisfy, or an unlisted holder might away from a standstill (2).
+  already satisfied, or that the outside world or a running or wakeable thread might satisfy. An
+  unlisted holder counts too, except at a standstill (2).
 - Threads that nothing could wake but one another are all called stuck, and no others are (3). The
-  exit code that's chosen for a usable dump is 1 if there are any, and 0 if not.
-- No thread is called wakeable at a standstill (10), and none is called frozen away from one (11) or
-  in a dump with no unlisted holder. The frozen threads are just the stuck ones that might wake if
-  the unlisted holders could act.
-- Each knot's threads all wait for one another, and would stay asleep even if exited threads let go,
-  and all the other threads and the unlisted holders acted. Any threads of which that's true are
-  called deadlocked, in one knot (5).
-- A stuck thread that's neither deadlocked nor frozen is called behind if it waits for a knot, and
-  stranded if not. Its cause is named just when it has only one, and it's the right one (5).
+  exit code that's chosen for a usable dump is 1 if there are any, and 0 if not, with or without
+  `--stalls` (14).
+- No thread is called wakeable at a standstill (10). A thread is only called frozen at a standstill
+  (11), in a dump with an unlisted holder. The frozen threads are just the stuck ones that might wake
+  if the unlisted holders could act.
+- Each knot's threads all wait for one another, directly or through others of the knot. They would
+  stay asleep even if exited threads let go, and all the other threads and the unlisted holders
+  acted. Any threads of which that's true are called deadlocked, in one knot (5).
+- A stuck thread that's neither deadlocked nor frozen is *held up* by each knot or exited thread that
+  it waits for, directly or through other such threads. So a chain of waits ends at the first knot,
+  and doesn't pass through a wakeable or frozen thread. The thread is called behind if a knot holds
+  it up, and stranded if not. Its cause is named just when only one thing holds it up (5).
 - The number of threads that each knot or exited thread holds up is exact, and no exited thread that
-  holds any up is left out. The knots that hold up the most come first (5).
+  holds any up is left out. The knots that hold up the most come first (5). A knot that waits for
+  another adds nothing to that one's count, so a knot that "holds up 0 others" may still block some.
 - Had the exited threads let go of everything, the same threads would form the same knots (8), and
   each stranded thread would be called wakeable or frozen (9). See src/letting_go.stet.
-- A queued reader is judged by the writers ahead of it in its lock's queue, as that was decoded.
-- The wait graph's size is linear in the decoded threads, locks, channels, waits, holds and queued
-  writers. The worklist's nested loops run at most once for each of its nodes and edges (7).
+- A thread that's queued to read a lock with no owner waits for just the writers ahead of it.
+- The graph of who waits for what grows in proportion to the threads, locks, channels, waits, holds
+  and queued writers. The main loop of crossing off visits each node and edge once at most (7).
 
-These go on from the diagnosis to the stalls, before they're printed. src/stalling.stet says who is
-delayed by whom, and what loops and heads are.
+**The stalls** are proved from those classifications, up to where they're printed. src/stalling.stet
+says who is delayed by whom, and what loops and heads are.
 - A loop's threads are all delayed by one another, and none of their followed waits could end even
   if exited threads let go, and all the other threads and the unlisted holders acted (13). Any
   delayed threads of which that's true are in one loop.
-- The other stalls have just the heads. Two share a stall just when they have the same kind, and
-  were decoded as having the same stack.
-- Every delayed thread is in one loop or is counted by a stall, and no other thread is either. Its
+- Every head is in a stall, and a stall that isn't a loop has only heads. Two heads share a stall
+  just when they're of the same kind, and were decoded as having the same stack.
+- Every delayed thread is in one loop or is counted by a stall, and only delayed threads are. Its
   stall is named just when only one counts it. Each count is exact, and the highest come first (12).
-- The claim on the exit code holds with `--stalls` too (14). Finding the stalls ends, and can't index
-  out of range.
 
-The function that picks the deadlines for a report keeps just those that aren't far off, for any
-deadline and clock. That the report uses it rightly is only tested.
+**The limit of 365 days** is proved to tell far-off timeouts from the others, for any deadline and
+clock. That the reports then leave out the right ones is only tested.
 
-These hold for any file (6).
-- Lock, status and target words are unpacked as FORMAT.md says, and just the impossible ones are
-  refused. No input makes that, or reading the file's segments and symbols, panic.
+**For any file,** however damaged, these parts of rule 6 are proved. Which files are refused is only
+tested.
+- Lock, status and target words are unpacked as FORMAT.md says, and unpacking fails on just the bit
+  patterns that it rules out. No input makes that, or reading the file's segments and symbols, panic.
 - Following the pointers ends, however they loop. It either refuses the dump, or gives a decoded one
   that's as consistent as the proofs above need (src/well_formed.stet).
-- The diagnosis ends too. Neither it nor the decoder can index out of range, and every stuck thread
-  has a cause. They do panic on a dump that's too large, as described below.
-
-The proofs rely on what Stet's libraries claim of themselves.
+- Classifying the threads and finding the stalls end too. None of these three stages can index out
+  of range, but they do panic on a dump that's too large, as described below.
 
 ## What's only tested
 - That the decoded dump says what the file does, that a sound dump is accepted, and that a damaged
