@@ -99,3 +99,64 @@ These known gaps behave as README.md and NOTES.md say.
 - A frame pointer that leads to a lock that nobody waits for gives a wrong stack, with no warning.
 - The nested knots that README.md lists took 51 s here, with 50,000 threads. The listed shapes are
   quadratic for stalls too: 50 s for as many in nested loops, and 38 s for a channel with 200,000.
+
+## 2027-01-07, at 723c641
+No new bug was found. The code is as the review above saw it, so its bugs and questions stand.
+
+### What was tried
+- The ticket's first "must hold": 4,000 random dumps of 12 to 120 threads with no far-off timeout got
+  the same bytes and exit codes from this build and the one before the ticket (afd7a80), in all four
+  modes. A million threads take no more time or memory than they did. All 30 given cases match.
+- The same dumps with the list of threads shuffled. Only the order and the numbering changed in the
+  lists and the headings.
+- Sound dumps of 1 to 8 GB, from a file and a pipe. A dump inside another's memory, one with no
+  threads, non-blocking pipes, a limit on the output's size, and odd command lines.
+- A file that's rewritten while it's read, 2,000 times. It was always answered rightly or refused.
+- Speed on 200,000 segments spaced 256 bytes to 2^45 apart, on databases of up to 200,000 threads
+  that share row locks, and on a million waits in one thread or across 2,500. The slowest took 3 s.
+- 8,000 random patterns of threads, each repeated 6,000 times, to search for quadratic shapes. Nine
+  were slow. All have thousands of dead ends or stalls, like those under Bug 1 above. The plainest
+  new one is a chain of locks, each read by a running thread with its own stack and by the writer
+  that's queued for the lock before. With 200,000 threads, `--stalls` takes 32 s, against 0.2 s.
+
+### For the owner to decide
+Each of these was seen. The worst are first.
+
+1. **Should a far-off timeout be able to push a near one out of the report?** Read strictly, this
+   breaks rule 15, "never hidden because another thread's is". Thirteen threads have one stack. Three
+   wait for one lock, and the first times out in 1 ms. Five pairs wait for five other locks, for a day.
+
+       PYTHONPATH=examples python3 -B - <<'END' | tmp/main
+       from make_dump import *
+       OTHER, dump = 2**62, Dump()
+       main = dump.thread("main", state=RUNNING)
+       for at, timeouts in enumerate([[1, OTHER, OTHER]] + 5 * [[86_400_000] * 2]):
+           lock = dump.lock(f"shard{at}")
+           dump.hold(main, OWN, lock)
+           for ms in timeouts:
+               dump.wait(dump.thread("w", timeout_ms=ms), OWN, lock)
+       sys.stdout.buffer.write(dump.file())
+       END
+
+   The report shows the five pairs, "and 1 thread with other waits". It does show "the first due in
+   0.001s" if `OTHER` is a day, and the build before the ticket shows it for this very dump. It isn't
+   called a bug, because the ticket asks for this answer too: it's exactly the old one for `OTHER =
+   None`. Always showing the most urgent timeout (question 2 above) would settle this case.
+2. **Should a thread that was just woken still count as waiting on a channel?** FORMAT.md lets it keep
+   its waiters, and it's called running. But its leftover waiter makes every wait on the channel's
+   other side "already satisfied". No report shows that waiter, and NOTES.md has no rule on it.
+   - 1,000 threads wait to send on an unbuffered channel, whose one receiver is running. That's
+     "STALL 1: 1 running thread delays 1,000 others". With the leftover, it's "No stall was found."
+   - `a` owns a lock and waits to send. `b` has the only receiving end, and waits for the lock. That's
+     a knot. If a running thread with no end has a leftover waiter to receive, it's "No deadlock was
+     found." and exit code 0. A real runtime may never leave a waiter without an end, though.
+3. **Should a lock that's free for an instant hide its queue?** 1,000 writers are queued for a lock
+   that's been released and not yet taken. Only the first can have it, as the queue is served in
+   order, but `--stalls` says "No stall was found." This is question 4 above, for locks.
+4. **Should the order of a thread's waits matter?** 240 workers with one stack all wait to receive
+   from the same four channels, and list their waiters in all 24 orders. The report prints the same
+   four waits five times, "and 190 threads with other waits". They have no other waits.
+5. **Should a file that isn't a dump be refused before it's all read?** README.md says that the whole
+   dump is read into memory, and so is a wrong file, such as a core file beside the dump. 10 GB of
+   zeros took 11 s and 10 GB to be refused. With 3 GB of them and a limit of 1 GB on memory, it
+   printed "The program ran out of memory." and a trace, and exited with 102, and not 2.
