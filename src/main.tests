@@ -893,6 +893,7 @@ test "a thread isn't called stuck though only a far-off timeout could wake it" w
 
       #1 update
         waits to own lock table, held by #1 update
+        or for a far-off timeout
       stack:
         update+0x10
 
@@ -902,12 +903,101 @@ test "a thread isn't called stuck though only a far-off timeout could wake it" w
         get+0x10
 
       #3 parked
+        waits for a far-off timeout
       stack:
         sleep+0x10
 
     """
 
   expect_output(scene, "", CommandResult { stdout })
+}
+
+// Two threads take two locks in opposite orders, and only a far-off timeout will part them.
+fn far_off_cycle() -> Scene {
+  debit = Fiber { name: "debit", holds: [:own(0)], waits: [:own(1)], stack: calls([1]) }
+  http = Fiber { name: "http", waits: [:own(0)], stack: calls([2]) }
+  fibers = [
+    Fiber { name: "main", deadline_ms: forever_ms, stack: calls([0]) },
+    Fiber { name: "listen", waits: [:io(3)], deadline_ms: forever_ms, stack: calls([0]) },
+    Fiber { ..debit, deadline_ms: forever_ms },
+    Fiber { name: "credit", holds: [:own(1)], waits: [:own(0)], stack: calls([1]) },
+    http,
+    Fiber { ..http, deadline_ms: forever_ms },
+    Fiber { ..http, deadline_ms: worlds.clock_ms + 5000 },
+  ]
+
+  Scene { world: World { fibers }, functions: ["park", "transfer", "serve"], locks: ["a", "b"] }
+}
+
+test "a far-off timeout is shown where it's all that keeps a thread wakeable" with scenarios {
+  stdout = """
+    7 threads in the dump
+      7 wakeable
+    No deadlock was found.
+
+    == Asleep with a timeout: 1 thread ==
+
+      #7 http
+        waits to own lock a, held by #3 debit
+        or for a timeout, due in 5.000s
+      stack:
+        serve+0x10
+
+    == Asleep, but might be woken: 6 threads ==
+
+      #1 main
+        waits for a far-off timeout
+      #2 listen
+        waits for input or output on descriptor 3
+      stack of these 2 threads:
+        park+0x10
+
+      #3 debit
+        waits to own lock b, held by #4 credit
+        or for a far-off timeout
+      #4 credit
+        waits to own lock a, held by #3 debit
+      stack of these 2 threads:
+        transfer+0x10
+
+      #5 http and #6 http
+        wait to own lock a, held by #3 debit
+        or for a far-off timeout
+      stack of these 2 threads:
+        serve+0x10
+
+    """
+
+  expect_output(far_off_cycle(), "", CommandResult { stdout })
+}
+
+test "the report on stalls shows it too, unless it gives a nearer timeout" with scenarios {
+  stdout = """
+    7 threads in the dump
+      7 wakeable
+    No deadlock was found.
+
+    == STALL 1: a loop of 2 threads delays 3 others ==
+
+      #3 debit
+        waits to own lock b, held by #4 credit
+        or for a far-off timeout
+      #4 credit
+        waits to own lock a, held by #3 debit
+      stack of these 2 threads:
+        transfer+0x10
+
+    == Delayed by stall 1 alone: 3 threads ==
+
+      #5 http, #6 http and #7 http
+        wait to own lock a, held by #3 debit
+        or for timeouts, the first due in 5.000s
+      stack of these 3 threads:
+        serve+0x10
+
+    """
+
+  expect_output(far_off_cycle(), "--stalls", CommandResult { stdout })
 }
 
 test "a dump with no threads has no deadlock" with scenarios {
