@@ -1,15 +1,8 @@
 # Notes
 
-## Open question
-Should a far-off timeout count as none for classifying threads too? The ticket on them says to treat
-such a thread "as one that has no timeout", but only lists changes to the report. A deadlock in which
-one thread has a far-off timeout would then be called one, against rule 1, which the ticket doesn't
-name. So rule 1 is kept: that thread and those that it might wake are wakeable, the dump isn't at a
-standstill, and the exit code may be 0. `--stalls` shows such a cycle of locks as a loop.
-
 ## Rules that must always hold
 1. A thread with a pending timeout is never called deadlocked, or stuck in any other way. A timeout
-   is pending even if it's years away, or overdue.
+   is pending even if it's far off, or overdue.
 2. Nor is a thread that a running thread might wake, directly or through other threads.
 3. If the dump shows that nothing can ever wake a thread, it's reported as stuck.
 4. Every thread gets exactly one classification.
@@ -27,6 +20,7 @@ standstill, and the exit code may be 0. `--stalls` shows such a cycle of locks a
 13. A loop's threads could never wake but for their timeouts, receives, and input or output.
 14. `--stalls` changes no classification, knot, dead end or exit code.
 15. A timeout that isn't far off is never hidden because another thread's is.
+16. Every sleeping thread that a report lists has a line for what it waits for.
 
 ## Other rules
 - A knot is a largest set of sleeping threads that all wait for one another, directly or not, and
@@ -70,8 +64,10 @@ standstill, and the exit code may be 0. `--stalls` shows such a cycle of locks a
 - Every wait of a loop is spelled out, as a knot's are, but only five different ones of a stall's
   heads. A wait's line names the same threads with `--stalls` as without, so it may leave a stall's
   own among those that it only counts.
-- A timeout is *far off* if it's due more than 365 days after the dump's clock. Reports lay its
-  thread out as one with no timeout. So a thread that waits for nothing else has no line for a wait.
+- A timeout is *far off* if it's due more than 365 days after the dump's clock. Reports put its
+  thread in the same section and group as one with no timeout.
+- Whether a far-off timeout matters is judged with all of them gone at once. So if two threads in a
+  cycle each have one, both matter, and so does that of a thread that would only be behind them.
 - Threads with far-off timeouts don't count in choosing the five different waits that a stack shows
   under "Asleep with a timeout". Any timeout may still be among the threads "with other waits".
 - Threads that share their waits' lines get "for timeouts, the first …" even if only one of them has

@@ -49,9 +49,12 @@ The report shortens long lists of threads. `--threads` prints a line for every t
 tabs between its id, its classification, what it's stuck in or behind (`knot 1`, `thread 6`,
 `several` or `-`) and its name.
 
-A timeout that's due more than 365 days (31,536,000,000 ms) after the dump's clock is *far off*, and
-reports treat it as none. It gets no line, and its thread goes under "Asleep, but might be woken"
-instead of "Asleep with a timeout". It's still pending, though, so its thread is never called stuck.
+A timeout that's due more than 365 days (31,536,000,000 ms) after the dump's clock is *far off*. Its
+thread goes under "Asleep, but might be woken" instead of "Asleep with a timeout". It's still
+pending, though, so its thread is never called stuck. It *matters* if its thread would be stuck were
+no far-off timeout ever to fire, and only then does it get a line: "or for a far-off timeout".
+Threads that share their lines get that one if any of theirs matters, and none has a nearer timeout.
+**So if a hung program gets "No deadlock was found.", look for that line.**
 
 The name of a function, a lock or a channel is cut after 256 characters (Unicode code points), and
 `...` is added before any offset. Stacks are grouped by address, so two that differ may look alike.

@@ -292,6 +292,40 @@ pub fn diagnose(program: Snapshot) -> Diagnosis {
   found
 }
 
+// Flags the threads that `diagnose` calls stuck. It takes linear time, which telling their knots
+// apart and counting behind them may not.
+pub fn flag_stuck(program: Snapshot) -> List<Bool> {
+  proved require is_well_formed(program)
+  claim result.size == program.threads.size, never_wakes(program, result)
+  claim every group: List<Bool> {
+    if never_wakes(program, group) { is_within(group, result) }
+  }
+
+  claim terminates
+
+  if standstill.is_reached(program) {
+    return program.threads.map(thread => thread.state is :asleep)
+  }
+
+  waits = events.graph_of(program)
+  if max(waits.rules.size, waits.edges.size) >= chain_end { too_large() }
+  proof events.edges_are_in_range(program, waits)
+  is_live = waits.cross_off()
+  is_stuck = List.filled_by(
+    program.threads.size,
+    at => program.threads[at].state is :asleep and not is_live[at],
+  )
+
+  proof stuck_threads_stay_asleep(program, waits, is_live, is_stuck)
+  prove every group: List<Bool> {
+    if stays_asleep(program, group, :kept) { is_within(group, is_stuck) }
+  } by {
+    held_threads_are_stuck(program, waits, is_live, group, :kept)
+  }
+
+  is_stuck
+}
+
 // What the stuck threads are stuck on.
 type Causes {
   roots: Roots,

@@ -1,28 +1,35 @@
 // Writes the report for a person: the knots, then what's stuck behind them, and then the rest.
 // The report on stalls has the same summary, then the stalls, and then what they delay.
 import ./diagnosis { Class, Diagnosis, Verdict }
+import ./far_off { unless_far_off }
 import ./image { Image }
 import ./snapshot { Snapshot, Stack, Wait }
 import ./stalls { Role, Stall, Stalls }
+import ./well_formed { is_well_formed }
 import ./wording { Wording }
 
 // Outside a knot or a loop, only this many of the different waits that share a stack are spelled
 // out.
 const max_waits_per_stack = 5
 
-// A timeout that's due more than this long after the dump is far off.
-const max_timeout_ms: u64 = 365 * 24 * 60 * 60 * 1000
-
 type Report {
   program: read Snapshot,
   clock_ms: u64,
+  far_off_matters: List<Bool>,  // For each thread.
   words: Wording,
   text: Text = "",
   shown_frames: Set<u64> = Set(),
 }
 
 fn Report.new(dump: Image, program: Snapshot, found: Diagnosis) -> Report {
-  Report { program, clock_ms: dump.clock_ms, words: Wording.new(dump, program, found.verdicts) }
+  proved require is_well_formed(program)
+
+  Report {
+    program,
+    clock_ms: dump.clock_ms,
+    far_off_matters: far_off.flag_mattering(program, dump.clock_ms),
+    words: Wording.new(dump, program, found.verdicts),
+  }
 }
 
 // The threads that have each verdict, or each role.
@@ -39,6 +46,8 @@ fn Buckets.of(self, key: K) -> [u32] {
 }
 
 pub fn of(dump: Image, program: Snapshot, found: Diagnosis) -> Text {
+  proved require is_well_formed(program)
+
   buckets = buckets_by(found.verdicts)
   var report = Report.new(dump, program, found)
   report.summary(found)
@@ -55,6 +64,8 @@ pub fn of(dump: Image, program: Snapshot, found: Diagnosis) -> Text {
 }
 
 pub fn of_stalls(dump: Image, program: Snapshot, found: Diagnosis, stalled: Stalls) -> Text {
+  proved require is_well_formed(program)
+
   var report = Report.new(dump, program, found)
   report.summary(found)
   if stalled.stalls.is_empty() { report.text.add("No stall was found.\n") }
@@ -67,23 +78,6 @@ pub fn of_stalls(dump: Image, program: Snapshot, found: Diagnosis, stalled: Stal
 
   report.section("Delayed by several stalls", buckets.of(:delayed(none)))
   report.text
-}
-
-// A far-off timeout is how code says "wait forever", so a report treats it as none. The diagnosis
-// doesn't, since a thread with any pending timeout is never called stuck.
-fn unless_far_off(deadline_ms: u64?, clock_ms: u64) -> u64? {
-  claim if deadline_ms is some(due) and due <= clock_ms + 31_536_000_000 {
-    result == due
-  } else {
-    result is none
-  }
-
-  // One that's overdue is always kept, however late the clock is.
-  claim if deadline_ms is some(due) and due <= clock_ms { result == due }
-  claim never panics
-
-  due_ms = try deadline_ms
-  if due_ms > clock_ms and due_ms - clock_ms > max_timeout_ms { none } else { due_ms }
 }
 
 fn Report.deadline_ms(self, thread: u32) -> u64? {
@@ -230,6 +224,8 @@ fn Report.sleepers(edit self, threads: [u32], max_waits: Int) {
     if group.filter_map(at => @deadline_ms(at)).min() is some(deadline_ms) {
       which = if group.size == 1 { "a timeout," } else { "timeouts, the first" }
       @text.add("    {lead} for {which} {@words.timeout(deadline_ms)}\n")
+    } else if group.any(at => @far_off_matters[at]) {
+      @text.add("    {lead} for a far-off timeout\n")
     }
   }
 

@@ -402,7 +402,11 @@ test "each thread is under its own role's heading, and the stalls come first, in
   expect has_second_section and has_several
 }
 
-test "given the same verdicts, both reports read as if the far-off timeouts weren't there" {
+fn without_far_off_lines(text: Str) -> Text {
+  text.split('\n').filter(line => not line.ends_with(" for a far-off timeout")).join("\n")
+}
+
+test "given the same verdicts, far-off timeouts change nothing in a report but their own lines" {
   var changed = 0
   for seed in 0..1000 {
     var rng = random.new(u64(seed))
@@ -418,8 +422,9 @@ test "given the same verdicts, both reports read as if the far-off timeouts were
       if not has_near_timeout(fiber) { without.threads[at].deadline_ms = none }
     }
 
-    expect of(dump, program, found) == of(dump, without, found)
-    expect of_stalls(dump, program, found, stalled) == of_stalls(dump, without, found, stalled)
+    expect without_far_off_lines(of(dump, program, found)) == of(dump, without, found)
+    expect without_far_off_lines(of_stalls(dump, program, found, stalled))
+      == of_stalls(dump, without, found, stalled)
     if without != program { changed += 1 }
   }
 

@@ -92,6 +92,18 @@ def idle(dump, n):
     return ["with a timeout: 1 thread ==", "due in 1.000s", f"might be woken: {n:,} threads =="]
 
 
+def patient(dump, n):
+    """But for its far-off timeouts, this would be n / 2 knots, each with one more thread behind it
+    than the last. Counting those would take quadratic time."""
+    last = None
+    for _ in range(n // 2):
+        sleeper, waiter = dump.thread("sleeper", timeout_ms=2**63), dump.thread("rung")
+        dump.wait(waiter, JOIN, sleeper)
+        dump.wait(waiter, JOIN, last or sleeper)
+        last = waiter
+    return [f" and {n // 2 - 3:,} more\n    wait for a far-off timeout\n"]
+
+
 def deep(dump, n):
     """One stack with n frames."""
     dump.thread("recursion", "again " * n, RUNNING)
@@ -207,8 +219,12 @@ def check(shape, n, exit_code, *options):
 
 
 size = int(sys.argv[1]) if len(sys.argv) > 1 else 200_000
-cases = [(shape, size) for shape in (ring, chain, crowd, queue, leftovers, frozen, deep, merged)]
-for shape, n in cases + [(idle, size), (wordy, 20_000), (ladder, 5000), (onion, 5000)]:
-    check(shape, n, int(shape not in (chain, idle, deep, wordy, merged)))
+for shape in (ring, crowd, queue, leftovers, frozen):
+    check(shape, size, 1)
+for shape in (chain, idle, patient, deep, merged):
+    check(shape, size, 0)
+check(wordy, 20_000, 0)
+for shape in (ladder, onion):
+    check(shape, 5000, 1)
 for shape in (delayed_chain, loop, pool, motley, convoy):
     check(shape, size, 0, "--stalls")
