@@ -1,12 +1,13 @@
 // Reads both reports back, and checks the lines that say who waits for what, on random programs.
 import random { Rng }
+import ./crowds { crowded_world, threads_in_the_way }
 import ./decode
-import ./diagnosis
+import ./diagnosis { Verdict }
 import ./image
 import ./report
 import ./spindle
 import ./stalls
-import ./worlds { Fiber, World, clock_ms }
+import ./worlds { Aim, Fiber, World, clock_ms }
 
 // The threads that a phrase such as "#1, #2, #3 and 4 more" names, and how many it has in all.
 data Names { named: List<Int>, size: Int }
@@ -119,4 +120,79 @@ test "every sleeper has a line, and a far-off timeout has one if its thread neve
   }
 
   expect shown > 100 and left_out > 100 and frozen > 10
+}
+
+// Draws a crowd in which a few threads are knots or loops by themselves, or have a way out. Each
+// thread has a stack of its own.
+fn tangled_world(edit rng: Rng) -> World {
+  var world = crowded_world(edit rng)
+  has_timeouts = rng.below(2) == 0
+  for at in 0..world.fibers.size {
+    edit fiber = world.fibers[at]
+    fiber.stack = [u64(0xa0 + at)]
+    if fiber.phase is :exited { continue }
+    if not has_timeouts { fiber.deadline_ms = none }
+    match rng.below(8) {
+      0 | 1 => fiber.waits = [:join(at)]
+      2 => fiber.waits.push(:join(rng.below(16)))
+      else => {}
+    }
+  }
+
+  world
+}
+
+// Chooses `room` of the threads in a wait's way, and puts them in the order that NOTES.md gives.
+fn chosen(threads: [Int], room: Int, aim: Aim, verdicts: [Verdict]) -> List<Int> {
+  by_rank = threads.sorted_by(at => match verdicts[at] {
+    :deadlocked(_) => 0
+    :exited => if aim is :own(_) { 0 } else { 2 }
+    :behind(_) | :stranded(_) => 1
+    :frozen | :wakeable | :running => 3
+  })
+
+  best = by_rank.first_items(room)
+  if aim is :share(_) { threads.filter(at => best.has(at)) } else { best }
+}
+
+// Returns the threads under a heading if it's a knot's or a loop's, and otherwise none.
+fn cycle_under(heading: Str, blocks: [Block]) -> List<Int> {
+  if not (heading.starts_with("DEADLOCK") or heading.contains(": a loop of ")) { return [] }
+  blocks.filter(block => block.heading == heading).flat_map(block => block.groups[0].threads.named)
+}
+
+test "a line names its own knot's or loop's threads first, and then the most stuck of the others" {
+  // The kinds of heading and of wait for which being in a cycle made a difference.
+  var reordered = Set<Text>()
+  for seed in 0..1000 {
+    var rng = random.new(u64(seed))
+    world = tangled_world(edit rng)
+    file = world.memory().dump()
+    verdicts = diagnosis.diagnose(decode.decode(image.read(file))).verdicts
+    blocks = blocks_of(world)
+    queue = world.queue()
+    for block in blocks {
+      cycle = cycle_under(block.heading, blocks)
+      group = block.groups[0]
+      first_place = queue.find_where(((id, _)) => id == group.threads.named[0]) else continue
+      for slot, aim in world.fibers[group.threads.named[0]].waits {
+        if aim is :join(_) { continue }
+        in_the_way = threads_in_the_way(world, first_place + slot).keys()
+        if in_the_way.is_empty() { continue }
+
+        own = chosen(in_the_way.filter(at => cycle.has(at)), 3, aim, verdicts)
+        others = chosen(in_the_way.filter(at => not cycle.has(at)), 3 - own.size, aim, verdicts)
+        expect names_in(group.lines[slot]) == Names { named: own + others, size: in_the_way.size }
+
+        if own + others != chosen(in_the_way, 3, aim, verdicts) {
+          kind = if block.heading.starts_with("STALL") { "loop" } else { "knot" }
+          reordered.add("{kind} {group.lines[slot].words().list()[2]}")
+        }
+      }
+    }
+  }
+
+  // A knot that waits on a channel has all of its holders that haven't exited, so they rank first.
+  expect reordered.keys().sorted()
+    == ["knot own", "knot read", "loop own", "loop read", "loop receive", "loop send"]
 }

@@ -1,4 +1,5 @@
 import random
+import ./crowds { crowded_world, threads_in_the_way }
 import ./decode
 import ./diagnosis
 import ./worlds { Fiber, Latch, Pipe, World, clock_ms }
@@ -118,39 +119,6 @@ test "frozen threads are named where wakeable ones are" {
     "to read lock accounts, queued behind #0, #1, #4 and 1 more",
     "to own lock accounts, read by #3 (exited), #4, #0 and 2 more",
   ]
-}
-
-// Draws threads that crowd around two locks and a channel.
-fn crowded_world(edit rng: random.Rng) -> World {
-  holds: List<worlds.Aim> = [:share(0), :share(1), :send(0), :receive(0)]
-  waits: List<worlds.Aim> = holds + [:own(0), :own(0), :own(1), :own(1)]
-  fibers = List.filled_by(16, _ => {
-    held = holds.filter(_ => rng.below(4) == 0)
-    if rng.below(12) == 0 { return Fiber { phase: :exited, holds: held } }
-    Fiber {
-      holds: held,
-      waits: List.filled_by(1 + rng.below(2), _ => waits[rng.below(waits.size)]),
-      deadline_ms: if rng.below(2) == 0 { 60_000 } else { none },
-      asleep_since: rng.below(16),
-    }
-  })
-
-  World { fibers }
-}
-
-// Returns the threads that the line for one of the world's queued waits has to name or count.
-fn threads_in_the_way(world: World, place: Int) -> Set<Int> {
-  queue = world.queue()
-  held: worlds.Aim = match queue[place].1 {
-    :share(lock) =>
-      return Set.of(queue[..place].filter(((_, aim)) => aim == :own(lock)).map(((id, _)) => id))
-    :own(lock) => :share(lock)
-    :send(channel) => :receive(channel)
-    :receive(channel) => :send(channel)
-    :join(_) | :io(_) => panic("a crowded world has no such wait")
-  }
-
-  Set.of(List.filled_by(world.fibers.size, id => id).filter(id => world.fibers[id].holds.has(held)))
 }
 
 test "every line counts each thread once, and names none that might run in place of one that can't" (
