@@ -62,8 +62,7 @@
   other such threads. Stalls are numbered by that count, then by how many threads they have, and
   then by their first threads in the dump.
 - Every wait of a loop is spelled out, as a knot's are, but only five different ones of a stall's
-  heads. A wait's line names the same threads with `--stalls` as without, so it may leave a stall's
-  own among those that it only counts.
+  heads.
 - A timeout is *far off* if it's due more than 365 days after the dump's clock. Reports put its
   thread in the same section and group as one with no timeout.
 - Whether a far-off timeout matters is judged with all of them gone at once. So if two threads in a
@@ -84,6 +83,9 @@
   readers rank with the deadlocked. It keeps to three even if exited holders are then only counted.
 - A reader's line names three of the writers ahead of it at most, in the queue's order. It chooses
   the deadlocked ones first, and then those that are behind or stranded.
+- Under a knot's or a loop's heading, a line names that knot's or loop's own threads first, and then
+  the others, three in all at most. Each part is chosen and ordered as above. No other heading does
+  that, so a knot's thread that's listed as a stall's head may not name its knot's own.
 - Locks and channels that no waiter or hold points to aren't read, so damage to them isn't noticed.
   That includes a lock that has an owner, if no thread lists a wait for it.
 - Nor is damage noticed in a thread's name after its first zero, or in the queue link of a waiter

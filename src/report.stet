@@ -21,14 +21,20 @@ type Report {
   shown_frames: Set<u64> = Set(),
 }
 
-fn Report.new(dump: Image, program: Snapshot, found: Diagnosis) -> Report {
+// `cycle_of` gives the knot or the loop that each thread will be listed in, if any.
+fn Report.new(
+  dump: Image,
+  program: Snapshot,
+  found: Diagnosis,
+  take cycle_of: List<u32?>,
+) -> Report {
   proved require is_well_formed(program)
 
   Report {
     program,
     clock_ms: dump.clock_ms,
     far_off_matters: far_off.flag_mattering(program, dump.clock_ms),
-    words: Wording.new(dump, program, found.verdicts),
+    words: Wording.new(dump, program, found.verdicts, cycle_of),
   }
 }
 
@@ -49,7 +55,8 @@ pub fn of(dump: Image, program: Snapshot, found: Diagnosis) -> Text {
   proved require is_well_formed(program)
 
   buckets = buckets_by(found.verdicts)
-  var report = Report.new(dump, program, found)
+  knot_of = found.verdicts.map(verdict => if verdict is :deadlocked(at) { u32(at) } else { none })
+  var report = Report.new(dump, program, found, knot_of)
   report.summary(found)
   report.deadlocks(found, buckets)
   report.dead_ends(found, buckets)
@@ -66,7 +73,11 @@ pub fn of(dump: Image, program: Snapshot, found: Diagnosis) -> Text {
 pub fn of_stalls(dump: Image, program: Snapshot, found: Diagnosis, stalled: Stalls) -> Text {
   proved require is_well_formed(program)
 
-  var report = Report.new(dump, program, found)
+  loop_of = stalled.roles.map(role => {
+    if role is :member(at) and stalled.stalls[at].kind is :loop { u32(at) } else { none }
+  })
+
+  var report = Report.new(dump, program, found, loop_of)
   report.summary(found)
   if stalled.stalls.is_empty() { report.text.add("No stall was found.\n") }
   for at, stall in stalled.stalls { report.stall(at + 1, stall) }
@@ -217,7 +228,7 @@ fn Report.sleepers(edit self, threads: [u32], max_waits: Int) {
     @text.add("  {@words.threads(group)}\n")
     var lead: Str = if group.size == 1 { "waits" } else { "wait" }
     for wait in @program.threads[group[0]].waits {
-      @text.add("    {lead} {@words.wait(wait)}\n")
+      @text.add("    {lead} {@words.wait(group[0], wait)}\n")
       lead = "or"
     }
 

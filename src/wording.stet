@@ -1,4 +1,7 @@
 // Puts threads, waits and stack frames into words.
+//
+// A *cycle* is a knot or a loop that has a heading in the report. Its threads' lines name one
+// another first, so that a reader can follow it around.
 import printf
 import ./diagnosis { Verdict }
 import ./image { Image }
@@ -13,18 +16,30 @@ const max_name_chars = 256
 // Some threads, and the few of them that are named.
 data Crowd { size: Int = 0, named: List<u32> = [] }
 
+// Those that hold a lock or a side of a channel, and the first few of them in each cycle.
+data Holders { crowd: Crowd, by_cycle: Map<u32, List<u32>> }
+
 pub type Wording {
   dump: read Image,
   program: read Snapshot,
   verdicts: [Verdict],
+  cycle_of: List<u32?>,        // For each thread.
   writers_ahead: List<Crowd>,  // For each queued writer, what a reader just behind it waits for.
-  // A wait takes a step for each holder to describe, and any number of threads may share it.
-  known_waits: Map<Wait, Text>,
+  // By a queue's first writer and a cycle, where that cycle's first few are among the writers.
+  cycle_writers: Map<(u32, u32), List<u32>>,
+  // These take a step for each holder to find, and any number of threads and cycles may share them.
+  known_holders: Map<Wait, Holders>,
 }
 
-pub fn Wording.new(dump: Image, program: Snapshot, verdicts: [Verdict]) -> Wording {
+pub fn Wording.new(
+  dump: Image,
+  program: Snapshot,
+  verdicts: [Verdict],
+  take cycle_of: List<u32?>,
+) -> Wording {
   writers_ahead = crowds_of(program.writers, verdicts)
-  Wording { dump, program, verdicts, writers_ahead, known_waits: Map() }
+  cycle_writers = first_in_cycles(program.writers, cycle_of)
+  Wording { dump, program, verdicts, cycle_of, writers_ahead, cycle_writers, known_holders: Map() }
 }
 
 // Keeps the names of the writers that will never leave a queue, in the queue's order. Each crowd is
@@ -38,15 +53,30 @@ fn crowds_of(writers: [Writer], verdicts: [Verdict]) -> List<Crowd> {
       crowd.named.push(writer.thread)
     }
 
-    if crowd.named.size > max_named_threads {
-      by_urgency = crowd.named.sorted_by(thread => urgency(:lock, verdicts[thread]))
-      crowd.named.retain(thread => thread != by_urgency[max_named_threads])
-    }
-
+    keep_most_urgent(edit crowd.named, max_named_threads, :lock, verdicts)
     crowds.push(crowd)
   }
 
   crowds
+}
+
+fn keep_most_urgent(edit threads: List<u32>, count: Int, held: Held, verdicts: [Verdict]) {
+  if threads.size <= count { return }
+  by_urgency = threads.sorted_by(thread => urgency(held, verdicts[thread]))
+  threads.retain(thread => by_urgency[..count].has(thread))
+}
+
+fn first_in_cycles(writers: [Writer], cycle_of: [u32?]) -> Map<(u32, u32), List<u32>> {
+  var found = Map<(u32, u32), List<u32>>()
+  for at, writer in writers {
+    cycle = cycle_of[writer.thread] else continue
+    edit places = found.get_or_insert((writer.first, cycle), [])
+    if places.size < max_named_threads and places.all(place => writers[place] != writer) {
+      places.push(u32(at))
+    }
+  }
+
+  found
 }
 
 // Names come from the dump, so they could hold anything, such as a terminal's escape codes.
@@ -70,8 +100,10 @@ pub fn Wording.thread(self, at: u32) -> Text {
   text
 }
 
-pub fn Wording.threads(self, threads: [u32]) -> Text {
-  @crowd(Crowd { size: threads.size, named: threads.first_items(max_named_threads) })
+pub fn Wording.threads(self, threads: [u32]) -> Text { @crowd(first_of(threads)) }
+
+fn first_of(threads: [u32]) -> Crowd {
+  Crowd { size: threads.size, named: threads.first_items(max_named_threads) }
 }
 
 fn Wording.crowd(self, crowd: Crowd) -> Text {
@@ -94,36 +126,76 @@ pub fn Wording.timeout(self, deadline_ms: u64) -> Text {
 }
 
 // Returns the words that follow "waits".
-pub fn Wording.wait(edit self, wait: Wait) -> Text {
-  if @known_waits.get(wait) is some(known) { return known }
-
-  text = match wait {
-    :own(lock) => "to own {@lock(@program.locks[lock])}"
-    :share(lock) => "to read {@lock(@program.locks[lock])}"
-    :share_after(lock, writer) =>
-      "to read lock {@address(@program.locks[lock].address)}, queued behind "
-        + @crowd(@writers_ahead[writer])
+pub fn Wording.wait(edit self, waiter: u32, wait: Wait) -> Text {
+  crowd = @in_the_way(wait, @cycle_of[waiter])
+  match wait {
+    :own(lock) => "to own {@lock(@program.locks[lock], crowd)}"
+    :share(lock) => "to read {@lock(@program.locks[lock], crowd)}"
+    :share_after(lock, _) =>
+      "to read lock {@address(@program.locks[lock].address)}, queued behind {@crowd(crowd)}"
     :send(at) => {
       channel = @program.channels[at]
-      "to send on {@channel(channel)}, {@side(channel.receiving, "receiving")}"
+      "to send on {@channel(channel)}, {@side(channel.receiving, "receiving", crowd)}"
     }
     :receive(at) => {
       channel = @program.channels[at]
-      "to receive from {@channel(channel)}, {@side(channel.sending, "sending")}"
+      "to receive from {@channel(channel)}, {@side(channel.sending, "sending", crowd)}"
     }
     :join(thread) => "for {@thread(thread)} to exit"
     :io(descriptor) => "for input or output on descriptor {descriptor}"
   }
-
-  @known_waits[wait] = text
-  text
 }
 
-fn Wording.lock(self, lock: Lock) -> Text {
+// Returns the readers, the holders of ends or the writers ahead that a wait's line lists.
+fn Wording.in_the_way(edit self, wait: Wait, cycle: u32?) -> Crowd {
+  (held, listed): (Held, [u32]) = match wait {
+    :own(lock) | :share(lock) => (:lock, @program.locks[lock].readers)
+    :send(at) => (:channel, @program.channels[at].receiving.holders)
+    :receive(at) => (:channel, @program.channels[at].sending.holders)
+    :share_after(_, nearest) => return @writers_up_to(nearest, cycle)
+    :join(_) | :io(_) => return Crowd {}
+  }
+
+  if listed.size <= 1 { return first_of(listed) }
+  if not @known_holders.has(wait) { @known_holders[wait] = @rank(held, listed) }
+  holders = @known_holders[wait]
+  own = cycle else return holders.crowd
+  @led_by(holders.by_cycle.get(own) else [], holders.crowd, held)
+}
+
+// Names the holders that will never let go first, so that they aren't lost among "and 500 more".
+fn Wording.rank(self, held: Held, listed: [u32]) -> Holders {
+  var threads = listed.sorted_by(thread => (urgency(held, @verdicts[thread]), thread))
+  threads.dedup()
+  var by_cycle = Map<u32, List<u32>>()
+  for thread in threads {
+    edit own = by_cycle.get_or_insert(@cycle_of[thread] else continue, [])
+    if own.size < max_named_threads { own.push(thread) }
+  }
+
+  Holders { crowd: first_of(threads), by_cycle }
+}
+
+fn Wording.writers_up_to(self, nearest: u32, cycle: u32?) -> Crowd {
+  crowd = @writers_ahead[nearest]
+  own = cycle else return crowd
+  places = @cycle_writers.get((@program.writers[nearest].first, own)) else return crowd
+  ahead = places.filter(at => at <= nearest).map(at => @program.writers[at].thread)
+  @led_by(ahead, crowd, :lock)
+}
+
+// Names a cycle's own threads, and then as many of the crowd's others as there's room for.
+fn Wording.led_by(self, own: [u32], crowd: Crowd, held: Held) -> Crowd {
+  var others = crowd.named.filter(thread => not own.has(thread))
+  keep_most_urgent(edit others, max_named_threads - own.size, held, @verdicts)
+  Crowd { size: crowd.size, named: own + others }
+}
+
+fn Wording.lock(self, lock: Lock, readers: Crowd) -> Text {
   name = "lock {@address(lock.address)}"
   if lock.owner is some(owner) { return "{name}, held by {@thread(owner)}" }
   if lock.read_holds == 0 { return "{name}, which is free" }
-  "{name}, read by {@holders(:lock, lock.readers, Int(lock.read_holds))}"
+  "{name}, read by {@holders(readers, Int(lock.read_holds) - lock.readers.size)}"
 }
 
 fn Wording.channel(self, channel: Channel) -> Text {
@@ -136,23 +208,20 @@ fn Wording.channel(self, channel: Channel) -> Text {
   "channel {@address(channel.address)} ({buffer})"
 }
 
-fn Wording.side(self, side: Side, kind: Str) -> Text {
+fn Wording.side(self, side: Side, kind: Str, holders: Crowd) -> Text {
   if side.ends == 0 { return "which has no {kind} end left" }
   ends = if side.ends == 1 { "end is" } else { "ends are" }
-  "whose {kind} {ends} with {@holders(:channel, side.holders, side.ends)}"
+  "whose {kind} {ends} with {@holders(holders, side.ends - side.holders.size)}"
+}
+
+fn Wording.holders(self, listed: Crowd, unlisted_count: Int) -> Text {
+  if unlisted_count == 0 { return @crowd(listed) }
+
+  unlisted = unlisted_count.with_noun("unlisted holder")
+  if listed.size == 0 { unlisted } else { "{@crowd(listed)}, and {unlisted}" }
 }
 
 type Held = lock | channel
-
-// Names the holders that will never let go first, so that they aren't lost among "and 500 more".
-fn Wording.holders(self, held: Held, listed: [u32], total: Int) -> Text {
-  var threads = listed.sorted_by(thread => (urgency(held, @verdicts[thread]), thread))
-  threads.dedup()
-  if listed.size == total { return @threads(threads) }
-
-  unlisted = (total - listed.size).with_noun("unlisted holder")
-  if listed.is_empty() { unlisted } else { "{@threads(threads)}, and {unlisted}" }
-}
 
 // An exited thread blocks a lock by itself, but its end of a channel counts for nothing beside a
 // stuck thread's. A frozen thread is no cause of anything, so it comes last.

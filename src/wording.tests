@@ -4,12 +4,13 @@ import ./decode
 import ./diagnosis
 import ./worlds { Fiber, Latch, Pipe, World, clock_ms }
 
+// Lines are worded as under a heading that isn't a knot's or a loop's.
 fn with_wording(world: World, look: fn(edit Wording, Snapshot)) {
   file = world.memory().dump()
   dump = image.read(file)
   program = decode.decode(dump)
   found = diagnosis.diagnose(program)
-  var words = Wording.new(dump, program, found.verdicts)
+  var words = Wording.new(dump, program, found.verdicts, cycle_of: found.verdicts.map(_ => none))
   look(edit words, program)
 }
 
@@ -17,7 +18,8 @@ fn with_wording(world: World, look: fn(edit Wording, Snapshot)) {
 fn last_waits(world: World) -> List<Text> {
   var texts = List<Text>()
   with_wording(world, (edit words, program) => {
-    for wait in program.threads[program.threads.size - 1].waits { texts.push(words.wait(wait)) }
+    last = u32(program.threads.size - 1)
+    for wait in program.threads[last].waits { texts.push(words.wait(last, wait)) }
   })
 
   texts
@@ -132,8 +134,8 @@ test "every line counts each thread once, and names none that might run in place
       in_the_way = threads_in_the_way(world, place)
       if in_the_way.is_empty() { continue }
 
-      line =
-        words.wait(program.threads[id].waits[queue[..place].count(((other, _)) => other == id)])
+      slot = queue[..place].count(((other, _)) => other == id)
+      line = words.wait(u32(id), program.threads[id].waits[slot])
       parts = line.replace(",", "").words().list()
       named = parts.filter_map(part => (try part.strip_prefix("#")).to_int())
       more = if parts.last() == "more" { parts[parts.size - 2].to_int() else 0 } else { 0 }

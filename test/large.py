@@ -55,6 +55,16 @@ def queue(dump, n):
     return [f"knot 1 has 1 thread, and holds up {n:,} others"]
 
 
+def relockers(dump, n):
+    """One knot, of readers that want to own their lock, or to read it again behind the writers."""
+    lock = dump.lock()
+    for at in range(n):
+        thread = dump.thread("user")
+        dump.hold(thread, READ, lock)
+        dump.wait(thread, READ if at % 2 else OWN, lock)
+    return [f"queued behind #1 user, #3 user, #5 user and {n // 2 - 3:,} more"]
+
+
 def leftovers(dump, n):
     """A knot runs through a channel, and many exited threads hold ends ahead of its workers'."""
     table, results, collector = dump.lock(), dump.channel(), dump.thread("collector")
@@ -175,6 +185,17 @@ def loop(dump, n):
     return [f"STALL 1: a loop of {n:,} threads delays 0 others"]
 
 
+def many_loops(dump, n):
+    """Each thread is a loop by itself, and its line has to find it among a channel's holders."""
+    gossip = dump.channel()
+    for _ in range(n):
+        thread = self_joiner(dump)
+        dump.hold(thread, SEND, gossip)
+        dump.wait(thread, RECEIVE, gossip)
+    dump.hold(dump.thread("main", state=RUNNING), SEND, gossip)
+    return [f"sending ends are with #{n} knot, #1 knot, #2 knot and {n - 2:,} more"]
+
+
 def pool(dump, n):
     """Every worker is busy with a read, and as many threads wait to hand one a job."""
     jobs = dump.channel()
@@ -219,12 +240,12 @@ def check(shape, n, exit_code, *options):
 
 
 size = int(sys.argv[1]) if len(sys.argv) > 1 else 200_000
-for shape in (ring, crowd, queue, leftovers, frozen):
+for shape in (ring, crowd, queue, relockers, leftovers, frozen):
     check(shape, size, 1)
 for shape in (chain, idle, patient, deep, merged):
     check(shape, size, 0)
 check(wordy, 20_000, 0)
 for shape in (ladder, onion):
     check(shape, 5000, 1)
-for shape in (delayed_chain, loop, pool, motley, convoy):
+for shape in (delayed_chain, loop, many_loops, pool, motley, convoy):
     check(shape, size, 0, "--stalls")
