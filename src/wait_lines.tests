@@ -15,8 +15,8 @@ data Names { named: List<Int>, size: Int }
 // Some threads, and the lines that they share.
 data Group { threads: Names, lines: List<Text> = [] }
 
-// All that's printed above one stack.
-data Block { heading: Text, groups: List<Group> = [] }
+// All that's printed above one stack. `left_out` counts the threads "with other waits".
+data Block { heading: Text, groups: List<Group> = [], left_out: Int = 0 }
 
 fn names_in(phrase: Str) -> Names {
   words = phrase.replace(",", "").words().list()
@@ -36,6 +36,8 @@ fn blocks_in(text: Str) -> List<Block> {
           block.groups[block.groups.size - 1].lines.push(wait)
         } else if line.starts_with("  #") {
           block.groups.push(Group { threads: names_in(line) })
+        } else {
+          block.left_out = line.words().list()[1].to_int() else panic("an unknown line: {line}")
         }
       }
 
@@ -195,4 +197,87 @@ test "a line names its own knot's or loop's threads first, and then the most stu
   // A knot that waits on a channel has all of its holders that haven't exited, so they rank first.
   expect reordered.keys().sorted()
     == ["knot own", "knot read", "loop own", "loop read", "loop receive", "loop send"]
+}
+
+const pool_size = 24
+
+// Draws a pool of threads that share a stack, and have a few different waits. Either they wait for
+// input and are a stall's heads, or they're delayed by the running threads that they join.
+fn pool_world(edit rng: Rng) -> World {
+  are_heads = rng.below(2) == 0
+  variety = 1 + rng.below(12)
+  deadlines: List<u64?> = [none, 0, 1, clock_ms + 1, clock_ms + 2, last_near_ms, last_near_ms + 1]
+  usual = deadlines[rng.below(deadlines.size)]
+  pool = List.filled_by(pool_size, _ => {
+    target = rng.below(variety)
+    Fiber {
+      holds: [:share(0)],
+      waits: [if are_heads { Aim.io(target) } else { Aim.join(pool_size + target) }],
+      deadline_ms: if rng.below(6) == 0 { deadlines[rng.below(deadlines.size)] } else { usual },
+    }
+  })
+
+  writer = Fiber { waits: [:own(0)], stack: [0x1100] }
+  World { fibers: pool + List.filled(variety, Fiber { phase: :ready }) + [writer] }
+}
+
+// Returns each block that the pool's threads are in, with the threads that it has to be about.
+fn pool_blocks(world: World) -> List<(Block, List<Int>)> {
+  pool = List.filled_by(pool_size, at => at)
+  blocks_of(world).filter(block => block.groups[0].threads.named[0] < pool_size).map(block => {
+    threads = pool.filter(at => {
+      if block.heading.starts_with("Asleep with") { return is_near(world.fibers[at]) }
+      not (block.heading.starts_with("Asleep, but") and is_near(world.fibers[at]))
+    })
+
+    (block, threads)
+  })
+}
+
+// Gathers the threads that have the same waits, with the largest groups first.
+fn groups_among(threads: [Int], world: World) -> List<List<Int>> {
+  var groups = List<List<Int>>()
+  for at in threads {
+    waits = world.fibers[at].waits
+    if groups.find_where(group => world.fibers[group[0]].waits == waits) is some(known) {
+      groups[known].push(at)
+    } else {
+      groups.push([at])
+    }
+  }
+
+  groups.sorted_by(group => -group.size)
+}
+
+fn timeout_text(deadline_ms: u64) -> Text {
+  left = Int(deadline_ms) - Int(clock_ms)
+  if left < 0 { "overdue" } else { "due in {left / 1000}.{(left % 1000).zero_pad(3)}s" }
+}
+
+test "a stack shows its five largest groups, and its earliest timeout wherever that is" {
+  var headings_with_six = Set<Text>()
+  for seed in 0..1000 {
+    var rng = random.new(u64(seed))
+    world = pool_world(edit rng)
+    for (block, threads) in pool_blocks(world) {
+      groups = groups_among(threads, world)
+      var shown = copy groups.first_items(5)
+      timed = threads.map(at => world.fibers[at]).filter(fiber => is_near(fiber))
+      if timed.filter_map(fiber => fiber.deadline_ms).min() is some(due) {
+        expect block.groups.any(group => group.lines.any(line => line.ends_with(timeout_text(due))))
+
+        urgent = groups.filter(group => group.any(at => world.fibers[at].deadline_ms == due))
+        if not urgent.any(group => shown.has(group)) {
+          shown.push(urgent[0])
+          headings_with_six.add(block.heading.words().list()[0])
+        }
+      }
+
+      expect block.groups.map(group => group.threads)
+        == shown.map(group => Names { named: group.first_items(3), size: group.size })
+      expect block.left_out == threads.size - shown.sum(group => group.size)
+    }
+  }
+
+  expect headings_with_six.keys().sorted() == ["Asleep", "Delayed", "STALL"]
 }
