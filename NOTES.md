@@ -19,7 +19,7 @@
     exact.
 13. A loop's threads could never wake but for their timeouts, receives, and input or output.
 14. `--stalls` changes no classification, knot, dead end or exit code.
-15. A timeout that isn't far off is never hidden because another thread's is.
+15. A stack's earliest timeout that isn't far off is always shown.
 16. Every sleeping thread that a report lists has a line for what it waits for.
 
 ## Other rules
@@ -67,8 +67,12 @@
   thread in the same section and group as one with no timeout.
 - Whether a far-off timeout matters is judged with all of them gone at once. So if two threads in a
   cycle each have one, both matter, and so does that of a thread that would only be behind them.
-- Threads with far-off timeouts don't count in choosing the five different waits that a stack shows
-  under "Asleep with a timeout". Any timeout may still be among the threads "with other waits".
+- Outside a knot or a loop, a stack shows the five largest groups of threads with the same waits, and
+  of those that tie, the first in the dump. If none of them has the stack's earliest timeout that
+  isn't far off, the first group that has it is shown as a sixth. Any other timeout, even a far-off
+  one that matters, may be among the threads "with other waits".
+- A stack's earliest timeout is that of its sleeping threads under one heading. A running thread's
+  leftover timer isn't shown.
 - Threads that share their waits' lines get "for timeouts, the first …" even if only one of them has
   a timeout that isn't far off.
 - Where one thread's stack runs into another's, the dump doesn't say which has the bad pointer. So

@@ -9,7 +9,7 @@ import ./well_formed { is_well_formed }
 import ./wording { Wording }
 
 // Outside a knot or a loop, only this many of the different waits that share a stack are spelled
-// out.
+// out, and one more if that's where the stack's earliest timeout is.
 const max_waits_per_stack = 5
 
 type Report {
@@ -222,8 +222,13 @@ fn Report.sleepers(edit self, threads: [u32], max_waits: Int) {
     by_waits.get_or_insert(@program.threads[at].waits, []).push(at)
   }
 
+  groups = largest_first(by_waits.values())
+  deadlines = groups.map(group => group.filter_map(at => @deadline_ms(at)).min())
+  urgent = first_earliest(deadlines)
   var left = threads.size
-  for group in largest_first(by_waits.values()).first_items(max_waits) {
+  for place, group in groups {
+    if place >= max_waits and place != urgent { continue }
+
     left -= group.size
     @text.add("  {@words.threads(group)}\n")
     var lead: Str = if group.size == 1 { "waits" } else { "wait" }
@@ -232,7 +237,7 @@ fn Report.sleepers(edit self, threads: [u32], max_waits: Int) {
       lead = "or"
     }
 
-    if group.filter_map(at => @deadline_ms(at)).min() is some(deadline_ms) {
+    if deadlines[place] is some(deadline_ms) {
       which = if group.size == 1 { "a timeout," } else { "timeouts, the first" }
       @text.add("    {lead} for {which} {@words.timeout(deadline_ms)}\n")
     } else if group.any(at => @far_off_matters[at]) {
@@ -241,6 +246,11 @@ fn Report.sleepers(edit self, threads: [u32], max_waits: Int) {
   }
 
   if left > 0 { @text.add("  and {thread_count(left)} with other waits\n") }
+}
+
+fn first_earliest(deadlines: [u64?]) -> Int? {
+  earliest = try deadlines.filter_map(deadline => deadline).min()
+  deadlines.find(earliest)
 }
 
 fn largest_first(take groups: List<List<u32>>) -> List<List<u32>> {

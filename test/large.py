@@ -102,6 +102,13 @@ def idle(dump, n):
     return ["with a timeout: 1 thread ==", "due in 1.000s", f"might be woken: {n:,} threads =="]
 
 
+def connections(dump, n):
+    """Each thread reads from its own descriptor, and the last has the earliest timeout."""
+    for at in range(n):
+        dump.wait(dump.thread("conn", timeout_ms=n - at), IO, at)
+    return [f"due in 0.001s\n  and {n - 6:,} threads with other waits"]
+
+
 def patient(dump, n):
     """But for its far-off timeouts, this would be n / 2 knots, each with one more thread behind it
     than the last. Counting those would take quadratic time."""
@@ -242,7 +249,7 @@ def check(shape, n, exit_code, *options):
 size = int(sys.argv[1]) if len(sys.argv) > 1 else 200_000
 for shape in (ring, crowd, queue, relockers, leftovers, frozen):
     check(shape, size, 1)
-for shape in (chain, idle, patient, deep, merged):
+for shape in (chain, idle, connections, patient, deep, merged):
     check(shape, size, 0)
 check(wordy, 20_000, 0)
 for shape in (ladder, onion):
