@@ -1224,6 +1224,50 @@ test "of two heads that are as urgent, only the first is added" with scenarios {
   expect_output(scene, "--stalls", CommandResult { stdout })
 }
 
+test "threads whose waits differ only in order are one group, in the first one's order"
+    with scenarios {
+  worker = Fiber { name: "worker", holds: [:receive(0), :receive(1)], stack: calls([1]) }
+  fibers = [
+    Fiber { name: "main", phase: :on_processor, holds: [:send(0), :send(1)], stack: calls([0]) },
+    Fiber { ..worker, holds: [:receive(0)], waits: [:receive(0)] },
+    Fiber { ..worker, waits: [:receive(1), :receive(0)] },
+    Fiber { ..worker, waits: [:receive(0), :receive(1)] },
+    Fiber { ..worker, waits: [:receive(0), :receive(1)] },
+  ]
+
+  scene = Scene {
+    world: World { fibers },
+    functions: ["main", "select"],
+    channels: ["jobs", "quit"],
+  }
+
+  stdout = """
+    5 threads in the dump
+      4 wakeable
+      1 running
+    No deadlock was found.
+
+    == Asleep, but might be woken: 4 threads ==
+
+      #3 worker, #4 worker and #5 worker
+        wait to receive from channel quit (unbuffered), whose sending end is with #1 main
+        or to receive from channel jobs (unbuffered), whose sending end is with #1 main
+      #2 worker
+        waits to receive from channel jobs (unbuffered), whose sending end is with #1 main
+      stack of these 4 threads:
+        select+0x10
+
+    == Running: 1 thread ==
+
+      #1 main
+      stack:
+        main+0x10
+
+    """
+
+  expect_output(scene, "", CommandResult { stdout })
+}
+
 test "a dump with no threads has no deadlock" with scenarios {
   with_dump(World { fibers: [] }, () => {
     expect run_command("dump")
