@@ -234,20 +234,24 @@ fn pool_blocks(world: World) -> List<(Block, List<Int>)> {
   })
 }
 
+fn differ_only_in_order(a: [Aim], b: [Aim]) -> Bool {
+  a.size == b.size
+    and a.all(aim => a.count(other => other == aim) == b.count(other => other == aim))
+}
+
 // Gathers the threads that have the same waits, with the largest groups first.
 fn groups_among(threads: [Int], world: World) -> List<List<Int>> {
   var groups = List<List<Int>>()
   for at in threads {
     waits = world.fibers[at].waits
-    if groups.find_where(group => world.fibers[group[0]].waits == waits) is some(known) {
-      groups[known].push(at)
-    } else {
-      groups.push([at])
-    }
+    known = groups.find_where(group => differ_only_in_order(world.fibers[group[0]].waits, waits))
+    if known is some(place) { groups[place].push(at) } else { groups.push([at]) }
   }
 
   groups.sorted_by(group => -group.size)
 }
+
+fn names_of(threads: [Int]) -> Names { Names { named: threads.first_items(3), size: threads.size } }
 
 fn timeout_text(deadline_ms: u64) -> Text {
   left = Int(deadline_ms) - Int(clock_ms)
@@ -273,11 +277,51 @@ test "a stack shows its five largest groups, and its earliest timeout wherever t
         }
       }
 
-      expect block.groups.map(group => group.threads)
-        == shown.map(group => Names { named: group.first_items(3), size: group.size })
+      expect block.groups.map(group => group.threads) == shown.map(group => names_of(group))
       expect block.left_out == threads.size - shown.sum(group => group.size)
     }
   }
 
   expect headings_with_six.keys().sorted() == ["Asleep", "Delayed", "STALL"]
+}
+
+// Each kind of wait, for things that have the same numbers, and how its line begins. The readers'
+// locks have owners, so their places in the queues make no difference.
+const wait_kinds: List<(Aim, Text)> = [
+  (:own(0), "to own lock accounts"),
+  (:own(1), "to own lock config"),
+  (:share(0), "to read lock accounts"),
+  (:send(0), "to send on channel requests"),
+  (:receive(0), "to receive from channel requests"),
+  (:join(0), "for #0 to exit"),
+  (:io(0), "for input or output on descriptor 0"),
+  (:io(1), "for input or output on descriptor 1"),
+]
+
+test "threads share their lines just when their waits differ only in order, and get the first's" (
+  seed: u64,
+) {
+  var rng = random.new(seed)
+  kinds = List.filled_by(3, _ => wait_kinds[rng.below(wait_kinds.size)].0)
+  choices = List.filled_by(1 + rng.below(7), _ => {
+    List.filled_by(1 + rng.below(4), _ => kinds[rng.below(kinds.size)])
+  })
+
+  workers = List.filled_by(pool_size, _ => {
+    var waits = copy choices[rng.below(choices.size)]
+    rng.shuffle(edit waits)
+    Fiber { waits }
+  })
+
+  owner = Fiber { phase: :ready, holds: [:own(0), :own(1), :send(0), :receive(0)] }
+  world = World { fibers: [owner] + workers }
+  groups = groups_among(List.filled_by(pool_size, at => at + 1), world).first_items(5)
+  block = blocks_of(world)[0]
+  expect block.groups.map(group => group.threads) == groups.map(group => names_of(group))
+  expect block.left_out == pool_size - groups.sum(group => group.size)
+  for group in block.groups {
+    printed =
+      group.lines.filter_map(line => wait_kinds.first_where(kind => line.contains(kind.1))?.0)
+    expect printed == world.fibers[group.threads.named[0]].waits
+  }
 }
