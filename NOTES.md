@@ -67,6 +67,9 @@
   thread in the same section and group as one with no timeout.
 - Whether a far-off timeout matters is judged with all of them gone at once. So if two threads in a
   cycle each have one, both matter, and so does that of a thread that would only be behind them.
+- Threads have the same waits if those differ only in order, and their lines are in the order of the
+  first of them in the dump. A wait that a thread lists twice counts twice, and readers that are
+  behind different writers have different waits.
 - Outside a knot or a loop, a stack shows the five largest groups of threads with the same waits, and
   of those that tie, the first in the dump. If none of them has the stack's earliest timeout that
   isn't far off, the first group that has it is shown as a sixth. Any other timeout, even a far-off

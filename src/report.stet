@@ -215,11 +215,12 @@ fn Report.frames(edit self, stack: Stack) -> u64? {
   none
 }
 
-// Prints who waits for what, with the threads that have the same waits together.
+// Prints who waits for what, with the threads that have the same waits, in any order, together.
 fn Report.sleepers(edit self, threads: [u32], max_waits: Int) {
   var by_waits = Map<List<Wait>, List<u32>>()
   for at in threads {
-    by_waits.get_or_insert(@program.threads[at].waits, []).push(at)
+    waits = @program.threads[at].waits.sorted_by(wait => sort_key(wait))
+    by_waits.get_or_insert(waits, []).push(at)
   }
 
   groups = largest_first(by_waits.values())
@@ -247,6 +248,21 @@ fn Report.sleepers(edit self, threads: [u32], max_waits: Int) {
 
   if left > 0 { @text.add("  and {thread_count(left)} with other waits\n") }
 }
+
+// Any order would do, so long as no two different waits tie.
+fn sort_key(wait: Wait) -> (Int, u64, u32) {
+  match wait {
+    :own(lock) => (0, lock, 0)
+    :share(lock) => (1, lock, 0)
+    :share_after(lock, writer) => (2, lock, writer)
+    :send(channel) => (3, channel, 0)
+    :receive(channel) => (4, channel, 0)
+    :join(thread) => (5, thread, 0)
+    :io(descriptor) => (6, descriptor, 0)
+  }
+}
+
+claim every a: Wait, b: Wait { (sort_key(a) == sort_key(b)) == (a == b) }
 
 fn first_earliest(deadlines: [u64?]) -> Int? {
   earliest = try deadlines.filter_map(deadline => deadline).min()

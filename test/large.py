@@ -109,6 +109,15 @@ def connections(dump, n):
     return [f"due in 0.001s\n  and {n - 6:,} threads with other waits"]
 
 
+def selectors(dump, n):
+    """Two threads wait for the same n descriptors, in opposite orders."""
+    for order in (range(n), reversed(range(n))):
+        thread = dump.thread("poll")
+        for at in order:
+            dump.wait(thread, IO, at)
+    return [f"#1 poll and #2 poll\n    wait for input or output on descriptor {n - 1}\n"]
+
+
 def patient(dump, n):
     """But for its far-off timeouts, this would be n / 2 knots, each with one more thread behind it
     than the last. Counting those would take quadratic time."""
@@ -249,7 +258,7 @@ def check(shape, n, exit_code, *options):
 size = int(sys.argv[1]) if len(sys.argv) > 1 else 200_000
 for shape in (ring, crowd, queue, relockers, leftovers, frozen):
     check(shape, size, 1)
-for shape in (chain, idle, connections, patient, deep, merged):
+for shape in (chain, idle, connections, selectors, patient, deep, merged):
     check(shape, size, 0)
 check(wordy, 20_000, 0)
 for shape in (ladder, onion):
