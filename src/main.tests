@@ -1366,6 +1366,15 @@ test "input that can't be used gets a reason, and no report" with scenarios {
   })
 }
 
+test "another kind of file is refused before its end" with scenarios {
+  with_dump(hung(), () => {
+    process = start_command("")
+    process.type_bytes([0x7f] + "ELF".bytes + List.filled(60, u8(0)))
+    expect process.wait_for_exit(1m) == 2
+    expect process.stdout() == "" and process.stderr() == "knots: this isn't a Spindle dump\n"
+  })
+}
+
 test "each kind of damage to the file has its own reason" with scenarios {
   file = DumpFile { segments: [(0x100, [])] }.bytes()
   (damaged, reason) = each(
