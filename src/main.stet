@@ -65,6 +65,9 @@ fn complain(exit_code: u8, message: Str) -> u8 {
   io.report(exit_code, "knots: {system.unquoted_line(message)}")
 }
 
+// No input is read whole until it's known to begin as a dump does.
+claim before io.Reader.read_all(input, _) { input.buffered().starts_with("SPINDUMP") }
+
 fn main() -> u8 {
   options = cli.read<Options>("knots") catch e { return cli.report(e) }
   file = io.reader_or_stdin(options.dump?.path()).read_all() catch e {

@@ -1375,6 +1375,31 @@ test "another kind of file is refused before its end" with scenarios {
   })
 }
 
+test "input is refused at its first byte that's not a dump's, and no sooner" with scenarios {
+  file = hung().memory().dump()
+  sound_bytes = each(0..8)
+  with_dump(hung(), () => {
+    (wrong, short, sound) = (start_command(""), start_command(""), start_command(""))
+    for at in 0..sound_bytes {
+      for process in [wrong, short, sound] {
+        process.type_bytes([file[at]])
+        expect process.wait_for_exit(1s) is none
+      }
+    }
+
+    wrong.type_bytes([file[sound_bytes] + 1])
+    short.close_input()
+    for process in [wrong, short] {
+      expect process.wait_for_exit(1s) == 2
+      expect process.stdout() == "" and process.stderr() == "knots: this isn't a Spindle dump\n"
+    }
+
+    sound.type_bytes(file[sound_bytes..])
+    sound.close_input()
+    expect sound.wait_for_exit(1s) == 1 and sound.stdout() == run_command("dump").stdout
+  })
+}
+
 test "each kind of damage to the file has its own reason" with scenarios {
   file = DumpFile { segments: [(0x100, [])] }.bytes()
   (damaged, reason) = each(
