@@ -61,6 +61,7 @@ The name of a function, a lock or a channel is cut after 256 characters (Unicode
 
 With no file, or `-`, the dump is read from standard input. The exit code is 0 if nothing is stuck,
 1 if something is, 2 for a wrong command line or a dump that can't be used, and 3 if output was lost.
+Input that doesn't begin with `SPINDUMP` is refused at once, without waiting for the rest.
 
 A channel end or a read hold that no thread lists, such as one in a global, has an *unlisted holder*.
 A dump is at a *standstill* if no thread is running, and none can be the first to wake, by a timeout,

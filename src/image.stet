@@ -7,7 +7,7 @@ import cursor
 // Segments and the records in them start and end at multiples of this.
 pub const alignment = 16
 
-const magic = "SPINDUMP"
+pub const magic = "SPINDUMP"
 const version = 1
 
 pub data Segment {

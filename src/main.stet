@@ -68,11 +68,21 @@ fn complain(exit_code: u8, message: Str) -> u8 {
 // No input is read whole until it's known to begin as a dump does.
 claim before io.Reader.read_all(input, _) { input.buffered().starts_with("SPINDUMP") }
 
+// The wrong file may be huge or endless, and a pipe may stall, so this checks each of the first
+// bytes as it arrives.
+fn read_dump(path: Path?) -> List<u8> {
+  var input = io.reader_or_stdin(path)
+  for size in 1..=image.magic.size {
+    _ = input.fill(size)
+    if not input.buffered().starts_with(image.magic[..size]) { fail image.BadFile.not_a_dump }
+  }
+
+  input.read_all()
+}
+
 fn main() -> u8 {
   options = cli.read<Options>("knots") catch e { return cli.report(e) }
-  file = io.reader_or_stdin(options.dump?.path()).read_all() catch e {
-    return complain(bad_input, "{e}")
-  }
+  file = read_dump(options.dump?.path()) catch e { return complain(bad_input, "{e}") }
 
   answer = explain(file, options.threads, options.stalls) catch e {
     return complain(bad_input, "{e}")

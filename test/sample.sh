@@ -30,4 +30,13 @@ head -c 100000 shop.dump | expect_exit 2 "$PROGRAM"
 grep -q 'damaged or incomplete' err
 [ ! -s out ]
 
+# The wrong file is refused without waiting for its end. This pipe stays open, so it has none.
+mkfifo pipe
+exec 3<> pipe
+for name in pipe -; do
+  printf ELF >&3
+  expect_exit 2 timeout 30 "$PROGRAM" "$name" < pipe
+  grep -q "isn't a Spindle dump" err
+done
+
 if [ -w /dev/full ]; then expect_exit 3 sh -c '"$PROGRAM" shop.dump > /dev/full'; fi
