@@ -101,5 +101,5 @@
   else uses. The stack is then wrong from there on, with no warning.
 - Control characters and invalid UTF-8 in a name are printed as U+FFFD, and each of those counts as
   one of the name's 256 characters.
-- Telling knots apart and counting behind them may take quadratic time, on the shapes of dump that
-  README.md lists. So may telling loops apart and counting for stalls.
+- Telling knots or loops apart, and counting, may take quadratic time in a dump with thousands of
+  knots, dead ends or stalls. Knots that would only form without the far-off timeouts cost nothing.

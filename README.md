@@ -56,6 +56,10 @@ no far-off timeout ever to fire, and only then does it get a line: "or for a far
 Threads that share their lines get that one if any of theirs matters, and none has a nearer timeout.
 **So if a hung program gets "No deadlock was found.", look for that line.**
 
+Threads with one stack share their lines if they have the same waits, in any order. A knot or a loop
+shows all of its groups, and its lines name its own threads first. Elsewhere a stack shows its five
+largest, and a sixth if that has its earliest timeout that isn't far off. The rest are only counted.
+
 The name of a function, a lock or a channel is cut after 256 characters (Unicode code points), and
 `...` is added before any offset. Stacks are grouped by address, so two that differ may look alike.
 
@@ -127,6 +131,12 @@ the stalls that count the most come first. A thread may count for several. With 
 each line of the list has a fifth field: `in stall 1`, `delayed by stall 1`, `delayed by several` or
 `-`. A stall is no proof of a hang, so the exit code is the same as without `--stalls`.
 
+## Limits
+- A free lock, a free slot in a channel, or the leftover waiter of a thread that was just woken counts
+  for a whole queue, though it could only serve one thread. So it can hide a stall or a knot.
+- Counting may take quadratic time in any dump with thousands of knots, dead ends or stalls.
+  [Size and speed](#size-and-speed) has examples.
+
 ## What's proved
 The numbers in brackets are those of the rules in [NOTES.md](NOTES.md). The proofs rely on what Stet's
 libraries claim of themselves.
@@ -172,11 +182,16 @@ says who is delayed by whom, and what loops and heads are.
 - Every delayed thread is in one loop or is counted by a stall, and only delayed threads are. Its
   stall is named just when only one counts it. Each count is exact, and the highest come first (12).
 
-**The limit of 365 days** is proved to tell far-off timeouts from the others, for any deadline and
-clock. That the reports then leave out the right ones is only tested.
+**Far-off timeouts** are proved up to where they're printed. That the reports then give the right
+lines is only tested.
+- The limit of 365 days tells them from the others, for any deadline and clock.
+- One is found to matter just when nothing could wake its thread if none of them ever fired. So it
+  always matters if its thread is asleep, and waits for nothing else (16).
 
 **For any file,** however damaged, these parts of rule 6 are proved. Which files are refused is only
 tested.
+- The call that reads the whole input is only made if that begins with `SPINDUMP`. That anything else
+  is refused at once is only tested.
 - Lock, status and target words are unpacked as FORMAT.md says, and unpacking fails on just the bit
   patterns that it rules out. No input makes that, or reading the file's segments and symbols, panic.
 - Following the pointers ends, however they loop. It either refuses the dump, or gives a decoded one
@@ -201,8 +216,12 @@ tested.
   random, the sound ones have to be shown whole. Random names have to be cut in the right place. The
   rest of the wording, the grouping of stacks, and that printing doesn't crash are tried on examples
   and damaged dumps.
-- That reports treat a far-off timeout as none, and hide no other for it (15). Random programs are
-  reported with and without theirs, and a random crowd has to show its first other timeout.
+- That every sleeper has a line (16), and that a far-off timeout has one just where it matters. Random
+  programs' lines are compared with who wakes on the working model without those timeouts. Their
+  reports have to be otherwise the same with and without them.
+- That a knot's or a loop's lines name its own threads first, that the order of waits splits no group,
+  and that a stack shows the right groups, with its earliest timeout (15). Random crowds are compared
+  with slow models.
 - The order of dead ends, of knots that hold up equally many, and of stalls that count equally many.
 - That main exits with the code that was chosen, or with 2 or 3.
 - The whole command's speed. No bound is proved on the time that the other stages take.
@@ -214,12 +233,13 @@ The report is built in memory too. With 20,000 frames of a name that has to be c
 
 Telling knots apart and counting behind them can take quadratic time, if thousands of separate knots
 are nested in or chained to one another. The worst such dump in test/large.py has 5,000 threads, and
-takes 0.3 s. With 50,000 it takes 26 s. Counting is also quadratic if thousands of knots or exited
-threads hold ends of one channel, and each of its waiters waits for a different one of them as well.
-That takes 0.02 s with 5,000 threads, and 23 s with 200,000.
+takes 0.3 s. With 50,000 it takes 26 s. Counting is quadratic if, for example, thousands of knots or
+exited threads hold ends of one channel, and each of its waiters waits for a different one of them as
+well. That takes 0.02 s with 5,000 threads, and 23 s with 200,000. Writers queued for a lock that as
+many exited threads read take 3 s with 25,000 of each, if one of the writers is a knot.
 
 With `--stalls`, a million threads in one chain, loop or pool take up to 1.8 times as long as
-without. The shapes that are quadratic for knots may be so for stalls.
+without. The shapes that are quadratic for knots can be so for loops and stalls.
 
 ## The code
 A dump passes through these modules in src/, in order: `image` (the file), `decode` and `waits` (its
@@ -227,7 +247,8 @@ records), `queues` (which writers a reader is behind), `events` (the wait graph)
 worklist), `knots`, `roots` (numbering the knots and exited threads), `blame` and `groups` (who is
 behind what), `standstill` (whether any thread can run), `diagnosis`, and `report` or `listing`.
 `--stalls` adds `delays` (loops and heads) and `stalls` (grouping and counting) after `diagnosis`.
-`components` and `chains` are helpers.
+`report` asks `far_off` which timeouts matter, and `wording` whom each line names. `components` and
+`chains` are helpers.
 
 The main claims are on `diagnose`, in src/diagnosis.stet, and on `find`, in src/stalls.stet.
 `well_formed`, `waking`, `blocking`, `stalling`, `letting_go` and the files that begin with `part of`

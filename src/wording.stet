@@ -156,6 +156,7 @@ fn Wording.in_the_way(edit self, wait: Wait, cycle: u32?) -> Crowd {
     :join(_) | :io(_) => return Crowd {}
   }
 
+  // Most locks have no readers, and most sides have one holder, so there's nothing to remember.
   if listed.size <= 1 { return first_of(listed) }
   if not @known_holders.has(wait) { @known_holders[wait] = @rank(held, listed) }
   holders = @known_holders[wait]
