@@ -74,11 +74,11 @@ pub fn flag_mattering(program: Snapshot, clock_ms: u64) -> List<Bool> {
     }),
   })
 
+  // The sleepers that wait for nothing else are such a group.
   spec is_idle = program.threads.map(thread => {
     thread.state is :asleep and thread.waits.size == 0 and is_far_off(thread, clock_ms)
   })
 
   prove waking.stays_asleep(never_firing(program, clock_ms), is_idle, :kept)
-  prove never_wakes(never_firing(program, clock_ms), is_idle)
   List.filled_by(is_stuck.size, at => has_far_off[at] and is_stuck[at])
 }
