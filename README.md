@@ -34,7 +34,7 @@ The report begins like this. All of it is in [examples/shop.txt](examples/shop.t
 
 | Classification | The thread |
 |-|-|
-| deadlocked | is in a knot: threads that wait for one another, and would even if exited threads let go and all the others ran |
+| deadlocked | is in a knot: a largest set of threads that all wait for one another, and would even if exited threads let go and all the others ran |
 | behind | can never wake, and waits for a knot without being in one |
 | stranded | can never wake, only because of threads that exited while they held something |
 | frozen | can never wake, only because no thread can run to act for an unlisted holder |
@@ -53,6 +53,7 @@ A timeout that's due more than 365 days (31,536,000,000 ms) after the dump's clo
 thread goes under "Asleep, but might be woken" instead of "Asleep with a timeout". It's still
 pending, though, so its thread is never called stuck. It *matters* if its thread would be stuck were
 no far-off timeout ever to fire, and only then does it get a line: "or for a far-off timeout".
+So if two threads in a cycle each have one, both matter, and so does that of a thread behind them.
 Threads that share their lines get that one if any of theirs matters, and none has a nearer timeout.
 **So if a hung program gets "No deadlock was found.", look for that line.**
 
@@ -134,7 +135,8 @@ each line of the list has a fifth field: `in stall 1`, `delayed by stall 1`, `de
 ## Limits
 - A free lock, a free slot in a channel, or the leftover waiter of a thread that was just woken counts
   for a whole queue, though it could only serve one thread. So it can hide a stall or a knot.
-- Counting may take quadratic time in any dump with thousands of knots, dead ends or stalls.
+- Telling knots or loops apart, and counting, may take quadratic time in any dump with thousands of
+  knots, dead ends or stalls. Knots that would only form without the far-off timeouts cost nothing.
   [Size and speed](#size-and-speed) has examples.
 
 ## What's proved
@@ -152,9 +154,9 @@ and one free slot or one message in a channel counts for every thread that waits
   unlisted holder counts too, except at a standstill (2).
 - Threads that nothing could wake but one another are all called stuck, and no others are (3). The
   exit code that's chosen for a usable dump is 1 if there are any, and 0 if not, with or without
-  `--stalls` (14).
-- No thread is called wakeable at a standstill (10). A thread is only called frozen at a standstill
-  (11), in a dump with an unlisted holder. The frozen threads are just the stuck ones that might wake
+  `--stalls` (13).
+- No thread is called wakeable at a standstill. A thread is only called frozen at a standstill
+  (10), in a dump with an unlisted holder. The frozen threads are just the stuck ones that might wake
   if the unlisted holders could act.
 - Each knot's threads all wait for one another, directly or through others of the knot. They would
   stay asleep even if exited threads let go, and all the other threads and the unlisted holders
@@ -175,18 +177,18 @@ and one free slot or one message in a channel counts for every thread that waits
 **The stalls** are proved from those classifications, up to where they're printed. src/stalling.stet
 says who is delayed by whom, and what loops and heads are.
 - A loop's threads are all delayed by one another, and none of their followed waits could end even
-  if exited threads let go, and all the other threads and the unlisted holders acted (13). Any
+  if exited threads let go, and all the other threads and the unlisted holders acted (12). Any
   delayed threads of which that's true are in one loop.
 - Every head is in a stall, and a stall that isn't a loop has only heads. Two heads share a stall
   just when they're of the same kind, and were decoded as having the same stack.
 - Every delayed thread is in one loop or is counted by a stall, and only delayed threads are. Its
-  stall is named just when only one counts it. Each count is exact, and the highest come first (12).
+  stall is named just when only one counts it. Each count is exact, and the highest come first (11).
 
 **Far-off timeouts** are proved up to where they're printed. That the reports then give the right
 lines is only tested.
 - The limit of 365 days tells them from the others, for any deadline and clock.
 - One is found to matter just when nothing could wake its thread if none of them ever fired. So it
-  always matters if its thread is asleep, and waits for nothing else (16).
+  always matters if its thread is asleep, and waits for nothing else (15).
 
 **For any file,** however damaged, these parts of rule 6 are proved. Which files are refused is only
 tested.
@@ -206,21 +208,21 @@ tested.
 - That waking.stet and blocking.stet describe the runtime rightly. Random programs run on a working
   model of it, which goes on after the dump to see who really wakes, and who would if a knot or an
   exited thread were put right.
-- That stalling.stet says what NOTES.md does. The stalls of random programs are compared with those
+- That stalling.stet says what this page does. The stalls of random programs are compared with those
   of a slow model, and each loop stays asleep on the working model once its timeouts, receives, and
   input or output are taken away.
-- That `--stalls` prints the same summary, and the same first four fields of the list (14).
+- That `--stalls` prints the same summary, and the same first four fields of the list (13).
 - All that's printed. On random programs, each thread has to be under its own verdict in the report
   and the list, with the diagnosis's counts, and a wait's line has to name and count the right
   threads. So must each be under its own stall in the report on stalls. With stacks smashed at
   random, the sound ones have to be shown whole. Random names have to be cut in the right place. The
   rest of the wording, the grouping of stacks, and that printing doesn't crash are tried on examples
   and damaged dumps.
-- That every sleeper has a line (16), and that a far-off timeout has one just where it matters. Random
+- That every sleeper has a line (15), and that a far-off timeout has one just where it matters. Random
   programs' lines are compared with who wakes on the working model without those timeouts. Their
   reports have to be otherwise the same with and without them.
 - That a knot's or a loop's lines name its own threads first, that the order of waits splits no group,
-  and that a stack shows the right groups, with its earliest timeout (15). Random crowds are compared
+  and that a stack shows the right groups, with its earliest timeout (14). Random crowds are compared
   with slow models.
 - The order of dead ends, of knots that hold up equally many, and of stalls that count equally many.
 - That main exits with the code that was chosen, or with 2 or 3.

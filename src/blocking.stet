@@ -1,5 +1,5 @@
 // Says in the runtime's own terms who waits for whom, and what a deadlock is, for the claims to
-// use. It follows NOTES.md, and shares nothing with the code that finds the knots.
+// use. It follows README.md and NOTES.md, and shares nothing with the code that finds the knots.
 //
 // A set of threads is a flag for each. There are no paths here: one thread leads to another just
 // when any marks that cover the second, and spread from each thread to its waiters, cover the

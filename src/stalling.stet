@@ -1,5 +1,5 @@
 // Says in the runtime's own terms who is delayed by whom, and what loops and heads are, for the
-// claims to use. It follows NOTES.md, and shares nothing with the code that finds the stalls.
+// claims to use. It follows README.md, and shares nothing with the code that finds the stalls.
 //
 // As in blocking.stet, marks that spread take the place of paths. `outside` flags the delayed
 // threads that are outside all loops.
