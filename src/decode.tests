@@ -1,5 +1,5 @@
 import random
-import ./image
+import ./loading { with_decoded }
 import ./records { Kind, Problem }
 import ./snapshot { Channel, Lock, Queued, Side, Wait, Writer }
 import ./spindle
@@ -7,17 +7,11 @@ import ./worlds {
   Aim, Fiber, Latch, Memory, Pipe, World, channel_address, heap, lock_address, thread_address,
 }
 
-fn with_snapshot(memory: Memory, look: fn(Snapshot)) {
-  file = memory.dump()
-  dump = image.read(file)
-  look(decode(dump))
-}
-
 // Returns why a world is refused once one word of its memory has been changed.
 fn refusal(world: World, address: u64, word: u64) -> (Kind, u64, Problem)? {
   var memory = world.memory()
   memory.set(address, word)
-  with_snapshot(memory, _ => {}) catch BadRecord(e) { return (e.kind, e.address, e.problem) }
+  with_decoded(memory, (_, _) => {}) catch BadRecord(e) { return (e.kind, e.address, e.problem) }
   none
 }
 
@@ -32,7 +26,7 @@ fn three_threads() -> World {
 }
 
 test "threads are read in order, and identical stacks are kept once" {
-  with_snapshot(three_threads().memory(), found => {
+  with_decoded(three_threads().memory(), (_, found) => {
     expect found.threads == [
       Thread { id: 0, name: "main", state: :running, deadline_ms: none, stack: 0 },
       Thread { id: 1, name: "sixteen-letters!", state: :asleep, deadline_ms: 0, stack: 1 },
@@ -59,7 +53,7 @@ test "a smashed stack is only cut short" {
   var memory = three_threads().memory()
   frame = memory.get(heap + 32)
   memory.set(frame, each(frame, 0x4141_4141, 0x40, heap))
-  with_snapshot(memory, found => {
+  with_decoded(memory, (_, found) => {
     expect found.stacks[0] == Stack { frames: [1, 2], ending: :unreadable }
     expect found.threads.map(thread => thread.stack) == [0, 1, 2]
   })
@@ -85,7 +79,7 @@ fn queue(slot: u32) -> List<Queued> {
 }
 
 test "locks, channels, waits and queues are decoded" {
-  with_snapshot(busy().memory(), found => {
+  with_decoded(busy().memory(), (_, found) => {
     expect found.locks == [
       Lock { address: lock_address(1), read_holds: 3, readers: [0], queue: queue(0) },
       Lock { address: lock_address(0), owner: 0, queue: queue(1) },
@@ -145,7 +139,7 @@ test "a random program's snapshot has just what the program had, with each queue
   for seed in 0..1000 {
     var rng = random.new(u64(seed))
     world = spindle.random_untidy_world(edit rng)
-    with_snapshot(world.memory(), found => {
+    with_decoded(world.memory(), (_, found) => {
       expect found.threads.size == world.fibers.size
       for at, fiber in world.fibers {
         thread = found.threads[at]

@@ -1,17 +1,17 @@
 import random
-import ./decode
-import ./image
+import ./loading { with_decoded }
 import ./spindle
 import ./worlds { Aim, Fiber, Latch, Pipe, World }
 
 // Returns a letter for each thread: `d` if it's delayed outside all loops, `h` for a head, `-` if
 // it's apart, and a digit for each loop, in the order of their first threads.
 fn standings_in(world: World) -> Text {
-  file = world.memory().dump()
-  dump = image.read(file)
-  program = decode.decode(dump)
+  found = with_decoded(world.memory(), (_, program) => {
+    find(program, diagnosis.diagnose(program).verdicts).standings
+  })
+
   var loops = Map<u32, Int>(), letters = ""
-  for standing in find(program, diagnosis.diagnose(program).verdicts).standings {
+  for standing in found {
     match standing {
       :in_loop(leader) => letters.add_int(loops.get_or_insert(leader, loops.size + 1))
       :delayed => letters.add("d")

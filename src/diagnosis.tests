@@ -1,13 +1,10 @@
 import random
-import ./decode
-import ./image
+import ./loading { with_decoded }
 import ./spindle
 import ./worlds { Fiber, Latch, Pipe, World }
 
 fn diagnosis_of(world: World) -> Diagnosis {
-  file = world.memory().dump()
-  dump = image.read(file)
-  diagnose(decode.decode(dump))
+  with_decoded(world.memory(), (_, program) => diagnose(program))
 }
 
 fn verdicts(fibers: List<Fiber>) -> List<Verdict> { diagnosis_of(World { fibers }).verdicts }

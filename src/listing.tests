@@ -1,6 +1,5 @@
 import random
-import ./decode
-import ./image
+import ./loading { with_decoded }
 import ./spindle
 
 test "each line has its thread's id and verdict, and names the cause by its number or id" {
@@ -8,10 +7,10 @@ test "each line has its thread's id and verdict, and names the cause by its numb
     var rng = random.new(u64(seed))
     var world = spindle.random_untidy_world(edit rng)
     for at in 0..world.fibers.size { world.fibers[at].name = "t{at}" }
-    file = world.memory().dump()
-    dump = image.read(file)
-    program = decode.decode(dump)
-    found = diagnosis.diagnose(program)
+    (listed, found) = with_decoded(world.memory(), (_, program) => {
+      diagnosed = diagnosis.diagnose(program)
+      (of(program, diagnosed), diagnosed)
+    })
 
     ids = world.fibers.filter_map(fiber => fiber.id)
     var expected = ""
@@ -31,6 +30,6 @@ test "each line has its thread's id and verdict, and names the cause by its numb
       expected.add("{ids[at]}\t{fields}\tt{at}\n")
     }
 
-    expect of(program, found) == expected
+    expect listed == expected
   }
 }

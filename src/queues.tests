@@ -1,15 +1,13 @@
-import ./decode
-import ./image
+import ./loading { with_decoded }
 import ./worlds { Aim, Fiber, World }
 
 // Returns the writers that each thread's only wait is noted as being behind.
 fn writers_ahead(fibers: List<Fiber>) -> List<List<u32>> {
-  file = World { fibers }.memory().dump()
-  dump = image.read(file)
-  program = decode.decode(dump)
-  program.threads.map(thread => {
-    [:share_after(_, nearest)] = thread.waits else return List<u32>()
-    program.writers[program.writers[nearest].first..nearest + 1].map(writer => writer.thread)
+  with_decoded(World { fibers }.memory(), (_, program) => {
+    program.threads.map(thread => {
+      [:share_after(_, nearest)] = thread.waits else return List<u32>()
+      program.writers[program.writers[nearest].first..nearest + 1].map(writer => writer.thread)
+    })
   })
 }
 

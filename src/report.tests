@@ -1,14 +1,11 @@
 import random
-import ./decode
 import ./diagnosis { DeadEnd }
+import ./loading { with_decoded }
 import ./spindle
 import ./worlds { Fiber, Memory, World }
 
 fn report_of(memory: Memory) -> Text {
-  file = memory.dump()
-  dump = image.read(file)
-  program = decode.decode(dump)
-  of(dump, program, diagnosis.diagnose(program))
+  with_decoded(memory, (dump, program) => of(dump, program, diagnosis.diagnose(program)))
 }
 
 test "every wait in a knot is spelled out, but not every wait behind it" {
@@ -159,14 +156,11 @@ test "whatever is smashed, a sound stack is shown whole, and a damaged one has a
 // Returns a report with every use of a symbol in it, where all the symbols have one name.
 fn report_naming(name: [u8]) -> Text {
   waits: List<worlds.Aim> = [:own(0), :share(0), :share(1), :send(0), :receive(0)]
-  file = World {
-    fibers: [Fiber { waits, stack: [0x1000, 0x1110] }, Fiber { waits, stack: [0x1000, 0x1210] }],
-  }.memory().dump()
-
-  sound = image.read(file)
-  dump = Image { ..sound, symbols: sound.symbols.map(symbol => image.Symbol { ..symbol, name }) }
-  program = decode.decode(dump)
-  of(dump, program, diagnosis.diagnose(program))
+  fibers = [Fiber { waits, stack: [0x1000, 0x1110] }, Fiber { waits, stack: [0x1000, 0x1210] }]
+  with_decoded(World { fibers }.memory(), (dump, program) => {
+    symbols = dump.symbols.map(symbol => image.Symbol { ..symbol, name })
+    of(Image { ..dump, symbols }, program, diagnosis.diagnose(program))
+  })
 }
 
 // Some bytes of a name, and the one character that they're printed as.
@@ -298,11 +292,11 @@ test "each thread is under its own verdict's heading, and every count is the dia
     var rng = random.new(u64(seed))
     var world = with_random_deadlines(spindle.random_untidy_world(edit rng), edit rng)
     for at in 0..world.fibers.size { world.fibers[at].stack = [u64(0xa0 + at)] }
-    file = world.memory().dump()
-    dump = image.read(file)
-    program = decode.decode(dump)
-    found = diagnosis.diagnose(program)
-    text = of(dump, program, found)
+    (text, found) = with_decoded(world.memory(), (dump, program) => {
+      diagnosed = diagnosis.diagnose(program)
+      (of(dump, program, diagnosed), diagnosed)
+    })
+
     parts = text.split_text("\n== ").list()
     expect parts[0] == summary_of(found)
 
@@ -329,13 +323,12 @@ test "each thread is under its own verdict's heading, and every count is the dia
 }
 
 fn stalls_and_report(world: World) -> (Stalls, Text) {
-  file = world.memory().dump()
-  dump = image.read(file)
-  program = decode.decode(dump)
-  found = diagnosis.diagnose(program)
-  stalled = stalls.find(program, found.verdicts)
-  text = of_stalls(dump, program, found, stalled)
-  (stalled, text)
+  with_decoded(world.memory(), (dump, program) => {
+    found = diagnosis.diagnose(program)
+    stalled = stalls.find(program, found.verdicts)
+    text = of_stalls(dump, program, found, stalled)
+    (stalled, text)
+  })
 }
 
 test "every wait in a loop is spelled out, but not every wait of heads or of those they delay" {
@@ -411,21 +404,20 @@ test "given the same verdicts, far-off timeouts change nothing in a report but t
   for seed in 0..1000 {
     var rng = random.new(u64(seed))
     world = with_random_deadlines(spindle.random_slow_world(edit rng), edit rng)
-    file = world.memory().dump()
-    dump = image.read(file)
-    program = decode.decode(dump)
-    found = diagnosis.diagnose(program)
-    stalled = stalls.find(program, found.verdicts)
+    with_decoded(world.memory(), (dump, program) => {
+      found = diagnosis.diagnose(program)
+      stalled = stalls.find(program, found.verdicts)
 
-    var without = copy program
-    for at, fiber in world.fibers {
-      if not has_near_timeout(fiber) { without.threads[at].deadline_ms = none }
-    }
+      var without = copy program
+      for at, fiber in world.fibers {
+        if not has_near_timeout(fiber) { without.threads[at].deadline_ms = none }
+      }
 
-    expect without_far_off_lines(of(dump, program, found)) == of(dump, without, found)
-    expect without_far_off_lines(of_stalls(dump, program, found, stalled))
-      == of_stalls(dump, without, found, stalled)
-    if without != program { changed += 1 }
+      expect without_far_off_lines(of(dump, program, found)) == of(dump, without, found)
+      expect without_far_off_lines(of_stalls(dump, program, found, stalled))
+        == of_stalls(dump, without, found, stalled)
+      if without != program { changed += 1 }
+    })
   }
 
   expect changed > 100

@@ -1,16 +1,14 @@
 import random
-import ./decode
-import ./image
+import ./loading { with_decoded }
 import ./slow_stalls
 import ./spindle
 import ./worlds { Fiber, World }
 
 fn examine(world: World) -> (List<Verdict>, Stalls) {
-  file = world.memory().dump()
-  dump = image.read(file)
-  program = decode.decode(dump)
-  verdicts = diagnosis.diagnose(program).verdicts
-  (verdicts, find(program, verdicts))
+  with_decoded(world.memory(), (_, program) => {
+    verdicts = diagnosis.diagnose(program).verdicts
+    (verdicts, find(program, verdicts))
+  })
 }
 
 test "heads of one kind and stack are one stall, which counts each thread once" {

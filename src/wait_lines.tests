@@ -1,9 +1,8 @@
 // Reads both reports back, and checks the lines that say who waits for what, on random programs.
 import random { Rng }
 import ./crowds { crowded_world, threads_in_the_way }
-import ./decode
 import ./diagnosis { Verdict }
-import ./image
+import ./loading { with_decoded }
 import ./report
 import ./spindle
 import ./stalls
@@ -52,13 +51,12 @@ fn blocks_in(text: Str) -> List<Block> {
 // its position in the world.
 fn blocks_of(take world: World) -> List<Block> {
   for edit fiber in world.fibers { fiber.id = none }
-  file = world.memory().dump()
-  dump = image.read(file)
-  program = decode.decode(dump)
-  found = diagnosis.diagnose(program)
-  stalled = stalls.find(program, found.verdicts)
-  blocks_in(report.of(dump, program, found))
-    + blocks_in(report.of_stalls(dump, program, found, stalled))
+  with_decoded(world.memory(), (dump, program) => {
+    found = diagnosis.diagnose(program)
+    stalled = stalls.find(program, found.verdicts)
+    blocks_in(report.of(dump, program, found))
+      + blocks_in(report.of_stalls(dump, program, found, stalled))
+  })
 }
 
 const last_near_ms: u64 = clock_ms + 31_536_000_000
@@ -169,8 +167,7 @@ test "a line names its own knot's or loop's threads first, and then the most stu
   for seed in 0..1000 {
     var rng = random.new(u64(seed))
     world = tangled_world(edit rng)
-    file = world.memory().dump()
-    verdicts = diagnosis.diagnose(decode.decode(image.read(file))).verdicts
+    verdicts = with_decoded(world.memory(), (_, program) => diagnosis.diagnose(program).verdicts)
     blocks = blocks_of(world)
     queue = world.queue()
     for block in blocks {

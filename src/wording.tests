@@ -1,17 +1,16 @@
 import random
 import ./crowds { crowded_world, threads_in_the_way }
-import ./decode
 import ./diagnosis
+import ./loading { with_decoded }
 import ./worlds { Fiber, Latch, Pipe, World, clock_ms }
 
 // Lines are worded as under a heading that isn't a knot's or a loop's.
 fn with_wording(world: World, look: fn(edit Wording, Snapshot)) {
-  file = world.memory().dump()
-  dump = image.read(file)
-  program = decode.decode(dump)
-  found = diagnosis.diagnose(program)
-  var words = Wording.new(dump, program, found.verdicts, cycle_of: found.verdicts.map(_ => none))
-  look(edit words, program)
+  with_decoded(world.memory(), (dump, program) => {
+    found = diagnosis.diagnose(program)
+    var words = Wording.new(dump, program, found.verdicts, cycle_of: found.verdicts.map(_ => none))
+    look(edit words, program)
+  })
 }
 
 // Describes the waits of the world's last thread.
