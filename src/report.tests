@@ -1,4 +1,5 @@
 import random
+import ./deadlines { earliest_near_ms, is_near, last_near_ms, timeout_text }
 import ./diagnosis { DeadEnd }
 import ./loading { with_decoded }
 import ./spindle
@@ -206,12 +207,10 @@ fn threads(count: Int) -> Text {
   if count == 1 { "1 thread" } else { "{count} threads" }
 }
 
-const year_ms: u64 = 31_536_000_000
-
 // Draws a deadline that's overdue, soon, on either side of a year away, or as late as can be.
 fn random_deadline(edit rng: random.Rng) -> u64 {
   now = worlds.clock_ms
-  starts = [0, now - 1, now + 5000, now + year_ms - 1, u64(1) << 63, u64.max_value() - 2]
+  starts = [0, now - 1, now + 5000, last_near_ms - 1, u64(1) << 63, u64.max_value() - 2]
   starts[rng.below(starts.size)] + u64(rng.below(3))
 }
 
@@ -221,10 +220,6 @@ fn with_random_deadlines(take world: World, edit rng: random.Rng) -> World {
   }
 
   world
-}
-
-fn has_near_timeout(fiber: Fiber) -> Bool {
-  fiber.deadline_ms is some(due) and due <= worlds.clock_ms + year_ms
 }
 
 // Returns the heading that a thread has to be under. Its counts are taken from the verdicts, or
@@ -244,8 +239,8 @@ fn heading_of(world: World, found: Diagnosis, at: Int) -> Text? {
     :stranded(none) => "Stranded by several exited threads: {alike}"
     :frozen => "Frozen: {alike}"
     :wakeable => {
-      timed = world.fibers.count(fiber => fiber.phase is :asleep and has_near_timeout(fiber))
-      if not has_near_timeout(world.fibers[at]) {
+      timed = world.fibers.count(fiber => fiber.phase is :asleep and is_near(fiber))
+      if not is_near(world.fibers[at]) {
         wakeable = found.verdicts.count(other => other is :wakeable)
         "Asleep, but might be woken: {threads(wakeable - timed)}"
       } else {
@@ -410,7 +405,7 @@ test "given the same verdicts, far-off timeouts change nothing in a report but t
 
       var without = copy program
       for at, fiber in world.fibers {
-        if not has_near_timeout(fiber) { without.threads[at].deadline_ms = none }
+        if not is_near(fiber) { without.threads[at].deadline_ms = none }
       }
 
       expect without_far_off_lines(of(dump, program, found)) == of(dump, without, found)
@@ -430,14 +425,8 @@ test "a crowd's first timeout is shown, whichever of the others are far off" (se
     deadline_ms: if rng.below(4) == 0 { none } else { random_deadline(edit rng) },
   })
 
-  near = crowd.filter(fiber => has_near_timeout(fiber)).filter_map(fiber => fiber.deadline_ms)
   var endings = List<Text>()
-  if near.min() is some(first) {
-    left = Int(first) - Int(worlds.clock_ms)
-    endings.push(
-      if left < 0 { "overdue" } else { "due in {left / 1000}.{(left % 1000).zero_pad(3)}s" }
-    )
-  }
+  if earliest_near_ms(crowd) is some(first) { endings.push(timeout_text(first)) }
 
   world = World { fibers: crowd + [Fiber { phase: :ready, holds: [:own(0)] }] }
   for text in [report_of(world.memory()), stalls_and_report(world).1] {

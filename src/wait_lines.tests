@@ -1,51 +1,14 @@
 // Reads both reports back, and checks the lines that say who waits for what, on random programs.
 import random { Rng }
 import ./crowds { crowded_world, threads_in_the_way }
+import ./deadlines { earliest_near_ms, is_far_off, is_near, last_near_ms, timeout_text }
 import ./diagnosis { Verdict }
 import ./loading { with_decoded }
+import ./reading_back { Block, Names, blocks_in, names_in }
 import ./report
 import ./spindle
 import ./stalls
 import ./worlds { Aim, Fiber, World, clock_ms }
-
-// The threads that a phrase such as "#1, #2, #3 and 4 more" names, and how many it has in all.
-data Names { named: List<Int>, size: Int }
-
-// Some threads, and the lines that they share.
-data Group { threads: Names, lines: List<Text> = [] }
-
-// All that's printed above one stack. `left_out` counts the threads "with other waits".
-data Block { heading: Text, groups: List<Group> = [], left_out: Int = 0 }
-
-fn names_in(phrase: Str) -> Names {
-  words = phrase.replace(",", "").words().list()
-  named = words.filter_map(word => (try word.strip_prefix("#")).to_int())
-  more = if words.find("more") is some(at) { words[at - 1].to_int() else 0 } else { 0 }
-  Names { named, size: named.size + more }
-}
-
-fn blocks_in(text: Str) -> List<Block> {
-  var blocks = List<Block>()
-  for section in text.split_text("\n== ").list()[1..] {
-    paragraphs = section.split_text("\n\n").list()
-    for paragraph in paragraphs[1..] {
-      var block = Block { heading: paragraphs[0] }
-      for line in paragraph.cut_text("\n  stack").0.lines() {
-        if line.strip_prefix("    ") is some(wait) {
-          block.groups[block.groups.size - 1].lines.push(wait)
-        } else if line.starts_with("  #") {
-          block.groups.push(Group { threads: names_in(line) })
-        } else {
-          block.left_out = line.words().list()[1].to_int() else panic("an unknown line: {line}")
-        }
-      }
-
-      blocks.push(block)
-    }
-  }
-
-  blocks
-}
 
 // Returns the blocks of the usual report, and then those of the one on stalls. Each thread's id is
 // its position in the world.
@@ -58,11 +21,6 @@ fn blocks_of(take world: World) -> List<Block> {
       + blocks_in(report.of_stalls(dump, program, found, stalled))
   })
 }
-
-const last_near_ms: u64 = clock_ms + 31_536_000_000
-
-fn is_near(fiber: Fiber) -> Bool { fiber.deadline_ms is some(due) and due <= last_near_ms }
-fn is_far_off(fiber: Fiber) -> Bool { fiber.deadline_ms is some(due) and due > last_near_ms }
 
 // Draws a program in which many threads have a far-off timeout, and one may have nothing else.
 fn patient_world(edit rng: Rng) -> World {
@@ -250,11 +208,6 @@ fn groups_among(threads: [Int], world: World) -> List<List<Int>> {
 
 fn names_of(threads: [Int]) -> Names { Names { named: threads.first_items(3), size: threads.size } }
 
-fn timeout_text(deadline_ms: u64) -> Text {
-  left = Int(deadline_ms) - Int(clock_ms)
-  if left < 0 { "overdue" } else { "due in {left / 1000}.{(left % 1000).zero_pad(3)}s" }
-}
-
 test "a stack shows its five largest groups, and its earliest timeout wherever that is" {
   var headings_with_six = Set<Text>()
   for seed in 0..1000 {
@@ -263,8 +216,7 @@ test "a stack shows its five largest groups, and its earliest timeout wherever t
     for (block, threads) in pool_blocks(world) {
       groups = groups_among(threads, world)
       var shown = copy groups.first_items(5)
-      timed = threads.map(at => world.fibers[at]).filter(fiber => is_near(fiber))
-      if timed.filter_map(fiber => fiber.deadline_ms).min() is some(due) {
+      if earliest_near_ms(threads.map(at => world.fibers[at])) is some(due) {
         expect block.groups.any(group => group.lines.any(line => line.ends_with(timeout_text(due))))
 
         urgent = groups.filter(group => group.any(at => world.fibers[at].deadline_ms == due))

@@ -2,6 +2,7 @@ import random
 import ./crowds { crowded_world, threads_in_the_way }
 import ./diagnosis
 import ./loading { with_decoded }
+import ./reading_back { Names, names_in }
 import ./worlds { Fiber, Latch, Pipe, World, clock_ms }
 
 // Lines are worded as under a heading that isn't a knot's or a loop's.
@@ -135,10 +136,8 @@ test "every line counts each thread once, and names none that might run in place
 
       slot = queue[..place].count(((other, _)) => other == id)
       line = words.wait(u32(id), program.threads[id].waits[slot])
-      parts = line.replace(",", "").words().list()
-      named = parts.filter_map(part => (try part.strip_prefix("#")).to_int())
-      more = if parts.last() == "more" { parts[parts.size - 2].to_int() else 0 } else { 0 }
-      expect named.size == min(in_the_way.size, 3) and named.size + more == in_the_way.size
+      Names { named, size } = names_in(line)
+      expect named.size == min(in_the_way.size, 3) and size == in_the_way.size
       expect Set.of(named).intersection(in_the_way).size == named.size
 
       if named.any(other => words.verdicts[other] is :wakeable) {
