@@ -374,18 +374,20 @@ test "whatever else an exited thread holds makes it a cause for those that wait 
 }
 
 test "the random programs reach every classification often" {
-  var counts = [0; 7]
+  var several_knots = 0, large_knots = 0, behind_one = 0, behind_several = 0
+  var stranded = 0, wakeable = 0, frozen = 0
   each_random_dump((_, found) => {
-    counts[0] += Int(found.knots.size > 1)
-    counts[1] += Int(found.knots.any(knot => knot.threads.size > 2))
-    counts[2] += Int(found.verdicts.has(:behind(0)))
-    counts[3] += Int(found.verdicts.has(:behind(none)))
-    counts[4] += Int(found.verdicts.has(:stranded(0)))
-    counts[5] += Int(found.verdicts.has(:wakeable))
-    counts[6] += Int(found.verdicts.has(:frozen))
+    several_knots += Int(found.knots.size > 1)
+    large_knots += Int(found.knots.any(knot => knot.threads.size > 2))
+    behind_one += Int(found.verdicts.has(:behind(0)))
+    behind_several += Int(found.verdicts.has(:behind(none)))
+    stranded += Int(found.verdicts.has(:stranded(0)))
+    wakeable += Int(found.verdicts.has(:wakeable))
+    frozen += Int(found.verdicts.has(:frozen))
   })
 
-  expect counts.all(count => count >= 40)
+  expect several_knots >= 40 and large_knots >= 40 and behind_one >= 40 and behind_several >= 40
+  expect stranded >= 40 and wakeable >= 40 and frozen >= 40
 }
 
 test "they reach knots on channels with leaked ends, and threads that several leaks strand" {

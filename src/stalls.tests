@@ -55,7 +55,8 @@ test "a count stops at a loop, and at a thread that isn't delayed" {
 }
 
 test "random programs have the stalls that the slow model finds, and reach every case often" {
-  var counts = [0; 9]
+  var head_kinds = List<HeadKind>()
+  var large_loops = 0, pools = 0, several_loops = 0, delayed_by_several = 0, no_stalls = 0
   for seed in 0..3000 {
     var rng = random.new(u64(seed))
     world = spindle.random_slow_world(edit rng)
@@ -64,17 +65,19 @@ test "random programs have the stalls that the slow model finds, and reach every
 
     for stall in found.stalls {
       match stall.kind {
-        :heads(kind) => counts[Int(kind)] += 1
-        :loop => counts[4] += Int(stall.threads.size > 2)
+        :heads(kind) => head_kinds.push(kind)
+        :loop => large_loops += Int(stall.threads.size > 2)
       }
 
-      counts[5] += Int(stall.kind is :heads(_) and stall.threads.size > 1)
+      pools += Int(stall.kind is :heads(_) and stall.threads.size > 1)
     }
 
-    counts[6] += Int(found.stalls.count(stall => stall.kind is :loop) > 1)
-    counts[7] += Int(found.roles.has(:delayed(none)))
-    counts[8] += Int(found.stalls.is_empty())
+    several_loops += Int(found.stalls.count(stall => stall.kind is :loop) > 1)
+    delayed_by_several += Int(found.roles.has(:delayed(none)))
+    no_stalls += Int(found.stalls.is_empty())
   }
 
-  expect counts.all(count => count >= 40)
+  expect HeadKind.all.filter(kind => head_kinds.count(other => other == kind) < 40) == []
+  expect large_loops >= 40 and pools >= 40 and several_loops >= 40
+  expect delayed_by_several >= 40 and no_stalls >= 40
 }
