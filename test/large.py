@@ -10,25 +10,27 @@ sys.dont_write_bytecode = True
 sys.path.insert(0, os.path.join(os.path.dirname(os.path.abspath(__file__)), "..", "examples"))
 from make_dump import Dump, EXITED, IO, JOIN, OWN, READ, RECEIVE, RUNNING, SEND
 
-# Each shape builds a dump of about n threads, and returns lines that its report has to have.
+USUAL_SIZE = int(sys.argv[1]) if len(sys.argv) > 1 else 200_000
+SHAPES = []
 
 
-def ring(dump, n):
-    """One knot, of dining philosophers."""
+def shape(*options, exit_code, n=USUAL_SIZE):
+    """Marks a function that builds a dump of about n threads, and returns lines that its report has
+    to have."""
+
+    def add(build):
+        SHAPES.append((build, n, options, exit_code))
+        return build
+
+    return add
+
+
+def diners(dump, n, first_timeout_ms=None):
     forks = [dump.lock() for _ in range(n)]
     for at in range(n):
-        thread = dump.thread("diner")
+        thread = dump.thread("diner", timeout_ms=None if at else first_timeout_ms)
         dump.hold(thread, OWN, forks[at])
         dump.wait(thread, OWN, forks[at - 1])
-    return [f"knot 1 has {n:,} threads, and holds up 0 others"]
-
-
-def chain(dump, n):
-    """Each thread joins the next, so a sweep in the dump's order would free one at a time."""
-    threads = [dump.thread("link") for _ in range(n)] + [dump.thread("last", state=RUNNING)]
-    for at in range(n):
-        dump.wait(threads[at], JOIN, threads[at + 1])
-    return [f" {n:,} wakeable", "No deadlock was found."]
 
 
 def self_joiner(dump):
@@ -37,6 +39,31 @@ def self_joiner(dump):
     return thread
 
 
+def take_turns(dump, n, reader):
+    """Queues writers and readers by turns, for a lock that `reader` holds."""
+    lock = dump.lock()
+    dump.hold(reader, READ, lock)
+    for at in range(n):
+        dump.wait(dump.thread("user"), READ if at % 2 else OWN, lock)
+
+
+@shape(exit_code=1)
+def ring(dump, n):
+    """One knot, of dining philosophers."""
+    diners(dump, n)
+    return [f"knot 1 has {n:,} threads, and holds up 0 others"]
+
+
+@shape(exit_code=0)
+def chain(dump, n):
+    """Each thread joins the next, so a sweep in the dump's order would free one at a time."""
+    threads = [dump.thread("link") for _ in range(n)] + [dump.thread("last", state=RUNNING)]
+    for at in range(n):
+        dump.wait(threads[at], JOIN, threads[at + 1])
+    return [f" {n:,} wakeable", "No deadlock was found."]
+
+
+@shape(exit_code=1)
 def crowd(dump, n):
     """Many knots hold ends of one channel, and as many threads wait on it."""
     results = dump.channel()
@@ -46,15 +73,14 @@ def crowd(dump, n):
     return [f"knot {n // 2} has 1 thread, and holds up {n // 2:,} others"]
 
 
+@shape(exit_code=1)
 def queue(dump, n):
     """Writers and readers take turns in one lock's queue, behind a knot."""
-    lock = dump.lock()
-    dump.hold(self_joiner(dump), READ, lock)
-    for at in range(n):
-        dump.wait(dump.thread("user"), READ if at % 2 else OWN, lock)
+    take_turns(dump, n, self_joiner(dump))
     return [f"knot 1 has 1 thread, and holds up {n:,} others"]
 
 
+@shape(exit_code=1)
 def relockers(dump, n):
     """One knot, of readers that want to own their lock, or to read it again behind the writers."""
     lock = dump.lock()
@@ -65,6 +91,7 @@ def relockers(dump, n):
     return [f"queued behind #1 user, #3 user, #5 user and {n // 2 - 3:,} more"]
 
 
+@shape(exit_code=1)
 def leftovers(dump, n):
     """A knot runs through a channel, and many exited threads hold ends ahead of its workers'."""
     table, results, collector = dump.lock(), dump.channel(), dump.thread("collector")
@@ -81,6 +108,7 @@ def leftovers(dump, n):
     return [f"knot 1 has {n // 4 + 1:,} threads, and holds up {n // 2:,} others"]
 
 
+@shape(exit_code=1)
 def frozen(dump, n):
     """Only unlisted holders could wake anyone, and one thread fills both queues of a channel."""
     jobs, echo, chooser = dump.channel(), dump.channel(), dump.thread("chooser")
@@ -92,6 +120,7 @@ def frozen(dump, n):
     return [f"== Frozen: {n + 1:,} threads =="]
 
 
+@shape(exit_code=0)
 def idle(dump, n):
     """Workers that wait forever by a huge timeout, and one among them that doesn't."""
     jobs = dump.channel()
@@ -102,6 +131,7 @@ def idle(dump, n):
     return ["with a timeout: 1 thread ==", "due in 1.000s", f"might be woken: {n:,} threads =="]
 
 
+@shape(exit_code=0)
 def connections(dump, n):
     """Each thread reads from its own descriptor, and the last has the earliest timeout."""
     for at in range(n):
@@ -109,6 +139,7 @@ def connections(dump, n):
     return [f"due in 0.001s\n  and {n - 6:,} threads with other waits"]
 
 
+@shape(exit_code=0)
 def selectors(dump, n):
     """Two threads wait for the same n descriptors, in opposite orders."""
     for order in (range(n), reversed(range(n))):
@@ -118,6 +149,7 @@ def selectors(dump, n):
     return [f"#1 poll and #2 poll\n    wait for input or output on descriptor {n - 1}\n"]
 
 
+@shape(exit_code=0)
 def patient(dump, n):
     """But for its far-off timeouts, this would be n / 2 knots, each with one more thread behind it
     than the last. Counting those would take quadratic time."""
@@ -130,12 +162,14 @@ def patient(dump, n):
     return [f" and {n // 2 - 3:,} more\n    wait for a far-off timeout\n"]
 
 
+@shape(exit_code=0)
 def deep(dump, n):
     """One stack with n frames."""
     dump.thread("recursion", "again " * n, RUNNING)
     return ["    again+0x14\n" * n]
 
 
+@shape(exit_code=0, n=20_000)
 def wordy(dump, n):
     """One stack with n frames of a function whose name has 65,000 letters."""
     dump.thread("recursion", "again " * n, RUNNING)
@@ -143,6 +177,7 @@ def wordy(dump, n):
     return [f"    {'a' * 256}...+0x14\n" * n]
 
 
+@shape(exit_code=0)
 def merged(dump, n):
     """One deep stack, and a thread with a bad pointer into each of its frames."""
     frame = dump[dump.thread("recursion", "again " * n, RUNNING) + 32]
@@ -155,6 +190,7 @@ def merged(dump, n):
 # The next two do take quadratic time, so they run with the thousands of threads in SPEC.md.
 
 
+@shape(exit_code=1, n=5000)
 def ladder(dump, n):
     """Each waiter is behind one more knot than the last."""
     last = self_joiner(dump)
@@ -166,6 +202,7 @@ def ladder(dump, n):
     return [f"knot 1 has 1 thread, and holds up {n // 2:,} others"]
 
 
+@shape(exit_code=1, n=5000)
 def onion(dump, n):
     """One tangle of knots, in which each only shows once the one before is taken out."""
     hub, hub_lock, last = dump.thread("hub"), dump.lock(), self_joiner(dump)
@@ -182,25 +219,21 @@ def onion(dump, n):
     return [f" {n // 2 + 1:,} deadlocked, in {n // 2 + 1:,} knots"]
 
 
-# These shapes are for --stalls.
-
-
+@shape("--stalls", exit_code=0)
 def delayed_chain(dump, n):
-    """The same chain, which has one head."""
+    """A chain of joins, which has one head."""
     chain(dump, n)
     return [f"STALL 1: 1 running thread delays {n:,} others"]
 
 
+@shape("--stalls", exit_code=0)
 def loop(dump, n):
     """Dining philosophers, of whom one has a timeout."""
-    forks = [dump.lock() for _ in range(n)]
-    for at in range(n):
-        thread = dump.thread("diner", timeout_ms=None if at else 1000)
-        dump.hold(thread, OWN, forks[at])
-        dump.wait(thread, OWN, forks[at - 1])
+    diners(dump, n, first_timeout_ms=1000)
     return [f"STALL 1: a loop of {n:,} threads delays 0 others"]
 
 
+@shape("--stalls", exit_code=0)
 def many_loops(dump, n):
     """Each thread is a loop by itself, and its line has to find it among a channel's holders."""
     gossip = dump.channel()
@@ -212,6 +245,7 @@ def many_loops(dump, n):
     return [f"sending ends are with #{n} knot, #1 knot, #2 knot and {n - 2:,} more"]
 
 
+@shape("--stalls", exit_code=0)
 def pool(dump, n):
     """Every worker is busy with a read, and as many threads wait to hand one a job."""
     jobs = dump.channel()
@@ -223,6 +257,7 @@ def pool(dump, n):
     return [f"STALL 1: {n // 2:,} wakeable threads delay {n // 2:,} others"]
 
 
+@shape("--stalls", exit_code=0)
 def motley(dump, n):
     """A pool whose workers all have different stacks, so that each is a stall."""
     jobs = dump.channel()
@@ -232,36 +267,26 @@ def motley(dump, n):
     return [f"STALL {n // 2}: 1 running thread delays {n // 2:,} others"]
 
 
+@shape("--stalls", exit_code=0)
 def convoy(dump, n):
     """Writers and readers take turns in one lock's queue, behind a running reader."""
-    lock = dump.lock()
-    dump.hold(dump.thread("scan", state=RUNNING), READ, lock)
-    for at in range(n):
-        dump.wait(dump.thread("user"), READ if at % 2 else OWN, lock)
+    take_turns(dump, n, dump.thread("scan", state=RUNNING))
     return [f"STALL 1: 1 running thread delays {n:,} others"]
 
 
-def check(shape, n, exit_code, *options):
+def check(build, n, options, exit_code):
     dump = Dump()
-    expected = shape(dump, n)
+    expected = build(dump, n)
     file = dump.file()
     command = [os.environ["PROGRAM"], *options]
     start = time.monotonic()
     run = subprocess.run(command, input=file, capture_output=True, timeout=30)
-    print(f"{shape.__name__}: {n:,} in {time.monotonic() - start:.2f}s")
+    print(f"{build.__name__}: {n:,} in {time.monotonic() - start:.2f}s")
     assert run.returncode == exit_code, run.stderr
     report = run.stdout.decode()
     for line in expected:
-        assert line in report, f"{shape.__name__} lacks {line[:80]!r}"
+        assert line in report, f"{build.__name__} lacks {line[:80]!r}"
 
 
-size = int(sys.argv[1]) if len(sys.argv) > 1 else 200_000
-for shape in (ring, crowd, queue, relockers, leftovers, frozen):
-    check(shape, size, 1)
-for shape in (chain, idle, connections, selectors, patient, deep, merged):
-    check(shape, size, 0)
-check(wordy, 20_000, 0)
-for shape in (ladder, onion):
-    check(shape, 5000, 1)
-for shape in (delayed_chain, loop, many_loops, pool, motley, convoy):
-    check(shape, size, 0, "--stalls")
+for each in SHAPES:
+    check(*each)
