@@ -88,7 +88,8 @@ class Dump:
         parts = [struct.pack("<QQII", CLOCK_MS, self[self.thread_list], 1, len(symbols))]
         parts += [struct.pack("<QQ", HEAP, len(self.heap)), self.heap]
         for address, size, name in symbols:
-            parts.append(struct.pack("<QIH", address, size, len(name)) + name.encode())
+            encoded = name.encode()
+            parts.append(struct.pack("<QIH", address, size, len(encoded)) + encoded)
         body = b"".join(parts)
         return b"SPINDUMP" + struct.pack("<II", 1, zlib.crc32(body)) + body
 

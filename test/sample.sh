@@ -26,6 +26,17 @@ python3 "$here/../examples/make_dump.py" bank > bank.dump
 expect_exit 0 "$PROGRAM" --stalls bank.dump
 diff "$here/../examples/bank.txt" out
 
+# The size of a symbol's name is in bytes, and not in characters.
+PYTHONPATH="$here/../examples" python3 -B - > accents.dump <<'END'
+import sys
+from make_dump import Dump, RUNNING
+dump = Dump()
+dump.thread("main", "café main", RUNNING)
+sys.stdout.buffer.write(dump.file())
+END
+expect_exit 0 "$PROGRAM" accents.dump
+grep -q '^    café+0x10$' out
+
 head -c 100000 shop.dump | expect_exit 2 "$PROGRAM"
 grep -q 'damaged or incomplete' err
 [ ! -s out ]
