@@ -56,7 +56,7 @@ test "a thread with any wait that's already satisfied isn't delayed" {
     == "---"
 }
 
-test "nor is one with a followed wait that unlisted holders alone could end" {
+test "a thread isn't delayed if unlisted holders alone could end one of its followed waits" {
   (other, expected) = each((Aim.own(1), "--"), (Aim.send(0), "--"), (Aim.receive(1), "hd"))
   expect standings_in(World {
     fibers: [holder(), Fiber { waits: [:own(0), other] }],
@@ -96,7 +96,7 @@ test "a cycle that only a timeout, a receive, or input or output could break is 
   expect standings(fibers) == "11-d"
 }
 
-test "a cycle with a followed way out isn't, even if that's through an exited thread" {
+test "a cycle with a followed way out isn't a loop, even if that's through an exited thread" {
   var fibers = embrace() + [Fiber { ..holder(), phase: each(worlds.Phase.ready, :exited) }]
   fibers[1].waits.push(each(Aim.own(0), :share(0), :send(0)))
   expect standings(fibers) == "ddh"

@@ -29,7 +29,7 @@ test "any timeout breaks a cycle, however early or late it is" {
   expect verdicts(fibers) == [:wakeable, :wakeable]
 }
 
-test "so does one more event that a running thread or the outside might cause" {
+test "one more wait that a running thread or the outside might end breaks a cycle" {
   var fibers = embrace() + [Fiber { phase: :ready, holds: [:send(0), :receive(1), :own(2)] }]
   fibers[1].waits.push(each(worlds.Aim.receive(0), :send(1), :own(2), :share(2), :join(2), :io(3)))
   expect verdicts(fibers) == [:wakeable, :wakeable, :running]
@@ -121,7 +121,7 @@ test "any wait that needs no holder ends a standstill" {
     == :wakeable
 }
 
-test "a reader behind a writer doesn't, and nor does a thread that could only meet itself" {
+test "neither a reader behind a writer nor a thread that could only meet itself ends a standstill" {
   other = each(Fiber { waits: [:share(2)] }, Fiber { waits: [:send(0), :receive(0)] })
   expect verdict_beside([other], Pipe { unlisted_senders: 1, unlisted_receivers: 1 }) == :frozen
 }
@@ -179,7 +179,7 @@ test "an exited thread's end is no way out of a knot" {
     == [:wakeable, :wakeable, :exited, :running]
 }
 
-test "not even if the only other end is the waiter's own" {
+test "an exited thread's end is no way out of a knot even if the only other is the waiter's own" {
   (wait, end) = each_direction()
   expect verdicts([Fiber { holds: [wait, end], waits: [wait] }, exited_with(end)])
     == [:deadlocked(0), :exited]
@@ -196,7 +196,7 @@ test "an exited thread's end isn't a second cause beside a knot" {
   expect found.verdicts == [:deadlocked(0), :exited, :behind(0)] and found.dead_ends == []
 }
 
-test "nor beside a holder that's stranded" {
+test "an exited thread's end isn't a second cause beside a holder that's stranded" {
   (wait, end) = each_direction()
   fibers = [
     Fiber { holds: [wait], waits: [wait] },
@@ -350,7 +350,7 @@ test "an exited thread's end changes nothing while another thread holds one on t
   })
 }
 
-test "whatever else an exited thread holds makes it a cause for those that wait for it" {
+test "an exited thread is a cause for those that wait for anything that it holds but a spare end" {
   each_random_dump((world, found) => {
     for id, fiber in world.fibers {
       if fiber.phase is not :exited { continue }
@@ -390,7 +390,7 @@ test "the random programs reach every classification often" {
   expect stranded >= 40 and wakeable >= 40 and frozen >= 40
 }
 
-test "they reach knots on channels with leaked ends, and threads that several leaks strand" {
+test "the random programs reach knots on channels with leaked ends, and strandings by several" {
   var receives = 0, sends = 0, several = 0
   each_random_dump((world, found) => {
     several += Int(found.verdicts.has(:stranded(none)))

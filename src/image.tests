@@ -118,7 +118,7 @@ test "segments are judged and found by just the addresses that they cover" (seed
   }
 }
 
-test "so are symbols" (seed: u64) {
+test "symbols are judged and found by just the addresses that they cover" (seed: u64) {
   var rng = random.new(seed)
   spans = random_spans(edit rng)
   symbols = List.filled_by(spans.size, at => (spans[at].address, spans[at].size, "{at}"))

@@ -57,7 +57,8 @@ test "every thread is listed once, with its classification" with scenarios {
   })
 }
 
-test "the report" with scenarios {
+test "the report has a summary, and then each knot, what's behind it and the other threads"
+    with scenarios {
   stdout = """
     9 threads in the dump
       2 deadlocked, in 1 knot
@@ -218,7 +219,7 @@ test "a program in which no thread can run is frozen" with scenarios {
   })
 }
 
-test "one timer or one satisfied wait, anywhere, keeps it wakeable" with scenarios {
+test "one timer or one satisfied wait, anywhere, keeps a program from being frozen" with scenarios {
   timer: List<Fiber> = [Fiber { name: "cron", deadline_ms: 0x7f_7f7f_7f7f }]
   satisfied: List<Fiber> = [
     Fiber { name: "reaper", waits: [:join(4)] },
@@ -542,7 +543,7 @@ test "a head may be stuck, or have exited" with scenarios {
   expect_output(timeouts_behind_a_knot(), "--stalls", CommandResult { exit_code: 1, stdout })
 }
 
-test "the report says so if no thread is delayed" with scenarios {
+test "the report says that no stall was found if no thread is delayed" with scenarios {
   world = World {
     fibers: [
       Fiber { name: "main", phase: :ready, holds: [:own(0), :send(0), :receive(1), :send(2)] },
@@ -971,7 +972,8 @@ test "a far-off timeout is shown where it's all that keeps a thread wakeable" wi
   expect_output(far_off_cycle(), "", CommandResult { stdout })
 }
 
-test "the report on stalls shows it too, unless it gives a nearer timeout" with scenarios {
+test "the report on stalls shows a far-off timeout that matters, unless it gives a nearer one"
+    with scenarios {
   stdout = """
     7 threads in the dump
       7 wakeable
@@ -1058,7 +1060,7 @@ test "a knot's line names the knot's own threads first, and other lines don't" w
   expect_output(scene, "", CommandResult { exit_code: 1, stdout })
 }
 
-test "so does a loop's, among a lock's readers and among the writers ahead" with scenarios {
+test "a loop's line names its own threads first, among readers and among writers" with scenarios {
   busy = Fiber { name: "busy", phase: :on_processor, holds: [:share(0)], stack: calls([0]) }
   tidy = Fiber { name: "tidy", waits: [:own(0), :join(0)], stack: calls([1]) }
   fibers = List.filled(3, busy) + List.filled(3, tidy) + [
@@ -1177,7 +1179,7 @@ test "the most urgent timeout is shown after five larger groups" with scenarios 
   expect_output(scene, "", CommandResult { stdout })
 }
 
-test "of two heads that are as urgent, only the first is added" with scenarios {
+test "of two heads with the earliest timeout, only the first is shown as a sixth" with scenarios {
   readers = List.filled_by(7, at => Fiber {
     name: "conn",
     holds: [:share(0)],
@@ -1461,7 +1463,7 @@ test "no flipped bit makes the command panic or hang" {
   }))
 }
 
-test "nor does a word that's copied over another" {
+test "no word that's copied over another makes the command panic or hang" {
   memory = hung().memory()
   var files = List<List<u8>>()
   for word in Set.of(memory.bytes.load_le64s(each => each)) {

@@ -11,7 +11,7 @@ test "one way out frees a wait for any, but not a wait for all" {
   expect graph_of([:all_of, :any_of, :ready], edges).cross_off() == [false, false, true]
 }
 
-test "nodes with no edges" {
+test "with no edges, a wait for any is stuck, and a wait for all is live" {
   expect graph_of([:ready, :any_of, :all_of], []).cross_off() == [true, false, true]
   expect graph_of([], []).cross_off() == []
 }

@@ -25,7 +25,7 @@ fn last_waits(world: World) -> List<Text> {
   texts
 }
 
-test "waits that name no thread" {
+test "a wait with no listed thread in its way gives the state of what it waits for" {
   world = World {
     fibers: [Fiber { waits: [:own(2), :own(1), :send(0), :receive(1), :io(9)] }],
     locks: [Latch {}, Latch { unlisted_readers: 2 }, Latch {}],
@@ -41,7 +41,7 @@ test "waits that name no thread" {
   ]
 }
 
-test "waits for other threads" {
+test "a wait for other threads names each of them once" {
   fibers = [
     Fiber { name: "gone", phase: :exited, holds: [:own(0)] },
     Fiber { name: "a", waits: [:own(1)], holds: [:send(0), :send(0)] },
@@ -63,7 +63,7 @@ test "the reader that matters is named ahead of a crowd" {
   expect last_waits(world) == ["to own lock accounts, read by #5, #0, #1 and 3 more"]
 }
 
-test "so is the writer that a reader is deadlocked with" {
+test "the writer that a reader is deadlocked with is named ahead of a crowd" {
   crowd = List.filled(4, Fiber { waits: [:own(0)], deadline_ms: 60_000 })
   knot = [Fiber { waits: [:own(0)] }, Fiber { holds: [:share(0)], waits: [:share(0)] }]
   expect last_waits(World { fibers: crowd + knot })
@@ -147,7 +147,7 @@ test "every line counts each thread once, and names none that might run in place
   })
 }
 
-test "addresses and timeouts" {
+test "an address is given by its symbol, and a timeout by the time that's left" {
   with_wording(World { fibers: [] }, (edit words, _) => {
     expect words.address(0x1100) == "main" and words.address(0x11ff) == "main+0xff"
     expect words.address(0x1500) == "0x1500"
