@@ -2,53 +2,34 @@
 import random
 import server/scenarios { CommandResult, run_command, start_command, write_file }
 import ./dump_files { DumpFile, sealed }
+import ./end_to_end/scenes { Scene, calls, forever_ms, hung, memory_of }
 import ./spindle
 import ./worlds { Fiber, Latch, Pipe, World }
 
-// Has every classification, and every kind of wait and hold.
-fn hung() -> World {
-  World {
-    fibers: [
-      Fiber { name: "main", phase: :on_processor, holds: [:send(0)], stack: [0x1104] },
-      Fiber { name: "reload", holds: [:own(0)], waits: [:own(1)], stack: [0x1000, 0x1210] },
-      Fiber { name: "audit", holds: [:share(1)], waits: [:own(0)], stack: [0x1000, 0x1310] },
-      Fiber { name: "worker", waits: [:share(1)], stack: [0x1000, 0x1410] },
-      Fiber { name: "worker", waits: [:share(1)], stack: [0x1000, 0x1410] },
-      Fiber { name: "cache", phase: :exited, holds: [:own(2), :receive(1)] },
-      Fiber { name: "flush", holds: [:send(1)], waits: [:send(1)], stack: [0x1000, 0x9999] },
-      Fiber { name: "closer", waits: [:join(1), :own(2)], stack: [0x1000, 0x1120] },
-      Fiber {
-        name: "poll",
-        holds: [:receive(0)],
-        waits: [:receive(0), :io(4)],
-        deadline_ms: 52_500,
-      },
-    ],
-    locks: [Latch {}, Latch { unlisted_readers: 1 }, Latch {}],
-    channels: [Pipe {}, Pipe { buffered: 8, capacity: 8 }],
-  }
-}
-
-fn with_file(file: DumpFile, scene: fn()) {
+fn with_file(file: DumpFile, check: fn()) {
   scenarios.run(main, autostart: false, () => {
     write_file("dump", file.bytes())
-    scene()
+    check()
   })
 }
 
-fn with_dump(world: World, scene: fn()) { with_file(world.memory().file(), scene) }
+fn with_dump(world: World, check: fn()) { with_file(memory_of(world).file(), check) }
+
+fn expect_output(scene: Scene, arguments: Str, expected: CommandResult) {
+  with_file(scene.file(), () => { expect run_command("{arguments} dump") == expected })
+}
 
 test "every thread is listed once, with its classification" with scenarios {
   stdout = """
-    0\trunning\t-\tmain
-    1\tdeadlocked\tknot 1\treload
-    2\tdeadlocked\tknot 1\taudit
-    3\tbehind\tknot 1\tworker
+    1\trunning\t-\tmain
+    2\tdeadlocked\tknot 1\treload
+    3\tdeadlocked\tknot 1\taudit
     4\tbehind\tknot 1\tworker
-    5\texited\t-\tcache
-    6\tstranded\tthread 5\tflush
-    7\tbehind\tseveral\tcloser
-    8\twakeable\t-\tpoll
+    5\tbehind\tknot 1\tworker
+    6\texited\t-\tcache
+    7\tstranded\tthread 6\tflush
+    8\tbehind\tseveral\tcloser
+    9\twakeable\t-\tpoll
 
     """
 
@@ -70,47 +51,47 @@ test "the report has a summary, and then each knot, what's behind it and the oth
 
     == DEADLOCK: knot 1 has 2 threads, and holds up 3 others ==
 
-      #1 reload
-        waits to own lock config, read by #2 audit, and 1 unlisted holder
+      #2 reload
+        waits to own lock config, read by #3 audit, and 1 unlisted holder
       stack:
         spindle.park
         reload_config+0x10
 
-      #2 audit
-        waits to own lock accounts, held by #1 reload
+      #3 audit
+        waits to own lock accounts, held by #2 reload
       stack:
         spindle.park
         audit_accounts+0x10
 
     == Stuck behind knot 1 alone: 2 threads ==
 
-      #3 worker and #4 worker
-        wait to read lock config, queued behind #1 reload
+      #4 worker and #5 worker
+        wait to read lock config, queued behind #2 reload
       stack of these 2 threads:
         spindle.park
         serve+0x10
 
     == Stuck behind a knot, and also another knot or an exited thread: 1 thread ==
 
-      #7 closer
-        waits for #1 reload to exit
-        or to own lock 0x7f0000000020, held by #5 cache (exited)
+      #8 closer
+        waits for #2 reload to exit
+        or to own lock 0x7f0000000020, held by #6 cache (exited)
       stack:
         spindle.park
         main+0x20
 
-    == DEAD END: #5 cache (exited) holds up 2 threads ==
+    == DEAD END: #6 cache (exited) holds up 2 threads ==
 
-      #6 flush
-        waits to send on channel 0x7f0000000220 (8 of 8 full), whose receiving end is with #5 cache (exited)
+      #7 flush
+        waits to send on channel 0x7f0000000220 (8 of 8 full), whose receiving end is with #6 cache (exited)
       stack:
         spindle.park
         0x9999
 
     == Asleep with a timeout: 1 thread ==
 
-      #8 poll
-        waits to receive from channel requests (unbuffered), whose sending end is with #0 main
+      #9 poll
+        waits to receive from channel requests (unbuffered), whose sending end is with #1 main
         or for input or output on descriptor 4
         or for a timeout, due in 2.500s
       stack:
@@ -118,7 +99,7 @@ test "the report has a summary, and then each knot, what's behind it and the oth
 
     == Running: 1 thread ==
 
-      #0 main
+      #1 main
       stack:
         main+0x4
 
@@ -138,10 +119,10 @@ test "a knot is reported though an exited thread holds an end of its channel" wi
   ]
 
   listed = """
-    0\tdeadlocked\tknot 1\tcollector
-    1\tdeadlocked\tknot 1\tworker
-    2\texited\t-\thelper
-    3\tbehind\tknot 1\thttp
+    1\tdeadlocked\tknot 1\tcollector
+    2\tdeadlocked\tknot 1\tworker
+    3\texited\t-\thelper
+    4\tbehind\tknot 1\thttp
 
     """
 
@@ -153,21 +134,21 @@ test "a knot is reported though an exited thread holds an end of its channel" wi
 
     == DEADLOCK: knot 1 has 2 threads, and holds up 1 other ==
 
-      #0 collector
-        waits to receive from channel requests (unbuffered), whose sending ends are with #1 worker and #2 helper (exited)
+      #1 collector
+        waits to receive from channel requests (unbuffered), whose sending ends are with #2 worker and #3 helper (exited)
       stack:
         spindle.park
 
-      #1 worker
-        waits to own lock accounts, held by #0 collector
+      #2 worker
+        waits to own lock accounts, held by #1 collector
       stack:
         spindle.park
         main+0x10
 
     == Stuck behind knot 1 alone: 1 thread ==
 
-      #3 http
-        waits to own lock accounts, held by #0 collector
+      #4 http
+        waits to own lock accounts, held by #1 collector
       stack:
         spindle.park
         serve+0x10
@@ -200,14 +181,14 @@ test "a program in which no thread can run is frozen" with scenarios {
 
     == Frozen: 3 threads ==
 
-      #1 worker and #2 worker
+      #2 worker and #3 worker
         wait to receive from channel requests (unbuffered), whose sending end is with 1 unlisted holder
       stack of these 2 threads:
         spindle.park+0x10
         serve+0x10
 
-      #0 main
-        waits for #1 worker to exit
+      #1 main
+        waits for #2 worker to exit
       stack:
         spindle.park+0x10
         main+0x10
@@ -226,11 +207,11 @@ test "one timer or one satisfied wait, anywhere, keeps a program from being froz
     Fiber { name: "child", phase: :exited },
   ]
   (others, lines) = each(
-    (timer, "3\twakeable\t-\tcron\n"),
-    (satisfied, "3\twakeable\t-\treaper\n4\texited\t-\tchild\n"),
+    (timer, "4\twakeable\t-\tcron\n"),
+    (satisfied, "4\twakeable\t-\treaper\n5\texited\t-\tchild\n"),
   )
 
-  stdout = "0\twakeable\t-\tmain\n1\twakeable\t-\tworker\n2\twakeable\t-\tworker\n{lines}"
+  stdout = "1\twakeable\t-\tmain\n2\twakeable\t-\tworker\n3\twakeable\t-\tworker\n{lines}"
   with_dump(idle_workers(others), () => {
     expect run_command("--threads dump") == CommandResult { stdout }
   })
@@ -249,11 +230,11 @@ test "a frozen thread counts for no knot or dead end" with scenarios {
   }
 
   listed = """
-    0\tdeadlocked\tknot 1\tupdate
-    1\tbehind\tknot 1\thttp
-    2\tstranded\tthread 3\tlogger
-    3\texited\t-\trotate
-    4\tfrozen\t-\treload
+    1\tdeadlocked\tknot 1\tupdate
+    2\tbehind\tknot 1\thttp
+    3\tstranded\tthread 4\tlogger
+    4\texited\t-\trotate
+    5\tfrozen\t-\treload
 
     """
 
@@ -267,29 +248,29 @@ test "a frozen thread counts for no knot or dead end" with scenarios {
 
     == DEADLOCK: knot 1 has 1 thread, and holds up 1 other ==
 
-      #0 update
-        waits to own lock accounts, held by #0 update
+      #1 update
+        waits to own lock accounts, held by #1 update
       stack:
         spindle.park
 
     == Stuck behind knot 1 alone: 1 thread ==
 
-      #1 http
-        waits to own lock accounts, held by #0 update
+      #2 http
+        waits to own lock accounts, held by #1 update
       stack:
         spindle.park
 
-    == DEAD END: #3 rotate (exited) holds up 1 thread ==
+    == DEAD END: #4 rotate (exited) holds up 1 thread ==
 
-      #2 logger
-        waits to own lock 0x7f0000000020, held by #3 rotate (exited)
+      #3 logger
+        waits to own lock 0x7f0000000020, held by #4 rotate (exited)
       stack:
         spindle.park
 
     == Frozen: 1 thread ==
 
-      #4 reload
-        waits to own lock accounts, held by #0 update
+      #5 reload
+        waits to own lock accounts, held by #1 update
         or to own lock config, read by 1 unlisted holder
       stack:
         spindle.park
@@ -299,29 +280,6 @@ test "a frozen thread counts for no knot or dead end" with scenarios {
   with_dump(world, () => {
     expect run_command("--threads dump") == CommandResult { exit_code: 1, stdout: listed }
     expect run_command("dump") == CommandResult { exit_code: 1, stdout: reported }
-  })
-}
-
-// A world with its own names for things, whose threads are numbered from 1.
-data Scene {
-  world: World,
-  functions: List<Text> = [],
-  locks: List<Text> = [],
-  channels: List<Text> = [],
-  clock_ms: u64 = worlds.clock_ms,
-}
-
-// Returns a stack, given the positions of its functions in a scene.
-fn calls(functions: [Int]) -> List<u64> { functions.map(at => u64(0x1010 + 0x100 * at)) }
-
-fn expect_output(scene: Scene, arguments: Str, expected: CommandResult) {
-  var world = copy scene.world, symbols = List<(u64, u32, Text)>()
-  for at in 0..world.fibers.size { world.fibers[at].id = u32(at + 1) }
-  for at, name in scene.functions { symbols.push((u64(0x1000 + 0x100 * at), 0x100, name)) }
-  for at, name in scene.locks { symbols.push((worlds.lock_address(at), 16, name)) }
-  for at, name in scene.channels { symbols.push((worlds.channel_address(at), 32, name)) }
-  with_file(DumpFile { ..world.memory().file(), symbols, clock_ms: scene.clock_ms }, () => {
-    expect run_command("{arguments} dump") == expected
   })
 }
 
@@ -640,8 +598,6 @@ test "asking for stalls changes no exit code, summary or field of the list" {
     }
   }
 }
-
-const forever_ms: u64 = 0x7f7f_7f7f_7f7f_7f7f
 
 test "idle workers with far-off timeouts are grouped with those that have none" with scenarios {
   worker = Fiber {
@@ -1279,15 +1235,15 @@ test "a dump with no threads has no deadlock" with scenarios {
 
 test "a name can't forge a line or a field, or drive the terminal" with scenarios {
   with_dump(World { fibers: [Fiber { phase: :ready, name: "a\tb\n\u{1b}[2J" }] }, () => {
-    expect run_command("--threads dump") == CommandResult { stdout: "0\trunning\t-\ta�b��[2J\n" }
-    expect run_command("dump").stdout.contains("  #0 a�b��[2J\n")
+    expect run_command("--threads dump") == CommandResult { stdout: "1\trunning\t-\ta�b��[2J\n" }
+    expect run_command("dump").stdout.contains("  #1 a�b��[2J\n")
   })
 }
 
 // One thread, with two frames, that waits for a lock that it owns.
 fn relocker(symbols: List<(u64, u32, Text)>) -> DumpFile {
   fiber = Fiber { name: "update", holds: [:own(0)], waits: [:own(0)], stack: [0x1010, 0x1110] }
-  DumpFile { ..World { fibers: [fiber] }.memory().file(), symbols }
+  DumpFile { ..memory_of(World { fibers: [fiber] }).file(), symbols }
 }
 
 fn relocker_report(lock: Str, inner: Str, outer: Str) -> CommandResult {
@@ -1297,8 +1253,8 @@ fn relocker_report(lock: Str, inner: Str, outer: Str) -> CommandResult {
 
     == DEADLOCK: knot 1 has 1 thread, and holds up 0 others ==
 
-      #0 update
-        waits to own lock {lock}, held by #0 update
+      #1 update
+        waits to own lock {lock}, held by #1 update
       stack:
         {inner}+0x10
         {outer}+0x10
@@ -1360,7 +1316,7 @@ test "input that can't be used gets a reason, and no report" with scenarios {
     expect run_command("x") == refused("\"x\": no such file or folder")
     expect run_command(each("", "-"), input: "hello") == refused("this isn't a Spindle dump")
 
-    var memory = hung().memory()
+    var memory = memory_of(hung())
     memory.set(worlds.lock_address(0), 7)
     write_file("dump", memory.dump())
     expect run_command("dump")
@@ -1378,7 +1334,7 @@ test "another kind of file is refused before its end" with scenarios {
 }
 
 test "input is refused at its first byte that's not a dump's, and no sooner" with scenarios {
-  file = hung().memory().dump()
+  file = memory_of(hung()).dump()
   sound_bytes = each(0..8)
   with_dump(hung(), () => {
     (wrong, short, sound) = (start_command(""), start_command(""), start_command(""))
@@ -1455,7 +1411,7 @@ fn expect_survives(files: [List<u8>]) {
 
 // The checksum would stop nearly all of this damage, so it's made right again each time.
 test "no flipped bit makes the command panic or hang" {
-  file = hung().memory().dump()
+  file = memory_of(hung()).dump()
   expect_survives(List.filled_by(8 * file.size, bit => {
     var damaged = copy file
     damaged[bit / 8] ^= u8(1) << (bit % 8)
@@ -1464,7 +1420,7 @@ test "no flipped bit makes the command panic or hang" {
 }
 
 test "no word that's copied over another makes the command panic or hang" {
-  memory = hung().memory()
+  memory = memory_of(hung())
   var files = List<List<u8>>()
   for word in Set.of(memory.bytes.load_le64s(each => each)) {
     for at in 0..memory.bytes.size by 8 {
