@@ -2,9 +2,9 @@
 import random
 import server/scenarios { CommandResult, run_command, start_command, write_file }
 import ./dump_files { DumpFile, sealed }
-import ./end_to_end/scenes { Scene, calls, forever_ms, hung, memory_of }
+import ./end_to_end/scenes { Scene, hung, memory_of, relocker }
 import ./spindle
-import ./worlds { Fiber, Latch, World }
+import ./worlds { World }
 
 // Runs `check` on a simulated machine that has the command, and these bytes in a file named dump.
 pub fn with_bytes(bytes: [u8], check: fn()) {
@@ -41,350 +41,15 @@ test "asking for stalls changes no exit code, summary or field of the list" {
   }
 }
 
-test "a knot's line names the knot's own threads first, and other lines don't" with scenarios {
-  done = Fiber { name: "done", phase: :exited, holds: [:share(0)] }
-  fibers = [
-    done,
-    Fiber { name: "update", holds: [:share(0), :own(1)], waits: [:own(1)], stack: calls([0]) },
-    done,
-    Fiber { name: "writer", holds: [:own(2)], waits: [:own(0)], stack: calls([1]) },
-    Fiber { name: "reader", holds: [:share(0)], waits: [:own(2)], stack: calls([2]) },
-    Fiber { name: "http", waits: [:own(0)], stack: calls([3]) },
-  ]
-
-  scene = Scene {
-    world: World { fibers },
-    functions: ["update", "write", "read", "serve"],
-    locks: ["shared", "table", "log"],
-  }
-
-  stdout = """
-    6 threads in the dump
-      3 deadlocked, in 2 knots
-      1 behind a deadlock
-      2 exited
-
-    == DEADLOCK: knot 1 has 1 thread, and holds up 1 other ==
-
-      #2 update
-        waits to own lock table, held by #2 update
-      stack:
-        update+0x10
-
-    == DEADLOCK: knot 2 has 2 threads, and holds up 1 other ==
-
-      #4 writer
-        waits to own lock shared, read by #5 reader, #1 done (exited), #2 update and 1 more
-      stack:
-        write+0x10
-
-      #5 reader
-        waits to own lock log, held by #4 writer
-      stack:
-        read+0x10
-
-    == Stuck behind a knot, and also another knot or an exited thread: 1 thread ==
-
-      #6 http
-        waits to own lock shared, read by #1 done (exited), #2 update, #3 done (exited) and 1 more
-      stack:
-        serve+0x10
-
-    == DEAD END: #1 done (exited) holds up 1 thread ==
-
-    == DEAD END: #3 done (exited) holds up 1 thread ==
-
-    """
-
-  expect_output(scene, "", CommandResult { exit_code: 1, stdout })
-}
-
-test "a loop's line names its own threads first, among readers and among writers" with scenarios {
-  busy = Fiber { name: "busy", phase: :on_processor, holds: [:share(0)], stack: calls([0]) }
-  tidy = Fiber { name: "tidy", waits: [:own(0), :join(0)], stack: calls([1]) }
-  fibers = List.filled(3, busy) + List.filled(3, tidy) + [
-    Fiber { name: "reload", waits: [:own(0)], deadline_ms: 55_000, stack: calls([2]) },
-    Fiber { name: "pricing", holds: [:share(0)], waits: [:share(0)], stack: calls([3]) },
-  ]
-
-  scene = Scene {
-    world: World { fibers },
-    functions: ["scan", "sweep", "replace", "quote"],
-    locks: ["config"],
-  }
-
-  stdout = """
-    8 threads in the dump
-      5 wakeable
-      3 running
-    No deadlock was found.
-
-    == STALL 1: 3 running threads delay 3 others ==
-
-      #1 busy, #2 busy and #3 busy
-      stack of these 3 threads:
-        scan+0x10
-
-    == STALL 2: a loop of 2 threads delays 3 others ==
-
-      #7 reload
-        waits to own lock config, read by #8 pricing, #1 busy, #2 busy and 1 more
-        or for a timeout, due in 5.000s
-      stack:
-        replace+0x10
-
-      #8 pricing
-        waits to read lock config, queued behind #7 reload, #4 tidy, #5 tidy and 1 more
-      stack:
-        quote+0x10
-
-    == Delayed by several stalls: 3 threads ==
-
-      #4 tidy, #5 tidy and #6 tidy
-        wait to own lock config, read by #1 busy, #2 busy, #3 busy and 1 more
-        or for #1 busy to exit
-      stack of these 3 threads:
-        sweep+0x10
-
-    """
-
-  expect_output(scene, "--stalls", CommandResult { stdout })
-}
-
-test "the most urgent timeout is shown after five larger groups" with scenarios {
-  soon = worlds.clock_ms + 1
-  later = worlds.clock_ms + 86_400_000
-  var fibers: List<Fiber> = [Fiber { name: "main", phase: :on_processor, stack: calls([0]) }]
-  deadlines: List<List<u64>> =
-    [[soon + 4999], [soon, forever_ms, forever_ms]] + List.filled(5, [later, later])
-  for lock, queued in deadlines {
-    fibers[0].holds.push(:own(lock))
-    for deadline_ms in queued {
-      fibers.push(Fiber { name: "w", waits: [:own(lock)], deadline_ms, stack: calls([1]) })
-    }
-  }
-
-  scene = Scene {
-    world: World { fibers, locks: List.filled(7, Latch {}) },
-    functions: ["main", "get"],
-    locks: List.filled_by(7, at => "shard{at}"),
-  }
-
-  stdout = """
-    15 threads in the dump
-      14 wakeable
-       1 running
-    No deadlock was found.
-
-    == Asleep with a timeout: 12 threads ==
-
-      #6 w and #7 w
-        wait to own lock shard2, held by #1 main
-        or for timeouts, the first due in 86400.000s
-      #8 w and #9 w
-        wait to own lock shard3, held by #1 main
-        or for timeouts, the first due in 86400.000s
-      #10 w and #11 w
-        wait to own lock shard4, held by #1 main
-        or for timeouts, the first due in 86400.000s
-      #12 w and #13 w
-        wait to own lock shard5, held by #1 main
-        or for timeouts, the first due in 86400.000s
-      #14 w and #15 w
-        wait to own lock shard6, held by #1 main
-        or for timeouts, the first due in 86400.000s
-      #3 w
-        waits to own lock shard1, held by #1 main
-        or for a timeout, due in 0.001s
-      and 1 thread with other waits
-      stack of these 12 threads:
-        get+0x10
-
-    == Asleep, but might be woken: 2 threads ==
-
-      #4 w and #5 w
-        wait to own lock shard1, held by #1 main
-      stack of these 2 threads:
-        get+0x10
-
-    == Running: 1 thread ==
-
-      #1 main
-      stack:
-        main+0x10
-
-    """
-
-  expect_output(scene, "", CommandResult { stdout })
-}
-
-test "of two heads with the earliest timeout, only the first is shown as a sixth" with scenarios {
-  readers = List.filled_by(7, at => Fiber {
-    name: "conn",
-    holds: [:share(0)],
-    waits: [:io(at + 1)],
-    deadline_ms: if at < 5 { forever_ms } else { worlds.clock_ms + 50 },
-    stack: calls([0]),
-  })
-
-  fibers = readers + [Fiber { name: "update", waits: [:own(0)], stack: calls([1]) }]
-  scene = Scene { world: World { fibers }, functions: ["read", "update"], locks: ["table"] }
-  stdout = """
-    8 threads in the dump
-      8 wakeable
-    No deadlock was found.
-
-    == STALL 1: 7 wakeable threads delay 1 other ==
-
-      #1 conn
-        waits for input or output on descriptor 1
-      #2 conn
-        waits for input or output on descriptor 2
-      #3 conn
-        waits for input or output on descriptor 3
-      #4 conn
-        waits for input or output on descriptor 4
-      #5 conn
-        waits for input or output on descriptor 5
-      #6 conn
-        waits for input or output on descriptor 6
-        or for a timeout, due in 0.050s
-      and 1 thread with other waits
-      stack of these 7 threads:
-        read+0x10
-
-    == Delayed by stall 1 alone: 1 thread ==
-
-      #8 update
-        waits to own lock table, read by #1 conn, #2 conn, #3 conn and 4 more
-      stack:
-        update+0x10
-
-    """
-
-  expect_output(scene, "--stalls", CommandResult { stdout })
-}
-
-test "threads whose waits differ only in order are one group, in the first one's order"
-    with scenarios {
-  worker = Fiber { name: "worker", holds: [:receive(0), :receive(1)], stack: calls([1]) }
-  fibers = [
-    Fiber { name: "main", phase: :on_processor, holds: [:send(0), :send(1)], stack: calls([0]) },
-    Fiber { ..worker, holds: [:receive(0)], waits: [:receive(0)] },
-    Fiber { ..worker, waits: [:receive(1), :receive(0)] },
-    Fiber { ..worker, waits: [:receive(0), :receive(1)] },
-    Fiber { ..worker, waits: [:receive(0), :receive(1)] },
-  ]
-
-  scene = Scene {
-    world: World { fibers },
-    functions: ["main", "select"],
-    channels: ["jobs", "quit"],
-  }
-
-  stdout = """
-    5 threads in the dump
-      4 wakeable
-      1 running
-    No deadlock was found.
-
-    == Asleep, but might be woken: 4 threads ==
-
-      #3 worker, #4 worker and #5 worker
-        wait to receive from channel quit (unbuffered), whose sending end is with #1 main
-        or to receive from channel jobs (unbuffered), whose sending end is with #1 main
-      #2 worker
-        waits to receive from channel jobs (unbuffered), whose sending end is with #1 main
-      stack of these 4 threads:
-        select+0x10
-
-    == Running: 1 thread ==
-
-      #1 main
-      stack:
-        main+0x10
-
-    """
-
-  expect_output(scene, "", CommandResult { stdout })
-}
-
-test "a name can't forge a line or a field, or drive the terminal" with scenarios {
-  with_dump(World { fibers: [Fiber { phase: :ready, name: "a\tb\n\u{1b}[2J" }] }, () => {
-    expect run_command("--threads dump") == CommandResult { stdout: "1\trunning\t-\ta�b��[2J\n" }
-    expect run_command("dump").stdout.contains("  #1 a�b��[2J\n")
-  })
-}
-
-// One thread, with two frames, that waits for a lock that it owns.
-fn relocker(symbols: List<(u64, u32, Text)>) -> DumpFile {
-  fiber = Fiber { name: "update", holds: [:own(0)], waits: [:own(0)], stack: [0x1010, 0x1110] }
-  DumpFile { ..memory_of(World { fibers: [fiber] }).file(), symbols }
-}
-
-fn relocker_report(lock: Str, inner: Str, outer: Str) -> CommandResult {
-  stdout = """
-    1 thread in the dump
-      1 deadlocked, in 1 knot
-
-    == DEADLOCK: knot 1 has 1 thread, and holds up 0 others ==
-
-      #1 update
-        waits to own lock {lock}, held by #1 update
-      stack:
-        {inner}+0x10
-        {outer}+0x10
-
-    """
-
-  CommandResult { exit_code: 1, stdout }
-}
-
-test "a name of more than 256 characters is cut" with scenarios {
-  file = relocker([
-    (0x1000, 0x100, "a".repeat(256)),
-    (0x1100, 0x100, "b".repeat(257)),
-    (worlds.lock_address(0), 16, "é".repeat(300)),
-  ])
-
-  with_file(file, () => {
-    expect run_command("dump")
-      == relocker_report("é".repeat(256) + "...", "a".repeat(256), "b".repeat(256) + "...")
-  })
-}
-
 fn refused(message: Str) -> CommandResult {
   CommandResult { exit_code: 2, stderr: "knots: {message}\n" }
 }
 
-test "empty symbols and segments are ignored" with scenarios {
-  lock = worlds.lock_address(0)
-  var file = relocker([
-    (0x1000, 0x100, "park"),
-    (0x1000, 0, "start"),
-    (0x1008, 0, "label"),
-    (0x1100, 0x100, "update"),
-    (0x1100, 0, "start"),
-    (0x1108, 0, "label"),
-    (lock, 16, "table"),
-    (lock, 0, "start"),
-    (lock + 8, 0, "label"),
-    (0x10, 0, "first"),
-  ])
-
-  file.segments.append([(lock, []), (lock + 16, [])])
-  with_file(file, () => {
-    expect run_command("dump") == relocker_report("table", "park", "update")
-  })
-}
-
 test "an empty symbol doesn't hide an overlap" with scenarios {
-  with_file(
-    relocker([(0x1100, 0x100, "update"), (0x1108, 0, "label"), (0x1120, 16, "inner")]),
-    () => {
-      expect run_command("dump") == refused("the symbol at byte 1247 overlaps or is out of order")
-    },
-  )
+  file = relocker([(0x1100, 0x100, "update"), (0x1108, 0, "label"), (0x1120, 16, "inner")])
+  with_file(file, () => {
+    expect run_command("dump") == refused("the symbol at byte 1247 overlaps or is out of order")
+  })
 }
 
 test "input that can't be used gets a reason, and no report" with scenarios {

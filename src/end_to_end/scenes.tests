@@ -57,3 +57,9 @@ pub fn hung() -> World {
     channels: [Pipe {}, Pipe { buffered: 8, capacity: 8 }],
   }
 }
+
+// One thread, with two frames, that waits for a lock that it owns.
+pub fn relocker(symbols: List<(u64, u32, Text)>) -> DumpFile {
+  fiber = Fiber { name: "update", holds: [:own(0)], waits: [:own(0)], stack: [0x1010, 0x1110] }
+  DumpFile { ..memory_of(World { fibers: [fiber] }).file(), symbols }
+}
