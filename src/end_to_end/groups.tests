@@ -1,8 +1,9 @@
-// Runs the command to see which threads share their lines, and which of those groups are shown.
-import server/scenarios { CommandResult }
-import ../main { expect_output }
+// Runs the command to see which threads share their lines or frames, and which groups are shown.
+import server/scenarios { CommandResult, run_command }
+import ../dump_files { DumpFile }
+import ../main { expect_output, with_file }
 import ../worlds { Fiber, Latch, World }
-import ./scenes { Scene, calls, forever_ms }
+import ./scenes { Scene, calls, forever_ms, memory_of }
 
 test "threads whose waits differ only in order are one group, in the first one's order"
     with scenarios {
@@ -160,4 +161,107 @@ test "of two heads with the earliest timeout, only the first is shown as a sixth
     """
 
   expect_output(scene, "--stalls", CommandResult { stdout })
+}
+
+test "waits that only look alike aren't grouped" with scenarios {
+  put = Fiber { name: "put", waits: [:own(0)], stack: calls([1]) }
+  get = Fiber { name: "get", waits: [:share(0)], stack: calls([2]) }
+  fibers = [
+    Fiber { name: "scan", phase: :on_processor, holds: [:share(0)], stack: calls([0]) },
+    put,
+    get,
+    put,
+    get,
+    get,
+    Fiber { name: "poll", waits: [:io(3), :io(3)], stack: calls([3]) },
+    Fiber { name: "poll", waits: [:io(3)], stack: calls([3]) },
+  ]
+
+  scene = Scene {
+    world: World { fibers },
+    functions: ["scan", "put", "get", "poll"],
+    locks: ["table"],
+  }
+
+  stdout = """
+    8 threads in the dump
+      7 wakeable
+      1 running
+    No deadlock was found.
+
+    == Asleep, but might be woken: 7 threads ==
+
+      #5 get and #6 get
+        wait to read lock table, queued behind #2 put and #4 put
+      #3 get
+        waits to read lock table, queued behind #2 put
+      stack of these 3 threads:
+        get+0x10
+
+      #2 put and #4 put
+        wait to own lock table, read by #1 scan
+      stack of these 2 threads:
+        put+0x10
+
+      #7 poll
+        waits for input or output on descriptor 3
+        or for input or output on descriptor 3
+      #8 poll
+        waits for input or output on descriptor 3
+      stack of these 2 threads:
+        poll+0x10
+
+    == Running: 1 thread ==
+
+      #1 scan
+      stack:
+        scan+0x10
+
+    """
+
+  expect_output(scene, "", CommandResult { stdout })
+}
+
+test "frames that two stacks share are printed once, and a wild pointer cuts one short"
+    with scenarios {
+  fibers = [
+    Fiber { name: "sound", phase: :on_processor, stack: calls([0, 1, 2]) },
+    Fiber { name: "stray", phase: :on_processor, stack: calls([3]) },
+    Fiber { name: "wild", phase: :on_processor, stack: calls([4]) },
+  ]
+
+  scene = Scene { world: World { fibers }, functions: ["sum", "audit", "main", "copy", "parse"] }
+  var memory = memory_of(scene.world)
+  first_frames = List.filled_by(3, at => worlds.thread_address(at) + 32)
+  memory.set(first_frames[1], memory.get(first_frames[0]))
+  memory.set(first_frames[2], 0x4141_4141)
+  stdout = """
+    3 threads in the dump
+      3 running
+    No deadlock was found.
+
+    == Running: 3 threads ==
+
+      #1 sound
+      stack:
+        sum+0x10
+        (the rest, from the frame at 0x7f0000000500, may be another thread's)
+        audit+0x10
+        main+0x10
+
+      #2 stray
+      stack:
+        copy+0x10
+        (the rest, from the frame at 0x7f0000000500, may be another thread's, and is shown above)
+
+      #3 wild
+      stack:
+        parse+0x10
+        (the rest is unreadable)
+
+    """
+
+  with_file(DumpFile { ..memory.file(), symbols: scene.file().symbols }, () => {
+    expect run_command("dump") == CommandResult { stdout }
+  })
 }

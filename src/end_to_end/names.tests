@@ -1,6 +1,5 @@
 // Runs the command to see whom a line names, and how threads and symbols are named.
 import server/scenarios { CommandResult, run_command }
-import ../dump_files { DumpFile }
 import ../main { expect_output, with_dump, with_file }
 import ../worlds { Fiber, World }
 import ./scenes { Scene, calls, relocker }
@@ -172,4 +171,21 @@ test "empty symbols and segments are ignored" with scenarios {
   with_file(file, () => {
     expect run_command("dump") == relocker_report("table", "park", "update")
   })
+}
+
+test "a thread's name may be empty or fill its 16 bytes, and keeps to its field" with scenarios {
+  fibers = [
+    Fiber { name: "a\tb\n\u{1b}[2J", phase: :on_processor },
+    Fiber { phase: :exited },
+    Fiber { name: "sixteen-letters!", phase: :ready },
+  ]
+
+  stdout = """
+    1\trunning\t-\ta�b��[2J\t-
+    2\texited\t-\t\t-
+    3\trunning\t-\tsixteen-letters!\t-
+
+    """
+
+  expect_output(Scene { world: World { fibers } }, "--threads --stalls", CommandResult { stdout })
 }

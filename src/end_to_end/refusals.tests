@@ -2,7 +2,7 @@
 import server/scenarios { CommandResult, run_command, start_command, write_file }
 import ../dump_files { DumpFile, sealed }
 import ../main { with_bytes, with_dump, with_file }
-import ../worlds
+import ../worlds { Fiber, World }
 import ./scenes { hung, memory_of, relocker }
 
 fn refused(message: Str) -> CommandResult {
@@ -95,5 +95,11 @@ test "a reader that goes away ends the tool with 141" with scenarios {
     process = start_command("dump")
     process.close_output()
     expect process.wait_for_exit(1m) == 141
+  })
+}
+
+test "a dump in which two threads have one id is refused" with scenarios {
+  with_dump(World { fibers: List.filled(2, Fiber { id: 7, phase: :on_processor }) }, () => {
+    expect run_command("dump") == refused("the thread at 0x7f0000000450 has the same id as another")
   })
 }

@@ -1,8 +1,8 @@
 // Runs the command with --stalls.
-import server/scenarios { CommandResult }
-import ../main { expect_output }
+import server/scenarios { CommandResult, start_command }
+import ../main { expect_output, with_bytes }
 import ../worlds { Fiber, Pipe, World }
-import ./scenes { Scene, calls }
+import ./scenes { Scene, calls, memory_of }
 
 test "a convoy is traced to the thread at its head" with scenarios {
   http = Fiber { name: "http", waits: [:own(1)], stack: calls([0, 3]) }
@@ -299,4 +299,15 @@ test "a running reader is no way out of a loop, and doesn't count its threads" w
     """
 
   expect_output(Scene { world: World { fibers } }, "--stalls --threads", CommandResult { stdout })
+}
+
+test "a dump with no threads, on standard input, has no stall" with scenarios {
+  with_bytes([], () => {
+    process = start_command("--stalls -")
+    process.type_bytes(memory_of(World { fibers: [] }).dump())
+    process.close_input()
+    expect process.wait_for_exit(1m) == 0 and process.stderr() == ""
+    expect process.stdout()
+      == "0 threads in the dump\nNo deadlock was found.\nNo stall was found.\n"
+  })
 }

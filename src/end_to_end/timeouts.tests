@@ -1,7 +1,7 @@
 // Runs the command on programs with far-off timeouts.
 import server/scenarios { CommandResult }
 import ../main { expect_output }
-import ../worlds { Fiber, World }
+import ../worlds { Fiber, Pipe, World }
 import ./scenes { Scene, calls, forever_ms }
 
 test "idle workers with far-off timeouts are grouped with those that have none" with scenarios {
@@ -361,4 +361,37 @@ test "the report on stalls shows a far-off timeout that matters, unless it gives
     """
 
   expect_output(far_off_cycle(), "--stalls", CommandResult { stdout })
+}
+
+test "far-off timeouts matter if their threads would be frozen without them" with scenarios {
+  worker = Fiber { name: "worker", waits: [:receive(0)], stack: calls([0]) }
+  parked = Fiber { name: "parked", deadline_ms: forever_ms, stack: calls([1]) }
+  fibers = [worker, Fiber { ..worker, deadline_ms: forever_ms }, parked, parked]
+  scene = Scene {
+    world: World { fibers, channels: [Pipe { unlisted_senders: 1 }] },
+    functions: ["next", "park"],
+    channels: ["jobs"],
+  }
+
+  stdout = """
+    4 threads in the dump
+      4 wakeable
+    No deadlock was found.
+
+    == Asleep, but might be woken: 4 threads ==
+
+      #1 worker and #2 worker
+        wait to receive from channel jobs (unbuffered), whose sending end is with 1 unlisted holder
+        or for a far-off timeout
+      stack of these 2 threads:
+        next+0x10
+
+      #3 parked and #4 parked
+        wait for a far-off timeout
+      stack of these 2 threads:
+        park+0x10
+
+    """
+
+  expect_output(scene, "", CommandResult { stdout })
 }

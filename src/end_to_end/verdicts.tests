@@ -1,9 +1,8 @@
 // Runs the command on programs with knots, dead ends and frozen threads.
 import server/scenarios { CommandResult, run_command }
-import ../main { with_dump }
-import ../spindle
+import ../main { expect_output, with_dump }
 import ../worlds { Fiber, Latch, Pipe, World }
-import ./scenes { hung }
+import ./scenes { Scene, calls, hung }
 
 test "every thread is listed once, with its classification" with scenarios {
   stdout = """
@@ -274,4 +273,137 @@ test "a frozen thread counts for no knot or dead end" with scenarios {
     expect run_command("--threads dump") == CommandResult { exit_code: 1, stdout: listed }
     expect run_command("dump") == CommandResult { exit_code: 1, stdout: reported }
   })
+}
+
+test "a wait that's already over is shown with the state of its lock or channel" with scenarios {
+  tick = Fiber { name: "tick", stack: calls([2]) }
+  world = World {
+    fibers: [
+      Fiber { name: "main", phase: :on_processor, holds: [:share(0)], stack: calls([0]) },
+      Fiber {
+        waits: [:own(1), :own(0), :send(0), :receive(1)],
+        deadline_ms: worlds.clock_ms,
+        stack: calls([1]),
+      },
+      Fiber { ..tick, deadline_ms: 0 },
+      Fiber { ..tick, deadline_ms: worlds.clock_ms + 20 },
+    ],
+    locks: [Latch { unlisted_readers: 2 }, Latch {}],
+    channels: [Pipe {}, Pipe { buffered: 1, capacity: 4 }],
+  }
+
+  scene = Scene {
+    world,
+    functions: ["main", "select", "sleep"],
+    locks: ["config"],
+    channels: ["jobs", "done"],
+  }
+
+  stdout = """
+    4 threads in the dump
+      3 wakeable
+      1 running
+    No deadlock was found.
+
+    == Asleep with a timeout: 3 threads ==
+
+      #3 tick and #4 tick
+        wait for timeouts, the first overdue
+      stack of these 2 threads:
+        sleep+0x10
+
+      #2
+        waits to own lock 0x7f0000000010, which is free
+        or to own lock config, read by #1 main, and 2 unlisted holders
+        or to send on channel jobs (unbuffered), which has no receiving end left
+        or to receive from channel done (1 of 4 full), which has no sending end left
+        or for a timeout, due in 0.000s
+      stack:
+        select+0x10
+
+    == Running: 1 thread ==
+
+      #1 main
+      stack:
+        main+0x10
+
+    """
+
+  expect_output(scene, "", CommandResult { stdout })
+}
+
+test "the knots and the dead ends that hold up the most come first" with scenarios {
+  http = Fiber { name: "http", stack: calls([1]) }
+  fibers = [
+    Fiber { name: "first", waits: [:join(0)], stack: calls([0]) },
+    Fiber { name: "second", waits: [:join(1)], stack: calls([0]) },
+    Fiber { ..http, waits: [:join(0)] },
+    Fiber { ..http, waits: [:join(1)] },
+    Fiber { ..http, waits: [:join(1)] },
+    Fiber { name: "old", phase: :exited, holds: [:share(0)], stack: calls([2]) },
+    Fiber { name: "rotate", phase: :exited, holds: [:share(0), :own(1)], stack: calls([2]) },
+    Fiber { name: "logger", waits: [:own(0)], stack: calls([3]) },
+    Fiber { name: "search", waits: [:share(1)], stack: calls([4]) },
+  ]
+
+  scene = Scene {
+    world: World { fibers },
+    functions: ["join", "serve", "work", "flush", "find"],
+    locks: ["log", "index"],
+  }
+
+  stdout = """
+    9 threads in the dump
+      2 deadlocked, in 2 knots
+      3 behind a deadlock
+      2 stranded by a thread that exited
+      2 exited
+
+    == DEADLOCK: knot 1 has 1 thread, and holds up 2 others ==
+
+      #2 second
+        waits for #2 second to exit
+      stack:
+        join+0x10
+
+    == DEADLOCK: knot 2 has 1 thread, and holds up 1 other ==
+
+      #1 first
+        waits for #1 first to exit
+      stack:
+        join+0x10
+
+    == Stuck behind knot 1 alone: 2 threads ==
+
+      #4 http and #5 http
+        wait for #2 second to exit
+      stack of these 2 threads:
+        serve+0x10
+
+    == Stuck behind knot 2 alone: 1 thread ==
+
+      #3 http
+        waits for #1 first to exit
+      stack:
+        serve+0x10
+
+    == DEAD END: #7 rotate (exited) holds up 2 threads ==
+
+      #9 search
+        waits to read lock index, held by #7 rotate (exited)
+      stack:
+        find+0x10
+
+    == DEAD END: #6 old (exited) holds up 1 thread ==
+
+    == Stranded by several exited threads: 1 thread ==
+
+      #8 logger
+        waits to own lock log, read by #6 old (exited) and #7 rotate (exited)
+      stack:
+        flush+0x10
+
+    """
+
+  expect_output(scene, "", CommandResult { exit_code: 1, stdout })
 }
