@@ -15,8 +15,8 @@ test "a thread behind two knots counts for both, and once for each" {
   edges = [(0, 0), (1, 1), (2, 0), (3, 0), (3, 1), (3, 2), (4, 3), (4, 2)]
   blame = blame_of(graph_of([:any_of; 5], edges))
   expect blame.held_up == [3, 2]
-  expect blame.causes[2] == Cause { knot: 0, is_only: true }
-  expect blame.causes[4] == Cause { knot: 0, is_only: false }
+  expect blame.causes[2] == Cause { root: 0, is_only: true }
+  expect blame.causes[4] == Cause { root: 0, is_only: false }
 }
 
 test "a knot isn't blamed for another knot, or for what's behind that one" {
@@ -49,7 +49,7 @@ test "the blame agrees with a search from each thread" {
         }
       }
 
-      expected.causes.push(causes.first().map(knot => Cause { knot, is_only: causes.size == 1 }))
+      expected.causes.push(causes.first().map(root => Cause { root, is_only: causes.size == 1 }))
     }
 
     expect blame_of(waits) == expected

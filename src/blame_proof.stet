@@ -1,17 +1,17 @@
-// Shows that each component's group is behind just the knots that its nodes lead to.
+// Shows that each component's group is behind just the roots that its nodes lead to.
 part of blame
 
-spec fn is_traceable(edges: [Edge], found: Components, knot_of: [u32?], knot_count: Int) -> Bool {
-  knot_of.size <= found.labels.size <= 1 << 32
+spec fn is_traceable(edges: [Edge], found: Components, root_of: [u32?], root_count: Int) -> Bool {
+  root_of.size <= found.labels.size <= 1 << 32
     and (every label in found.labels { label < found.count })
     and are_in_order(edges, found.labels)
     and are_connected(edges, found.labels)
-    and (every each in knot_of { each is not some(knot) or knot < knot_count })
-    and every edge in edges { edge.waiter >= knot_of.size or knot_of[edge.waiter] is none }
+    and (every each in root_of { each is not some(root) or root < root_count })
+    and every edge in edges { edge.waiter >= root_of.size or root_of[edge.waiter] is none }
 }
 
 spec fn has_groups(groups: Groups, group_of: [u32?]) -> Bool {
-  every each in group_of { each is not some(group) or group < groups.first_knot.size }
+  every each in group_of { each is not some(group) or group < groups.first_root.size }
 }
 
 spec fn group_at(found: Components, group_of: [u32?], node: Int) -> u32? {
@@ -19,21 +19,21 @@ spec fn group_at(found: Components, group_of: [u32?], node: Int) -> u32? {
   if label < group_of.size { group_of[label] } else { none }
 }
 
-spec fn has_knots(found: Components, knot_of: [u32?], group_of: [u32?]) -> Bool {
-  every thread, knot in knot_of { knot is none or group_at(found, group_of, thread) == knot }
+spec fn has_roots(found: Components, root_of: [u32?], group_of: [u32?]) -> Bool {
+  every thread, root in root_of { root is none or group_at(found, group_of, thread) == root }
 }
 
-// No node is said to be behind a knot that it doesn't lead to.
+// No node is said to be behind a root that it doesn't lead to.
 spec fn is_justified(
   edges: [Edge],
   found: Components,
-  knot_of: [u32?],
+  root_of: [u32?],
   groups: Groups,
   group_of: [u32?],
 ) -> Bool {
-  every node in 0..found.labels.size, knot in 0..groups.knot_count {
-    if groups.is_behind(group_at(found, group_of, node), knot) {
-      leads_to(edges, knot_of, node, knot)
+  every node in 0..found.labels.size, root in 0..groups.root_count {
+    if groups.is_behind(group_at(found, group_of, node), root) {
+      leads_to(edges, root_of, node, root)
     }
   }
 }
@@ -46,23 +46,23 @@ spec fn is_passed_on(
   group_of: [u32?],
   done: Int,
 ) -> Bool {
-  every edge in edges, knot in 0..groups.knot_count {
+  every edge in edges, root in 0..groups.root_count {
     if found.labels.get(edge.waiter) is some(label)
         and label < done
-        and groups.is_behind(group_at(found, group_of, edge.needed), knot) {
-      groups.is_behind(group_at(found, group_of, edge.waiter), knot)
+        and groups.is_behind(group_at(found, group_of, edge.needed), root) {
+      groups.is_behind(group_at(found, group_of, edge.waiter), root)
     }
   }
 }
 
-proof fn knots_are_alone(edges: [Edge], found: Components, knot_of: [u32?], knot_count: Int) {
-  require is_traceable(edges, found, knot_of, knot_count)
-  claim every thread, knot in knot_of, node, label in found.labels {
-    if knot is not none and label == found.labels[thread] { node == thread }
+proof fn roots_are_alone(edges: [Edge], found: Components, root_of: [u32?], root_count: Int) {
+  require is_traceable(edges, found, root_of, root_count)
+  claim every thread, root in root_of, node, label in found.labels {
+    if root is not none and label == found.labels[thread] { node == thread }
   }
 
-  prove every thread, knot in knot_of, node, label in found.labels {
-    if knot is not none and label == found.labels[thread] { node == thread }
+  prove every thread, root in root_of, node, label in found.labels {
+    if root is not none and label == found.labels[thread] { node == thread }
   } by {
     others = range_list(0, found.labels.size).map(other => other != thread)
     prove spreads(edges, others)
@@ -70,25 +70,25 @@ proof fn knots_are_alone(edges: [Edge], found: Components, knot_of: [u32?], knot
   }
 }
 
-proof fn knots_lead_to_themselves(
+proof fn roots_lead_to_themselves(
   edges: [Edge],
   found: Components,
-  knot_of: [u32?],
+  root_of: [u32?],
   groups: Groups,
   group_of: [u32?],
 ) {
-  require is_traceable(edges, found, knot_of, groups.knot_count)
+  require is_traceable(edges, found, root_of, groups.root_count)
   require every label, group in group_of {
-    group is none or any thread, knot in knot_of { found.labels[thread] == label and knot == group }
+    group is none or any thread, root in root_of { found.labels[thread] == label and root == group }
   }
 
-  claim is_justified(edges, found, knot_of, groups, group_of)
+  claim is_justified(edges, found, root_of, groups, group_of)
 }
 
 proof fn blame_is_passed_on(
   edges: [Edge],
   found: Components,
-  knot_of: [u32?],
+  root_of: [u32?],
   earlier: Groups,
   group_of: [u32?],
   component: Int,
@@ -96,11 +96,11 @@ proof fn blame_is_passed_on(
   groups: Groups,
   group: u32,
 ) {
-  require is_traceable(edges, found, knot_of, earlier.knot_count),
+  require is_traceable(edges, found, root_of, earlier.root_count),
     group_of.size == found.count,
     0 <= component < found.count
-  require has_groups(earlier, group_of), has_knots(found, knot_of, group_of)
-  require is_justified(edges, found, knot_of, earlier, group_of),
+  require has_groups(earlier, group_of), has_roots(found, root_of, group_of)
+  require is_justified(edges, found, root_of, earlier, group_of),
     is_passed_on(edges, found, earlier, group_of, component)
   require needed.size > 0,
     every each in needed {
@@ -117,38 +117,38 @@ proof fn blame_is_passed_on(
   }
 
   require groups.extends(earlier), groups.is_union(group, needed)
-  claim has_knots(found, knot_of, group_of.with_item_at(component, group))
-  claim is_justified(edges, found, knot_of, groups, group_of.with_item_at(component, group))
+  claim has_roots(found, root_of, group_of.with_item_at(component, group))
+  claim is_justified(edges, found, root_of, groups, group_of.with_item_at(component, group))
   claim is_passed_on(edges, found, groups, group_of.with_item_at(component, group), component + 1)
 
-  knots_are_alone(edges, found, knot_of, groups.knot_count)
+  roots_are_alone(edges, found, root_of, groups.root_count)
 }
 
 proof fn nothing_is_missed(
   edges: [Edge],
   found: Components,
-  knot_of: [u32?],
+  root_of: [u32?],
   groups: Groups,
   group_of: [u32?],
 ) {
-  require is_traceable(edges, found, knot_of, groups.knot_count),
-    has_knots(found, knot_of, group_of)
+  require is_traceable(edges, found, root_of, groups.root_count),
+    has_roots(found, root_of, group_of)
   require is_passed_on(edges, found, groups, group_of, found.count)
-  claim every node in 0..found.labels.size, knot in 0..groups.knot_count {
-    if leads_to(edges, knot_of, node, knot) {
-      groups.is_behind(group_at(found, group_of, node), knot)
+  claim every node in 0..found.labels.size, root in 0..groups.root_count {
+    if leads_to(edges, root_of, node, root) {
+      groups.is_behind(group_at(found, group_of, node), root)
     }
   }
 
-  prove every node in 0..found.labels.size, knot in 0..groups.knot_count {
-    if leads_to(edges, knot_of, node, knot) {
-      groups.is_behind(group_at(found, group_of, node), knot)
+  prove every node in 0..found.labels.size, root in 0..groups.root_count {
+    if leads_to(edges, root_of, node, root) {
+      groups.is_behind(group_at(found, group_of, node), root)
     }
   } by {
     marks = range_list(0, found.labels.size)
-      .map(other => groups.is_behind(group_at(found, group_of, other), knot))
+      .map(other => groups.is_behind(group_at(found, group_of, other), root))
     prove spreads(edges, marks)
-    prove marks_knot(knot_of, knot, marks)
+    prove marks_root(root_of, root, marks)
     prove is_set(marks, node)
   }
 }

@@ -364,9 +364,9 @@ fn Causes.verdict(self, thread: Int) -> Verdict {
 
   cause = @blamed.causes[thread] else panic("a stuck thread is in a knot or behind a root")
   knot_count = @roots.knots.size
-  if cause.knot < knot_count {
-    :behind(if cause.is_only { @knots.place[cause.knot] } else { none })
+  if cause.root < knot_count {
+    :behind(if cause.is_only { @knots.place[cause.root] } else { none })
   } else {
-    :stranded(if cause.is_only { @dead_ends.place[cause.knot - knot_count] } else { none })
+    :stranded(if cause.is_only { @dead_ends.place[cause.root - knot_count] } else { none })
   }
 }

@@ -32,13 +32,13 @@ spec fn is_verdict(causes: Causes, thread: Int, verdict: Verdict) -> Bool {
   }
 
   causes.blamed.causes.get(thread) is some(some(cause))
-    and if cause.knot < knot_count {
+    and if cause.root < knot_count {
       verdict is :behind(only)
-        and only == if cause.is_only { causes.knots.place.get(cause.knot) } else { none }
+        and only == if cause.is_only { causes.knots.place.get(cause.root) } else { none }
     } else {
       verdict is :stranded(only)
         and only
-          == if cause.is_only { causes.dead_ends.place.get(cause.knot - knot_count) } else { none }
+          == if cause.is_only { causes.dead_ends.place.get(cause.root - knot_count) } else { none }
     }
 }
 
@@ -242,20 +242,20 @@ proof fn cause_is_right(
 
   culprits_are_roots(program, waits, is_live, causes, found)
   roots_are_culprits(program, waits, is_live, causes)
-  cause = causes.blamed.causes[at] else Cause { knot: 0, is_only: true }
+  cause = causes.blamed.causes[at] else Cause { root: 0, is_only: true }
   prove causes.blamed.causes[at] == cause
-    and cause.knot < root_count(causes)
-    and is_blamed(waits, is_live, causes, at, cause.knot)
+    and cause.root < root_count(causes)
+    and is_blamed(waits, is_live, causes, at, cause.root)
   prove every root in 0..root_count(causes) {
     holds_up(program, found, culprit_of(causes, root), at)
       == is_blamed(waits, is_live, causes, at, root)
   }
 
-  first = culprit_of(causes, cause.knot)
+  first = culprit_of(causes, cause.root)
   prove holds_up(program, found, first, at)
-  prove is_behind_a_knot(program, found, at) == (cause.knot < causes.roots.knots.size)
+  prove is_behind_a_knot(program, found, at) == (cause.root < causes.roots.knots.size)
   if not cause.is_only {
-    prove any root in cause.knot + 1..root_count(causes) {
+    prove any root in cause.root + 1..root_count(causes) {
       is_blamed(waits, is_live, causes, at, root)
     }
 
@@ -264,7 +264,7 @@ proof fn cause_is_right(
 
   prove is_only_culprit(program, found, first, at)
   prove range_list(0, found.verdicts.size)[at] == at
-  prove causes.blamed.held_up[cause.knot] >= 1
+  prove causes.blamed.held_up[cause.root] >= 1
 }
 
 proof fn counts_are_right(
@@ -404,7 +404,7 @@ spec fn has_cause(causes: Causes, thread: Int) -> Bool {
     and if causes.roots.root_of[thread] is some(root) {
       root < causes.roots.knots.size
     } else {
-      causes.blamed.causes[thread] is some(cause) and cause.knot < root_count(causes)
+      causes.blamed.causes[thread] is some(cause) and cause.root < root_count(causes)
     }
 }
 
@@ -447,7 +447,7 @@ proof fn blame_passes_on(
   root = if root_of[other] is some(own) {
     Int(own)
   } else {
-    causes.blamed.causes[other]?.knot else 0
+    causes.blamed.causes[other]?.root else 0
   }
 
   outside = range_list(0, root_of.size).map(at => root_of[at] is none and not is_live[at])

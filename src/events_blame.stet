@@ -2,31 +2,31 @@
 part of events
 
 // `waiting` flags the stuck threads outside all the roots, and `cause` the threads of one root.
-// For stalls, `is_live` flags no events, but only the threads that are to be left out.
+// The diagnosis leaves out the live nodes. The stalls leave out some threads, and no events.
 pub spec fn is_setting(
   program: Snapshot,
   waits: WaitGraph,
-  is_live: [Bool],
+  is_left_out: [Bool],
   root_of: [u32?],
   root: Int,
   waiting: [Bool],
   cause: [Bool],
 ) -> Bool {
   describes(program, waits)
-    and is_live.size == waits.rules.size
-    and (wait_graph.are_live(waits, is_live)
-      or every node in program.threads.size..is_live.size { not is_live[node] })
+    and is_left_out.size == waits.rules.size
+    and (wait_graph.are_live(waits, is_left_out)
+      or every node in program.threads.size..is_left_out.size { not is_left_out[node] })
     and root_of.size == program.threads.size == waiting.size == cause.size
     and every at, each in root_of {
-      (each is none or not is_live[at])
-        and waiting[at] == (each is none and not is_live[at])
+      (each is none or not is_left_out[at])
+        and waiting[at] == (each is none and not is_left_out[at])
         and cause[at] == (each is some(own) and own == root)
     }
 }
 
-proof fn blame_edges_are(waits: WaitGraph, is_live: [Bool], root_of: [u32?], marks: [Bool]) {
-  claim spreads(blame_edges(waits, is_live, root_of), marks) == every edge in waits.edges {
-    if passes_blame(is_live, root_of, edge) and is_set(marks, edge.needed) {
+proof fn blame_edges_are(waits: WaitGraph, is_left_out: [Bool], root_of: [u32?], marks: [Bool]) {
+  claim spreads(blame_edges(waits, is_left_out, root_of), marks) == every edge in waits.edges {
+    if passes_blame(is_left_out, root_of, edge) and is_set(marks, edge.needed) {
       is_set(marks, edge.waiter)
     }
   }
@@ -35,7 +35,7 @@ proof fn blame_edges_are(waits: WaitGraph, is_live: [Bool], root_of: [u32?], mar
 proof fn thread_leads_to(
   program: Snapshot,
   waits: WaitGraph,
-  is_live: [Bool],
+  is_left_out: [Bool],
   root_of: [u32?],
   root: Int,
   waiting: [Bool],
@@ -43,16 +43,16 @@ proof fn thread_leads_to(
   at: Int,
   marks: [Bool],
 ) {
-  require is_setting(program, waits, is_live, root_of, root, waiting, cause)
-  require blame.is_behind(blame_edges(waits, is_live, root_of), root_of, at, root)
+  require is_setting(program, waits, is_left_out, root_of, root, waiting, cause)
+  require blame.is_behind(blame_edges(waits, is_left_out, root_of), root_of, at, root)
   require is_within(cause, marks), spreads_to(program, waiting, marks)
-  claim is_set(marks, at) and not is_live[at]
+  claim is_set(marks, at) and not is_left_out[at]
 
-  inside = threads_in_both(program, negated(is_live), marks)
+  inside = threads_in_both(program, negated(is_left_out), marks)
   lifted = resting_on(program, waits, inside)
   prove every thread in 0..inside.size { is_set(lifted, thread) == inside[thread] }
   prove every edge in waits.edges, thread: Int {
-    if passes_blame(is_live, root_of, edge)
+    if passes_blame(is_left_out, root_of, edge)
         and rests_on(program, edge.needed, thread)
         and is_set(inside, thread) {
       is_set(lifted, edge.waiter)
@@ -62,7 +62,7 @@ proof fn thread_leads_to(
     edge_leads_on(program, waits, edge.waiter, edge.needed, thread)
   }
 
-  prove blame.marks_knot(root_of, root, lifted)
+  prove blame.marks_root(root_of, root, lifted)
 }
 
 // A node that waits for all of several is stuck if any of them is.
@@ -81,7 +81,7 @@ proof fn stuck_needs_block(waits: WaitGraph, is_live: [Bool], node: Int, needed:
 proof fn node_leads_to(
   program: Snapshot,
   waits: WaitGraph,
-  is_live: [Bool],
+  is_left_out: [Bool],
   root_of: [u32?],
   root: Int,
   waiting: [Bool],
@@ -89,18 +89,18 @@ proof fn node_leads_to(
   at: Int,
   marks: [Bool],
 ) {
-  require is_setting(program, waits, is_live, root_of, root, waiting, cause)
+  require is_setting(program, waits, is_left_out, root_of, root, waiting, cause)
   require leads_to(program, waiting, at, cause)
-  require spreads(blame_edges(waits, is_live, root_of), marks),
-    blame.marks_knot(root_of, root, marks)
+  require spreads(blame_edges(waits, is_left_out, root_of), marks),
+    blame.marks_root(root_of, root, marks)
   claim is_set(marks, at)
 
   edges_are_in_range(program, waits)
-  if wait_graph.are_live(waits, is_live) { wait_graph.stuck_nodes_hold(waits, is_live) }
-  blame_edges_are(waits, is_live, root_of, marks)
-  inside = nodes_in_both(waits, negated(is_live), marks)
-  through =
-    range_list(0, is_live.size).map(node => not is_live[node] or waits.rules[node] is :all_of)
+  if wait_graph.are_live(waits, is_left_out) { wait_graph.stuck_nodes_hold(waits, is_left_out) }
+  blame_edges_are(waits, is_left_out, root_of, marks)
+  inside = nodes_in_both(waits, negated(is_left_out), marks)
+  through = range_list(0, is_left_out.size)
+    .map(node => not is_left_out[node] or waits.rules[node] is :all_of)
   prove every node: Int, needed: Int {
     if has_edge(waits.edges, node, needed)
         and node >= program.threads.size
@@ -109,7 +109,7 @@ proof fn node_leads_to(
       is_set(inside, node)
     }
   } by {
-    if is_live[node] { stuck_needs_block(waits, is_live, node, needed) }
+    if is_left_out[node] { stuck_needs_block(waits, is_left_out, node, needed) }
   }
 
   prove every waiter, thread in program.threads, slot, wait in thread.waits, other: Int {
@@ -121,7 +121,7 @@ proof fn node_leads_to(
   } by {
     wait_rests_on(program, waits, waiter, slot, other)
     prove has_edge(waits.edges, waiter, event(program, wait))
-    prove is_set(negated(is_live), event(program, wait))
+    prove is_set(negated(is_left_out), event(program, wait))
     marks_reach(program, waits, through, inside, event(program, wait), other)
   }
 
@@ -131,23 +131,23 @@ proof fn node_leads_to(
 pub proof fn blame_is_waiting(
   program: Snapshot,
   waits: WaitGraph,
-  is_live: [Bool],
+  is_left_out: [Bool],
   root_of: [u32?],
   root: Int,
   waiting: [Bool],
   cause: [Bool],
   at: Int,
 ) {
-  require is_setting(program, waits, is_live, root_of, root, waiting, cause)
-  claim blame.is_behind(blame_edges(waits, is_live, root_of), root_of, at, root)
+  require is_setting(program, waits, is_left_out, root_of, root, waiting, cause)
+  claim blame.is_behind(blame_edges(waits, is_left_out, root_of), root_of, at, root)
     == leads_to(program, waiting, at, cause)
 
-  edges = blame_edges(waits, is_live, root_of)
+  edges = blame_edges(waits, is_left_out, root_of)
   if blame.is_behind(edges, root_of, at, root) {
     thread_leads_to(
       program,
       waits,
-      is_live,
+      is_left_out,
       root_of,
       root,
       waiting,
@@ -158,13 +158,13 @@ pub proof fn blame_is_waiting(
     prove every marks: List<Bool> {
       if is_within(cause, marks) and spreads_to(program, waiting, marks) { is_set(marks, at) }
     } by {
-      thread_leads_to(program, waits, is_live, root_of, root, waiting, cause, at, marks)
+      thread_leads_to(program, waits, is_left_out, root_of, root, waiting, cause, at, marks)
     }
   } else if leads_to(program, waiting, at, cause) {
     prove every marks: List<Bool> {
-      if spreads(edges, marks) and blame.marks_knot(root_of, root, marks) { is_set(marks, at) }
+      if spreads(edges, marks) and blame.marks_root(root_of, root, marks) { is_set(marks, at) }
     } by {
-      node_leads_to(program, waits, is_live, root_of, root, waiting, cause, at, marks)
+      node_leads_to(program, waits, is_left_out, root_of, root, waiting, cause, at, marks)
     }
   }
 }

@@ -158,7 +158,7 @@ pub fn find(program: Snapshot, verdicts: [Verdict]) -> Stalls {
     roles: List.filled_by(verdicts.size, at => if groups.group_of[at] is some(group) {
       Role.member(ranking.place[group])
     } else if blamed.causes[at] is some(cause) {
-      :delayed(if cause.is_only { ranking.place[cause.knot] } else { none })
+      :delayed(if cause.is_only { ranking.place[cause.root] } else { none })
     } else {
       :apart
     }),

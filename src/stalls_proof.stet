@@ -85,7 +85,7 @@ spec fn follows_from(found: Stalls, work: Workings) -> Bool {
           and stall.kind == key.kind
       } else if work.blamed.causes[at] is some(cause) {
         role is :delayed(only)
-          and only == if cause.is_only { work.ranking.place.get(cause.knot) } else { none }
+          and only == if cause.is_only { work.ranking.place.get(cause.root) } else { none }
       } else {
         role is :apart
       }
@@ -143,7 +143,7 @@ proof fn roles_are_right(program: Snapshot, verdicts: [Verdict], work: Workings,
     group = if work.groups.group_of[other] is some(own) {
       Int(own)
     } else {
-      work.blamed.causes[other]?.knot else 0
+      work.blamed.causes[other]?.root else 0
     }
 
     cause = members(found, work.ranking.place[group])
