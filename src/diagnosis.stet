@@ -275,11 +275,11 @@ pub fn diagnose(program: Snapshot) -> Diagnosis {
     verdicts,
     knots: causes.knots.order.map(at => Knot {
       threads: causes.roots.knots[at],
-      held_up: causes.blamed.held_up[at],
+      held_up: causes.blamed.held_up[causes.roots.number_of(:knot(at))],
     }),
     dead_ends: causes.dead_ends.order.map(at => DeadEnd {
       thread: causes.roots.exited[at],
-      held_up: causes.blamed.held_up[causes.roots.knots.size + at],
+      held_up: causes.blamed.held_up[causes.roots.number_of(:exited(at))],
     }),
   }
 
@@ -363,10 +363,8 @@ fn Causes.verdict(self, thread: Int) -> Verdict {
   if @roots.root_of[thread] is some(knot) { return :deadlocked(@knots.place[knot]) }
 
   cause = @blamed.causes[thread] else panic("a stuck thread is in a knot or behind a root")
-  knot_count = @roots.knots.size
-  if cause.root < knot_count {
-    :behind(if cause.is_only { @knots.place[cause.root] } else { none })
-  } else {
-    :stranded(if cause.is_only { @dead_ends.place[cause.root - knot_count] } else { none })
+  match @roots.numbered(cause.root) {
+    :knot(at) => :behind(if cause.is_only { @knots.place[at] } else { none })
+    :exited(at) => :stranded(if cause.is_only { @dead_ends.place[at] } else { none })
   }
 }

@@ -1,5 +1,5 @@
-// Numbers the *roots*, which are what a stuck thread can be stuck on: the knots, and then the
-// threads that have exited. So a thread that's held up by both kinds has a knot as its first cause.
+// Numbers the diagnosis's roots, which are what a stuck thread can be stuck on: the knots, and then
+// the exited threads. So a thread that's held up by both kinds has a knot as its first cause.
 must only panic explicitly
 
 import ./positions { position }
@@ -9,6 +9,20 @@ pub data Roots {
   knots: List<List<u32>>,  // The threads of each, and the knots in order of their first threads.
   exited: List<u32>,
   root_of: List<u32?>,  // For each thread.
+}
+
+// A position is in the Roots' `knots` or `exited`.
+pub type Root = knot(Size) | exited(Size)
+
+pub fn Roots.numbered(self, number: Size) -> Root {
+  if number < @knots.size { :knot(number) } else { :exited(number - @knots.size) }
+}
+
+pub fn Roots.number_of(self, root: Root) -> Int {
+  match root {
+    :knot(at) => at
+    :exited(at) => @knots.size + at
+  }
 }
 
 pub spec fn is_root(roots: Roots, thread: Int, root: Int) -> Bool {
