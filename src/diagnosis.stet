@@ -6,7 +6,7 @@ import ./blocking { is_deadlock, leads_to, spreads_to, waits_for }
 import ./chains { chain_end }
 import ./events
 import ./knots
-import ./roots { Ranking, Roots }
+import ./roots { Roots }
 import ./positions { too_large }
 import ./snapshot { Snapshot }
 import ./standstill
@@ -16,6 +16,7 @@ import ./waking {
   stays_asleep,
 }
 import ./well_formed { is_well_formed }
+import ./rankings
 
 part diagnosis_proof
 
@@ -330,8 +331,8 @@ pub fn flag_stuck(program: Snapshot) -> List<Bool> {
 type Causes {
   roots: Roots,
   blamed: Blame,
-  knots: Ranking,
-  dead_ends: Ranking,
+  knots: rankings.Ranking,
+  dead_ends: rankings.Ranking,
   leaders: ProofOnly<List<u32?>>,
 }
 
@@ -346,8 +347,8 @@ fn find_causes(program: Snapshot, waits: WaitGraph, is_live: [Bool]) -> Causes {
   knot_count = found.knots.size
   blamed = blame.assign(waits, is_live, found.root_of, knot_count + found.exited.size)
   Causes {
-    knots: roots.rank(blamed.held_up[..knot_count], least: 0),
-    dead_ends: roots.rank(blamed.held_up[knot_count..], least: 1),
+    knots: rankings.rank(blamed.held_up[..knot_count], least: 0),
+    dead_ends: rankings.rank(blamed.held_up[knot_count..], least: 1),
     roots: found,
     blamed,
     leaders: proof_only(leaders),

@@ -1,6 +1,8 @@
 // Carries what's proved of the wait graph over to the diagnosis.
 part of diagnosis
 
+import ./rankings
+
 // All that's known of the workings behind a list of verdicts.
 spec fn are_worked_out(
   program: Snapshot,
@@ -20,8 +22,8 @@ spec fn are_worked_out(
       found.root_of,
       found.knots.size + found.exited.size,
     )
-    and roots.is_ranking(causes.knots, causes.blamed.held_up[..found.knots.size], 0)
-    and roots.is_ranking(causes.dead_ends, causes.blamed.held_up[found.knots.size..], 1)
+    and rankings.is_ranking(causes.knots, causes.blamed.held_up[..found.knots.size], 0)
+    and rankings.is_ranking(causes.dead_ends, causes.blamed.held_up[found.knots.size..], 1)
 }
 
 spec fn is_verdict(causes: Causes, thread: Int, verdict: Verdict) -> Bool {

@@ -108,30 +108,3 @@ pub fn of(threads: [Thread], leaders: [u32?]) -> Roots {
 
   roots
 }
-
-// Some positions in a list of counts, with the largest count first, and where each is in that
-// order.
-pub data Ranking { order: List<Int>, place: List<Size> }
-
-pub spec fn is_ranking(ranking: Ranking, counts: [Int], least: Int) -> Bool {
-  ranking.place.size == counts.size
-    and (every place, at in ranking.order {
-      0 <= at < counts.size and counts[at] >= least and ranking.place[at] == place
-    })
-    and (every at, count in counts { count < least or ranking.order.get(ranking.place[at]) == at })
-    and every j, at in ranking.order, i in 0..j { counts[ranking.order[i]] >= counts[at] }
-}
-
-// Leaves out the counts below `least`. Those that tie keep their order.
-pub fn rank(counts: [Int], least: Int) -> Ranking {
-  proved require every count in counts { count >= 0 }
-  claim is_ranking(result, counts, least)
-
-  var order = List.filled_by(counts.size, at => at).filter(at => counts[at] >= least)
-  prove every j, at in order, i in 0..j { order[i] != at }
-  order.sort_by_int(at => -counts[at])
-  var place = List.filled(counts.size, Size(0))
-  for i, at in order { place[at] = i }
-
-  Ranking { order, place }
-}

@@ -5,11 +5,11 @@ import ./blame { Blame }
 import ./delays { Delays, Standing }
 import ./diagnosis { Verdict }
 import ./positions { position }
-import ./roots { Ranking }
 import ./snapshot { Snapshot, Thread }
 import ./stalling { are_verdicts_on, is_delayed, is_head, is_loop, leads_to }
 import ./wait_graph { is_set }
 import ./well_formed { is_well_formed }
+import ./rankings
 
 part stalls_proof
 
@@ -153,7 +153,8 @@ pub fn find(program: Snapshot, verdicts: [Verdict]) -> Stalls {
   )
 
   blamed = blame.assign(traced.waits, is_left_out, groups.group_of, groups.keys.size)
-  ranking = rank(blamed.held_up, groups.threads)
+  sizes: List<Size> = groups.threads.map(threads => threads.size)
+  ranking = rankings.rank(blamed.held_up, least: 0, sizes)
   found = Stalls {
     roles: List.filled_by(verdicts.size, at => if groups.group_of[at] is some(group) {
       Role.member(ranking.place[group])
@@ -175,19 +176,6 @@ pub fn find(program: Snapshot, verdicts: [Verdict]) -> Stalls {
   proof heads_are_right(program, verdicts, work, found)
   proof counts_are_right(program, verdicts, work, found)
   found
-}
-
-// Orders the stalls by their counts, and then by their sizes. Those that tie keep their order.
-fn rank(delayed: [Int], threads: [List<u32>]) -> Ranking {
-  proved require delayed.size == threads.size, every count in delayed { count >= 0 }
-  claim roots.is_ranking(result, delayed, 0), result.order.size == delayed.size
-
-  var order = List.filled_by(delayed.size, at => at)
-  order.sort_by(at => (-delayed[at], -threads[at].size))
-  var place = List.filled(order.size, Size(0))
-  for i, at in order { place[at] = i }
-
-  Ranking { order, place }
 }
 
 // What the threads of one stall have in common. `shared` is a loop's leader, or the heads' stack.

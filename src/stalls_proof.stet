@@ -1,6 +1,8 @@
 // Carries what's proved of the delays and the blame over to the stalls.
 part of stalls
 
+import ./rankings
+
 // The first `done` threads have been gathered, and the others haven't.
 spec fn are_groups(groups: Groups, keys: [Key?], done: Int) -> Bool {
   groups.group_of.size == keys.size
@@ -31,7 +33,7 @@ data Workings {
   groups: Groups,
   is_left_out: List<Bool>,
   blamed: Blame,
-  ranking: Ranking,
+  ranking: rankings.Ranking,
 }
 
 spec fn is_key(key: Key?, thread: Thread, verdict: Verdict, standing: Standing) -> Bool {
@@ -69,7 +71,7 @@ spec fn are_worked_out(program: Snapshot, verdicts: [Verdict], work: Workings) -
       work.groups.group_of,
       work.groups.keys.size,
     )
-    and roots.is_ranking(work.ranking, work.blamed.held_up, 0)
+    and rankings.is_ranking(work.ranking, work.blamed.held_up, 0)
     and work.ranking.order.size == work.groups.keys.size
     and every group, place in work.ranking.place { work.ranking.order.get(place) == group }
 }
