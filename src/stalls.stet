@@ -144,7 +144,7 @@ pub fn find(program: Snapshot, verdicts: [Verdict]) -> Stalls {
     at => key_of(program.threads[at], verdicts[at], traced.standings[at]),
   )
 
-  groups = gather(keys)
+  gathered = gather(keys)
 
   // A thread that's apart may still have edges, but isn't delayed by where they lead.
   is_left_out = List.filled_by(
@@ -152,25 +152,25 @@ pub fn find(program: Snapshot, verdicts: [Verdict]) -> Stalls {
     node => node < traced.standings.size and traced.standings[node] is :apart,
   )
 
-  blamed = blame.assign(traced.waits, is_left_out, groups.group_of, groups.keys.size)
-  sizes: List<Size> = groups.threads.map(threads => threads.size)
+  blamed = blame.assign(traced.waits, is_left_out, gathered.root_of, gathered.keys.size)
+  sizes: List<Size> = gathered.threads.map(threads => threads.size)
   ranking = rankings.rank(blamed.held_up, least: 0, sizes)
   found = Stalls {
-    roles: List.filled_by(verdicts.size, at => if groups.group_of[at] is some(group) {
-      Role.member(ranking.place[group])
+    roles: List.filled_by(verdicts.size, at => if gathered.root_of[at] is some(root) {
+      Role.member(ranking.place[root])
     } else if blamed.causes[at] is some(cause) {
       :delayed(if cause.is_only { ranking.place[cause.root] } else { none })
     } else {
       :apart
     }),
     stalls: ranking.order.map(at => Stall {
-      kind: groups.keys.key_at(at).kind,
-      threads: groups.threads[at],
+      kind: gathered.keys.key_at(at).kind,
+      threads: gathered.threads[at],
       delayed: blamed.held_up[at],
     }),
   }
 
-  spec work = Workings { traced, keys, groups, is_left_out, blamed, ranking }
+  spec work = Workings { traced, keys, gathered, is_left_out, blamed, ranking }
   proof roles_are_right(program, verdicts, work, found)
   proof loops_are_right(program, verdicts, work, found)
   proof heads_are_right(program, verdicts, work, found)
@@ -198,27 +198,28 @@ fn head_kind(verdict: Verdict) -> HeadKind {
   }
 }
 
-// The threads that have each key, with the keys in order of their first threads.
-data Groups { keys: Set<Key>, threads: List<List<u32>>, group_of: List<u32?> }
+// The stalls before they're ranked, as roots for `blame`. Each has a key and the threads that have
+// it, and they're in order of their first threads.
+data Gathered { keys: Set<Key>, threads: List<List<u32>>, root_of: List<u32?> }
 
-fn gather(keys: [Key?]) -> Groups {
-  claim are_groups(result, keys, keys.size)
+fn gather(keys: [Key?]) -> Gathered {
+  claim are_gathered(result, keys, keys.size)
 
-  var groups = Groups { keys: Set(), threads: [], group_of: List.filled<u32?>(keys.size, none) }
+  var gathered = Gathered { keys: Set(), threads: [], root_of: List.filled<u32?>(keys.size, none) }
   for at, each in keys {
-    // The threads before this one are each in the group for their key.
-    invariant are_groups(groups, keys, at)
+    // The threads before this one are each in the root for their key.
+    invariant are_gathered(gathered, keys, at)
 
     key = each else continue
-    if groups.keys.position(key) is some(group) {
-      groups.group_of[at] = position(group)
-      groups.threads[group].push(position(at))
+    if gathered.keys.position(key) is some(root) {
+      gathered.root_of[at] = position(root)
+      gathered.threads[root].push(position(at))
     } else {
-      groups.group_of[at] = position(groups.keys.size)
-      groups.keys.add(key)
-      groups.threads.push([position(at)])
+      gathered.root_of[at] = position(gathered.keys.size)
+      gathered.keys.add(key)
+      gathered.threads.push([position(at)])
     }
   }
 
-  groups
+  gathered
 }

@@ -4,23 +4,23 @@ part of stalls
 import ./rankings
 
 // The first `done` threads have been gathered, and the others haven't.
-spec fn are_groups(groups: Groups, keys: [Key?], done: Int) -> Bool {
-  groups.group_of.size == keys.size
-    and groups.threads.size == groups.keys.size
-    and (every threads in groups.threads { threads.size > 0 })
-    and (every group, threads in groups.threads, j, thread in threads {
+spec fn are_gathered(gathered: Gathered, keys: [Key?], done: Int) -> Bool {
+  gathered.root_of.size == keys.size
+    and gathered.threads.size == gathered.keys.size
+    and (every threads in gathered.threads { threads.size > 0 })
+    and (every root, threads in gathered.threads, j, thread in threads {
       thread < done
-        and groups.group_of.get(thread) is some(some(own))
-        and own == group
+        and gathered.root_of.get(thread) is some(some(own))
+        and own == root
         and every i in 0..j { threads[i] < thread }
     })
-    and every at, each in groups.group_of {
-      if each is some(group) {
+    and every at, each in gathered.root_of {
+      if each is some(root) {
         at < done
-          and group < groups.keys.size
+          and root < gathered.keys.size
           and keys[at] is some(key)
-          and groups.keys.position(key) == Int(group)
-          and any listed in groups.threads[group] { listed == at }
+          and gathered.keys.position(key) == Int(root)
+          and any listed in gathered.threads[root] { listed == at }
       } else {
         at >= done or keys[at] is none
       }
@@ -30,7 +30,7 @@ spec fn are_groups(groups: Groups, keys: [Key?], done: Int) -> Bool {
 data Workings {
   traced: Delays,
   keys: List<Key?>,
-  groups: Groups,
+  gathered: Gathered,
   is_left_out: List<Bool>,
   blamed: Blame,
   ranking: rankings.Ranking,
@@ -47,12 +47,12 @@ spec fn is_key(key: Key?, thread: Thread, verdict: Verdict, standing: Standing) 
   }
 }
 
-spec fn is_blamed(work: Workings, thread: Int, group: Int) -> Bool {
+spec fn is_blamed(work: Workings, thread: Int, root: Int) -> Bool {
   blame.is_behind(
-    blame.blame_edges(work.traced.waits, work.is_left_out, work.groups.group_of),
-    work.groups.group_of,
+    blame.blame_edges(work.traced.waits, work.is_left_out, work.gathered.root_of),
+    work.gathered.root_of,
     thread,
-    group,
+    root,
   )
 }
 
@@ -64,24 +64,24 @@ spec fn are_worked_out(program: Snapshot, verdicts: [Verdict], work: Workings) -
     and (every at, key in work.keys {
       is_key(key, program.threads[at], verdicts[at], work.traced.standings[at])
     })
-    and are_groups(work.groups, work.keys, work.keys.size)
+    and are_gathered(work.gathered, work.keys, work.keys.size)
     and blame.is_exact(
       work.blamed,
-      blame.blame_edges(work.traced.waits, work.is_left_out, work.groups.group_of),
-      work.groups.group_of,
-      work.groups.keys.size,
+      blame.blame_edges(work.traced.waits, work.is_left_out, work.gathered.root_of),
+      work.gathered.root_of,
+      work.gathered.keys.size,
     )
     and rankings.is_ranking(work.ranking, work.blamed.held_up, 0)
-    and work.ranking.order.size == work.groups.keys.size
-    and every group, place in work.ranking.place { work.ranking.order.get(place) == group }
+    and work.ranking.order.size == work.gathered.keys.size
+    and every root, place in work.ranking.place { work.ranking.order.get(place) == root }
 }
 
 spec fn follows_from(found: Stalls, work: Workings) -> Bool {
-  found.roles.size == work.groups.group_of.size == work.blamed.causes.size == work.keys.size
+  found.roles.size == work.gathered.root_of.size == work.blamed.causes.size == work.keys.size
     and (every at, role in found.roles {
-      if work.groups.group_of[at] is some(group) {
+      if work.gathered.root_of[at] is some(root) {
         role is :member(place)
-          and work.ranking.place.get(group) == place
+          and work.ranking.place.get(root) == place
           and work.keys[at] is some(key)
           and found.stalls.get(place) is some(stall)
           and stall.kind == key.kind
@@ -93,17 +93,17 @@ spec fn follows_from(found: Stalls, work: Workings) -> Bool {
       }
     })
     and found.stalls.size == work.ranking.order.size
-    and every place, group in work.ranking.order {
-      work.groups.threads.get(group) == found.stalls[place].threads
-        and work.blamed.held_up.get(group) == found.stalls[place].delayed
+    and every place, root in work.ranking.order {
+      work.gathered.threads.get(root) == found.stalls[place].threads
+        and work.blamed.held_up.get(root) == found.stalls[place].delayed
     }
 }
 
-// A group is blamed for just the threads that its stall's own threads delay.
+// A root is blamed for just the threads that its stall's own threads delay.
 proof fn blame_is_right(program: Snapshot, verdicts: [Verdict], work: Workings, found: Stalls) {
   require are_worked_out(program, verdicts, work), follows_from(found, work)
-  claim every place, group in work.ranking.order, at in 0..found.roles.size {
-    is_blamed(work, at, group) == leads_to(
+  claim every place, root in work.ranking.order, at in 0..found.roles.size {
+    is_blamed(work, at, root) == leads_to(
       program,
       delays.having(work.traced.standings, :delayed),
       at,
@@ -115,8 +115,8 @@ proof fn blame_is_right(program: Snapshot, verdicts: [Verdict], work: Workings, 
       verdicts,
       work.traced,
       work.is_left_out,
-      work.groups.group_of,
-      group,
+      work.gathered.root_of,
+      root,
       members(found, place),
       at,
     )
@@ -142,13 +142,13 @@ proof fn roles_are_right(program: Snapshot, verdicts: [Verdict], work: Workings,
       is_set(explained, waiter)
     }
   } by {
-    group = if work.groups.group_of[other] is some(own) {
+    root = if work.gathered.root_of[other] is some(own) {
       Int(own)
     } else {
       work.blamed.causes[other]?.root else 0
     }
 
-    cause = members(found, work.ranking.place[group])
+    cause = members(found, work.ranking.place[root])
     prove is_set(cause, other) or leads_to(program, waiting, other, cause)
   }
 
@@ -193,7 +193,7 @@ proof fn counts_are_right(program: Snapshot, verdicts: [Verdict], work: Workings
 
   roles_are_right(program, verdicts, work, found)
   blame_is_right(program, verdicts, work, found)
-  prove every group, place in work.ranking.place, at in 0..found.roles.size {
-    counts(program, found, place, at) == is_blamed(work, at, group)
+  prove every root, place in work.ranking.place, at in 0..found.roles.size {
+    counts(program, found, place, at) == is_blamed(work, at, root)
   }
 }
