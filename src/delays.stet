@@ -6,11 +6,10 @@ must only panic explicitly
 
 import ./blame
 import ./blocking { depends_on, is_deadlock, waits_for }
-import ./chains { chain_end }
 import ./diagnosis { Verdict }
 import ./events { has_rendezvous }
 import ./knots
-import ./positions { position, too_large }
+import ./positions { position }
 import ./snapshot { Snapshot, Thread, Wait }
 import ./stalling {
   are_verdicts_on, has_way_out, is_delayed_by, is_followed_wait, is_head, is_loop,
@@ -75,9 +74,6 @@ pub fn find(program: Snapshot, verdicts: [Verdict]) -> Delays {
   supposed = suppose_followed(program, is_delayed)
   proof supposed_is_well_formed(program, verdicts, supposed)
   waits = events.graph_of(supposed)
-  if max(waits.rules.size, waits.edges.size) >= chain_end { too_large() }
-  proof events.edges_are_in_range(supposed, waits)
-
   leaders = knots.find(waits, waits.cross_off())
   is_outside = List.filled_by(is_delayed.size, at => is_delayed[at] and leaders[at] is none)
   is_awaited = flag_awaited(waits, is_outside)

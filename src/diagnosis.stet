@@ -3,11 +3,9 @@ must only panic explicitly
 
 import ./blame { Blame, Cause }
 import ./blocking { is_deadlock, leads_to, spreads_to, waits_for }
-import ./chains { chain_end }
 import ./events
 import ./knots
 import ./roots { Roots }
-import ./positions { too_large }
 import ./snapshot { Snapshot }
 import ./standstill
 import ./wait_graph { WaitGraph, is_set, is_within, negated }
@@ -259,8 +257,6 @@ pub fn diagnose(program: Snapshot) -> Diagnosis {
   claim terminates
 
   waits = events.graph_of(program)
-  if max(waits.rules.size, waits.edges.size) >= chain_end { too_large() }
-  proof events.edges_are_in_range(program, waits)
   is_live = waits.cross_off()
   causes = find_causes(program, waits, is_live)
   proof stuck_threads_have_causes(program, waits, is_live, causes)
@@ -309,8 +305,6 @@ pub fn flag_stuck(program: Snapshot) -> List<Bool> {
   }
 
   waits = events.graph_of(program)
-  if max(waits.rules.size, waits.edges.size) >= chain_end { too_large() }
-  proof events.edges_are_in_range(program, waits)
   is_live = waits.cross_off()
   is_stuck = List.filled_by(
     program.threads.size,

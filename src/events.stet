@@ -5,10 +5,11 @@
 must only panic explicitly
 
 import ./blame { blame_edges, passes_blame }
+import ./chains { chain_end }
 import ./components { spreads }
 import ./blocking { depends_on, is_deadlock, leads_to, spreads_among, spreads_to, waits_for }
 import ./knots { is_marked_alike, is_tangle, spreads_within }
-import ./positions { position }
+import ./positions { position, too_large }
 import ./snapshot { Channel, Lock, Side, Snapshot, Thread, Wait, Writer }
 import ./wait_graph {
   Edge, Rule, WaitGraph, has_edge, has_its_nodes, holds_itself, is_held, is_set, is_within, negated,
@@ -52,6 +53,7 @@ pub spec fn end_count(channels: [Channel]) -> Int {
 pub fn graph_of(program: Snapshot) -> WaitGraph {
   proved require is_well_formed(program)
   claim describes(program, result)
+  claim wait_graph.is_usable(result)
 
   // The graph is linear in the size of the snapshot.
   claim result.rules.size
@@ -66,13 +68,18 @@ pub fn graph_of(program: Snapshot) -> WaitGraph {
       + 2 * program.writers.size
       + end_count(program.channels)
 
-  WaitGraph {
+  waits = WaitGraph {
     rules: rules_of(program),
     edges: thread_edges(program)
       + release_edges(program)
       + turn_edges(program)
       + channel_edges(program),
   }
+
+  // The later stages link nodes and edges into chains, so no position may be a chain's end.
+  if max(waits.rules.size, waits.edges.size) >= chain_end { too_large() }
+  proof edges_are_in_range(program, waits)
+  waits
 }
 
 fn rules_of(program: Snapshot) -> List<Rule> {
