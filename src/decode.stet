@@ -5,7 +5,7 @@ import ./image { Image }
 import ./queues
 import ./records { BadRecord, Record, Records, null }
 import ./snapshot { Snapshot, Stack, Thread }
-import ./waits
+import ./decode_waits
 import ./well_formed { is_well_formed }
 import ./words
 
@@ -27,7 +27,7 @@ pub fn decode(dump: Image) -> Snapshot fails BadRecord {
 
   var memory = Records.new(dump), found = Snapshot {}
   thread_records = read_threads(edit memory, dump.first_thread, edit found.threads)
-  waits.read(edit memory, thread_records, edit found)
+  decode_waits.read(edit memory, thread_records, edit found)
   queues.note_writers(edit found)
 
   // Stacks come last, so that a wild frame pointer can't take the place of a real record.
