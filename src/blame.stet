@@ -31,8 +31,8 @@ pub spec fn passes_blame(is_left_out: [Bool], root_of: [u32?], edge: Edge) -> Bo
     and (edge.waiter >= root_of.size or root_of[edge.waiter] is none)
 }
 
-pub spec fn blame_edges(waits: WaitGraph, is_left_out: [Bool], root_of: [u32?]) -> [Edge] {
-  waits.edges.filter(edge => passes_blame(is_left_out, root_of, edge))
+pub spec fn blame_edges(graph: WaitGraph, is_left_out: [Bool], root_of: [u32?]) -> [Edge] {
+  graph.edges.filter(edge => passes_blame(is_left_out, root_of, edge))
 }
 
 pub spec fn marks_root(root_of: [u32?], root: Int, marks: [Bool]) -> Bool {
@@ -74,21 +74,21 @@ pub spec fn is_exact(blame: Blame, edges: [Edge], root_of: [u32?], root_count: I
 
 // The threads are the first nodes, and `root_of` says which root each is in, if any. A node that's
 // left out, such as one that's live, isn't held up and passes no blame on.
-pub fn assign(waits: WaitGraph, is_left_out: [Bool], root_of: [u32?], root_count: Size) -> Blame {
-  proved require wait_graph.is_usable(waits), is_left_out.size == waits.rules.size
-  proved require root_of.size <= waits.rules.size,
+pub fn assign(graph: WaitGraph, is_left_out: [Bool], root_of: [u32?], root_count: Size) -> Blame {
+  proved require wait_graph.is_usable(graph), is_left_out.size == graph.rules.size
+  proved require root_of.size <= graph.rules.size,
     every each in root_of { each is not some(root) or root < root_count }
-  claim is_exact(result, blame_edges(waits, is_left_out, root_of), root_of, root_count)
+  claim is_exact(result, blame_edges(graph, is_left_out, root_of), root_of, root_count)
 
-  edges = waits.edges.filter(edge => {
+  edges = graph.edges.filter(edge => {
     not is_left_out[edge.waiter]
       and not is_left_out[edge.needed]
       and (edge.waiter >= root_of.size or root_of[edge.waiter] is none)
   })
 
-  prove edges == blame_edges(waits, is_left_out, root_of)
+  prove edges == blame_edges(graph, is_left_out, root_of)
 
-  found = components.of(edges, waits.rules.size)
+  found = components.of(edges, graph.rules.size)
   var groups = Groups.new(root_count)
   group_of = group_components(edges, found, root_of, edit groups)
   waiting = List.filled_by(root_of.size, thread => if root_of[thread] is none {

@@ -1,14 +1,14 @@
 import ./knots
 import ./small_graphs { by_leader, graph_of, node_count, random_graph, reached }
 
-fn blame_of(waits: WaitGraph) -> Blame {
-  is_live = waits.cross_off()
-  found = by_leader(knots.find(waits, is_live))
+fn blame_of(graph: WaitGraph) -> Blame {
+  is_live = graph.cross_off()
+  found = by_leader(knots.find(graph, is_live))
   knot_of = List.filled_by(
-    waits.rules.size,
+    graph.rules.size,
     node => found.find_where(knot => knot.has(u32(node))).map(at => u32(at)),
   )
-  assign(waits, is_live, knot_of, found.size)
+  assign(graph, is_live, knot_of, found.size)
 }
 
 test "a thread behind two knots counts for both, and once for each" {
@@ -25,22 +25,22 @@ test "a knot isn't blamed for another knot, or for what's behind that one" {
 }
 
 test "events aren't counted as threads" {
-  waits = graph_of([:any_of; 3], [(0, 0), (1, 2), (2, 0)])
-  expect assign(waits, waits.cross_off(), [0, none], 1).held_up == [1]
+  graph = graph_of([:any_of; 3], [(0, 0), (1, 2), (2, 0)])
+  expect assign(graph, graph.cross_off(), [0, none], 1).held_up == [1]
 }
 
 test "the blame agrees with a search from each thread" {
   for seed in 0..2000 {
-    waits = random_graph(u64(seed))
-    is_live = waits.cross_off()
-    found = by_leader(knots.find(waits, is_live))
+    graph = random_graph(u64(seed))
+    is_live = graph.cross_off()
+    found = by_leader(knots.find(graph, is_live))
     is_behind = List.filled_by(node_count, node => {
       not is_live[node] and not found.any(knot => knot.has(u32(node)))
     })
 
     var expected = Blame { causes: [], held_up: List.filled(found.size, 0) }
     for node in 0..node_count {
-      is_reached = reached(waits, node, edge => is_behind[edge.waiter])
+      is_reached = reached(graph, node, edge => is_behind[edge.waiter])
       var causes = List<Size>()
       for knot, members in found {
         if is_behind[node] and members.any(member => is_reached[member]) {
@@ -52,6 +52,6 @@ test "the blame agrees with a search from each thread" {
       expected.causes.push(causes.first().map(root => Cause { root, is_only: causes.size == 1 }))
     }
 
-    expect blame_of(waits) == expected
+    expect blame_of(graph) == expected
   }
 }

@@ -19,15 +19,15 @@ import ./wait_graph {
 part knots_proof
 
 // Whether a group's nodes keep one another stuck, and all lead to one another inside the group.
-pub spec fn is_tangle(waits: WaitGraph, group: [Bool]) -> Bool {
-  holds_itself(waits, group) and every marks: List<Bool> {
-    if spreads_within(waits, group, marks) { is_marked_alike(group, marks) }
+pub spec fn is_tangle(graph: WaitGraph, group: [Bool]) -> Bool {
+  holds_itself(graph, group) and every marks: List<Bool> {
+    if spreads_within(graph, group, marks) { is_marked_alike(group, marks) }
   }
 }
 
-pub spec fn spreads_within(waits: WaitGraph, group: [Bool], marks: [Bool]) -> Bool {
+pub spec fn spreads_within(graph: WaitGraph, group: [Bool], marks: [Bool]) -> Bool {
   every waiter: Int, needed: Int {
-    if has_edge(waits.edges, waiter, needed)
+    if has_edge(graph.edges, waiter, needed)
         and is_set(group, waiter)
         and is_set(group, needed)
         and is_set(marks, needed) {
@@ -55,62 +55,62 @@ pub spec fn has_one_leader(leaders: [u32?], group: [Bool]) -> Bool {
 }
 
 // The nodes that share a leader are a tangle, and every tangle is among one leader's.
-pub spec fn are_knots(waits: WaitGraph, leaders: [u32?]) -> Bool {
-  leaders.size == waits.rules.size and are_tangles(waits, leaders) and every group: List<Bool> {
-    if is_tangle(waits, group) { has_one_leader(leaders, group) }
+pub spec fn are_knots(graph: WaitGraph, leaders: [u32?]) -> Bool {
+  leaders.size == graph.rules.size and are_tangles(graph, leaders) and every group: List<Bool> {
+    if is_tangle(graph, group) { has_one_leader(leaders, group) }
   }
 }
 
-pub spec fn are_tangles(waits: WaitGraph, leaders: [u32?]) -> Bool {
+pub spec fn are_tangles(graph: WaitGraph, leaders: [u32?]) -> Bool {
   every node, each in leaders {
     if each is some(leader) {
       leader < leaders.size
         and leaders[leader] == leader
-        and (leader != node or is_tangle(waits, led_by(leaders, node)))
+        and (leader != node or is_tangle(graph, led_by(leaders, node)))
     }
   }
 }
 
 // Some of a graph's nodes, numbered afresh. `original` has their numbers in the whole graph.
-type Part { waits: WaitGraph, original: List<u32> }
+type Part { graph: WaitGraph, original: List<u32> }
 
 // Returns a *leader* for each node that's in a knot, which is one node that stands for them all.
 //
 // Each round takes linear time. It splits what's left into strongly connected components, and
 // crosses off whatever in each depends on the outside. A component that loses nothing is a knot.
 // Only a wait for all of several nodes can leave a part of one for another round.
-pub fn find(waits: WaitGraph, is_live: [Bool]) -> List<u32?> {
-  proved require is_usable(waits), are_live(waits, is_live)
-  claim are_knots(waits, result)
+pub fn find(graph: WaitGraph, is_live: [Bool]) -> List<u32?> {
+  proved require is_usable(graph), are_live(graph, is_live)
+  claim are_knots(graph, result)
   claim terminates
 
-  var leaders = List.filled<u32?>(waits.rules.size, none)
-  everything = List.filled_by(waits.rules.size, node => u32(node))
-  var left = part_of(waits, everything, is_live.map(flag => not flag))
-  proof starts_well(waits, is_live, everything, left)
+  var leaders = List.filled<u32?>(graph.rules.size, none)
+  everything = List.filled_by(graph.rules.size, node => u32(node))
+  var left = part_of(graph, everything, is_live.map(flag => not flag))
+  proof starts_well(graph, is_live, everything, left)
   while not left.original.is_empty() {
     decreases left.original.size
-    invariant leaders.size == waits.rules.size and are_tangles(waits, leaders)
-    invariant is_part(waits, left)
-      and is_usable(left.waits)
+    invariant leaders.size == graph.rules.size and are_tangles(graph, leaders)
+    invariant is_part(graph, left)
+      and is_usable(left.graph)
       and every node in left.original { leaders[node] is none }
     invariant every group: List<Bool> {
-      if is_tangle(waits, group) {
-        has_one_leader(leaders, group) or has_all_of(waits, left, group)
+      if is_tangle(graph, group) {
+        has_one_leader(leaders, group) or has_all_of(graph, left, group)
       }
     }
 
     spec before = left
     spec earlier = leaders
-    found = components.of(left.waits.edges, left.original.size)
-    isolate(edit left.waits, found.labels)
-    is_freed = left.waits.cross_off()
-    spec round = Round { part: before, labels: found.labels, isolated: left.waits, is_freed }
+    found = components.of(left.graph.edges, left.original.size)
+    isolate(edit left.graph, found.labels)
+    is_freed = left.graph.cross_off()
+    spec round = Round { part: before, labels: found.labels, isolated: left.graph, is_freed }
 
     chosen = survivors(found, is_freed)
     name_leaders(edit leaders, left.original, found.labels, chosen)
     prove every label in found.labels { (chosen[label] is not none) == survives(round, label) }
-    proof new_knots_are_tangles(waits, round, earlier, leaders)
+    proof new_knots_are_tangles(graph, round, earlier, leaders)
 
     is_kept = List.filled_by(
       is_freed.size,
@@ -119,15 +119,15 @@ pub fn find(waits: WaitGraph, is_live: [Bool]) -> List<u32?> {
     prove not is_kept[0] or not survives(round, found.labels[0])
     prove is_kept.has(false)
 
-    left = part_of(left.waits, left.original, is_kept)
+    left = part_of(left.graph, left.original, is_kept)
     prove left.original.size < before.original.size
-    proof rest_is_a_part(waits, round, is_kept, left)
+    proof rest_is_a_part(graph, round, is_kept, left)
     prove every group: List<Bool> {
-      if is_tangle(waits, group) {
-        has_one_leader(leaders, group) or has_all_of(waits, left, group)
+      if is_tangle(graph, group) {
+        has_one_leader(leaders, group) or has_all_of(graph, left, group)
       }
     } by {
-      tangle_is_not_lost(waits, round, earlier, leaders, is_kept, left, group)
+      tangle_is_not_lost(graph, round, earlier, leaders, is_kept, left, group)
     }
   }
 
@@ -175,18 +175,18 @@ fn name_leaders(edit leaders: [u32?], original: [u32], labels: [u32], chosen: [u
 
 // Keeps the flagged nodes, and the edges among them. The others are taken to be live, so no node
 // that's kept may be one that they would free.
-fn part_of(waits: WaitGraph, original: [u32], is_kept: [Bool]) -> Part {
-  proved require original.size == waits.rules.size == is_kept.size,
+fn part_of(graph: WaitGraph, original: [u32], is_kept: [Bool]) -> Part {
+  proved require original.size == graph.rules.size == is_kept.size,
     is_rising(original),
-    is_usable(waits)
-  claim is_cut_from(result, waits, original, is_kept), is_usable(result.waits)
+    is_usable(graph)
+  claim is_cut_from(result, graph, original, is_kept), is_usable(result.graph)
   claim result.original.size == is_kept.count_of(true)
 
-  var part = Part { waits: WaitGraph { rules: [], edges: [] }, original: [] }
+  var part = Part { graph: WaitGraph { rules: [], edges: [] }, original: [] }
   var renumbered = List<u32?>()
-  for node, rule in waits.rules {
-    invariant renumbered.size == node and part.waits.edges.size == 0 and is_rising(part.original)
-    invariant part.waits.rules.size == part.original.size == is_kept[..node].count_of(true)
+  for node, rule in graph.rules {
+    invariant renumbered.size == node and part.graph.edges.size == 0 and is_rising(part.original)
+    invariant part.graph.rules.size == part.original.size == is_kept[..node].count_of(true)
     invariant every was, now in renumbered {
       if now is some(at) {
         is_kept[was] and at < part.original.size and part.original[at] == original[was]
@@ -197,44 +197,44 @@ fn part_of(waits: WaitGraph, original: [u32], is_kept: [Bool]) -> Part {
 
     invariant every at, each in part.original {
       any was in 0..node {
-        is_kept[was] and original[was] == each and waits.rules[was] == part.waits.rules[at]
+        is_kept[was] and original[was] == each and graph.rules[was] == part.graph.rules[at]
       }
     }
 
     if is_kept[node] {
       renumbered.push(u32(part.original.size))
       part.original.push(original[node])
-      part.waits.rules.push(rule)
+      part.graph.rules.push(rule)
     } else {
       renumbered.push(none)
     }
   }
 
-  for at, edge in waits.edges {
-    invariant every each in waits.edges[..at] {
+  for at, edge in graph.edges {
+    invariant every each in graph.edges[..at] {
       if is_set(is_kept, each.waiter) and is_set(is_kept, each.needed) {
-        has_link(part.waits, part.original, original[each.waiter], original[each.needed])
+        has_link(part.graph, part.original, original[each.waiter], original[each.needed])
       }
     }
 
     waiter = renumbered[edge.waiter] else continue
     needed = renumbered[edge.needed] else continue
-    part.waits.edges.push(Edge { waiter, needed })
+    part.graph.edges.push(Edge { waiter, needed })
   }
 
   part
 }
 
 // Counts every edge that leaves its component as met.
-fn isolate(edit waits: WaitGraph, component: [u32]) {
-  proved require has_its_nodes(waits), component.size == waits.rules.size
-  claim is_isolated(old waits, component, waits), waits.edges.size <= old waits.edges.size
+fn isolate(edit graph: WaitGraph, component: [u32]) {
+  proved require has_its_nodes(graph), component.size == graph.rules.size
+  claim is_isolated(old graph, component, graph), graph.edges.size <= old graph.edges.size
 
-  for edge in waits.edges {
-    if component[edge.waiter] != component[edge.needed] and waits.rules[edge.waiter] is :any_of {
-      waits.rules[edge.waiter] = :ready
+  for edge in graph.edges {
+    if component[edge.waiter] != component[edge.needed] and graph.rules[edge.waiter] is :any_of {
+      graph.rules[edge.waiter] = :ready
     }
   }
 
-  waits.edges.retain(edge => component[edge.waiter] == component[edge.needed])
+  graph.edges.retain(edge => component[edge.waiter] == component[edge.needed])
 }

@@ -1,6 +1,6 @@
 import ./small_graphs { by_leader, graph_of, live_by_sweeping, node_count, random_graph, reached }
 
-fn knots_of(waits: WaitGraph) -> List<List<u32>> { by_leader(find(waits, waits.cross_off())) }
+fn knots_of(graph: WaitGraph) -> List<List<u32>> { by_leader(find(graph, graph.cross_off())) }
 
 test "what waits behind a cycle isn't part of it" {
   expect knots_of(graph_of([:any_of; 4], [(0, 2), (1, 0), (2, 3), (3, 2)])) == [[2, 3]]
@@ -32,20 +32,20 @@ fn members(set: Int) -> List<u32> {
 }
 
 // Whether a set of nodes, given as bits, all wait for one another and keep one another stuck.
-fn sustains_itself(waits: WaitGraph, set: Int) -> Bool {
-  is_live = live_by_sweeping(waits, node => not holds(set, node))
+fn sustains_itself(graph: WaitGraph, set: Int) -> Bool {
+  is_live = live_by_sweeping(graph, node => not holds(set, node))
   members(set).all(node => not is_live[node]) and members(set).all(node => {
-    is_reached = reached(waits, node, edge => holds(set, edge.needed))
+    is_reached = reached(graph, node, edge => holds(set, edge.needed))
     members(set).all(other => is_reached[other])
   })
 }
 
 test "the knots are those found by trying every set of nodes" {
   for seed in 0..300 {
-    waits = random_graph(u64(seed))
+    graph = random_graph(u64(seed))
     sets =
-      List.filled_by((1 << node_count) - 1, i => i + 1).filter(set => sustains_itself(waits, set))
+      List.filled_by((1 << node_count) - 1, i => i + 1).filter(set => sustains_itself(graph, set))
     largest = sets.filter(set => sets.all(other => other == set or (other & set) != set))
-    expect knots_of(waits) == largest.map(set => members(set)).sorted()
+    expect knots_of(graph) == largest.map(set => members(set)).sorted()
   }
 }

@@ -29,11 +29,11 @@ pub fn random_graph(seed: u64) -> WaitGraph {
 }
 
 // Starts with the given nodes live, and sweeps the whole graph until nothing can change.
-pub fn live_by_sweeping(waits: WaitGraph, is_given: fn(Int) -> Bool) -> List<Bool> {
-  var is_live = List.filled_by(waits.rules.size, node => is_given(node))
-  for _ in waits.rules {
-    for node, rule in waits.rules {
-      needs = waits.edges.filter(edge => edge.waiter == node)
+pub fn live_by_sweeping(graph: WaitGraph, is_given: fn(Int) -> Bool) -> List<Bool> {
+  var is_live = List.filled_by(graph.rules.size, node => is_given(node))
+  for _ in graph.rules {
+    for node, rule in graph.rules {
+      needs = graph.edges.filter(edge => edge.waiter == node)
       is_met = match rule {
         :ready => true
         :any_of => needs.any(edge => is_live[edge.needed])
@@ -48,10 +48,10 @@ pub fn live_by_sweeping(waits: WaitGraph, is_given: fn(Int) -> Bool) -> List<Boo
 }
 
 // Flags the nodes that `start` leads to, and itself, along the edges that pass the test.
-pub fn reached(waits: WaitGraph, start: Int, should_follow: fn(Edge) -> Bool) -> List<Bool> {
-  var is_reached = List.filled_by(waits.rules.size, node => node == start)
-  for _ in waits.rules {
-    for edge in waits.edges {
+pub fn reached(graph: WaitGraph, start: Int, should_follow: fn(Edge) -> Bool) -> List<Bool> {
+  var is_reached = List.filled_by(graph.rules.size, node => node == start)
+  for _ in graph.rules {
+    for edge in graph.edges {
       if is_reached[edge.waiter] and should_follow(edge) { is_reached[edge.needed] = true }
     }
   }

@@ -19,18 +19,18 @@ pub data WaitGraph { rules: List<Rule>, edges: List<Edge> }
 pub spec fn is_set(flags: [Bool], node: Int) -> Bool { 0 <= node < flags.size and flags[node] }
 
 // Whether a node's rule is met, if the flagged nodes are live.
-pub spec fn is_met(waits: WaitGraph, node: Int, flags: [Bool]) -> Bool {
-  0 <= node < waits.rules.size and match waits.rules[node] {
+pub spec fn is_met(graph: WaitGraph, node: Int, flags: [Bool]) -> Bool {
+  0 <= node < graph.rules.size and match graph.rules[node] {
     :ready => true
-    :any_of => any edge in waits.edges { edge.waiter == node and is_set(flags, edge.needed) }
-    :all_of => every edge in waits.edges { edge.waiter != node or is_set(flags, edge.needed) }
+    :any_of => any edge in graph.edges { edge.waiter == node and is_set(flags, edge.needed) }
+    :all_of => every edge in graph.edges { edge.waiter != node or is_set(flags, edge.needed) }
   }
 }
 
 // Whether the flagged nodes can't free any of the others.
-pub spec fn is_closed(waits: WaitGraph, flags: [Bool]) -> Bool {
-  flags.size == waits.rules.size and every node in 0..flags.size {
-    if is_met(waits, node, flags) { flags[node] }
+pub spec fn is_closed(graph: WaitGraph, flags: [Bool]) -> Bool {
+  flags.size == graph.rules.size and every node in 0..flags.size {
+    if is_met(graph, node, flags) { flags[node] }
   }
 }
 
@@ -41,9 +41,9 @@ pub spec fn is_within(flags: [Bool], others: [Bool]) -> Bool {
 }
 
 // Whether the flagged nodes are just those that have to be live.
-pub spec fn are_live(waits: WaitGraph, flags: [Bool]) -> Bool {
-  is_closed(waits, flags) and every others: List<Bool> {
-    if is_closed(waits, others) { is_within(flags, others) }
+pub spec fn are_live(graph: WaitGraph, flags: [Bool]) -> Bool {
+  is_closed(graph, flags) and every others: List<Bool> {
+    if is_closed(graph, others) { is_within(flags, others) }
   }
 }
 
@@ -52,49 +52,49 @@ pub spec fn has_edge(edges: [Edge], waiter: Int, needed: Int) -> Bool {
 }
 
 // Whether a node's rule can't be met while a group of nodes is stuck.
-pub spec fn is_held(waits: WaitGraph, node: Int, group: [Bool]) -> Bool {
-  0 <= node < waits.rules.size and match waits.rules[node] {
+pub spec fn is_held(graph: WaitGraph, node: Int, group: [Bool]) -> Bool {
+  0 <= node < graph.rules.size and match graph.rules[node] {
     :ready => false
     :any_of => every needed: Int {
-      if has_edge(waits.edges, node, needed) { is_set(group, needed) }
+      if has_edge(graph.edges, node, needed) { is_set(group, needed) }
     }
     :all_of => any needed: Int {
-      has_edge(waits.edges, node, needed) and is_set(group, needed)
+      has_edge(graph.edges, node, needed) and is_set(group, needed)
     }
   }
 }
 
 // Whether a group would stay stuck even if every node outside it were live.
-pub spec fn holds_itself(waits: WaitGraph, group: [Bool]) -> Bool {
+pub spec fn holds_itself(graph: WaitGraph, group: [Bool]) -> Bool {
   every node, is_member in group {
-    if is_member { is_held(waits, node, group) }
+    if is_member { is_held(graph, node, group) }
   }
 }
 
 pub spec fn negated(flags: [Bool]) -> [Bool] { flags.map(flag => not flag) }
 
-pub spec fn has_its_nodes(waits: WaitGraph) -> Bool {
-  every edge in waits.edges {
-    edge.waiter < waits.rules.size and edge.needed < waits.rules.size
+pub spec fn has_its_nodes(graph: WaitGraph) -> Bool {
+  every edge in graph.edges {
+    edge.waiter < graph.rules.size and edge.needed < graph.rules.size
   }
 }
 
-pub spec fn is_usable(waits: WaitGraph) -> Bool {
-  has_its_nodes(waits) and waits.rules.size < chain_end and waits.edges.size < chain_end
+pub spec fn is_usable(graph: WaitGraph) -> Bool {
+  has_its_nodes(graph) and graph.rules.size < chain_end and graph.edges.size < chain_end
 }
 
-pub proof fn stuck_nodes_hold(waits: WaitGraph, is_live: [Bool]) {
-  require has_its_nodes(waits), is_closed(waits, is_live)
-  claim holds_itself(waits, negated(is_live))
+pub proof fn stuck_nodes_hold(graph: WaitGraph, is_live: [Bool]) {
+  require has_its_nodes(graph), is_closed(graph, is_live)
+  claim holds_itself(graph, negated(is_live))
 }
 
-pub proof fn held_nodes_are_stuck(waits: WaitGraph, is_live: [Bool], group: [Bool]) {
-  require are_live(waits, is_live), holds_itself(waits, group)
+pub proof fn held_nodes_are_stuck(graph: WaitGraph, is_live: [Bool], group: [Bool]) {
+  require are_live(graph, is_live), holds_itself(graph, group)
   claim every node, is_member in group { not (is_member and is_set(is_live, node)) }
 
-  others = range_list(0, waits.rules.size).map(node => not is_set(group, node))
-  prove every edge in waits.edges { has_edge(waits.edges, edge.waiter, edge.needed) }
-  prove is_closed(waits, others)
+  others = range_list(0, graph.rules.size).map(node => not is_set(group, node))
+  prove every edge in graph.edges { has_edge(graph.edges, edge.waiter, edge.needed) }
+  prove is_closed(graph, others)
 }
 
 // Returns a flag for each node, which is set if the node is live. It visits each edge once to link
@@ -209,20 +209,20 @@ spec fn has_followed(edges: [Edge], pending: [Int], place: [Int], done: Int, fro
   }
 }
 
-spec fn counts_agree(waits: WaitGraph, pending: [Int], unmet: [u32]) -> Bool {
-  unmet.size == waits.rules.size
+spec fn counts_agree(graph: WaitGraph, pending: [Int], unmet: [u32]) -> Bool {
+  unmet.size == graph.rules.size
     and every node in 0..unmet.size { unmet[node] == pending.count_of(node) }
 }
 
 // The edges that have been followed so far don't free any node that isn't live.
-spec fn none_is_due(waits: WaitGraph, pending: [Int], unmet: [u32], is_live: [Bool]) -> Bool {
-  unmet.size == waits.rules.size
-    and pending.size == waits.edges.size
-    and (every node, rule in waits.rules {
+spec fn none_is_due(graph: WaitGraph, pending: [Int], unmet: [u32], is_live: [Bool]) -> Bool {
+  unmet.size == graph.rules.size
+    and pending.size == graph.edges.size
+    and (every node, rule in graph.rules {
       if rule is :ready or (rule is :all_of and unmet[node] == 0) { is_set(is_live, node) }
     })
-    and every at, edge in waits.edges {
-      if pending[at] == -1 and waits.rules.get(edge.waiter) == :any_of {
+    and every at, edge in graph.edges {
+      if pending[at] == -1 and graph.rules.get(edge.waiter) == :any_of {
         is_set(is_live, edge.waiter)
       }
     }
