@@ -27,8 +27,8 @@ pub type Standing =
   | head                  // It isn't delayed, but delays a thread that's outside all loops.
   | apart
 
-// In `waits`, a delayed thread's edges lead to the threads that delay it.
-pub data Delays { standings: List<Standing>, waits: WaitGraph, supposed: ProofOnly<Snapshot> }
+// In `graph`, a delayed thread's edges lead to the threads that delay it.
+pub data Delays { standings: List<Standing>, graph: WaitGraph, supposed: ProofOnly<Snapshot> }
 
 pub spec fn having(standings: [Standing], wanted: Standing) -> [Bool] {
   standings.map(standing => standing == wanted)
@@ -73,17 +73,17 @@ pub fn find(program: Snapshot, verdicts: [Verdict]) -> Delays {
   is_delayed = flag_delayed(program, verdicts)
   supposed = suppose_followed(program, is_delayed)
   proof supposed_is_well_formed(program, verdicts, supposed)
-  waits = events.graph_of(supposed)
-  leaders = knots.find(waits, waits.cross_off())
+  graph = events.graph_of(supposed)
+  leaders = knots.find(graph, graph.cross_off())
   is_outside = List.filled_by(is_delayed.size, at => is_delayed[at] and leaders[at] is none)
-  is_awaited = flag_awaited(waits, is_outside)
+  is_awaited = flag_awaited(graph, is_outside)
   standings = List.filled_by(is_delayed.size, at => if is_delayed[at] {
     if leaders[at] is some(leader) { Standing.in_loop(leader) } else { :delayed }
   } else {
     if is_awaited[at] { :head } else { :apart }
   })
 
-  found = Delays { standings, waits, supposed: proof_only(supposed) }
+  found = Delays { standings, graph, supposed: proof_only(supposed) }
   proof loops_are_right(program, verdicts, found, leaders)
   prove having(found.standings, :delayed) == is_outside
   proof heads_are_right(program, verdicts, found, is_outside, is_awaited)
@@ -162,15 +162,15 @@ fn suppose_thread(thread: Thread, at: u32, is_delayed: Bool) -> Thread {
 
 // Flags these threads and the nodes that they lead to, going through no other thread. That's what
 // the worklist crosses off if it starts with them, and the edges are turned around.
-fn flag_awaited(waits: WaitGraph, is_waiting: [Bool]) -> List<Bool> {
-  proved require wait_graph.is_usable(waits), is_waiting.size <= waits.rules.size
-  claim events.are_awaited(waits, is_waiting, result)
+fn flag_awaited(graph: WaitGraph, is_waiting: [Bool]) -> List<Bool> {
+  proved require wait_graph.is_usable(graph), is_waiting.size <= graph.rules.size
+  claim events.are_awaited(graph, is_waiting, result)
 
   WaitGraph {
-    rules: List.filled_by(waits.rules.size, node => {
+    rules: List.filled_by(graph.rules.size, node => {
       if node < is_waiting.size and is_waiting[node] { Rule.ready } else { :any_of }
     }),
-    edges: waits.edges
+    edges: graph.edges
       .filter(edge => edge.waiter >= is_waiting.size or is_waiting[edge.waiter])
       .map(edge => Edge { waiter: edge.needed, needed: edge.waiter }),
   }.cross_off()

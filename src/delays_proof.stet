@@ -87,7 +87,7 @@ spec fn are_worked_out(
   leaders: [u32?],
 ) -> Bool {
   is_traced(program, verdicts, found)
-    and knots.are_knots(found.waits, leaders)
+    and knots.are_knots(found.graph, leaders)
     and every at, standing in found.standings {
       match standing {
         :in_loop(leader) => stalling.is_delayed(program, verdicts, at) and leaders[at] == leader
@@ -98,10 +98,10 @@ spec fn are_worked_out(
 }
 
 pub spec fn is_traced(program: Snapshot, verdicts: [Verdict], found: Delays) -> Bool {
-  found.standings.size == program.threads.size <= found.waits.rules.size
+  found.standings.size == program.threads.size <= found.graph.rules.size
     and is_supposed(program, verdicts, found.supposed)
-    and events.describes(found.supposed, found.waits)
-    and wait_graph.is_usable(found.waits)
+    and events.describes(found.supposed, found.graph)
+    and wait_graph.is_usable(found.graph)
 }
 
 proof fn loops_are_right(program: Snapshot, verdicts: [Verdict], found: Delays, leaders: [u32?]) {
@@ -116,8 +116,8 @@ proof fn loops_are_right(program: Snapshot, verdicts: [Verdict], found: Delays, 
   } by {
     group = having(found.standings, standing)
     nodes = knots.led_by(leaders, leaders[at] else 0)
-    prove knots.is_tangle(found.waits, nodes)
-    events.tangle_is_deadlock(found.supposed, found.waits, nodes, group, at)
+    prove knots.is_tangle(found.graph, nodes)
+    events.tangle_is_deadlock(found.supposed, found.graph, nodes, group, at)
     loop_is_deadlock(program, verdicts, found.supposed, group)
   }
 
@@ -125,7 +125,7 @@ proof fn loops_are_right(program: Snapshot, verdicts: [Verdict], found: Delays, 
     if is_loop(program, verdicts, group) { is_in_one_loop(found.standings, group) }
   } by {
     loop_is_deadlock(program, verdicts, found.supposed, group)
-    events.deadlock_is_tangle(found.supposed, found.waits, group)
+    events.deadlock_is_tangle(found.supposed, found.graph, group)
   }
 }
 
@@ -138,13 +138,13 @@ proof fn heads_are_right(
 ) {
   require is_traced(program, verdicts, found), outside.size == program.threads.size
   require every at, flag in outside { not flag or stalling.is_delayed(program, verdicts, at) }
-  require events.are_awaited(found.waits, outside, is_awaited)
+  require events.are_awaited(found.graph, outside, is_awaited)
   claim every at in 0..outside.size {
     is_head(program, verdicts, outside, at)
       == (is_awaited[at] and not stalling.is_delayed(program, verdicts, at))
   } by {
     if not outside[at] {
-      events.awaited_is_waited_for(found.supposed, found.waits, outside, is_awaited, at)
+      events.awaited_is_waited_for(found.supposed, found.graph, outside, is_awaited, at)
     }
   }
 
@@ -153,7 +153,7 @@ proof fn heads_are_right(
 
 // Flags the nodes of the threads that are apart.
 pub spec fn leaves_out_rest(found: Delays, is_left_out: [Bool]) -> Bool {
-  is_left_out.size == found.waits.rules.size
+  is_left_out.size == found.graph.rules.size
     and every node, flag in is_left_out { flag == (found.standings.get(node) == :apart) }
 }
 
@@ -176,12 +176,12 @@ pub proof fn blame_is_delay(
       and cause[thread] == (root_of[thread] is some(own) and own == root)
   }
 
-  claim blame.is_behind(blame.blame_edges(found.waits, is_left_out, root_of), root_of, at, root)
+  claim blame.is_behind(blame.blame_edges(found.graph, is_left_out, root_of), root_of, at, root)
     == stalling.leads_to(program, having(found.standings, :delayed), at, cause)
 
   outside = having(found.standings, :delayed)
   events.blame_is_waiting(
-    found.supposed, found.waits, is_left_out, root_of, root, outside, cause, at,
+    found.supposed, found.graph, is_left_out, root_of, root, outside, cause, at,
   )
   waits_alike(program, verdicts, found.supposed)
   prove every marks: List<Bool> {

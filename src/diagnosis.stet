@@ -256,10 +256,10 @@ pub fn diagnose(program: Snapshot) -> Diagnosis {
 
   claim terminates
 
-  waits = events.graph_of(program)
-  is_live = waits.cross_off()
-  causes = find_causes(program, waits, is_live)
-  proof stuck_threads_have_causes(program, waits, is_live, causes)
+  graph = events.graph_of(program)
+  is_live = graph.cross_off()
+  causes = find_causes(program, graph, is_live)
+  proof stuck_threads_have_causes(program, graph, is_live, causes)
   is_still = standstill.is_reached(program)
   verdicts = List.filled_by(program.threads.size, at => match program.threads[at].state {
     :running => Verdict.running
@@ -280,12 +280,12 @@ pub fn diagnose(program: Snapshot) -> Diagnosis {
     }),
   }
 
-  proof wakers_are_heeded(program, waits, is_live, causes, found)
-  proof blocked_is_right(program, waits, is_live, causes, found)
-  proof frozen_is_right(program, waits, is_live, causes, found)
-  proof knots_are_right(program, waits, is_live, causes, found)
-  proof causes_are_right(program, waits, is_live, causes, found)
-  proof counts_are_right(program, waits, is_live, causes, found)
+  proof wakers_are_heeded(program, graph, is_live, causes, found)
+  proof blocked_is_right(program, graph, is_live, causes, found)
+  proof frozen_is_right(program, graph, is_live, causes, found)
+  proof knots_are_right(program, graph, is_live, causes, found)
+  proof causes_are_right(program, graph, is_live, causes, found)
+  proof counts_are_right(program, graph, is_live, causes, found)
   found
 }
 
@@ -304,18 +304,18 @@ pub fn flag_stuck(program: Snapshot) -> List<Bool> {
     return program.threads.map(thread => thread.state is :asleep)
   }
 
-  waits = events.graph_of(program)
-  is_live = waits.cross_off()
+  graph = events.graph_of(program)
+  is_live = graph.cross_off()
   is_stuck = List.filled_by(
     program.threads.size,
     at => program.threads[at].state is :asleep and not is_live[at],
   )
 
-  proof stuck_threads_stay_asleep(program, waits, is_live, is_stuck)
+  proof stuck_threads_stay_asleep(program, graph, is_live, is_stuck)
   prove every group: List<Bool> {
     if stays_asleep(program, group, :kept) { is_within(group, is_stuck) }
   } by {
-    held_threads_are_stuck(program, waits, is_live, group, :kept)
+    held_threads_are_stuck(program, graph, is_live, group, :kept)
   }
 
   is_stuck
@@ -330,16 +330,16 @@ type Causes {
   leaders: ProofOnly<List<u32?>>,
 }
 
-fn find_causes(program: Snapshot, waits: WaitGraph, is_live: [Bool]) -> Causes {
-  proved require events.describes(program, waits),
-    wait_graph.is_usable(waits),
-    wait_graph.are_live(waits, is_live)
-  claim are_worked_out(program, waits, is_live, result)
+fn find_causes(program: Snapshot, graph: WaitGraph, is_live: [Bool]) -> Causes {
+  proved require events.describes(program, graph),
+    wait_graph.is_usable(graph),
+    wait_graph.are_live(graph, is_live)
+  claim are_worked_out(program, graph, is_live, result)
 
-  leaders = knots.find(waits, is_live)
+  leaders = knots.find(graph, is_live)
   found = roots.of(program.threads, leaders)
   knot_count = found.knots.size
-  blamed = blame.assign(waits, is_live, found.root_of, knot_count + found.exited.size)
+  blamed = blame.assign(graph, is_live, found.root_of, knot_count + found.exited.size)
   Causes {
     knots: rankings.rank(blamed.held_up[..knot_count], least: 0),
     dead_ends: rankings.rank(blamed.held_up[knot_count..], least: 1),

@@ -6,19 +6,19 @@ import ./rankings
 // All that's known of the workings behind a list of verdicts.
 spec fn are_worked_out(
   program: Snapshot,
-  waits: WaitGraph,
+  graph: WaitGraph,
   is_live: [Bool],
   causes: Causes,
 ) -> Bool {
   found = causes.roots
-  events.describes(program, waits)
-    and wait_graph.has_its_nodes(waits)
-    and wait_graph.are_live(waits, is_live)
-    and knots.are_knots(waits, causes.leaders)
+  events.describes(program, graph)
+    and wait_graph.has_its_nodes(graph)
+    and wait_graph.are_live(graph, is_live)
+    and knots.are_knots(graph, causes.leaders)
     and roots.are_roots(found, program.threads, causes.leaders)
     and blame.is_exact(
       causes.blamed,
-      blame.blame_edges(waits, is_live, found.root_of),
+      blame.blame_edges(graph, is_live, found.root_of),
       found.root_of,
       found.knots.size + found.exited.size,
     )
@@ -68,8 +68,8 @@ spec fn follows_from(found: Diagnosis, program: Snapshot, is_live: [Bool], cause
     }
 }
 
-proof fn roots_are_stuck(program: Snapshot, waits: WaitGraph, is_live: [Bool], causes: Causes) {
-  require are_worked_out(program, waits, is_live, causes)
+proof fn roots_are_stuck(program: Snapshot, graph: WaitGraph, is_live: [Bool], causes: Causes) {
+  require are_worked_out(program, graph, is_live, causes)
   claim every at, root in causes.roots.root_of { root is none or not is_live[at] }
   claim every at in 0..causes.roots.knots.size {
     causes.knots.order.get(causes.knots.place[at]) == at
@@ -78,43 +78,43 @@ proof fn roots_are_stuck(program: Snapshot, waits: WaitGraph, is_live: [Bool], c
   prove every at, thread in program.threads {
     if thread.state is :exited { not is_live[at] }
   } by {
-    events.exited_is_stuck(program, waits, is_live, at)
+    events.exited_is_stuck(program, graph, is_live, at)
   }
 
   prove every leader in 0..causes.leaders.size, at, each in causes.leaders {
     if each is some(own) and own == leader { not is_live[at] }
   } by {
-    wait_graph.held_nodes_are_stuck(waits, is_live, knots.led_by(causes.leaders, leader))
+    wait_graph.held_nodes_are_stuck(graph, is_live, knots.led_by(causes.leaders, leader))
   }
 }
 
 proof fn knots_are_right(
   program: Snapshot,
-  waits: WaitGraph,
+  graph: WaitGraph,
   is_live: [Bool],
   causes: Causes,
   found: Diagnosis,
 ) {
-  require are_worked_out(program, waits, is_live, causes),
+  require are_worked_out(program, graph, is_live, causes),
     follows_from(found, program, is_live, causes)
   claim lists_its_knots(found)
   claim has_only_deadlocks(program, found)
   claim has_every_deadlock(program, found)
 
-  roots_are_stuck(program, waits, is_live, causes)
+  roots_are_stuck(program, graph, is_live, causes)
   prove every knot in 0..found.knots.size { is_deadlock(program, members(found, knot)) } by {
     first = causes.roots.knots[causes.knots.order[knot]][0]
     prove roots.is_root(causes.roots, first, causes.knots.order[knot])
     prove program.threads[first].state is :asleep and causes.leaders[first] is not none
     nodes = knots.led_by(causes.leaders, causes.leaders[first] else 0)
-    prove knots.is_tangle(waits, nodes)
-    events.tangle_is_deadlock(program, waits, nodes, members(found, knot), first)
+    prove knots.is_tangle(graph, nodes)
+    events.tangle_is_deadlock(program, graph, nodes, members(found, knot), first)
   }
 
   prove every group: List<Bool> {
     if is_deadlock(program, group) { is_in_one_knot(found, group) }
   } by {
-    deadlock_has_a_root(program, waits, is_live, causes, group)
+    deadlock_has_a_root(program, graph, is_live, causes, group)
   }
 }
 
@@ -126,9 +126,9 @@ spec fn names(causes: Causes, culprit: Culprit, root: Int) -> Bool {
   }
 }
 
-spec fn is_blamed(waits: WaitGraph, is_live: [Bool], causes: Causes, at: Int, root: Int) -> Bool {
+spec fn is_blamed(graph: WaitGraph, is_live: [Bool], causes: Causes, at: Int, root: Int) -> Bool {
   blame.is_behind(
-    blame.blame_edges(waits, is_live, causes.roots.root_of),
+    blame.blame_edges(graph, is_live, causes.roots.root_of),
     causes.roots.root_of,
     at,
     root,
@@ -140,14 +140,14 @@ spec fn root_count(causes: Causes) -> Int { causes.roots.knots.size + causes.roo
 // A culprit holds up just the threads that its root is blamed for, and none if it names no root.
 spec fn blames_alike(
   program: Snapshot,
-  waits: WaitGraph,
+  graph: WaitGraph,
   is_live: [Bool],
   causes: Causes,
   found: Diagnosis,
 ) -> Bool {
   (every root in 0..root_count(causes), at in 0..found.verdicts.size, culprit: Culprit {
     if names(causes, culprit, root) {
-      holds_up(program, found, culprit, at) == is_blamed(waits, is_live, causes, at, root)
+      holds_up(program, found, culprit, at) == is_blamed(graph, is_live, causes, at, root)
     }
   })
     and every at in 0..found.verdicts.size, culprit: Culprit {
@@ -159,25 +159,25 @@ spec fn blames_alike(
 
 proof fn culprits_are_roots(
   program: Snapshot,
-  waits: WaitGraph,
+  graph: WaitGraph,
   is_live: [Bool],
   causes: Causes,
   found: Diagnosis,
 ) {
-  require are_worked_out(program, waits, is_live, causes),
+  require are_worked_out(program, graph, is_live, causes),
     follows_from(found, program, is_live, causes)
-  claim blames_alike(program, waits, is_live, causes, found)
+  claim blames_alike(program, graph, is_live, causes, found)
 
-  roots_are_stuck(program, waits, is_live, causes)
+  roots_are_stuck(program, graph, is_live, causes)
 
   prove every root in 0..root_count(causes), at in 0..found.verdicts.size, culprit: Culprit {
     if names(causes, culprit, root) {
-      holds_up(program, found, culprit, at) == is_blamed(waits, is_live, causes, at, root)
+      holds_up(program, found, culprit, at) == is_blamed(graph, is_live, causes, at, root)
     }
   } by {
     events.blame_is_waiting(
       program,
-      waits,
+      graph,
       is_live,
       causes.roots.root_of,
       root,
@@ -216,8 +216,8 @@ spec fn culprit_of(causes: Causes, root: Int) -> Culprit {
   }
 }
 
-proof fn roots_are_culprits(program: Snapshot, waits: WaitGraph, is_live: [Bool], causes: Causes) {
-  require are_worked_out(program, waits, is_live, causes)
+proof fn roots_are_culprits(program: Snapshot, graph: WaitGraph, is_live: [Bool], causes: Causes) {
+  require are_worked_out(program, graph, is_live, causes)
   claim every root in 0..root_count(causes), culprit: Culprit {
     names(causes, culprit, root) == (culprit == culprit_of(causes, root))
   }
@@ -229,28 +229,28 @@ proof fn roots_are_culprits(program: Snapshot, waits: WaitGraph, is_live: [Bool]
 
 proof fn cause_is_right(
   program: Snapshot,
-  waits: WaitGraph,
+  graph: WaitGraph,
   is_live: [Bool],
   causes: Causes,
   found: Diagnosis,
   at: Int,
 ) {
-  require are_worked_out(program, waits, is_live, causes),
+  require are_worked_out(program, graph, is_live, causes),
     follows_from(found, program, is_live, causes)
   require 0 <= at < found.verdicts.size
   claim has_right_cause(program, found, at)
 
   if found.verdicts[at] is not :behind(_) | :stranded(_) { return }
 
-  culprits_are_roots(program, waits, is_live, causes, found)
-  roots_are_culprits(program, waits, is_live, causes)
+  culprits_are_roots(program, graph, is_live, causes, found)
+  roots_are_culprits(program, graph, is_live, causes)
   cause = causes.blamed.causes[at] else Cause { root: 0, is_only: true }
   prove causes.blamed.causes[at] == cause
     and cause.root < root_count(causes)
-    and is_blamed(waits, is_live, causes, at, cause.root)
+    and is_blamed(graph, is_live, causes, at, cause.root)
   prove every root in 0..root_count(causes) {
     holds_up(program, found, culprit_of(causes, root), at)
-      == is_blamed(waits, is_live, causes, at, root)
+      == is_blamed(graph, is_live, causes, at, root)
   }
 
   first = culprit_of(causes, cause.root)
@@ -258,7 +258,7 @@ proof fn cause_is_right(
   prove is_behind_a_knot(program, found, at) == (cause.root < causes.roots.knots.size)
   if not cause.is_only {
     prove any root in cause.root + 1..root_count(causes) {
-      is_blamed(waits, is_live, causes, at, root)
+      is_blamed(graph, is_live, causes, at, root)
     }
 
     return
@@ -271,24 +271,24 @@ proof fn cause_is_right(
 
 proof fn counts_are_right(
   program: Snapshot,
-  waits: WaitGraph,
+  graph: WaitGraph,
   is_live: [Bool],
   causes: Causes,
   found: Diagnosis,
 ) {
-  require are_worked_out(program, waits, is_live, causes),
+  require are_worked_out(program, graph, is_live, causes),
     follows_from(found, program, is_live, causes)
   claim has_right_counts(program, found)
 
-  culprits_are_roots(program, waits, is_live, causes, found)
-  roots_are_culprits(program, waits, is_live, causes)
+  culprits_are_roots(program, graph, is_live, causes, found)
+  roots_are_culprits(program, graph, is_live, causes)
   prove every root, count in causes.blamed.held_up {
     count == held_up_count(program, found, culprit_of(causes, root))
   } by {
     count_same(
       range_list(0, found.verdicts.size),
       thread => blame.is_behind(
-        blame.blame_edges(waits, is_live, causes.roots.root_of),
+        blame.blame_edges(graph, is_live, causes.roots.root_of),
         causes.roots.root_of,
         thread,
         root,
@@ -351,34 +351,34 @@ proof fn stranded_needs_a_leak(program: Snapshot, found: Diagnosis, group: [Bool
 // Threads that would stay asleep without the exited threads' holds do with them too.
 proof fn held_threads_are_stuck(
   program: Snapshot,
-  waits: WaitGraph,
+  graph: WaitGraph,
   is_live: [Bool],
   group: [Bool],
   leaks: Leaks,
 ) {
-  require events.describes(program, waits),
-    wait_graph.are_live(waits, is_live),
+  require events.describes(program, graph),
+    wait_graph.are_live(graph, is_live),
     stays_asleep(program, group, leaks)
   claim every at in 0..group.size {
     if group[at] { program.threads[at].state is :asleep and not is_live[at] }
   }
 
-  events.blocked_nodes_hold(program, waits, group, leaks)
+  events.blocked_nodes_hold(program, graph, group, leaks)
   wait_graph.held_nodes_are_stuck(
-    waits,
+    graph,
     is_live,
-    events.blocked_nodes(program, waits, group, leaks),
+    events.blocked_nodes(program, graph, group, leaks),
   )
 }
 
 proof fn stuck_threads_stay_asleep(
   program: Snapshot,
-  waits: WaitGraph,
+  graph: WaitGraph,
   is_live: [Bool],
   group: [Bool],
 ) {
-  require events.describes(program, waits),
-    wait_graph.are_live(waits, is_live),
+  require events.describes(program, graph),
+    wait_graph.are_live(graph, is_live),
     group.size == program.threads.size
   require every at, thread in program.threads {
     group[at] == (thread.state is :asleep and not is_live[at])
@@ -386,15 +386,15 @@ proof fn stuck_threads_stay_asleep(
 
   claim stays_asleep(program, group, :kept)
 
-  events.edges_are_in_range(program, waits)
-  wait_graph.stuck_nodes_hold(waits, is_live)
+  events.edges_are_in_range(program, graph)
+  wait_graph.stuck_nodes_hold(graph, is_live)
   helpers = waking.outsiders(program, group, :kept)
   prove every at, thread in program.threads {
     if group[at] {
       thread.deadline_ms is none and not has_waker(program, at, helpers)
     }
   } by {
-    events.has_no_waker(program, waits, negated(is_live), helpers, at)
+    events.has_no_waker(program, graph, negated(is_live), helpers, at)
   }
 }
 
@@ -413,38 +413,38 @@ spec fn has_cause(causes: Causes, thread: Int) -> Bool {
 // A deadlock's threads are all in roots.
 proof fn deadlock_has_a_root(
   program: Snapshot,
-  waits: WaitGraph,
+  graph: WaitGraph,
   is_live: [Bool],
   causes: Causes,
   group: [Bool],
 ) {
-  require are_worked_out(program, waits, is_live, causes), is_deadlock(program, group)
+  require are_worked_out(program, graph, is_live, causes), is_deadlock(program, group)
   claim every a: Int, b: Int {
     if is_set(group, a) and is_set(group, b) {
       causes.roots.root_of[a] is not none and causes.roots.root_of[a] == causes.roots.root_of[b]
     }
   }
 
-  events.deadlock_is_tangle(program, waits, group)
+  events.deadlock_is_tangle(program, graph, group)
 }
 
 // A stuck thread outside the roots is blamed on one if it waits for a thread that's in one or is.
 proof fn blame_passes_on(
   program: Snapshot,
-  waits: WaitGraph,
+  graph: WaitGraph,
   is_live: [Bool],
   causes: Causes,
   waiter: Int,
   other: Int,
 ) {
-  require are_worked_out(program, waits, is_live, causes), waits_for(program, waiter, other)
+  require are_worked_out(program, graph, is_live, causes), waits_for(program, waiter, other)
   require 0 <= other < program.threads.size,
     not is_set(is_live, waiter),
     causes.roots.root_of[waiter] is none
   require causes.roots.root_of[other] is not none or causes.blamed.causes[other] is not none
   claim causes.blamed.causes[waiter] is not none
 
-  roots_are_stuck(program, waits, is_live, causes)
+  roots_are_stuck(program, graph, is_live, causes)
   root_of = causes.roots.root_of
   root = if root_of[other] is some(own) {
     Int(own)
@@ -454,18 +454,18 @@ proof fn blame_passes_on(
 
   outside = range_list(0, root_of.size).map(at => root_of[at] is none and not is_live[at])
   inside = range_list(0, root_of.size).map(at => roots.is_root(causes.roots, at, root))
-  events.blame_is_waiting(program, waits, is_live, root_of, root, outside, inside, other)
-  events.blame_is_waiting(program, waits, is_live, root_of, root, outside, inside, waiter)
+  events.blame_is_waiting(program, graph, is_live, root_of, root, outside, inside, other)
+  events.blame_is_waiting(program, graph, is_live, root_of, root, outside, inside, waiter)
 }
 
 // Any that had none would stay asleep by themselves, and so would have a deadlock among them.
 proof fn stuck_threads_have_causes(
   program: Snapshot,
-  waits: WaitGraph,
+  graph: WaitGraph,
   is_live: [Bool],
   causes: Causes,
 ) {
-  require are_worked_out(program, waits, is_live, causes)
+  require are_worked_out(program, graph, is_live, causes)
   claim every at, thread in program.threads {
     if thread.state is :asleep and not is_live[at] { has_cause(causes, at) }
   }
@@ -475,12 +475,12 @@ proof fn stuck_threads_have_causes(
   explained = range_list(0, program.threads.size)
     .map(at => causes.roots.root_of[at] is not none or causes.blamed.causes[at] is not none)
   rest = blocking.unmarked(asleep, explained)
-  stuck_threads_stay_asleep(program, waits, is_live, asleep)
+  stuck_threads_stay_asleep(program, graph, is_live, asleep)
   prove every waiter: Int, other: Int {
     if waits_for(program, waiter, other) and is_set(rest, waiter) { not is_set(explained, other) }
   } by {
     if is_set(explained, other) {
-      blame_passes_on(program, waits, is_live, causes, waiter, other)
+      blame_passes_on(program, graph, is_live, causes, waiter, other)
     }
   }
 
@@ -488,7 +488,7 @@ proof fn stuck_threads_have_causes(
   prove every group: List<Bool> {
     if is_deadlock(program, group) { is_within(group, explained) }
   } by {
-    deadlock_has_a_root(program, waits, is_live, causes, group)
+    deadlock_has_a_root(program, graph, is_live, causes, group)
   }
 
   blocking.all_lead_to_deadlocks(program, rest, explained)
@@ -496,12 +496,12 @@ proof fn stuck_threads_have_causes(
 
 proof fn wakers_are_heeded(
   program: Snapshot,
-  waits: WaitGraph,
+  graph: WaitGraph,
   is_live: [Bool],
   causes: Causes,
   found: Diagnosis,
 ) {
-  require are_worked_out(program, waits, is_live, causes),
+  require are_worked_out(program, graph, is_live, causes),
     follows_from(found, program, is_live, causes)
   claim every at, thread in program.threads {
     if thread.deadline_ms is not none or has_waker(program, at, might_run(found.verdicts)) {
@@ -509,32 +509,32 @@ proof fn wakers_are_heeded(
     }
   }
 
-  wait_graph.stuck_nodes_hold(waits, is_live)
+  wait_graph.stuck_nodes_hold(graph, is_live)
 
   prove every at in 0..program.threads.size {
     if not is_live[at] { not has_waker(program, at, might_run(found.verdicts)) }
   } by {
-    events.has_no_waker(program, waits, negated(is_live), might_run(found.verdicts), at)
+    events.has_no_waker(program, graph, negated(is_live), might_run(found.verdicts), at)
   }
 }
 
 proof fn blocked_is_right(
   program: Snapshot,
-  waits: WaitGraph,
+  graph: WaitGraph,
   is_live: [Bool],
   causes: Causes,
   found: Diagnosis,
 ) {
-  require are_worked_out(program, waits, is_live, causes),
+  require are_worked_out(program, graph, is_live, causes),
     follows_from(found, program, is_live, causes)
   claim stays_asleep(program, blocked(found), :kept)
   claim every group: List<Bool>, leaks: Leaks {
     if stays_asleep(program, group, leaks) { is_within(group, blocked(found)) }
   } by {
-    held_threads_are_stuck(program, waits, is_live, group, leaks)
+    held_threads_are_stuck(program, graph, is_live, group, leaks)
   }
 
-  stuck_threads_stay_asleep(program, waits, is_live, blocked(found))
+  stuck_threads_stay_asleep(program, graph, is_live, blocked(found))
 }
 
 // With no helper and no unlisted holder, only a wait that needs neither might end.
@@ -549,12 +549,12 @@ proof fn standstill_lasts(program: Snapshot, asleep: [Bool]) {
 
 proof fn frozen_is_right(
   program: Snapshot,
-  waits: WaitGraph,
+  graph: WaitGraph,
   is_live: [Bool],
   causes: Causes,
   found: Diagnosis,
 ) {
-  require are_worked_out(program, waits, is_live, causes),
+  require are_worked_out(program, graph, is_live, causes),
     follows_from(found, program, is_live, causes)
   claim every verdict in found.verdicts {
     if verdict is :frozen { is_at_standstill(program) and has_unlisted_holder(program) }
@@ -565,7 +565,7 @@ proof fn frozen_is_right(
     if never_wakes(program, group) { is_within(group, stuck(found)) }
   }
 
-  blocked_is_right(program, waits, is_live, causes, found)
+  blocked_is_right(program, graph, is_live, causes, found)
   if not is_at_standstill(program) {
     prove stuck(found) == blocked(found)
   } else if not has_unlisted_holder(program) {
@@ -575,12 +575,12 @@ proof fn frozen_is_right(
 
 proof fn causes_are_right(
   program: Snapshot,
-  waits: WaitGraph,
+  graph: WaitGraph,
   is_live: [Bool],
   causes: Causes,
   found: Diagnosis,
 ) {
-  require are_worked_out(program, waits, is_live, causes),
+  require are_worked_out(program, graph, is_live, causes),
     follows_from(found, program, is_live, causes)
   claim every at in 0..found.verdicts.size { has_right_cause(program, found, at) }
   claim every group: List<Bool> {
@@ -593,9 +593,9 @@ proof fn causes_are_right(
     stranded_needs_a_leak(program, found, group)
   }
 
-  blocked_is_right(program, waits, is_live, causes, found)
-  knots_are_right(program, waits, is_live, causes, found)
+  blocked_is_right(program, graph, is_live, causes, found)
+  knots_are_right(program, graph, is_live, causes, found)
   prove every at in 0..found.verdicts.size { has_right_cause(program, found, at) } by {
-    cause_is_right(program, waits, is_live, causes, found, at)
+    cause_is_right(program, graph, is_live, causes, found, at)
   }
 }

@@ -68,7 +68,7 @@ pub fn graph_of(program: Snapshot) -> WaitGraph {
       + 2 * program.writers.size
       + end_count(program.channels)
 
-  waits = WaitGraph {
+  graph = WaitGraph {
     rules: rules_of(program),
     edges: thread_edges(program)
       + release_edges(program)
@@ -77,9 +77,9 @@ pub fn graph_of(program: Snapshot) -> WaitGraph {
   }
 
   // The later stages link nodes and edges into chains, so no position may be a chain's end.
-  if max(waits.rules.size, waits.edges.size) >= chain_end { too_large() }
-  proof edges_are_in_range(program, waits)
-  waits
+  if max(graph.rules.size, graph.edges.size) >= chain_end { too_large() }
+  proof edges_are_in_range(program, graph)
+  graph
 }
 
 fn rules_of(program: Snapshot) -> List<Rule> {

@@ -5,16 +5,16 @@ part of events
 // The diagnosis leaves out the live nodes. The stalls leave out some threads, and no events.
 pub spec fn is_setting(
   program: Snapshot,
-  waits: WaitGraph,
+  graph: WaitGraph,
   is_left_out: [Bool],
   root_of: [u32?],
   root: Int,
   waiting: [Bool],
   cause: [Bool],
 ) -> Bool {
-  describes(program, waits)
-    and is_left_out.size == waits.rules.size
-    and (wait_graph.are_live(waits, is_left_out)
+  describes(program, graph)
+    and is_left_out.size == graph.rules.size
+    and (wait_graph.are_live(graph, is_left_out)
       or every node in program.threads.size..is_left_out.size { not is_left_out[node] })
     and root_of.size == program.threads.size == waiting.size == cause.size
     and every at, each in root_of {
@@ -24,8 +24,8 @@ pub spec fn is_setting(
     }
 }
 
-proof fn blame_edges_are(waits: WaitGraph, is_left_out: [Bool], root_of: [u32?], marks: [Bool]) {
-  claim spreads(blame_edges(waits, is_left_out, root_of), marks) == every edge in waits.edges {
+proof fn blame_edges_are(graph: WaitGraph, is_left_out: [Bool], root_of: [u32?], marks: [Bool]) {
+  claim spreads(blame_edges(graph, is_left_out, root_of), marks) == every edge in graph.edges {
     if passes_blame(is_left_out, root_of, edge) and is_set(marks, edge.needed) {
       is_set(marks, edge.waiter)
     }
@@ -34,7 +34,7 @@ proof fn blame_edges_are(waits: WaitGraph, is_left_out: [Bool], root_of: [u32?],
 
 proof fn thread_leads_to(
   program: Snapshot,
-  waits: WaitGraph,
+  graph: WaitGraph,
   is_left_out: [Bool],
   root_of: [u32?],
   root: Int,
@@ -43,44 +43,44 @@ proof fn thread_leads_to(
   at: Int,
   marks: [Bool],
 ) {
-  require is_setting(program, waits, is_left_out, root_of, root, waiting, cause)
-  require blame.is_behind(blame_edges(waits, is_left_out, root_of), root_of, at, root)
+  require is_setting(program, graph, is_left_out, root_of, root, waiting, cause)
+  require blame.is_behind(blame_edges(graph, is_left_out, root_of), root_of, at, root)
   require is_within(cause, marks), spreads_to(program, waiting, marks)
   claim is_set(marks, at) and not is_left_out[at]
 
   inside = threads_in_both(program, negated(is_left_out), marks)
-  lifted = resting_on(program, waits, inside)
+  lifted = resting_on(program, graph, inside)
   prove every thread in 0..inside.size { is_set(lifted, thread) == inside[thread] }
-  prove every edge in waits.edges, thread: Int {
+  prove every edge in graph.edges, thread: Int {
     if passes_blame(is_left_out, root_of, edge)
         and rests_on(program, edge.needed, thread)
         and is_set(inside, thread) {
       is_set(lifted, edge.waiter)
     }
   } by {
-    edges_are_in_range(program, waits)
-    edge_leads_on(program, waits, edge.waiter, edge.needed, thread)
+    edges_are_in_range(program, graph)
+    edge_leads_on(program, graph, edge.waiter, edge.needed, thread)
   }
 
   prove blame.marks_root(root_of, root, lifted)
 }
 
 // A node that waits for all of several is stuck if any of them is.
-proof fn stuck_needs_block(waits: WaitGraph, is_live: [Bool], node: Int, needed: Int) {
-  require has_its_nodes(waits),
-    wait_graph.are_live(waits, is_live),
-    has_edge(waits.edges, node, needed)
-  require waits.rules.get(node) == :all_of, not is_set(is_live, needed)
+proof fn stuck_needs_block(graph: WaitGraph, is_live: [Bool], node: Int, needed: Int) {
+  require has_its_nodes(graph),
+    wait_graph.are_live(graph, is_live),
+    has_edge(graph.edges, node, needed)
+  require graph.rules.get(node) == :all_of, not is_set(is_live, needed)
   claim not is_set(is_live, node)
 
   group = negated(is_live).with_item_at(node, true)
 
-  wait_graph.held_nodes_are_stuck(waits, is_live, group)
+  wait_graph.held_nodes_are_stuck(graph, is_live, group)
 }
 
 proof fn node_leads_to(
   program: Snapshot,
-  waits: WaitGraph,
+  graph: WaitGraph,
   is_left_out: [Bool],
   root_of: [u32?],
   root: Int,
@@ -89,27 +89,27 @@ proof fn node_leads_to(
   at: Int,
   marks: [Bool],
 ) {
-  require is_setting(program, waits, is_left_out, root_of, root, waiting, cause)
+  require is_setting(program, graph, is_left_out, root_of, root, waiting, cause)
   require leads_to(program, waiting, at, cause)
-  require spreads(blame_edges(waits, is_left_out, root_of), marks),
+  require spreads(blame_edges(graph, is_left_out, root_of), marks),
     blame.marks_root(root_of, root, marks)
   claim is_set(marks, at)
 
-  edges_are_in_range(program, waits)
-  if wait_graph.are_live(waits, is_left_out) { wait_graph.stuck_nodes_hold(waits, is_left_out) }
-  blame_edges_are(waits, is_left_out, root_of, marks)
-  inside = nodes_in_both(waits, negated(is_left_out), marks)
+  edges_are_in_range(program, graph)
+  if wait_graph.are_live(graph, is_left_out) { wait_graph.stuck_nodes_hold(graph, is_left_out) }
+  blame_edges_are(graph, is_left_out, root_of, marks)
+  inside = nodes_in_both(graph, negated(is_left_out), marks)
   through = range_list(0, is_left_out.size)
-    .map(node => not is_left_out[node] or waits.rules[node] is :all_of)
+    .map(node => not is_left_out[node] or graph.rules[node] is :all_of)
   prove every node: Int, needed: Int {
-    if has_edge(waits.edges, node, needed)
+    if has_edge(graph.edges, node, needed)
         and node >= program.threads.size
         and is_set(through, node)
         and is_set(inside, needed) {
       is_set(inside, node)
     }
   } by {
-    if is_left_out[node] { stuck_needs_block(waits, is_left_out, node, needed) }
+    if is_left_out[node] { stuck_needs_block(graph, is_left_out, node, needed) }
   }
 
   prove every waiter, thread in program.threads, slot, wait in thread.waits, other: Int {
@@ -119,10 +119,10 @@ proof fn node_leads_to(
       is_set(inside, waiter)
     }
   } by {
-    wait_rests_on(program, waits, waiter, slot, other)
-    prove has_edge(waits.edges, waiter, event(program, wait))
+    wait_rests_on(program, graph, waiter, slot, other)
+    prove has_edge(graph.edges, waiter, event(program, wait))
     prove is_set(negated(is_left_out), event(program, wait))
-    marks_reach(program, waits, through, inside, event(program, wait), other)
+    marks_reach(program, graph, through, inside, event(program, wait), other)
   }
 
   prove is_within(cause, inside)
@@ -130,7 +130,7 @@ proof fn node_leads_to(
 
 pub proof fn blame_is_waiting(
   program: Snapshot,
-  waits: WaitGraph,
+  graph: WaitGraph,
   is_left_out: [Bool],
   root_of: [u32?],
   root: Int,
@@ -138,15 +138,15 @@ pub proof fn blame_is_waiting(
   cause: [Bool],
   at: Int,
 ) {
-  require is_setting(program, waits, is_left_out, root_of, root, waiting, cause)
-  claim blame.is_behind(blame_edges(waits, is_left_out, root_of), root_of, at, root)
+  require is_setting(program, graph, is_left_out, root_of, root, waiting, cause)
+  claim blame.is_behind(blame_edges(graph, is_left_out, root_of), root_of, at, root)
     == leads_to(program, waiting, at, cause)
 
-  edges = blame_edges(waits, is_left_out, root_of)
+  edges = blame_edges(graph, is_left_out, root_of)
   if blame.is_behind(edges, root_of, at, root) {
     thread_leads_to(
       program,
-      waits,
+      graph,
       is_left_out,
       root_of,
       root,
@@ -158,13 +158,13 @@ pub proof fn blame_is_waiting(
     prove every marks: List<Bool> {
       if is_within(cause, marks) and spreads_to(program, waiting, marks) { is_set(marks, at) }
     } by {
-      thread_leads_to(program, waits, is_left_out, root_of, root, waiting, cause, at, marks)
+      thread_leads_to(program, graph, is_left_out, root_of, root, waiting, cause, at, marks)
     }
   } else if leads_to(program, waiting, at, cause) {
     prove every marks: List<Bool> {
       if spreads(edges, marks) and blame.marks_root(root_of, root, marks) { is_set(marks, at) }
     } by {
-      node_leads_to(program, waits, is_left_out, root_of, root, waiting, cause, at, marks)
+      node_leads_to(program, graph, is_left_out, root_of, root, waiting, cause, at, marks)
     }
   }
 }

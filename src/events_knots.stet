@@ -4,27 +4,27 @@ part of events
 // A tangle that has a sleeping thread has no exited one, since that waits for nothing.
 proof fn tangle_has_no_exited(
   program: Snapshot,
-  waits: WaitGraph,
+  graph: WaitGraph,
   nodes: [Bool],
   sleeper: Int,
   at: Int,
 ) {
-  require describes(program, waits), is_tangle(waits, nodes)
+  require describes(program, graph), is_tangle(graph, nodes)
   require is_set(nodes, sleeper), not has_exited(program, sleeper), has_exited(program, at)
   claim not is_set(nodes, at)
 
-  others = range_list(0, waits.rules.size).map(node => node != at)
-  prove spreads_within(waits, nodes, others)
+  others = range_list(0, graph.rules.size).map(node => node != at)
+  prove spreads_within(graph, nodes, others)
 }
 
 pub proof fn tangle_is_deadlock(
   program: Snapshot,
-  waits: WaitGraph,
+  graph: WaitGraph,
   nodes: [Bool],
   group: [Bool],
   sleeper: Int,
 ) {
-  require describes(program, waits), is_tangle(waits, nodes)
+  require describes(program, graph), is_tangle(graph, nodes)
   require group.size == program.threads.size, is_set(group, sleeper)
   require every at, thread in program.threads {
     group[at] == (is_set(nodes, at) and thread.state is :asleep)
@@ -33,7 +33,7 @@ pub proof fn tangle_is_deadlock(
   claim is_deadlock(program, group)
 
   prove every at in 0..group.size { group[at] == is_set(nodes, at) } by {
-    if has_exited(program, at) { tangle_has_no_exited(program, waits, nodes, sleeper, at) }
+    if has_exited(program, at) { tangle_has_no_exited(program, graph, nodes, sleeper, at) }
   }
 
   prove every at, thread in program.threads {
@@ -41,27 +41,27 @@ pub proof fn tangle_is_deadlock(
       thread.deadline_ms is none and not has_waker(program, at, outsiders(program, group, :let_go))
     }
   } by {
-    has_no_waker(program, waits, nodes, outsiders(program, group, :let_go), at)
+    has_no_waker(program, graph, nodes, outsiders(program, group, :let_go), at)
   }
 
   prove every marks: List<Bool> {
     if spreads_among(program, group, marks) { is_marked_alike(group, marks) }
   } by {
     inside = threads_in_both(program, group, marks)
-    lifted = resting_on(program, waits, inside)
+    lifted = resting_on(program, graph, inside)
     prove every at in 0..group.size { is_set(lifted, at) == inside[at] }
     prove every node: Int, needed: Int, thread: Int {
-      if has_edge(waits.edges, node, needed)
+      if has_edge(graph.edges, node, needed)
           and is_set(nodes, node)
           and rests_on(program, needed, thread)
           and is_set(inside, thread) {
         is_set(lifted, node)
       }
     } by {
-      edge_leads_on(program, waits, node, needed, thread)
+      edge_leads_on(program, graph, node, needed, thread)
     }
 
-    prove spreads_within(waits, nodes, lifted)
+    prove spreads_within(graph, nodes, lifted)
     prove is_marked_alike(nodes, lifted)
   }
 }
@@ -73,19 +73,19 @@ spec fn is_awaited(program: Snapshot, group: [Bool], node: Int) -> Bool {
 }
 
 // A deadlock's threads, and the events between them.
-pub spec fn deadlock_nodes(program: Snapshot, waits: WaitGraph, group: [Bool]) -> [Bool] {
-  range_list(0, waits.rules.size).map(node => is_deadlock_node(program, waits, group, node))
+pub spec fn deadlock_nodes(program: Snapshot, graph: WaitGraph, group: [Bool]) -> [Bool] {
+  range_list(0, graph.rules.size).map(node => is_deadlock_node(program, graph, group, node))
 }
 
-spec fn is_deadlock_node(program: Snapshot, waits: WaitGraph, group: [Bool], node: Int) -> Bool {
-  is_set(blocked_nodes(program, waits, group, :let_go), node)
+spec fn is_deadlock_node(program: Snapshot, graph: WaitGraph, group: [Bool], node: Int) -> Bool {
+  is_set(blocked_nodes(program, graph, group, :let_go), node)
     and (node < program.threads.size or is_awaited(program, group, node))
 }
 
 // All that the proofs below need to know about those nodes.
-spec fn spans(program: Snapshot, waits: WaitGraph, group: [Bool], nodes: [Bool]) -> Bool {
-  nodes.size == waits.rules.size
-    and holds_itself(waits, nodes)
+spec fn spans(program: Snapshot, graph: WaitGraph, group: [Bool], nodes: [Bool]) -> Bool {
+  nodes.size == graph.rules.size
+    and holds_itself(graph, nodes)
     and (every at: Int {
       is_set(group, at) == (at < program.threads.size and is_set(nodes, at))
     })
@@ -101,13 +101,13 @@ spec fn spans(program: Snapshot, waits: WaitGraph, group: [Bool], nodes: [Bool])
     }
 }
 
-proof fn deadlock_nodes_span(program: Snapshot, waits: WaitGraph, group: [Bool]) {
-  require describes(program, waits), stays_asleep(program, group, :let_go)
-  claim spans(program, waits, group, deadlock_nodes(program, waits, group))
+proof fn deadlock_nodes_span(program: Snapshot, graph: WaitGraph, group: [Bool]) {
+  require describes(program, graph), stays_asleep(program, group, :let_go)
+  claim spans(program, graph, group, deadlock_nodes(program, graph, group))
 
-  blocked = blocked_nodes(program, waits, group, :let_go)
-  nodes = deadlock_nodes(program, waits, group)
-  blocked_nodes_hold(program, waits, group, :let_go)
+  blocked = blocked_nodes(program, graph, group, :let_go)
+  nodes = deadlock_nodes(program, graph, group)
+  blocked_nodes_hold(program, graph, group, :let_go)
   prove every at: Int {
     is_set(unhelpful(program, group, :let_go), at) == is_set(group, at)
   }
@@ -119,27 +119,27 @@ proof fn deadlock_nodes_span(program: Snapshot, waits: WaitGraph, group: [Bool])
   prove every node in program.threads.size..nodes.size {
     if blocked[node] { rests_on_any(program, node, group) }
   } by {
-    event_rests_on_a_thread(program, waits, node)
+    event_rests_on_a_thread(program, graph, node)
   }
 
   prove every node: Int, needed: Int {
-    if has_edge(waits.edges, node, needed)
+    if has_edge(graph.edges, node, needed)
         and is_set(nodes, node)
         and needed >= program.threads.size {
       is_awaited(program, group, needed)
     }
   } by {
-    edge_is_awaited(program, waits, group, node, needed)
+    edge_is_awaited(program, graph, group, node, needed)
   }
 
   prove every node: Int, needed: Int {
-    if has_edge(waits.edges, node, needed) and is_set(nodes, node) and is_set(blocked, needed) {
+    if has_edge(graph.edges, node, needed) and is_set(nodes, node) and is_set(blocked, needed) {
       is_set(nodes, needed)
     }
   }
 
   prove every node in 0..nodes.size {
-    if nodes[node] { is_held(waits, node, nodes) }
+    if nodes[node] { is_held(graph, node, nodes) }
   }
 
   prove every node in turn_node(program, 0)..send_node(program, 0) {
@@ -147,13 +147,13 @@ proof fn deadlock_nodes_span(program: Snapshot, waits: WaitGraph, group: [Bool])
   }
 }
 
-proof fn event_rests_on_a_thread(program: Snapshot, waits: WaitGraph, node: Int) {
-  require describes(program, waits), program.threads.size <= node < waits.rules.size
-  claim if waits.rules[node] is :any_of {
+proof fn event_rests_on_a_thread(program: Snapshot, graph: WaitGraph, node: Int) {
+  require describes(program, graph), program.threads.size <= node < graph.rules.size
+  claim if graph.rules[node] is :any_of {
     any thread: Int { rests_on(program, node, thread) }
   }
 
-  if waits.rules[node] is not :any_of { return }
+  if graph.rules[node] is not :any_of { return }
 
   side = if node < receive_node(program, 0) {
     program.channels[node - send_node(program, 0)].receiving
@@ -167,13 +167,13 @@ proof fn event_rests_on_a_thread(program: Snapshot, waits: WaitGraph, node: Int)
 
 proof fn edge_is_awaited(
   program: Snapshot,
-  waits: WaitGraph,
+  graph: WaitGraph,
   group: [Bool],
   node: Int,
   needed: Int,
 ) {
-  require describes(program, waits),
-    has_edge(waits.edges, node, needed),
+  require describes(program, graph),
+    has_edge(graph.edges, node, needed),
     needed >= program.threads.size
   require if node < program.threads.size {
     is_set(group, node)
@@ -202,7 +202,7 @@ proof fn edge_is_awaited(
 // Marks on what a wait takes in, or on a thread that it rests on, reach the waiter.
 proof fn marks_reach_waiter(
   program: Snapshot,
-  waits: WaitGraph,
+  graph: WaitGraph,
   group: [Bool],
   nodes: [Bool],
   marks: [Bool],
@@ -210,9 +210,9 @@ proof fn marks_reach_waiter(
   slot: Int,
   node: Int,
 ) {
-  require describes(program, waits),
-    spans(program, waits, group, nodes),
-    spreads_within(waits, nodes, marks)
+  require describes(program, graph),
+    spans(program, graph, group, nodes),
+    spreads_within(graph, nodes, marks)
   require 0 <= waiter < program.threads.size,
     is_set(group, waiter),
     0 <= slot < program.threads[waiter].waits.size
@@ -222,12 +222,12 @@ proof fn marks_reach_waiter(
   claim is_set(marks, waiter)
 
   awaited = event(program, program.threads[waiter].waits[slot])
-  inside = nodes_in_both(waits, nodes, marks)
-  prove has_edge(waits.edges, waiter, awaited)
-  prove is_held(waits, waiter, nodes) and is_set(nodes, awaited)
+  inside = nodes_in_both(graph, nodes, marks)
+  prove has_edge(graph.edges, waiter, awaited)
+  prove is_held(graph, waiter, nodes) and is_set(nodes, awaited)
 
   if rests_on(program, awaited, node) {
-    marks_reach(program, waits, nodes, inside, awaited, node)
+    marks_reach(program, graph, nodes, inside, awaited, node)
   } else if node != awaited {
     prove every thread: Int {
       if rests_on(program, node, thread) {
@@ -236,25 +236,25 @@ proof fn marks_reach_waiter(
         }
       }
     } by {
-      turns_rest_on(program, waits, node, awaited, thread)
+      turns_rest_on(program, graph, node, awaited, thread)
     }
 
-    marks_go_back(program, waits, nodes, inside, node, awaited)
+    marks_go_back(program, graph, nodes, inside, node, awaited)
   }
 }
 
 proof fn marks_reach_awaited(
   program: Snapshot,
-  waits: WaitGraph,
+  graph: WaitGraph,
   group: [Bool],
   nodes: [Bool],
   marks: [Bool],
   node: Int,
   thread: Int,
 ) {
-  require describes(program, waits),
-    spans(program, waits, group, nodes),
-    spreads_within(waits, nodes, marks)
+  require describes(program, graph),
+    spans(program, graph, group, nodes),
+    spreads_within(graph, nodes, marks)
   require node >= program.threads.size,
     is_set(nodes, node),
     rests_on(program, node, thread),
@@ -262,7 +262,7 @@ proof fn marks_reach_awaited(
     is_set(marks, thread)
   claim is_set(marks, node)
 
-  inside = nodes_in_both(waits, nodes, marks)
+  inside = nodes_in_both(graph, nodes, marks)
   prove every late: Int, other: Int {
     if takes_in(program, late, node) and takes_in(program, node, other) {
       takes_in(program, late, other)
@@ -278,35 +278,35 @@ proof fn marks_reach_awaited(
     }
   }
 
-  marks_reach(program, waits, nodes, inside, node, thread)
+  marks_reach(program, graph, nodes, inside, node, thread)
 }
 
-pub proof fn deadlock_is_tangle(program: Snapshot, waits: WaitGraph, group: [Bool]) {
-  require describes(program, waits), is_deadlock(program, group)
-  claim is_tangle(waits, deadlock_nodes(program, waits, group))
+pub proof fn deadlock_is_tangle(program: Snapshot, graph: WaitGraph, group: [Bool]) {
+  require describes(program, graph), is_deadlock(program, group)
+  claim is_tangle(graph, deadlock_nodes(program, graph, group))
   claim every at: Int {
-    if is_set(group, at) { is_set(deadlock_nodes(program, waits, group), at) }
+    if is_set(group, at) { is_set(deadlock_nodes(program, graph, group), at) }
   }
 
-  nodes = deadlock_nodes(program, waits, group)
-  deadlock_nodes_span(program, waits, group)
+  nodes = deadlock_nodes(program, graph, group)
+  deadlock_nodes_span(program, graph, group)
   prove every marks: List<Bool> {
-    if spreads_within(waits, nodes, marks) { is_marked_alike(nodes, marks) }
+    if spreads_within(graph, nodes, marks) { is_marked_alike(nodes, marks) }
   } by {
-    marks_are_alike(program, waits, group, nodes, marks)
+    marks_are_alike(program, graph, group, nodes, marks)
   }
 }
 
 proof fn marks_are_alike(
   program: Snapshot,
-  waits: WaitGraph,
+  graph: WaitGraph,
   group: [Bool],
   nodes: [Bool],
   marks: [Bool],
 ) {
-  require describes(program, waits),
-    spans(program, waits, group, nodes),
-    spreads_within(waits, nodes, marks)
+  require describes(program, graph),
+    spans(program, graph, group, nodes),
+    spreads_within(graph, nodes, marks)
   require is_deadlock(program, group), marks.size <= 1 << 48
   claim is_marked_alike(nodes, marks)
 
@@ -318,7 +318,7 @@ proof fn marks_are_alike(
       is_set(marks, at)
     }
   } by {
-    marks_reach_waiter(program, waits, group, nodes, marks, at, slot, other)
+    marks_reach_waiter(program, graph, group, nodes, marks, at, slot, other)
   }
 
   prove spreads_among(program, group, marks)
@@ -329,7 +329,7 @@ proof fn marks_are_alike(
         is_set(marks, node)
       }
     } by {
-      marks_reach_awaited(program, waits, group, nodes, marks, node, thread)
+      marks_reach_awaited(program, graph, group, nodes, marks, node, thread)
     }
   } else {
     prove every at, thread in program.threads, slot, wait in thread.waits, node: Int {
@@ -340,7 +340,7 @@ proof fn marks_are_alike(
         is_set(marks, at)
       }
     } by {
-      marks_reach_waiter(program, waits, group, nodes, marks, at, slot, node)
+      marks_reach_waiter(program, graph, group, nodes, marks, at, slot, node)
     }
   }
 }

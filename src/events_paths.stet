@@ -12,12 +12,12 @@ spec fn takes_in(program: Snapshot, node: Int, other: Int) -> Bool {
 // Whether marks spread to each flagged event from whatever it needs.
 spec fn spreads_to_events(
   program: Snapshot,
-  waits: WaitGraph,
+  graph: WaitGraph,
   through: [Bool],
   marks: [Bool],
 ) -> Bool {
   every node: Int, needed: Int {
-    if has_edge(waits.edges, node, needed)
+    if has_edge(graph.edges, node, needed)
         and node >= program.threads.size
         and is_set(through, node)
         and is_set(marks, needed) {
@@ -27,8 +27,8 @@ spec fn spreads_to_events(
 }
 
 // Flags the nodes that rest on a marked thread.
-spec fn resting_on(program: Snapshot, waits: WaitGraph, marks: [Bool]) -> [Bool] {
-  range_list(0, waits.rules.size).map(node => rests_on_any(program, node, marks))
+spec fn resting_on(program: Snapshot, graph: WaitGraph, marks: [Bool]) -> [Bool] {
+  range_list(0, graph.rules.size).map(node => rests_on_any(program, node, marks))
 }
 
 spec fn rests_on_any(program: Snapshot, node: Int, marks: [Bool]) -> Bool {
@@ -40,12 +40,12 @@ spec fn threads_in_both(program: Snapshot, a: [Bool], b: [Bool]) -> [Bool] {
   range_list(0, program.threads.size).map(at => is_set(a, at) and is_set(b, at))
 }
 
-spec fn nodes_in_both(waits: WaitGraph, a: [Bool], b: [Bool]) -> [Bool] {
-  range_list(0, waits.rules.size).map(at => is_set(a, at) and is_set(b, at))
+spec fn nodes_in_both(graph: WaitGraph, a: [Bool], b: [Bool]) -> [Bool] {
+  range_list(0, graph.rules.size).map(at => is_set(a, at) and is_set(b, at))
 }
 
-proof fn wait_rests_on(program: Snapshot, waits: WaitGraph, waiter: Int, slot: Int, other: Int) {
-  require describes(program, waits),
+proof fn wait_rests_on(program: Snapshot, graph: WaitGraph, waiter: Int, slot: Int, other: Int) {
+  require describes(program, graph),
     0 <= waiter < program.threads.size,
     0 <= slot < program.threads[waiter].waits.size
   require -(1 << 63) <= other < 1 << 63
@@ -54,9 +54,9 @@ proof fn wait_rests_on(program: Snapshot, waits: WaitGraph, waiter: Int, slot: I
 }
 
 // An edge leads to no thread that its waiter doesn't wait for.
-proof fn edge_leads_on(program: Snapshot, waits: WaitGraph, node: Int, needed: Int, thread: Int) {
-  require describes(program, waits),
-    has_edge(waits.edges, node, needed),
+proof fn edge_leads_on(program: Snapshot, graph: WaitGraph, node: Int, needed: Int, thread: Int) {
+  require describes(program, graph),
+    has_edge(graph.edges, node, needed),
     rests_on(program, needed, thread)
   claim if node < program.threads.size {
     waits_for(program, node, thread)
@@ -79,13 +79,13 @@ proof fn same_line(writers: [Writer], thread_count: Int, early: Int, late: Int) 
 // Marks go back along a line of writers.
 proof fn marks_go_back(
   program: Snapshot,
-  waits: WaitGraph,
+  graph: WaitGraph,
   through: [Bool],
   marks: [Bool],
   early: Int,
   late: Int,
 ) {
-  require describes(program, waits), spreads_to_events(program, waits, through, marks)
+  require describes(program, graph), spreads_to_events(program, graph, through, marks)
   require takes_in(program, late, early),
     is_set(marks, early),
     every node in early + 1..late + 1 { is_set(through, node) }
@@ -93,13 +93,13 @@ proof fn marks_go_back(
   decreases late - early
 
   if early < late {
-    marks_go_back(program, waits, through, marks, early, late - 1)
+    marks_go_back(program, graph, through, marks, early, late - 1)
   }
 }
 
 // A later turn rests on all that an earlier one does.
-proof fn turns_rest_on(program: Snapshot, waits: WaitGraph, early: Int, late: Int, thread: Int) {
-  require describes(program, waits),
+proof fn turns_rest_on(program: Snapshot, graph: WaitGraph, early: Int, late: Int, thread: Int) {
+  require describes(program, graph),
     takes_in(program, late, early),
     rests_on(program, early, thread)
   claim every node in early..late + 1 {
@@ -117,13 +117,13 @@ proof fn turns_rest_on(program: Snapshot, waits: WaitGraph, early: Int, late: In
 // Marks on a thread reach each event that rests on it.
 proof fn marks_reach(
   program: Snapshot,
-  waits: WaitGraph,
+  graph: WaitGraph,
   through: [Bool],
   marks: [Bool],
   node: Int,
   thread: Int,
 ) {
-  require describes(program, waits), spreads_to_events(program, waits, through, marks)
+  require describes(program, graph), spreads_to_events(program, graph, through, marks)
   require rests_on(program, node, thread), is_set(marks, thread)
   require every other in program.threads.size..node + 1 {
     if takes_in(program, node, other) and rests_on(program, other, thread) {
@@ -137,58 +137,58 @@ proof fn marks_reach(
   if node < program.threads.size { return }
 
   if is_edge(program, node, thread) {} else {
-    marks_reach(program, waits, through, marks, node - 1, thread)
+    marks_reach(program, graph, through, marks, node - 1, thread)
   }
 }
 
 // Whether marks cover the flagged threads, and go on from them and from events to what those need.
-pub spec fn goes_on(waits: WaitGraph, threads: [Bool], marks: [Bool]) -> Bool {
-  marks.size == waits.rules.size and is_within(threads, marks) and every edge in waits.edges {
+pub spec fn goes_on(graph: WaitGraph, threads: [Bool], marks: [Bool]) -> Bool {
+  marks.size == graph.rules.size and is_within(threads, marks) and every edge in graph.edges {
     if (edge.waiter >= threads.size or threads[edge.waiter]) and is_set(marks, edge.waiter) {
       is_set(marks, edge.needed)
     }
   }
 }
 
-pub spec fn are_awaited(waits: WaitGraph, threads: [Bool], marks: [Bool]) -> Bool {
-  goes_on(waits, threads, marks) and every others: List<Bool> {
-    if goes_on(waits, threads, others) { is_within(marks, others) }
+pub spec fn are_awaited(graph: WaitGraph, threads: [Bool], marks: [Bool]) -> Bool {
+  goes_on(graph, threads, marks) and every others: List<Bool> {
+    if goes_on(graph, threads, others) { is_within(marks, others) }
   }
 }
 
 // The fewest such marks reach another thread just when a flagged one waits for it.
 pub proof fn awaited_is_waited_for(
   program: Snapshot,
-  waits: WaitGraph,
+  graph: WaitGraph,
   threads: [Bool],
   marks: [Bool],
   other: Int,
 ) {
-  require describes(program, waits), threads.size == program.threads.size
-  require are_awaited(waits, threads, marks), 0 <= other < threads.size, not threads[other]
+  require describes(program, graph), threads.size == program.threads.size
+  require are_awaited(graph, threads, marks), 0 <= other < threads.size, not threads[other]
   claim marks[other] == any waiter: Int {
     is_set(threads, waiter) and waits_for(program, waiter, other)
   }
 
-  edges_are_in_range(program, waits)
+  edges_are_in_range(program, graph)
   if not marks[other] {
     everywhere = marks.map(_ => true)
     prove every waiter, thread in program.threads, slot, wait in thread.waits {
       if depends_on(program, waiter, slot, wait, other) { not threads[waiter] }
     } by {
-      prove has_edge(waits.edges, waiter, event(program, wait))
-      marks_reach(program, waits, everywhere, negated(marks), event(program, wait), other)
+      prove has_edge(graph.edges, waiter, event(program, wait))
+      marks_reach(program, graph, everywhere, negated(marks), event(program, wait), other)
     }
   } else if every waiter: Int {
     not (is_set(threads, waiter) and waits_for(program, waiter, other))
   } {
     others = range_list(0, marks.size).map(node => not rests_on(program, node, other))
-    prove every edge in waits.edges {
+    prove every edge in graph.edges {
       if (edge.waiter >= threads.size or threads[edge.waiter]) and not others[edge.needed] {
         not others[edge.waiter]
       }
     } by {
-      edge_leads_on(program, waits, edge.waiter, edge.needed, other)
+      edge_leads_on(program, graph, edge.waiter, edge.needed, other)
     }
   }
 }

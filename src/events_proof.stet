@@ -88,21 +88,21 @@ spec fn is_edge(program: Snapshot, waiter: Int, needed: Int) -> Bool {
 }
 
 // The graph has just the rules and the edges that the snapshot calls for.
-pub spec fn describes(program: Snapshot, waits: WaitGraph) -> Bool {
-  waits.rules.size <= 1 << 48
+pub spec fn describes(program: Snapshot, graph: WaitGraph) -> Bool {
+  graph.rules.size <= 1 << 48
     and is_well_formed(program)
-    and has_rules(program, waits.rules)
+    and has_rules(program, graph.rules)
     and every waiter: Int, needed: Int {
-      has_edge(waits.edges, waiter, needed) == is_edge(program, waiter, needed)
+      has_edge(graph.edges, waiter, needed) == is_edge(program, waiter, needed)
     }
 }
 
-pub proof fn edges_are_in_range(program: Snapshot, waits: WaitGraph) {
-  require describes(program, waits)
-  claim has_its_nodes(waits)
+pub proof fn edges_are_in_range(program: Snapshot, graph: WaitGraph) {
+  require describes(program, graph)
+  claim has_its_nodes(graph)
 
-  prove every each in waits.edges {
-    each.waiter < waits.rules.size and each.needed < waits.rules.size
+  prove every each in graph.edges {
+    each.waiter < graph.rules.size and each.needed < graph.rules.size
   } by {
     prove is_edge(program, each.waiter, each.needed)
   }
@@ -117,9 +117,9 @@ spec fn rests_on(program: Snapshot, node: Int, thread: Int) -> Bool {
 }
 
 // Whether a node is one of the flagged threads, or an event that can't occur without one of them.
-spec fn is_blocked(program: Snapshot, waits: WaitGraph, node: Int, threads: [Bool]) -> Bool {
+spec fn is_blocked(program: Snapshot, graph: WaitGraph, node: Int, threads: [Bool]) -> Bool {
   if node < program.threads.size { return is_set(threads, node) }
-  node < waits.rules.size and match waits.rules[node] {
+  node < graph.rules.size and match graph.rules[node] {
     :ready => false
     :any_of => every thread: Int {
       if rests_on(program, node, thread) { is_set(threads, thread) }
@@ -129,8 +129,8 @@ spec fn is_blocked(program: Snapshot, waits: WaitGraph, node: Int, threads: [Boo
 }
 
 // If a writer's turn is in a group that holds itself, so is that writer or one ahead of it.
-proof fn turn_is_blocked(program: Snapshot, waits: WaitGraph, nodes: [Bool], at: Int) {
-  require describes(program, waits), holds_itself(waits, nodes)
+proof fn turn_is_blocked(program: Snapshot, graph: WaitGraph, nodes: [Bool], at: Int) {
+  require describes(program, graph), holds_itself(graph, nodes)
   require 0 <= at < program.writers.size, is_set(nodes, turn_node(program, at))
   claim any thread: Int {
     is_in_line(program.writers, at, thread) and is_set(nodes, thread)
@@ -139,19 +139,19 @@ proof fn turn_is_blocked(program: Snapshot, waits: WaitGraph, nodes: [Bool], at:
   if is_set(nodes, program.writers[at].thread) {
     prove is_in_line(program.writers, at, program.writers[at].thread)
   } else {
-    turn_is_blocked(program, waits, nodes, at - 1)
+    turn_is_blocked(program, graph, nodes, at - 1)
   }
 }
 
 // A thread in a group of nodes that holds itself can't be woken from outside it.
 pub proof fn has_no_waker(
   program: Snapshot,
-  waits: WaitGraph,
+  graph: WaitGraph,
   nodes: [Bool],
   helpers: [Bool],
   at: Int,
 ) {
-  require describes(program, waits), holds_itself(waits, nodes)
+  require describes(program, graph), holds_itself(graph, nodes)
   require every thread in 0..program.threads.size {
     not (is_set(helpers, thread) and is_set(nodes, thread))
   }
@@ -163,9 +163,9 @@ pub proof fn has_no_waker(
   prove every slot, wait in program.threads[at].waits {
     not might_end(program, at, slot, wait, helpers)
   } by {
-    prove has_edge(waits.edges, at, event(program, wait))
+    prove has_edge(graph.edges, at, event(program, wait))
     prove is_set(nodes, event(program, wait))
-    if wait is :share_after(_, writer) { turn_is_blocked(program, waits, nodes, writer) }
+    if wait is :share_after(_, writer) { turn_is_blocked(program, graph, nodes, writer) }
   }
 }
 
@@ -177,23 +177,23 @@ spec fn unhelpful(program: Snapshot, group: [Bool], leaks: Leaks) -> [Bool] {
 // A group that stays asleep, with the events that it blocks.
 pub spec fn blocked_nodes(
   program: Snapshot,
-  waits: WaitGraph,
+  graph: WaitGraph,
   group: [Bool],
   leaks: Leaks,
 ) -> [Bool] {
-  range_list(0, waits.rules.size)
-    .map(node => is_blocked(program, waits, node, unhelpful(program, group, leaks)))
+  range_list(0, graph.rules.size)
+    .map(node => is_blocked(program, graph, node, unhelpful(program, group, leaks)))
 }
 
 proof fn wait_is_blocked(
   program: Snapshot,
-  waits: WaitGraph,
+  graph: WaitGraph,
   group: [Bool],
   leaks: Leaks,
   at: Int,
   slot: Int,
 ) {
-  require describes(program, waits),
+  require describes(program, graph),
     0 <= at < program.threads.size,
     0 <= slot < program.threads[at].waits.size
   require not might_end(
@@ -205,43 +205,43 @@ proof fn wait_is_blocked(
   )
   claim is_blocked(
     program,
-    waits,
+    graph,
     event(program, program.threads[at].waits[slot]),
     unhelpful(program, group, leaks),
   )
 }
 
-pub proof fn blocked_nodes_hold(program: Snapshot, waits: WaitGraph, group: [Bool], leaks: Leaks) {
-  require describes(program, waits), stays_asleep(program, group, leaks)
-  claim holds_itself(waits, blocked_nodes(program, waits, group, leaks))
+pub proof fn blocked_nodes_hold(program: Snapshot, graph: WaitGraph, group: [Bool], leaks: Leaks) {
+  require describes(program, graph), stays_asleep(program, group, leaks)
+  claim holds_itself(graph, blocked_nodes(program, graph, group, leaks))
   claim every at in 0..group.size {
-    if group[at] { is_set(blocked_nodes(program, waits, group, leaks), at) }
+    if group[at] { is_set(blocked_nodes(program, graph, group, leaks), at) }
   }
 
-  nodes = blocked_nodes(program, waits, group, leaks)
+  nodes = blocked_nodes(program, graph, group, leaks)
   prove every at, thread in program.threads {
     if is_set(nodes, at) {
       every wait in thread.waits { is_set(nodes, event(program, wait)) }
     }
   } by {
     prove every slot, wait in thread.waits { is_set(nodes, event(program, wait)) } by {
-      wait_is_blocked(program, waits, group, leaks, at, slot)
+      wait_is_blocked(program, graph, group, leaks, at, slot)
     }
   }
 
   prove every node in 0..program.threads.size {
-    if nodes[node] { is_held(waits, node, nodes) }
+    if nodes[node] { is_held(graph, node, nodes) }
   }
 
   prove every node in turn_node(program, 0)..send_node(program, 0) {
-    if nodes[node] { is_held(waits, node, nodes) }
+    if nodes[node] { is_held(graph, node, nodes) }
   }
 }
 
-pub proof fn exited_is_stuck(program: Snapshot, waits: WaitGraph, is_live: [Bool], at: Int) {
-  require describes(program, waits), wait_graph.are_live(waits, is_live), has_exited(program, at)
+pub proof fn exited_is_stuck(program: Snapshot, graph: WaitGraph, is_live: [Bool], at: Int) {
+  require describes(program, graph), wait_graph.are_live(graph, is_live), has_exited(program, at)
   claim not is_set(is_live, at)
 
   alone = range_list(0, at + 1).map(node => node == at)
-  wait_graph.held_nodes_are_stuck(waits, is_live, alone)
+  wait_graph.held_nodes_are_stuck(graph, is_live, alone)
 }

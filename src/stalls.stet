@@ -148,11 +148,11 @@ pub fn find(program: Snapshot, verdicts: [Verdict]) -> Stalls {
 
   // A thread that's apart may still have edges, but isn't delayed by where they lead.
   is_left_out = List.filled_by(
-    traced.waits.rules.size,
+    traced.graph.rules.size,
     node => node < traced.standings.size and traced.standings[node] is :apart,
   )
 
-  blamed = blame.assign(traced.waits, is_left_out, gathered.root_of, gathered.keys.size)
+  blamed = blame.assign(traced.graph, is_left_out, gathered.root_of, gathered.keys.size)
   sizes: List<Size> = gathered.threads.map(threads => threads.size)
   ranking = rankings.rank(blamed.held_up, least: 0, sizes)
   found = Stalls {

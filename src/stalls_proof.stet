@@ -49,7 +49,7 @@ spec fn is_key(key: Key?, thread: Thread, verdict: Verdict, standing: Standing) 
 
 spec fn is_blamed(work: Workings, thread: Int, root: Int) -> Bool {
   blame.is_behind(
-    blame.blame_edges(work.traced.waits, work.is_left_out, work.gathered.root_of),
+    blame.blame_edges(work.traced.graph, work.is_left_out, work.gathered.root_of),
     work.gathered.root_of,
     thread,
     root,
@@ -67,7 +67,7 @@ spec fn are_worked_out(program: Snapshot, verdicts: [Verdict], work: Workings) -
     and are_gathered(work.gathered, work.keys, work.keys.size)
     and blame.is_exact(
       work.blamed,
-      blame.blame_edges(work.traced.waits, work.is_left_out, work.gathered.root_of),
+      blame.blame_edges(work.traced.graph, work.is_left_out, work.gathered.root_of),
       work.gathered.root_of,
       work.gathered.keys.size,
     )
