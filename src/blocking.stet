@@ -5,6 +5,7 @@
 // when any marks that cover the second, and spread from each thread to its waiters, cover the
 // first.
 import ./knots { is_marked_alike }
+import ./positions { max_list_size }
 import ./snapshot { Side, Snapshot, Wait }
 import ./wait_graph { is_set, is_within }
 import ./waking {

@@ -87,7 +87,7 @@ pub spec fn unmarked(group: [Bool], marks: [Bool]) -> [Bool] {
 
 // Marks that cover every deadlock, and spread, cover every group that stays asleep.
 pub proof fn all_lead_to_deadlocks(program: Snapshot, group: [Bool], marks: [Bool]) {
-  require group.size <= 1 << 48,
+  require group.size <= max_list_size,
     stays_asleep(program, group, :let_go),
     spreads_among(program, group, marks)
   require every knot: List<Bool> {

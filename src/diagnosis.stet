@@ -5,6 +5,7 @@ import ./blame { Blame, Cause }
 import ./blocking { is_deadlock, leads_to, spreads_to, waits_for }
 import ./events
 import ./knots
+import ./positions { max_list_size }
 import ./roots { Roots }
 import ./snapshot { Snapshot }
 import ./standstill

@@ -329,9 +329,10 @@ proof fn waits_for_no_knot(program: Snapshot, found: Diagnosis, waiter: Int, oth
 }
 
 proof fn stranded_needs_a_leak(program: Snapshot, found: Diagnosis, group: [Bool]) {
-  require found.verdicts.size == program.threads.size <= 1 << 48, has_every_deadlock(program, found)
+  require found.verdicts.size == program.threads.size <= max_list_size,
+    has_every_deadlock(program, found)
   require every at in 0..found.verdicts.size { has_right_cause(program, found, at) }
-  require group.size <= 1 << 48,
+  require group.size <= max_list_size,
     stays_asleep(program, group, :let_go),
     wait_graph.is_within(group, blocked(found))
   claim every at, verdict in found.verdicts { not (is_set(group, at) and verdict is :stranded(_)) }

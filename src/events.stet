@@ -9,7 +9,7 @@ import ./chains { chain_end }
 import ./components { spreads }
 import ./blocking { depends_on, is_deadlock, leads_to, spreads_among, spreads_to, waits_for }
 import ./knots { is_marked_alike, is_tangle, spreads_within }
-import ./positions { position, too_large }
+import ./positions { max_list_size, position, too_large }
 import ./snapshot { Channel, Lock, Side, Snapshot, Thread, Wait, Writer }
 import ./wait_graph {
   Edge, Rule, WaitGraph, has_edge, has_its_nodes, holds_itself, is_held, is_set, is_within, negated,

@@ -307,7 +307,7 @@ proof fn marks_are_alike(
   require describes(program, graph),
     spans(program, graph, group, nodes),
     spreads_within(graph, nodes, marks)
-  require is_deadlock(program, group), marks.size <= 1 << 48
+  require is_deadlock(program, group), marks.size <= max_list_size
   claim is_marked_alike(nodes, marks)
 
   prove every at, thread in program.threads, slot, wait in thread.waits, other: Int {

@@ -48,6 +48,8 @@ proof fn wait_rests_on(program: Snapshot, graph: WaitGraph, waiter: Int, slot: I
   require describes(program, graph),
     0 <= waiter < program.threads.size,
     0 <= slot < program.threads[waiter].waits.size
+
+  // A claim's numbers have no limit, but what's known of the writers is only known of every Int.
   require -(1 << 63) <= other < 1 << 63
   claim depends_on(program, waiter, slot, program.threads[waiter].waits[slot], other)
     == rests_on(program, event(program, program.threads[waiter].waits[slot]), other)
@@ -136,7 +138,9 @@ proof fn marks_reach(
 
   if node < program.threads.size { return }
 
-  if is_edge(program, node, thread) {} else {
+  // Marks cross a direct edge at once. An event that rests on a thread without one is a writer's
+  // turn, which rests on it through the turn before.
+  if not is_edge(program, node, thread) {
     marks_reach(program, graph, through, marks, node - 1, thread)
   }
 }

@@ -89,7 +89,7 @@ spec fn is_edge(program: Snapshot, waiter: Int, needed: Int) -> Bool {
 
 // The graph has just the rules and the edges that the snapshot calls for.
 pub spec fn describes(program: Snapshot, graph: WaitGraph) -> Bool {
-  graph.rules.size <= 1 << 48
+  graph.rules.size <= max_list_size
     and is_well_formed(program)
     and has_rules(program, graph.rules)
     and every waiter: Int, needed: Int {

@@ -11,6 +11,7 @@ must only panic explicitly
 
 import ./chains { chain_end }
 import ./components { Components, are_connected, are_in_order, spreads }
+import ./positions { max_list_size }
 import ./wait_graph {
   Edge, WaitGraph, are_live, has_edge, has_its_nodes, holds_itself, is_held, is_set, is_usable,
   negated,

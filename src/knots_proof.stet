@@ -219,7 +219,7 @@ proof fn tangle_is_whole(graph: WaitGraph, round: Round, group: [Bool]) {
   require is_round(graph, round),
     is_tangle(graph, group),
     has_all_of(graph, round.part, group),
-    group.size <= 1 << 48
+    group.size <= max_list_size
   claim every a, first in round.part.original, b, second in round.part.original {
     if is_set(group, first) and is_set(group, second) { round.labels[a] >= round.labels[b] }
   }
@@ -259,16 +259,21 @@ proof fn tangle_is_not_lost(
 ) {
   require is_round(graph, round), are_led(round, earlier, leaders), keeps_the_rest(round, is_kept)
   require is_cut_from(rest, round.isolated, round.part.original, is_kept)
-  require is_tangle(graph, group), group.size <= 1 << 48
+  require is_tangle(graph, group), group.size <= max_list_size
   require has_one_leader(earlier, group) or has_all_of(graph, round.part, group)
   claim has_one_leader(leaders, group) or has_all_of(graph, rest, group)
 
   if has_one_leader(earlier, group) { return }
 
   tangle_is_whole(graph, round, group)
-  if any at, node in round.part.original {
+
+  // If its component survived, its nodes have just been given one leader. If not, they're all kept
+  // for the next round.
+  has_survived = any at, node in round.part.original {
     is_set(group, node) and survives(round, round.labels[at])
-  } {} else {
+  }
+
+  if not has_survived {
     prove every at, node in round.part.original {
       if is_set(group, node) { is_kept[at] }
     }

@@ -4,6 +4,7 @@ import ./blocking { depends_on, is_deadlock, spreads_among, waits_for }
 import ./diagnosis {
   Diagnosis, diagnose, has_every_deadlock, has_only_deadlocks, lists_its_knots, members,
 }
+import ./positions { max_list_size }
 import ./snapshot { Channel, Lock, Queued, Side, Snapshot, Thread, Wait }
 import ./wait_graph { is_set }
 import ./waking {
@@ -306,7 +307,7 @@ proof fn knots_carry_over(first: Snapshot, found: Diagnosis, second: Snapshot, o
   require lists_its_knots(found),
     has_only_deadlocks(first, found),
     has_every_deadlock(second, other),
-    found.verdicts.size <= 1 << 48
+    found.verdicts.size <= max_list_size
   claim every a: Int, b: Int {
     if share_a_knot(found, a, b) { share_a_knot(other, a, b) }
   }

@@ -54,14 +54,18 @@ pub fn Record.error(self, problem: Problem) -> BadRecord {
   BadRecord { kind: @kind, address: @address, problem }
 }
 
-// `used` has a bit for each 16 bytes of the file.
+// `used` has a bit for each *unit*, which is 16 bytes of the file.
 pub type Records { dump: read Image, used: BitSet }
 
 pub fn Records.new(dump: Image) -> Records { Records { dump, used: BitSet.new() } }
 
+// An offset in the file is a Size, which is at most 2^56, so every unit's number is below this.
+// Only proofs count up to it, and it spares them from knowing the size of the file.
+const unit_limit = 1 << 56
+
 // This falls with each record that's read, so a loop that reads one each time has to end.
 pub spec fn Records.unread(self) -> Int {
-  range_list(0, 1 << 56).count(each => not @used.has(each))
+  range_list(0, unit_limit).count(each => not @used.has(each))
 }
 
 pub fn Records.read(edit self, kind: Kind, address: u64) -> Record fails BadRecord {
@@ -78,7 +82,7 @@ pub fn Records.read(edit self, kind: Kind, address: u64) -> Record fails BadReco
     spec before = @used
     is_new = @used.add(unit)
     proof count_differs_at(
-      range_list(0, 1 << 56),
+      range_list(0, unit_limit),
       unit,
       each => not before.has(each),
       each => not @used.has(each),
