@@ -3,6 +3,7 @@
 import ./diagnosis { Class, Diagnosis, Verdict }
 import ./far_off { unless_far_off }
 import ./image { Image }
+import ./naming { Naming }
 import ./snapshot { Snapshot, Stack, Wait }
 import ./stalls { Role, Stall, Stalls }
 import ./well_formed { is_well_formed }
@@ -16,6 +17,7 @@ type Report {
   program: read Snapshot,
   clock_ms: u64,
   far_off_matters: List<Bool>,  // For each thread.
+  naming: Naming,
   words: Wording,
   text: Text = "",
   shown_frames: Set<u64> = Set(),
@@ -34,7 +36,8 @@ fn Report.new(
     program,
     clock_ms: dump.clock_ms,
     far_off_matters: far_off.flag_mattering(program, dump.clock_ms),
-    words: Wording.new(dump, program, found.verdicts, cycle_of),
+    naming: Naming.new(program, found.verdicts, cycle_of),
+    words: Wording { dump, program },
   }
 }
 
@@ -180,11 +183,7 @@ fn Report.stacks(edit self, threads: [u32], max_waits: Int) {
   for group in largest_first(by_stack.values()) {
     @text.add("\n")
     first = @program.threads[group[0]]
-    if first.state is :asleep {
-      @sleepers(group, max_waits)
-    } else {
-      @text.add("  {@words.threads(group)}\n")
-    }
+    if first.state is :asleep { @sleepers(group, max_waits) } else { @names(group) }
 
     @text.add(
       if group.size == 1 { "  stack:\n" } else { "  stack of these {thread_count(group.size)}:\n" }
@@ -192,6 +191,10 @@ fn Report.stacks(edit self, threads: [u32], max_waits: Int) {
     var rest = @frames(@program.stacks[first.stack])
     while rest is some(frame) { rest = @frames(@program.shared_stacks[frame]) }
   }
+}
+
+fn Report.names(edit self, threads: [u32]) {
+  @text.add("  {@words.crowd(naming.first_of(threads))}\n")
 }
 
 // Prints a stack's own frames, and returns the shared frame to go on from, if there is one. Any
@@ -231,10 +234,11 @@ fn Report.sleepers(edit self, threads: [u32], max_waits: Int) {
     if place >= max_waits and place != urgent { continue }
 
     left -= group.size
-    @text.add("  {@words.threads(group)}\n")
+    @names(group)
     var lead: Str = if group.size == 1 { "waits" } else { "wait" }
     for wait in @program.threads[group[0]].waits {
-      @text.add("    {lead} {@words.wait(group[0], wait)}\n")
+      crowd = @naming.in_the_way(group[0], wait)
+      @text.add("    {lead} {@words.wait(wait, crowd)}\n")
       lead = "or"
     }
 

@@ -1,29 +1,21 @@
-import random
-import ./crowds { crowded_world, threads_in_the_way }
 import ./diagnosis
 import ./loading { with_decoded }
-import ./reading_back { Names, names_in }
 import ./worlds { Fiber, Latch, Pipe, World, clock_ms }
 
-// Lines are worded as under a heading that isn't a knot's or a loop's.
-fn with_wording(world: World, look: fn(edit Wording, Snapshot)) {
+// Describes each thread's waits, as under a heading that isn't a knot's or a loop's.
+pub fn worded_waits(world: World) -> List<List<Text>> {
   with_decoded(world.memory(), (dump, program) => {
-    found = diagnosis.diagnose(program)
-    var words = Wording.new(dump, program, found.verdicts, cycle_of: found.verdicts.map(_ => none))
-    look(edit words, program)
+    verdicts = diagnosis.diagnose(program).verdicts
+    words = Wording { dump, program }
+    var names = naming.Naming.new(program, verdicts, cycle_of: verdicts.map(_ => none))
+    List.filled_by(verdicts.size, at => {
+      program.threads[at].waits.map(wait => words.wait(wait, names.in_the_way(u32(at), wait)))
+    })
   })
 }
 
 // Describes the waits of the world's last thread.
-fn last_waits(world: World) -> List<Text> {
-  var texts = List<Text>()
-  with_wording(world, (edit words, program) => {
-    last = u32(program.threads.size - 1)
-    for wait in program.threads[last].waits { texts.push(words.wait(last, wait)) }
-  })
-
-  texts
-}
+pub fn last_waits(world: World) -> List<Text> { worded_waits(world)[world.fibers.size - 1] }
 
 test "a wait with no listed thread in its way gives the state of what it waits for" {
   world = World {
@@ -57,98 +49,9 @@ test "a wait for other threads names each of them once" {
   ]
 }
 
-test "the reader that matters is named ahead of a crowd" {
-  crowd = List.filled(5, Fiber { phase: :ready, holds: [:share(0)] })
-  world = World { fibers: crowd + [Fiber { holds: [:share(0)], waits: [:own(0)] }] }
-  expect last_waits(world) == ["to own lock accounts, read by #5, #0, #1 and 3 more"]
-}
-
-test "the writer that a reader is deadlocked with is named ahead of a crowd" {
-  crowd = List.filled(4, Fiber { waits: [:own(0)], deadline_ms: 60_000 })
-  knot = [Fiber { waits: [:own(0)] }, Fiber { holds: [:share(0)], waits: [:share(0)] }]
-  expect last_waits(World { fibers: crowd + knot })
-    == ["to read lock accounts, queued behind #0, #1, #4 and 2 more"]
-}
-
-test "a writer that's queued twice is named once" {
-  fibers = [Fiber { waits: [:own(0), :own(0)] }, Fiber { waits: [:share(0)] }]
-  expect last_waits(World { fibers }) == ["to read lock accounts, queued behind #0"]
-}
-
-test "a channel's exited holders are named after the stuck ones, and a lock's aren't" {
-  holds: List<worlds.Aim> = [:send(0), :receive(1), :share(0)]
-  stuck = each(
-    Fiber { holds, waits: [:join(2)] },  // Deadlocked.
-    Fiber { holds, waits: [:join(3)] },  // Behind.
-    Fiber { holds, waits: [:own(1)] },   // Stranded.
-  )
-
-  fibers = [
-    Fiber { phase: :ready, holds },
-    Fiber { phase: :exited, holds: holds + [:own(1)] },
-    stuck,
-    Fiber { waits: [:join(3)] },
-    Fiber { waits: [:receive(0), :send(1), :own(0)] },
-  ]
-
-  expect last_waits(World { fibers }) == [
-    "to receive from channel requests (unbuffered), whose sending ends are with #2, #1 (exited) and #0",
-    "to send on channel 0x7f0000000220 (unbuffered), whose receiving ends are with #2, #1 (exited) and #0",
-    "to own lock accounts, read by #1 (exited), #2 and #0",
-  ]
-}
-
-test "exited holders don't crowd the stuck ones out of a channel's line" {
-  helpers = List.filled(4, Fiber { phase: :exited, holds: [:send(0)] })
-  worker = Fiber { holds: [:send(0)], waits: [:join(5)] }
-  expect last_waits(World { fibers: helpers + [worker, Fiber { waits: [:receive(0)] }] }) == [
-    "to receive from channel requests (unbuffered), whose sending ends are with #4, #0 (exited), #1 (exited) and 2 more",
-  ]
-}
-
-test "frozen threads are named where wakeable ones are" {
-  holds: List<worlds.Aim> = [:send(0), :share(0)]
-  idle = Fiber { holds, waits: [:receive(1), :own(0)] }
-  fibers = List.filled(3, idle) + [
-    Fiber { phase: :exited, holds },
-    Fiber { holds, waits: [:own(0)] },
-    Fiber { phase: each(worlds.Phase.ready, :exited) },
-    Fiber { waits: [:receive(0), :share(0), :own(0)] },
-  ]
-
-  expect last_waits(World { fibers, channels: [Pipe {}, Pipe { unlisted_senders: 1 }] }) == [
-    "to receive from channel requests (unbuffered), whose sending ends are with #4, #3 (exited), #0 and 2 more",
-    "to read lock accounts, queued behind #0, #1, #4 and 1 more",
-    "to own lock accounts, read by #3 (exited), #4, #0 and 2 more",
-  ]
-}
-
-test "every line counts each thread once, and names none that might run in place of one that can't" (
-  seed: u64,
-) {
-  var rng = random.new(seed)
-  world = crowded_world(edit rng)
-  queue = world.queue()
-  with_wording(world, (edit words, program) => {
-    for place, (id, _) in queue {
-      in_the_way = threads_in_the_way(world, place)
-      if in_the_way.is_empty() { continue }
-
-      slot = queue[..place].count(((other, _)) => other == id)
-      line = words.wait(u32(id), program.threads[id].waits[slot])
-      Names { named, size } = names_in(line)
-      expect named.size == min(in_the_way.size, 3) and size == in_the_way.size
-      expect Set.of(named).intersection(in_the_way).size == named.size
-
-      if named.any(other => words.verdicts[other] is :wakeable) {
-        expect in_the_way.all(other => named.has(other) or words.verdicts[other] is :wakeable)
-      }
-    }
-  })
-}
-
 test "an address is given by its symbol, and a timeout by the time that's left" {
-  with_wording(World { fibers: [] }, (edit words, _) => {
+  with_decoded(World { fibers: [] }.memory(), (dump, program) => {
+    words = Wording { dump, program }
     expect words.address(0x1100) == "main" and words.address(0x11ff) == "main+0xff"
     expect words.address(0x1500) == "0x1500"
     expect words.timeout(clock_ms + 2050) == "due in 2.050s"
