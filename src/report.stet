@@ -1,17 +1,14 @@
 // Writes the report for a person: the knots, then what's stuck behind them, and then the rest.
 // The report on stalls has the same summary, then the stalls, and then what they delay.
+import ./arranging { WaitGroup }
 import ./diagnosis { Class, Diagnosis, Verdict }
 import ./far_off { unless_far_off }
 import ./image { Image }
 import ./naming { Naming }
-import ./snapshot { Snapshot, Stack, Wait }
+import ./snapshot { Snapshot, Stack }
 import ./stalls { Role, Stall, Stalls }
 import ./well_formed { is_well_formed }
 import ./wording { Wording }
-
-// Outside a knot or a loop, only this many of the different waits that share a stack are spelled
-// out, and one more if that's where the stack's earliest timeout is.
-const max_waits_per_stack = 5
 
 type Report {
   program: read Snapshot,
@@ -23,7 +20,8 @@ type Report {
   shown_frames: Set<u64> = Set(),
 }
 
-// `cycle_of` gives the knot or the loop that each thread will be listed in, if any.
+// `cycle_of` gives the knot or the loop that each thread will be listed in, if any. A knot or a
+// loop has a heading to itself, so any thread under a heading tells whether it's one of those.
 fn Report.new(
   dump: Image,
   program: Snapshot,
@@ -45,9 +43,7 @@ fn Report.new(
 type Buckets<K: Key> { threads: Map<K, List<u32>> }
 
 fn buckets_by<K: Key + Copy>(keys: [K]) -> Buckets<K> {
-  var buckets = Buckets { threads: Map<K, List<u32>>() }
-  for at, key in keys { buckets.threads.get_or_insert(key, []).push(u32(at)) }
-  buckets
+  Buckets { threads: List.filled_by(keys.size, at => u32(at)).group_by(at => keys[at]) }
 }
 
 fn Buckets.of(self, key: K) -> [u32] {
@@ -127,7 +123,7 @@ fn Report.deadlocks(edit self, found: Diagnosis, buckets: Buckets<Verdict>) {
     members = thread_count(knot.threads.size)
     others = knot.held_up.with_noun("other")
     @heading("DEADLOCK: knot {at + 1} has {members}, and holds up {others}")
-    @stacks(knot.threads, max_waits: knot.threads.size)
+    @stacks(knot.threads)
   }
 
   for at in 0..found.knots.size {
@@ -143,7 +139,7 @@ fn Report.deadlocks(edit self, found: Diagnosis, buckets: Buckets<Verdict>) {
 fn Report.dead_ends(edit self, found: Diagnosis, buckets: Buckets<Verdict>) {
   for at, dead_end in found.dead_ends {
     @heading("DEAD END: {@words.thread(dead_end.thread)} holds up {thread_count(dead_end.held_up)}")
-    @stacks(buckets.of(:stranded(at)), max_waits_per_stack)
+    @stacks(buckets.of(:stranded(at)))
   }
 
   @section("Stranded by several exited threads", buckets.of(:stranded(none)))
@@ -151,18 +147,13 @@ fn Report.dead_ends(edit self, found: Diagnosis, buckets: Buckets<Verdict>) {
 
 fn Report.stall(edit self, number: Int, stall: Stall) {
   size = stall.threads.size
-  others = stall.delayed.with_noun("other")
-  match stall.kind {
-    :loop => {
-      @heading("STALL {number}: a loop of {thread_count(size)} delays {others}")
-      @stacks(stall.threads, max_waits: size)
-    }
-    :heads(kind) => {
-      heads = size.with_noun("{kind.name} thread delays", "{kind.name} threads delay")
-      @heading("STALL {number}: {heads} {others}")
-      @stacks(stall.threads, max_waits_per_stack)
-    }
+  subject = match stall.kind {
+    :loop => "a loop of {thread_count(size)} delays"
+    :heads(kind) => size.with_noun("{kind.name} thread delays", "{kind.name} threads delay")
   }
+
+  @heading("STALL {number}: {subject} {stall.delayed.with_noun("other")}")
+  @stacks(stall.threads)
 }
 
 fn Report.heading(edit self, title: Str) { @text.add("\n== {title} ==\n") }
@@ -170,23 +161,18 @@ fn Report.heading(edit self, title: Str) { @text.add("\n== {title} ==\n") }
 fn Report.section(edit self, title: Str, threads: [u32]) {
   if threads.is_empty() { return }
   @heading("{title}: {thread_count(threads.size)}")
-  @stacks(threads, max_waits_per_stack)
+  @stacks(threads)
 }
 
 // Prints each distinct stack once, below the threads that have it. The commonest comes first.
-fn Report.stacks(edit self, threads: [u32], max_waits: Int) {
-  var by_stack = Map<u32, List<u32>>()
-  for at in threads {
-    by_stack.get_or_insert(@program.threads[at].stack, []).push(at)
-  }
-
-  for group in largest_first(by_stack.values()) {
+fn Report.stacks(edit self, threads: [u32]) {
+  for alike in arranging.by_stack(@program, threads) {
     @text.add("\n")
-    first = @program.threads[group[0]]
-    if first.state is :asleep { @sleepers(group, max_waits) } else { @names(group) }
+    first = @program.threads[alike[0]]
+    if first.state is :asleep { @sleepers(alike) } else { @names(alike) }
 
     @text.add(
-      if group.size == 1 { "  stack:\n" } else { "  stack of these {thread_count(group.size)}:\n" }
+      if alike.size == 1 { "  stack:\n" } else { "  stack of these {thread_count(alike.size)}:\n" }
     )
     var rest = @frames(@program.stacks[first.stack])
     while rest is some(frame) { rest = @frames(@program.shared_stacks[frame]) }
@@ -218,62 +204,37 @@ fn Report.frames(edit self, stack: Stack) -> u64? {
   none
 }
 
-// Prints who waits for what, with the threads that have the same waits, in any order, together.
-fn Report.sleepers(edit self, threads: [u32], max_waits: Int) {
-  var by_waits = Map<List<Wait>, List<u32>>()
-  for at in threads {
-    waits = @program.threads[at].waits.sorted_by(wait => sort_key(wait))
-    by_waits.get_or_insert(waits, []).push(at)
-  }
+// Prints who waits for what, for threads that have one stack. A knot or a loop leaves none out.
+fn Report.sleepers(edit self, threads: [u32]) {
+  var groups = arranging.by_waits(@program, @clock_ms, threads)
+  if not @naming.is_in_cycle(threads[0]) { arranging.abridge(edit groups) }
+  for group in groups { @wait_group(group) }
 
-  groups = largest_first(by_waits.values())
-  deadlines = groups.map(group => group.filter_map(at => @deadline_ms(at)).min())
-  urgent = first_earliest(deadlines)
-  var left = threads.size
-  for place, group in groups {
-    if place >= max_waits and place != urgent { continue }
-
-    left -= group.size
-    @names(group)
-    var lead: Str = if group.size == 1 { "waits" } else { "wait" }
-    for wait in @program.threads[group[0]].waits {
-      crowd = @naming.in_the_way(group[0], wait)
-      @text.add("    {lead} {@words.wait(wait, crowd)}\n")
-      lead = "or"
-    }
-
-    if deadlines[place] is some(deadline_ms) {
-      which = if group.size == 1 { "a timeout," } else { "timeouts, the first" }
-      @text.add("    {lead} for {which} {@words.timeout(deadline_ms)}\n")
-    } else if group.any(at => @far_off_matters[at]) {
-      @text.add("    {lead} for a far-off timeout\n")
-    }
-  }
-
-  if left > 0 { @text.add("  and {thread_count(left)} with other waits\n") }
-}
-
-// Any order would do, so long as no two different waits tie.
-fn sort_key(wait: Wait) -> (Int, u64, u32) {
-  match wait {
-    :own(lock) => (0, lock, 0)
-    :share(lock) => (1, lock, 0)
-    :share_after(lock, writer) => (2, lock, writer)
-    :send(channel) => (3, channel, 0)
-    :receive(channel) => (4, channel, 0)
-    :join(thread) => (5, thread, 0)
-    :io(descriptor) => (6, descriptor, 0)
+  left_out = threads.size - groups.sum(group => group.threads.size)
+  if left_out > 0 {
+    @text.add("  and {thread_count(left_out)} with other waits\n")
   }
 }
 
-claim every a: Wait, b: Wait { (sort_key(a) == sort_key(b)) == (a == b) }
+fn Report.wait_group(edit self, group: WaitGroup) {
+  @names(group.threads)
+  first = group.threads[0]
+  var lead: Str = if group.threads.size == 1 { "waits" } else { "wait" }
+  for wait in @program.threads[first].waits {
+    crowd = @naming.in_the_way(first, wait)
+    @text.add("    {lead} {@words.wait(wait, crowd)}\n")
+    lead = "or"
+  }
 
-fn first_earliest(deadlines: [u64?]) -> Int? {
-  earliest = try deadlines.filter_map(deadline => deadline).min()
-  deadlines.find(earliest)
+  if @timeout(group) is some(timeout) { @text.add("    {lead} for {timeout}\n") }
 }
 
-fn largest_first(take groups: List<List<u32>>) -> List<List<u32>> {
-  groups.sort_by_int(group => -group.size)
-  groups
+// Returns the words for a group's timeout, if it has one that's shown.
+fn Report.timeout(self, group: WaitGroup) -> Text? {
+  if group.deadline_ms is some(deadline_ms) {
+    which = if group.threads.size == 1 { "a timeout," } else { "timeouts, the first" }
+    return "{which} {@words.timeout(deadline_ms)}"
+  }
+
+  if group.threads.any(at => @far_off_matters[at]) { "a far-off timeout" } else { none }
 }
