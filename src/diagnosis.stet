@@ -6,6 +6,7 @@ import ./blocking { is_deadlock, leads_to, spreads_to, waits_for }
 import ./events
 import ./knots
 import ./positions { max_list_size }
+import ./rankings { Ranking }
 import ./roots { Roots }
 import ./snapshot { Snapshot }
 import ./standstill
@@ -15,7 +16,6 @@ import ./waking {
   stays_asleep,
 }
 import ./well_formed { is_well_formed }
-import ./rankings
 
 part diagnosis_proof
 
@@ -326,8 +326,8 @@ pub fn flag_stuck(program: Snapshot) -> List<Bool> {
 type Causes {
   roots: Roots,
   blamed: Blame,
-  knots: rankings.Ranking,
-  dead_ends: rankings.Ranking,
+  knots: Ranking,
+  dead_ends: Ranking,
   leaders: ProofOnly<List<u32?>>,
 }
 

@@ -25,6 +25,9 @@ pub fn rank(counts: [Int], least: Int, sizes: [Size]? = none) -> Ranking {
   var order = List.filled_by(counts.size, at => at).filter(at => counts[at] >= least)
   prove every j, at in order, i in 0..j { order[i] != at }
   if sizes is some(given) { order.sort_by_int(at => -given[at]) }
+  prove every j, at in order, i in 0..j { order[i] != at }
+  prove every at in order { 0 <= at < counts.size and counts[at] >= least }
+  prove every at, count in counts { count < least or order.has(at) }
   order.sort_by_int(at => -counts[at])
   var place = List.filled(counts.size, Size(0))
   for i, at in order { place[at] = i }

@@ -5,11 +5,11 @@ import ./blame { Blame }
 import ./delays { Delays, Standing }
 import ./diagnosis { Verdict }
 import ./positions { position }
+import ./rankings
 import ./snapshot { Snapshot, Thread }
 import ./stalling { are_verdicts_on, is_delayed, is_head, is_loop, leads_to }
 import ./wait_graph { is_set }
 import ./well_formed { is_well_formed }
-import ./rankings
 
 part stalls_proof
 
