@@ -138,6 +138,11 @@ each line of the list has a fifth field: `in stall 1`, `delayed by stall 1`, `de
 - Telling knots or loops apart, and counting, may take quadratic time in any dump with thousands of
   knots, dead ends or stalls. Knots that would only form without the far-off timeouts cost nothing.
   [Size and speed](#size-and-speed) has examples.
+- `--help` exits with 101 if its output can't be written, and a report whose reader has gone away ends
+  with 141.
+- A symbol with an empty name is printed as nothing, in place of its address.
+- An exited thread's stale frame pointer can put "may be another thread's" on a sound stack, and so
+  part it from identical ones.
 
 ## What's proved
 The numbers in brackets are those of the rules in [NOTES.md](NOTES.md). The proofs rely on what Stet's

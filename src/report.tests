@@ -62,6 +62,16 @@ test "a bad pointer into another thread's stack doesn't take that stack away" {
   expect knot.ends_with("    audit_accounts+0x10\n    main+0x10\n")
 }
 
+test "an exited thread's stale frame pointer parts a sound stack from an identical one" {
+  sound = Fiber { phase: :ready, stack: [0x1400, 0x1110] }
+  var memory = World { fibers: [sound, sound, Fiber { phase: :exited }] }.memory()
+  expect report_of(memory).contains("  stack of these 2 threads:\n")
+
+  memory.set(worlds.thread_address(2) + 32, memory.get(worlds.heap + 32))
+  text = report_of(memory)
+  expect text.count("  stack:\n") == 2 and text.count("may be another thread's") == 1
+}
+
 test "stacks that run into one loop both end" {
   var memory = World {
     fibers: [

@@ -50,4 +50,7 @@ for name in pipe -; do
   grep -q "isn't a Spindle dump" err
 done
 
-if [ -w /dev/full ]; then expect_exit 3 sh -c '"$PROGRAM" shop.dump > /dev/full'; fi
+if [ -w /dev/full ]; then
+  expect_exit 3 sh -c '"$PROGRAM" shop.dump > /dev/full'
+  expect_exit 101 sh -c '"$PROGRAM" --help > /dev/full'
+fi

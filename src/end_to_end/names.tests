@@ -189,3 +189,10 @@ test "a thread's name may be empty or fill its 16 bytes, and keeps to its field"
 
   expect_output(Scene { world: World { fibers } }, "--threads --stalls", CommandResult { stdout })
 }
+
+test "a symbol with an empty name is printed as nothing" with scenarios {
+  file = relocker([(0x1000, 0x100, ""), (0x1100, 0x100, "main"), (worlds.lock_address(0), 16, "")])
+  with_file(file, () => {
+    expect run_command("dump") == relocker_report("", "", "main")
+  })
+}
