@@ -47,7 +47,6 @@
   threads in the dump.
 
 ### What a report shows
-- "No deadlock was found." is printed if no thread is deadlocked or frozen, even if some are stranded.
 - An exited thread only appears in the report if something waits for it, or for a lock or a side of
   a channel that it holds. Its stack is only shown if it's a head.
 - Stacks are identical if they have the same addresses, and end alike: complete, cut short, or at the
