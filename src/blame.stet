@@ -151,8 +151,10 @@ fn group_components(
       and group_of.size == found.count
       and has_groups(groups, group_of)
 
-    // No blame is made up, and none is dropped in the components that are done.
+    // No blame is made up.
     invariant is_justified(edges, found, root_of, groups, group_of)
+
+    // None is dropped in the components that are done.
     invariant is_passed_on(edges, found, groups, group_of, component)
 
     needed.clear()

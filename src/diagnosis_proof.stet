@@ -199,7 +199,6 @@ proof fn culprits_are_roots(
         prove knot < found.knots.size and names(causes, culprit, causes.knots.order[knot])
       }
       :exited(thread) => {
-        prove found.verdicts.get(thread) == :exited
         prove names(causes, culprit, causes.roots.root_of[thread] else 0)
       }
     }

@@ -58,7 +58,6 @@ proof fn thread_leads_to(
       is_set(lifted, edge.waiter)
     }
   } by {
-    edges_are_in_range(program, graph)
     edge_leads_on(program, graph, edge.waiter, edge.needed, thread)
   }
 
@@ -96,7 +95,6 @@ proof fn node_leads_to(
   claim is_set(marks, at)
 
   edges_are_in_range(program, graph)
-  if wait_graph.are_live(graph, is_left_out) { wait_graph.stuck_nodes_hold(graph, is_left_out) }
   blame_edges_are(graph, is_left_out, root_of, marks)
   inside = nodes_in_both(graph, negated(is_left_out), marks)
   through = range_list(0, is_left_out.size)

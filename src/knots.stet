@@ -212,6 +212,7 @@ fn part_of(graph: WaitGraph, original: [u32], is_kept: [Bool]) -> Part {
   }
 
   for at, edge in graph.edges {
+    // No edge between two kept nodes is lost.
     invariant every each in graph.edges[..at] {
       if is_set(is_kept, each.waiter) and is_set(is_kept, each.needed) {
         has_link(part.graph, part.original, original[each.waiter], original[each.needed])

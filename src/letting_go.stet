@@ -222,8 +222,6 @@ proof fn freed_reader_wakes(
   helpers = outsiders(after, group, leaks)
   prove every queued in after.locks[lock].queue {
     if queued.is_writer { is_set(helpers, queued.thread) }
-  } by {
-    prove is_wait_for(after.threads, lock, queued)
   }
 }
 

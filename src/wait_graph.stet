@@ -145,7 +145,6 @@ pub fn WaitGraph.cross_off(self) -> List<Bool> {
 
       // Each pass of this loop follows an edge that no other does.
       invariant passes == done + pending.count_of(-1)
-      invariant done < worklist.size and worklist[done] == node
       invariant at == chain_end or (at < @edges.size and @edges[at].needed == node)
       invariant has_followed(@edges, pending, place, done, if at == chain_end { 0 } else { at + 1 })
       invariant every others: List<Bool> {
