@@ -54,8 +54,8 @@ The command never calls a thread stuck if anything might still wake it, however 
 try these next.
 1. **Look for a "DEAD END" heading.** A *dead end* is a thread that exited while it held a lock or a
    channel's end, and so left others waiting for good. That isn't a deadlock, but the exit code is 1.
-2. **Look for a line that ends with "for a far-off timeout".** Its thread would be stuck but for
-   timeouts that are more than a year away.
+2. **Look for a line that ends with "for a far-off timeout".** It marks a thread that would be stuck
+   but for timeouts that are more than a year away.
 3. **Run the command again with `--stalls`.** It shows what the sleeping threads are queued behind,
    such as one slow read. See [A hang that isn't a deadlock](#a-hang-that-isnt-a-deadlock).
 4. **Look for waits that name an "unlisted holder".** The dump doesn't say who has that channel end or
@@ -204,8 +204,9 @@ look alike.
     if one of the writers is a knot.
 
 ## What's proved
-In short, once a dump has been decoded, every classification and count is proved to be right. That
-the decoding is faithful to the file, and that the right words are printed, is only tested.
+In short, once a dump has been decoded, every classification and count is proved to follow the
+definitions of who waits for whom and who might wake. That those describe the runtime, that decoding is
+faithful to the file, and that the right words are printed are only tested.
 
 The numbers in brackets are those of the rules in [NOTES.md](NOTES.md). The proofs rely on what Stet's
 libraries claim of themselves.
@@ -293,7 +294,8 @@ tested.
 - **Order.** Tests check the order of dead ends, of knots that hold up equally many, and of stalls that
   count equally many.
 - **Exit codes.** Tests check that the command exits with the code that was chosen, or with 2 or 3.
-- **Speed.** Large dumps are run through the built command. Only crossing off has a proved bound.
+- **Speed.** Large dumps are run through the built command. No bound is proved on the time that
+  anything but the main loop of crossing off takes.
 
 ## The code
 `stet prove --thorough` checks the proofs, and `stet test --thorough --scripts` runs all the tests.
