@@ -48,9 +48,6 @@ proof fn wait_rests_on(program: Snapshot, graph: WaitGraph, waiter: Int, slot: I
   require describes(program, graph),
     0 <= waiter < program.threads.size,
     0 <= slot < program.threads[waiter].waits.size
-
-  // A claim's numbers have no limit, but what's known of the writers is only known of every Int.
-  require -(1 << 63) <= other < 1 << 63
   claim depends_on(program, waiter, slot, program.threads[waiter].waits[slot], other)
     == rests_on(program, event(program, program.threads[waiter].waits[slot]), other)
 }
